@@ -1,0 +1,23 @@
+# Notes
+
+## Open questions about the spec
+1. **Which days get the spare cents?** Every day of a policy has the same exact share, so all the
+   remainders tie, and the spec gives no tie-break. Here the earliest days get them: 100 cents over
+   three days is 34, 33, 33. So a policy in force is a little ahead of exact pro rata, by about 30
+   cents on average for a year's term, and that adds up over a book. Spreading the spare cents
+   evenly would remove most of it, but costs a division for each policy on each as-of date.
+2. **Does the expiry date earn?** Here it doesn't: 2026-01-01 to 2027-01-01 is 365 days, and a
+   renewal can start on the day that the old policy expires.
+3. **Is a policy that hasn't started yet unearned?** A book has no booking dates, so here its whole
+   premium is unearned, and isn't set apart as advance premium.
+4. **Are there return premiums?** No day may earn a negative amount, so a negative premium is
+   refused.
+
+## Rules that must always hold
+1. A policy's daily amounts add up to exactly its written premium.
+2. Each day's amount is less than one cent away from that day's exact share.
+3. No day earns a negative amount, and nothing is earned outside the policy's term.
+4. For every policy and every as-of date, running totals give exactly what the day-by-day walk does.
+5. A portfolio's figures are the sums of its policies' figures, and earned plus unearned is always
+   the written premium.
+6. A book with a bad row gives no report at all, so no policy is ever silently left out.
