@@ -1,4 +1,5 @@
 // The fast method, which answers from running totals and never visits a policy's days.
+import ./periods { Periods }
 import ./policy { Cents, Day, Policy }
 import ./walk
 
@@ -16,4 +17,63 @@ pub fn earned_as_of(policy: Policy, as_of: Day) -> Cents {
   }
 
   split.base * days + min(days, split.spare)
+}
+
+// What the policies have earned together as of each of the dates.
+pub fn totals(policies: [Policy], periods: Periods) -> List<i128> {
+  tested claim same as walk.totals
+
+  dates = periods.dates[..]
+  opening = dates[0]
+  closing = dates[dates.size - 1]
+
+  // Prefix sums take a step for each day of the range, which doesn't pay for a few policies.
+  if i128(policies.size) * dates.size <= closing - opening + 1 {
+    return dates.map(date => total_as_of(policies, date))
+  }
+
+  running = prefix_sums(policies, opening, closing)
+  dates.map(date => running[date - opening])
+}
+
+fn total_as_of(policies: [Policy], as_of: Day) -> i128 {
+  var total = i128(0)
+  for policy in policies { total += earned_as_of(policy, as_of) }
+  total
+}
+
+// What the policies have earned together as of each day from `opening` to `closing`. Summing the
+// changes gives each day's amount, and summing those amounts gives the running total.
+fn prefix_sums(policies: [Policy], opening: Day, closing: Day) -> List<i128> {
+  require opening <= closing
+
+  days = closing - opening
+  var changes = List.filled(days + 1, i128(0)), total = i128(0)
+  for policy in policies {
+    total += earned_as_of(policy, opening)
+    add_changes(edit changes, policy, opening + 1)
+  }
+
+  var running: List<i128> = [total], daily_amount = i128(0)
+  for change in changes[..days] {
+    daily_amount += change
+    total += daily_amount
+    running.push(total)
+  }
+
+  running
+}
+
+// `changes[n]` is how much more is earned on the day `first_day + n` than on the day before.
+// However long a policy is, its daily amount changes only three times. A change before the range is
+// put on its first day, and one after the range in the last slot, which nothing reads.
+inline fn add_changes(edit changes: [i128], policy: Policy, first_day: Int) {
+  require changes.size >= 1
+
+  split = policy.split()
+  start = policy.effective - first_day
+  last = changes.size - 1
+  changes[start.clamp(0, last)] += i128(split.base) + 1
+  changes[(start + split.spare).clamp(0, last)] -= 1
+  changes[(start + policy.term()).clamp(0, last)] -= split.base
 }

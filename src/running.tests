@@ -1,3 +1,6 @@
+import time { Date }
+import ./periods { Step }
+
 test "the running total is the walk's" (premium: Cents, effective: i8, extra_days: u8, as_of: i16) {
   policy = Policy { premium, effective, expiry: Int(effective) + 1 + extra_days }
   day = Int(as_of) % 400
@@ -9,4 +12,48 @@ test "the largest premium over the longest term" {
   expect earned_as_of(policy, -719_529) == 0
   expect earned_as_of(policy, 2_932_895) == Int.max_value()
   expect earned_as_of(policy, 0) == walk.earned_as_of(policy, 0)
+}
+
+fn periods_of(from: Day, to: Day, step: Step) -> Periods {
+  Periods(Date.from_day_number(from), Date.from_day_number(to), step)
+}
+
+// A policy near the range, so that it often starts or ends before it, in it or after it.
+data Nearby { premium: Cents, effective: i8, extra_days: u8 }
+
+test "a portfolio's totals are the sums of its policies' walks" (
+  nearby: List<Nearby>,
+  from: i8,
+  extra_days: u8,
+  step: Step,
+) {
+  policies = nearby.map(near => Policy {
+    premium: near.premium,
+    effective: near.effective,
+    expiry: Int(near.effective) + 1 + near.extra_days,
+  })
+
+  periods = periods_of(from, Int(from) + extra_days, step)
+  expected =
+    periods.dates.map(date => policies.sum(policy => i128(walk.earned_as_of(policy, date))))
+
+  expect walk.totals(policies, periods) == expected
+  expect totals(policies, periods) == expected
+}
+
+test "every way that a short policy can lie across a short range" {
+  periods = periods_of(0, 3, :day)
+  for effective in -6..6 {
+    for term in 1..7 {
+      for premium in 0..14 {
+        policies = List.filled(2, Policy { premium, effective, expiry: effective + term })
+        expect totals(policies, periods) == walk.totals(policies, periods)
+      }
+    }
+  }
+}
+
+test "totals can be larger than any one premium" {
+  policies = List.filled(3, Policy { premium: Int.max_value(), effective: 0, expiry: 1 })
+  expect totals(policies, periods_of(0, 0, :day)) == [0, i128(Int.max_value()) * 3]
 }
