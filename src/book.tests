@@ -1,0 +1,65 @@
+const header = "policy,premium_cents,effective,expiry\n"
+
+fn refusal(bytes: [u8]) -> Text {
+  _ = parse(bytes) catch e { return "{e.line}: {e.problem.message()}" }
+  "accepted"
+}
+
+test "columns are found by name, and others are ignored" {
+  text = "\u{feff}expiry,agent,portfolio,effective,policy,premium_cents\r\n"
+    + "1970-01-04,Ann,home,1970-01-01,\"a,\n\"\"1\",100\r\n\r\n"
+    + "1970-01-01,Bo,auto,1969-12-31,b,0"
+  expect parse(text) == [
+    Entry {
+      id: "a,\n\"1",
+      portfolio: "home",
+      policy: Policy { premium: 100, effective: 0, expiry: 3 },
+    },
+    Entry { id: "b", portfolio: "auto", policy: Policy { premium: 0, effective: -1, expiry: 0 } },
+  ]
+}
+
+test "a book needs no portfolio column, and no policies" {
+  expect parse(header + "a,1,1970-01-01,1970-01-02\n").map(entry => entry.portfolio) == ["all"]
+  expect parse(header).is_empty()
+}
+
+test "a premium is whole cents, and never negative" {
+  premium = each("-1", "1.50", "", " 1", "1e3", "9223372036854775808")
+  expect refusal(header + "a,{premium},2026-01-01,2027-01-01\n")
+    == "2: premium_cents must be a whole number from 0 to 9223372036854775807"
+}
+
+test "a term is two real dates, in order" {
+  expect refusal(header + "a,1,2026-02-29,2027-01-01")
+    == "2: effective must be a real date, written as YYYY-MM-DD"
+  expect refusal(header + "\na,1,2026-01-01,1/1/2027")
+    == "3: expiry must be a real date, written as YYYY-MM-DD"
+  expect refusal(header + "a,1,2026-01-01,{each("2026-01-01", "2025-12-31")}")
+    == "2: expiry must be later than effective"
+}
+
+test "a file that isn't a book is refused" {
+  expect refusal("") == "1: the header has no column named policy"
+  expect refusal("policy,premium,effective,expiry")
+    == "1: the header has no column named premium_cents"
+  expect parse("expiry," + header) fails InvalidBook {
+    line: 1,
+    problem: :not_csv(:duplicate_column),
+  }
+
+  expect parse(header + "a,1,200,2026-01-01,2027-01-01") fails InvalidBook {
+    line: 2,
+    problem: :not_csv(:wrong_cell_count),
+  }
+
+  expect parse(header + "\"a,1") fails InvalidBook { line: 2, problem: :not_csv(:unclosed_quote) }
+  expect refusal(concat([header, "\n", [0xff]])) == "3: the text isn't UTF-8"
+}
+
+test "a damaged book is read or refused, without a panic" (position: u16, new_byte: u8?) {
+  var bytes = concat([header, "\"a\",100,2026-01-01,2027-01-01\r\nb,5,2026-02-28,2026-03-01\n"])
+  at = Int(position) % bytes.size
+  if new_byte is some(byte) { bytes[at] = byte } else { bytes.truncate(at) }
+  _ = refusal(bytes)
+}
