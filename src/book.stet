@@ -93,3 +93,22 @@ pub fn parse(bytes: [u8]) -> List<Entry> {
     entries.push(Entry { id: row[columns.id], portfolio, policy })
   }
 }
+
+pub data Portfolio { name: Text, policies: List<Policy> }
+
+// Groups the policies by portfolio, in order of name.
+pub fn portfolios(entries: [Entry]) -> List<Portfolio> {
+  var by_name = Map<Text, List<Policy>>()
+  for entry in entries {
+    by_name.get_or_insert(entry.portfolio, []).push(entry.policy)
+  }
+
+  var groups = by_name.map((name, policies) => Portfolio { name, policies })
+  groups.sort_by(group => group.name[..])
+  groups
+}
+
+// Puts every policy in one portfolio.
+pub fn combined(entries: [Entry]) -> Portfolio {
+  Portfolio { name: whole_book, policies: entries.map(entry => entry.policy) }
+}

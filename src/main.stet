@@ -3,14 +3,15 @@ import cli
 import io
 import system
 import time { Date }
-import ./book { InvalidBook }
+import ./book { Entry, InvalidBook, Portfolio }
 import ./periods { Periods, Step }
 import ./report { Report }
 import ./statement { Method }
 
 // Earns insurance premium day by day, in whole cents.
 type Command =
-  | policies(book: cli.FileOrDash, PolicyOptions)  // report on each policy
+  | policies(book: cli.FileOrDash, PolicyOptions)       // report on each policy
+  | portfolios(book: cli.FileOrDash, PortfolioOptions)  // roll each portfolio up by month
 
 data PolicyOptions {
   from: Date,                       // the first as-of date, as YYYY-MM-DD
@@ -19,7 +20,19 @@ data PolicyOptions {
   method: Method = :running_total,  // both give the same figures
 } where from <= to, "--from is after --to"
 
+data PortfolioOptions {
+  from: Date,                       // the first as-of date, as YYYY-MM-DD
+  to: Date,                         // the last as-of date
+  step: Step = :month,              // the period of a row
+  method: Method = :running_total,  // both give the same figures
+  combined: Bool,                   // treat the whole book as one portfolio
+} where from <= to, "--from is after --to"
+
 Command is cli.Cli
+
+PortfolioOptions is cli.Cli {
+  from as "--from DATE", to as "--to DATE", step as "--by", method as "--method"
+}
 
 PolicyOptions is cli.Cli {
   from as "--from DATE", to as "--to DATE", step as "--by", method as "--method"
@@ -32,12 +45,26 @@ fn print(bytes: [u8]) {
 
 type OutputLost { reason: io.Error }
 
+fn read_book(file: cli.FileOrDash) -> List<Entry> {
+  book.parse(io.reader_or_stdin(file.path()).read_all())
+}
+
 fn run(command: Command) {
   match command {
     :policies(file, options) => {
-      entries = book.parse(io.reader_or_stdin(file.path()).read_all())
       Report(Periods(options.from, options.to, options.step), options.method)
-        .write_policies(entries, print)
+        .write_policies(read_book(file), print)
+    }
+    :portfolios(file, options) => {
+      entries = read_book(file)
+      portfolios: List<Portfolio> = if options.combined {
+        [book.combined(entries)]
+      } else {
+        book.portfolios(entries)
+      }
+
+      Report(Periods(options.from, options.to, options.step), options.method)
+        .write_portfolios(portfolios, print)
     }
   }
 }

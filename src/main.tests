@@ -46,6 +46,92 @@ test "a policy can have a row for each as-of date" with scenarios {
   })
 }
 
+test "portfolios are rolled up by month, in order of name" with scenarios {
+  method = each("running-total", "day-by-day")
+  with_tool(() => {
+    expect run_command("portfolios book.csv --from 2026-01-31 --to 2026-03-10 --method {method}")
+      == printed([
+        "portfolio,{columns}",
+        "auto,2026-01-31,2026-01-31,100,33,67,33",
+        "auto,2026-02-01,2026-02-28,100,33,100,0",
+        "auto,2026-03-01,2026-03-10,100,0,100,0",
+        "home,2026-01-31,2026-01-31,125000,329,10199,114801",
+        "home,2026-02-01,2026-02-28,125000,9212,19411,105589",
+        "home,2026-03-01,2026-03-10,125000,4909,24320,100680",
+      ])
+  })
+}
+
+test "a whole book earns all of its premium in the end" with scenarios {
+  with_tool(() => {
+    expect run_command(
+      "portfolios book.csv --from 2026-01-01 --to 2026-12-31 --by range --combined"
+    ) == printed(["portfolio,{columns}", "all,2026-01-01,2026-12-31,125100,125100,125100,0"])
+  })
+}
+
+// A few policies of a few portfolios, with terms around the end of February 2028.
+data Drawn { is_home: Bool, premium: u32, start: i8, extra_days: u8 }
+
+fn near_leap_day(offset: Int) -> Date { Date.from_day_number(21_243 + offset) }
+
+type Usd = Decimal(2)
+
+// Splits each premium with the standard library's rounding, and none of the program's code.
+fn model_earned(book: [Drawn], first: Int, last: Int) -> Int {
+  var total = 0
+  for policy in book {
+    weights = List.filled(1 + Int(policy.extra_days), 1)
+    amounts = Usd.units(policy.premium).split_by_weights(weights) else panic("they're positive")
+    for at, amount in amounts {
+      if first <= policy.start + at <= last { total += amount.units }
+    }
+  }
+
+  total
+}
+
+fn model_rows(name: Str, book: [Drawn], from: Int, to: Int) -> List<Text> {
+  written = book.sum(policy => Int(policy.premium))
+  var rows = List<Text>(), first = from
+  for last in from..=to {
+    if last < to and near_leap_day(last + 1).day != 1 { continue }
+    to_date = model_earned(book, -128, last)
+    amounts = "{written},{model_earned(book, first, last)},{to_date},{written - to_date}"
+    rows.push("{name},{near_leap_day(first)},{near_leap_day(last)},{amounts}")
+    first = last + 1
+  }
+
+  rows
+}
+
+test "both reports match a simple model" (book: List<Drawn>, from: i8, extra_days: u8)
+    with scenarios {
+  var input = "policy,portfolio,premium_cents,effective,expiry\n"
+  var by_policy: List<Text> = ["policy,{columns}"]
+  var by_portfolio: List<Text> = ["portfolio,{columns}"]
+  to = Int(from) + extra_days
+  for at, policy in book {
+    term =
+      "{near_leap_day(policy.start)},{near_leap_day(Int(policy.start) + 1 + policy.extra_days)}"
+    input.add("{at},{if policy.is_home { "home" } else { "auto" }},{policy.premium},{term}\n")
+    by_policy.append(model_rows("{at}", [policy], from, to))
+  }
+
+  for name in ["auto", "home"] {
+    members = book.filter(policy => policy.is_home == (name == "home"))
+    if not members.is_empty() { by_portfolio.append(model_rows(name, members, from, to)) }
+  }
+
+  options = "- --from {near_leap_day(from)} --to {near_leap_day(to)} --by month"
+  with_tool(() => {
+    expect run_command("policies {options}", input)
+      == CommandResult { stdout: by_policy.join("\n") + "\n" }
+    expect run_command("portfolios {options}", input)
+      == CommandResult { stdout: by_portfolio.join("\n") + "\n" }
+  })
+}
+
 test "a bad row means no report at all" with scenarios {
   with_tool(() => {
     expect run_command(

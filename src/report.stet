@@ -1,5 +1,5 @@
 // Writes statements as CSV.
-import ./book { Entry }
+import ./book { Entry, Portfolio }
 import ./periods { Periods }
 import ./policy { Policy }
 import ./statement { Method }
@@ -17,6 +17,12 @@ pub fn Report.new(take periods: Periods, method: Method) -> Report {
 pub fn Report.write_policies<E>(self, entries: [Entry], write: fn([u8]) fails E) {
   write("policy,{figure_columns}\n")
   for entry in entries { write(@rows(entry.id, [entry.policy])) }
+}
+
+// Writes a row for each portfolio and period.
+pub fn Report.write_portfolios<E>(self, portfolios: [Portfolio], write: fn([u8]) fails E) {
+  write("portfolio,{figure_columns}\n")
+  for portfolio in portfolios { write(@rows(portfolio.name, portfolio.policies)) }
 }
 
 fn Report.rows(self, name: Str, policies: [Policy]) -> Text {
