@@ -4,6 +4,7 @@ import io
 import system
 import time { Date }
 import ./book { Entry, InvalidBook, Portfolio }
+import ./generate
 import ./periods { Periods, Step }
 import ./report { Report }
 import ./statement { Method }
@@ -12,6 +13,7 @@ import ./statement { Method }
 type Command =
   | policies(book: cli.FileOrDash, PolicyOptions)       // report on each policy
   | portfolios(book: cli.FileOrDash, PortfolioOptions)  // roll each portfolio up by month
+  | generate(policies: Size, GenerateOptions)           // print a made-up book
 
 data PolicyOptions {
   from: Date,                       // the first as-of date, as YYYY-MM-DD
@@ -28,7 +30,12 @@ data PortfolioOptions {
   combined: Bool,                   // treat the whole book as one portfolio
 } where from <= to, "--from is after --to"
 
+data GenerateOptions {
+  seed: Int = 1,  // the same seed gives the same book
+}
+
 Command is cli.Cli
+GenerateOptions is cli.Cli
 
 PortfolioOptions is cli.Cli {
   from as "--from DATE", to as "--to DATE", step as "--by", method as "--method"
@@ -66,6 +73,7 @@ fn run(command: Command) {
       Report(Periods(options.from, options.to, options.step), options.method)
         .write_portfolios(portfolios, print)
     }
+    :generate(size, options) => generate.write_book(size, options.seed, print)
   }
 }
 

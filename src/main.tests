@@ -132,6 +132,12 @@ test "both reports match a simple model" (book: List<Drawn>, from: i8, extra_day
   })
 }
 
+test "generate prints a book" with scenarios {
+  with_tool(() => {
+    expect run_command("generate 3 --seed 7").stdout.bytes == generate.book_bytes(3, seed: 7)
+  })
+}
+
 test "a bad row means no report at all" with scenarios {
   with_tool(() => {
     expect run_command(
