@@ -1,12 +1,17 @@
 // Reads a book of policies from CSV.
 import csv
+import parallel
 import time { Date }
+import csv/split
 import ./policy { Cents, Policy }
 
 // The portfolio of every policy in a book that has no portfolio column.
-pub const whole_book = "all"
+const whole_book = "all"
 
-pub data Entry { id: Text, portfolio: Text, policy: Policy }
+const default_piece_bytes = 1 << 20
+const line_breaks = ascii_set("\r\n")
+
+data Entry { id: Str, portfolio: Str, policy: Policy }
 
 pub data InvalidBook { line: Int, problem: Problem }
 
@@ -30,10 +35,18 @@ pub fn Problem.message(self) -> Text {
 }
 
 // Where each field is in a row.
-type Columns { id: Size, portfolio: Size?, premium: Size, effective: Size, expiry: Size }
+type Columns {
+  count: Size,
+  id: Size,
+  portfolio: Size?,
+  premium: Size,
+  effective: Size,
+  expiry: Size,
+}
 
 fn Columns.new(names: [Text]) -> Columns {
   Columns {
+    count: names.size,
     id: find_column(names, "policy"),
     portfolio: names.find("portfolio"),
     premium: find_column(names, "premium_cents"),
@@ -46,12 +59,15 @@ fn find_column(names: [Text], name: Str) -> Size {
   names.find_where(each => each == name) else fail Problem.missing_column(name)
 }
 
-fn parse_policy(premium_cell: Str, effective_cell: Str, expiry_cell: Str) -> Policy {
-  premium: Cents = premium_cell.parse_digits(10) else fail Problem.bad_premium
-  effective = (Date.parse(effective_cell) else fail Problem.bad_date("effective")).day_number()
-  expiry = (Date.parse(expiry_cell) else fail Problem.bad_date("expiry")).day_number()
+fn Columns.entry(self, row: [Text]) -> Entry {
+  if row.size != @count { fail Problem.not_csv(:wrong_cell_count) }
+  premium: Cents = row[@premium].parse_digits(10) else fail Problem.bad_premium
+  effective = (Date.parse(row[@effective]) else fail Problem.bad_date("effective")).day_number()
+  expiry = (Date.parse(row[@expiry]) else fail Problem.bad_date("expiry")).day_number()
   if expiry <= effective { fail Problem.empty_term }
-  Policy { premium, effective, expiry }
+
+  portfolio = if @portfolio is some(at) { row[at][..] } else { whole_book }
+  Entry { id: row[@id], portfolio, policy: Policy { premium, effective, expiry } }
 }
 
 fn as_text(bytes: [u8]) -> Str {
@@ -66,49 +82,101 @@ fn as_text(bytes: [u8]) -> Str {
   }
 }
 
-// Returns every policy of the book in order, or fails at a bad row.
-pub fn parse(bytes: [u8]) -> List<Entry> {
+// Cuts the text between rows. The header is in the first piece. Each later piece begins with the
+// line break before its first row, so that its reader can't drop a byte-order mark from a cell.
+fn piece_bounds(text: Str, piece_bytes: Size) -> List<(Size, Size)> {
+  header_start = text.skip(text.size - text.trim_prefix("\u{feff}").size, line_breaks)
+  var bounds = List<(Size, Size)>(), start: Size = 0
+  for end in split.split_offsets(text.bytes, piece_bytes) {
+    if end <= header_start { continue }
+    bounds.push((start, end))
+    start = end - 1
+  }
+
+  bounds.push((start, text.size))
+  bounds
+}
+
+// A problem on a line of the piece that begins at `start`.
+type InvalidPiece { start: Size, line: Size, problem: Problem }
+
+// Reads the book's pieces on all cores, each into its own copy of `empty`, and returns those in
+// order. It fails at the first bad row.
+fn read_pieces<T: Owned + Copy>(
+  bytes: [u8],
+  piece_bytes: Size,
+  empty: T,
+  add: pure fn(edit T, Entry),
+) -> List<T> {
   text = as_text(bytes)
-  var rows = csv.named_reader(text, ',') catch e {
+  header = csv.named_reader(text, ',') catch e {
     fail InvalidBook { line: e.line, problem: :not_csv(e.kind) }
   }
 
-  columns = Columns(rows.names) catch problem { fail InvalidBook { line: 1, problem } }
+  columns = Columns(header.names) catch problem { fail InvalidBook { line: header.line, problem } }
 
-  var entries = List<Entry>()
-  loop {
-    has_row = rows.next() catch e { fail InvalidBook { line: e.line, problem: :not_csv(e.kind) } }
-    if not has_row { return entries }
+  parallel.map(piece_bounds(text, piece_bytes), ((start, end)) => {
+    var rows = csv.reader(text[start..end], ','), result = copy empty, is_header = start == 0
+    loop {
+      has_row = rows.next() catch e {
+        fail InvalidPiece { start, line: e.line, problem: :not_csv(e.kind) }
+      }
 
-    row = rows.row
-    policy = parse_policy(
-      row[columns.premium],
-      row[columns.effective],
-      row[columns.expiry],
-    ) catch problem {
-      fail InvalidBook { line: rows.line, problem }
+      if not has_row { return result }
+      if replace(edit is_header, false) { continue }
+
+      entry = columns.entry(rows.row) catch problem {
+        fail InvalidPiece { start, line: rows.line, problem }
+      }
+
+      add(edit result, entry)
     }
-
-    portfolio = if columns.portfolio is some(at) { row[at][..] } else { whole_book }
-    entries.push(Entry { id: row[columns.id], portfolio, policy })
+  }) catch e {
+    fail InvalidBook { line: text[..e.start].count("\n") + e.line, problem: e.problem }
   }
+}
+
+// Some consecutive policies of a book. Their ids are packed into one text, to save memory.
+pub type Listing {
+  pub readonly policies: List<Policy> = [],
+  ids: Text = "",
+  id_ends: List<Size> = [0],
+}
+
+fn Listing.add(edit self, entry: Entry) {
+  @policies.push(entry.policy)
+  @ids.add(entry.id)
+  @id_ends.push(@ids.size)
+}
+
+pub fn Listing.id(self, at: Size) -> Str { @ids[@id_ends[at]..@id_ends[at + 1]] }
+
+// Returns every policy of the book, in order.
+pub fn read_policies(bytes: [u8], piece_bytes: Size = default_piece_bytes) -> List<Listing> {
+  read_pieces(bytes, piece_bytes, Listing {}, (edit listing, entry) => listing.add(entry))
 }
 
 pub data Portfolio { name: Text, policies: List<Policy> }
 
-// Groups the policies by portfolio, in order of name.
-pub fn portfolios(entries: [Entry]) -> List<Portfolio> {
+// Returns the book's portfolios in order of name. If they're combined, there's just one.
+pub fn read_portfolios(
+  bytes: [u8],
+  are_combined: Bool,
+  piece_bytes: Size = default_piece_bytes,
+) -> List<Portfolio> {
+  pieces = read_pieces(bytes, piece_bytes, Map<Text, List<Policy>>(), (edit groups, entry) => {
+    name = if are_combined { whole_book } else { entry.portfolio }
+    groups.get_or_insert(name, []).push(entry.policy)
+  })
+
   var by_name = Map<Text, List<Policy>>()
-  for entry in entries {
-    by_name.get_or_insert(entry.portfolio, []).push(entry.policy)
+  if are_combined { by_name[whole_book] = [] }
+  for groups in take pieces {
+    for name, policies in groups { by_name.get_or_insert(name, []).extend(policies) }
   }
 
-  var groups = by_name.map((name, policies) => Portfolio { name, policies })
-  groups.sort_by(group => group.name[..])
-  groups
-}
-
-// Puts every policy in one portfolio.
-pub fn combined(entries: [Entry]) -> Portfolio {
-  Portfolio { name: whole_book, policies: entries.map(entry => entry.policy) }
+  var portfolios = List<Portfolio>()
+  for name, policies in take by_name { portfolios.push(Portfolio { name, policies }) }
+  portfolios.sort_by(portfolio => portfolio.name[..])
+  portfolios
 }

@@ -1,7 +1,15 @@
 const header = "policy,premium_cents,effective,expiry\n"
 
-fn refusal(bytes: [u8]) -> Text {
-  _ = parse(bytes) catch e { return "{e.line}: {e.problem.message()}" }
+data Row { id: Text, portfolio: Text, policy: Policy }
+
+fn parse(bytes: [u8], piece_bytes: Size = default_piece_bytes) -> List<Row> {
+  read_pieces(bytes, piece_bytes, List<Row>(), (edit rows, entry) => {
+    rows.push(Row { id: entry.id, portfolio: entry.portfolio, policy: entry.policy })
+  }).flat_map(rows => rows)
+}
+
+fn refusal(bytes: [u8], piece_bytes: Size = default_piece_bytes) -> Text {
+  _ = parse(bytes, piece_bytes) catch e { return "{e.line}: {e.problem.message()}" }
   "accepted"
 }
 
@@ -10,12 +18,12 @@ test "columns are found by name, and others are ignored" {
     + "1970-01-04,Ann,home,1970-01-01,\"a,\n\"\"1\",100\r\n\r\n"
     + "1970-01-01,Bo,auto,1969-12-31,b,0"
   expect parse(text) == [
-    Entry {
+    Row {
       id: "a,\n\"1",
       portfolio: "home",
       policy: Policy { premium: 100, effective: 0, expiry: 3 },
     },
-    Entry { id: "b", portfolio: "auto", policy: Policy { premium: 0, effective: -1, expiry: 0 } },
+    Row { id: "b", portfolio: "auto", policy: Policy { premium: 0, effective: -1, expiry: 0 } },
   ]
 }
 
@@ -57,9 +65,34 @@ test "a file that isn't a book is refused" {
   expect refusal(concat([header, "\n", [0xff]])) == "3: the text isn't UTF-8"
 }
 
-test "a damaged book is read or refused, without a panic" (position: u16, new_byte: u8?) {
-  var bytes = concat([header, "\"a\",100,2026-01-01,2027-01-01\r\nb,5,2026-02-28,2026-03-01\n"])
+const awkward_book = "\u{feff}\n\r\npolicy,premium_cents,effective,expiry,portfolio\n"
+  + "\"a\n\"\"\",100,2026-01-01,2027-01-01,home\r\n\n"
+  + "\u{feff}b,5,2026-02-28,2026-03-01,auto\n"
+  + ",7,2026-02-28,2026-03-01,home\n"
+
+test "it doesn't matter where a book is cut into pieces" {
+  piece_bytes = each(1..awkward_book.size + 2)
+  ids = read_policies(awkward_book, piece_bytes)
+    .flat_map(listing => List.filled_by(listing.policies.size, at => "{listing.id(at)}"))
+  expect ids == ["a\n\"", "\u{feff}b", ""]
+
+  portfolios = read_portfolios(awkward_book, are_combined: false, piece_bytes: piece_bytes)
+  expect portfolios.map(each => "{each.name} {each.policies.map(policy => policy.premium)}")
+    == ["auto [5]", "home [100, 7]"]
+  expect refusal(awkward_book + "c,1,2026-01-01,2026-01-01,home\nd\n", piece_bytes)
+    == "9: expiry must be later than effective"
+}
+
+test "a damaged book is read or refused in the same way, however it's cut" (
+  position: u16,
+  new_byte: u8?,
+  extra_bytes: u8,
+) {
+  var bytes = copy awkward_book.bytes
   at = Int(position) % bytes.size
   if new_byte is some(byte) { bytes[at] = byte } else { bytes.truncate(at) }
-  _ = refusal(bytes)
+
+  piece_bytes = 1 + Int(extra_bytes) % 64
+  expect refusal(bytes, piece_bytes) == refusal(bytes)
+  if refusal(bytes) == "accepted" { expect parse(bytes, piece_bytes) == parse(bytes) }
 }

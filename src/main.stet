@@ -3,7 +3,7 @@ import cli
 import io
 import system
 import time { Date }
-import ./book { Entry, InvalidBook, Portfolio }
+import ./book { InvalidBook }
 import ./generate
 import ./periods { Periods, Step }
 import ./report { Report }
@@ -52,24 +52,17 @@ fn print(bytes: [u8]) {
 
 type OutputLost { reason: io.Error }
 
-fn read_book(file: cli.FileOrDash) -> List<Entry> {
-  book.parse(io.reader_or_stdin(file.path()).read_all())
-}
+fn read(file: cli.FileOrDash) -> List<u8> { io.reader_or_stdin(file.path()).read_all() }
 
 fn run(command: Command) {
   match command {
     :policies(file, options) => {
+      listings = book.read_policies(read(file))
       Report(Periods(options.from, options.to, options.step), options.method)
-        .write_policies(read_book(file), print)
+        .write_policies(listings, print)
     }
     :portfolios(file, options) => {
-      entries = read_book(file)
-      portfolios: List<Portfolio> = if options.combined {
-        [book.combined(entries)]
-      } else {
-        book.portfolios(entries)
-      }
-
+      portfolios = book.read_portfolios(read(file), options.combined)
       Report(Periods(options.from, options.to, options.step), options.method)
         .write_portfolios(portfolios, print)
     }

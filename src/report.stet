@@ -1,10 +1,15 @@
 // Writes statements as CSV.
-import ./book { Entry, Portfolio }
+import parallel
+import ./book { Listing, Portfolio }
 import ./periods { Periods }
 import ./policy { Policy }
 import ./statement { Method }
 
 const figure_columns = "from,to,written_cents,earned_cents,earned_to_date_cents,unearned_cents"
+
+// The rows are formatted on all cores, in jobs of about this size, and written a batch at a time.
+const rows_per_job = 1024
+const jobs_per_batch = 64
 
 pub type Report { periods: Periods, method: Method, span_cells: List<Text> }
 
@@ -14,26 +19,61 @@ pub fn Report.new(take periods: Periods, method: Method) -> Report {
 }
 
 // Writes a row for each policy and period, in the book's order.
-pub fn Report.write_policies<E>(self, entries: [Entry], write: fn([u8]) fails E) {
+pub fn Report.write_policies<E>(self, listings: [Listing], write: fn([u8]) fails E) {
   write("policy,{figure_columns}\n")
-  for entry in entries { write(@rows(entry.id, [entry.policy])) }
+  for listing in listings {
+    @write_each(listing.policies.size, write, (edit out, at) => {
+      @add_rows(edit out, listing.id(at), listing.policies[at..at + 1])
+    })
+  }
 }
 
 // Writes a row for each portfolio and period.
 pub fn Report.write_portfolios<E>(self, portfolios: [Portfolio], write: fn([u8]) fails E) {
   write("portfolio,{figure_columns}\n")
-  for portfolio in portfolios { write(@rows(portfolio.name, portfolio.policies)) }
+  @write_each(portfolios.size, write, (edit out, at) => {
+    @add_rows(edit out, portfolios[at].name, portfolios[at].policies)
+  })
 }
 
-fn Report.rows(self, name: Str, policies: [Policy]) -> Text {
-  var text = ""
-  for at, row in statement.figures(policies, @periods, @method) {
-    add_cell(edit text, name)
-    text.add(",{@span_cells[at]},")
-    text.add("{row.written},{row.earned},{row.earned_to_date},{row.unearned}\n")
-  }
+// Writes the rows that `add_item` makes for each of `count` policies or portfolios, in order.
+fn Report.write_each<E>(
+  self,
+  count: Size,
+  write: fn([u8]) fails E,
+  add_item: pure fn(edit Text, Size),
+) {
+  // A few large portfolios get a job each, though they have few rows.
+  job_size = min(rows_per_job.ceil_div(@span_cells.size), max(count / jobs_per_batch, 1))
+  for first in 0..count by job_size * jobs_per_batch {
+    jobs = min((count - first).ceil_div(job_size), jobs_per_batch)
+    texts = parallel.filled_by(jobs, job => {
+      start = first + job * job_size
+      var out = ""
+      for at in start..min(start + job_size, count) { add_item(edit out, at) }
+      out
+    })
 
-  text
+    for text in texts { write(text) }
+  }
+}
+
+fn Report.add_rows(self, edit out: Text, name: Str, policies: [Policy]) {
+  for at, row in statement.figures(policies, @periods, @method) {
+    add_cell(edit out, name)
+    out.add(",{@span_cells[at]}")
+    for amount in [row.written, row.earned, row.earned_to_date, row.unearned] {
+      out.push(',')
+      add_amount(edit out, amount)
+    }
+
+    out.push('\n')
+  }
+}
+
+// Nearly every amount fits in an Int, which is several times as quick to print.
+fn add_amount(edit out: Text, amount: i128) {
+  if Int.of(amount) is some(cents) { out.add_int(cents) } else { out.add("{amount}") }
 }
 
 const needs_quotes = ascii_set(",\"\r\n")
