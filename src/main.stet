@@ -3,6 +3,7 @@ import cli
 import io
 import system
 import time { Date }
+import ./bench
 import ./book { InvalidBook }
 import ./generate
 import ./periods { Periods, Step }
@@ -14,6 +15,7 @@ type Command =
   | policies(book: cli.FileOrDash, PolicyOptions)       // report on each policy
   | portfolios(book: cli.FileOrDash, PortfolioOptions)  // roll each portfolio up by month
   | generate(policies: Size, GenerateOptions)           // print a made-up book
+  | bench(BenchOptions)                                 // time both methods on made-up books
 
 data PolicyOptions {
   from: Date,                       // the first as-of date, as YYYY-MM-DD
@@ -34,7 +36,15 @@ data GenerateOptions {
   seed: Int = 1,  // the same seed gives the same book
 }
 
+data BenchOptions {
+  up_to: BookSize = 1_000_000,  // the number of policies in the largest book
+  seed: Int = 1,                // the same seed gives the same books
+}
+
+type BookSize = Size where it >= 1
+
 Command is cli.Cli
+BenchOptions is cli.Cli
 GenerateOptions is cli.Cli
 
 PortfolioOptions is cli.Cli {
@@ -67,6 +77,7 @@ fn run(command: Command) {
         .write_portfolios(portfolios, print)
     }
     :generate(size, options) => generate.write_book(size, options.seed, print)
+    :bench(options) => bench.run(options.up_to, options.seed, print)
   }
 }
 

@@ -138,6 +138,16 @@ test "generate prints a book" with scenarios {
   })
 }
 
+// The simulated clock stands still, so test/run.sh checks for real times.
+test "bench has a row for each job, and needs a policy to time" with scenarios {
+  with_tool(() => {
+    result = run_command("bench --up-to 5")
+    expect result.exit_code == 0
+    expect result.stdout.contains(" 5  roll-up ") and result.stdout.contains(" 5  close ")
+    expect run_command("bench --up-to 0").exit_code == 2
+  })
+}
+
 test "a bad row means no report at all" with scenarios {
   with_tool(() => {
     expect run_command(

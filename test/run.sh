@@ -23,3 +23,8 @@ if [ -w /dev/full ]; then
   [ "$code" = 3 ]
   grep -q 'the output is incomplete' err
 fi
+
+# Each size has a time per policy for both jobs and both methods.
+"$PROGRAM" bench --up-to 10000 > out
+[ "$(awk '($2 == "roll-up" || $2 == "close") && $3 > 0 && $4 > 0' out | wc -l)" -eq 4 ]
+grep -q 'the same figures' out
