@@ -1,4 +1,5 @@
 // The fast method, which answers from running totals and never visits a policy's days.
+import ./model
 import ./periods { Periods }
 import ./policy { Cents, Day, Policy }
 import ./walk
@@ -7,6 +8,7 @@ import ./walk
 // so their running total has a closed form.
 pub fn earned_as_of(policy: Policy, as_of: Day) -> Cents {
   claim same as walk.earned_as_of
+  claim result == model.earned(policy, as_of)
 
   split = policy.split()
   days = (as_of + 1 - policy.effective).clamp(0, policy.term())
@@ -21,7 +23,9 @@ pub fn earned_as_of(policy: Policy, as_of: Day) -> Cents {
 
 // What the policies have earned together as of each of the dates.
 pub fn totals(policies: [Policy], periods: Periods) -> List<i128> {
-  tested claim same as walk.totals
+  claim same as walk.totals
+  claim result.size == periods.dates.size
+  claim every at, date in periods.dates { result[at] == model.total_earned(policies, date) }
 
   dates = periods.dates[..]
   opening = dates[0]
@@ -37,8 +41,16 @@ pub fn totals(policies: [Policy], periods: Periods) -> List<i128> {
 }
 
 fn total_as_of(policies: [Policy], as_of: Day) -> i128 {
+  claim result == model.total_earned(policies, as_of)
+
   var total = i128(0)
-  for policy in policies { total += earned_as_of(policy, as_of) }
+  for done, policy in policies {
+    invariant total == model.total_earned(policies[..done], as_of)
+    invariant 0 <= total <= done * Int.max_value()
+
+    total += earned_as_of(policy, as_of)
+  }
+
   total
 }
 
@@ -46,16 +58,34 @@ fn total_as_of(policies: [Policy], as_of: Day) -> i128 {
 // changes gives each day's amount, and summing those amounts gives the running total.
 fn prefix_sums(policies: [Policy], opening: Day, closing: Day) -> List<i128> {
   require opening <= closing
+  claim result.size == closing - opening + 1
+  claim every n, total in result { total == model.total_earned(policies, opening + n) }
 
   days = closing - opening
   var changes = List.filled(days + 1, i128(0)), total = i128(0)
-  for policy in policies {
+  for done, policy in policies {
+    invariant changes.size == days + 1
+    invariant total == model.total_earned(policies[..done], opening)
+    invariant 0 <= total <= done * Int.max_value()
+    invariant every n in 0..days + 1 { -done * max_change <= changes[n] <= done * max_change }
+    invariant every n in 0..days { changes[n] == total_change(policies[..done], opening + 1, n) }
+
     total += earned_as_of(policy, opening)
     add_changes(edit changes, policy, opening + 1)
   }
 
   var running: List<i128> = [total], daily_amount = i128(0)
-  for change in changes[..days] {
+  for at, change in changes[..days] {
+    invariant running.size == at + 1
+    invariant total == model.total_earned(policies, opening + at)
+    invariant daily_amount == if at == 0 { 0 } else { model.total_amount(policies, opening + at) }
+    invariant every n, each in running { each == model.total_earned(policies, opening + n) }
+
+    proof changes_add_up(policies, opening + 1, at)
+    proof model.one_more_day(policies, opening + at + 1)
+    proof model.earned_is_within_written(policies, opening + at)
+    proof model.earned_is_within_written(policies, opening + at + 1)
+
     daily_amount += change
     total += daily_amount
     running.push(total)
@@ -69,6 +99,12 @@ fn prefix_sums(policies: [Policy], opening: Day, closing: Day) -> List<i128> {
 // put on its first day, and one after the range in the last slot, which nothing reads.
 inline fn add_changes(edit changes: [i128], policy: Policy, first_day: Int) {
   require changes.size >= 1
+  claim changes.size == (old changes).size
+  claim every n in 0..changes.size - 1 {
+    changes[n] == (old changes)[n] + change_on(policy, first_day, n)
+  }
+
+  claim every n in 0..changes.size { -max_change <= changes[n] - (old changes)[n] <= max_change }
 
   split = policy.split()
   start = policy.effective - first_day
@@ -76,4 +112,22 @@ inline fn add_changes(edit changes: [i128], policy: Policy, first_day: Int) {
   changes[start.clamp(0, last)] += i128(split.base) + 1
   changes[(start + split.spare).clamp(0, last)] -= 1
   changes[(start + policy.term()).clamp(0, last)] -= split.base
+}
+
+// No policy moves a slot by more, so no book that fits in memory can overflow one.
+const max_change = i128(1) << 64
+
+spec fn change_on(policy: Policy, first_day: Int, n: Int) -> Int {
+  model.amount(policy, first_day + n)
+    - if n == 0 { 0 } else { model.amount(policy, first_day + n - 1) }
+}
+
+spec fn total_change(policies: [Policy], first_day: Int, n: Int) -> Int {
+  policies.sum(policy => change_on(policy, first_day, n))
+}
+
+proof fn changes_add_up(policies: [Policy], first_day: Int, n: Int) {
+  claim total_change(policies, first_day, n)
+    == model.total_amount(policies, first_day + n)
+      - if n == 0 { 0 } else { model.total_amount(policies, first_day + n - 1) }
 }

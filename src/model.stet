@@ -1,0 +1,46 @@
+// What the figures mean, in terms of the daily amounts. Only claims use this module.
+import ./policy { Policy }
+
+// The sum of the policy's amounts on `day` and all earlier days.
+pub spec fn earned(policy: Policy, day: Int) -> Int {
+  claim result
+    == policy.split().base * days_earned(policy, day)
+      + min(days_earned(policy, day), policy.split().spare)
+  claim 0 <= result <= policy.premium
+  decreases day - policy.effective + 1
+
+  if day < policy.effective { return 0 }
+  earned(policy, day - 1) + amount(policy, day)
+}
+
+pub spec fn days_earned(policy: Policy, day: Int) -> Int {
+  max(0, min(day + 1, policy.expiry) - policy.effective)
+}
+
+pub spec fn amount(policy: Policy, day: Int) -> Int {
+  if policy.effective <= day < policy.expiry { policy.amount_on(day) } else { 0 }
+}
+
+pub spec fn total_written(policies: [Policy]) -> Int { policies.sum(policy => policy.premium) }
+
+pub spec fn total_earned(policies: [Policy], day: Int) -> Int {
+  policies.sum(policy => earned(policy, day))
+}
+
+pub spec fn total_amount(policies: [Policy], day: Int) -> Int {
+  policies.sum(policy => amount(policy, day))
+}
+
+pub proof fn one_more_day(policies: [Policy], day: Int) {
+  claim total_earned(policies, day) == total_earned(policies, day - 1) + total_amount(policies, day)
+}
+
+pub proof fn earned_is_within_written(policies: [Policy], day: Int) {
+  claim 0 <= total_earned(policies, day) <= total_written(policies)
+  claim total_written(policies) <= policies.size * Int.max_value()
+}
+
+pub proof fn earned_never_falls(policies: [Policy], day: Int, later: Int) {
+  require day <= later
+  claim total_earned(policies, day) <= total_earned(policies, later)
+}
