@@ -16,6 +16,7 @@ pub type Periods { pub readonly dates: List<Day> }
 // The range includes both `from` and `to`, and cuts short a month that it covers only part of.
 pub fn Periods.new(from: Date, to: Date, step: Step) -> Periods {
   require from.day_number() <= to.day_number()
+  claim result.dates.first() == from.day_number() - 1 and result.dates.last() == to.day_number()
 
   var dates: List<Day> = [from.day_number() - 1]
   for day in from.day_number()..to.day_number() {

@@ -1,4 +1,5 @@
 // The earned and unearned premium of some policies, in each period of a range.
+import ./model
 import ./periods { Periods }
 import ./policy { Policy }
 import ./running
@@ -11,6 +12,32 @@ pub data Figures { written: i128, earned: i128, earned_to_date: i128, unearned: 
 
 // Returns the figures for each period, for all of the policies together.
 pub fn figures(policies: [Policy], periods: Periods, method: Method) -> List<Figures> {
+  claim result.size == periods.dates.size - 1
+
+  // Whichever method is used, each figure is a sum of the policies' own amounts.
+  claim every at, row in result {
+    row.written == model.total_written(policies)
+      and row.earned_to_date == model.total_earned(policies, periods.dates[at + 1])
+      and row.earned == row.earned_to_date - model.total_earned(policies, periods.dates[at])
+  }
+
+  // Every cent is accounted for, and no figure is negative.
+  claim every row in result { row.earned_to_date + row.unearned == row.written }
+  claim every row in result { 0 <= row.earned <= row.earned_to_date and row.unearned >= 0 }
+
+  prove every date in periods.dates {
+    0 <= model.total_earned(policies, date) <= model.total_written(policies)
+  } by {
+    model.earned_is_within_written(policies, date)
+  }
+
+  prove every at in 1..periods.dates.size {
+    model.total_earned(policies, periods.dates[at - 1])
+      <= model.total_earned(policies, periods.dates[at])
+  } by {
+    model.earned_never_falls(policies, periods.dates[at - 1], periods.dates[at])
+  }
+
   written = policies.sum(policy => i128(policy.premium))
   totals = match method {
     :running_total => running.totals(policies, periods)
