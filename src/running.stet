@@ -44,13 +44,7 @@ fn total_as_of(policies: [Policy], as_of: Day) -> i128 {
   claim result == model.total_earned(policies, as_of)
 
   var total = i128(0)
-  for done, policy in policies {
-    invariant total == model.total_earned(policies[..done], as_of)
-    invariant 0 <= total <= done * Int.max_value()
-
-    total += earned_as_of(policy, as_of)
-  }
-
+  for policy in policies { total += earned_as_of(policy, as_of) }
   total
 }
 

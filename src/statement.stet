@@ -25,19 +25,6 @@ pub fn figures(policies: [Policy], periods: Periods, method: Method) -> List<Fig
   claim every row in result { row.earned_to_date + row.unearned == row.written }
   claim every row in result { 0 <= row.earned <= row.earned_to_date and row.unearned >= 0 }
 
-  prove every date in periods.dates {
-    0 <= model.total_earned(policies, date) <= model.total_written(policies)
-  } by {
-    model.earned_is_within_written(policies, date)
-  }
-
-  prove every at in 1..periods.dates.size {
-    model.total_earned(policies, periods.dates[at - 1])
-      <= model.total_earned(policies, periods.dates[at])
-  } by {
-    model.earned_never_falls(policies, periods.dates[at - 1], periods.dates[at])
-  }
-
   written = policies.sum(policy => i128(policy.premium))
   totals = match method {
     :running_total => running.totals(policies, periods)

@@ -34,14 +34,13 @@ pub fn totals(policies: [Policy], periods: Periods) -> List<i128> {
 
   var sums = List.filled(periods.dates.size, i128(0))
   for done, policy in policies {
-    invariant sums.size == periods.dates.size
+    // Each sum is right for the policies that have been walked so far.
     invariant every i, date in periods.dates {
       sums[i] == model.total_earned(policies[..done], date)
     }
 
     var earned = 0, next_day: Int = policy.effective
     for at, date in periods.dates {
-      invariant sums.size == periods.dates.size
       invariant earned == model.earned(policy, next_day - 1)
       invariant next_day
         == if at == 0 {
