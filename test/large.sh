@@ -1,0 +1,35 @@
+#!/bin/sh
+# Closes a book of two million policies with the built program, $PROGRAM, in an empty folder.
+set -eu
+
+"$PROGRAM" generate 2000000 > book.csv
+
+# Runs a report on the book, or on standard input, for part of a year.
+report() { "$PROGRAM" "$@" --from 2026-02-10 --to 2026-11-20; }
+
+# Adds up a column. These totals are small enough for awk's floats to hold exactly.
+total() { awk -F, -v column="$1" 'NR > 1 { sum += $column } END { printf "%.0f", sum }' "$2"; }
+
+# The two methods print the same reports, and a pipe is as good as a file.
+report portfolios book.csv > portfolios.csv
+cat book.csv | report portfolios - --method day-by-day | cmp - portfolios.csv
+report policies book.csv > policies.csv
+report policies book.csv --method day-by-day | cmp - policies.csv
+
+# Every policy is there, in order, and the policies add up to the portfolios.
+[ "$(cut -d, -f1 book.csv | cksum)" = "$(cut -d, -f1 policies.csv | cksum)" ]
+[ "$(total 5 policies.csv)" = "$(total 5 portfolios.csv)" ]
+
+# Over all the dates there are, exactly the written premium is earned.
+written=$(total 3 book.csv)
+"$PROGRAM" portfolios book.csv --from 0000-01-01 --to 9999-12-31 --combined > months.csv
+[ "$(total 5 months.csv)" = "$written" ]
+[ "$(tail -n 1 months.csv)" = "all,9999-12-01,9999-12-31,$written,0,$written,0" ]
+
+# A bad row at the very end is found before anything is printed.
+echo 'X,auto,-1,2026-01-01,2027-01-01' >> book.csv
+code=0
+report policies book.csv > out 2> err || code=$?
+[ "$code" = 1 ]
+[ ! -s out ]
+grep -q 'line 2000002: premium_cents' err
