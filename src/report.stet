@@ -10,6 +10,7 @@ const figure_columns = "from,to,written_cents,earned_cents,earned_to_date_cents,
 // The rows are formatted on all cores, in jobs of about this size, and written a batch at a time.
 const rows_per_job = 1024
 const jobs_per_batch = 64
+const max_rows_per_batch = 1 << 20
 
 pub type Report { periods: Periods, method: Method, span_cells: List<Text> }
 
@@ -45,8 +46,11 @@ fn Report.write_each<E>(
 ) {
   // A few large portfolios get a job each, though they have few rows.
   job_size = min(rows_per_job.ceil_div(@span_cells.size), max(count / jobs_per_batch, 1))
-  for first in 0..count by job_size * jobs_per_batch {
-    jobs = min((count - first).ceil_div(job_size), jobs_per_batch)
+
+  // With thousands of years of days, 64 items' rows wouldn't fit in memory together.
+  max_jobs = (max_rows_per_batch / (job_size * @span_cells.size)).clamp(1, jobs_per_batch)
+  for first in 0..count by job_size * max_jobs {
+    jobs = min((count - first).ceil_div(job_size), max_jobs)
     texts = parallel.filled_by(jobs, job => {
       start = first + job * job_size
       var out = ""

@@ -26,6 +26,11 @@ written=$(total 3 book.csv)
 [ "$(total 5 months.csv)" = "$written" ]
 [ "$(tail -n 1 months.csv)" = "all,9999-12-01,9999-12-31,$written,0,$written,0" ]
 
+# With this many rows for each policy, a batch holds only a few of them.
+"$PROGRAM" generate 20 | "$PROGRAM" policies - --from 2000-01-01 --to 2199-12-31 --by day |
+  cut -d, -f1 | uniq -c | awk 'NR > 1 && $1 == 73049 && $2 == "P" NR - 1' > complete
+[ "$(wc -l < complete)" -eq 20 ]
+
 # A bad row at the very end is found before anything is printed.
 echo 'X,auto,-1,2026-01-01,2027-01-01' >> book.csv
 code=0
