@@ -3,9 +3,10 @@
 ## Open questions about the spec
 1. **Which days get the spare cents?** Every day of a policy has the same exact share, so all the
    remainders tie, and the spec gives no tie-break. Here the earliest days get them: 100 cents over
-   three days is 34, 33, 33. So a policy in force is a little ahead of exact pro rata, by about 30
-   cents on average for a year's term, and that adds up over a book. Spreading the spare cents
-   evenly would remove most of it, but costs a division for each policy on each as-of date.
+   three days is 34, 33, 33. So a policy in force is a little ahead of exact pro rata, by about 33
+   cents on average, and that adds up: on a generated book of a million policies, it's $139,000 of
+   the $1.98 billion earned by 2026-12-31. Spreading the spare cents evenly over the term would
+   remove nearly all of it, but costs a division for each policy on each as-of date.
 2. **Does the expiry date earn?** Here it doesn't: 2026-01-01 to 2027-01-01 is 365 days, and a
    renewal can start on the day that the old policy expires.
 3. **Is a policy that hasn't started yet unearned?** A book has no booking dates, so here its whole
@@ -21,3 +22,12 @@
 5. A portfolio's figures are the sums of its policies' figures, and earned plus unearned is always
    the written premium.
 6. A book with a bad row gives no report at all, so no policy is ever silently left out.
+
+## Other rules
+- Each row of a book is earned by itself, even if its policy id is repeated or empty.
+- Portfolio names are compared and sorted byte by byte, so `Home` and `home` are two portfolios.
+- Cells aren't trimmed, and blank lines are skipped. Only one bad row is reported.
+- A report keeps the rows in which nothing is earned.
+- Ids and names are printed as they were read, so a spreadsheet may take one for a formula.
+- Generated policies start in 2025 or 2026, cost $50 to $5,000, and mostly run for a year or half of
+  one. `bench` times the close of December 2026.
