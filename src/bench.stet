@@ -6,6 +6,7 @@ import ./generate
 import ./periods { Periods }
 import ./policy { Policy }
 import ./report { Report }
+import ./source { Source }
 import ./statement { Method }
 
 const smallest_size = 1000
@@ -41,8 +42,8 @@ fn sizes(largest: Size) -> List<Size> {
 }
 
 fn time_book(size: Size, seed: Int) -> Text {
-  bytes = generate.book_bytes(size, seed)
-  policies = book.read_portfolios(bytes, are_combined: true)[0].policies
+  text = Source.memory(generate.book_bytes(size, seed))
+  policies = book.read_portfolios(text, are_combined: true)[0].policies
   year = Periods(year_start, month_end, :month)
   month = Periods(month_start, month_end, :month)
 
@@ -51,9 +52,9 @@ fn time_book(size: Size, seed: Int) -> Text {
   if not agree { panic("the two methods gave different figures") }
 
   in_memory = timing.inputs([policies[..]])
-  as_csv = timing.inputs([bytes[..]])
+  to_close = timing.inputs([(year, month)])
   roll_ups = time_methods(in_memory, (each, method) => statement.figures(each, year, method))
-  closes = time_methods(as_csv, (each, method) => close(each, year, month, method))
+  closes = time_methods(to_close, (each, method) => close(text, each.0, each.1, method))
   row(size, "roll-up", roll_ups) + row(size, "close", closes)
 }
 
@@ -63,13 +64,13 @@ fn methods_agree(policies: [Policy], periods: Periods) -> Bool {
 }
 
 // Makes both reports as their commands do, and returns how many bytes they have.
-fn close(bytes: [u8], year: Periods, month: Periods, method: Method) -> Int {
+fn close(source: Source, year: Periods, month: Periods, method: Method) -> Int {
   var size = 0
-  Report(year, method).write_portfolios(book.read_portfolios(bytes, are_combined: false), text => {
+  Report(year, method).write_portfolios(book.read_portfolios(source, are_combined: false), text => {
     size += text.size
   })
 
-  Report(month, method).write_policies(book.read_policies(bytes), text => { size += text.size })
+  Report(month, method).write_policies(book.read_policies(source), text => { size += text.size })
   size
 }
 

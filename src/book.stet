@@ -1,139 +1,170 @@
-// Reads a book of policies from CSV.
+// Reads a book of policies from CSV, a piece at a time on all cores.
+import cores
 import csv
-import parallel
-import time { Date }
 import csv/split
-import ./policy { Cents, Policy }
+import ./policy { Policy }
+import ./rows { Columns, Entry, InvalidBook, whole_book }
+import ./source { Source }
 
-// The portfolio of every policy in a book that has no portfolio column.
-const whole_book = "all"
+// A piece this size stays in its core's cache from when it's read until it's done with.
+pub const default_piece_bytes = 1 << 18
 
-const default_piece_bytes = 1 << 20
 const line_breaks = ascii_set("\r\n")
 
-data Entry { id: Str, portfolio: Str, policy: Policy }
+// Piece number n has the lines that start in `cuts[n]..cuts[n + 1]`. The header is in none of them.
+pub type Book { source: read Source, columns: Columns, cuts: List<Size> }
 
-pub data InvalidBook { line: Int, problem: Problem }
+// Reads the header, and guesses that every line is a row, so that the rest can be cut anywhere.
+pub fn Book.new(source: Source, piece_bytes: Size = default_piece_bytes) -> Book {
+  require piece_bytes > 0
 
-pub type Problem =
-  | not_utf8
-  | not_csv(csv.ErrorKind)
-  | missing_column(Text)
-  | bad_premium
-  | bad_date(Text)
-  | empty_term
+  header = read_header(source)
+  pieces = (source.size() - header.size).ceil_div(piece_bytes)
+  cuts = List.filled_by(pieces + 1, n => Size(min(header.size + n * piece_bytes, source.size())))
+  text = header.utf8()
+    else fail InvalidBook { line: 1 + rows.valid_lines(header), problem: :not_utf8 }
 
-pub fn Problem.message(self) -> Text {
-  match self {
-    :not_utf8 => "the text isn't UTF-8"
-    :not_csv(kind) => "{kind.message()}"
-    :missing_column(name) => "the header has no column named {name}"
-    :bad_premium => "premium_cents must be a whole number from 0 to {Int.max_value()}"
-    :bad_date(column) => "{column} must be a real date, written as YYYY-MM-DD"
-    :empty_term => "expiry must be later than effective"
+  columns = read_columns(text) catch invalid {
+    // Text that isn't UTF-8 is reported before any other problem, wherever it is.
+    _ = survey(source, cuts)
+    fail invalid
   }
+
+  Book { source, columns, cuts }
 }
 
-// Where each field is in a row.
-type Columns {
-  count: Size,
-  id: Size,
-  portfolio: Size?,
-  premium: Size,
-  effective: Size,
-  expiry: Size,
-}
-
-fn Columns.new(names: [Text]) -> Columns {
-  Columns {
-    count: names.size,
-    id: find_column(names, "policy"),
-    portfolio: names.find("portfolio"),
-    premium: find_column(names, "premium_cents"),
-    effective: find_column(names, "effective"),
-    expiry: find_column(names, "expiry"),
-  }
-}
-
-fn find_column(names: [Text], name: Str) -> Size {
-  names.find_where(each => each == name) else fail Problem.missing_column(name)
-}
-
-fn Columns.entry(self, row: [Text]) -> Entry {
-  if row.size != @count { fail Problem.not_csv(:wrong_cell_count) }
-  premium: Cents = row[@premium].parse_digits(10) else fail Problem.bad_premium
-  effective = (Date.parse(row[@effective]) else fail Problem.bad_date("effective")).day_number()
-  expiry = (Date.parse(row[@expiry]) else fail Problem.bad_date("expiry")).day_number()
-  if expiry <= effective { fail Problem.empty_term }
-
-  portfolio = if @portfolio is some(at) { row[at][..] } else { whole_book }
-  Entry { id: row[@id], portfolio, policy: Policy { premium, effective, expiry } }
-}
-
-fn as_text(bytes: [u8]) -> Str {
-  bytes.utf8() else {
-    var line = 1
-    for each in bytes.split('\n') {
-      if each.utf8() is none { break }
-      line += 1
+// Returns the book's first row, and any blank lines before it.
+fn read_header(source: Source) -> List<u8> {
+  var bytes = List<u8>()
+  loop {
+    bytes.grow_to(min(max(2 * bytes.size, 256), source.size()), 0)
+    source.read(0, edit bytes)
+    start = bytes.skip(if bytes.starts_with("\u{feff}") { 3 } else { 0 }, line_breaks)
+    if split.split_offsets(bytes[start..], 1).first() is some(size) {
+      return copy bytes[..start + size]
     }
 
-    fail InvalidBook { line, problem: :not_utf8 }
+    if bytes.size == source.size() { return bytes }
   }
 }
 
-// Cuts the text between rows. The header is in the first piece. Each later piece begins with the
-// line break before its first row, so that its reader can't drop a byte-order mark from a cell.
-fn piece_bounds(text: Str, piece_bytes: Size) -> List<(Size, Size)> {
-  header_start = text.skip(text.size - text.trim_prefix("\u{feff}").size, line_breaks)
-  var bounds = List<(Size, Size)>(), start: Size = 0
-  for end in split.split_offsets(text.bytes, piece_bytes) {
-    if end <= header_start { continue }
-    bounds.push((start, end))
-    start = end - 1
-  }
-
-  bounds.push((start, text.size))
-  bounds
-}
-
-// A problem on a line of the piece that begins at `start`.
-type InvalidPiece { start: Size, line: Size, problem: Problem }
-
-// Reads the book's pieces on all cores, each into its own copy of `empty`, and returns those in
-// order. It fails at the first bad row.
-fn read_pieces<T: Owned + Copy>(
-  bytes: [u8],
-  piece_bytes: Size,
-  empty: T,
-  add: pure fn(edit T, Entry),
-) -> List<T> {
-  text = as_text(bytes)
-  header = csv.named_reader(text, ',') catch e {
+fn read_columns(header: Str) -> Columns {
+  reader = csv.named_reader(header, ',') catch e {
     fail InvalidBook { line: e.line, problem: :not_csv(e.kind) }
   }
 
-  columns = Columns(header.names) catch problem { fail InvalidBook { line: header.line, problem } }
+  Columns(reader.names) catch problem { fail InvalidBook { line: reader.line, problem } }
+}
 
-  parallel.map(piece_bounds(text, piece_bytes), ((start, end)) => {
-    var rows = csv.reader(text[start..end], ','), result = copy empty, is_header = start == 0
-    loop {
-      has_row = rows.next() catch e {
-        fail InvalidPiece { start, line: e.line, problem: :not_csv(e.kind) }
+// Hands out the pieces in order, each to the first core that's free.
+type Dealer { next: Size = 0, end: Size }
+
+fn Dealer.deal(edit self) -> Size? {
+  if @next >= @end { return none }
+  @next += 1
+  @next - 1
+}
+
+fn Dealer.stop(edit self) { @end = 0 }
+
+locked port Pieces = Dealer { deal, stop }
+
+// A problem in a piece, on a line that's counted from the one before the piece.
+type InvalidPiece { piece: Size, invalid: InvalidBook }
+
+// Passes each piece's number and lines to `add`, with its core's copy of `empty`, and returns those
+// copies. It fails with the first piece that's invalid.
+fn fold_pieces<T: Owned + Copy>(
+  source: Source,
+  cuts: [Size],
+  empty: T,
+  add: concurrent fn(edit T, Size, [u8]) fails InvalidBook,
+) -> List<T> {
+  workers = List.filled(min(cores.count(), cuts.size - 1), ())
+  outcomes = with Pieces = Dealer { end: cuts.size - 1 } {
+    cores.map(workers, _ => {
+      var total = copy empty, buffer = List<u8>(), fault: InvalidPiece? = none
+      while Pieces.deal() is some(piece) {
+        (start, end) = source.read_lines(cuts[piece], cuts[piece + 1], edit buffer)
+        add(edit total, piece, buffer[start..end]) catch invalid {
+          // The other cores finish what they have, since an earlier piece may be invalid too.
+          fault = InvalidPiece { piece, invalid }
+          Pieces.stop()
+        }
       }
 
-      if not has_row { return result }
-      if replace(edit is_header, false) { continue }
-
-      entry = columns.entry(rows.row) catch problem {
-        fail InvalidPiece { start, line: rows.line, problem }
-      }
-
-      add(edit result, entry)
-    }
-  }) catch e {
-    fail InvalidBook { line: text[..e.start].count("\n") + e.line, problem: e.problem }
+      (total, fault)
+    })
   }
+
+  faults = outcomes.filter_map(outcome => outcome.1)
+  if faults.min_by(fault => fault.piece) is some(first) { fail first }
+
+  var totals = List<T>()
+  for (total, _) in take outcomes { totals.push(total) }
+  totals
+}
+
+// A cut that's between two rows, and the number of lines before it.
+data RowBreak { cut: Size, lines_before: Int }
+
+data PieceSurvey { piece: Size, lines: Int, quotes: Int, is_utf8: Bool }
+
+// Returns the cuts that aren't inside a quoted cell, and the last. Fails if the text isn't UTF-8.
+fn survey(source: Source, cuts: [Size]) -> List<RowBreak> {
+  pieces = fold_pieces(source, cuts, List<PieceSurvey>(), (edit found, piece, lines) => {
+    found.push(PieceSurvey {
+      piece,
+      lines: if lines.is_empty() { 0 } else { rows.valid_lines(lines[1..]) },
+      quotes: lines.count(byte => byte == '"'),
+      is_utf8: lines.utf8() is not none,
+    })
+  }) catch InvalidPiece(_) {
+    panic("a survey accepts every piece")
+  }
+
+  var breaks = List<RowBreak>(), lines_before = rows.valid_lines(read_header(source)), quotes = 0
+  for found in pieces.flatten().sorted_by(found => found.piece) {
+    if quotes % 2 == 0 {
+      breaks.push(RowBreak { cut: cuts[found.piece], lines_before })
+    }
+
+    lines_before += found.lines
+    quotes += found.quotes
+    if not found.is_utf8 {
+      fail InvalidBook { line: lines_before + 1, problem: :not_utf8 }
+    }
+  }
+
+  breaks + [RowBreak { cut: source.size(), lines_before }]
+}
+
+// Adds each row to its core's copy of `empty`, with the number of its piece, and returns those
+// copies. It fails at the first bad row.
+fn Book.fold<T: Owned + Copy>(
+  edit self,
+  empty: T,
+  add: concurrent fn(edit T, Size, Entry),
+) -> List<T> {
+  // A cut inside a quoted cell leaves a quote open, so if every piece is valid, so were the cuts.
+  return @fold_as_cut(empty, add) catch InvalidPiece(_) {
+    breaks = survey(@source, @cuts)
+    @cuts = breaks.map(each => each.cut)
+    @fold_as_cut(empty, add) catch InvalidPiece(e) {
+      line = breaks[e.piece].lines_before + e.invalid.line - 1
+      fail InvalidBook { line, problem: e.invalid.problem }
+    }
+  }
+}
+
+fn Book.fold_as_cut<T: Owned + Copy>(
+  self,
+  empty: T,
+  add: concurrent fn(edit T, Size, Entry),
+) -> List<T> {
+  fold_pieces(@source, @cuts, empty, (edit total, piece, lines) => {
+    @columns.each_entry(lines, entry => add(edit total, piece, entry))
+  })
 }
 
 // Some consecutive policies of a book. Their ids are packed into one text, to save memory.
@@ -152,26 +183,37 @@ fn Listing.add(edit self, entry: Entry) {
 pub fn Listing.id(self, at: Size) -> Str { @ids[@id_ends[at]..@id_ends[at + 1]] }
 
 // Returns every policy of the book, in order.
-pub fn read_policies(bytes: [u8], piece_bytes: Size = default_piece_bytes) -> List<Listing> {
-  read_pieces(bytes, piece_bytes, Listing {}, (edit listing, entry) => listing.add(entry))
+pub fn read_policies(source: Source, piece_bytes: Size = default_piece_bytes) -> List<Listing> {
+  var book = Book(source, piece_bytes)
+  by_core = book.fold(Map<Size, Listing>(), (edit listings, piece, entry) => {
+    listings.get_or_insert_by(piece, () => Listing {}).add(entry)
+  })
+
+  var in_order = List.filled(book.cuts.size - 1, Listing {})
+  for listings in take by_core {
+    for piece, listing in take listings { in_order[piece] = listing }
+  }
+
+  in_order
 }
 
 pub data Portfolio { name: Text, policies: List<Policy> }
 
 // Returns the book's portfolios in order of name. If they're combined, there's just one.
 pub fn read_portfolios(
-  bytes: [u8],
+  source: Source,
   are_combined: Bool,
   piece_bytes: Size = default_piece_bytes,
 ) -> List<Portfolio> {
-  pieces = read_pieces(bytes, piece_bytes, Map<Text, List<Policy>>(), (edit groups, entry) => {
+  var book = Book(source, piece_bytes)
+  by_core = book.fold(Map<Text, List<Policy>>(), (edit groups, _, entry) => {
     name = if are_combined { whole_book } else { entry.portfolio }
     groups.get_or_insert(name, []).push(entry.policy)
   })
 
   var by_name = Map<Text, List<Policy>>()
   if are_combined { by_name[whole_book] = [] }
-  for groups in take pieces {
+  for groups in take by_core {
     for name, policies in groups { by_name.get_or_insert(name, []).extend(policies) }
   }
 

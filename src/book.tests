@@ -1,15 +1,19 @@
+import ./plain { Row }
+
 const header = "policy,premium_cents,effective,expiry\n"
 
-data Row { id: Text, portfolio: Text, policy: Policy }
-
 fn parse(bytes: [u8], piece_bytes: Size = default_piece_bytes) -> List<Row> {
-  read_pieces(bytes, piece_bytes, List<Row>(), (edit rows, entry) => {
-    rows.push(Row { id: entry.id, portfolio: entry.portfolio, policy: entry.policy })
-  }).flat_map(rows => rows)
+  in_memory = Source.memory(bytes)
+  var book = Book(in_memory, piece_bytes)
+  by_core = book.fold(List<(Size, Row)>(), (edit found, piece, entry) => {
+    found.push((piece, Row { id: entry.id, portfolio: entry.portfolio, policy: entry.policy }))
+  })
+
+  by_core.flatten().sorted_by(each => each.0).map(each => each.1)
 }
 
 fn refusal(bytes: [u8], piece_bytes: Size = default_piece_bytes) -> Text {
-  _ = parse(bytes, piece_bytes) catch e { return "{e.line}: {e.problem.message()}" }
+  _ = parse(bytes, piece_bytes) catch InvalidBook(e) { return "{e.line}: {e.problem.message()}" }
   "accepted"
 }
 
@@ -72,13 +76,14 @@ const awkward_book = "\u{feff}\n\r\npolicy,premium_cents,effective,expiry,portfo
 
 test "it doesn't matter where a book is cut into pieces" {
   piece_bytes = each(1..awkward_book.size + 2)
-  ids = read_policies(awkward_book, piece_bytes)
+  ids = read_policies(:memory(awkward_book.bytes), piece_bytes)
     .flat_map(listing => List.filled_by(listing.policies.size, at => "{listing.id(at)}"))
   expect ids == ["a\n\"", "\u{feff}b", ""]
 
-  portfolios = read_portfolios(awkward_book, are_combined: false, piece_bytes: piece_bytes)
-  expect portfolios.map(each => "{each.name} {each.policies.map(policy => policy.premium)}")
-    == ["auto [5]", "home [100, 7]"]
+  portfolios = read_portfolios(:memory(awkward_book.bytes), false, piece_bytes)
+  expect portfolios.map(
+    each => "{each.name} {each.policies.map(policy => policy.premium).sorted()}"
+  ) == ["auto [5]", "home [7, 100]"]
   expect refusal(awkward_book + "c,1,2026-01-01,2026-01-01,home\nd\n", piece_bytes)
     == "9: expiry must be later than effective"
 }
@@ -94,5 +99,22 @@ test "a damaged book is read or refused in the same way, however it's cut" (
 
   piece_bytes = 1 + Int(extra_bytes) % 64
   expect refusal(bytes, piece_bytes) == refusal(bytes)
-  if refusal(bytes) == "accepted" { expect parse(bytes, piece_bytes) == parse(bytes) }
+  expected = plain.read(bytes) catch invalid {
+    expect refusal(bytes) == "{invalid.line}: {invalid.problem.message()}"
+    return
+  }
+
+  expect parse(bytes) == expected and parse(bytes, piece_bytes) == expected
+}
+
+test "text that isn't UTF-8 is reported before an earlier problem" {
+  start = each("policy\n\n", header + "a\n", header + "\"\n")
+  expect refusal(concat([start, "b\n", [0xff], "\n"]), each(1, 3, 100)) == "4: the text isn't UTF-8"
+}
+
+test "a header and a row can be far longer than a piece" {
+  long = "x\n".repeat(700)
+  text = "\"{long}\",{header},{"y".repeat(3000)},1,1970-01-01,1970-01-02\n"
+    + ",\"{long}\",2,1970-01-01,1970-01-02"
+  expect parse(text, each(50, 1000)) == plain.read(text) and parse(text).size == 2
 }

@@ -4,10 +4,12 @@ import io
 import system
 import time { Date }
 import ./bench
-import ./book { InvalidBook }
+import ./book
 import ./generate
 import ./periods { Periods, Step }
 import ./report { Report }
+import ./rows { InvalidBook }
+import ./source
 import ./statement { Method }
 
 // Earns insurance premium day by day, in whole cents.
@@ -62,17 +64,15 @@ fn print(bytes: [u8]) {
 
 type OutputLost { reason: io.Error }
 
-fn read(file: cli.FileOrDash) -> List<u8> { io.reader_or_stdin(file.path()).read_all() }
-
 fn run(command: Command) {
   match command {
     :policies(file, options) => {
-      listings = book.read_policies(read(file))
+      listings = book.read_policies(source.open(file.path()))
       Report(Periods(options.from, options.to, options.step), options.method)
         .write_policies(listings, print)
     }
     :portfolios(file, options) => {
-      portfolios = book.read_portfolios(read(file), options.combined)
+      portfolios = book.read_portfolios(source.open(file.path()), options.combined)
       Report(Periods(options.from, options.to, options.step), options.method)
         .write_portfolios(portfolios, print)
     }

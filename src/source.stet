@@ -1,0 +1,59 @@
+// The bytes of a book, which several cores can read at once, each at a place of its own.
+import io
+
+// How far past a piece to read at first, in the hope of reaching the end of its last line.
+const lookahead = 256
+
+pub type Source = file(io.File, opened: io.Stat) | memory(List<u8>)
+
+// Opens a file, or standard input if there's no path. What can only be read in order, such as a
+// pipe, is held in memory.
+pub fn open(path: Path?) -> Source {
+  found = if path is some(name) { io.open(name) } else { io.open_stdin() }
+  file = take found else return :memory(io.read_stdin())
+  opened = file.stat()
+
+  // A file in /proc or /sys misreports its size, as 0 or as one page.
+  if opened.kind is :file and opened.size > 1 << 16 { return :file(file, opened) }
+  :memory(file.into_reader().read_all())
+}
+
+// Whatever is appended to a file after it was opened is left out.
+pub fn Source.size(self) -> Size {
+  match self {
+    :file(_, opened) => opened.size
+    :memory(bytes) => bytes.size
+  }
+}
+
+// Fills `into` with the bytes from `at` on.
+pub fn Source.read(self, at: Size, edit into: [u8]) {
+  match self {
+    :file(file, _) => if file.read_at(at, edit into) < into.size { fail file.error(:changed) }
+    :memory(bytes) => into.copy_from(bytes[at..at + into.size])
+  }
+}
+
+// Reads the lines that start in `from..to` into `buffer`, and returns where they are in it,
+// with the line feed that comes before the first. If no line starts there, that range is empty.
+pub fn Source.read_lines(self, from: Size, to: Size, edit buffer: List<u8>) -> (Size, Size) {
+  require 0 < from < to
+
+  origin = from - 1
+  last = to - from
+  available = @size() - origin
+  var filled = min(last + lookahead, available)
+  buffer.grow_to(filled, 0)
+  @read(origin, edit buffer[..filled])
+
+  start = buffer[..last].find('\n') else return (0, 0)
+  var end = last + buffer[last..filled].find_or_end('\n')
+  while end == filled and filled < available {
+    filled = min(filled + max(filled - last, lookahead), available)
+    buffer.grow_to(filled, 0)
+    @read(origin + end, edit buffer[end..filled])
+    end += buffer[end..filled].find_or_end('\n')
+  }
+
+  (start, min(end + 1, filled))
+}
