@@ -1,8 +1,9 @@
 // Times both methods on generated books of growing size.
 import time { Date }
 import extra/timing
-import ./book
+import ./book { Book }
 import ./generate
+import ./ledger
 import ./periods { Periods }
 import ./policy { Policy }
 import ./report { Report }
@@ -43,9 +44,9 @@ fn sizes(largest: Size) -> List<Size> {
 
 fn time_book(size: Size, seed: Int) -> Text {
   text = Source.memory(generate.book_bytes(size, seed))
-  policies = book.read_portfolios(text, are_combined: true)[0].policies
   year = Periods(year_start, month_end, :month)
   month = Periods(month_start, month_end, :month)
+  policies = ledger.read_portfolios(Book(text), year, :day_by_day, are_combined: true)[0].policies
 
   agree = methods_agree(policies, year)
     and (every at in 0..size { methods_agree(policies[at..at + 1], year) })
@@ -66,10 +67,8 @@ fn methods_agree(policies: [Policy], periods: Periods) -> Bool {
 // Makes both reports as their commands do, and returns how many bytes they have.
 fn close(source: Source, year: Periods, month: Periods, method: Method) -> Int {
   var size = 0
-  Report(year, method).write_portfolios(book.read_portfolios(source, are_combined: false), text => {
-    size += text.size
-  })
-
+  portfolios = ledger.read_portfolios(Book(source), year, method, are_combined: false)
+  Report(year, method).write_portfolios(portfolios, text => { size += text.size })
   Report(month, method).write_policies(book.read_policies(source), text => { size += text.size })
   size
 }

@@ -3,7 +3,7 @@ import cores
 import csv
 import csv/split
 import ./policy { Policy }
-import ./rows { Columns, Entry, InvalidBook, whole_book }
+import ./rows { Columns, Entry, InvalidBook }
 import ./source { Source }
 
 // A piece this size stays in its core's cache from when it's read until it's done with.
@@ -141,7 +141,7 @@ fn survey(source: Source, cuts: [Size]) -> List<RowBreak> {
 
 // Adds each row to its core's copy of `empty`, with the number of its piece, and returns those
 // copies. It fails at the first bad row.
-fn Book.fold<T: Owned + Copy>(
+pub fn Book.fold<T: Owned + Copy>(
   edit self,
   empty: T,
   add: concurrent fn(edit T, Size, Entry),
@@ -195,30 +195,4 @@ pub fn read_policies(source: Source, piece_bytes: Size = default_piece_bytes) ->
   }
 
   in_order
-}
-
-pub data Portfolio { name: Text, policies: List<Policy> }
-
-// Returns the book's portfolios in order of name. If they're combined, there's just one.
-pub fn read_portfolios(
-  source: Source,
-  are_combined: Bool,
-  piece_bytes: Size = default_piece_bytes,
-) -> List<Portfolio> {
-  var book = Book(source, piece_bytes)
-  by_core = book.fold(Map<Text, List<Policy>>(), (edit groups, _, entry) => {
-    name = if are_combined { whole_book } else { entry.portfolio }
-    groups.get_or_insert(name, []).push(entry.policy)
-  })
-
-  var by_name = Map<Text, List<Policy>>()
-  if are_combined { by_name[whole_book] = [] }
-  for groups in take by_core {
-    for name, policies in groups { by_name.get_or_insert(name, []).extend(policies) }
-  }
-
-  var portfolios = List<Portfolio>()
-  for name, policies in take by_name { portfolios.push(Portfolio { name, policies }) }
-  portfolios.sort_by(portfolio => portfolio.name[..])
-  portfolios
 }

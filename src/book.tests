@@ -80,10 +80,8 @@ test "it doesn't matter where a book is cut into pieces" {
     .flat_map(listing => List.filled_by(listing.policies.size, at => "{listing.id(at)}"))
   expect ids == ["a\n\"", "\u{feff}b", ""]
 
-  portfolios = read_portfolios(:memory(awkward_book.bytes), false, piece_bytes)
-  expect portfolios.map(
-    each => "{each.name} {each.policies.map(policy => policy.premium).sorted()}"
-  ) == ["auto [5]", "home [7, 100]"]
+  expect parse(awkward_book, piece_bytes).map(row => "{row.portfolio} {row.policy.premium}")
+    == ["home 100", "auto 5", "home 7"]
   expect refusal(awkward_book + "c,1,2026-01-01,2026-01-01,home\nd\n", piece_bytes)
     == "9: expiry must be later than effective"
 }

@@ -4,8 +4,9 @@ import io
 import system
 import time { Date }
 import ./bench
-import ./book
+import ./book { Book }
 import ./generate
+import ./ledger
 import ./periods { Periods, Step }
 import ./report { Report }
 import ./rows { InvalidBook }
@@ -72,9 +73,10 @@ fn run(command: Command) {
         .write_policies(listings, print)
     }
     :portfolios(file, options) => {
-      portfolios = book.read_portfolios(source.open(file.path()), options.combined)
-      Report(Periods(options.from, options.to, options.step), options.method)
-        .write_portfolios(portfolios, print)
+      periods = Periods(options.from, options.to, options.step)
+      input = source.open(file.path())
+      portfolios = ledger.read_portfolios(Book(input), periods, options.method, options.combined)
+      Report(periods, options.method).write_portfolios(portfolios, print)
     }
     :generate(size, options) => generate.write_book(size, options.seed, print)
     :bench(options) => bench.run(options.up_to, options.seed, print)

@@ -41,3 +41,6 @@ pub fn Periods.spans(self) -> List<(Date, Date)> {
     (Date.from_day_number(@dates[at] + 1), Date.from_day_number(@dates[at + 1]))
   })
 }
+
+// The number of days in the whole range.
+pub fn Periods.days(self) -> Int { @dates[@dates.size - 1] - @dates[0] }

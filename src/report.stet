@@ -1,9 +1,9 @@
 // Writes statements as CSV.
 import parallel
-import ./book { Listing, Portfolio }
+import ./book { Listing }
+import ./ledger { Portfolio }
 import ./periods { Periods }
-import ./policy { Policy }
-import ./statement { Method }
+import ./statement { Figures, Method }
 
 const figure_columns = "from,to,written_cents,earned_cents,earned_to_date_cents,unearned_cents"
 
@@ -24,7 +24,8 @@ pub fn Report.write_policies<E>(self, listings: [Listing], write: fn([u8]) fails
   write("policy,{figure_columns}\n")
   for listing in listings {
     @write_each(listing.policies.size, write, (edit out, at) => {
-      @add_rows(edit out, listing.id(at), listing.policies[at..at + 1])
+      figures = statement.figures(listing.policies[at..at + 1], @periods, @method)
+      @add_rows(edit out, listing.id(at), figures)
     })
   }
 }
@@ -33,7 +34,8 @@ pub fn Report.write_policies<E>(self, listings: [Listing], write: fn([u8]) fails
 pub fn Report.write_portfolios<E>(self, portfolios: [Portfolio], write: fn([u8]) fails E) {
   write("portfolio,{figure_columns}\n")
   @write_each(portfolios.size, write, (edit out, at) => {
-    @add_rows(edit out, portfolios[at].name, portfolios[at].policies)
+    Portfolio { name, policies, tallies } = portfolios[at]
+    @add_rows(edit out, name, statement.figures_with_tallies(policies, tallies, @periods, @method))
   })
 }
 
@@ -62,8 +64,8 @@ fn Report.write_each<E>(
   }
 }
 
-fn Report.add_rows(self, edit out: Text, name: Str, policies: [Policy]) {
-  for at, row in statement.figures(policies, @periods, @method) {
+fn Report.add_rows(self, edit out: Text, name: Str, figures: [Figures]) {
+  for at, row in figures {
     add_cell(edit out, name)
     out.add(",{@span_cells[at]}")
     for amount in [row.written, row.earned, row.earned_to_date, row.unearned] {

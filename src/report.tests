@@ -1,4 +1,5 @@
 import time { Date }
+import ./policy { Policy }
 
 const new_year = Date { year: 1970, month: 1, day: 1 }
 

@@ -3,6 +3,7 @@ import ./model
 import ./periods { Periods }
 import ./policy { Policy }
 import ./running
+import ./tally { Tally }
 import ./walk
 
 pub type Method = running_total | day_by_day
@@ -37,4 +38,25 @@ pub fn figures(policies: [Policy], periods: Periods, method: Method) -> List<Fig
     earned_to_date: totals[at + 1],
     unearned: written - totals[at + 1],
   })
+}
+
+// The same, for some policies that are listed and others that have been tallied.
+pub fn figures_with_tallies(
+  policies: [Policy],
+  tallies: [Tally],
+  periods: Periods,
+  method: Method,
+) -> List<Figures> {
+  var rows = figures(policies, periods, method)
+  for tally in tallies {
+    totals = tally.totals(periods)
+    for at, edit row in rows {
+      row.written += tally.written
+      row.earned += totals[at + 1] - totals[at]
+      row.earned_to_date += totals[at + 1]
+      row.unearned += tally.written - totals[at + 1]
+    }
+  }
+
+  rows
 }

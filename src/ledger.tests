@@ -1,0 +1,49 @@
+import time { Date }
+import ./plain
+import ./source { Source }
+
+const year =
+  Periods(Date { year: 2026, month: 1, day: 1 }, Date { year: 2026, month: 12, day: 31 }, :month)
+
+// Checks each portfolio's figures against those of its policies in a plain list.
+fn expect_plain_figures(bytes: [u8], piece_bytes: Size) -> List<Portfolio> {
+  in_memory = Source.memory(bytes)
+  portfolios = read_portfolios(Book(in_memory, piece_bytes), year, :running_total, false)
+  expected = plain.read(bytes).group_by(row => copy row.portfolio)
+  expect portfolios.map(each => copy each.name) == expected.keys().sorted()
+  for each in portfolios {
+    policies = (expected.get(each.name) else panic("the names match")).map(row => row.policy)
+    expect statement.figures_with_tallies(each.policies, each.tallies, year, :running_total)
+      == statement.figures(policies, year, :running_total)
+  }
+
+  portfolios
+}
+
+const header = "policy,portfolio,premium_cents,effective,expiry\n"
+
+test "a large portfolio is tallied, and a small one is listed" {
+  text = header
+    + "p,large,1000,2025-12-01,2026-06-01\n".repeat(500)
+    + "p,small,5,2026-02-28,2026-03-01\n"
+  [large, small] = expect_plain_figures(text, each(700, 1 << 20)) else panic("there are two")
+  expect not large.tallies.is_empty()
+  expect small.tallies.is_empty() and small.policies.size == 1
+}
+
+test "premiums that are too large for a tally stay in the list" {
+  rows = "p,a,{Int.max_value()},2026-02-01,2026-02-02\np,a,{1 << 58},2026-01-01,2026-04-01\n"
+  _ = expect_plain_figures(header + rows.repeat(100), each(700, 1 << 20))
+}
+
+test "the walk gets every policy" {
+  in_memory = Source.memory((header + "p,a,1,2026-01-01,2026-01-02\n".repeat(500)).bytes)
+  [portfolio] = read_portfolios(Book(in_memory), year, :day_by_day, false) else panic("there's one")
+  expect portfolio.policies.size == 500 and portfolio.tallies.is_empty()
+}
+
+test "a combined book has one portfolio, even with no policies" {
+  in_memory = Source.memory(header.bytes)
+  expect read_portfolios(Book(in_memory), year, :running_total, true).map(each => copy each.name)
+    == ["all"]
+}

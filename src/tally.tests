@@ -1,0 +1,51 @@
+import time { Date }
+import ./periods { Step }
+import ./walk
+
+fn periods_of(from: Day, to: Day, step: Step) -> Periods {
+  Periods(Date.from_day_number(from), Date.from_day_number(to), step)
+}
+
+fn expect_walk(policies: [Policy], periods: Periods) {
+  var tally = Tally(periods), added = List<Policy>()
+  for policy in policies {
+    if tally.add(policy) { added.push(policy) } else { expect policy.premium > 1 << 32 }
+  }
+
+  expect tally.written == added.sum(policy => Int(policy.premium))
+  expect tally.totals(periods).map(total => i128(total)) == walk.totals(added, periods)
+}
+
+// A policy near the range, so that it often starts or ends before it, in it or after it.
+data Nearby { premium: u32, effective: i8, extra_days: u8 }
+
+test "a tally's totals are the sums of its policies' walks" (
+  nearby: List<Nearby>,
+  from: i8,
+  extra_days: u8,
+  step: Step,
+) {
+  policies = nearby.map(near => Policy {
+    premium: near.premium,
+    effective: near.effective,
+    expiry: Int(near.effective) + 1 + near.extra_days,
+  })
+
+  expect_walk(policies, periods_of(from, Int(from) + extra_days, step))
+}
+
+test "every way that a short policy can lie across a short range" {
+  periods = periods_of(0, 3, :day)
+  for effective in -6..6 {
+    for term in 1..7 {
+      for premium in 0..14 {
+        expect_walk([Policy { premium, effective, expiry: effective + term }], periods)
+      }
+    }
+  }
+}
+
+test "a tally refuses what would overflow it" {
+  policy = Policy { premium: each(1 << 61, 1 << 62, Int.max_value()), effective: 0, expiry: 1 }
+  expect_walk(List.filled(5, policy), periods_of(each(-1, 0, 1), 3, :day))
+}
