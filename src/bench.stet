@@ -64,13 +64,11 @@ fn methods_agree(policies: [Policy], periods: Periods) -> Bool {
     == statement.figures(policies, periods, :day_by_day)
 }
 
-// Makes both reports as their commands do, and returns how many bytes they have.
-fn close(source: Source, year: Periods, month: Periods, method: Method) -> Int {
-  var size = 0
+// Makes both reports as their commands do, and drops them.
+fn close(source: Source, year: Periods, month: Periods, method: Method) {
   portfolios = ledger.read_portfolios(Book(source), year, method, are_combined: false)
-  Report(year, method).write_portfolios(portfolios, text => { size += text.size })
-  Report(month, method).write_policies(book.read_policies(source), text => { size += text.size })
-  size
+  Report(year, method).write_portfolios(portfolios, _ => {})
+  Report(month, method).write_policies(source, _ => {})
 }
 
 // The median time of a job by each method, in nanoseconds.

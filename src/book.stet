@@ -2,7 +2,6 @@
 import cores
 import csv
 import csv/split
-import ./policy { Policy }
 import ./rows { Columns, Entry, InvalidBook }
 import ./source { Source }
 
@@ -69,40 +68,27 @@ fn Dealer.stop(edit self) { @end = 0 }
 
 locked port Pieces = Dealer { deal, stop }
 
-// A problem in a piece, on a line that's counted from the one before the piece.
-type InvalidPiece { piece: Size, invalid: InvalidBook }
+type Next = go_on | stop
 
 // Passes each piece's number and lines to `add`, with its core's copy of `empty`, and returns those
-// copies. It fails with the first piece that's invalid.
-fn fold_pieces<T: Owned + Copy>(
+// copies. After a `stop`, the other cores finish the pieces that they have.
+fn fold_pieces<T: Owned + Copy, E: Copy>(
   source: Source,
   cuts: [Size],
   empty: T,
-  add: concurrent fn(edit T, Size, [u8]) fails InvalidBook,
+  add: concurrent fn(edit T, Size, [u8]) -> Next fails E,
 ) -> List<T> {
-  workers = List.filled(min(cores.count(), cuts.size - 1), ())
-  outcomes = with Pieces = Dealer { end: cuts.size - 1 } {
-    cores.map(workers, _ => {
-      var total = copy empty, buffer = List<u8>(), fault: InvalidPiece? = none
+  with Pieces = Dealer { end: cuts.size - 1 } {
+    cores.map(List.filled(min(cores.count(), cuts.size - 1), ()), _ => {
+      var total = copy empty, buffer = List<u8>()
       while Pieces.deal() is some(piece) {
         (start, end) = source.read_lines(cuts[piece], cuts[piece + 1], edit buffer)
-        add(edit total, piece, buffer[start..end]) catch invalid {
-          // The other cores finish what they have, since an earlier piece may be invalid too.
-          fault = InvalidPiece { piece, invalid }
-          Pieces.stop()
-        }
+        if add(edit total, piece, buffer[start..end]) is :stop { Pieces.stop() }
       }
 
-      (total, fault)
+      total
     })
   }
-
-  faults = outcomes.filter_map(outcome => outcome.1)
-  if faults.min_by(fault => fault.piece) is some(first) { fail first }
-
-  var totals = List<T>()
-  for (total, _) in take outcomes { totals.push(total) }
-  totals
 }
 
 // A cut that's between two rows, and the number of lines before it.
@@ -119,9 +105,9 @@ fn survey(source: Source, cuts: [Size]) -> List<RowBreak> {
       quotes: lines.count(byte => byte == '"'),
       is_utf8: lines.utf8() is not none,
     })
-  }) catch InvalidPiece(_) {
-    panic("a survey accepts every piece")
-  }
+
+    Next.go_on
+  })
 
   var breaks = List<RowBreak>(), lines_before = rows.valid_lines(read_header(source)), quotes = 0
   for found in pieces.flatten().sorted_by(found => found.piece) {
@@ -157,42 +143,53 @@ pub fn Book.fold<T: Owned + Copy>(
   }
 }
 
+// A problem in a piece, on a line that's counted from the one before the piece.
+type InvalidPiece { piece: Size, invalid: InvalidBook }
+
 fn Book.fold_as_cut<T: Owned + Copy>(
   self,
   empty: T,
   add: concurrent fn(edit T, Size, Entry),
 ) -> List<T> {
-  fold_pieces(@source, @cuts, empty, (edit total, piece, lines) => {
-    @columns.each_entry(lines, entry => add(edit total, piece, entry))
-  })
-}
+  no_fault: InvalidPiece? = none
+  outcomes = fold_pieces(@source, @cuts, (copy empty, no_fault), (edit outcome, piece, lines) => {
+    @columns.each_entry(lines, entry => add(edit outcome.0, piece, entry)) catch invalid {
+      outcome.1 = InvalidPiece { piece, invalid }
+      return Next.stop
+    }
 
-// Some consecutive policies of a book. Their ids are packed into one text, to save memory.
-pub type Listing {
-  pub readonly policies: List<Policy> = [],
-  ids: Text = "",
-  id_ends: List<Size> = [0],
-}
-
-fn Listing.add(edit self, entry: Entry) {
-  @policies.push(entry.policy)
-  @ids.add(entry.id)
-  @id_ends.push(@ids.size)
-}
-
-pub fn Listing.id(self, at: Size) -> Str { @ids[@id_ends[at]..@id_ends[at + 1]] }
-
-// Returns every policy of the book, in order.
-pub fn read_policies(source: Source, piece_bytes: Size = default_piece_bytes) -> List<Listing> {
-  var book = Book(source, piece_bytes)
-  by_core = book.fold(Map<Size, Listing>(), (edit listings, piece, entry) => {
-    listings.get_or_insert_by(piece, () => Listing {}).add(entry)
+    Next.go_on
   })
 
-  var in_order = List.filled(book.cuts.size - 1, Listing {})
-  for listings in take by_core {
-    for piece, listing in take listings { in_order[piece] = listing }
-  }
+  faults = outcomes.filter_map(outcome => outcome.1)
+  if faults.min_by(fault => fault.piece) is some(first) { fail first }
 
-  in_order
+  var totals = List<T>()
+  for (total, _) in take outcomes { totals.push(total) }
+  totals
+}
+
+// Fails at the book's first bad row, if it has one.
+pub fn Book.check(edit self) {
+  _ = @fold((), (edit _, _, _) => {})
+}
+
+// Reads a book that has been checked, and calls `finish` after the last row of each piece. Each
+// core has its own copy of `empty`.
+pub fn Book.reread<T: Owned + Copy, E: Copy>(
+  self,
+  empty: T,
+  add: concurrent fn(edit T, Size, Entry) fails E,
+  finish: concurrent fn(edit T, Size) fails E,
+) {
+  _ = fold_pieces(@source, @cuts, empty, (edit state, piece, lines) => {
+    @columns.each_entry(lines, entry => add(edit state, piece, entry)) catch InvalidBook(_) {
+      fail @source.changed()
+    }
+
+    finish(edit state, piece)
+    Next.go_on
+  })
+
+  if @source.was_rewritten() { fail @source.changed() }
 }

@@ -1,4 +1,5 @@
 import ./plain { Row }
+import ./policy { Policy }
 
 const header = "policy,premium_cents,effective,expiry\n"
 
@@ -76,10 +77,7 @@ const awkward_book = "\u{feff}\n\r\npolicy,premium_cents,effective,expiry,portfo
 
 test "it doesn't matter where a book is cut into pieces" {
   piece_bytes = each(1..awkward_book.size + 2)
-  ids = read_policies(:memory(awkward_book.bytes), piece_bytes)
-    .flat_map(listing => List.filled_by(listing.policies.size, at => "{listing.id(at)}"))
-  expect ids == ["a\n\"", "\u{feff}b", ""]
-
+  expect parse(awkward_book, piece_bytes).map(row => copy row.id) == ["a\n\"", "\u{feff}b", ""]
   expect parse(awkward_book, piece_bytes).map(row => "{row.portfolio} {row.policy.premium}")
     == ["home 100", "auto 5", "home 7"]
   expect refusal(awkward_book + "c,1,2026-01-01,2026-01-01,home\nd\n", piece_bytes)

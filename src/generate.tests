@@ -1,10 +1,8 @@
-import ./book
+import ./plain
 
 test "a generated book is valid, and has as many policies as were asked for" {
   size = each(0, 1, 3000)
-  expect book.read_policies(:memory(book_bytes(size, seed: 1)))
-      .sum(listing => listing.policies.size)
-    == size
+  expect plain.read(book_bytes(size, seed: 1)).size == size
 }
 
 test "the seed decides the book" {

@@ -68,9 +68,9 @@ type OutputLost { reason: io.Error }
 fn run(command: Command) {
   match command {
     :policies(file, options) => {
-      listings = book.read_policies(source.open(file.path()))
+      input = source.open(file.path())
       Report(Periods(options.from, options.to, options.step), options.method)
-        .write_policies(listings, print)
+        .write_policies(input, print)
     }
     :portfolios(file, options) => {
       periods = Periods(options.from, options.to, options.step)

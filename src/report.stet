@@ -1,9 +1,11 @@
 // Writes statements as CSV.
 import parallel
-import ./book { Listing }
+import ./book { Book }
 import ./ledger { Portfolio }
 import ./periods { Periods }
+import ./source { Source }
 import ./statement { Figures, Method }
+import ./turns { Turn }
 
 const figure_columns = "from,to,written_cents,earned_cents,earned_to_date_cents,unearned_cents"
 
@@ -19,15 +21,43 @@ pub fn Report.new(take periods: Periods, method: Method) -> Report {
   Report { periods, method, span_cells }
 }
 
-// Writes a row for each policy and period, in the book's order.
-pub fn Report.write_policies<E>(self, listings: [Listing], write: fn([u8]) fails E) {
+// A core holds its piece's rows until it's that piece's turn, unless they pass this size.
+const max_page_bytes = 1 << 22
+
+// A book's pieces are smaller when each policy has more rows, but no smaller than this.
+const min_piece_bytes = 1 << 10
+
+// Writes a row for each policy and period, in the book's order. The book is read twice, so that
+// nothing is written if it has a bad row.
+pub fn Report.write_policies<E: Copy>(
+  self,
+  source: Source,
+  write: concurrent fn([u8]) fails E,
+  piece_bytes: Size = book.default_piece_bytes,
+) {
+  var policies =
+    Book(source, max(piece_bytes / @span_cells.size, min(piece_bytes, min_piece_bytes)))
+  policies.check()
   write("policy,{figure_columns}\n")
-  for listing in listings {
-    @write_each(listing.policies.size, write, (edit out, at) => {
-      figures = statement.figures(listing.policies[at..at + 1], @periods, @method)
-      @add_rows(edit out, listing.id(at), figures)
-    })
+  with Turn = turns.Counter() {
+    policies.reread(
+      Text.new(),
+      (edit page, piece, entry) => {
+        @add_rows(edit page, entry.id, statement.figures([entry.policy], @periods, @method))
+        if page.size > max_page_bytes { write_in_turn(edit page, piece, write) }
+      },
+      (edit page, piece) => {
+        write_in_turn(edit page, piece, write)
+        turns.end()
+      },
+    )
   }
+}
+
+fn write_in_turn<E>(edit page: Text, piece: Size, write: fn([u8]) fails E) {
+  turns.wait_for(piece)
+  write(page)
+  page.clear()
 }
 
 // Writes a row for each portfolio and period.

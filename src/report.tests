@@ -1,4 +1,9 @@
+import io
+import system { FakeDisk }
+import tasks
 import time { Date }
+import ./generate
+import ./plain
 import ./policy { Policy }
 
 const new_year = Date { year: 1970, month: 1, day: 1 }
@@ -20,4 +25,72 @@ test "names are quoted where CSV needs it, and no amount is too large" {
   policies = List.filled(2, Policy { premium: Int.max_value(), effective: 1, expiry: 2 })
   expect report_on([Portfolio { name: `"a", b`, policies }])
     == [`"""a"", b",1970-01-01,1970-01-01,18446744073709551614,0,0,18446744073709551614`]
+}
+
+type Paper { bytes: List<u8> = [] }
+
+fn Paper.print(edit self, more: [u8]) { @bytes.extend(more) }
+
+fn Paper.contents(self) -> List<u8> { @bytes }
+
+locked port Printer = Paper { print, contents }
+
+fn policies_report(report: Report, bytes: [u8], piece_bytes: Size) -> List<u8> {
+  with Printer = Paper {} {
+    report.write_policies(:memory(bytes), more => Printer.print(more), piece_bytes)
+    Printer.contents()
+  }
+}
+
+// The same report, made the plain way.
+fn plain_policies_report(periods: Periods, bytes: [u8]) -> List<u8> {
+  var text = "policy,{figure_columns}\n"
+  spans = periods.spans()
+  for row in plain.read(bytes) {
+    needs_quoting = row.id.bytes.any(byte => byte is ',' | '"' | '\r' | '\n')
+    id = if needs_quoting { "\"{row.id.replace("\"", "\"\"")}\"" } else { "{row.id}" }
+    for at, each in statement.figures([row.policy], periods, :day_by_day) {
+      text.add("{id},{spans[at].0},{spans[at].1},{each.written},{each.earned},")
+      text.add("{each.earned_to_date},{each.unearned}\n")
+    }
+  }
+
+  text.into_bytes()
+}
+
+const spring =
+  Periods(Date { year: 2026, month: 3, day: 9 }, Date { year: 2026, month: 5, day: 2 }, :month)
+
+test "cores that work at the same time write the policies in order" {
+  bytes = generate.book_bytes(8, seed: 1)
+  expected = plain_policies_report(spring, bytes)
+  simulate(() => {
+    expect policies_report(Report(spring, :running_total), bytes, piece_bytes: 60) == expected
+  })
+}
+
+// Reports on a file, which has `text` written to it as soon as the book has been checked.
+fn report_on_changing_file(bytes: [u8], at: Size, text: Str) -> List<u8> {
+  io.save("book.csv", bytes)
+  input = source.open("book.csv")
+  _ = tasks.sleep(1s)
+  with Printer = Paper {} {
+    Report(spring, :running_total).write_policies(input, more => {
+      if more.starts_with("policy,") { io.open_to_write("book.csv").write_at(at, text) }
+      Printer.print(more)
+    })
+
+    Printer.contents()
+  }
+}
+
+test "a file that's rewritten during a report fails it, but one that grows doesn't"
+    with Fs, Disk, FileInfo, FileControl = FakeDisk.new() {
+  bytes = generate.book_bytes(1700, seed: 1)
+  expect report_on_changing_file(bytes, bytes.size - 3, each("01", "xx")) fails io.Error {
+    reason: :changed,
+    ..,
+  }
+
+  expect report_on_changing_file(bytes, bytes.size, "more") == plain_policies_report(spring, bytes)
 }

@@ -67,7 +67,7 @@ pub fn Columns.entry(self, row: [Text]) -> Entry {
 
 // Passes on each row of `lines`, which begin with a line feed so that the reader can't drop a
 // byte-order mark from a cell. It fails at the first bad row, counting lines from that line feed's.
-pub fn Columns.each_entry(self, lines: [u8], add: fn(Entry)) {
+pub fn Columns.each_entry<E>(self, lines: [u8], add: fn(Entry) fails E) {
   text = lines.utf8() else fail InvalidBook { line: 1 + valid_lines(lines), problem: :not_utf8 }
   var rows = csv.reader(text, ',')
   loop {

@@ -26,10 +26,23 @@ pub fn Source.size(self) -> Size {
   }
 }
 
+// Whether the file has been written to since it was opened. One that grew is taken to have been
+// appended to.
+pub fn Source.was_rewritten(self) -> Bool {
+  :file(file, opened) = self else return false
+  now = file.stat()
+  now != opened and now.size <= opened.size
+}
+
+pub fn Source.changed(self) -> io.Error {
+  :file(file, _) = self else panic("a book in memory can't change")
+  file.error(:changed)
+}
+
 // Fills `into` with the bytes from `at` on.
 pub fn Source.read(self, at: Size, edit into: [u8]) {
   match self {
-    :file(file, _) => if file.read_at(at, edit into) < into.size { fail file.error(:changed) }
+    :file(file, _) => if file.read_at(at, edit into) < into.size { fail @changed() }
     :memory(bytes) => into.copy_from(bytes[at..at + into.size])
   }
 }

@@ -15,6 +15,11 @@ report portfolios book.csv > portfolios.csv
 cat book.csv | report portfolios - --method day-by-day | cmp - portfolios.csv
 report policies book.csv > policies.csv
 report policies book.csv --method day-by-day | cmp - policies.csv
+report policies - < book.csv | cmp - policies.csv
+
+# A reader that stops early stops every core.
+{ report policies book.csv 2> err || echo $? > code; } | head -n 100000 > /dev/null
+[ "$(cat code)" = 3 ]
 
 # Every policy is there, in order, and the policies add up to the portfolios.
 [ "$(cut -d, -f1 book.csv | cksum)" = "$(cut -d, -f1 policies.csv | cksum)" ]
