@@ -2,7 +2,9 @@
 import cores
 import csv
 import csv/split
-import ./rows { Columns, Entry, InvalidBook }
+import ./batch { Batch, Label, padding }
+import ./rows { Columns, InvalidBook }
+import ./scan { Scanner }
 import ./source { Source }
 
 // A piece this size stays in its core's cache from when it's read until it's done with.
@@ -11,7 +13,7 @@ pub const default_piece_bytes = 1 << 18
 const line_breaks = ascii_set("\r\n")
 
 // Piece number n has the lines that start in `cuts[n]..cuts[n + 1]`. The header is in none of them.
-pub type Book { source: read Source, columns: Columns, cuts: List<Size> }
+pub type Book { source: read Source, pub readonly columns: Columns, cuts: List<Size> }
 
 // Reads the header, and guesses that every line is a row, so that the rest can be cut anywhere.
 pub fn Book.new(source: Source, piece_bytes: Size = default_piece_bytes) -> Book {
@@ -70,8 +72,8 @@ locked port Pieces = Dealer { deal, stop }
 
 type Next = go_on | stop
 
-// Passes each piece's number and lines to `add`, with its core's copy of `empty`, and returns those
-// copies. After a `stop`, the other cores finish the pieces that they have.
+// Passes each piece's number and padded lines to `add`, with its core's copy of `empty`, and
+// returns those copies. After a `stop`, the other cores finish the pieces that they have.
 fn fold_pieces<T: Owned + Copy, E: Copy>(
   source: Source,
   cuts: [Size],
@@ -83,7 +85,9 @@ fn fold_pieces<T: Owned + Copy, E: Copy>(
       var total = copy empty, buffer = List<u8>()
       while Pieces.deal() is some(piece) {
         (start, end) = source.read_lines(cuts[piece], cuts[piece + 1], edit buffer)
-        if add(edit total, piece, buffer[start..end]) is :stop { Pieces.stop() }
+        buffer.grow_to(end + padding, 0)
+        buffer[end..end + padding].fill(0)
+        if add(edit total, piece, buffer[start..end + padding]) is :stop { Pieces.stop() }
       }
 
       total
@@ -98,7 +102,8 @@ data PieceSurvey { piece: Size, lines: Int, quotes: Int, is_utf8: Bool }
 
 // Returns the cuts that aren't inside a quoted cell, and the last. Fails if the text isn't UTF-8.
 fn survey(source: Source, cuts: [Size]) -> List<RowBreak> {
-  pieces = fold_pieces(source, cuts, List<PieceSurvey>(), (edit found, piece, lines) => {
+  pieces = fold_pieces(source, cuts, List<PieceSurvey>(), (edit found, piece, padded) => {
+    lines = padded[..padded.size - padding]
     found.push(PieceSurvey {
       piece,
       lines: if lines.is_empty() { 0 } else { rows.valid_lines(lines[1..]) },
@@ -125,18 +130,36 @@ fn survey(source: Source, cuts: [Size]) -> List<RowBreak> {
   breaks + [RowBreak { cut: source.size(), lines_before }]
 }
 
-// Adds each row to its core's copy of `empty`, with the number of its piece, and returns those
+// Passes on the rows of a piece. The scanner takes as many as it can, and the CSV reader the rest.
+fn Book.each_batch<E>(self, padded: [u8], label: Label, add: fn([u8], Batch) fails E) {
+  end = padded.size - padding
+  var scanner = Scanner(), batch = Batch {}, at: Size = 1, lines = 0
+  while at < end {
+    size = scanner.scan(padded[at..], @columns, label, edit batch) else {
+      return @columns.each_batch(padded[at - 1..end], label, add) catch InvalidBook(e) {
+        fail InvalidBook { ..e, line: lines + e.line }
+      }
+    }
+
+    add(padded[at..], batch)
+    at += size
+    lines += batch.size
+  }
+}
+
+// Adds each batch to its core's copy of `empty`, with the number of its piece, and returns those
 // copies. It fails at the first bad row.
 pub fn Book.fold<T: Owned + Copy>(
   edit self,
+  label: Label,
   empty: T,
-  add: concurrent fn(edit T, Size, Entry),
+  add: concurrent fn(edit T, Size, [u8], Batch),
 ) -> List<T> {
   // A cut inside a quoted cell leaves a quote open, so if every piece is valid, so were the cuts.
-  return @fold_as_cut(empty, add) catch InvalidPiece(_) {
+  return @fold_as_cut(label, empty, add) catch InvalidPiece(_) {
     breaks = survey(@source, @cuts)
     @cuts = breaks.map(each => each.cut)
-    @fold_as_cut(empty, add) catch InvalidPiece(e) {
+    @fold_as_cut(label, empty, add) catch InvalidPiece(e) {
       line = breaks[e.piece].lines_before + e.invalid.line - 1
       fail InvalidBook { line, problem: e.invalid.problem }
     }
@@ -148,12 +171,17 @@ type InvalidPiece { piece: Size, invalid: InvalidBook }
 
 fn Book.fold_as_cut<T: Owned + Copy>(
   self,
+  label: Label,
   empty: T,
-  add: concurrent fn(edit T, Size, Entry),
+  add: concurrent fn(edit T, Size, [u8], Batch),
 ) -> List<T> {
   no_fault: InvalidPiece? = none
   outcomes = fold_pieces(@source, @cuts, (copy empty, no_fault), (edit outcome, piece, lines) => {
-    @columns.each_entry(lines, entry => add(edit outcome.0, piece, entry)) catch invalid {
+    @each_batch(
+      lines,
+      label,
+      (text, batch) => add(edit outcome.0, piece, text, batch),
+    ) catch invalid {
       outcome.1 = InvalidPiece { piece, invalid }
       return Next.stop
     }
@@ -171,19 +199,24 @@ fn Book.fold_as_cut<T: Owned + Copy>(
 
 // Fails at the book's first bad row, if it has one.
 pub fn Book.check(edit self) {
-  _ = @fold((), (edit _, _, _) => {})
+  _ = @fold(:blank, (), (edit _, _, _, _) => {})
 }
 
 // Reads a book that has been checked, and calls `finish` after the last row of each piece. Each
 // core has its own copy of `empty`.
 pub fn Book.reread<T: Owned + Copy, E: Copy>(
   self,
+  label: Label,
   empty: T,
-  add: concurrent fn(edit T, Size, Entry) fails E,
+  add: concurrent fn(edit T, Size, [u8], Batch) fails E,
   finish: concurrent fn(edit T, Size) fails E,
 ) {
   _ = fold_pieces(@source, @cuts, empty, (edit state, piece, lines) => {
-    @columns.each_entry(lines, entry => add(edit state, piece, entry)) catch InvalidBook(_) {
+    @each_batch(
+      lines,
+      label,
+      (text, batch) => add(edit state, piece, text, batch),
+    ) catch InvalidBook(_) {
       fail @source.changed()
     }
 

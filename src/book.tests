@@ -1,16 +1,37 @@
+import sim
 import ./plain { Row }
 import ./policy { Policy }
 
 const header = "policy,premium_cents,effective,expiry\n"
 
-fn parse(bytes: [u8], piece_bytes: Size = default_piece_bytes) -> List<Row> {
+// Returns each row's label and policy, in order.
+fn read_labeled(bytes: [u8], label: Label, piece_bytes: Size) -> List<(Text, Policy)> {
   in_memory = Source.memory(bytes)
   var book = Book(in_memory, piece_bytes)
-  by_core = book.fold(List<(Size, Row)>(), (edit found, piece, entry) => {
-    found.push((piece, Row { id: entry.id, portfolio: entry.portfolio, policy: entry.policy }))
+  by_core = book.fold(label, List<(Size, Text, Policy)>(), (edit found, piece, text, batch) => {
+    for row in 0..batch.size {
+      found.push((piece, batch.labels[row].of(text).utf8_lossy(), batch.policy(row)))
+    }
   })
 
-  by_core.flatten().sorted_by(each => each.0).map(each => each.1)
+  blank = if label is :portfolio and book.columns.portfolio is none { rows.whole_book } else { "" }
+  by_core.flatten().sorted_by(each => each.0).map(each => (each.1 + blank, each.2))
+}
+
+fn parse(bytes: [u8], piece_bytes: Size = default_piece_bytes) -> List<Row> {
+  names = read_labeled(bytes, :portfolio, piece_bytes)
+  ids = read_labeled(bytes, :id, piece_bytes)
+  List.filled_by(ids.size, at => {
+    (cell, policy) = ids[at]
+    expect policy == names[at].1
+    id = if cell.starts_with("\"") {
+      cell[1..cell.size - 1].replace("\"\"", "\"")
+    } else {
+      copy cell
+    }
+
+    Row { id, portfolio: names[at].0, policy }
+  })
 }
 
 fn refusal(bytes: [u8], piece_bytes: Size = default_piece_bytes) -> Text {
@@ -113,4 +134,58 @@ test "a header and a row can be far longer than a piece" {
   text = "\"{long}\",{header},{"y".repeat(3000)},1,1970-01-01,1970-01-02\n"
     + ",\"{long}\",2,1970-01-01,1970-01-02"
   expect parse(text, each(50, 1000)) == plain.read(text) and parse(text).size == 2
+}
+
+fn expect_plain_reading(bytes: [u8], piece_bytes: Size) {
+  expected = plain.read(bytes) catch invalid {
+    expect refusal(bytes, piece_bytes) == "{invalid.line}: {invalid.problem.message()}"
+    expect check_refusal(bytes, piece_bytes) == invalid
+    return
+  }
+
+  expect parse(bytes, piece_bytes) == expected
+  expect check_refusal(bytes, piece_bytes) is none
+}
+
+fn check_refusal(bytes: [u8], piece_bytes: Size) -> InvalidBook? {
+  in_memory = Source.memory(bytes)
+  {
+    var book = Book(in_memory, piece_bytes)
+    book.check()
+  } catch InvalidBook(e) {
+    return e
+  }
+
+  none
+}
+
+test "generated books are read or refused as the plain reader does" (size: u8, flaws: u8) {
+  var bytes = plain.any_book(size % 32)
+  for _ in 0..flaws % 3 { plain.damage(edit bytes) }
+  trace(bytes.utf8_lossy())
+  expect_plain_reading(bytes, sim.one_of([1 << 20, 200]))
+}
+
+test "a bad row is found in any batch of a piece" {
+  row = each(0, 255, 256, 257, 599)
+  good = "p,home,12345,2026-01-01,2027-01-01\n"
+  other = each("p,home,1,2026-01-01,2026-01-01\n", "\"p\",home,1,2026-01-01,2026-01-02\n")
+  text = "policy,portfolio,premium_cents,effective,expiry\n"
+    + good.repeat(row)
+    + other
+    + good.repeat(599 - row)
+  expect_plain_reading(text, default_piece_bytes)
+}
+
+test "every change to one byte of a row is read or refused as the plain reader does" {
+  ending = each("\n", "\r\n")
+  start = "policy,portfolio,premium_cents,effective,expiry{ending}"
+  row = "p,h,105,2026-01-11,2026-11-21{ending}"
+  for at in start.size + row.size..start.size + 2 * row.size {
+    for byte in concat([",\n\r\"-/03:", [0, 0x80, 0xb5]]) {
+      var bytes = (start + row.repeat(3)).into_bytes()
+      bytes[at] = byte
+      expect_plain_reading(bytes, default_piece_bytes)
+    }
+  }
 }

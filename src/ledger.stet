@@ -1,4 +1,5 @@
 // Groups a book's policies into portfolios.
+import ./batch { Label }
 import ./book { Book }
 import ./periods { Periods }
 import ./policy { Policy }
@@ -13,13 +14,13 @@ pub data Portfolio { name: Text, policies: List<Policy> = [], tallies: List<Tall
 type Account { policies: List<Policy> = [], tally: Size? = none }
 
 // The policies that one core has read.
-type Ledger { accounts: Map<Text, Account> = Map(), tallies: List<Tally> = [] }
+type Ledger { accounts: Map<List<u8>, Account> = Map(), tallies: List<Tally> = [] }
 
 // A tally has a number for each day of the range, so a portfolio gets one only when its list would
 // soon take as much memory.
 const days_per_policy = 8
 
-fn Ledger.add(edit self, name: Str, policy: Policy, periods: Periods, method: Method) {
+fn Ledger.add(edit self, name: [u8], policy: Policy, periods: Periods, method: Method) {
   edit account = @accounts.get_or_insert_by(name, () => Account {})
   if account.tally is some(at) and @tallies[at].add(policy) { return }
   account.policies.push(policy)
@@ -41,9 +42,12 @@ pub fn read_portfolios(
   method: Method,
   are_combined: Bool,
 ) -> List<Portfolio> {
-  ledgers = book.fold(Ledger {}, (edit ledger, _, entry) => {
-    name = if are_combined { whole_book } else { entry.portfolio }
-    ledger.add(name, entry.policy, periods, method)
+  has_names = book.columns.portfolio is not none and not are_combined
+  label = if has_names { Label.portfolio } else { Label.blank }
+  ledgers = book.fold(label, Ledger {}, (edit ledger, _, text, batch) => {
+    for row in 0..batch.size {
+      ledger.add(batch.labels[row].of(text), batch.policy(row), periods, method)
+    }
   })
 
   var by_name = Map<Text, Portfolio>()
@@ -52,7 +56,8 @@ pub fn read_portfolios(
     Ledger { accounts, tallies } = take ledger
     var unclaimed = List<Tally?>()
     for tally in take tallies { unclaimed.push(tally) }
-    for name, account in take accounts {
+    for bytes, account in take accounts {
+      name = if has_names { bytes.utf8() else panic("a book is UTF-8") } else { whole_book }
       edit portfolio = by_name.get_or_insert_by(name, () => Portfolio { name })
       if account.tally is some(at) {
         portfolio.tallies.push(unclaimed[at].take() else panic("a tally has one account"))

@@ -1,5 +1,7 @@
 // The plain way to read a book, whole and on one core, which the tests compare the program with.
 import csv
+import sim
+import time { Date }
 import ./policy { Policy }
 import ./rows { Columns, InvalidBook }
 
@@ -32,4 +34,66 @@ pub fn read(bytes: [u8]) -> List<Row> {
 
 fn not_csv(e: csv.ParseError) -> InvalidBook {
   InvalidBook { line: e.line, problem: :not_csv(e.kind) }
+}
+
+// ## Generated books
+const usual_header: List<Text> = ["policy", "portfolio", "premium_cents", "effective", "expiry"]
+
+fn any_text(longest: Int) -> Text {
+  var text = ""
+  for _ in 0..Sim.below(longest + 1) {
+    text.add(sim.one_of(["a", "a", "a", "b", "0", " ", "\u{0}"]))
+  }
+
+  text
+}
+
+fn any_cell(column: Str, day: Int, names: [Text], is_odd: Bool) -> Text {
+  match column {
+    "premium_cents" => {
+      digits = 1 + Sim.below(if is_odd { 18 } else { 8 })
+      Sim.below(Int(10).pow(digits)).zero_pad(sim.one_of([1, digits]))
+    }
+    "effective" => "{Date.from_day_number(day)}"
+    "expiry" => "{Date.from_day_number(day + 1 + Sim.below(sim.one_of([2, 400])))}"
+    "portfolio" => names[Sim.below(names.size)]
+    _ if is_odd => sim.one_of(["é", "\u{feff}", "\"a,\n\"\"\"", "\"a\"", "x".repeat(70)])
+    else => any_text(sim.one_of([10, 20]))
+  }
+}
+
+// A valid book, with terms around 2026. Most rows are ordinary, so that the scanner takes many.
+pub fn any_book(size: Int) -> List<u8> {
+  var header = copy usual_header
+  if Sim.below(3) == 0 {
+    header[1] = sim.one_of(["portfolio", "portfolio", "agent"])
+    if Sim.below(2) == 0 { header.push("note") }
+    for at in 0..header.size { header.swap(at, Sim.below(header.size)) }
+  }
+
+  names = List.filled_by(1 + Sim.below(6), _ => any_text(sim.one_of([3, 9, 18, 40])))
+  ending = sim.one_of(["\n", "\n", "\r\n"])
+  rarity = sim.one_of([3, 50, 1_000_000])
+  var text = header.join(",")
+  for _ in 0..size {
+    text.add(
+      if Sim.below(4 * rarity) == 1 { sim.one_of(["\n", "\r\n", "\n\n"]) } else { "{ending}" }
+    )
+    day = 20_300 + Sim.below(600)
+    text.add(header.map(column => any_cell(column, day, names, Sim.below(rarity) == 1)).join(","))
+  }
+
+  if Sim.below(4) != 1 { text.add(ending) }
+  text.into_bytes()
+}
+
+// Changes, adds or removes one byte, mostly in a way that matters to a reader.
+pub fn damage(edit bytes: List<u8>) {
+  at = Sim.below(bytes.size)
+  byte = u8(sim.one_of([44, 44, 10, 13, 34, 45, 47, 48, 57, 58, 0, 255, Sim.below(256)]))
+  match Sim.below(3) {
+    0 => bytes[at] = byte
+    1 => bytes.insert(at, byte)
+    else => bytes.remove(at)
+  }
 }

@@ -3,6 +3,7 @@ import parallel
 import ./book { Book }
 import ./ledger { Portfolio }
 import ./periods { Periods }
+import ./rows
 import ./source { Source }
 import ./statement { Figures, Method }
 import ./turns { Turn }
@@ -41,10 +42,14 @@ pub fn Report.write_policies<E: Copy>(
   write("policy,{figure_columns}\n")
   with Turn = turns.Counter() {
     policies.reread(
-      Text.new(),
-      (edit page, piece, entry) => {
-        @add_rows(edit page, entry.id, statement.figures([entry.policy], @periods, @method))
-        if page.size > max_page_bytes { write_in_turn(edit page, piece, write) }
+      :id,
+      List<u8>(),
+      (edit page, piece, text, batch) => {
+        for row in 0..batch.size {
+          figures = statement.figures([batch.policy(row)], @periods, @method)
+          @add_rows(edit page, batch.labels[row].of(text), figures)
+          if page.size > max_page_bytes { write_in_turn(edit page, piece, write) }
+        }
       },
       (edit page, piece) => {
         write_in_turn(edit page, piece, write)
@@ -54,7 +59,7 @@ pub fn Report.write_policies<E: Copy>(
   }
 }
 
-fn write_in_turn<E>(edit page: Text, piece: Size, write: fn([u8]) fails E) {
+fn write_in_turn<E>(edit page: List<u8>, piece: Size, write: fn([u8]) fails E) {
   turns.wait_for(piece)
   write(page)
   page.clear()
@@ -65,7 +70,9 @@ pub fn Report.write_portfolios<E>(self, portfolios: [Portfolio], write: fn([u8])
   write("portfolio,{figure_columns}\n")
   @write_each(portfolios.size, write, (edit out, at) => {
     Portfolio { name, policies, tallies } = portfolios[at]
-    @add_rows(edit out, name, statement.figures_with_tallies(policies, tallies, @periods, @method))
+    var cell = List<u8>()
+    rows.add_cell(edit cell, name)
+    @add_rows(edit out, cell, statement.figures_with_tallies(policies, tallies, @periods, @method))
   })
 }
 
@@ -74,7 +81,7 @@ fn Report.write_each<E>(
   self,
   count: Size,
   write: fn([u8]) fails E,
-  add_item: pure fn(edit Text, Size),
+  add_item: pure fn(edit List<u8>, Size),
 ) {
   // A few large portfolios get a job each, though they have few rows.
   job_size = min(rows_per_job.ceil_div(@span_cells.size), max(count / jobs_per_batch, 1))
@@ -85,7 +92,7 @@ fn Report.write_each<E>(
     jobs = min((count - first).ceil_div(job_size), max_jobs)
     texts = parallel.filled_by(jobs, job => {
       start = first + job * job_size
-      var out = ""
+      var out = List<u8>()
       for at in start..min(start + job_size, count) { add_item(edit out, at) }
       out
     })
@@ -94,10 +101,11 @@ fn Report.write_each<E>(
   }
 }
 
-fn Report.add_rows(self, edit out: Text, name: Str, figures: [Figures]) {
+fn Report.add_rows(self, edit out: List<u8>, cell: [u8], figures: [Figures]) {
   for at, row in figures {
-    add_cell(edit out, name)
-    out.add(",{@span_cells[at]}")
+    out.extend(cell)
+    out.push(',')
+    out.extend(@span_cells[at])
     for amount in [row.written, row.earned, row.earned_to_date, row.unearned] {
       out.push(',')
       add_amount(edit out, amount)
@@ -108,13 +116,6 @@ fn Report.add_rows(self, edit out: Text, name: Str, figures: [Figures]) {
 }
 
 // Nearly every amount fits in an Int, which is several times as quick to print.
-fn add_amount(edit out: Text, amount: i128) {
-  if Int.of(amount) is some(cents) { out.add_int(cents) } else { out.add("{amount}") }
-}
-
-const needs_quotes = ascii_set(",\"\r\n")
-
-fn add_cell(edit out: Text, cell: Str) {
-  if cell.find_in(needs_quotes) is none { return out.add(cell) }
-  out.add("\"{cell.replace("\"", "\"\"")}\"")
+fn add_amount(edit out: List<u8>, amount: i128) {
+  if Int.of(amount) is some(cents) { out.extend_number(cents, 10) } else { out.extend("{amount}") }
 }

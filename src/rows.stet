@@ -1,6 +1,7 @@
 // What the cells of a book's rows mean, and what can be wrong with them.
 import csv
 import time { Date }
+import ./batch { Batch, Label, Span, capacity, padding }
 import ./policy { Cents, Policy }
 
 // The portfolio of every policy in a book that has no portfolio column.
@@ -30,7 +31,7 @@ pub fn Problem.message(self) -> Text {
 }
 
 // Where each field is in a row.
-pub type Columns {
+pub data Columns {
   count: Size,
   id: Size,
   portfolio: Size?,
@@ -54,6 +55,15 @@ fn find_column(names: [Text], name: Str) -> Size {
   names.find_where(each => each == name) else fail Problem.missing_column(name)
 }
 
+// The column that has the label. If there's none, the label is blank.
+pub fn Columns.of_label(self, label: Label) -> Size? {
+  match label {
+    :id => @id
+    :portfolio => @portfolio
+    :blank => none
+  }
+}
+
 pub fn Columns.entry(self, row: [Text]) -> Entry {
   if row.size != @count { fail Problem.not_csv(:wrong_cell_count) }
   premium: Cents = row[@premium].parse_digits(10) else fail Problem.bad_premium
@@ -65,16 +75,41 @@ pub fn Columns.entry(self, row: [Text]) -> Entry {
   Entry { id: row[@id], portfolio, policy: Policy { premium, effective, expiry } }
 }
 
-// Passes on each row of `lines`, which begin with a line feed so that the reader can't drop a
+// Passes on the rows of `lines`, which begin with a line feed so that the reader can't drop a
 // byte-order mark from a cell. It fails at the first bad row, counting lines from that line feed's.
-pub fn Columns.each_entry<E>(self, lines: [u8], add: fn(Entry) fails E) {
+pub fn Columns.each_batch<E>(self, lines: [u8], label: Label, add: fn([u8], Batch) fails E) {
   text = lines.utf8() else fail InvalidBook { line: 1 + valid_lines(lines), problem: :not_utf8 }
-  var rows = csv.reader(text, ',')
+  var rows = csv.reader(text, ','), batch = Batch {}, labels = List<u8>()
   loop {
     has_row = rows.next() catch e { fail InvalidBook { line: e.line, problem: :not_csv(e.kind) } }
+    if has_row {
+      entry = @entry(rows.row) catch problem { fail InvalidBook { line: rows.line, problem } }
+      start = labels.size
+      if label is :id { add_cell(edit labels, entry.id) }
+      if label is :portfolio and @portfolio is not none { labels.extend(entry.portfolio) }
+      batch.push(Span { start, size: labels.size - start }, entry.policy)
+      if batch.size < capacity { continue }
+    }
+
+    labels.grow_by(padding, 0)
+    add(labels, batch)
     if not has_row { return }
-    add(@entry(rows.row) catch problem { fail InvalidBook { line: rows.line, problem } })
+    labels.clear()
+    batch.size = 0
   }
+}
+
+const needs_quotes = ascii_set(",\"\r\n")
+
+pub fn add_cell(edit out: List<u8>, cell: Str) {
+  if cell.find_in(needs_quotes) is none { return out.extend(cell) }
+  out.push('"')
+  for byte in cell.bytes {
+    if byte == '"' { out.push(byte) }
+    out.push(byte)
+  }
+
+  out.push('"')
 }
 
 // The number of lines that end before the first byte that isn't UTF-8.
