@@ -10,12 +10,15 @@ const window = 1 << 15
 
 const date_size = 10
 
+const usual_columns = Columns { count: 5, id: 0, portfolio: 1, premium: 2, effective: 3, expiry: 4 }
+
 // The bytes of some dates: "YYYY", "-MM-" and "DD".
 type RawDates { heads: [u64; capacity] = [0; capacity], days: [u16; capacity] = [0; capacity] }
 
 pub type Scanner {
   line_ends: [u16; capacity + 3] = [0; capacity + 3],
   cell_ends: List<u16> = [],
+  premiums: [u64; capacity] = [0; capacity],
   effective: RawDates = RawDates {},
   expiry: RawDates = RawDates {},
 }
@@ -35,24 +38,13 @@ pub fn Scanner.scan(
 
   (count, is_simple) = find_lines(text, edit @line_ends)
   if count == 0 { return none }
-  ends = @line_ends[..count]
-  size = Int(ends[count - 1]) + 1
+  size = Int(@line_ends[count - 1]) + 1
   returns = if is_simple { 0 } else { try returns_per_line(text[..size], count) }
 
   batch.size = count
-  cells = find_cells(text, size, edit @cell_ends)
-  is_valid = cut_cells(
-    text,
-    ends,
-    @cell_ends[..cells],
-    returns,
-    columns,
-    label,
-    edit @effective,
-    edit @expiry,
-    edit batch,
-  ) and read_dates(@effective, @expiry, edit batch)
-  if is_valid { size } else { none }
+  is_valid = @read_usual(text, returns, columns, label, edit batch)
+    or @read_any(text, size, returns, columns, label, edit batch)
+  if is_valid and read_dates(@effective, @expiry, edit batch) { size } else { none }
 }
 
 // Finds the line feeds of up to a batch of lines, and returns their number. It also returns true if
@@ -100,6 +92,81 @@ simd fn returns_per_line(lines: [u8], count: Size) -> Size? {
   if returns == 0 { 0 } else if returns == count { 1 } else { none }
 }
 
+// Like `read_any`, but quicker, for rows of the most common shape: the five columns in their usual
+// order, with a premium of up to eight digits that ends in the row's first 64 bytes.
+simd fn Scanner.read_usual(
+  edit self,
+  text: [u8],
+  returns: Size,
+  columns: Columns,
+  label: Label,
+  edit batch: Batch,
+) -> Bool {
+  simd512.enable()
+
+  if columns != usual_columns { return false }
+
+  // Each label gets a copy of the loop, which then has no need to ask.
+  is_cut = match label {
+    :id => @cut_usual(text, returns, :id, edit batch)
+    :portfolio => @cut_usual(text, returns, :portfolio, edit batch)
+    :blank => @cut_usual(text, returns, :blank, edit batch)
+  }
+
+  if not is_cut { return false }
+
+  var flaws = u32(0)
+  for row in 0..batch.size {
+    (high, low) = (u32.wrap(@premiums[row]), u32(@premiums[row] >> 32))
+    flaws |= non_digits(high) | non_digits(low)
+    batch.premiums[row] = four_digits(high) * 10_000 + four_digits(low)
+  }
+
+  flaws == 0
+}
+
+// Finds only a row's first three commas. The rest must be two dates, which fixes the fourth.
+inline fn Scanner.cut_usual(
+  edit self,
+  text: [u8],
+  returns: Size,
+  label: Label,
+  edit batch: Batch,
+) -> Bool {
+  tail_size = 2 * (1 + date_size) + returns
+  var start: Size = 0
+  for row in 0..batch.size {
+    line = text[start..start + 96]
+    var commas = masks.bitmask_x64(k => line[k] == ',')
+    id_end = masks.first_set_bit(commas)
+    commas = masks.clear_first_set_bit(commas)
+    name_end = masks.first_set_bit(commas)
+    commas = masks.clear_first_set_bit(commas)
+    if commas == 0 { return false }
+    premium_end = masks.first_set_bit(commas)
+
+    end = Int(@line_ends[row])
+    if start + premium_end + tail_size != end { return false }
+    if line[premium_end + 1 + date_size] != ',' { return false }
+    zeros = name_end + 9 - premium_end
+    if not (0 <= zeros < 8) { return false }
+
+    // The shift drops what follows the digits, and puts zeros before them.
+    @premiums[row] = (line.load_le64(name_end + 1) ^ 0x3030_3030_3030_3030) <<% (8 * zeros)
+    @effective.set(row, line, premium_end + 1)
+    @expiry.set(row, line, premium_end + 2 + date_size)
+    batch.labels[row] = match label {
+      :id => Span { start, size: id_end }
+      :portfolio => Span { start: start + id_end + 1, size: name_end - id_end - 1 }
+      :blank => Span { start: 0, size: 0 }
+    }
+
+    start = end + 1
+  }
+
+  true
+}
+
 // Lists the commas and line feeds in the first `size` bytes, and perhaps some after them. Returns
 // their number.
 simd fn find_cells(text: [u8], size: Size, edit ends: List<u16>) -> Size {
@@ -131,24 +198,22 @@ simd fn find_cells(text: [u8], size: Size, edit ends: List<u16>) -> Size {
 }
 
 // Reads each line's premium and label, and gathers its dates. Returns false if a cell is wrong.
-simd fn cut_cells(
+simd fn Scanner.read_any(
+  edit self,
   text: [u8],
-  line_ends: [u16],
-  cell_ends: [u16],
+  size: Size,
   returns: Size,
   columns: Columns,
   label: Label,
-  edit effective: RawDates,
-  edit expiry: RawDates,
   edit batch: Batch,
 ) -> Bool {
-  require line_ends.size <= capacity
-
-  if line_ends.size * columns.count > cell_ends.size { return false }
+  cells = find_cells(text, size, edit @cell_ends)
+  if batch.size * columns.count > cells { return false }
   label_column = columns.of_label(label)
   var start: Size = 0
-  for row, line_end in line_ends {
-    ends = cell_ends.chunk(row, columns.count)
+  for row in 0..batch.size {
+    line_end = @line_ends[row]
+    ends = @cell_ends.chunk(row, columns.count)
     if ends[ends.size - 1] != line_end { return false }
 
     premium = cell(start, ends, returns, columns.premium).of(text)
@@ -156,8 +221,8 @@ simd fn cut_cells(
     first = cell(start, ends, returns, columns.effective)
     last = cell(start, ends, returns, columns.expiry)
     if first.size != date_size or last.size != date_size { return false }
-    effective.set(row, text, first.start)
-    expiry.set(row, text, last.start)
+    @effective.set(row, text, first.start)
+    @expiry.set(row, text, last.start)
     batch.labels[row] = if label_column is some(column) {
       cell(start, ends, returns, column)
     } else {
@@ -229,4 +294,9 @@ inline fn non_digits(digits: u32) -> u32 { ((digits +% 0x7676_7676) | digits) & 
 inline fn digit_pairs(digits: u32) -> (u32, u32) {
   pairs = (digits & 0x000f_000f) * 10 + ((digits >> 8) & 0x000f_000f)
   (pairs & 0xff, (pairs >> 16) & 0xff)
+}
+
+inline fn four_digits(digits: u32) -> u32 {
+  (high, low) = digit_pairs(digits)
+  high * 100 + low
 }
