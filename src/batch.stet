@@ -13,12 +13,16 @@ pub type Label = id | portfolio | blank
 // Where a label is, in the text that comes with its batch.
 pub data Span { start: Size, size: Size }
 
+// A date's day number and a policy's term, in types that are narrow enough for vectors.
+pub type ShortDay = i32 where -(1 << 23) < it < 1 << 23
+pub type Term = i32 where 1 <= it < 1 << 24
+
 pub data Batch {
   size: Int where 0 <= it <= capacity = 0,
   labels: [Span; capacity] = [Span { start: 0, size: 0 }; capacity],
   premiums: [Cents; capacity] = [0; capacity],
-  effective: [i32; capacity] = [0; capacity],
-  expiry: [i32; capacity] = [0; capacity],
+  effective: [ShortDay; capacity] = [0; capacity],
+  terms: [Term; capacity] = [1; capacity],
 }
 
 pub fn Batch.push(edit self, label: Span, policy: Policy) {
@@ -27,12 +31,13 @@ pub fn Batch.push(edit self, label: Span, policy: Policy) {
   @labels[@size] = label
   @premiums[@size] = policy.premium
   @effective[@size] = i32(policy.effective)
-  @expiry[@size] = i32(policy.expiry)
+  @terms[@size] = i32(policy.term())
   @size += 1
 }
 
 pub inline fn Batch.policy(self, row: Size) -> Policy {
-  Policy { premium: @premiums[row], effective: @effective[row], expiry: @expiry[row] }
+  effective = Int(@effective[row])
+  Policy { premium: @premiums[row], effective, expiry: effective + @terms[row] }
 }
 
 pub inline fn Span.of(self, text: [u8]) -> [u8] { text[@start..@start + @size] }

@@ -1,3 +1,4 @@
+import sim
 import time { Date }
 import ./plain
 import ./source { Source }
@@ -46,4 +47,8 @@ test "a combined book has one portfolio, even with no policies" {
   in_memory = Source.memory(header.bytes)
   expect read_portfolios(Book(in_memory), year, :running_total, true).map(each => copy each.name)
     == ["all"]
+}
+
+test "generated books give the figures of their plain lists" (size: u8) {
+  _ = expect_plain_figures(plain.any_book(2 * Int(size)), sim.one_of([1 << 20, 5000]))
 }

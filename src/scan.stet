@@ -2,7 +2,7 @@
 // left to rows.stet, which also says what's wrong with them.
 import masks
 import cpu/simd512
-import ./batch { Batch, Label, Span, capacity, padding }
+import ./batch { Batch, Label, ShortDay, Span, capacity, padding }
 import ./rows { Columns }
 
 // A batch is taken from at most this much text, so that a position in it fits in a u16.
@@ -256,7 +256,7 @@ simd fn read_dates(effective: RawDates, expiry: RawDates, edit batch: Batch) -> 
     (last, last_flaws) = day_number(expiry.heads[row], expiry.days[row])
     flaws |= first_flaws | last_flaws | u32(last <= first)
     batch.effective[row] = first
-    batch.expiry[row] = last
+    batch.terms[row] = max(last - first, 1)
   }
 
   flaws == 0
@@ -265,7 +265,7 @@ simd fn read_dates(effective: RawDates, expiry: RawDates, edit batch: Batch) -> 
 const month_sizes: [u8; 16] = [0, 31, 28, 31, 30, 31, 30, 31, 31, 30, 31, 30, 31, 0, 0, 0]
 
 // Returns a date's number of days since 1970-01-01, and a number that's 0 only if the date is real.
-inline fn day_number(head: u64, day_bytes: u16) -> (i32, u32) {
+inline fn day_number(head: u64, day_bytes: u16) -> (ShortDay, u32) {
   year_digits = u32.wrap(head) ^ 0x3030_3030
   middle = u32(head >> 32) ^ 0x2d30_302d
   other_digits = ((middle >> 8) & 0xffff) | (u32(day_bytes ^ 0x3030) << 16)

@@ -1,4 +1,5 @@
 import time { Date }
+import ./batch { Span }
 import ./periods { Step }
 import ./walk
 
@@ -14,6 +15,23 @@ fn expect_walk(policies: [Policy], periods: Periods) {
 
   expect tally.written == added.sum(policy => Int(policy.premium))
   expect tally.totals(periods).map(total => i128(total)) == walk.totals(added, periods)
+  expect posted(policies, periods) == tally
+}
+
+// Tallies the policies by way of postings, wherever those can be prepared.
+fn posted(policies: [Policy], periods: Periods) -> Tally {
+  var tally = Tally(periods), postings = Postings()
+  for few in policies.chunks(40) {
+    var batch = Batch {}
+    for policy in few { batch.push(Span { start: 0, size: 0 }, policy) }
+    is_prepared = postings.prepare(batch, periods)
+    expect is_prepared == few.all(policy => policy.premium < 1 << 31)
+    for row, policy in few {
+      _ = if is_prepared { tally.post(postings, row) } else { tally.add(policy) }
+    }
+  }
+
+  tally
 }
 
 // A policy near the range, so that it often starts or ends before it, in it or after it.
@@ -24,9 +42,10 @@ test "a tally's totals are the sums of its policies' walks" (
   from: i8,
   extra_days: u8,
   step: Step,
+  shift: u8,
 ) {
   policies = nearby.map(near => Policy {
-    premium: near.premium,
+    premium: near.premium >> (Int(shift) % 32),
     effective: near.effective,
     expiry: Int(near.effective) + 1 + near.extra_days,
   })
@@ -48,4 +67,18 @@ test "every way that a short policy can lie across a short range" {
 test "a tally refuses what would overflow it" {
   policy = Policy { premium: each(1 << 61, 1 << 62, Int.max_value()), effective: 0, expiry: 1 }
   expect_walk(List.filled(5, policy), periods_of(each(-1, 0, 1), 3, :day))
+}
+
+test "the largest premiums that are posted, and the furthest dates" {
+  premium = each((1 << 31) - 1, 1 << 31)
+  policy = each(
+    Policy { premium, effective: -719_528, expiry: -719_527 },
+    Policy { premium, effective: -719_528, expiry: 2_932_896 },
+    Policy { premium, effective: 2_932_895, expiry: 2_932_896 },
+  )
+
+  from = each(-719_528, 2_932_893)
+  periods = periods_of(from, from + 3, :day)
+  expect posted([policy], periods).totals(periods)
+    == periods.dates.map(date => Int(running.earned_as_of(policy, date)))
 }
