@@ -1,11 +1,14 @@
 // Writes statements as CSV.
 import parallel
+import ./batch { Batch }
 import ./book { Book }
 import ./ledger { Portfolio }
+import ./page { Page, PeriodCells }
 import ./periods { Periods }
 import ./rows
+import ./sheet { Sheet }
 import ./source { Source }
-import ./statement { Figures, Method }
+import ./statement { Method }
 import ./turns { Turn }
 
 const figure_columns = "from,to,written_cents,earned_cents,earned_to_date_cents,unearned_cents"
@@ -15,11 +18,11 @@ const rows_per_job = 1024
 const jobs_per_batch = 64
 const max_rows_per_batch = 1 << 20
 
-pub type Report { periods: Periods, method: Method, span_cells: List<Text> }
+pub type Report { periods: Periods, method: Method, period_cells: List<PeriodCells> }
 
 pub fn Report.new(take periods: Periods, method: Method) -> Report {
-  span_cells = periods.spans().map(((first, last)) => "{first},{last}")
-  Report { periods, method, span_cells }
+  period_cells = periods.spans().map(((first, last)) => page.period_cells(first, last))
+  Report { periods, method, period_cells }
 }
 
 // A core holds its piece's rows until it's that piece's turn, unless they pass this size.
@@ -37,43 +40,34 @@ pub fn Report.write_policies<E: Copy>(
   piece_bytes: Size = book.default_piece_bytes,
 ) {
   var policies =
-    Book(source, max(piece_bytes / @span_cells.size, min(piece_bytes, min_piece_bytes)))
+    Book(source, max(piece_bytes / @period_cells.size, min(piece_bytes, min_piece_bytes)))
   policies.check()
   write("policy,{figure_columns}\n")
   with Turn = turns.Counter() {
     policies.reread(
       :id,
-      List<u8>(),
-      (edit page, piece, text, batch) => {
-        for row in 0..batch.size {
-          figures = statement.figures([batch.policy(row)], @periods, @method)
-          @add_rows(edit page, batch.labels[row].of(text), figures)
-          if page.size > max_page_bytes { write_in_turn(edit page, piece, write) }
-        }
+      Desk {},
+      (edit desk, piece, text, batch) => {
+        @add_policies(edit desk, text, batch, (edit page) => write_in_turn(edit page, piece, write))
       },
-      (edit page, piece) => {
-        write_in_turn(edit page, piece, write)
+      (edit desk, piece) => {
+        write_in_turn(edit desk.page, piece, write)
         turns.end()
       },
     )
   }
 }
 
-fn write_in_turn<E>(edit page: List<u8>, piece: Size, write: fn([u8]) fails E) {
+fn write_in_turn<E>(edit page: Page, piece: Size, write: fn([u8]) fails E) {
   turns.wait_for(piece)
-  write(page)
+  write(page.text())
   page.clear()
 }
 
 // Writes a row for each portfolio and period.
 pub fn Report.write_portfolios<E>(self, portfolios: [Portfolio], write: fn([u8]) fails E) {
   write("portfolio,{figure_columns}\n")
-  @write_each(portfolios.size, write, (edit out, at) => {
-    Portfolio { name, policies, tallies } = portfolios[at]
-    var cell = List<u8>()
-    rows.add_cell(edit cell, name)
-    @add_rows(edit out, cell, statement.figures_with_tallies(policies, tallies, @periods, @method))
-  })
+  @write_each(portfolios.size, write, (edit page, at) => @add_portfolio(edit page, portfolios[at]))
 }
 
 // Writes the rows that `add_item` makes for each of `count` policies or portfolios, in order.
@@ -81,41 +75,56 @@ fn Report.write_each<E>(
   self,
   count: Size,
   write: fn([u8]) fails E,
-  add_item: pure fn(edit List<u8>, Size),
+  add_item: pure fn(edit Page, Size),
 ) {
   // A few large portfolios get a job each, though they have few rows.
-  job_size = min(rows_per_job.ceil_div(@span_cells.size), max(count / jobs_per_batch, 1))
+  job_size = min(rows_per_job.ceil_div(@period_cells.size), max(count / jobs_per_batch, 1))
 
   // With thousands of years of days, 64 items' rows wouldn't fit in memory together.
-  max_jobs = (max_rows_per_batch / (job_size * @span_cells.size)).clamp(1, jobs_per_batch)
+  max_jobs = (max_rows_per_batch / (job_size * @period_cells.size)).clamp(1, jobs_per_batch)
   for first in 0..count by job_size * max_jobs {
     jobs = min((count - first).ceil_div(job_size), max_jobs)
-    texts = parallel.filled_by(jobs, job => {
+    pages = parallel.filled_by(jobs, job => {
       start = first + job * job_size
-      var out = List<u8>()
+      var out = Page()
       for at in start..min(start + job_size, count) { add_item(edit out, at) }
       out
     })
 
-    for text in texts { write(text) }
+    for each in pages { write(each.text()) }
   }
 }
 
-fn Report.add_rows(self, edit out: List<u8>, cell: [u8], figures: [Figures]) {
-  for at, row in figures {
-    out.extend(cell)
-    out.push(',')
-    out.extend(@span_cells[at])
-    for amount in [row.written, row.earned, row.earned_to_date, row.unearned] {
-      out.push(',')
-      add_amount(edit out, amount)
+// What a core keeps from one piece of a book to the next.
+type Desk { page: Page = Page(), sheet: Sheet = Sheet() }
+
+// Adds the rows of a batch's policies to the page, and calls `empty` whenever that's full.
+fn Report.add_policies<E>(
+  self,
+  edit desk: Desk,
+  text: [u8],
+  batch: Batch,
+  empty: fn(edit Page) fails E,
+) {
+  has_sheet = @method is :running_total and desk.sheet.fill(batch, @periods)
+  var row: Size = 0
+  loop {
+    if desk.page.size > max_page_bytes { empty(edit desk.page) }
+    if has_sheet {
+      row = desk.page.add_sheet(text, batch, desk.sheet, @period_cells, row)
     }
 
-    out.push('\n')
+    if row == batch.size { return }
+
+    figures = statement.figures([batch.policy(row)], @periods, @method)
+    desk.page.add_lines(batch.labels[row].of(text), @period_cells, figures)
+    row += 1
   }
 }
 
-// Nearly every amount fits in an Int, which is several times as quick to print.
-fn add_amount(edit out: List<u8>, amount: i128) {
-  if Int.of(amount) is some(cents) { out.extend_number(cents, 10) } else { out.extend("{amount}") }
+fn Report.add_portfolio(self, edit page: Page, portfolio: Portfolio) {
+  var name = List<u8>()
+  rows.add_cell(edit name, portfolio.name)
+  figures = statement.figures_with_tallies(portfolio.policies, portfolio.tallies, @periods, @method)
+  page.add_lines(name, @period_cells, figures)
 }

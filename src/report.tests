@@ -1,8 +1,10 @@
 import io
+import sim
 import system { FakeDisk }
 import tasks
 import time { Date }
 import ./generate
+import ./periods { Step }
 import ./plain
 import ./policy { Policy }
 
@@ -93,4 +95,27 @@ test "a file that's rewritten during a report fails it, but one that grows doesn
   }
 
   expect report_on_changing_file(bytes, bytes.size, "more") == plain_policies_report(spring, bytes)
+}
+
+test "generated books give the plain report" (size: u8, extra_days: u8, step: Step) {
+  bytes = plain.any_book(size % 64)
+  from = 20_400 + Sim.below(400)
+  to = from + if step is :day { extra_days % 4 } else { extra_days }
+  periods = Periods(Date.from_day_number(from), Date.from_day_number(to), step)
+  report = Report(periods, sim.one_of([Method.running_total, Method.day_by_day]))
+  expect policies_report(report, bytes, sim.one_of([1 << 20, 500]))
+    == plain_policies_report(periods, bytes)
+}
+
+test "ids and premiums on each side of what a sheet takes" {
+  var text = "policy,premium_cents,effective,expiry\n"
+  for size in [0, 31, 32, 33] {
+    for premium in [0, 99_999_999, 100_000_000] {
+      text.add("{"x".repeat(size)},{premium},2026-01-01,2027-01-01\n")
+      text.add("{"x".repeat(size)},{premium},2026-04-09,2026-04-10\n")
+    }
+  }
+
+  expect policies_report(Report(spring, :running_total), text, 1 << 20)
+    == plain_policies_report(spring, text)
 }

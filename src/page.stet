@@ -1,0 +1,132 @@
+// A report's lines, gathered until they can be written.
+import time { Date }
+import ./batch { Batch }
+import ./digits { DigitCount }
+import ./sheet { Sheet, max_premium }
+import ./statement { Figures }
+
+// A short cell is copied in a block of this size, and what follows is written over the excess.
+const block = 32
+
+// A period's two cells, with the commas around them.
+pub type PeriodCells = [u8; block]
+const period_cells_size = ",YYYY-MM-DD,YYYY-MM-DD,".size
+
+pub fn period_cells(first: Date, last: Date) -> PeriodCells {
+  var cells = [u8(0); block]
+  cells[..period_cells_size].copy_from(",{first},{last},")
+  cells
+}
+
+// The most that's touched in writing a line from a sheet.
+const line_room = block + period_cells_size + 4 * 9
+
+// Only the first `size` bytes are lines.
+pub type Page { bytes: List<u8> = [], pub readonly size: Size = 0, line: List<u8> = [] }
+
+pub fn Page.new() -> Page { Page {} }
+
+pub fn Page.text(self) -> [u8] { @bytes[..@size] }
+
+pub fn Page.clear(edit self) { @size = 0 }
+
+// Adds a line for each period, with any label and any figures.
+pub fn Page.add_lines(edit self, label: [u8], periods: [PeriodCells], figures: [Figures]) {
+  for at, row in figures {
+    @line.clear()
+    @line.extend(label)
+    @line.extend(periods[at][..period_cells_size - 1])
+    for amount in [row.written, row.earned, row.earned_to_date, row.unearned] {
+      @line.push(',')
+      add_amount(edit @line, amount)
+    }
+
+    @line.push('\n')
+    @bytes.grow_to(@size + @line.size, 0)
+    @bytes[@size..@size + @line.size].copy_from(@line)
+    @size += @line.size
+  }
+}
+
+// Nearly every amount fits in an Int, which is several times as quick to print.
+fn add_amount(edit out: List<u8>, amount: i128) {
+  if Int.of(amount) is some(cents) { out.extend_number(cents, 10) } else { out.extend("{amount}") }
+}
+
+// Adds the lines of a batch's policies from `first` on. Returns the first policy whose id is too
+// long for that or that isn't on the sheet, or else the batch's size.
+pub fn Page.add_sheet(
+  edit self,
+  text: [u8],
+  batch: Batch,
+  sheet: Sheet,
+  periods: [PeriodCells],
+  first: Size,
+) -> Size {
+  @bytes.grow_to(@size + (batch.size - first) * periods.size * line_room, 0)
+  (row, size) = copy_sheet(edit @bytes[@size..], text, batch, sheet, periods, first)
+  @size += size
+  row
+}
+
+simd fn copy_sheet(
+  edit out: [u8],
+  text: [u8],
+  batch: Batch,
+  sheet: Sheet,
+  periods: [PeriodCells],
+  first: Size,
+) -> (Size, Size) {
+  // With one period, as is usual, this copy of the loop has no inner one.
+  if periods.size == 1 {
+    return copy_lines(edit out, text, batch, sheet, periods[..1], first)
+  }
+
+  copy_lines(edit out, text, batch, sheet, periods, first)
+}
+
+inline fn copy_lines(
+  edit out: [u8],
+  text: [u8],
+  batch: Batch,
+  sheet: Sheet,
+  periods: [PeriodCells],
+  first: Size,
+) -> (Size, Size) {
+  rows = batch.size
+  counts = sheet.digits.counts[..(1 + 3 * periods.size) * rows]
+  digits = sheet.digits.text[..8 * counts.size + 8]
+  var size: Size = 0
+  for row in first..rows {
+    id = batch.labels[row]
+    if id.size > block or batch.premiums[row] > max_premium { return (row, size) }
+    for at, cells in periods {
+      edit line = out[size..size + line_room]
+      line[..block].copy_from(text[id.start..id.start + block])
+      line[id.size..id.size + block].copy_from(cells)
+      var end = id.size + period_cells_size
+      earned = (1 + 3 * at) * rows + row
+      end = put(edit line, end, digits, counts, row, ',')
+      end = put(edit line, end, digits, counts, earned, ',')
+      end = put(edit line, end, digits, counts, earned + rows, ',')
+      size += put(edit line, end, digits, counts, earned + 2 * rows, '\n')
+    }
+  }
+
+  (rows, size)
+}
+
+// Writes a number and the byte after it, and returns where that ends.
+inline fn put(
+  edit line: [u8],
+  at: Size,
+  digits: [u8],
+  counts: [DigitCount],
+  number: Size,
+  after: u8,
+) -> Size {
+  count = Int(counts[number])
+  line.store_le64(at, digits.load_le64(8 * number + 8 - count))
+  line[at + count] = after
+  at + count + 1
+}

@@ -1,0 +1,78 @@
+// The figures of a batch's policies, worked out side by side and ready to print.
+import cpu/simd512
+import ./batch { Batch, Term }
+import ./digits { Digits, Short }
+import ./periods { Periods }
+import ./policy { Day }
+
+// A sheet has the figures of the policies whose premiums have at most eight digits.
+pub const max_premium = 99_999_999
+
+// A batch with more lines than this would take a sheet out of the cache.
+const max_lines = 1 << 14
+
+// `amounts` has columns of a number for each row. The first is the written premium, and then come
+// each period's earned, earned to date and unearned.
+pub type Sheet { amounts: List<Short> = [], pub readonly digits: Digits = Digits() }
+
+pub fn Sheet.new() -> Sheet { Sheet {} }
+
+// Returns false if the batch has too many lines. A row whose premium is too large gets zeros.
+pub fn Sheet.fill(edit self, batch: Batch, periods: Periods) -> Bool {
+  count = periods.dates.size - 1
+  if batch.size * count > max_lines { return false }
+
+  size = (1 + 3 * count) * batch.size
+  @amounts.grow_to(size, 0)
+  work_out(batch, periods, edit @amounts[..size])
+  @digits.set(@amounts[..size])
+  true
+}
+
+simd fn work_out(batch: Batch, periods: Periods, edit amounts: [Short]) {
+  simd512.enable()
+
+  rows = batch.size
+  for row, edit written in amounts[..rows] { written = u32(premium_of(batch, row)) }
+  for at in 0..periods.dates.size - 1 {
+    edit columns = amounts[(1 + 3 * at) * rows..(4 + 3 * at) * rows]
+    work_out_period(
+      batch,
+      periods.dates[at],
+      periods.dates[at + 1],
+      edit columns[..rows],
+      edit columns[rows..2 * rows],
+      edit columns[2 * rows..],
+    )
+  }
+}
+
+inline fn work_out_period(
+  batch: Batch,
+  opening: Day,
+  closing: Day,
+  edit earned: [Short],
+  edit earned_to_date: [Short],
+  edit unearned: [Short],
+) {
+  require earned.size == batch.size, earned_to_date.size == batch.size, unearned.size == batch.size
+
+  for row in 0..batch.size {
+    premium = premium_of(batch, row)
+    before = earned_in(premium, batch.terms[row], i32(opening) + 1 - batch.effective[row])
+    to_date = earned_in(premium, batch.terms[row], i32(closing) + 1 - batch.effective[row])
+    earned[row] = u32(to_date - before)
+    earned_to_date[row] = u32(to_date)
+    unearned[row] = u32(premium - to_date)
+  }
+}
+
+inline fn premium_of(batch: Batch, row: Size) -> i32 {
+  i32(if batch.premiums[row] <= max_premium { batch.premiums[row] } else { 0 })
+}
+
+inline fn earned_in(premium: i32, term: Term, elapsed: i32) -> i32 {
+  base = premium / term
+  days = max(min(elapsed, term), 0)
+  base * days + min(days, premium - base * term)
+}
