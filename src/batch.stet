@@ -7,8 +7,10 @@ pub const capacity = 256
 // read a whole vector at a time.
 pub const padding = 128
 
-// What a report needs to call each row. An id is given as a CSV cell, with quotes if it needs them.
-pub type Label = id | portfolio | blank
+// What a report needs of each row. With `ids` or `portfolios`, that's its policy and a label. An id
+// is given as a CSV cell, with quotes if it needs them. With `policies` the labels are blank, and
+// with `nothing` the rows are only checked and counted.
+pub type Wanted = ids | portfolios | policies | nothing
 
 // Where a label is, in the text that comes with its batch.
 pub data Span { start: Size, size: Size }

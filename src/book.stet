@@ -2,7 +2,7 @@
 import cores
 import csv
 import csv/split
-import ./batch { Batch, Label, padding }
+import ./batch { Batch, Wanted, padding }
 import ./rows { Columns, InvalidBook }
 import ./scan { Scanner }
 import ./source { Source }
@@ -131,12 +131,12 @@ fn survey(source: Source, cuts: [Size]) -> List<RowBreak> {
 }
 
 // Passes on the rows of a piece. The scanner takes as many as it can, and the CSV reader the rest.
-fn Book.each_batch<E>(self, padded: [u8], label: Label, add: fn([u8], Batch) fails E) {
+fn Book.each_batch<E>(self, padded: [u8], wanted: Wanted, add: fn([u8], Batch) fails E) {
   end = padded.size - padding
   var scanner = Scanner(), batch = Batch {}, at: Size = 1, lines = 0
   while at < end {
-    size = scanner.scan(padded[at..], @columns, label, edit batch) else {
-      return @columns.each_batch(padded[at - 1..end], label, add) catch InvalidBook(e) {
+    size = scanner.scan(padded[at..], @columns, wanted, edit batch) else {
+      return @columns.each_batch(padded[at - 1..end], wanted, add) catch InvalidBook(e) {
         fail InvalidBook { ..e, line: lines + e.line }
       }
     }
@@ -151,15 +151,15 @@ fn Book.each_batch<E>(self, padded: [u8], label: Label, add: fn([u8], Batch) fai
 // copies. It fails at the first bad row.
 pub fn Book.fold<T: Owned + Copy>(
   edit self,
-  label: Label,
+  wanted: Wanted,
   empty: T,
   add: concurrent fn(edit T, Size, [u8], Batch),
 ) -> List<T> {
   // A cut inside a quoted cell leaves a quote open, so if every piece is valid, so were the cuts.
-  return @fold_as_cut(label, empty, add) catch InvalidPiece(_) {
+  return @fold_as_cut(wanted, empty, add) catch InvalidPiece(_) {
     breaks = survey(@source, @cuts)
     @cuts = breaks.map(each => each.cut)
-    @fold_as_cut(label, empty, add) catch InvalidPiece(e) {
+    @fold_as_cut(wanted, empty, add) catch InvalidPiece(e) {
       line = breaks[e.piece].lines_before + e.invalid.line - 1
       fail InvalidBook { line, problem: e.invalid.problem }
     }
@@ -171,7 +171,7 @@ type InvalidPiece { piece: Size, invalid: InvalidBook }
 
 fn Book.fold_as_cut<T: Owned + Copy>(
   self,
-  label: Label,
+  wanted: Wanted,
   empty: T,
   add: concurrent fn(edit T, Size, [u8], Batch),
 ) -> List<T> {
@@ -179,7 +179,7 @@ fn Book.fold_as_cut<T: Owned + Copy>(
   outcomes = fold_pieces(@source, @cuts, (copy empty, no_fault), (edit outcome, piece, lines) => {
     @each_batch(
       lines,
-      label,
+      wanted,
       (text, batch) => add(edit outcome.0, piece, text, batch),
     ) catch invalid {
       outcome.1 = InvalidPiece { piece, invalid }
@@ -199,14 +199,14 @@ fn Book.fold_as_cut<T: Owned + Copy>(
 
 // Fails at the book's first bad row, if it has one.
 pub fn Book.check(edit self) {
-  _ = @fold(:blank, (), (edit _, _, _, _) => {})
+  _ = @fold(:nothing, (), (edit _, _, _, _) => {})
 }
 
 // Reads a book that has been checked, and calls `finish` after the last row of each piece. Each
 // core has its own copy of `empty`.
 pub fn Book.reread<T: Owned + Copy, E: Copy>(
   self,
-  label: Label,
+  wanted: Wanted,
   empty: T,
   add: concurrent fn(edit T, Size, [u8], Batch) fails E,
   finish: concurrent fn(edit T, Size) fails E,
@@ -214,7 +214,7 @@ pub fn Book.reread<T: Owned + Copy, E: Copy>(
   _ = fold_pieces(@source, @cuts, empty, (edit state, piece, lines) => {
     @each_batch(
       lines,
-      label,
+      wanted,
       (text, batch) => add(edit state, piece, text, batch),
     ) catch InvalidBook(_) {
       fail @source.changed()

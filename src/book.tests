@@ -5,22 +5,27 @@ import ./policy { Policy }
 const header = "policy,premium_cents,effective,expiry\n"
 
 // Returns each row's label and policy, in order.
-fn read_labeled(bytes: [u8], label: Label, piece_bytes: Size) -> List<(Text, Policy)> {
+fn read_labeled(bytes: [u8], wanted: Wanted, piece_bytes: Size) -> List<(Text, Policy)> {
   in_memory = Source.memory(bytes)
   var book = Book(in_memory, piece_bytes)
-  by_core = book.fold(label, List<(Size, Text, Policy)>(), (edit found, piece, text, batch) => {
+  by_core = book.fold(wanted, List<(Size, Text, Policy)>(), (edit found, piece, text, batch) => {
     for row in 0..batch.size {
       found.push((piece, batch.labels[row].of(text).utf8_lossy(), batch.policy(row)))
     }
   })
 
-  blank = if label is :portfolio and book.columns.portfolio is none { rows.whole_book } else { "" }
+  blank = if wanted is :portfolios and book.columns.portfolio is none {
+    rows.whole_book
+  } else {
+    ""
+  }
+
   by_core.flatten().sorted_by(each => each.0).map(each => (each.1 + blank, each.2))
 }
 
 fn parse(bytes: [u8], piece_bytes: Size = default_piece_bytes) -> List<Row> {
-  names = read_labeled(bytes, :portfolio, piece_bytes)
-  ids = read_labeled(bytes, :id, piece_bytes)
+  names = read_labeled(bytes, :portfolios, piece_bytes)
+  ids = read_labeled(bytes, :ids, piece_bytes)
   List.filled_by(ids.size, at => {
     (cell, policy) = ids[at]
     expect policy == names[at].1

@@ -1,6 +1,6 @@
 // Groups a book's policies into portfolios.
 import hint
-import ./batch { Batch, Label, Span, capacity }
+import ./batch { Batch, Wanted, Span, capacity }
 import ./book { Book }
 import ./names { Names }
 import ./periods { Periods }
@@ -82,8 +82,8 @@ pub fn read_portfolios(
   are_combined: Bool,
 ) -> List<Portfolio> {
   has_names = book.columns.portfolio is not none and not are_combined
-  label = if has_names { Label.portfolio } else { Label.blank }
-  ledgers = book.fold(label, Ledger {}, (edit ledger, _, text, batch) => {
+  wanted = if has_names { Wanted.portfolios } else { Wanted.policies }
+  ledgers = book.fold(wanted, Ledger {}, (edit ledger, _, text, batch) => {
     ledger.add_batch(text, batch, periods, method)
   })
 

@@ -45,7 +45,7 @@ pub fn Report.write_policies<E: Copy>(
   write("policy,{figure_columns}\n")
   with Turn = turns.Counter() {
     policies.reread(
-      :id,
+      :ids,
       Desk {},
       (edit desk, piece, text, batch) => {
         @add_policies(edit desk, text, batch, (edit page) => write_in_turn(edit page, piece, write))

@@ -1,7 +1,7 @@
 // What the cells of a book's rows mean, and what can be wrong with them.
 import csv
 import time { Date }
-import ./batch { Batch, Label, Span, capacity, padding }
+import ./batch { Batch, Wanted, Span, capacity, padding }
 import ./policy { Cents, Policy }
 
 // The portfolio of every policy in a book that has no portfolio column.
@@ -56,11 +56,11 @@ fn find_column(names: [Text], name: Str) -> Size {
 }
 
 // The column that has the label. If there's none, the label is blank.
-pub fn Columns.of_label(self, label: Label) -> Size? {
-  match label {
-    :id => @id
-    :portfolio => @portfolio
-    :blank => none
+pub fn Columns.of_label(self, wanted: Wanted) -> Size? {
+  match wanted {
+    :ids => @id
+    :portfolios => @portfolio
+    :policies | :nothing => none
   }
 }
 
@@ -77,7 +77,7 @@ pub fn Columns.entry(self, row: [Text]) -> Entry {
 
 // Passes on the rows of `lines`, which begin with a line feed so that the reader can't drop a
 // byte-order mark from a cell. It fails at the first bad row, counting lines from that line feed's.
-pub fn Columns.each_batch<E>(self, lines: [u8], label: Label, add: fn([u8], Batch) fails E) {
+pub fn Columns.each_batch<E>(self, lines: [u8], wanted: Wanted, add: fn([u8], Batch) fails E) {
   text = lines.utf8() else fail InvalidBook { line: 1 + valid_lines(lines), problem: :not_utf8 }
   var rows = csv.reader(text, ','), batch = Batch {}, labels = List<u8>()
   loop {
@@ -85,8 +85,8 @@ pub fn Columns.each_batch<E>(self, lines: [u8], label: Label, add: fn([u8], Batc
     if has_row {
       entry = @entry(rows.row) catch problem { fail InvalidBook { line: rows.line, problem } }
       start = labels.size
-      if label is :id { add_cell(edit labels, entry.id) }
-      if label is :portfolio and @portfolio is not none { labels.extend(entry.portfolio) }
+      if wanted is :ids { add_cell(edit labels, entry.id) }
+      if wanted is :portfolios and @portfolio is not none { labels.extend(entry.portfolio) }
       batch.push(Span { start, size: labels.size - start }, entry.policy)
       if batch.size < capacity { continue }
     }

@@ -2,7 +2,8 @@
 // left to rows.stet, which also says what's wrong with them.
 import masks
 import cpu/simd512
-import ./batch { Batch, Label, ShortDay, Span, capacity, padding }
+import ./batch { Batch, Wanted, Span, capacity, padding }
+import ./numerals { Numerals }
 import ./rows { Columns }
 
 // A batch is taken from at most this much text, so that a position in it fits in a u16.
@@ -12,15 +13,19 @@ const date_size = 10
 
 const usual_columns = Columns { count: 5, id: 0, portfolio: 1, premium: 2, effective: 3, expiry: 4 }
 
-// The bytes of some dates: "YYYY", "-MM-" and "DD".
-type RawDates { heads: [u64; capacity] = [0; capacity], days: [u16; capacity] = [0; capacity] }
+// What follows the premium in a usual row, and where its digits are.
+const usual_tail: [u8; 32] = [
+  ',', '0', '0', '0', '0', '-', '0', '0', '-', '0', '0', ',', '0', '0', '0', '0', '-', '0', '0',
+  '-', '0', '0', 0, 0, 0, 0, 0, 0, 0, 0, 0, 0,
+]
+
+const tail_digits: [u8; 16] = [1, 2, 3, 4, 6, 7, 9, 10, 12, 13, 14, 15, 17, 18, 20, 21]
+const tail_marks = u32(1 << 0 | 1 << 5 | 1 << 8 | 1 << 11 | 1 << 16 | 1 << 19)
 
 pub type Scanner {
   line_ends: [u16; capacity + 3] = [0; capacity + 3],
   cell_ends: List<u16> = [],
-  premiums: [u64; capacity] = [0; capacity],
-  effective: RawDates = RawDates {},
-  expiry: RawDates = RawDates {},
+  numerals: Numerals = Numerals(),
 }
 
 pub fn Scanner.new() -> Scanner { Scanner {} }
@@ -31,7 +36,7 @@ pub fn Scanner.scan(
   edit self,
   text: [u8],
   columns: Columns,
-  label: Label,
+  wanted: Wanted,
   edit batch: Batch,
 ) -> Size? {
   require text.size >= padding
@@ -42,9 +47,11 @@ pub fn Scanner.scan(
   returns = if is_simple { 0 } else { try returns_per_line(text[..size], count) }
 
   batch.size = count
-  is_valid = @read_usual(text, returns, columns, label, edit batch)
-    or @read_any(text, size, returns, columns, label, edit batch)
-  if is_valid and read_dates(@effective, @expiry, edit batch) { size } else { none }
+  is_cut = @read_usual(text, returns, columns, wanted, edit batch)
+    or @read_any(text, size, returns, columns, wanted, edit batch)
+  if not (is_cut and @numerals.check_dates(count)) { return none }
+  if wanted is not :nothing { @numerals.read_dates(edit batch) }
+  size
 }
 
 // Finds the line feeds of up to a batch of lines, and returns their number. It also returns true if
@@ -55,24 +62,27 @@ simd fn find_lines(text: [u8], edit ends: [u16; capacity + 3]) -> (Size, Bool) {
   simd512.enable()
 
   var count: Size = 0, unusual = u64(0)
-  for at in 0..min(text.size - padding, window) by 64 {
+  var at: Size = 0
+  while at < min(text.size - padding, window) and count < capacity {
     block = text[at..at + 64]
     var feeds = masks.bitmask_x64(k => block[k] == '\n')
     unusual |= masks.bitmask_x64(k => (block[k] == '"') | (block[k] == '\r') | (block[k] >= 128))
 
-    // A row has at least 25 bytes, so no more than three end in a block.
     found = feeds.count_ones()
-    if found > 3 { break }
-    for k in 0..3 {
-      ends[count + k] = u16(at + masks.first_set_bit(feeds))
-      feeds = masks.clear_first_set_bit(feeds)
+    ends[count] = u16(at + masks.first_set_bit(feeds))
+    feeds = masks.clear_first_set_bit(feeds)
+    ends[count + 1] = u16(at + masks.first_set_bit(feeds))
+    if found > 2 {
+      // A row has at least 25 bytes, so no more than three end in a block.
+      if found > 3 { break }
+      ends[count + 2] = u16(at + masks.first_set_bit(masks.clear_first_set_bit(feeds)))
     }
 
     count += found
-    if count >= capacity { return (capacity, unusual == 0) }
+    at += 64
   }
 
-  (count, unusual == 0)
+  (min(count, capacity), unusual == 0)
 }
 
 // Returns 1 if all of the lines end in CR LF, and 0 if none does. Otherwise, or if they have a
@@ -99,30 +109,24 @@ simd fn Scanner.read_usual(
   text: [u8],
   returns: Size,
   columns: Columns,
-  label: Label,
+  wanted: Wanted,
   edit batch: Batch,
 ) -> Bool {
   simd512.enable()
 
   if columns != usual_columns { return false }
 
-  // Each label gets a copy of the loop, which then has no need to ask.
-  is_cut = match label {
-    :id => @cut_usual(text, returns, :id, edit batch)
-    :portfolio => @cut_usual(text, returns, :portfolio, edit batch)
-    :blank => @cut_usual(text, returns, :blank, edit batch)
+  // Each case gets a copy of the loop, which then has no need to ask.
+  is_cut = match wanted {
+    :ids => @cut_usual(text, returns, :ids, edit batch)
+    :portfolios => @cut_usual(text, returns, :portfolios, edit batch)
+    :policies => @cut_usual(text, returns, :policies, edit batch)
+    :nothing => @cut_usual(text, returns, :nothing, edit batch)
   }
 
-  if not is_cut { return false }
-
-  var flaws = u32(0)
-  for row in 0..batch.size {
-    (high, low) = (u32.wrap(@premiums[row]), u32(@premiums[row] >> 32))
-    flaws |= non_digits(high) | non_digits(low)
-    batch.premiums[row] = four_digits(high) * 10_000 + four_digits(low)
-  }
-
-  flaws == 0
+  if not (is_cut and @numerals.has_valid_premiums(batch.size)) { return false }
+  if wanted is not :nothing { @numerals.read_premiums(edit batch) }
+  true
 }
 
 // Finds only a row's first three commas. The rest must be two dates, which fixes the fourth.
@@ -130,11 +134,11 @@ inline fn Scanner.cut_usual(
   edit self,
   text: [u8],
   returns: Size,
-  label: Label,
+  wanted: Wanted,
   edit batch: Batch,
 ) -> Bool {
   tail_size = 2 * (1 + date_size) + returns
-  var start: Size = 0
+  var start: Size = 0, differences = [u8(0); 32]
   for row in 0..batch.size {
     line = text[start..start + 96]
     var commas = masks.bitmask_x64(k => line[k] == ',')
@@ -142,29 +146,35 @@ inline fn Scanner.cut_usual(
     commas = masks.clear_first_set_bit(commas)
     name_end = masks.first_set_bit(commas)
     commas = masks.clear_first_set_bit(commas)
-    if commas == 0 { return false }
     premium_end = masks.first_set_bit(commas)
 
     end = Int(@line_ends[row])
-    if start + premium_end + tail_size != end { return false }
-    if line[premium_end + 1 + date_size] != ',' { return false }
     zeros = name_end + 9 - premium_end
-    if not (0 <= zeros < 8) { return false }
+    if start + premium_end + tail_size != end or not (0 <= zeros < 8) { return false }
 
     // The shift drops what follows the digits, and puts zeros before them.
-    @premiums[row] = (line.load_le64(name_end + 1) ^ 0x3030_3030_3030_3030) <<% (8 * zeros)
-    @effective.set(row, line, premium_end + 1)
-    @expiry.set(row, line, premium_end + 2 + date_size)
-    batch.labels[row] = match label {
-      :id => Span { start, size: id_end }
-      :portfolio => Span { start: start + id_end + 1, size: name_end - id_end - 1 }
-      :blank => Span { start: 0, size: 0 }
+    premium = (line.load_le64(name_end + 1) ^ 0x3030_3030_3030_3030) <<% (8 * zeros)
+    @numerals.premiums.store_le64(8 * row, premium)
+
+    var tail = [u8(0); 32]
+    for k in 0..32 { tail[k] = line[premium_end + k] ^ usual_tail[k] }
+    for k in 0..32 { differences[k] |= tail[k] }
+    for k in 0..16 { @numerals.dates[16 * row + k] = tail[Int(tail_digits[k])] }
+
+    match wanted {
+      :ids => batch.labels[row] = Span { start, size: id_end }
+      :portfolios => batch.labels[row] = Span {
+        start: start + id_end + 1,
+        size: name_end - id_end - 1,
+      }
+      :policies => batch.labels[row] = Span { start: 0, size: 0 }
+      :nothing => {}
     }
 
     start = end + 1
   }
 
-  true
+  masks.bitmask_x32(k => differences[k] != 0) & tail_marks == 0
 }
 
 // Lists the commas and line feeds in the first `size` bytes, and perhaps some after them. Returns
@@ -204,12 +214,12 @@ simd fn Scanner.read_any(
   size: Size,
   returns: Size,
   columns: Columns,
-  label: Label,
+  wanted: Wanted,
   edit batch: Batch,
 ) -> Bool {
   cells = find_cells(text, size, edit @cell_ends)
   if batch.size * columns.count > cells { return false }
-  label_column = columns.of_label(label)
+  label_column = columns.of_label(wanted)
   var start: Size = 0
   for row in 0..batch.size {
     line_end = @line_ends[row]
@@ -218,11 +228,10 @@ simd fn Scanner.read_any(
 
     premium = cell(start, ends, returns, columns.premium).of(text)
     batch.premiums[row] = premium.parse_digits(10) else return false
-    first = cell(start, ends, returns, columns.effective)
-    last = cell(start, ends, returns, columns.expiry)
-    if first.size != date_size or last.size != date_size { return false }
-    @effective.set(row, text, first.start)
-    @expiry.set(row, text, last.start)
+    effective = cell(start, ends, returns, columns.effective).of(text)
+    expiry = cell(start, ends, returns, columns.expiry).of(text)
+    if not copy_date(effective, edit @numerals.dates[16 * row..]) { return false }
+    if not copy_date(expiry, edit @numerals.dates[16 * row + 8..]) { return false }
     batch.labels[row] = if label_column is some(column) {
       cell(start, ends, returns, column)
     } else {
@@ -241,62 +250,11 @@ inline fn cell(line_start: Size, ends: [u16], returns: Size, column: Size) -> Sp
   Span { start, size: end - start }
 }
 
-inline fn RawDates.set(edit self, row: Size, text: [u8], at: Size) {
-  @heads[row] = text.load_le64(at)
-  @days[row] = text.load_le16(at + 8)
-}
-
-// Returns false unless each row has two real dates, in order.
-simd fn read_dates(effective: RawDates, expiry: RawDates, edit batch: Batch) -> Bool {
-  simd512.enable()
-
-  var flaws = u32(0)
-  for row in 0..batch.size {
-    (first, first_flaws) = day_number(effective.heads[row], effective.days[row])
-    (last, last_flaws) = day_number(expiry.heads[row], expiry.days[row])
-    flaws |= first_flaws | last_flaws | u32(last <= first)
-    batch.effective[row] = first
-    batch.terms[row] = max(last - first, 1)
-  }
-
-  flaws == 0
-}
-
-const month_sizes: [u8; 16] = [0, 31, 28, 31, 30, 31, 30, 31, 31, 30, 31, 30, 31, 0, 0, 0]
-
-// Returns a date's number of days since 1970-01-01, and a number that's 0 only if the date is real.
-inline fn day_number(head: u64, day_bytes: u16) -> (ShortDay, u32) {
-  year_digits = u32.wrap(head) ^ 0x3030_3030
-  middle = u32(head >> 32) ^ 0x2d30_302d
-  other_digits = ((middle >> 8) & 0xffff) | (u32(day_bytes ^ 0x3030) << 16)
-  (century, short_year) = digit_pairs(year_digits)
-  (month, day) = digit_pairs(other_digits)
-
-  is_leap = ((if short_year == 0 { century } else { short_year }) & 3) == 0
-  last_day = u32(month_sizes[Int(month & 15)]) + u32(is_leap & (month == 2))
-  flaws = (middle & 0xff00_00ff)
-    | non_digits(year_digits)
-    | non_digits(other_digits)
-    | u32((month > 12) | (day == 0) | (day > last_day))
-
-  // Counting from March of the year -400 puts each leap day last, and keeps the year positive.
-  year = century * 100 + short_year + (if month <= 2 { 399 } else { 400 })
-  months = if month <= 2 { month + 9 } else { month - 3 }
-  centuries = (year * 5243) >> 19  // This is year / 100.
-  days = ((year * 1461) >> 2) + (centuries >> 2) + ((months * 979 + 15) >> 5) + day
-  (i32(days) - i32(centuries) - 865_566, flaws)
-}
-
-// Each byte of `digits` has had '0' taken from it. The result is 0 only if all are below 10.
-inline fn non_digits(digits: u32) -> u32 { ((digits +% 0x7676_7676) | digits) & 0x8080_8080 }
-
-// The two numbers that four digits make, two by two.
-inline fn digit_pairs(digits: u32) -> (u32, u32) {
-  pairs = (digits & 0x000f_000f) * 10 + ((digits >> 8) & 0x000f_000f)
-  (pairs & 0xff, (pairs >> 16) & 0xff)
-}
-
-inline fn four_digits(digits: u32) -> u32 {
-  (high, low) = digit_pairs(digits)
-  high * 100 + low
+// Stores a date's eight digits. Returns false if it doesn't have the size and the dashes of one.
+inline fn copy_date(date: [u8], edit digits: [u8]) -> Bool {
+  if date.size != date_size { return false }
+  head = date.load_le64(0) ^ 0x2d30_302d_3030_3030
+  day = u64(date.load_le16(8) ^ 0x3030)
+  digits.store_le64(0, (head & 0xffff_ffff) | ((head >> 8) & 0xffff_0000_0000) | (day << 48))
+  head & 0xff00_00ff_0000_0000 == 0
 }

@@ -1,6 +1,6 @@
 // The figures of a batch's policies, worked out side by side and ready to print.
 import cpu/simd512
-import ./batch { Batch, Term }
+import ./batch { Batch }
 import ./digits { Digits, Short }
 import ./periods { Periods }
 import ./policy { Day }
@@ -71,7 +71,9 @@ inline fn premium_of(batch: Batch, row: Size) -> i32 {
   i32(if batch.premiums[row] <= max_premium { batch.premiums[row] } else { 0 })
 }
 
-inline fn earned_in(premium: i32, term: Term, elapsed: i32) -> i32 {
+inline fn earned_in(premium: i32, term: i32, elapsed: i32) -> i32 {
+  require term > 0
+
   base = premium / term
   days = max(min(elapsed, term), 0)
   base * days + min(days, premium - base * term)
