@@ -8,7 +8,7 @@ import ./scan { Scanner }
 import ./source { Source }
 
 // A piece this size stays in its core's cache from when it's read until it's done with.
-pub const default_piece_bytes = 1 << 18
+const default_piece_bytes = 1 << 18
 
 const line_breaks = ascii_set("\r\n")
 

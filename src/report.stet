@@ -28,7 +28,9 @@ pub fn Report.new(take periods: Periods, method: Method) -> Report {
 // A core holds its piece's rows until it's that piece's turn, unless they pass this size.
 const max_page_bytes = 1 << 22
 
-// A book's pieces are smaller when each policy has more rows, but no smaller than this.
+// A piece's rows are one write, and the system takes large writes faster. Pieces are smaller when
+// each policy has more rows, down to the minimum.
+const policies_piece_bytes = 1 << 19
 const min_piece_bytes = 1 << 10
 
 // Writes a row for each policy and period, in the book's order. The book is read twice, so that
@@ -37,7 +39,7 @@ pub fn Report.write_policies<E: Copy>(
   self,
   source: Source,
   write: concurrent fn([u8]) fails E,
-  piece_bytes: Size = book.default_piece_bytes,
+  piece_bytes: Size = policies_piece_bytes,
 ) {
   var policies =
     Book(source, max(piece_bytes / @period_cells.size, min(piece_bytes, min_piece_bytes)))

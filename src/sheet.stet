@@ -56,12 +56,18 @@ inline fn work_out_period(
   edit unearned: [Short],
 ) {
   require earned.size == batch.size, earned_to_date.size == batch.size, unearned.size == batch.size
+  require opening <= closing
 
+  (first_day, next_day) = (i32(opening) + 1, i32(closing) + 1)
   for row in 0..batch.size {
     premium = premium_of(batch, row)
-    before = earned_in(premium, batch.terms[row], i32(opening) + 1 - batch.effective[row])
-    to_date = earned_in(premium, batch.terms[row], i32(closing) + 1 - batch.effective[row])
-    earned[row] = u32(to_date - before)
+    term = batch.terms[row]
+    base = premium / term
+    spare = premium - base * term
+    days_before = max(min(first_day - batch.effective[row], term), 0)
+    days = max(min(next_day - batch.effective[row], term), 0)
+    to_date = base * days + min(days, spare)
+    earned[row] = u32(base * (days - days_before) + (min(days, spare) - min(days_before, spare)))
     earned_to_date[row] = u32(to_date)
     unearned[row] = u32(premium - to_date)
   }
@@ -69,12 +75,4 @@ inline fn work_out_period(
 
 inline fn premium_of(batch: Batch, row: Size) -> i32 {
   i32(if batch.premiums[row] <= max_premium { batch.premiums[row] } else { 0 })
-}
-
-inline fn earned_in(premium: i32, term: i32, elapsed: i32) -> i32 {
-  require term > 0
-
-  base = premium / term
-  days = max(min(elapsed, term), 0)
-  base * days + min(days, premium - base * term)
 }

@@ -20,11 +20,16 @@ pub locked port Turn = Counter { current, advance }
 
 // Waits until all earlier pieces have ended their turns. It's canceled if another core fails.
 pub fn wait_for(piece: Size) {
+  sleep_until(piece - 1)
   for _ in 0..looks_before_sleeping {
     if Turn.current() == piece { return }
   }
 
-  has_come = turn_ended.wait_until(() => Turn.current() == piece)
+  sleep_until(piece)
+}
+
+fn sleep_until(piece: Int) {
+  has_come = turn_ended.wait_until(() => Turn.current() >= piece)
   if not has_come { fail io.Error { path: "the report", reason: :canceled } }
 }
 
