@@ -85,9 +85,7 @@ fn fold_pieces<T: Owned + Copy, E: Copy>(
       var total = copy empty, buffer = List<u8>()
       while Pieces.deal() is some(piece) {
         (start, end) = source.read_lines(cuts[piece], cuts[piece + 1], edit buffer)
-        buffer.grow_to(end + padding, 0)
-        buffer[end..end + padding].fill(0)
-        if add(edit total, piece, buffer[start..end + padding]) is :stop { Pieces.stop() }
+        if add(edit total, piece, buffer[start..end]) is :stop { Pieces.stop() }
       }
 
       total

@@ -12,21 +12,21 @@ import ./tally { Postings, Tally }
 // Each of a portfolio's policies is either in its list or in one of its tallies.
 pub data Portfolio { name: Text, policies: List<Policy> = [], tallies: List<Tally> = [] }
 
-// A portfolio's list of policies, and its tally if it has one that isn't in `Ledger.numbered`.
-type Account { policies: List<Policy> = [], tally: Tally? = none, number: u16? = none }
+// A portfolio's list of policies, and the position of its tally if it has one.
+type Account { policies: List<Policy> = [], tally: Size? = none }
 
-// The policies that one core has read. `numbered[n - 1]` is the tally of the name that has the
-// number n in `names`.
+// The policies that one core has read. `tallies[n - 1]` is for the name that has the number n.
 type Ledger {
   accounts: Map<List<u8>, Account> = Map(),
   names: Names = Names(),
-  numbered: List<Tally> = [],
+  tallies: List<Tally> = [],
   numbers: [u16; capacity] = [0; capacity],
   postings: Postings = Postings(),
 }
 
-// A tally has a number for each day of the range, so a portfolio gets one only when its list would
-// soon take as much memory.
+// A tally has a number for each day of the range. Once a core's tallies have `free_days` of those,
+// a portfolio gets one only when its list would soon take as much memory.
+const free_days = 1 << 18
 const days_per_policy = 8
 
 fn Ledger.add_batch(edit self, text: [u8], batch: Batch, periods: Periods, method: Method) {
@@ -35,7 +35,7 @@ fn Ledger.add_batch(edit self, text: [u8], batch: Batch, periods: Periods, metho
   var row: Size = 0
   while row < batch.size {
     if is_prepared {
-      row = post_known(edit @numbered, @numbers[..batch.size], @postings, row)
+      row = post_known(edit @tallies, @numbers[..batch.size], @postings, row)
     }
 
     if row == batch.size { return }
@@ -60,18 +60,19 @@ fn post_known(edit tallies: [Tally], numbers: [u16], postings: Postings, first: 
 
 fn Ledger.add(edit self, text: [u8], name: Span, policy: Policy, periods: Periods, method: Method) {
   edit account = @accounts.get_or_insert_by(name.of(text), () => Account {})
-  if account.number is some(number) and @numbered[number - 1].add(policy) { return }
-  if edit account.tally is some(tally) and tally.add(policy) { return }
+  if account.tally is some(at) and @tallies[at].add(policy) { return }
   account.policies.push(policy)
 
   // The walk needs the policies themselves.
-  if method is :day_by_day or account.tally is not none or account.number is not none { return }
-  if account.policies.size * days_per_policy <= periods.days() { return }
+  if method is :day_by_day or account.tally is not none { return }
+  is_small = account.policies.size * days_per_policy <= periods.days()
+  if is_small and (@tallies.size + 1) * periods.days() > free_days { return }
 
   var tally = Tally(periods)
   account.policies = account.policies.filter(each => not tally.add(each))
-  account.number = @names.add(text, name)
-  if account.number is none { account.tally = tally } else { @numbered.push(tally) }
+  account.tally = @tallies.size
+  @tallies.push(tally)
+  @names.add(text, name)
 }
 
 // Returns the book's portfolios in order of name. If they're combined, there's just one.
@@ -87,26 +88,41 @@ pub fn read_portfolios(
     ledger.add_batch(text, batch, periods, method)
   })
 
-  var by_name = Map<Text, Portfolio>()
-  if are_combined { by_name[whole_book] = Portfolio { name: whole_book } }
-  for ledger in take ledgers {
-    Ledger { accounts, numbered, .. } = take ledger
-    var unclaimed = List<Tally?>()
-    for tally in take numbered { unclaimed.push(tally) }
-    for bytes, account in take accounts {
-      name = if has_names { bytes.utf8() else panic("a book is UTF-8") } else { whole_book }
-      edit portfolio = by_name.get_or_insert_by(name, () => Portfolio { name })
-      if take account.tally is some(tally) { portfolio.tallies.push(tally) }
-      if account.number is some(number) {
-        portfolio.tallies.push(unclaimed[number - 1].take() else panic("a tally has one account"))
-      }
+  // Each core has its own part of a portfolio, and sorting brings the parts together.
+  var parts = List<Portfolio>()
+  if are_combined { parts.push(Portfolio { name: whole_book }) }
+  for ledger in take ledgers { ledger.move_to(edit parts, has_names) }
+  parts.sort_by(part => part.name[..])
 
-      portfolio.policies.append(take account.policies)
+  var portfolios = List<Portfolio>()
+  for part in take parts {
+    if edit portfolios.last() is some(last) and last.name == part.name {
+      last.policies.append(take part.policies)
+      last.tallies.append(take part.tallies)
+    } else {
+      portfolios.push(part)
     }
   }
 
-  var portfolios = List<Portfolio>()
-  for _, portfolio in take by_name { portfolios.push(portfolio) }
-  portfolios.sort_by(portfolio => portfolio.name[..])
   portfolios
+}
+
+fn Ledger.move_to(take self, edit parts: List<Portfolio>, has_names: Bool) {
+  Ledger { accounts, tallies, .. } = take self
+  var unclaimed = List<Tally?>()
+  for tally in take tallies { unclaimed.push(tally) }
+  for bytes, account in take accounts {
+    name: Text = if has_names {
+      bytes.into_text() else panic("a book is UTF-8")
+    } else {
+      whole_book
+    }
+
+    var part = Portfolio { name, policies: take account.policies }
+    if account.tally is some(at) {
+      part.tallies.push(unclaimed[at].take() else panic("a tally has one account"))
+    }
+
+    parts.push(part)
+  }
 }

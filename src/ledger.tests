@@ -23,12 +23,13 @@ fn expect_plain_figures(bytes: [u8], piece_bytes: Size) -> List<Portfolio> {
 
 const header = "policy,portfolio,premium_cents,effective,expiry\n"
 
-test "a large portfolio is tallied, and a small one is listed" {
-  text = header
-    + "p,large,1000,2025-12-01,2026-06-01\n".repeat(500)
-    + "p,small,5,2026-02-28,2026-03-01\n"
-  [large, small] = expect_plain_figures(text, each(700, 1 << 20)) else panic("there are two")
-  expect not large.tallies.is_empty()
+test "among many portfolios, a large one is tallied and a small one is listed" {
+  var text = copy header
+  for at in 0..1000 { text.add("p,small {at},5,2026-02-28,2026-03-01\n") }
+  text.add("p,large,1000,2025-12-01,2026-06-01\n".repeat(300))
+  text.add("p,large and with a long name,1000,2025-12-01,2026-06-01\n".repeat(300))
+  [large, long, .., small] = expect_plain_figures(text, 1 << 20) else panic("there are many")
+  expect not large.tallies.is_empty() and not long.tallies.is_empty()
   expect small.tallies.is_empty() and small.policies.size == 1
 }
 

@@ -21,8 +21,8 @@ pub fn period_cells(first: Date, last: Date) -> PeriodCells {
 // The most that's touched in writing a line from a sheet.
 const line_room = block + period_cells_size + 4 * 9
 
-// Only the first `size` bytes are lines.
-pub type Page { bytes: List<u8> = [], pub readonly size: Size = 0, line: List<u8> = [] }
+// Only the first `size` bytes count. `lines` is scratch space.
+pub type Page { bytes: List<u8> = [], pub readonly size: Size = 0, lines: List<u8> = [] }
 
 pub fn Page.new() -> Page { Page {} }
 
@@ -32,19 +32,23 @@ pub fn Page.clear(edit self) { @size = 0 }
 
 // Adds a line for each period, with any label and any figures.
 pub fn Page.add_lines(edit self, label: [u8], periods: [PeriodCells], figures: [Figures]) {
+  @lines.clear()
+  format_lines(edit @lines, label, periods, figures)
+  @bytes.grow_to(@size + @lines.size, 0)
+  @bytes[@size..@size + @lines.size].copy_from(@lines)
+  @size += @lines.size
+}
+
+pub fn format_lines(edit out: List<u8>, label: [u8], periods: [PeriodCells], figures: [Figures]) {
   for at, row in figures {
-    @line.clear()
-    @line.extend(label)
-    @line.extend(periods[at][..period_cells_size - 1])
+    out.extend(label)
+    out.extend(periods[at][..period_cells_size - 1])
     for amount in [row.written, row.earned, row.earned_to_date, row.unearned] {
-      @line.push(',')
-      add_amount(edit @line, amount)
+      out.push(',')
+      add_amount(edit out, amount)
     }
 
-    @line.push('\n')
-    @bytes.grow_to(@size + @line.size, 0)
-    @bytes[@size..@size + @line.size].copy_from(@line)
-    @size += @line.size
+    out.push('\n')
   }
 }
 

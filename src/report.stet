@@ -69,7 +69,7 @@ fn write_in_turn<E>(edit page: Page, piece: Size, write: fn([u8]) fails E) {
 // Writes a row for each portfolio and period.
 pub fn Report.write_portfolios<E>(self, portfolios: [Portfolio], write: fn([u8]) fails E) {
   write("portfolio,{figure_columns}\n")
-  @write_each(portfolios.size, write, (edit page, at) => @add_portfolio(edit page, portfolios[at]))
+  @write_each(portfolios.size, write, (edit out, at) => @add_portfolio(edit out, portfolios[at]))
 }
 
 // Writes the rows that `add_item` makes for each of `count` policies or portfolios, in order.
@@ -77,7 +77,7 @@ fn Report.write_each<E>(
   self,
   count: Size,
   write: fn([u8]) fails E,
-  add_item: pure fn(edit Page, Size),
+  add_item: pure fn(edit List<u8>, Size),
 ) {
   // A few large portfolios get a job each, though they have few rows.
   job_size = min(rows_per_job.ceil_div(@period_cells.size), max(count / jobs_per_batch, 1))
@@ -86,14 +86,14 @@ fn Report.write_each<E>(
   max_jobs = (max_rows_per_batch / (job_size * @period_cells.size)).clamp(1, jobs_per_batch)
   for first in 0..count by job_size * max_jobs {
     jobs = min((count - first).ceil_div(job_size), max_jobs)
-    pages = parallel.filled_by(jobs, job => {
+    texts = parallel.filled_by(jobs, job => {
       start = first + job * job_size
-      var out = Page()
+      var out = List<u8>()
       for at in start..min(start + job_size, count) { add_item(edit out, at) }
       out
     })
 
-    for each in pages { write(each.text()) }
+    for text in texts { write(text) }
   }
 }
 
@@ -124,9 +124,9 @@ fn Report.add_policies<E>(
   }
 }
 
-fn Report.add_portfolio(self, edit page: Page, portfolio: Portfolio) {
+fn Report.add_portfolio(self, edit out: List<u8>, portfolio: Portfolio) {
   var name = List<u8>()
   rows.add_cell(edit name, portfolio.name)
   figures = statement.figures_with_tallies(portfolio.policies, portfolio.tallies, @periods, @method)
-  page.add_lines(name, @period_cells, figures)
+  page.format_lines(edit out, name, @period_cells, figures)
 }

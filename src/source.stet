@@ -1,5 +1,6 @@
 // The bytes of a book, which several cores can read at once, each at a place of its own.
 import io
+import ./batch { padding }
 
 // How far past a piece to read at first, in the hope of reaching the end of its last line.
 const lookahead = 256
@@ -47,8 +48,9 @@ pub fn Source.read(self, at: Size, edit into: [u8]) {
   }
 }
 
-// Reads the lines that start in `from..to` into `buffer`, and returns where they are in it,
-// with the line feed that comes before the first. If no line starts there, that range is empty.
+// Reads the lines that start in `from..to` into `buffer`, and returns where they are in it, with
+// the line feed before them and a batch's padding after. If no line starts there, it's only
+// padding.
 pub fn Source.read_lines(self, from: Size, to: Size, edit buffer: List<u8>) -> (Size, Size) {
   require 0 < from < to
 
@@ -56,17 +58,19 @@ pub fn Source.read_lines(self, from: Size, to: Size, edit buffer: List<u8>) -> (
   last = to - from
   available = @size() - origin
   var filled = min(last + lookahead, available)
-  buffer.grow_to(filled, 0)
+  buffer.grow_to(filled + padding, 0)
   @read(origin, edit buffer[..filled])
 
-  start = buffer[..last].find('\n') else return (0, 0)
+  start = buffer[..last].find_or_end('\n')
   var end = last + buffer[last..filled].find_or_end('\n')
-  while end == filled and filled < available {
+  while start < last and end == filled and filled < available {
     filled = min(filled + max(filled - last, lookahead), available)
-    buffer.grow_to(filled, 0)
+    buffer.grow_to(filled + padding, 0)
     @read(origin + end, edit buffer[end..filled])
     end += buffer[end..filled].find_or_end('\n')
   }
 
-  (start, min(end + 1, filled))
+  end = if start == last { start } else { min(end + 1, filled) }
+  buffer[end..end + padding].fill(0)
+  (start, end + padding)
 }
