@@ -37,7 +37,16 @@ pub fn Batch.push(edit self, label: Span, policy: Policy) {
   @size += 1
 }
 
+pub spec fn Batch.has(self, row: Int, policy: Policy) -> Bool {
+  0 <= row < @size
+    and policy.premium == @premiums[row]
+    and policy.effective == @effective[row]
+    and policy.term() == @terms[row]
+}
+
 pub inline fn Batch.policy(self, row: Size) -> Policy {
+  claim if row < @size { @has(row, result) }
+
   effective = Int(@effective[row])
   Policy { premium: @premiums[row], effective, expiry: effective + @terms[row] }
 }

@@ -111,16 +111,16 @@ inline fn add_changes(edit changes: [i128], policy: Policy, first_day: Int) {
 // No policy moves a slot by more, so no book that fits in memory can overflow one.
 const max_change = i128(1) << 64
 
-spec fn change_on(policy: Policy, first_day: Int, n: Int) -> Int {
+pub spec fn change_on(policy: Policy, first_day: Int, n: Int) -> Int {
   model.amount(policy, first_day + n)
     - if n == 0 { 0 } else { model.amount(policy, first_day + n - 1) }
 }
 
-spec fn total_change(policies: [Policy], first_day: Int, n: Int) -> Int {
+pub spec fn total_change(policies: [Policy], first_day: Int, n: Int) -> Int {
   policies.sum(policy => change_on(policy, first_day, n))
 }
 
-proof fn changes_add_up(policies: [Policy], first_day: Int, n: Int) {
+pub proof fn changes_add_up(policies: [Policy], first_day: Int, n: Int) {
   claim total_change(policies, first_day, n)
     == model.total_amount(policies, first_day + n)
       - if n == 0 { 0 } else { model.total_amount(policies, first_day + n - 1) }

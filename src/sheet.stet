@@ -2,8 +2,9 @@
 import cpu/simd512
 import ./batch { Batch }
 import ./digits { Digits, Short }
+import ./model
 import ./periods { Periods }
-import ./policy { Day }
+import ./policy { Day, Policy }
 
 // A sheet has the figures of the policies whose premiums have at most eight digits.
 pub const max_premium = 99_999_999
@@ -47,6 +48,25 @@ simd fn work_out(batch: Batch, periods: Periods, edit amounts: [Short]) {
   }
 }
 
+// If the row's policy belongs on a sheet, these figures are sums of its daily amounts.
+spec fn are_figures(
+  batch: Batch,
+  row: Int,
+  opening: Int,
+  closing: Int,
+  earned: Int,
+  earned_to_date: Int,
+  unearned: Int,
+) -> Bool {
+  every policy: Policy {
+    if batch.has(row, policy) and policy.premium <= max_premium {
+      earned_to_date == model.earned(policy, closing)
+        and earned == earned_to_date - model.earned(policy, opening)
+        and earned_to_date + unearned == policy.premium
+    }
+  }
+}
+
 inline fn work_out_period(
   batch: Batch,
   opening: Day,
@@ -57,9 +77,19 @@ inline fn work_out_period(
 ) {
   require earned.size == batch.size, earned_to_date.size == batch.size, unearned.size == batch.size
   require opening <= closing
+  claim earned.size == batch.size
+    and earned_to_date.size == batch.size
+    and unearned.size == batch.size
+  claim every row in 0..batch.size {
+    are_figures(batch, row, opening, closing, earned[row], earned_to_date[row], unearned[row])
+  }
 
   (first_day, next_day) = (i32(opening) + 1, i32(closing) + 1)
   for row in 0..batch.size {
+    invariant every done in 0..row {
+      are_figures(batch, done, opening, closing, earned[done], earned_to_date[done], unearned[done])
+    }
+
     premium = premium_of(batch, row)
     term = batch.terms[row]
     base = premium / term

@@ -48,15 +48,37 @@ pub fn figures_with_tallies(
   method: Method,
 ) -> List<Figures> {
   var rows = figures(policies, periods, method)
-  for tally in tallies {
-    totals = tally.totals(periods)
-    for at, edit row in rows {
-      row.written += tally.written
-      row.earned += totals[at + 1] - totals[at]
-      row.earned_to_date += totals[at + 1]
-      row.unearned += tally.written - totals[at + 1]
+  for tally in tallies { add_tally(edit rows, tally, periods) }
+  rows
+}
+
+fn add_tally(edit rows: [Figures], tally: Tally, periods: Periods) {
+  require rows.size == periods.dates.size - 1
+
+  // Each figure grows by that of the policies that were tallied.
+  claim every policies: [Policy] {
+    if tally.is_of(policies) {
+      every at, row in rows {
+        is_sum(row, (old rows)[at], policies, periods.dates[at], periods.dates[at + 1])
+      }
     }
   }
 
-  rows
+  totals = tally.totals(periods)
+  for at, edit row in rows {
+    row.written += tally.written
+    row.earned += totals[at + 1] - totals[at]
+    row.earned_to_date += totals[at + 1]
+    row.unearned += tally.written - totals[at + 1]
+  }
+}
+
+// `sum` is `row` plus these policies' figures for the days after `opening` through `closing`.
+spec fn is_sum(sum: Figures, row: Figures, policies: [Policy], opening: Int, closing: Int) -> Bool {
+  written = model.total_written(policies)
+  to_date = model.total_earned(policies, closing)
+  sum.written == row.written + written
+    and sum.earned == row.earned + to_date - model.total_earned(policies, opening)
+    and sum.earned_to_date == row.earned_to_date + to_date
+    and sum.unearned == row.unearned + written - to_date
 }
