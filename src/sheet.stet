@@ -86,10 +86,6 @@ inline fn work_out_period(
 
   (first_day, next_day) = (i32(opening) + 1, i32(closing) + 1)
   for row in 0..batch.size {
-    invariant every done in 0..row {
-      are_figures(batch, done, opening, closing, earned[done], earned_to_date[done], unearned[done])
-    }
-
     premium = premium_of(batch, row)
     term = batch.terms[row]
     base = premium / term

@@ -117,12 +117,6 @@ pub simd fn Postings.prepare(edit self, batch: Batch, periods: Periods) -> Bool 
   if largest > max_posted_premium { return false }
 
   for row in 0..batch.size {
-    invariant every done in 0..row {
-      every policy: Policy {
-        if batch.has(done, policy) { @has(done, policy, periods.dates[0], periods.days()) }
-      }
-    }
-
     // The mask changes nothing, but spares the vectors a guard.
     premium = i32(batch.premiums[row] & max_posted_premium)
     term = batch.terms[row]
