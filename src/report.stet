@@ -13,7 +13,8 @@ import ./turns { Turn }
 
 const figure_columns = "from,to,written_cents,earned_cents,earned_to_date_cents,unearned_cents"
 
-// The rows are formatted on all cores, in jobs of about this size, and written a batch at a time.
+// Portfolios' rows are formatted on all cores, in jobs of about this size, and written a batch of
+// jobs at a time.
 const rows_per_job = 1024
 const jobs_per_batch = 64
 const max_rows_per_batch = 1 << 20
@@ -69,27 +70,19 @@ fn write_in_turn<E>(edit page: Page, piece: Size, write: fn([u8]) fails E) {
 // Writes a row for each portfolio and period.
 pub fn Report.write_portfolios<E>(self, portfolios: [Portfolio], write: fn([u8]) fails E) {
   write("portfolio,{figure_columns}\n")
-  @write_each(portfolios.size, write, (edit out, at) => @add_portfolio(edit out, portfolios[at]))
-}
+  count = portfolios.size
 
-// Writes the rows that `add_item` makes for each of `count` policies or portfolios, in order.
-fn Report.write_each<E>(
-  self,
-  count: Size,
-  write: fn([u8]) fails E,
-  add_item: pure fn(edit List<u8>, Size),
-) {
   // A few large portfolios get a job each, though they have few rows.
   job_size = min(rows_per_job.ceil_div(@period_cells.size), max(count / jobs_per_batch, 1))
 
-  // With thousands of years of days, 64 items' rows wouldn't fit in memory together.
+  // With thousands of years of days, 64 portfolios' rows wouldn't fit in memory together.
   max_jobs = (max_rows_per_batch / (job_size * @period_cells.size)).clamp(1, jobs_per_batch)
   for first in 0..count by job_size * max_jobs {
     jobs = min((count - first).ceil_div(job_size), max_jobs)
     texts = parallel.filled_by(jobs, job => {
       start = first + job * job_size
       var out = List<u8>()
-      for at in start..min(start + job_size, count) { add_item(edit out, at) }
+      for at in start..min(start + job_size, count) { @add_portfolio(edit out, portfolios[at]) }
       out
     })
 

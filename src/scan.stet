@@ -2,7 +2,7 @@
 // left to rows.stet, which also says what's wrong with them.
 import masks
 import cpu/simd512
-import ./batch { Batch, Wanted, Span, capacity, padding }
+import ./batch { Batch, Span, Wanted, capacity, padding }
 import ./numerals { Numerals }
 import ./rows { Columns }
 
@@ -39,7 +39,7 @@ pub fn Scanner.scan(
   wanted: Wanted,
   edit batch: Batch,
 ) -> Size? {
-  require text.size >= padding
+  require text.size >= padding, not text[text.size - padding..].has('\n')
 
   (count, is_simple) = find_lines(text, edit @line_ends)
   if count == 0 { return none }
@@ -61,8 +61,7 @@ simd fn find_lines(text: [u8], edit ends: [u16; capacity + 3]) -> (Size, Bool) {
 
   simd512.enable()
 
-  var count: Size = 0, unusual = u64(0)
-  var at: Size = 0
+  var count: Size = 0, at: Size = 0, unusual = u64(0)
   while at < min(text.size - padding, window) and count < capacity {
     block = text[at..at + 64]
     var feeds = masks.bitmask_x64(k => block[k] == '\n')

@@ -36,6 +36,15 @@ written=$(total 3 book.csv)
   cut -d, -f1 | uniq -c | awk 'NR > 1 && $1 == 73049 && $2 == "P" NR - 1' > complete
 [ "$(wc -l < complete)" -eq 20 ]
 
+# With a line break in every id, many pieces are first cut inside a cell.
+head -n 200001 book.csv > short.csv
+sed 's/^P\([0-9]*\),/"P\
+\1",/' short.csv > broken.csv
+report portfolios short.csv > expected
+report portfolios broken.csv | cmp - expected
+head -n 200001 policies.csv > expected
+report policies broken.csv | sed '/^"P$/ { N; s/["\n]//g; }' | cmp - expected
+
 # A bad row at the very end is found before anything is printed.
 echo 'X,auto,-1,2026-01-01,2027-01-01' >> book.csv
 code=0
