@@ -1,4 +1,5 @@
 // Times both methods on generated books of growing size.
+import crc
 import time { Date }
 import extra/timing
 import ./book { Book }
@@ -50,12 +51,14 @@ fn time_book(size: Size, seed: Int) -> Text {
 
   agree = methods_agree(policies, year)
     and (every at in 0..size { methods_agree(policies[at..at + 1], year) })
+    and close_checksum(text, year, month, :running_total)
+      == close_checksum(text, year, month, :day_by_day)
   if not agree { panic("the two methods gave different figures") }
 
   in_memory = timing.inputs([policies[..]])
   to_close = timing.inputs([(year, month)])
   roll_ups = time_methods(in_memory, (each, method) => statement.figures(each, year, method))
-  closes = time_methods(to_close, (each, method) => close(text, each.0, each.1, method))
+  closes = time_methods(to_close, (each, method) => close(text, each.0, each.1, method, _ => {}))
   row(size, "roll-up", roll_ups) + row(size, "close", closes)
 }
 
@@ -64,11 +67,32 @@ fn methods_agree(policies: [Policy], periods: Periods) -> Bool {
     == statement.figures(policies, periods, :day_by_day)
 }
 
-// Makes both reports as their commands do, and drops them.
-fn close(source: Source, year: Periods, month: Periods, method: Method) {
+// Makes both reports as their commands do.
+fn close(
+  source: Source,
+  year: Periods,
+  month: Periods,
+  method: Method,
+  write: concurrent fn([u8]),
+) {
   portfolios = ledger.read_portfolios(Book(source), year, method, are_combined: false)
-  Report(year, method).write_portfolios(portfolios, _ => {})
-  Report(month, method).write_policies(source, _ => {})
+  Report(year, method).write_portfolios(portfolios, write)
+  Report(month, method).write_policies(source, write)
+}
+
+type Checksum { so_far: u64 = 0 }
+
+fn Checksum.add(edit self, bytes: [u8]) { @so_far = crc.crc64(@so_far, bytes) }
+
+fn Checksum.value(self) -> u64 { @so_far }
+
+locked port Written = Checksum { add, value }
+
+fn close_checksum(source: Source, year: Periods, month: Periods, method: Method) -> u64 {
+  with Written = Checksum {} {
+    close(source, year, month, method, bytes => Written.add(bytes))
+    Written.value()
+  }
 }
 
 // The median time of a job by each method, in nanoseconds.
