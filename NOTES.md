@@ -27,6 +27,10 @@
 - Each row of a book is earned by itself, even if its policy id is repeated or empty.
 - Portfolio names are compared and sorted byte by byte, so `Home` and `home` are two portfolios.
 - Cells aren't trimmed, and blank lines are skipped. Only one bad row is reported.
+- Text that isn't UTF-8 is reported before any other problem. Otherwise it's the first bad row.
+- `policies` reads a file of over 64 KB twice. If that is rewritten or touched before the report
+  ends, it exits with 2, and what it has printed is no report. A file that grew is taken to have been
+  appended to, and the new rows are left out.
 - A report keeps the rows in which nothing is earned.
 - Ids and names are printed as they were read, so a spreadsheet may take one for a formula.
 - Generated policies start in 2025 or 2026, cost $50 to $5,000, and mostly run for a year or half of

@@ -38,9 +38,9 @@ the book's order.
 | `--method running-total` or `day-by-day` | The fast method, which is the default, or the naive walk |
 | `--combined` | For `portfolios`: treat the whole book as one portfolio |
 
-The exit code is 1 for a bad book, 2 for a wrong command line or an unreadable file, and 3 if output
-was lost. NOTES.md has the choices that an accountant should confirm, such as which days get the
-spare cents.
+The exit code is 1 for a bad book, 2 for a wrong command line or a file that can't be read or changes
+meanwhile, and 3 if output was lost. NOTES.md has the choices that an accountant should confirm, such
+as which days get the spare cents.
 
 ## Speed
 
@@ -50,10 +50,20 @@ whole close, from CSV to both reports, on all cores. On a four-core machine:
 
 | Ten million policies | Running total | Day by day |
 |-|-:|-:|
-| Roll-up | 11 ns a policy, 0.11 s | 511 ns a policy, 5.1 s |
-| Close | 75 ns a policy, 0.75 s | 394 ns a policy, 3.9 s |
+| Roll-up | 15 ns a policy, 0.15 s | 550 ns a policy, 5.5 s |
+| Close | 19 ns a policy, 0.19 s | 510 ns a policy, 5.1 s |
 
-A report holds the book in memory, which takes about 90 bytes for each generated policy.
+From a cached file of 40 million policies (1.8 GB) in 5 to 300 portfolios, to a file:
+
+| Report | Time | Memory |
+|-|-:|-:|
+| `portfolios`, by month for a year | 0.2 to 0.3 s | 4 to 9 MB |
+| `policies`, for a month | 0.6 to 0.8 s, most of it in writing 2.1 GB | 7 MB |
+
+A file is read a piece at a time on all cores. `portfolios` adds each policy to its portfolio's
+running totals and drops it. `policies` reads the file twice, first to check it and then to print it.
+Rows with quotes or blank lines among them are read several times as slowly as plain ones. A book
+that comes through a pipe is held in memory, and `portfolios --method day-by-day` keeps every policy.
 
 ## What's proved
 
@@ -61,12 +71,16 @@ For every premium, term and as-of date:
 - A policy's daily amounts add up to exactly its written premium.
 - Each day's amount is less than a cent from its exact share. None is negative, and nothing is earned
   outside the term.
-- Running totals give exactly what the day-by-day walk does, for one policy or a whole portfolio, and
+- Running totals give exactly what the day-by-day walk does, for one policy or a list of them, and
   neither overflows.
-- By either method, a period's figures are the sums of its policies' daily amounts. Earned to date
-  plus unearned is the written premium, and no figure is negative.
+- By either method, a period's figures for such a list are the sums of its policies' daily amounts.
+  Earned to date plus unearned is the written premium, and no figure is negative.
+- The reports' shortcuts give those same sums. One is a portfolio's tally, which takes policies singly
+  or in batches, and the other works out a period's figures for a batch of policies.
 - The periods are in order, and cover the range with no gap or overlap.
 
 These are only tested: that the spare cents go to the earliest days, where months end, reading the
-CSV and refusing a bad row, grouping policies into portfolios, printing the figures, and `generate`
-and `bench`. Each run of `bench` also checks that the two methods agree on every policy that it times.
+CSV and refusing a bad row, that each policy reaches its own portfolio's tally or list just once, that
+a portfolio's figures take in all of its tallies, that the shortcuts never stop on an overflow,
+printing each figure in its place, and `generate` and `bench`. Each run of `bench` also checks that
+the two methods agree on every policy that it times, and that their reports have the same checksum.
