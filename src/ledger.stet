@@ -1,5 +1,4 @@
 // Groups a book's policies into portfolios.
-import hint
 import ./batch { Batch, Wanted, Span, capacity }
 import ./book { Book }
 import ./names { Names }
@@ -47,8 +46,6 @@ fn Ledger.add_batch(edit self, text: [u8], batch: Batch, periods: Periods, metho
 // Posts the rows from `first` on, and returns the first that it can't.
 fn post_known(edit tallies: [Tally], numbers: [u16], postings: Postings, first: Size) -> Size {
   require numbers.size <= capacity
-
-  hint.no_inline()
 
   for row in first..numbers.size {
     edit tally = tallies.get(Int(numbers[row]) - 1) else return row

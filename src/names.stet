@@ -1,5 +1,4 @@
 // Remembers the numbers of short names, to find them sooner than a Map can.
-import hint
 import ./batch { Batch, Span, capacity }
 
 const longest_name = 16
@@ -65,7 +64,6 @@ inline fn find(slots: [u16], keys: [Key], text: [u8], name: Span) -> u16 {
   first = slots[key.slot(0)]
   if keys[first] == key { return first }
 
-  hint.cold_path()
   for probe in 1..max_probes {
     number = slots[key.slot(probe)]
     if keys[number] == key { return number }
