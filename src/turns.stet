@@ -19,9 +19,9 @@ fn Counter.advance(edit self) { @piece += 1 }
 pub locked port Turn = Counter { current, advance }
 
 // Waits until all earlier pieces have ended their turns. It's canceled if another core fails.
-pub fn wait_for(piece: Size) {
+pub fn wait_for(piece: Size, looks: Size = looks_before_sleeping) {
   sleep_until(piece - 1)
-  for _ in 0..looks_before_sleeping {
+  for _ in 0..looks {
     if Turn.current() == piece { return }
   }
 
