@@ -22,15 +22,16 @@
 5. A portfolio's figures are the sums of its policies' figures, and earned plus unearned is always
    the written premium.
 6. A book with a bad row gives no report at all, so no policy is ever silently left out.
+7. A report never mixes two versions of a book's file.
 
 ## Other rules
 - Each row of a book is earned by itself, even if its policy id is repeated or empty.
 - Portfolio names are compared and sorted byte by byte, so `Home` and `home` are two portfolios.
 - Cells aren't trimmed, and blank lines are skipped. Only one bad row is reported.
 - Text that isn't UTF-8 is reported before any other problem. Otherwise it's the first bad row.
-- `policies` reads a file of over 64 KB twice. If that is rewritten or touched before the report
-  ends, it exits with 2, and what it has printed is no report. A file that grew is taken to have been
-  appended to, and the new rows are left out.
+- If a file of over 64 KB is written to or touched while a report is reading it, even to append
+  rows, the exit code is 2, and whatever has been printed is no report. A smaller one is read again.
+  Renaming a new file over it is harmless, and gives the report of the old one.
 - A report keeps the rows in which nothing is earned.
 - Ids and names are printed as they were read, so a spreadsheet may take one for a formula.
 - Generated policies start in 2025 or 2026, cost $50 to $5,000, and mostly run for a year or half of

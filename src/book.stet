@@ -221,6 +221,4 @@ pub fn Book.reread<T: Owned + Copy, E: Copy>(
     finish(edit state, piece)
     Next.go_on
   })
-
-  if @source.was_rewritten() { fail @source.changed() }
 }

@@ -71,30 +71,60 @@ test "cores that work at the same time write the policies in order" {
   })
 }
 
-// Reports on a file, which has `text` written to it as soon as the book has been checked.
-fn report_on_changing_file(bytes: [u8], at: Size, text: Str) -> List<u8> {
-  io.save("book.csv", bytes)
+const changing_book = generate.book_bytes(1700, seed: 1)
+
+// Each of these is where to write in `changing_book`, and what.
+const changes: List<(Size, List<u8>)> = [
+  (changing_book.size - 3, copy "01".bytes),
+  (changing_book.size - 3, copy "xx".bytes),
+  (changing_book.size, copy "P,home,1,2026-01-01,2026-01-02\n".bytes),
+  (0, generate.book_bytes(1800, seed: 2)),
+]
+
+fn open_changing_book() -> Source {
+  io.save("book.csv", changing_book)
   input = source.open("book.csv")
   _ = tasks.sleep(1s)
-  with Printer = Paper {} {
-    Report(spring, :running_total).write_policies(input, more => {
-      if more.starts_with("policy,") { io.open_to_write("book.csv").write_at(at, text) }
-      Printer.print(more)
-    })
+  input
+}
 
-    Printer.contents()
+fn make_change(change: (Size, List<u8>)) {
+  io.open_to_write("book.csv").write_at(change.0, change.1)
+}
+
+test "a file that changes while policies are printed fails the report, and no new row is printed"
+    with Fs, Disk, FileInfo, FileControl = FakeDisk.new() {
+  change = each(changes)
+  input = open_changing_book()
+  with Printer = Paper {} {
+    expect Report(spring, :running_total).write_policies(input, more => {
+      if more.starts_with("policy,") { make_change(change) }
+      Printer.print(more)
+    }) fails io.Error { reason: :changed, .. }
+
+    expect Printer.contents() == "policy,{figure_columns}\n".bytes
   }
 }
 
-test "a file that's rewritten during a report fails it, but one that grows doesn't"
+test "a file that changes after its header is read gives no portfolios, and isn't called a bad book"
     with Fs, Disk, FileInfo, FileControl = FakeDisk.new() {
-  bytes = generate.book_bytes(1700, seed: 1)
-  expect report_on_changing_file(bytes, bytes.size - 3, each("01", "xx")) fails io.Error {
+  input = open_changing_book()
+  begun = Book(input)
+  make_change(each(changes))
+  expect ledger.read_portfolios(begun, spring, :running_total, false) fails io.Error {
     reason: :changed,
     ..,
   }
+}
 
-  expect report_on_changing_file(bytes, bytes.size, "more") == plain_policies_report(spring, bytes)
+test "a file that's replaced by a new one of the same name gives the report of the old"
+    with Fs, Disk, FileInfo, FileControl = FakeDisk.new() {
+  input = open_changing_book()
+  io.save("book.csv", generate.book_bytes(1800, seed: 2))
+  with Printer = Paper {} {
+    Report(spring, :running_total).write_policies(input, more => Printer.print(more))
+    expect Printer.contents() == plain_policies_report(spring, changing_book)
+  }
 }
 
 test "generated books give the plain report" (size: u8, extra_days: u8, step: Step) {

@@ -8,7 +8,7 @@ const lookahead = 256
 pub type Source = file(io.File, opened: io.Stat) | memory(List<u8>)
 
 // Opens a file, or standard input if there's no path. What can only be read in order, such as a
-// pipe, is held in memory.
+// pipe, is held in memory. So is a small file, which is read again if it changes meanwhile.
 pub fn open(path: Path?) -> Source {
   found = if path is some(name) { io.open(name) } else { io.open_stdin() }
   file = take found else return :memory(io.read_stdin())
@@ -16,10 +16,9 @@ pub fn open(path: Path?) -> Source {
 
   // A file in /proc or /sys misreports its size, as 0 or as one page.
   if opened.kind is :file and opened.size > 1 << 16 { return :file(file, opened) }
-  :memory(file.into_reader().read_all())
+  :memory(file.read_all())
 }
 
-// Whatever is appended to a file after it was opened is left out.
 pub fn Source.size(self) -> Size {
   match self {
     :file(_, opened) => opened.size
@@ -27,23 +26,23 @@ pub fn Source.size(self) -> Size {
   }
 }
 
-// Whether the file has been written to since it was opened. One that grew is taken to have been
-// appended to.
-pub fn Source.was_rewritten(self) -> Bool {
-  :file(file, opened) = self else return false
-  now = file.stat()
-  now != opened and now.size <= opened.size
-}
-
 pub fn Source.changed(self) -> io.Error {
   :file(file, _) = self else panic("a book in memory can't change")
   file.error(:changed)
 }
 
-// Fills `into` with the bytes from `at` on.
+// Fills `into` with the bytes from `at` on. It fails if the file has changed since it was opened,
+// even by growing, since a longer book that's saved over it looks just like rows being appended.
 pub fn Source.read(self, at: Size, edit into: [u8]) {
+  claim if succeeds and self is :file(_, opened) {
+    after io.File.read_at returned _ { io.File.stat returned opened }
+  }
+
   match self {
-    :file(file, _) => if file.read_at(at, edit into) < into.size { fail @changed() }
+    :file(file, opened) => {
+      size = file.read_at(at, edit into)
+      if size < into.size or file.stat() != opened { fail @changed() }
+    }
     :memory(bytes) => into.copy_from(bytes[at..at + into.size])
   }
 }

@@ -45,6 +45,16 @@ report portfolios broken.csv | cmp - expected
 head -n 200001 policies.csv > expected
 report policies broken.csv | sed '/^"P$/ { N; s/["\n]//g; }' | cmp - expected
 
+# A longer book is saved over the file once the report has begun. The pipe holds the report back
+# until then. It fails, and has printed only rows of the old book.
+"$PROGRAM" generate 2000100 --seed 2 > longer.csv
+head -n 1000001 book.csv > live.csv
+{ code=0; report policies live.csv 2> err || code=$?; echo $code > code; } |
+  { read -r header; cat longer.csv 1<> live.csv; echo "$header"; cat; } > out
+[ "$(cat code)" = 2 ]
+grep -q 'changed' err
+head -c "$(wc -c < out)" policies.csv | cmp - out
+
 # A bad row at the very end is found before anything is printed.
 echo 'X,auto,-1,2026-01-01,2027-01-01' >> book.csv
 code=0

@@ -16,6 +16,11 @@ END
 "$PROGRAM" policies book.csv --from 2026-01-01 --to 2026-02-28 --by month > out
 diff expected out
 
+# A named pipe is as good as a file.
+mkfifo pipe
+cat book.csv > pipe &
+"$PROGRAM" policies pipe --from 2026-01-01 --to 2026-02-28 --by month | diff expected -
+
 # A full disk isn't a success.
 if [ -w /dev/full ]; then
   code=0
