@@ -18,8 +18,18 @@ pub fn Periods.new(from: Date, to: Date, step: Step) -> Periods {
   require from.day_number() <= to.day_number()
   claim result.dates.first() == from.day_number() - 1 and result.dates.last() == to.day_number()
 
+  // Within the range, a period ends just where the next day starts one.
+  claim every day in from.day_number()..to.day_number() {
+    result.dates.has(day) == starts_period(Date.from_day_number(day + 1), step)
+  }
+
   var dates: List<Day> = [from.day_number() - 1]
   for day in from.day_number()..to.day_number() {
+    invariant every earlier in from.day_number()..day {
+      dates.has(earlier) == starts_period(Date.from_day_number(earlier + 1), step)
+    }
+
+    proof month_ends_before_the_first(day)
     if ends_period(Date.from_day_number(day), step) { dates.push(day) }
   }
 
@@ -35,8 +45,37 @@ fn ends_period(date: Date, step: Step) -> Bool {
   }
 }
 
+spec fn starts_period(date: Date, step: Step) -> Bool {
+  step is :day or (step is :month and date.day == 1)
+}
+
+proof fn month_ends_before_the_first(day: Day) {
+  require -719_528 <= day < 2_932_896
+  claim ends_period(Date.from_day_number(day), :month) == (Date.from_day_number(day + 1).day == 1)
+
+  date = Date.from_day_number(day)
+  time.date_round_trip_from_day(day)
+  time.day_number_matches_epoch_day(date)
+  next = if date.day < time.days_in_month(date.year, date.month) {
+    Date { ..date, day: date.day + 1 }
+  } else if date.month < 12 {
+    Date { ..date, month: date.month + 1, day: 1 }
+  } else {
+    Date { year: date.year + 1, month: 1, day: 1 }
+  }
+
+  time.day_number_matches_epoch_day(next)
+  prove next.day_number() == day + 1
+  time.epoch_day_round_trip(next)
+}
+
 // The first and last date of each period.
 pub fn Periods.spans(self) -> List<(Date, Date)> {
+  claim result.size == @dates.size - 1
+  claim every at, span in result {
+    span.0.day_number() == @dates[at] + 1 and span.1.day_number() == @dates[at + 1]
+  }
+
   List.filled_by(@dates.size - 1, at => {
     (Date.from_day_number(@dates[at] + 1), Date.from_day_number(@dates[at + 1]))
   })

@@ -31,7 +31,18 @@ pub fn Policy.amount_on(self, day: Int) -> Int {
   // The amount is less than a cent from premium / term. Both sides are multiplied by the term.
   claim if @effective <= day < @expiry { -@term() < result * @term() - @premium < @term() }
 
+  // The spare cents go to the earliest days.
+  claim if @effective <= day < @expiry {
+    result == @premium / @term() + Int(day - @effective < @premium % @term())
+  }
+
   if day < @effective or day >= @expiry { return 0 }
   split = @split()
   split.base + Int(day - @effective < split.spare)
+}
+
+// No day of a term earns more than an earlier one, or over a cent less.
+pub proof fn earlier_days_earn_no_less(policy: Policy, day: Day, later: Day) {
+  require policy.effective <= day <= later < policy.expiry
+  claim 0 <= policy.amount_on(day) - policy.amount_on(later) <= 1
 }
