@@ -15,7 +15,20 @@ pub type Digits {
 
 pub fn Digits.new() -> Digits { Digits {} }
 
+// Entry number `at` is this number in decimal.
+pub spec fn Digits.spells(self, at: Int, number: Int) -> Bool {
+  0 <= at < @counts.size
+    and 8 * at + 16 <= @text.size
+    and number >= 0
+    and @text[8 * at + 8 - @counts[at]..8 * at + 8] == decimal(number)
+}
+
 pub fn Digits.set(edit self, numbers: [Short]) {
+  proved require numbers.size <= 1 << 32
+  claim never panics
+  claim @counts.size >= numbers.size and @text.size >= 8 * numbers.size + 8
+  claim every at, number in numbers { @spells(at, number) }
+
   size = numbers.size
   @halves.grow_to(2 * size, 0)
   @pairs.grow_to(4 * size, 0)
@@ -28,6 +41,10 @@ pub fn Digits.set(edit self, numbers: [Short]) {
     edit @text[..8 * size],
     edit @counts[..size],
   )
+
+  prove every at, number in numbers { @spells(at, number) } by {
+    padded_is_decimal(@text[8 * at..8 * at + 8], number)
+  }
 }
 
 const powers_of_ten: [u32; 7] = [10, 100, 1000, 10_000, 100_000, 1_000_000, 10_000_000]
@@ -42,10 +59,20 @@ simd fn convert(
 ) {
   require halves.size == 2 * numbers.size, pairs.size == 4 * numbers.size
   require text.size == 8 * numbers.size, counts.size == numbers.size
+  claim never panics
+  claim every at, number in numbers { counts[at] == digit_count(number) }
+  claim every at, number in numbers { has_padded(text, 8 * at, number) }
 
   simd512.enable()
 
   for at, number in numbers {
+    invariant every i in 0..at { counts[i] == digit_count(numbers[i]) }
+    invariant every i in 0..at {
+      halves[2 * i] == numbers[i] / 10_000 and halves[2 * i + 1] == numbers[i] % 10_000
+    }
+
+    invariant every i in 0..2 * at { halves[i] < 10_000 }
+
     halves[2 * at] = u16(number / 10_000)
     halves[2 * at + 1] = u16(number % 10_000)
     var count = u32(1)
@@ -54,11 +81,68 @@ simd fn convert(
   }
 
   for at, half in halves {
+    invariant every i in 0..at {
+      pairs[2 * i] == halves[i] / 100 and pairs[2 * i + 1] == halves[i] % 100
+    }
+
+    invariant every i in 0..2 * at { pairs[i] < 100 }
+
     pairs[2 * at] = half / 100
     pairs[2 * at + 1] = half % 100
   }
 
   for at, pair in pairs {
-    text.store_le16(2 * at, (pair / 10) | ((pair % 10) << 8) | 0x3030)
+    invariant every i in 0..at { has_pair(text, 2 * i, pairs[i]) }
+
+    text.store_le16(2 * at, two_digits(pair))
+  }
+
+  prove every at, half in halves { has_half(text, 4 * at, half) } by {
+    prove has_pair(text, 2 * (2 * at), pairs[2 * at])
+    prove has_pair(text, 2 * (2 * at + 1), pairs[2 * at + 1])
+  }
+
+  prove every at, number in numbers { has_padded(text, 8 * at, number) } by {
+    prove has_half(text, 4 * (2 * at), halves[2 * at])
+    prove has_half(text, 4 * (2 * at + 1), halves[2 * at + 1])
+  }
+}
+
+inline fn two_digits(pair: u16) -> u16 {
+  proved require pair < 100
+  claim result == '0' + pair / 10 + 256 * ('0' + pair % 10)
+
+  (pair / 10) | ((pair % 10) << 8) | 0x3030
+}
+
+// These three say that the text has a number's two, four or eight digits at `at`.
+spec fn has_pair(text: [u8], at: Int, pair: Int) -> Bool {
+  0 <= at and at + 2 <= text.size and text[at] == 48 + pair / 10 and text[at + 1] == 48 + pair % 10
+}
+
+spec fn has_half(text: [u8], at: Int, half: Int) -> Bool {
+  has_pair(text, at, half / 100) and has_pair(text, at + 2, half % 100)
+}
+
+spec fn has_padded(text: [u8], at: Int, number: Int) -> Bool {
+  has_half(text, at, number / 10_000) and has_half(text, at + 4, number % 10_000)
+}
+
+spec fn digit_count(number: Int) -> Int {
+  1
+    + Int(number >= 10)
+    + Int(number >= 100)
+    + Int(number >= 1000)
+    + Int(number >= 10_000)
+    + Int(number >= 100_000)
+    + Int(number >= 1_000_000)
+    + Int(number >= 10_000_000)
+}
+
+proof fn padded_is_decimal(text: [u8], number: Short) {
+  require text.size == 8, has_padded(text, 0, number)
+  claim text[8 - digit_count(number)..] == decimal(number) by {
+    cases digit_count(number)
+    unfold decimal(number) 8
   }
 }
