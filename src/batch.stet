@@ -19,22 +19,41 @@ pub data Span { start: Size, size: Size }
 pub type ShortDay = i32 where -(1 << 23) < it < 1 << 23
 pub type Term = i32 where 1 <= it < 1 << 24
 
-pub data Batch {
-  size: Int where 0 <= it <= capacity = 0,
-  labels: [Span; capacity] = [Span { start: 0, size: 0 }; capacity],
-  premiums: [Cents; capacity] = [0; capacity],
-  effective: [ShortDay; capacity] = [0; capacity],
-  terms: [Term; capacity] = [1; capacity],
+pub type Batch {
+  pub size: Int where 0 <= it <= capacity = 0,
+  pub labels: [Span; capacity] = [Span { start: 0, size: 0 }; capacity],
+  pub premiums: [Cents; capacity] = [0; capacity],
+  pub readonly effective: [ShortDay; capacity] = [0; capacity],
+  pub readonly terms: [Term; capacity] = [1; capacity],
 }
+  // Whatever reads a book can only put policies in a batch.
+  claim every row in 0..capacity { is_term(@effective[row], @effective[row] + @terms[row]) }
+
+pub spec fn is_term(effective: Int, expiry: Int) -> Bool {
+  -719_529 <= effective < expiry <= 2_932_896
+}
+
+pub fn Batch.new() -> Batch { Batch {} }
 
 pub fn Batch.push(edit self, label: Span, policy: Policy) {
   require @size < capacity
+  claim never panics
+  claim @size == old @size + 1 and @labels[old @size] == label and @policy(old @size) == policy
+  claim every row in 0..old @size {
+    @labels[row] == (old @labels)[row] and @policy(row) == (old self).policy(row)
+  }
 
   @labels[@size] = label
   @premiums[@size] = policy.premium
-  @effective[@size] = i32(policy.effective)
-  @terms[@size] = i32(policy.term())
+  @set_term(@size, i32(policy.effective), i32(policy.expiry))
   @size += 1
+}
+
+pub inline fn Batch.set_term(edit self, row: Size, effective: i32, expiry: i32) {
+  proved require row < capacity, is_term(effective, expiry)
+
+  @effective[row] = effective
+  @terms[row] = expiry - effective
 }
 
 pub spec fn Batch.has(self, row: Int, policy: Policy) -> Bool {
@@ -45,6 +64,8 @@ pub spec fn Batch.has(self, row: Int, policy: Policy) -> Bool {
 }
 
 pub inline fn Batch.policy(self, row: Size) -> Policy {
+  require row < capacity
+  claim never panics
   claim if row < @size { @has(row, result) }
 
   effective = Int(@effective[row])

@@ -131,7 +131,7 @@ fn survey(source: Source, cuts: [Size]) -> List<RowBreak> {
 // Passes on the rows of a piece. The scanner takes as many as it can, and the CSV reader the rest.
 fn Book.each_batch<E>(self, padded: [u8], wanted: Wanted, add: fn([u8], Batch) fails E) {
   end = padded.size - padding
-  var scanner = Scanner(), batch = Batch {}, at: Size = 1, lines = 0
+  var scanner = Scanner(), batch = Batch(), at: Size = 1, lines = 0
   while at < end {
     size = scanner.scan(padded[at..], @columns, wanted, edit batch) else {
       return @columns.each_batch(padded[at - 1..end], wanted, add) catch InvalidBook(e) {

@@ -79,7 +79,7 @@ pub fn Columns.entry(self, row: [Text]) -> Entry {
 // byte-order mark from a cell. It fails at the first bad row, counting lines from that line feed's.
 pub fn Columns.each_batch<E>(self, lines: [u8], wanted: Wanted, add: fn([u8], Batch) fails E) {
   text = lines.utf8() else fail InvalidBook { line: 1 + valid_lines(lines), problem: :not_utf8 }
-  var rows = csv.reader(text, ','), batch = Batch {}, labels = List<u8>()
+  var rows = csv.reader(text, ','), batch = Batch(), labels = List<u8>()
   loop {
     has_row = rows.next() catch e { fail InvalidBook { line: e.line, problem: :not_csv(e.kind) } }
     if has_row {

@@ -16,7 +16,7 @@ fn expect_same_day(edit scanner: Scanner, edit batch: Batch, date: [u8]) {
 }
 
 test "every month and day, in years of each kind" {
-  var scanner = Scanner(), batch = Batch {}
+  var scanner = Scanner(), batch = Batch()
   year = each("0000", "1900", "2000", "2026", "2028", "9999")
   for month in 0..100 {
     for day in 0..40 {
@@ -26,7 +26,7 @@ test "every month and day, in years of each kind" {
 }
 
 test "the turn of February in every year" {
-  var scanner = Scanner(), batch = Batch {}
+  var scanner = Scanner(), batch = Batch()
   for year in 0..10_000 {
     for rest in ["02-28", "02-29", "03-01"] {
       expect_same_day(edit scanner, edit batch, "{year.zero_pad(4)}-{rest}")
@@ -35,7 +35,7 @@ test "the turn of February in every year" {
 }
 
 test "any byte at any place in a date" {
-  var scanner = Scanner(), batch = Batch {}
+  var scanner = Scanner(), batch = Batch()
   for at in 0..date_size {
     for byte in 0..256 {
       var text = copy "2012-10-10".bytes
@@ -48,7 +48,7 @@ test "any byte at any place in a date" {
 // How many of the rows one batch takes.
 fn rows_scanned(header: Str, rows: Str) -> Int {
   columns = Columns(header.split(',').map(name => "{name}"))
-  var scanner = Scanner(), batch = Batch {}
+  var scanner = Scanner(), batch = Batch()
   text = concat([rows, List.filled(padding, u8(0))])
   if scanner.scan(text, columns, :ids, edit batch) is none { 0 } else { batch.size }
 }

@@ -22,7 +22,7 @@ fn expect_walk(policies: [Policy], periods: Periods) {
 fn posted(policies: [Policy], periods: Periods) -> Tally {
   var tally = Tally(periods), postings = Postings()
   for few in policies.chunks(40) {
-    var batch = Batch {}
+    var batch = Batch()
     for policy in few { batch.push(Span { start: 0, size: 0 }, policy) }
     is_prepared = postings.prepare(batch, periods)
     expect is_prepared == few.all(policy => policy.premium < 1 << 31)
