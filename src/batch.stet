@@ -72,4 +72,10 @@ pub inline fn Batch.policy(self, row: Size) -> Policy {
   Policy { premium: @premiums[row], effective, expiry: effective + @terms[row] }
 }
 
+pub spec fn Batch.policies(self) -> [Policy] {
+  claim result.size == @size and (every row, policy in result { policy == @policy(row) })
+
+  range_list(0, @size).map(row => @policy(row))
+}
+
 pub inline fn Span.of(self, text: [u8]) -> [u8] { text[@start..@start + @size] }

@@ -20,8 +20,9 @@ type Ledger {
   names: Names = Names(),
   tallies: List<Tally> = [],
   numbers: [u16; capacity] = [0; capacity],
-  postings: Postings = Postings(),
+  postings: Postings,
 }
+  claim every tally in @tallies { tally.range == @postings.range }
 
 // A tally has a number for each day of the range. Once a core's tallies have `free_days` of those,
 // a portfolio gets one only when its list would soon take as much memory.
@@ -29,7 +30,7 @@ const free_days = 1 << 18
 const days_per_policy = 8
 
 fn Ledger.add_batch(edit self, text: [u8], batch: Batch, periods: Periods, method: Method) {
-  is_prepared = method is :running_total and @postings.prepare(batch, periods)
+  is_prepared = method is :running_total and @postings.prepare(batch)
   @names.find_all(text, batch, edit @numbers)
   var row: Size = 0
   while row < batch.size {
@@ -46,6 +47,9 @@ fn Ledger.add_batch(edit self, text: [u8], batch: Batch, periods: Periods, metho
 // Posts the rows from `first` on, and returns the first that it can't.
 fn post_known(edit tallies: [Tally], numbers: [u16], postings: Postings, first: Size) -> Size {
   require numbers.size <= capacity
+  proved require numbers.size == postings.policies.size
+  proved require every tally in tallies { tally.range == postings.range }
+  claim every tally in tallies { tally.range == postings.range }
 
   for row in first..numbers.size {
     edit tally = tallies.get(Int(numbers[row]) - 1) else return row
@@ -62,10 +66,10 @@ fn Ledger.add(edit self, text: [u8], name: Span, policy: Policy, periods: Period
 
   // The walk needs the policies themselves.
   if method is :day_by_day or account.tally is not none { return }
-  is_small = account.policies.size * days_per_policy <= periods.days()
-  if is_small and (@tallies.size + 1) * periods.days() > free_days { return }
+  is_small = account.policies.size * days_per_policy <= periods.range().days()
+  if is_small and (@tallies.size + 1) * periods.range().days() > free_days { return }
 
-  var tally = Tally(periods)
+  var tally = Tally(@postings.range)
   account.policies = account.policies.filter(each => not tally.add(each))
   account.tally = @tallies.size
   @tallies.push(tally)
@@ -81,9 +85,11 @@ pub fn read_portfolios(
 ) -> List<Portfolio> {
   has_names = book.columns.portfolio is not none and not are_combined
   wanted = if has_names { Wanted.portfolios } else { Wanted.policies }
-  ledgers = book.fold(wanted, Ledger {}, (edit ledger, _, text, batch) => {
-    ledger.add_batch(text, batch, periods, method)
-  })
+  ledgers = book.fold(
+    wanted,
+    Ledger { postings: Postings(periods.range()) },
+    (edit ledger, _, text, batch) => { ledger.add_batch(text, batch, periods, method) },
+  )
 
   // Each core has its own part of a portfolio, and sorting brings the parts together.
   var parts = List<Portfolio>()

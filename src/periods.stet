@@ -81,5 +81,12 @@ pub fn Periods.spans(self) -> List<(Date, Date)> {
   })
 }
 
-// The number of days in the whole range.
-pub fn Periods.days(self) -> Int { @dates[@dates.size - 1] - @dates[0] }
+// The days after `opening`, through `closing`.
+pub data Range { opening: Day, closing: Day } where opening < closing
+
+pub fn Range.days(self) -> Int { @closing - @opening }
+
+// The days of all of the periods together.
+pub fn Periods.range(self) -> Range {
+  Range { opening: @dates[0], closing: @dates[@dates.size - 1] }
+}

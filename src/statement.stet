@@ -13,6 +13,7 @@ pub data Figures { written: i128, earned: i128, earned_to_date: i128, unearned: 
 
 // Returns the figures for each period, for all of the policies together.
 pub fn figures(policies: [Policy], periods: Periods, method: Method) -> List<Figures> {
+  claim never panics
   claim result.size == periods.dates.size - 1
 
   // Whichever method is used, each figure is a sum of the policies' own amounts.
@@ -40,45 +41,81 @@ pub fn figures(policies: [Policy], periods: Periods, method: Method) -> List<Fig
   })
 }
 
-// The same, for some policies that are listed and others that have been tallied.
+// The policies that these tallies have taken.
+pub spec fn tallied(tallies: [Tally]) -> [Policy] { tallies.flat_map(tally => tally.policies) }
+
+// These are the policies' figures for each period.
+pub spec fn are_figures(rows: [Figures], policies: [Policy], periods: Periods) -> Bool {
+  written = model.total_written(policies)
+  rows.size == periods.dates.size - 1
+    and (every at, row in rows {
+      to_date = model.total_earned(policies, periods.dates[at + 1])
+      row.written == written
+        and row.earned == to_date - model.total_earned(policies, periods.dates[at])
+        and row.earned_to_date == to_date
+        and row.unearned == written - to_date
+    })
+}
+
+// The same as `figures`, for some policies that are listed and others that have been tallied.
 pub fn figures_with_tallies(
   policies: [Policy],
   tallies: [Tally],
   periods: Periods,
   method: Method,
 ) -> List<Figures> {
+  require every tally in tallies { tally.range == periods.range() }
+  claim never panics
+  claim are_figures(result, policies + tallied(tallies), periods)
+
+  // Every cent is accounted for, and no figure is negative.
+  claim every row in result { row.earned_to_date + row.unearned == row.written }
+  claim every row in result { 0 <= row.earned <= row.earned_to_date and row.unearned >= 0 }
+
   var rows = figures(policies, periods, method)
-  for tally in tallies { add_tally(edit rows, tally, periods) }
+  proof model.earned_is_within_written(policies, 0)
+  for done, tally in tallies {
+    spec so_far = policies + tallied(tallies[..done])
+
+    invariant are_figures(rows, so_far, periods)
+    invariant model.total_written(so_far) <= (policies.size + done) * Int.max_value()
+
+    add_tally(edit rows, tally, periods, proof_only(so_far))
+    prove policies + tallied(tallies[..done + 1]) == so_far + tally.policies
+  }
+
+  proof figures_are_in_range(rows, policies + tallied(tallies), periods)
   rows
 }
 
-fn add_tally(edit rows: [Figures], tally: Tally, periods: Periods) {
-  require rows.size == periods.dates.size - 1
-
-  // Each figure grows by that of the policies that were tallied.
-  claim every policies: [Policy] {
-    if tally.is_of(policies) {
-      every at, row in rows {
-        is_sum(row, (old rows)[at], policies, periods.dates[at], periods.dates[at + 1])
-      }
-    }
-  }
+fn add_tally(
+  edit rows: [Figures],
+  tally: Tally,
+  periods: Periods,
+  so_far: ProofOnly<List<Policy>>,
+) {
+  proved require tally.range == periods.range(), are_figures(rows, so_far, periods)
+  proved require model.total_written(so_far) <= 1 << 126
+  claim never panics
+  claim are_figures(rows, so_far + tally.policies, periods)
 
   totals = tally.totals(periods)
+  proof figures_are_in_range(rows, so_far, periods)
   for at, edit row in rows {
     row.written += tally.written
-    row.earned += totals[at + 1] - totals[at]
+    row.earned += i128(totals[at + 1]) - totals[at]
     row.earned_to_date += totals[at + 1]
-    row.unearned += tally.written - totals[at + 1]
+    row.unearned += i128(tally.written) - totals[at + 1]
   }
 }
 
-// `sum` is `row` plus these policies' figures for the days after `opening` through `closing`.
-spec fn is_sum(sum: Figures, row: Figures, policies: [Policy], opening: Int, closing: Int) -> Bool {
-  written = model.total_written(policies)
-  to_date = model.total_earned(policies, closing)
-  sum.written == row.written + written
-    and sum.earned == row.earned + to_date - model.total_earned(policies, opening)
-    and sum.earned_to_date == row.earned_to_date + to_date
-    and sum.unearned == row.unearned + written - to_date
+proof fn figures_are_in_range(rows: [Figures], policies: [Policy], periods: Periods) {
+  require are_figures(rows, policies, periods)
+  claim every at, row in rows {
+    0 <= row.earned <= row.earned_to_date <= row.written and 0 <= row.unearned <= row.written
+  } by {
+    model.earned_is_within_written(policies, periods.dates[at])
+    model.earned_is_within_written(policies, periods.dates[at + 1])
+    model.earned_never_falls(policies, periods.dates[at], periods.dates[at + 1])
+  }
 }

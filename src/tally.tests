@@ -1,6 +1,7 @@
 import time { Date }
 import ./batch { Span }
 import ./periods { Step }
+import ./policy { Day }
 import ./walk
 
 fn periods_of(from: Day, to: Day, step: Step) -> Periods {
@@ -8,23 +9,25 @@ fn periods_of(from: Day, to: Day, step: Step) -> Periods {
 }
 
 fn expect_walk(policies: [Policy], periods: Periods) {
-  var tally = Tally(periods), added = List<Policy>()
+  var tally = Tally(periods.range()), added = List<Policy>()
   for policy in policies {
     if tally.add(policy) { added.push(policy) } else { expect policy.premium > 1 << 32 }
   }
 
   expect tally.written == added.sum(policy => Int(policy.premium))
   expect tally.totals(periods).map(total => i128(total)) == walk.totals(added, periods)
-  expect posted(policies, periods) == tally
+  other = posted(policies, periods)
+  expect (other.written, other.earned, other.changes)
+    == (tally.written, tally.earned, tally.changes)
 }
 
 // Tallies the policies by way of postings, wherever those can be prepared.
 fn posted(policies: [Policy], periods: Periods) -> Tally {
-  var tally = Tally(periods), postings = Postings()
+  var tally = Tally(periods.range()), postings = Postings(periods.range())
   for few in policies.chunks(40) {
     var batch = Batch()
     for policy in few { batch.push(Span { start: 0, size: 0 }, policy) }
-    is_prepared = postings.prepare(batch, periods)
+    is_prepared = postings.prepare(batch)
     expect is_prepared == few.all(policy => policy.premium < 1 << 31)
     for row, policy in few {
       _ = if is_prepared { tally.post(postings, row) } else { tally.add(policy) }
