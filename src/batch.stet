@@ -79,3 +79,8 @@ pub spec fn Batch.policies(self) -> [Policy] {
 }
 
 pub inline fn Span.of(self, text: [u8]) -> [u8] { text[@start..@start + @size] }
+
+// The same as `of`, for proofs.
+pub spec fn Span.bytes(self, text: [u8]) -> [u8] {
+  if @start + @size <= text.size { text[@start..@start + @size] } else { [] }
+}

@@ -7,15 +7,19 @@ const slot_bits = 14
 // A name is remembered only if one of this many slots is free, so no book can make a search slow.
 const max_probes = 4
 
-// A name's bytes, followed by as many of 0xff as will fit. UTF-8 never has that byte.
-data Key { low: u64, high: u64 }
+// A name's size and its bytes, followed by as many zeros as will fit.
+data Key { size: Size, low: u64, high: u64 }
 
-const no_name = Key { low: 0xff, high: 0 }
+const no_name = Key { size: longest_name + 1, low: 0, high: 0 }
 
-const fillers: List<Key> = List.filled_by(longest_name + 1, size => {
-  bytes = List.filled_by(longest_name, at => if at < size { u8(0) } else { u8(0xff) })
-  Key { low: bytes.load_le64(0), high: bytes.load_le64(8) }
+// By size, the bits of a key that a name fills.
+const masks: List<(u64, u64)> = List.filled_by(longest_name + 1, size => {
+  (low_bytes(min(size, 8)), low_bytes(max(size - 8, 0)))
 })
+
+fn low_bytes(count: Int) -> u64 {
+  if count >= 8 { u64.max_value() } else { (u64(1) << (8 * count)) - 1 }
+}
 
 // The number of a name that isn't remembered.
 pub const unknown = 0
@@ -24,23 +28,51 @@ pub const unknown = 0
 pub type Names {
   slots: [u16; 1 << slot_bits] = [unknown; 1 << slot_bits],
   keys: List<Key> = [no_name],
+  pub readonly added: ProofOnly<List<List<u8>>> = proof_only([]),
+}
+  claim @keys.size == @added.size + 1 and @keys[0] == no_name
+  claim every at, name in @added { @keys[at + 1] == no_name or @keys[at + 1].spells(name) }
+
+pub fn Names.new() -> Names {
+  claim result.added == []
+
+  Names {}
 }
 
-pub fn Names.new() -> Names { Names {} }
+// The number is either unknown or this name's own.
+pub spec fn Names.is_number(self, number: Int, name: [u8]) -> Bool {
+  number == unknown or (1 <= number <= @added.size and @added[number - 1] == name)
+}
+
+spec fn Key.spells(self, name: [u8]) -> Bool {
+  @size == name.size <= longest_name
+    and (every at, byte in name {
+      byte == if at < 8 { byte_of(@low, at) } else { byte_of(@high, at - 8) }
+    })
+}
+
+spec fn byte_of(word: u64, at: Int) -> Int {
+  if 0 <= at < 8 { (word >> (8 * at)) & 0xff } else { 0 }
+}
 
 inline fn key_of(text: [u8], name: Span) -> Key {
+  claim result.spells(name.bytes(text))
+
   bytes = text[name.start..name.start + longest_name]
-  filler = fillers[name.size]
-  Key { low: bytes.load_le64(0) | filler.low, high: bytes.load_le64(8) | filler.high }
+  mask = masks[name.size]
+  Key { size: name.size, low: bytes.load_le64(0) & mask.0, high: bytes.load_le64(8) & mask.1 }
 }
 
 inline fn Key.slot(self, probe: Size) -> Size {
-  hash = (@low +% @high.rotate_left(29)) *% 0x9e37_79b9_7f4a_7c15
+  hash = (@low +% @high.rotate_left(29) +% u64(@size).rotate_left(59)) *% 0x9e37_79b9_7f4a_7c15
   (Int(hash >> (64 - slot_bits)) + probe) % (1 << slot_bits)
 }
 
 // Gives the name the next number, counting from 1, and remembers that if it can.
 pub fn Names.add(edit self, text: [u8], name: Span) {
+  claim @added == old @added + [name.bytes(text)]
+
+  @added = proof_only(@added + [name.bytes(text)])
   key = if name.size <= longest_name { key_of(text, name) } else { no_name }
   @keys.push(key)
   number = u16.of(@keys.size - 1) else return
@@ -54,11 +86,15 @@ pub fn Names.add(edit self, text: [u8], name: Span) {
 
 // Sets `numbers` to the number of each row's label.
 pub simd fn Names.find_all(self, text: [u8], batch: Batch, edit numbers: [u16; capacity]) {
+  claim every row in 0..batch.size { @is_number(numbers[row], batch.labels[row].bytes(text)) }
+
   (slots, keys) = (@slots[..], @keys[..])
   for row in 0..batch.size { numbers[row] = find(slots, keys, text, batch.labels[row]) }
 }
 
 inline fn find(slots: [u16], keys: [Key], text: [u8], name: Span) -> u16 {
+  claim result == unknown or (result < keys.size and keys[result].spells(name.bytes(text)))
+
   if name.size > longest_name { return unknown }
   key = key_of(text, name)
   first = slots[key.slot(0)]
