@@ -2,7 +2,7 @@
 import ./batch { Batch, Wanted, Span, capacity }
 import ./book { Book }
 import ./names { Names }
-import ./periods { Periods }
+import ./periods { Periods, Range }
 import ./policy { Policy }
 import ./rows { whole_book }
 import ./statement { Method }
@@ -11,11 +11,25 @@ import ./tally { Postings, Tally }
 // Each of a portfolio's policies is either in its list or in one of its tallies.
 pub data Portfolio { name: Text, policies: List<Policy> = [], tallies: List<Tally> = [] }
 
+// A row of a book, as far as a ledger is concerned.
+pub spec data Entry { name: List<u8>, policy: Policy }
+
+spec fn entries_of(text: [u8], batch: Batch) -> [Entry] {
+  claim result.size == batch.size
+  claim every row, entry in result {
+    entry == Entry { name: batch.labels[row].bytes(text), policy: batch.policy(row) }
+  }
+
+  range_list(0, batch.size)
+    .map(row => Entry { name: batch.labels[row].bytes(text), policy: batch.policy(row) })
+}
+
 // A portfolio's list of policies, and the position of its tally if it has one.
 type Account { policies: List<Policy> = [], tally: Size? = none }
 
 // The policies that one core has read. `tallies[n - 1]` is for the name that has the number n.
 type Ledger {
+  entries: ProofOnly<List<Entry>> = proof_only([]),
   accounts: Map<List<u8>, Account> = Map(),
   names: Names = Names(),
   tallies: List<Tally> = [],
@@ -23,57 +37,123 @@ type Ledger {
   postings: Postings,
 }
   claim every tally in @tallies { tally.range == @postings.range }
+  // Each tally belongs to one account.
+  claim @names.added.size == @tallies.size
+  claim every at, name in @names.added {
+    @accounts.get(name) is some(account) and account.tally == at
+  }
+  claim every name, account in @accounts {
+    if account.tally is some(at) { at < @names.added.size and @names.added[at] == name }
+  }
+  // Each row that has been read is in its own portfolio's list or tally, just once.
+  claim every entry: Entry {
+    times_held(@accounts, @tallies, entry) == @entries.count_of(entry)
+  }
+
+spec fn times_held(accounts: Map<List<u8>, Account>, tallies: [Tally], entry: Entry) -> Int {
+  account = accounts.get(entry.name) else return 0
+  account.policies.count_of(entry.policy)
+    + if account.tally is some(at) and at < tallies.size {
+      tallies[at].policies.count_of(entry.policy)
+    } else {
+      0
+    }
+}
 
 // A tally has a number for each day of the range. Once a core's tallies have `free_days` of those,
 // a portfolio gets one only when its list would soon take as much memory.
 const free_days = 1 << 18
 const days_per_policy = 8
 
-fn Ledger.add_batch(edit self, text: [u8], batch: Batch, periods: Periods, method: Method) {
+fn Ledger.add_batch(edit self, text: [u8], batch: Batch, method: Method) {
+  spec entries = entries_of(text, batch)
+  claim @entries == old @entries + entries
+
   is_prepared = method is :running_total and @postings.prepare(batch)
   @names.find_all(text, batch, edit @numbers)
   var row: Size = 0
   while row < batch.size {
-    if is_prepared {
-      row = post_known(edit @tallies, @numbers[..batch.size], @postings, row)
-    }
+    invariant row <= batch.size and @entries == old @entries + entries[..row]
+    invariant if is_prepared { @is_ready_for(entries) }
 
+    if is_prepared { row = @post_known(row, batch.size, proof_only(entries)) }
     if row == batch.size { return }
-    @add(text, batch.labels[row], batch.policy(row), periods, method)
+    @add(text, batch.labels[row], batch.policy(row), method)
     row += 1
   }
 }
 
-// Posts the rows from `first` on, and returns the first that it can't.
-fn post_known(edit tallies: [Tally], numbers: [u16], postings: Postings, first: Size) -> Size {
-  require numbers.size <= capacity
-  proved require numbers.size == postings.policies.size
-  proved require every tally in tallies { tally.range == postings.range }
-  claim every tally in tallies { tally.range == postings.range }
-
-  for row in first..numbers.size {
-    edit tally = tallies.get(Int(numbers[row]) - 1) else return row
-    if not tally.post(postings, row) { return row }
-  }
-
-  numbers.size
+// The numbers and the postings are those of these rows.
+spec fn Ledger.is_ready_for(self, entries: [Entry]) -> Bool {
+  entries.size == @postings.policies.size <= capacity
+    and (every row, entry in entries {
+      @names.is_number(@numbers[row], entry.name) and @postings.policies[row] == entry.policy
+    })
 }
 
-fn Ledger.add(edit self, text: [u8], name: Span, policy: Policy, periods: Periods, method: Method) {
+// Posts the rows from `first` on, and returns the first that it can't.
+fn Ledger.post_known(edit self, first: Size, size: Size, entries: ProofOnly<List<Entry>>) -> Size {
+  require size <= capacity
+  proved require first <= size == entries.size, @is_ready_for(entries)
+  claim never panics
+  claim first <= result <= size and @entries == old @entries + entries[first..result]
+  claim @is_ready_for(entries)
+
+  edit tallies = @tallies[..]
+  for row in first..size {
+    invariant every each in tallies { each.range == @postings.range }
+    invariant @entries == old @entries + entries[first..row]
+    invariant every entry: Entry {
+      times_held(@accounts, tallies, entry) == @entries.count_of(entry)
+    }
+
+    edit tally = tallies.get(Int(@numbers[row]) - 1) else return row
+    if not tally.post(@postings, row) { return row }
+    @entries = proof_only(@entries + [entries[row]])
+  }
+
+  size
+}
+
+fn Ledger.add(edit self, text: [u8], name: Span, policy: Policy, method: Method) {
+  claim @entries == old @entries + [Entry { name: name.bytes(text), policy }]
+  claim (old @names.added).is_prefix_of(@names.added)
+
+  @entries = proof_only(@entries + [Entry { name: name.bytes(text), policy }])
   edit account = @accounts.get_or_insert_by(name.of(text), () => Account {})
   if account.tally is some(at) and @tallies[at].add(policy) { return }
   account.policies.push(policy)
 
   // The walk needs the policies themselves.
   if method is :day_by_day or account.tally is not none { return }
-  is_small = account.policies.size * days_per_policy <= periods.range().days()
-  if is_small and (@tallies.size + 1) * periods.range().days() > free_days { return }
+  days = @postings.range.days()
+  is_small = account.policies.size * days_per_policy <= days
+  if is_small and (@tallies.size + 1) * days > free_days { return }
 
-  var tally = Tally(@postings.range)
-  account.policies = account.policies.filter(each => not tally.add(each))
   account.tally = @tallies.size
-  @tallies.push(tally)
+  @tallies.push(move_to_tally(edit account.policies, @postings.range))
   @names.add(text, name)
+}
+
+// Leaves in the list only what the new tally has no room for.
+fn move_to_tally(edit policies: List<Policy>, range: Range) -> Tally {
+  claim result.range == range
+  claim every policy: Policy {
+    policies.count_of(policy) + result.policies.count_of(policy) == (old policies).count_of(policy)
+  }
+
+  var tally = Tally(range), left = List<Policy>()
+  for done, policy in policies {
+    invariant tally.range == range
+    invariant every each: Policy {
+      left.count_of(each) + tally.policies.count_of(each) == policies[..done].count_of(each)
+    }
+
+    if not tally.add(policy) { left.push(policy) }
+  }
+
+  policies = left
+  tally
 }
 
 // Returns the book's portfolios in order of name. If they're combined, there's just one.
@@ -88,7 +168,7 @@ pub fn read_portfolios(
   ledgers = book.fold(
     wanted,
     Ledger { postings: Postings(periods.range()) },
-    (edit ledger, _, text, batch) => { ledger.add_batch(text, batch, periods, method) },
+    (edit ledger, _, text, batch) => { ledger.add_batch(text, batch, method) },
   )
 
   // Each core has its own part of a portfolio, and sorting brings the parts together.
