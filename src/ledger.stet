@@ -4,15 +4,10 @@ import ./book { Book }
 import ./names { Names }
 import ./periods { Periods, Range }
 import ./policy { Policy }
+import ./portfolio { Entry, Portfolio, are_in_order, join_parts, times_in }
 import ./rows { whole_book }
 import ./statement { Method }
 import ./tally { Postings, Tally }
-
-// Each of a portfolio's policies is either in its list or in one of its tallies.
-pub data Portfolio { name: Text, policies: List<Policy> = [], tallies: List<Tally> = [] }
-
-// A row of a book, as far as a ledger is concerned.
-pub spec data Entry { name: List<u8>, policy: Policy }
 
 spec fn entries_of(text: [u8], batch: Batch) -> [Entry] {
   claim result.size == batch.size
@@ -171,39 +166,92 @@ pub fn read_portfolios(
     (edit ledger, _, text, batch) => { ledger.add_batch(text, batch, method) },
   )
 
-  // Each core has its own part of a portfolio, and sorting brings the parts together.
-  var parts = List<Portfolio>()
-  if are_combined { parts.push(Portfolio { name: whole_book }) }
-  for ledger in take ledgers { ledger.move_to(edit parts, has_names) }
-  parts.sort_by(part => part.name[..])
+  var portfolios = merge(ledgers)
+  if has_names { return portfolios }
 
-  var portfolios = List<Portfolio>()
-  for part in take parts {
-    if edit portfolios.last() is some(last) and last.name == part.name {
-      last.policies.append(take part.policies)
-      last.tallies.append(take part.tallies)
-    } else {
-      portfolios.push(part)
-    }
-  }
-
+  // Every label was blank, so there's no more than one portfolio.
+  if are_combined and portfolios.is_empty() { portfolios.push(Portfolio { name: "" }) }
+  for edit portfolio in portfolios { portfolio.name = whole_book }
   portfolios
 }
 
-fn Ledger.move_to(take self, edit parts: List<Portfolio>, has_names: Bool) {
+// How many times the ledgers have read this row.
+spec fn times_read(ledgers: [Ledger], entry: Entry) -> Int {
+  ledgers.sum(ledger => ledger.entries.count_of(entry))
+}
+
+// Each core has its own part of a portfolio, and sorting brings the parts together.
+fn merge(take ledgers: List<Ledger>) -> List<Portfolio> {
+  // The portfolios are in order of name, and no name comes twice.
+  claim are_in_order(result)
+
+  // Every row that any core has read is in the portfolio of its name just once, and nothing else
+  // is.
+  claim every entry: Entry { times_in(result, entry) == times_read(ledgers, entry) }
+
+  spec all = ledgers
+  var parts = List<Portfolio>()
+  for done, ledger in take ledgers {
+    invariant every entry: Entry { times_in(parts, entry) == times_read(all[..done], entry) }
+
+    ledger.move_to(edit parts)
+  }
+
+  spec unsorted = parts
+  parts.sort_by(part => part.name[..])
+  prove every entry: Entry { times_in(parts, entry) == times_in(unsorted, entry) } by {
+    permutation_sum(parts, unsorted, part => part.times(entry))
+  }
+
+  join_parts(parts)
+}
+
+fn Ledger.move_to(take self, edit parts: List<Portfolio>) {
+  claim every entry: Entry {
+    times_in(parts, entry) == times_in(old parts, entry) + @entries.count_of(entry)
+  }
+
+  spec ledger = self
   Ledger { accounts, tallies, .. } = take self
   var unclaimed = List<Tally?>()
-  for tally in take tallies { unclaimed.push(tally) }
+  for done, tally in take tallies {
+    invariant unclaimed.size == done
+    invariant every at in 0..done { identical(unclaimed[at], some(ledger.tallies[at])) }
+
+    unclaimed.push(tally)
+  }
+
+  spec list = ledger.accounts.entry_list()
+  spec var moved = 0
   for bytes, account in take accounts {
-    name: Text = if has_names {
-      bytes.into_text() else panic("a book is UTF-8")
-    } else {
-      whole_book
+    invariant 0 <= moved <= list.size
+    invariant unclaimed.size == ledger.tallies.size
+    invariant every at, tally in unclaimed {
+      tally is none or identical(tally, some(ledger.tallies[at]))
     }
 
+    invariant every entry: Entry {
+      times_in(parts, entry)
+        == times_in(old parts, entry)
+          + if (any i in 0..moved { list[i].key == entry.name }) {
+            ledger.entries.count_of(entry)
+          } else {
+            0
+          }
+    }
+
+    spec key = bytes
+    prove moved < list.size and list[moved].key == key
+    spec moved += 1
+    name = bytes.into_text() else panic("a book is UTF-8")
     var part = Portfolio { name, policies: take account.policies }
     if account.tally is some(at) {
       part.tallies.push(unclaimed[at].take() else panic("a tally has one account"))
+    }
+
+    prove every entry: Entry {
+      part.times(entry)
+        == if entry.name == key { times_held(ledger.accounts, ledger.tallies, entry) } else { 0 }
     }
 
     parts.push(part)

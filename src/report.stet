@@ -2,9 +2,9 @@
 import parallel
 import ./batch { Batch }
 import ./book { Book }
-import ./ledger { Portfolio }
 import ./page { Page, PeriodCells }
 import ./periods { Periods }
+import ./portfolio { Portfolio }
 import ./rows
 import ./sheet { Sheet }
 import ./source { Source }

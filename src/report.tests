@@ -7,6 +7,7 @@ import ./generate
 import ./periods { Step }
 import ./plain
 import ./policy { Policy }
+import ./ledger
 
 const new_year = Date { year: 1970, month: 1, day: 1 }
 

@@ -1,0 +1,115 @@
+// A portfolio's policies, and how its parts from several cores are joined.
+import ./model
+import ./periods { Periods }
+import ./policy { Policy }
+import ./statement
+import ./tally { Tally }
+
+// Each of a portfolio's policies is either in its list or in one of its tallies.
+pub data Portfolio { name: Text, policies: List<Policy> = [], tallies: List<Tally> = [] }
+
+pub spec fn Portfolio.members(self) -> [Policy] { @policies + statement.tallied(@tallies) }
+
+// A row of a book: its portfolio's name, and its policy.
+pub spec data Entry { name: List<u8>, policy: Policy }
+
+// How many times this row's policy is in the portfolios that have its name.
+pub spec fn times_in(portfolios: [Portfolio], entry: Entry) -> Int {
+  portfolios.sum(portfolio => portfolio.times(entry))
+}
+
+pub spec fn Portfolio.times(self, entry: Entry) -> Int {
+  if @name.bytes == entry.name { @members().count_of(entry.policy) } else { 0 }
+}
+
+pub spec fn are_in_order(portfolios: [Portfolio]) -> Bool {
+  every j in 0..portfolios.size {
+    every i in 0..j { portfolios[i].name < portfolios[j].name }
+  }
+}
+
+pub fn join_parts(take parts: List<Portfolio>) -> List<Portfolio> {
+  proved require every j in 0..parts.size {
+    every i in 0..j { parts[i].name <= parts[j].name }
+  }
+
+  claim are_in_order(result)
+  claim every entry: Entry { times_in(result, entry) == times_in(parts, entry) }
+
+  spec all = parts
+  var portfolios = List<Portfolio>()
+  for done, part in take parts {
+    invariant are_in_order(portfolios)
+    invariant if done == 0 {
+      portfolios.size == 0
+    } else {
+      portfolios.size > 0 and portfolios[portfolios.size - 1].name == all[done - 1].name
+    }
+
+    invariant every entry: Entry { times_in(portfolios, entry) == times_in(all[..done], entry) }
+
+    if edit portfolios.last() is some(last) and last.name == part.name {
+      last.absorb(part)
+    } else {
+      portfolios.push(part)
+    }
+  }
+
+  portfolios
+}
+
+fn Portfolio.absorb(edit self, take part: Portfolio) {
+  proved require @name == part.name
+  claim @name == old @name
+  claim every entry: Entry { @times(entry) == (old self).times(entry) + part.times(entry) }
+
+  @policies.append(take part.policies)
+  @tallies.append(take part.tallies)
+}
+
+// If the portfolios hold each of a book's rows just once, as `ledger.merge` claims, then the
+// figures of a portfolio's members are those of the book's rows that have its name.
+pub proof fn figures_are_the_books(
+  portfolios: [Portfolio],
+  at: Size,
+  book: [Entry],
+  rows: [statement.Figures],
+  periods: Periods,
+) {
+  require at < portfolios.size, are_in_order(portfolios)
+  require every entry: Entry { times_in(portfolios, entry) == book.count_of(entry) }
+  require statement.are_figures(rows, portfolios[at].members(), periods)
+  claim statement.are_figures(rows, policies_named(book, portfolios[at].name.bytes), periods)
+
+  name = portfolios[at].name.bytes
+  members = portfolios[at].members()
+  named = policies_named(book, name)
+  prove every policy in members + named { members.count_of(policy) == named.count_of(policy) } by {
+    only_one_has_the_name(portfolios, at, Entry { name, policy })
+    count_of_named(book, Entry { name, policy })
+  }
+
+  permutation_sum(members, named, policy => policy.premium)
+  prove every date in periods.dates {
+    model.total_earned(members, date) == model.total_earned(named, date)
+  } by {
+    permutation_sum(members, named, policy => model.earned(policy, date))
+  }
+}
+
+spec fn policies_named(book: [Entry], name: [u8]) -> [Policy] {
+  book.filter(entry => entry.name == name).map(entry => entry.policy)
+}
+
+proof fn count_of_named(book: [Entry], entry: Entry) {
+  claim policies_named(book, entry.name).count_of(entry.policy) == book.count_of(entry)
+}
+
+proof fn only_one_has_the_name(portfolios: [Portfolio], at: Size, entry: Entry) {
+  require at < portfolios.size, are_in_order(portfolios), portfolios[at].name.bytes == entry.name
+  claim times_in(portfolios, entry) == portfolios[at].times(entry)
+
+  prove every i, other in portfolios { i == at or other.times(entry) == 0 }
+
+  sum_differs_at(portfolios, at, each => each.times(entry), _ => 0)
+}
