@@ -21,6 +21,18 @@ pub spec fn amount(policy: Policy, day: Int) -> Int {
   if policy.effective <= day < policy.expiry { policy.amount_on(day) } else { 0 }
 }
 
+pub spec data Figures { written: Int, earned: Int, earned_to_date: Int, unearned: Int }
+
+// A policy's figures for the days after `opening`, through `closing`.
+pub spec fn figures(policy: Policy, opening: Int, closing: Int) -> Figures {
+  Figures {
+    written: policy.premium,
+    earned: earned(policy, closing) - earned(policy, opening),
+    earned_to_date: earned(policy, closing),
+    unearned: policy.premium - earned(policy, closing),
+  }
+}
+
 pub spec fn total_written(policies: [Policy]) -> Int { policies.sum(policy => policy.premium) }
 
 pub spec fn total_earned(policies: [Policy], day: Int) -> Int {

@@ -18,8 +18,40 @@ pub type Sheet { amounts: List<Short> = [], pub readonly digits: Digits = Digits
 
 pub fn Sheet.new() -> Sheet { Sheet {} }
 
+// The sheet has these figures in decimal for a row and period, in a batch that has `rows` of them.
+pub spec fn Sheet.shows(self, rows: Int, row: Int, at: Int, figures: model.Figures) -> Bool {
+  earned = (1 + 3 * at) * rows + row
+  @digits.spells(row, figures.written)
+    and @digits.spells(earned, figures.earned)
+    and @digits.spells(earned + rows, figures.earned_to_date)
+    and @digits.spells(earned + 2 * rows, figures.unearned)
+}
+
+// The sheet has every period's figures for each of the batch's policies that belongs on one.
+pub spec fn Sheet.is_of(self, batch: Batch, periods: Periods) -> Bool {
+  size = (1 + 3 * (periods.dates.size - 1)) * batch.size
+  @digits.counts.size >= size
+    and @digits.text.size >= 8 * size + 8
+    and (every row in 0..batch.size {
+      every at in 0..periods.dates.size - 1 {
+        if batch.premiums[row] <= max_premium {
+          @shows(
+            batch.size,
+            row,
+            at,
+            model.figures(batch.policy(row), periods.dates[at], periods.dates[at + 1]),
+          )
+        }
+      }
+    })
+}
+
 // Returns false if the batch has too many lines. A row whose premium is too large gets zeros.
 pub fn Sheet.fill(edit self, batch: Batch, periods: Periods) -> Bool {
+  claim never panics
+  claim result == (batch.size * (periods.dates.size - 1) <= max_lines)
+  claim if result { @is_of(batch, periods) }
+
   count = periods.dates.size - 1
   if batch.size * count > max_lines { return false }
 
@@ -31,11 +63,20 @@ pub fn Sheet.fill(edit self, batch: Batch, periods: Periods) -> Bool {
 }
 
 simd fn work_out(batch: Batch, periods: Periods, edit amounts: [Short]) {
+  proved require amounts.size == (1 + 3 * (periods.dates.size - 1)) * batch.size
+  claim never panics
+  claim has_written(amounts, batch)
+  claim every at in 0..periods.dates.size - 1 { has_period(amounts, batch, periods, at) }
+
   simd512.enable()
 
   rows = batch.size
   for row, edit written in amounts[..rows] { written = u32(premium_of(batch, row)) }
   for at in 0..periods.dates.size - 1 {
+    invariant has_written(amounts, batch)
+    invariant every earlier in 0..at { has_period(amounts, batch, periods, earlier) }
+
+    spec before = amounts
     edit columns = amounts[(1 + 3 * at) * rows..(4 + 3 * at) * rows]
     work_out_period(
       batch,
@@ -45,7 +86,38 @@ simd fn work_out(batch: Batch, periods: Periods, edit amounts: [Short]) {
       edit columns[rows..2 * rows],
       edit columns[2 * rows..],
     )
+
+    prove every earlier in 0..at { has_period(amounts, batch, periods, earlier) } by {
+      prove (4 + 3 * earlier) * rows <= (1 + 3 * at) * rows
+      prove has_period(before, batch, periods, earlier)
+    }
   }
+}
+
+spec fn has_written(amounts: [Short], batch: Batch) -> Bool {
+  amounts.size >= batch.size
+    and (every row in 0..batch.size {
+      if batch.premiums[row] <= max_premium { amounts[row] == batch.premiums[row] }
+    })
+}
+
+spec fn has_period(amounts: [Short], batch: Batch, periods: Periods, at: Int) -> Bool {
+  rows = batch.size
+  first = (1 + 3 * at) * rows
+  0 <= at < periods.dates.size - 1
+    and 0 <= first
+    and first + 3 * rows <= amounts.size
+    and (every row in 0..rows {
+      are_figures(
+        batch,
+        row,
+        periods.dates[at],
+        periods.dates[at + 1],
+        amounts[first + row],
+        amounts[first + rows + row],
+        amounts[first + 2 * rows + row],
+      )
+    })
 }
 
 // If the row's policy belongs on a sheet, these figures are sums of its daily amounts.
@@ -58,12 +130,13 @@ spec fn are_figures(
   earned_to_date: Int,
   unearned: Int,
 ) -> Bool {
-  every policy: Policy {
-    if batch.has(row, policy) and policy.premium <= max_premium {
-      earned_to_date == model.earned(policy, closing)
-        and earned == earned_to_date - model.earned(policy, opening)
-        and earned_to_date + unearned == policy.premium
-    }
+  if 0 <= row < batch.size and batch.premiums[row] <= max_premium {
+    policy = batch.policy(row)
+    earned_to_date == model.earned(policy, closing)
+      and earned == earned_to_date - model.earned(policy, opening)
+      and earned_to_date + unearned == policy.premium
+  } else {
+    true
   }
 }
 
@@ -77,6 +150,7 @@ inline fn work_out_period(
 ) {
   require earned.size == batch.size, earned_to_date.size == batch.size, unearned.size == batch.size
   require opening <= closing
+  claim never panics
   claim earned.size == batch.size
     and earned_to_date.size == batch.size
     and unearned.size == batch.size
