@@ -1,4 +1,5 @@
 // What the figures mean, in terms of the daily amounts. Only claims use this module.
+import ./periods { Periods }
 import ./policy { Policy }
 
 // The sum of the policy's amounts on `day` and all earlier days.
@@ -23,14 +24,25 @@ pub spec fn amount(policy: Policy, day: Int) -> Int {
 
 pub spec data Figures { written: Int, earned: Int, earned_to_date: Int, unearned: Int }
 
-// A policy's figures for the days after `opening`, through `closing`.
-pub spec fn figures(policy: Policy, opening: Int, closing: Int) -> Figures {
+// The policies' figures for the days after `opening`, through `closing`.
+pub spec fn figures(policies: [Policy], opening: Int, closing: Int) -> Figures {
   Figures {
-    written: policy.premium,
-    earned: earned(policy, closing) - earned(policy, opening),
-    earned_to_date: earned(policy, closing),
-    unearned: policy.premium - earned(policy, closing),
+    written: total_written(policies),
+    earned: total_earned(policies, closing) - total_earned(policies, opening),
+    earned_to_date: total_earned(policies, closing),
+    unearned: total_written(policies) - total_earned(policies, closing),
   }
+}
+
+// The policies' figures for each period.
+pub spec fn statement(policies: [Policy], periods: Periods) -> [Figures] {
+  claim result.size == periods.dates.size - 1
+  claim every at, row in result {
+    row == figures(policies, periods.dates[at], periods.dates[at + 1])
+  }
+
+  range_list(0, periods.dates.size - 1)
+    .map(at => figures(policies, periods.dates[at], periods.dates[at + 1]))
 }
 
 pub spec fn total_written(policies: [Policy]) -> Int { policies.sum(policy => policy.premium) }

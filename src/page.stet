@@ -2,6 +2,7 @@
 import time { Date }
 import ./batch { Batch }
 import ./digits { DigitCount }
+import ./model
 import ./sheet { Sheet, max_premium }
 import ./statement { Figures }
 
@@ -9,13 +10,47 @@ import ./statement { Figures }
 const block = 32
 
 // A period's two cells, with the commas around them.
-pub type PeriodCells = [u8; block]
+pub type PeriodCells = [u8; block] where it[period_cells_size - 1] == ','
 const period_cells_size = ",YYYY-MM-DD,YYYY-MM-DD,".size
 
 pub fn period_cells(first: Date, last: Date) -> PeriodCells {
+  claim are_cells_of(result, first, last)
+
   var cells = [u8(0); block]
   cells[..period_cells_size].copy_from(",{first},{last},")
   cells
+}
+
+pub spec fn are_cells_of(cells: PeriodCells, first: Date, last: Date) -> Bool {
+  cells[..period_cells_size] == "," + time.date_text(first) + "," + time.date_text(last) + ","
+}
+
+// A line of a report.
+pub spec fn line_of(label: [u8], cells: PeriodCells, figures: model.Figures) -> [u8] {
+  label
+    + cells[..period_cells_size]
+    + signed_decimal(figures.written)
+    + ","
+    + signed_decimal(figures.earned)
+    + ","
+    + signed_decimal(figures.earned_to_date)
+    + ","
+    + signed_decimal(figures.unearned)
+    + "\n"
+}
+
+// A label's lines for the first `count` periods.
+pub spec fn lines_of(
+  label: [u8],
+  periods: [PeriodCells],
+  figures: [model.Figures],
+  count: Int,
+) -> [u8] {
+  decreases count
+
+  if not (0 < count <= min(periods.size, figures.size)) { return [] }
+  lines_of(label, periods, figures, count - 1)
+    + line_of(label, periods[count - 1], figures[count - 1])
 }
 
 // The most that's touched in writing a line from a sheet.
@@ -23,6 +58,7 @@ const line_room = block + period_cells_size + 4 * 9
 
 // Only the first `size` bytes count. `lines` is scratch space.
 pub type Page { bytes: List<u8> = [], pub readonly size: Size = 0, lines: List<u8> = [] }
+  claim @size <= @bytes.size
 
 pub fn Page.new() -> Page { Page {} }
 
@@ -32,6 +68,9 @@ pub fn Page.clear(edit self) { @size = 0 }
 
 // Adds a line for each period, with any label and any figures.
 pub fn Page.add_lines(edit self, label: [u8], periods: [PeriodCells], figures: [Figures]) {
+  claim @text()
+    == (old self).text() + lines_of(label, periods, statement.exact(figures), figures.size)
+
   @lines.clear()
   format_lines(edit @lines, label, periods, figures)
   @bytes.grow_to(@size + @lines.size, 0)
@@ -40,7 +79,13 @@ pub fn Page.add_lines(edit self, label: [u8], periods: [PeriodCells], figures: [
 }
 
 pub fn format_lines(edit out: List<u8>, label: [u8], periods: [PeriodCells], figures: [Figures]) {
+  claim out == old out + lines_of(label, periods, statement.exact(figures), figures.size)
+
   for at, row in figures {
+    invariant at <= periods.size
+    invariant out == old out + lines_of(label, periods, statement.exact(figures), at)
+
+    spec before = out
     out.extend(label)
     out.extend(periods[at][..period_cells_size - 1])
     for amount in [row.written, row.earned, row.earned_to_date, row.unearned] {
@@ -49,11 +94,14 @@ pub fn format_lines(edit out: List<u8>, label: [u8], periods: [PeriodCells], fig
     }
 
     out.push('\n')
+    prove out == before + line_of(label, periods[at], statement.exact(figures)[at])
   }
 }
 
 // Nearly every amount fits in an Int, which is several times as quick to print.
 fn add_amount(edit out: List<u8>, amount: i128) {
+  claim out == old out + signed_decimal(amount)
+
   if Int.of(amount) is some(cents) { out.extend_number(cents, 10) } else { out.extend("{amount}") }
 }
 

@@ -1,7 +1,9 @@
 // Writes statements as CSV.
 import parallel
+import time { Date }
 import ./batch { Batch }
 import ./book { Book }
+import ./model
 import ./page { Page, PeriodCells }
 import ./periods { Periods }
 import ./portfolio { Portfolio }
@@ -20,6 +22,14 @@ const jobs_per_batch = 64
 const max_rows_per_batch = 1 << 20
 
 pub type Report { periods: Periods, method: Method, period_cells: List<PeriodCells> }
+  claim @period_cells.size == @periods.dates.size - 1
+  claim every at, cells in @period_cells {
+    page.are_cells_of(
+      cells,
+      Date.from_day_number(@periods.dates[at] + 1),
+      Date.from_day_number(@periods.dates[at + 1]),
+    )
+  }
 
 pub fn Report.new(take periods: Periods, method: Method) -> Report {
   period_cells = periods.spans().map(((first, last)) => page.period_cells(first, last))
@@ -118,8 +128,18 @@ fn Report.add_policies<E>(
 }
 
 fn Report.add_portfolio(self, edit out: List<u8>, portfolio: Portfolio) {
+  // Each figure that's printed is the sum of the daily amounts of the portfolio's policies.
+  claim out
+    == old out + page.lines_of(
+      rows.cell_of(portfolio.name),
+      @period_cells,
+      model.statement(portfolio.members(), @periods),
+      @period_cells.size,
+    )
+
   var name = List<u8>()
   rows.add_cell(edit name, portfolio.name)
   figures = statement.figures_with_tallies(portfolio.policies, portfolio.tallies, @periods, @method)
+  prove statement.exact(figures) == model.statement(portfolio.members(), @periods)
   page.format_lines(edit out, name, @period_cells, figures)
 }

@@ -101,7 +101,22 @@ pub fn Columns.each_batch<E>(self, lines: [u8], wanted: Wanted, add: fn([u8], Ba
 
 const needs_quotes = ascii_set(",\"\r\n")
 
+// Text as a CSV cell, by RFC 4180.
+pub spec fn cell_of(text: [u8]) -> [u8] {
+  if text.any(byte => byte is ',' | '"' | '\r' | '\n') {
+    "\"" + with_quotes_doubled(text) + "\""
+  } else {
+    text
+  }
+}
+
+spec fn with_quotes_doubled(text: [u8]) -> [u8] {
+  text.flat_map(byte => if byte == '"' { [byte, byte] } else { [byte] })
+}
+
 pub fn add_cell(edit out: List<u8>, cell: Str) {
+  claim out == old out + cell_of(cell)
+
   if cell.find_in(needs_quotes) is none { return out.extend(cell) }
   out.push('"')
   for byte in cell.bytes {

@@ -39,7 +39,7 @@ pub spec fn Sheet.is_of(self, batch: Batch, periods: Periods) -> Bool {
             batch.size,
             row,
             at,
-            model.figures(batch.policy(row), periods.dates[at], periods.dates[at + 1]),
+            model.figures([batch.policy(row)], periods.dates[at], periods.dates[at + 1]),
           )
         }
       }

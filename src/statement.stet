@@ -11,6 +11,16 @@ pub type Method = running_total | day_by_day
 // One period's amounts, in cents. The last two are as of the end of its last day.
 pub data Figures { written: i128, earned: i128, earned_to_date: i128, unearned: i128 }
 
+// The same figures, as the model has them.
+pub spec fn exact(rows: [Figures]) -> [model.Figures] {
+  rows.map(row => model.Figures {
+    written: row.written,
+    earned: row.earned,
+    earned_to_date: row.earned_to_date,
+    unearned: row.unearned,
+  })
+}
+
 // Returns the figures for each period, for all of the policies together.
 pub fn figures(policies: [Policy], periods: Periods, method: Method) -> List<Figures> {
   claim never panics
