@@ -3,6 +3,7 @@ import time { Date }
 import ./batch { Batch }
 import ./digits { DigitCount }
 import ./model
+import ./periods { Periods }
 import ./sheet { Sheet, max_premium }
 import ./statement { Figures }
 
@@ -53,6 +54,38 @@ pub spec fn lines_of(
     + line_of(label, periods[count - 1], figures[count - 1])
 }
 
+// The lines of a batch's policies from `first` up to `end`.
+pub spec fn policy_lines(
+  text: [u8],
+  batch: Batch,
+  cells: [PeriodCells],
+  periods: Periods,
+  first: Int,
+  end: Int,
+) -> [u8] {
+  decreases end - first
+
+  if not (0 <= first < end <= batch.size) { return [] }
+  figures = model.statement([batch.policy(end - 1)], periods)
+  policy_lines(text, batch, cells, periods, first, end - 1)
+    + lines_of(batch.labels[end - 1].bytes(text), cells, figures, cells.size)
+}
+
+pub proof fn policy_lines_join(
+  text: [u8],
+  batch: Batch,
+  cells: [PeriodCells],
+  periods: Periods,
+  first: Int,
+  middle: Int,
+  end: Int,
+) {
+  require 0 <= first <= middle <= end <= batch.size
+  claim policy_lines(text, batch, cells, periods, first, end)
+    == policy_lines(text, batch, cells, periods, first, middle)
+      + policy_lines(text, batch, cells, periods, middle, end)
+}
+
 // The most that's touched in writing a line from a sheet.
 const line_room = block + period_cells_size + 4 * 9
 
@@ -64,7 +97,11 @@ pub fn Page.new() -> Page { Page {} }
 
 pub fn Page.text(self) -> [u8] { @bytes[..@size] }
 
-pub fn Page.clear(edit self) { @size = 0 }
+pub fn Page.clear(edit self) {
+  claim @text() == []
+
+  @size = 0
+}
 
 // Adds a line for each period, with any label and any figures.
 pub fn Page.add_lines(edit self, label: [u8], periods: [PeriodCells], figures: [Figures]) {
@@ -114,9 +151,16 @@ pub fn Page.add_sheet(
   sheet: Sheet,
   periods: [PeriodCells],
   first: Size,
+  dates: ProofOnly<Periods>,
 ) -> Size {
+  proved require first <= batch.size,
+    sheet.is_of(batch, dates),
+    periods.size == dates.dates.size - 1
+  claim first <= result <= batch.size
+  claim @text() == (old self).text() + policy_lines(text, batch, periods, dates, first, result)
+
   @bytes.grow_to(@size + (batch.size - first) * periods.size * line_room, 0)
-  (row, size) = copy_sheet(edit @bytes[@size..], text, batch, sheet, periods, first)
+  (row, size) = copy_sheet(edit @bytes[@size..], text, batch, sheet, periods, first, dates)
   @size += size
   row
 }
@@ -128,13 +172,20 @@ simd fn copy_sheet(
   sheet: Sheet,
   periods: [PeriodCells],
   first: Size,
+  dates: ProofOnly<Periods>,
 ) -> (Size, Size) {
+  proved require first <= batch.size,
+    sheet.is_of(batch, dates),
+    periods.size == dates.dates.size - 1
+  claim first <= result.0 <= batch.size and result.1 <= out.size
+  claim out[..result.1] == policy_lines(text, batch, periods, dates, first, result.0)
+
   // With one period, as is usual, this copy of the loop has no inner one.
   if periods.size == 1 {
-    return copy_lines(edit out, text, batch, sheet, periods[..1], first)
+    return copy_lines(edit out, text, batch, sheet, periods[..1], first, dates)
   }
 
-  copy_lines(edit out, text, batch, sheet, periods, first)
+  copy_lines(edit out, text, batch, sheet, periods, first, dates)
 }
 
 inline fn copy_lines(
@@ -144,24 +195,45 @@ inline fn copy_lines(
   sheet: Sheet,
   periods: [PeriodCells],
   first: Size,
+  dates: ProofOnly<Periods>,
 ) -> (Size, Size) {
+  proved require first <= batch.size,
+    sheet.is_of(batch, dates),
+    periods.size == dates.dates.size - 1
+  claim first <= result.0 <= batch.size and result.1 <= out.size
+  claim out[..result.1] == policy_lines(text, batch, periods, dates, first, result.0)
+
   rows = batch.size
   counts = sheet.digits.counts[..(1 + 3 * periods.size) * rows]
   digits = sheet.digits.text[..8 * counts.size + 8]
   var size: Size = 0
   for row in first..rows {
+    invariant size <= out.size
+    invariant out[..size] == policy_lines(text, batch, periods, dates, first, row)
+
     id = batch.labels[row]
     if id.size > block or batch.premiums[row] > max_premium { return (row, size) }
+    spec figures = model.statement([batch.policy(row)], dates)
+    spec earlier = out[..size]
     for at, cells in periods {
+      invariant size <= out.size
+      invariant out[..size] == earlier + lines_of(id.bytes(text), periods, figures, at)
+
+      prove sheet.shows(rows, row, at, figures[at])
+      spec done = out[..size]
       edit line = out[size..size + line_room]
       line[..block].copy_from(text[id.start..id.start + block])
       line[id.size..id.size + block].copy_from(cells)
       var end = id.size + period_cells_size
+      prove line[..end] == id.bytes(text) + cells[..period_cells_size]
       earned = (1 + 3 * at) * rows + row
       end = put(edit line, end, digits, counts, row, ',')
       end = put(edit line, end, digits, counts, earned, ',')
       end = put(edit line, end, digits, counts, earned + rows, ',')
-      size += put(edit line, end, digits, counts, earned + 2 * rows, '\n')
+      end = put(edit line, end, digits, counts, earned + 2 * rows, '\n')
+      prove line[..end] == line_of(id.bytes(text), cells, figures[at])
+      size += end
+      prove out[..size] == done + line_of(id.bytes(text), cells, figures[at])
     }
   }
 
@@ -177,6 +249,10 @@ inline fn put(
   number: Size,
   after: u8,
 ) -> Size {
+  claim number < counts.size and 8 * number + 8 <= digits.size and at < result <= line.size
+  claim line[..result]
+    == (old line)[..at] + digits[8 * number + 8 - counts[number]..8 * number + 8] + [after]
+
   count = Int(counts[number])
   line.store_le64(at, digits.load_le64(8 * number + 8 - count))
   line[at + count] = after

@@ -61,7 +61,11 @@ pub fn Report.write_policies<E: Copy>(
       :ids,
       Desk {},
       (edit desk, piece, text, batch) => {
-        @add_policies(edit desk, text, batch, (edit page) => write_in_turn(edit page, piece, write))
+        var row: Size = 0
+        while row < batch.size {
+          row = @add_policies(edit desk, text, batch, row)
+          if desk.page.size > max_page_bytes { write_in_turn(edit desk.page, piece, write) }
+        }
       },
       (edit desk, piece) => {
         write_in_turn(edit desk.page, piece, write)
@@ -103,27 +107,38 @@ pub fn Report.write_portfolios<E>(self, portfolios: [Portfolio], write: fn([u8])
 // What a core keeps from one piece of a book to the next.
 type Desk { page: Page = Page(), sheet: Sheet = Sheet() }
 
-// Adds the rows of a batch's policies to the page, and calls `empty` whenever that's full.
-fn Report.add_policies<E>(
-  self,
-  edit desk: Desk,
-  text: [u8],
-  batch: Batch,
-  empty: fn(edit Page) fails E,
-) {
+// Adds the lines of a batch's policies from `first` on, until the page is full. Returns the first
+// policy that's left, or else the batch's size.
+fn Report.add_policies(self, edit desk: Desk, text: [u8], batch: Batch, first: Size) -> Size {
+  require first < batch.size
+  claim first < result <= batch.size
+
+  // Whether or not they come from a sheet, the lines have the sums of each policy's daily amounts.
+  claim desk.page.text()
+    == (old desk.page).text()
+      + page.policy_lines(text, batch, @period_cells, @periods, first, result)
+
   has_sheet = @method is :running_total and desk.sheet.fill(batch, @periods)
-  var row: Size = 0
+  var row = first
   loop {
-    if desk.page.size > max_page_bytes { empty(edit desk.page) }
+    invariant first <= row < batch.size
+    invariant if has_sheet { desk.sheet.is_of(batch, @periods) }
+    invariant desk.page.text()
+      == (old desk.page).text()
+        + page.policy_lines(text, batch, @period_cells, @periods, first, row)
+
     if has_sheet {
-      row = desk.page.add_sheet(text, batch, desk.sheet, @period_cells, row)
+      spec start = row
+      row = desk.page.add_sheet(text, batch, desk.sheet, @period_cells, row, proof_only(@periods))
+      proof page.policy_lines_join(text, batch, @period_cells, @periods, first, start, row)
+      if row == batch.size { return row }
     }
 
-    if row == batch.size { return }
-
     figures = statement.figures([batch.policy(row)], @periods, @method)
+    prove statement.exact(figures) == model.statement([batch.policy(row)], @periods)
     desk.page.add_lines(batch.labels[row].of(text), @period_cells, figures)
     row += 1
+    if row == batch.size or desk.page.size > max_page_bytes { return row }
   }
 }
 
