@@ -3,6 +3,7 @@
 import masks
 import cpu/simd512
 import ./batch { Batch, Span, Wanted, capacity, padding }
+import ./layout
 import ./numerals { Numerals }
 import ./rows { Columns }
 
@@ -58,16 +59,42 @@ pub fn Scanner.scan(
 // they surely have only ASCII, with no quotes or carriage returns.
 simd fn find_lines(text: [u8], edit ends: [u16; capacity + 3]) -> (Size, Bool) {
   require text.size >= padding
+  claim result.0 <= capacity and layout.lists_breaks(text, :line, ends, result.0)
+  claim layout.line_start(text, result.0) <= text.size
+  claim if result.1 {
+    every at in 0..layout.line_start(text, result.0) { is_ordinary(text[at]) }
+  }
 
   simd512.enable()
 
   var count: Size = 0, at: Size = 0, unusual = u64(0)
   while at < min(text.size - padding, window) and count < capacity {
+    invariant at <= text.size and layout.has_breaks_before(text, :line, at, count)
+    invariant layout.lists_breaks(text, :line, ends, count)
+    invariant if unusual == 0 {
+      every i in 0..at { is_ordinary(text[i]) }
+    }
+
     block = text[at..at + 64]
     var feeds = masks.bitmask_x64(k => block[k] == '\n')
     unusual |= masks.bitmask_x64(k => (block[k] == '"') | (block[k] == '\r') | (block[k] >= 128))
 
+    prove if unusual == 0 {
+      every i in at..at + 64 { is_ordinary(text[i]) }
+    } by {
+      prove every k in 0..64 { is_ordinary(block[k]) }
+    }
+
     found = feeds.count_ones()
+    spec second = masks.clear_first_set_bit(feeds)
+    spec third = masks.clear_first_set_bit(second)
+    proof layout.take_break(text, :line, at, count, feeds)
+    proof if found > 0 { layout.take_break(text, :line, at, count + 1, second) }
+    proof if found > 1 { layout.take_break(text, :line, at, count + 2, third) }
+    proof if found > 2 {
+      layout.take_break(text, :line, at, count + 3, masks.clear_first_set_bit(third))
+    }
+
     ends[count] = u16(at + masks.first_set_bit(feeds))
     feeds = masks.clear_first_set_bit(feeds)
     ends[count + 1] = u16(at + masks.first_set_bit(feeds))
@@ -81,8 +108,11 @@ simd fn find_lines(text: [u8], edit ends: [u16; capacity + 3]) -> (Size, Bool) {
     at += 64
   }
 
+  proof layout.starts_rise(text, :line, 0, min(count, capacity), count)
   (min(count, capacity), unusual == 0)
 }
+
+spec fn is_ordinary(byte: u8) -> Bool { byte < 128 and byte != '"' and byte != '\r' }
 
 // Returns 1 if all of the lines end in CR LF, and 0 if none does. Otherwise, or if they have a
 // quote, a stray CR or bytes that aren't UTF-8, it returns none.
@@ -180,12 +210,17 @@ inline fn Scanner.cut_usual(
 // their number.
 simd fn find_cells(text: [u8], size: Size, edit ends: List<u16>) -> Size {
   require size <= window, size + padding <= text.size
+  claim layout.lists_breaks(text, :cell, ends, result)
 
   simd512.enable()
 
   ends.grow_to(size + padding, 0)
   var count: Size = 0
-  for at in 0..size by 64 {
+  var at: Size = 0
+  while at < size {
+    invariant layout.has_breaks_before(text, :cell, at, count)
+    invariant layout.lists_breaks(text, :cell, ends, count)
+
     block = text[at..at + 64]
     var found = masks.bitmask_x64(k => (block[k] == ',') | (block[k] == '\n'))
     var next = count
@@ -193,14 +228,30 @@ simd fn find_cells(text: [u8], size: Size, edit ends: List<u16>) -> Size {
 
     // Storing ten at a time, needed or not, makes this loop's branch easy to predict.
     while next < count {
+      invariant layout.lists_breaks(text, :cell, ends, min(next, count))
+      invariant layout.is_mask(text, :cell, at, min(next, count), found)
+      invariant found.count_ones() == max(count - next, 0)
+
+      spec before = ends
       edit slots = ends[next..next + 10]
       for k in 0..10 {
+        invariant every i in 0..min(k, count - next) {
+          slots[i] == layout.end_of(text, :cell, 0, next + i) < text.size
+        }
+
+        invariant layout.is_mask(text, :cell, at, min(next + k, count), found)
+        invariant found.count_ones() == max(count - next - k, 0)
+
+        proof layout.take_break(text, :cell, at, min(next + k, count), found)
         slots[k] = u16(at + masks.first_set_bit(found))
         found = masks.clear_first_set_bit(found)
       }
 
       next += 10
     }
+
+    proof layout.take_break(text, :cell, at, count, found)
+    at += 64
   }
 
   count
