@@ -44,6 +44,101 @@ pub proof fn starts_rise(text: [u8], unit: Unit, from: Int, n: Int, later: Int) 
   claim start_of(text, unit, from, n) <= start_of(text, unit, from, later) <= text.size + 1
 }
 
+pub spec fn cell_start(text: [u8], row: Int, column: Int) -> Int {
+  start_of(text, :cell, line_start(text, row), column)
+}
+
+pub spec fn cell_end(text: [u8], row: Int, column: Int) -> Int {
+  end_of(text, :cell, line_start(text, row), column)
+}
+
+// The line has this many cells.
+pub spec fn has_cells(text: [u8], row: Int, count: Int) -> Bool {
+  count >= 1
+    and cell_end(text, row, count - 1) == line_end(text, row) < text.size
+    and cell_start(text, row, count - 1) <= line_end(text, row)
+}
+
+// 1 if there's a CR LF whose line feed is at `at`, and otherwise 0.
+pub spec fn returns_at(text: [u8], at: Int) -> Int {
+  Int(0 < at < text.size and text[at] == '\n' and text[at - 1] == '\r')
+}
+
+// A cell's text, without the CR that may end its line.
+pub spec fn cell_at(text: [u8], row: Int, column: Int) -> [u8] {
+  start = cell_start(text, row, column)
+  end = cell_end(text, row, column) - returns_at(text, cell_end(text, row, column))
+  if start <= end { text[start..end] } else { [] }
+}
+
+// The byte isn't a quote or a stray CR.
+pub spec fn is_plain_at(text: [u8], at: Int) -> Bool {
+  0 <= at < text.size
+    and text[at] != '"'
+    and (text[at] != '\r' or (at + 1 < text.size and text[at + 1] == '\n'))
+}
+
+// The first `size` bytes are UTF-8, and CSV has nothing more to say of them than this module does.
+pub spec fn is_plain(text: [u8], size: Int) -> Bool {
+  0 <= size <= text.size
+    and is_utf8(text[..size])
+    and (every at in 0..size { is_plain_at(text[..size], at) })
+}
+
+// Each of the first lines ends with this many CRs.
+pub spec fn has_returns(text: [u8], rows: Int, cr_size: Int) -> Bool {
+  every row in 0..rows { returns_at(text, line_end(text, row)) == cr_size }
+}
+
+// If each CR is before a line feed, then counting them shows whether no line has one, or all do.
+pub proof fn counting_returns(text: [u8], rows: Int) {
+  spec size = line_start(text, rows)
+
+  require rows >= 0, size <= text.size
+  require every at in 0..size {
+    if text[at] == '\r' { at + 1 < size and text[at + 1] == '\n' }
+  }
+
+  spec cr_count = text[..size].count(byte => byte == '\r')
+  claim cr_count <= rows
+  claim if cr_count == 0 { has_returns(text, rows, 0) }
+  claim if cr_count == rows { has_returns(text, rows, 1) }
+
+  decreases rows
+
+  if rows > 0 {
+    start = line_start(text, rows - 1)
+    end = line_end(text, rows - 1)
+    starts_rise(text, :line, 0, rows - 1, rows)
+    prove start == 0 or text[start - 1] == '\n'
+    counting_returns(text, rows - 1)
+    own = returns_at(text, end)
+    prove start <= end - own
+    prove text[start..end - own].count(byte => byte == '\r') == 0
+    prove text[..end - own].count(byte => byte == '\r') == text[..start].count(byte => byte == '\r')
+    prove cr_count == text[..start].count(byte => byte == '\r') + own
+  }
+}
+
+// Every cell but a line's last ends at a comma in that line.
+pub proof fn cell_is_in_line(text: [u8], row: Int, column: Int, count: Int) {
+  require has_cells(text, row, count), 0 <= column < count, line_start(text, row) <= text.size
+  claim column == count - 1
+    or (cell_end(text, row, column) < line_end(text, row)
+      and text[cell_end(text, row, column)] == ',')
+
+  start = line_start(text, row)
+  starts_rise(text, :cell, start, 0, column)
+  if column < count - 1 { starts_rise(text, :cell, start, column + 1, count - 1) }
+}
+
+// Counting on from a later line or cell gives the same places.
+pub proof fn counting_on(text: [u8], unit: Unit, from: Int, skipped: Int, n: Int) {
+  require skipped >= 0, n >= 0
+  claim start_of(text, unit, start_of(text, unit, from, skipped), n)
+    == start_of(text, unit, from, skipped + n)
+}
+
 // ## Finding breaks a block at a time
 // The first `count` of `ends` are the text's first breaks.
 pub spec fn lists_breaks(text: [u8], unit: Unit, ends: [u16], count: Int) -> Bool {

@@ -48,6 +48,23 @@ pub spec fn date_at(digits: [u8], at: Int) -> Date? {
   }
 }
 
+// The text has the shape of a date, and the eight digits at `at` were taken from it.
+pub spec fn is_copy_of(date: [u8], digits: [u8], at: Int) -> Bool {
+  date.size == 10
+    and date[4] == '-'
+    and date[7] == '-'
+    and 0 <= at
+    and at + 8 <= digits.size
+    and (every k in 0..8 { digits[at + k] == date[k + Int(k >= 4) + Int(k >= 6)] ^ '0' })
+}
+
+pub proof fn copy_is_same_date(date: [u8], digits: [u8], at: Int) {
+  require is_copy_of(date, digits, at), has_digits(digits, at, at + 8)
+  claim time.parsed_date(date) == date_at(digits, at)
+
+  prove every k in 0..8 { digits[at + k] == date[k + Int(k >= 4) + Int(k >= 6)] - '0' }
+}
+
 // The row has two real dates, in order.
 pub spec fn has_term(dates: [u8], row: Int) -> Bool {
   date_at(dates, 16 * row) is some(effective)

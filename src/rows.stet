@@ -38,7 +38,7 @@ pub data Columns {
   premium: Size,
   effective: Size,
   expiry: Size,
-}
+} where max(max(id, portfolio else 0), max(premium, max(effective, expiry))) < count
 
 pub fn Columns.new(names: [Text]) -> Columns {
   Columns {
@@ -64,7 +64,27 @@ pub fn Columns.of_label(self, wanted: Wanted) -> Size? {
   }
 }
 
+// The policy that a row with these three cells stands for, or none if it's a bad row.
+pub spec fn policy_of(premium: [u8], effective: [u8], expiry: [u8]) -> Policy? {
+  cents = try premium.parse_digits(10)
+  first = time.epoch_day(try time.parsed_date(effective))
+  end = time.epoch_day(try time.parsed_date(expiry))
+  if cents >= 0 and batch.is_term(first, end) {
+    Policy { premium: cents, effective: first, expiry: end }
+  } else {
+    none
+  }
+}
+
 pub fn Columns.entry(self, row: [Text]) -> Entry {
+  claim if succeeds {
+    row.size == @count and policy_of(row[@premium], row[@effective], row[@expiry]) == result.policy
+  }
+
+  claim if fails {
+    row.size != @count or policy_of(row[@premium], row[@effective], row[@expiry]) is none
+  }
+
   if row.size != @count { fail Problem.not_csv(:wrong_cell_count) }
   premium: Cents = row[@premium].parse_digits(10) else fail Problem.bad_premium
   effective = (Date.parse(row[@effective]) else fail Problem.bad_date("effective")).day_number()

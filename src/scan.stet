@@ -45,11 +45,17 @@ pub fn Scanner.scan(
   (count, is_simple) = find_lines(text, edit @line_ends)
   if count == 0 { return none }
   size = Int(@line_ends[count - 1]) + 1
-  returns = if is_simple { 0 } else { try returns_per_line(text[..size], count) }
+  cr_size = if is_simple { 0 } else { try returns_per_line(text[..size], count) }
+  prove size == layout.line_start(text, count) and text[size - 1] == '\n'
+  prove layout.is_plain(text, size) by { cases is_simple }
+  prove layout.has_returns(text, count, cr_size) by {
+    prove text[..size].count(byte => byte == '\r') == cr_size * count
+    layout.counting_returns(text, count)
+  }
 
   batch.size = count
-  is_cut = @read_usual(text, returns, columns, wanted, edit batch)
-    or @read_any(text, size, returns, columns, wanted, edit batch)
+  is_cut = @read_usual(text, cr_size, columns, wanted, edit batch)
+    or @read_any(text, size, cr_size, columns, wanted, edit batch)
   if not (is_cut and @numerals.check_dates(count)) { return none }
   if wanted is not :nothing { @numerals.read_dates(edit batch) }
   size
@@ -118,17 +124,28 @@ spec fn is_ordinary(byte: u8) -> Bool { byte < 128 and byte != '"' and byte != '
 // quote, a stray CR or bytes that aren't UTF-8, it returns none.
 simd fn returns_per_line(lines: [u8], count: Size) -> Size? {
   require 1 <= lines.size <= window
+  claim if result is some(cr_size) {
+    cr_size <= 1
+      and lines.count(byte => byte == '\r') == cr_size * count + Int(lines[lines.size - 1] == '\r')
+      and lines.utf8() is not none
+      and (every at in 0..lines.size - 1 { layout.is_plain_at(lines, at) })
+  }
 
   simd512.enable()
 
-  var returns = u16(0), flaws = u8(0)
+  var cr_count = u16(0), flaws = u8(0)
   for at in 0..lines.size - 1 {
-    returns += u16(lines[at] == '\r')
+    invariant cr_count == lines[..at].count(byte => byte == '\r')
+    invariant if flaws == 0 {
+      every i in 0..at { layout.is_plain_at(lines, i) }
+    }
+
+    cr_count += u16(lines[at] == '\r')
     flaws |= u8((lines[at] == '"') | ((lines[at] == '\r') & (lines[at + 1] != '\n')))
   }
 
   if flaws != 0 or lines.utf8() is none { return none }
-  if returns == 0 { 0 } else if returns == count { 1 } else { none }
+  if cr_count == 0 { 0 } else if cr_count == count { 1 } else { none }
 }
 
 // Like `read_any`, but quicker, for rows of the most common shape: the five columns in their usual
@@ -136,7 +153,7 @@ simd fn returns_per_line(lines: [u8], count: Size) -> Size? {
 simd fn Scanner.read_usual(
   edit self,
   text: [u8],
-  returns: Size,
+  cr_size: Size,
   columns: Columns,
   wanted: Wanted,
   edit batch: Batch,
@@ -147,10 +164,10 @@ simd fn Scanner.read_usual(
 
   // Each case gets a copy of the loop, which then has no need to ask.
   is_cut = match wanted {
-    :ids => @cut_usual(text, returns, :ids, edit batch)
-    :portfolios => @cut_usual(text, returns, :portfolios, edit batch)
-    :policies => @cut_usual(text, returns, :policies, edit batch)
-    :nothing => @cut_usual(text, returns, :nothing, edit batch)
+    :ids => @cut_usual(text, cr_size, :ids, edit batch)
+    :portfolios => @cut_usual(text, cr_size, :portfolios, edit batch)
+    :policies => @cut_usual(text, cr_size, :policies, edit batch)
+    :nothing => @cut_usual(text, cr_size, :nothing, edit batch)
   }
 
   if not (is_cut and @numerals.has_valid_premiums(batch.size)) { return false }
@@ -162,11 +179,11 @@ simd fn Scanner.read_usual(
 inline fn Scanner.cut_usual(
   edit self,
   text: [u8],
-  returns: Size,
+  cr_size: Size,
   wanted: Wanted,
   edit batch: Batch,
 ) -> Bool {
-  tail_size = 2 * (1 + date_size) + returns
+  tail_size = 2 * (1 + date_size) + cr_size
   var start: Size = 0, differences = [u8(0); 32]
   for row in 0..batch.size {
     line = text[start..start + 96]
@@ -262,46 +279,118 @@ simd fn Scanner.read_any(
   edit self,
   text: [u8],
   size: Size,
-  returns: Size,
+  cr_size: Size,
   columns: Columns,
   wanted: Wanted,
   edit batch: Batch,
 ) -> Bool {
+  proved require layout.lists_breaks(text, :line, @line_ends, batch.size)
+  proved require layout.has_returns(text, batch.size, cr_size)
+  claim if result {
+    every row in 0..batch.size {
+      is_cut(text, row, columns, wanted, batch)
+        and is_premium_read(text, row, columns, batch)
+        and has_dates(text, row, columns, @numerals.dates)
+    }
+  }
+
   cells = find_cells(text, size, edit @cell_ends)
   if batch.size * columns.count > cells { return false }
   label_column = columns.of_label(wanted)
   var start: Size = 0
   for row in 0..batch.size {
+    invariant start == layout.line_start(text, row)
+    invariant start == layout.start_of(text, :cell, 0, row * columns.count)
+    invariant every i in 0..row { is_cut(text, i, columns, wanted, batch) }
+    invariant every i in 0..row { is_premium_read(text, i, columns, batch) }
+    invariant every i in 0..row { has_dates(text, i, columns, @numerals.dates) }
+
     line_end = @line_ends[row]
     ends = @cell_ends.chunk(row, columns.count)
     if ends[ends.size - 1] != line_end { return false }
 
-    premium = cell(start, ends, returns, columns.premium).of(text)
+    prove every column, end in ends { end == layout.cell_end(text, row, column) < text.size } by {
+      layout.counting_on(text, :cell, 0, row * columns.count, column)
+    }
+
+    prove layout.has_cells(text, row, columns.count) by {
+      layout.starts_rise(text, :cell, start, 0, columns.count - 1)
+    }
+
+    prove every column in 0..columns.count { is_cell(text, row, column, start, ends, cr_size) } by {
+      layout.cell_is_in_line(text, row, column, columns.count)
+    }
+
+    premium = cell(start, ends, cr_size, columns.premium).of(text)
     batch.premiums[row] = premium.parse_digits(10) else return false
-    effective = cell(start, ends, returns, columns.effective).of(text)
-    expiry = cell(start, ends, returns, columns.expiry).of(text)
+    effective = cell(start, ends, cr_size, columns.effective).of(text)
+    expiry = cell(start, ends, cr_size, columns.expiry).of(text)
     if not copy_date(effective, edit @numerals.dates[16 * row..]) { return false }
     if not copy_date(expiry, edit @numerals.dates[16 * row + 8..]) { return false }
     batch.labels[row] = if label_column is some(column) {
-      cell(start, ends, returns, column)
+      cell(start, ends, cr_size, column)
     } else {
       Span { start, size: 0 }
     }
 
+    prove has_dates(text, row, columns, @numerals.dates)
+    prove is_cut(text, row, columns, wanted, batch)
     start = Int(line_end) + 1
   }
 
   true
 }
 
-inline fn cell(line_start: Size, ends: [u16], returns: Size, column: Size) -> Span {
+// The line has a cell for each column, and its label is the one that's wanted.
+spec fn is_cut(text: [u8], row: Int, columns: Columns, wanted: Wanted, batch: Batch) -> Bool {
+  0 <= row < capacity
+    and layout.has_cells(text, row, columns.count)
+    and (wanted is :nothing
+      or batch.labels[row].bytes(text)
+        == if columns.of_label(wanted) is some(column) {
+          layout.cell_at(text, row, column)
+        } else {
+          []
+        })
+}
+
+spec fn is_premium_read(text: [u8], row: Int, columns: Columns, batch: Batch) -> Bool {
+  0 <= row < capacity
+    and layout.cell_at(text, row, columns.premium).parse_digits(10) == batch.premiums[row]
+}
+
+// The row's dates have been gathered.
+spec fn has_dates(text: [u8], row: Int, columns: Columns, dates: [u8]) -> Bool {
+  numerals.is_copy_of(layout.cell_at(text, row, columns.effective), dates, 16 * row)
+    and numerals.is_copy_of(layout.cell_at(text, row, columns.expiry), dates, 16 * row + 8)
+}
+
+spec fn is_cell(
+  text: [u8],
+  row: Int,
+  column: Int,
+  line_start: Int,
+  ends: [u16],
+  cr_size: Int,
+) -> Bool {
+  0 <= column < ends.size
+    and layout.cell_start(text, row, column)
+      == (if column == 0 { line_start } else { ends[column - 1] + 1 })
+    and layout.cell_end(text, row, column) == ends[column]
+    and layout.returns_at(text, ends[column]) == (if column == ends.size - 1 { cr_size } else { 0 })
+}
+
+inline fn cell(line_start: Size, ends: [u16], cr_size: Size, column: Size) -> Span {
   start = if column == 0 { line_start } else { Int(ends[column - 1]) + 1 }
-  end = Int(ends[column]) - if column == ends.size - 1 { returns } else { 0 }
+  end = Int(ends[column]) - if column == ends.size - 1 { cr_size } else { 0 }
   Span { start, size: end - start }
 }
 
 // Stores a date's eight digits. Returns false if it doesn't have the size and the dashes of one.
 inline fn copy_date(date: [u8], edit digits: [u8]) -> Bool {
+  claim if result { numerals.is_copy_of(date, digits, 0) }
+  claim every at in 8..digits.size { digits[at] == (old digits)[at] }
+
   if date.size != date_size { return false }
   head = date.load_le64(0) ^ 0x2d30_302d_3030_3030
   day = u64(date.load_le16(8) ^ 0x3030)
