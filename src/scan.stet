@@ -1,5 +1,7 @@
 // Reads rows with vector instructions, as long as they're valid and have no quotes. Any others are
 // left to rows.stet, which also says what's wrong with them.
+part proofs/scan
+
 import masks
 import cpu/simd512
 import ./batch { Batch, Span, Wanted, capacity, padding }
@@ -42,6 +44,14 @@ pub fn Scanner.scan(
 ) -> Size? {
   require text.size >= padding, not text[text.size - padding..].has('\n')
 
+  // It takes only valid rows, leaves none out, and gives each just what its cells say.
+  claim if result is some(size) {
+    batch.size > 0
+      and size == layout.line_start(text, batch.size)
+      and layout.is_plain(text, size)
+      and (every row in 0..batch.size { is_read(text, row, columns, wanted, batch) })
+  }
+
   (count, is_simple) = find_lines(text, edit @line_ends)
   if count == 0 { return none }
   size = Int(@line_ends[count - 1]) + 1
@@ -57,8 +67,57 @@ pub fn Scanner.scan(
   is_cut = @read_usual(text, cr_size, columns, wanted, edit batch)
     or @read_any(text, size, cr_size, columns, wanted, edit batch)
   if not (is_cut and @numerals.check_dates(count)) { return none }
+  prove every row in 0..count {
+    is_gathered(text, row, columns, wanted, batch, @numerals.dates)
+  }
+
   if wanted is not :nothing { @numerals.read_dates(edit batch) }
+  prove every row in 0..count { is_read(text, row, columns, wanted, batch) } by {
+    prove is_gathered(text, row, columns, wanted, batch, @numerals.dates)
+    prove numerals.has_term(@numerals.dates, row)
+    prove wanted is :nothing or numerals.is_term_read(@numerals.dates, row, batch)
+    numerals.copy_is_same_date(
+      layout.cell_at(text, row, columns.effective),
+      @numerals.dates,
+      16 * row,
+    )
+    numerals.copy_is_same_date(
+      layout.cell_at(text, row, columns.expiry),
+      @numerals.dates,
+      16 * row + 8,
+    )
+  }
+
   size
+}
+
+// The line is a valid row, and the batch has what's wanted of it.
+spec fn is_read(text: [u8], row: Int, columns: Columns, wanted: Wanted, batch: Batch) -> Bool {
+  found = rows.policy_of(
+    layout.cell_at(text, row, columns.premium),
+    layout.cell_at(text, row, columns.effective),
+    layout.cell_at(text, row, columns.expiry),
+  )
+
+  is_cut(text, row, columns, wanted, batch)
+    and found is some(policy)
+    and (wanted is :nothing or batch.has(row, policy))
+}
+
+// All that's left is to check the row's dates and convert them.
+spec fn is_gathered(
+  text: [u8],
+  row: Int,
+  columns: Columns,
+  wanted: Wanted,
+  batch: Batch,
+  dates: [u8],
+) -> Bool {
+  is_cut(text, row, columns, wanted, batch)
+    and has_dates(text, row, columns, dates)
+    and layout.cell_at(text, row, columns.premium).parse_digits(10) is some(premium)
+    and premium >= 0
+    and (wanted is :nothing or premium == batch.premiums[row])
 }
 
 // Finds the line feeds of up to a batch of lines, and returns their number. It also returns true if
@@ -158,6 +217,14 @@ simd fn Scanner.read_usual(
   wanted: Wanted,
   edit batch: Batch,
 ) -> Bool {
+  proved require layout.lists_breaks(text, :line, @line_ends, batch.size)
+  proved require layout.has_returns(text, batch.size, cr_size)
+  claim every row in 0..batch.size {
+    if result and numerals.has_digits(@numerals.dates, 16 * row, 16 * row + 16) {
+      is_gathered(text, row, columns, wanted, batch, @numerals.dates)
+    }
+  }
+
   simd512.enable()
 
   if columns != usual_columns { return false }
@@ -172,6 +239,15 @@ simd fn Scanner.read_usual(
 
   if not (is_cut and @numerals.has_valid_premiums(batch.size)) { return false }
   if wanted is not :nothing { @numerals.read_premiums(edit batch) }
+  prove every row in 0..batch.size {
+    if numerals.has_digits(@numerals.dates, 16 * row, 16 * row + 16) {
+      is_gathered(text, row, columns, wanted, batch, @numerals.dates)
+    }
+  } by {
+    usual_row_is_cut(text, row, cr_size, @numerals.dates)
+    usual_premium_is_read(text, row, cr_size, @numerals.premiums)
+  }
+
   true
 }
 
@@ -183,9 +259,29 @@ inline fn Scanner.cut_usual(
   wanted: Wanted,
   edit batch: Batch,
 ) -> Bool {
+  proved require layout.lists_breaks(text, :line, @line_ends, batch.size)
+  claim if result {
+    every row in 0..batch.size {
+      is_usual(text, row, cr_size)
+        and has_marks(text, tail_start(text, row, cr_size))
+        and has_usual_premium(text, row, cr_size, @numerals.premiums)
+        and has_usual_dates(text, row, cr_size, @numerals.dates)
+        and has_usual_label(text, row, wanted, batch)
+    }
+  }
+
   tail_size = 2 * (1 + date_size) + cr_size
   var start: Size = 0, differences = [u8(0); 32]
   for row in 0..batch.size {
+    invariant start == layout.line_start(text, row)
+    invariant every i in 0..row { is_usual(text, i, cr_size) }
+    invariant every i in 0..row { has_usual_premium(text, i, cr_size, @numerals.premiums) }
+    invariant every i in 0..row { has_usual_dates(text, i, cr_size, @numerals.dates) }
+    invariant every i in 0..row { has_usual_label(text, i, wanted, batch) }
+    invariant if are_marks_clear(differences) {
+      every i in 0..row { has_marks(text, tail_start(text, i, cr_size)) }
+    }
+
     line = text[start..start + 96]
     var commas = masks.bitmask_x64(k => line[k] == ',')
     id_end = masks.first_set_bit(commas)
@@ -198,14 +294,24 @@ inline fn Scanner.cut_usual(
     zeros = name_end + 9 - premium_end
     if start + premium_end + tail_size != end or not (0 <= zeros < 8) { return false }
 
-    // The shift drops what follows the digits, and puts zeros before them.
-    premium = (line.load_le64(name_end + 1) ^ 0x3030_3030_3030_3030) <<% (8 * zeros)
-    @numerals.premiums.store_le64(8 * row, premium)
+    prove line[id_end] == ',' and line[name_end] == ',' and id_end < name_end
+    prove every k in 0..premium_end { k == id_end or k == name_end or line[k] != ',' }
+    proof commas_end_cells(text, row, start + id_end, start + name_end, start + premium_end)
+    prove is_usual(text, row, cr_size)
+
+    copy_premium(line[name_end + 1..], zeros, edit @numerals.premiums[8 * row..])
+    prove has_usual_premium(text, row, cr_size, @numerals.premiums)
 
     var tail = [u8(0); 32]
     for k in 0..32 { tail[k] = line[premium_end + k] ^ usual_tail[k] }
+    spec earlier = differences
     for k in 0..32 { differences[k] |= tail[k] }
     for k in 0..16 { @numerals.dates[16 * row + k] = tail[Int(tail_digits[k])] }
+    prove if are_marks_clear(differences) {
+      are_marks_clear(earlier) and has_marks(text, start + premium_end)
+    }
+
+    prove has_usual_dates(text, row, cr_size, @numerals.dates)
 
     match wanted {
       :ids => batch.labels[row] = Span { start, size: id_end }
@@ -221,6 +327,21 @@ inline fn Scanner.cut_usual(
   }
 
   masks.bitmask_x32(k => differences[k] != 0) & tail_marks == 0
+}
+
+// Stores the first digits of `text` as eight, with this many zeros before them.
+inline fn copy_premium(text: [u8], zeros: Size, edit digits: [u8]) {
+  require zeros < 8, text.size >= 8, digits.size >= 8
+  claim every k in 0..8 {
+    digits[k] == if k < zeros { 0 } else { text[k - zeros] ^ '0' }
+  } by {
+    cases zeros
+  }
+
+  claim every at in 8..digits.size { digits[at] == (old digits)[at] }
+
+  // The shift drops what follows the digits.
+  digits.store_le64(0, (text.load_le64(0) ^ 0x3030_3030_3030_3030) <<% (8 * zeros))
 }
 
 // Lists the commas and line feeds in the first `size` bytes, and perhaps some after them. Returns
