@@ -1,5 +1,8 @@
 // These tests run the real main on a simulated machine.
+import decimal
+import sim
 import server/scenarios { CommandResult, run_command, start_command }
+import ./policy { Cents }
 
 const sample = """
   policy,portfolio,premium_cents,effective,expiry
@@ -70,66 +73,94 @@ test "a whole book earns all of its premium in the end" with scenarios {
   })
 }
 
-// A few policies of a few portfolios, with terms around the end of February 2028.
-data Drawn { is_home: Bool, premium: u32, start: i8, extra_days: u8 }
+// A policy in one of two portfolios, with a term around the end of February 2028.
+data Drawn { is_home: Bool, premium: Cents, start: i8, extra_days: u8 }
+
+// All that a command line can ask of a report. The dates are counted from the leap day.
+data Request { from: i8, extra_days: u8, step: Step, is_walk: Bool }
 
 fn near_leap_day(offset: Int) -> Date { Date.from_day_number(21_243 + offset) }
 
-type Usd = Decimal(2)
-
 // Splits each premium with the standard library's rounding, and none of the program's code.
-fn model_earned(book: [Drawn], first: Int, last: Int) -> Int {
-  var total = 0
+fn model_days(book: [Drawn]) -> Map<Int, i128> {
+  var by_day = Map<Int, i128>()
   for policy in book {
     weights = List.filled(1 + Int(policy.extra_days), 1)
-    amounts = Usd.units(policy.premium).split_by_weights(weights) else panic("they're positive")
-    for at, amount in amounts {
-      if first <= policy.start + at <= last { total += amount.units }
-    }
+    amounts = decimal.split_by_weights(policy.premium, weights) else panic("they're positive")
+    for at, amount in amounts { by_day.get_or_insert(policy.start + at, 0) += amount }
   }
 
-  total
+  by_day
 }
 
-fn model_rows(name: Str, book: [Drawn], from: Int, to: Int) -> List<Text> {
-  written = book.sum(policy => Int(policy.premium))
-  var rows = List<Text>(), first = from
-  for last in from..=to {
-    if last < to and near_leap_day(last + 1).day != 1 { continue }
-    to_date = model_earned(book, -128, last)
-    amounts = "{written},{model_earned(book, first, last)},{to_date},{written - to_date}"
-    rows.push("{name},{near_leap_day(first)},{near_leap_day(last)},{amounts}")
-    first = last + 1
+fn model_rows(name: Str, book: [Drawn], request: Request) -> Text {
+  written = book.sum(policy => i128(policy.premium))
+  by_day = model_days(book)
+  to = Int(request.from) + request.extra_days
+  var rows = "", first: Int = request.from, earned = i128(0), to_date = i128(0)
+  for day in -128..=to {
+    amount = by_day.get(day) else 0
+    to_date += amount
+    if day < first { continue }
+    earned += amount
+    is_month_end = near_leap_day(day + 1).day == 1
+    if day == to or request.step is :day or (request.step is :month and is_month_end) {
+      rows.add("{name},{near_leap_day(first)},{near_leap_day(day)},")
+      rows.add("{written},{earned},{to_date},{written - to_date}\n")
+      (first, earned) = (day + 1, 0)
+    }
   }
 
   rows
 }
 
-test "both reports match a simple model" (book: List<Drawn>, from: i8, extra_days: u8)
-    with scenarios {
+fn expect_model_reports(book: [Drawn], request: Request) {
   var input = "policy,portfolio,premium_cents,effective,expiry\n"
-  var by_policy: List<Text> = ["policy,{columns}"]
-  var by_portfolio: List<Text> = ["portfolio,{columns}"]
-  to = Int(from) + extra_days
+  var by_policy = "policy,{columns}\n", by_portfolio = "portfolio,{columns}\n"
   for at, policy in book {
     term =
       "{near_leap_day(policy.start)},{near_leap_day(Int(policy.start) + 1 + policy.extra_days)}"
     input.add("{at},{if policy.is_home { "home" } else { "auto" }},{policy.premium},{term}\n")
-    by_policy.append(model_rows("{at}", [policy], from, to))
+    by_policy.add(model_rows("{at}", [policy], request))
   }
 
   for name in ["auto", "home"] {
     members = book.filter(policy => policy.is_home == (name == "home"))
-    if not members.is_empty() { by_portfolio.append(model_rows(name, members, from, to)) }
+    if not members.is_empty() { by_portfolio.add(model_rows(name, members, request)) }
   }
 
-  options = "- --from {near_leap_day(from)} --to {near_leap_day(to)} --by month"
+  combined = "portfolio,{columns}\n" + model_rows("all", book, request)
+  to = near_leap_day(Int(request.from) + request.extra_days)
+  method = if request.is_walk { "day-by-day" } else { "running-total" }
+  options =
+    "- --from {near_leap_day(request.from)} --to {to} --by {request.step.name} --method {method}"
   with_tool(() => {
-    expect run_command("policies {options}", input)
-      == CommandResult { stdout: by_policy.join("\n") + "\n" }
-    expect run_command("portfolios {options}", input)
-      == CommandResult { stdout: by_portfolio.join("\n") + "\n" }
+    expect run_command("policies {options}", input) == CommandResult { stdout: by_policy }
+    expect run_command("portfolios {options}", input) == CommandResult { stdout: by_portfolio }
+    expect run_command("portfolios {options} --combined", input)
+      == CommandResult { stdout: combined }
   })
+}
+
+// Premiums of different sizes take different paths, so each book has a limit of its own.
+test "every report matches a simple model" (drawn: List<Drawn>, request: Request) with scenarios {
+  limit = sim.one_of([100_000_000, 1 << 32, Int.max_value()])
+  book = drawn.map(policy => Drawn { ..policy, premium: policy.premium % limit })
+  expect_model_reports(book, request)
+}
+
+// These are the largest that a sheet, a posting, 32 bits, a tally and a book can take.
+test "every option matches the model, for premiums on each side of a limit" with scenarios {
+  limit = each(99_999_999, (1 << 31) - 1, (1 << 32) - 1, 1 << 62, Int.max_value() - 1)
+  book = List.filled_by(8, at => Drawn {
+    is_home: at % 4 < 3,
+    premium: if at % 4 == 1 { 100 } else { limit + at / 4 },
+    start: i8(at - 6),
+    extra_days: u8(at * at),
+  })
+
+  request = Request { from: -2, extra_days: 4, step: each(Step.all), is_walk: each(false, true) }
+  expect_model_reports(book[..each(4, 8)], request)
 }
 
 test "generate prints a book" with scenarios {
