@@ -38,6 +38,18 @@ test "premiums that are too large for a tally stay in the list" {
   _ = expect_plain_figures(header + rows.repeat(100), each(700, 1 << 20))
 }
 
+test "small premiums stay in the list once a tally is full" {
+  full = "p,a,{1 << 62},2026-02-01,2026-02-03\n"
+  small = "p,a,7,2026-01-01,2026-04-01\n".repeat(300)
+  [portfolio] = expect_plain_figures(header + full + small, 1 << 20) else panic("there's one")
+  expect portfolio.policies.size == 300
+}
+
+test "cores that work at the same time each give their part of a portfolio" {
+  rows = List.filled_by(6, at => "p,{at % 2},{1000 << at},2026-01-01,2026-04-01\n")
+  simulate(() => { _ = expect_plain_figures(header + rows.join(""), 32) })
+}
+
 test "the walk gets every policy" {
   in_memory = Source.memory((header + "p,a,1,2026-01-01,2026-01-02\n".repeat(500)).bytes)
   [portfolio] = read_portfolios(Book(in_memory), year, :day_by_day, false) else panic("there's one")

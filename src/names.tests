@@ -30,3 +30,11 @@ test "with more names than slots, each has its own number or none" {
   expect numbers[..300].all(number => number != unknown) and numbers.has(unknown)
   for at, number in numbers { expect number == at + 1 or number == unknown }
 }
+
+test "a name whose number is too large for a slot is never given a smaller one" {
+  var names = Names()
+  long = padded("x".repeat(longest_name + 1))
+  for _ in 1..u16.max_value() { names.add(long, Span { start: 0, size: longest_name + 1 }) }
+  for name in ["a", "b", "c"] { names.add_text(name) }
+  expect ["a", "b", "c"].map(name => names.find_text(name)) == [u16.max_value(), unknown, unknown]
+}

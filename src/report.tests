@@ -1,3 +1,4 @@
+import file_details
 import io
 import sim
 import system { FakeDisk }
@@ -116,6 +117,20 @@ test "a file that changes after its header is read gives no portfolios, and isn'
     reason: :changed,
     ..,
   }
+}
+
+test "a row that goes bad after the check fails the report, even if the file looks the same"
+    with Fs, Disk, FileInfo, FileControl = FakeDisk.new() {
+  io.save("book.csv", changing_book)
+  input = source.open("book.csv")
+  opened = io.stat("book.csv") else panic("it was just saved")
+  expect Report(spring, :running_total).write_policies(input, more => {
+    if not more.starts_with("policy,") { return }
+    make_change(changes[1])
+    file_details.set_times("book.csv", opened.modified, opened.modified)
+  }) fails io.Error { reason: :changed, .. }
+
+  expect io.stat("book.csv") == opened
 }
 
 test "a file that's replaced by a new one of the same name gives the report of the old"
