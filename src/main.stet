@@ -66,6 +66,18 @@ fn print(bytes: [u8]) {
 type OutputLost { reason: io.Error }
 
 fn run(command: Command) {
+  // Nothing of a report is printed until every row of the book has been read and found valid.
+  claim before print(_) {
+    match command {
+      :policies(_, _) => Book.check returned _
+      :portfolios(_, _) => ledger.read_portfolios returned _
+      else => true
+    }
+  }
+
+  // Nothing is printed in any other way, so lost output is always a failure.
+  claim never uses Stdout except [print]
+
   match command {
     :policies(file, options) => {
       input = source.open(file.path())

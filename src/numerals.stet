@@ -90,6 +90,7 @@ pub simd fn Numerals.has_valid_premiums(self, rows: RowCount) -> Bool {
 }
 
 pub simd fn Numerals.read_premiums(edit self, edit batch: Batch) {
+  claim never panics
   claim if has_digits(@premiums, 0, 8 * batch.size) {
     every row in 0..batch.size { batch.premiums[row] == eight_digits(@premiums, 8 * row) }
   }

@@ -105,6 +105,7 @@ pub fn Page.clear(edit self) {
 
 // Adds a line for each period, with any label and any figures.
 pub fn Page.add_lines(edit self, label: [u8], periods: [PeriodCells], figures: [Figures]) {
+  require figures.size == periods.size
   claim @text()
     == (old self).text() + lines_of(label, periods, statement.exact(figures), figures.size)
 
@@ -116,6 +117,7 @@ pub fn Page.add_lines(edit self, label: [u8], periods: [PeriodCells], figures: [
 }
 
 pub fn format_lines(edit out: List<u8>, label: [u8], periods: [PeriodCells], figures: [Figures]) {
+  require figures.size == periods.size
   claim out == old out + lines_of(label, periods, statement.exact(figures), figures.size)
 
   for at, row in figures {

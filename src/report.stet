@@ -118,6 +118,8 @@ fn Report.add_policies(self, edit desk: Desk, text: [u8], batch: Batch, first: S
     == (old desk.page).text()
       + page.policy_lines(text, batch, @period_cells, @periods, first, result)
 
+  claim if @method is :day_by_day { Sheet.fill never called }
+
   has_sheet = @method is :running_total and desk.sheet.fill(batch, @periods)
   var row = first
   loop {

@@ -41,6 +41,20 @@ pub data Columns {
 } where max(max(id, portfolio else 0), max(premium, max(effective, expiry))) < count
 
 pub fn Columns.new(names: [Text]) -> Columns {
+  claim succeeds == ["policy", "premium_cents", "effective", "expiry"].all(name => names.has(name))
+  claim if succeeds {
+    result.count == names.size
+      and names[result.id] == "policy"
+      and names[result.premium] == "premium_cents"
+      and names[result.effective] == "effective"
+      and names[result.expiry] == "expiry"
+      and (if result.portfolio is some(at) {
+        names[at] == "portfolio"
+      } else {
+        not names.has("portfolio")
+      })
+  }
+
   Columns {
     count: names.size,
     id: find_column(names, "policy"),

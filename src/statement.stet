@@ -37,6 +37,9 @@ pub fn figures(policies: [Policy], periods: Periods, method: Method) -> List<Fig
   claim every row in result { row.earned_to_date + row.unearned == row.written }
   claim every row in result { 0 <= row.earned <= row.earned_to_date and row.unearned >= 0 }
 
+  // The naive method really is the walk, or comparing the two would show nothing.
+  claim if method is :day_by_day { walk.totals called and running.totals never called }
+
   written = policies.sum(policy => i128(policy.premium))
   totals = match method {
     :running_total => running.totals(policies, periods)
