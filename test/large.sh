@@ -36,6 +36,22 @@ written=$(total 3 book.csv)
   cut -d, -f1 | uniq -c | awk 'NR > 1 && $1 == 73049 && $2 == "P" NR - 1' > complete
 [ "$(wc -l < complete)" -eq 20 ]
 
+# Prints each label in the order that it comes, with its number of rows and what they earn.
+runs() {
+  awk -F, 'NR > 2 && $1 != label { printf "%s %d %.0f\n", label, rows, sum; rows = sum = 0 }
+    NR > 1 { label = $1; rows++; sum += $5 } END { printf "%s %d %.0f\n", label, rows, sum }'
+}
+
+# Several cores each have more rows than a page holds, and must still write in turn.
+head -n 101 book.csv > few.csv
+awk -F, 'NR > 1 { print $1, 7305, $3 }' few.csv > expected
+"$PROGRAM" policies few.csv --from 2020-01-01 --to 2039-12-31 --by day | runs | cmp - expected
+
+# With this many rows each, portfolios are formatted two at a time.
+awk -F, 'NR > 1 { sum[$2] += $3 } END { for (name in sum) print name, 365243, sum[name] }' few.csv |
+  sort > expected
+"$PROGRAM" portfolios few.csv --from 2000-01-01 --to 2999-12-31 --by day | runs | cmp - expected
+
 # With a line break in every id, many pieces are first cut inside a cell.
 head -n 200001 book.csv > short.csv
 sed 's/^P\([0-9]*\),/"P\
