@@ -66,12 +66,9 @@ simd fn convert(
   simd512.enable()
 
   for at, number in numbers {
-    invariant every i in 0..at { counts[i] == digit_count(numbers[i]) }
     invariant every i in 0..at {
       halves[2 * i] == numbers[i] / 10_000 and halves[2 * i + 1] == numbers[i] % 10_000
     }
-
-    invariant every i in 0..2 * at { halves[i] < 10_000 }
 
     halves[2 * at] = u16(number / 10_000)
     halves[2 * at + 1] = u16(number % 10_000)
@@ -85,8 +82,6 @@ simd fn convert(
       pairs[2 * i] == halves[i] / 100 and pairs[2 * i + 1] == halves[i] % 100
     }
 
-    invariant every i in 0..2 * at { pairs[i] < 100 }
-
     pairs[2 * at] = half / 100
     pairs[2 * at + 1] = half % 100
   }
@@ -95,16 +90,6 @@ simd fn convert(
     invariant every i in 0..at { has_pair(text, 2 * i, pairs[i]) }
 
     text.store_le16(2 * at, two_digits(pair))
-  }
-
-  prove every at, half in halves { has_half(text, 4 * at, half) } by {
-    prove has_pair(text, 2 * (2 * at), pairs[2 * at])
-    prove has_pair(text, 2 * (2 * at + 1), pairs[2 * at + 1])
-  }
-
-  prove every at, number in numbers { has_padded(text, 8 * at, number) } by {
-    prove has_half(text, 4 * (2 * at), halves[2 * at])
-    prove has_half(text, 4 * (2 * at + 1), halves[2 * at + 1])
   }
 }
 
@@ -141,8 +126,5 @@ spec fn digit_count(number: Int) -> Int {
 
 proof fn padded_is_decimal(text: [u8], number: Short) {
   require text.size == 8, has_padded(text, 0, number)
-  claim text[8 - digit_count(number)..] == decimal(number) by {
-    cases digit_count(number)
-    unfold decimal(number) 8
-  }
+  claim text[8 - digit_count(number)..] == decimal(number) by { unfold decimal(number) 8 }
 }

@@ -109,14 +109,9 @@ pub proof fn counting_returns(text: [u8], rows: Int) {
   if rows > 0 {
     start = line_start(text, rows - 1)
     end = line_end(text, rows - 1)
-    starts_rise(text, :line, 0, rows - 1, rows)
-    prove start == 0 or text[start - 1] == '\n'
     counting_returns(text, rows - 1)
     own = returns_at(text, end)
-    prove start <= end - own
     prove text[start..end - own].count(byte => byte == '\r') == 0
-    prove text[..end - own].count(byte => byte == '\r') == text[..start].count(byte => byte == '\r')
-    prove cr_count == text[..start].count(byte => byte == '\r') + own
   }
 }
 

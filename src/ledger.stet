@@ -97,7 +97,6 @@ fn Ledger.post_known(edit self, first: Size, size: Size, entries: ProofOnly<List
   edit tallies = @tallies[..]
   for row in first..size {
     invariant every each in tallies { each.range == @postings.range }
-    invariant @entries == old @entries + entries[first..row]
     invariant every entry: Entry {
       times_held(@accounts, tallies, entry) == @entries.count_of(entry)
     }
@@ -138,11 +137,8 @@ fn move_to_tally(edit policies: List<Policy>, range: Range) -> Tally {
   }
 
   var tally = Tally(range), left = List<Policy>()
-  for done, policy in policies {
+  for policy in policies {
     invariant tally.range == range
-    invariant every each: Policy {
-      left.count_of(each) + tally.policies.count_of(each) == policies[..done].count_of(each)
-    }
 
     if not tally.add(policy) { left.push(policy) }
   }
@@ -197,11 +193,7 @@ fn merge(take ledgers: List<Ledger>) -> List<Portfolio> {
     ledger.move_to(edit parts)
   }
 
-  spec unsorted = parts
   parts.sort_by(part => part.name[..])
-  prove every entry: Entry { times_in(parts, entry) == times_in(unsorted, entry) } by {
-    permutation_sum(parts, unsorted, part => part.times(entry))
-  }
 
   join_parts(parts)
 }

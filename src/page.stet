@@ -121,10 +121,8 @@ pub fn format_lines(edit out: List<u8>, label: [u8], periods: [PeriodCells], fig
   claim out == old out + lines_of(label, periods, statement.exact(figures), figures.size)
 
   for at, row in figures {
-    invariant at <= periods.size
     invariant out == old out + lines_of(label, periods, statement.exact(figures), at)
 
-    spec before = out
     out.extend(label)
     out.extend(periods[at][..period_cells_size - 1])
     for amount in [row.written, row.earned, row.earned_to_date, row.unearned] {
@@ -133,7 +131,6 @@ pub fn format_lines(edit out: List<u8>, label: [u8], periods: [PeriodCells], fig
     }
 
     out.push('\n')
-    prove out == before + line_of(label, periods[at], statement.exact(figures)[at])
   }
 }
 
@@ -210,7 +207,6 @@ inline fn copy_lines(
   digits = sheet.digits.text[..8 * counts.size + 8]
   var size: Size = 0
   for row in first..rows {
-    invariant size <= out.size
     invariant out[..size] == policy_lines(text, batch, periods, dates, first, row)
 
     id = batch.labels[row]
@@ -218,16 +214,13 @@ inline fn copy_lines(
     spec figures = model.statement([batch.policy(row)], dates)
     spec earlier = out[..size]
     for at, cells in periods {
-      invariant size <= out.size
       invariant out[..size] == earlier + lines_of(id.bytes(text), periods, figures, at)
 
       prove sheet.shows(rows, row, at, figures[at])
-      spec done = out[..size]
       edit line = out[size..size + line_room]
       line[..block].copy_from(text[id.start..id.start + block])
       line[id.size..id.size + block].copy_from(cells)
       var end = id.size + period_cells_size
-      prove line[..end] == id.bytes(text) + cells[..period_cells_size]
       earned = (1 + 3 * at) * rows + row
       end = put(edit line, end, digits, counts, row, ',')
       end = put(edit line, end, digits, counts, earned, ',')
@@ -235,7 +228,6 @@ inline fn copy_lines(
       end = put(edit line, end, digits, counts, earned + 2 * rows, '\n')
       prove line[..end] == line_of(id.bytes(text), cells, figures[at])
       size += end
-      prove out[..size] == done + line_of(id.bytes(text), cells, figures[at])
     }
   }
 

@@ -25,10 +25,6 @@ pub fn Periods.new(from: Date, to: Date, step: Step) -> Periods {
 
   var dates: List<Day> = [from.day_number() - 1]
   for day in from.day_number()..to.day_number() {
-    invariant every earlier in from.day_number()..day {
-      dates.has(earlier) == starts_period(Date.from_day_number(earlier + 1), step)
-    }
-
     proof month_ends_before_the_first(day)
     if ends_period(Date.from_day_number(day), step) { dates.push(day) }
   }
@@ -54,8 +50,6 @@ proof fn month_ends_before_the_first(day: Day) {
   claim ends_period(Date.from_day_number(day), :month) == (Date.from_day_number(day + 1).day == 1)
 
   date = Date.from_day_number(day)
-  time.date_round_trip_from_day(day)
-  time.day_number_matches_epoch_day(date)
   next = if date.day < time.days_in_month(date.year, date.month) {
     Date { ..date, day: date.day + 1 }
   } else if date.month < 12 {
@@ -65,8 +59,9 @@ proof fn month_ends_before_the_first(day: Day) {
   }
 
   time.day_number_matches_epoch_day(next)
+
+  // The calendar's next date has the next number, and no other date does.
   prove next.day_number() == day + 1
-  time.epoch_day_round_trip(next)
 }
 
 // The first and last date of each period.

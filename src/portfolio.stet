@@ -39,7 +39,6 @@ pub fn join_parts(take parts: List<Portfolio>) -> List<Portfolio> {
   spec all = parts
   var portfolios = List<Portfolio>()
   for done, part in take parts {
-    invariant are_in_order(portfolios)
     invariant if done == 0 {
       portfolios.size == 0
     } else {
@@ -108,8 +107,4 @@ proof fn count_of_named(book: [Entry], entry: Entry) {
 proof fn only_one_has_the_name(portfolios: [Portfolio], at: Size, entry: Entry) {
   require at < portfolios.size, are_in_order(portfolios), portfolios[at].name.bytes == entry.name
   claim times_in(portfolios, entry) == portfolios[at].times(entry)
-
-  prove every i, other in portfolios { i == at or other.times(entry) == 0 }
-
-  sum_differs_at(portfolios, at, each => each.times(entry), _ => 0)
 }

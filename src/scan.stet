@@ -146,8 +146,6 @@ simd fn find_lines(text: [u8], edit ends: [u16; capacity + 3]) -> (Size, Bool) {
 
     prove if unusual == 0 {
       every i in at..at + 64 { is_ordinary(text[i]) }
-    } by {
-      prove every k in 0..64 { is_ordinary(block[k]) }
     }
 
     found = feeds.count_ones()
@@ -173,7 +171,6 @@ simd fn find_lines(text: [u8], edit ends: [u16; capacity + 3]) -> (Size, Bool) {
     at += 64
   }
 
-  proof layout.starts_rise(text, :line, 0, min(count, capacity), count)
   (min(count, capacity), unusual == 0)
 }
 
@@ -194,7 +191,6 @@ simd fn returns_per_line(lines: [u8], count: Size) -> Size? {
 
   var cr_count = u16(0), flaws = u8(0)
   for at in 0..lines.size - 1 {
-    invariant cr_count == lines[..at].count(byte => byte == '\r')
     invariant if flaws == 0 {
       every i in 0..at { layout.is_plain_at(lines, i) }
     }
@@ -294,13 +290,9 @@ inline fn Scanner.cut_usual(
     zeros = name_end + 9 - premium_end
     if start + premium_end + tail_size != end or not (0 <= zeros < 8) { return false }
 
-    prove line[id_end] == ',' and line[name_end] == ',' and id_end < name_end
-    prove every k in 0..premium_end { k == id_end or k == name_end or line[k] != ',' }
     proof commas_end_cells(text, row, start + id_end, start + name_end, start + premium_end)
-    prove is_usual(text, row, cr_size)
 
     copy_premium(line[name_end + 1..], zeros, edit @numerals.premiums[8 * row..])
-    prove has_usual_premium(text, row, cr_size, @numerals.premiums)
 
     var tail = [u8(0); 32]
     for k in 0..32 { tail[k] = line[premium_end + k] ^ usual_tail[k] }
@@ -310,8 +302,6 @@ inline fn Scanner.cut_usual(
     prove if are_marks_clear(differences) {
       are_marks_clear(earlier) and has_marks(text, start + premium_end)
     }
-
-    prove has_usual_dates(text, row, cr_size, @numerals.dates)
 
     match wanted {
       :ids => batch.labels[row] = Span { start, size: id_end }
@@ -357,7 +347,6 @@ simd fn find_cells(text: [u8], size: Size, edit ends: List<u16>) -> Size {
   var at: Size = 0
   while at < size {
     invariant layout.has_breaks_before(text, :cell, at, count)
-    invariant layout.lists_breaks(text, :cell, ends, count)
 
     block = text[at..at + 64]
     var found = masks.bitmask_x64(k => (block[k] == ',') | (block[k] == '\n'))
@@ -377,7 +366,6 @@ simd fn find_cells(text: [u8], size: Size, edit ends: List<u16>) -> Size {
           slots[i] == layout.end_of(text, :cell, 0, next + i) < text.size
         }
 
-        invariant layout.is_mask(text, :cell, at, min(next + k, count), found)
         invariant found.count_ones() == max(count - next - k, 0)
 
         proof layout.take_break(text, :cell, at, min(next + k, count), found)

@@ -73,10 +73,6 @@ simd fn work_out(batch: Batch, periods: Periods, edit amounts: [Short]) {
   rows = batch.size
   for row, edit written in amounts[..rows] { written = u32(premium_of(batch, row)) }
   for at in 0..periods.dates.size - 1 {
-    invariant has_written(amounts, batch)
-    invariant every earlier in 0..at { has_period(amounts, batch, periods, earlier) }
-
-    spec before = amounts
     edit columns = amounts[(1 + 3 * at) * rows..(4 + 3 * at) * rows]
     work_out_period(
       batch,
@@ -86,11 +82,6 @@ simd fn work_out(batch: Batch, periods: Periods, edit amounts: [Short]) {
       edit columns[rows..2 * rows],
       edit columns[2 * rows..],
     )
-
-    prove every earlier in 0..at { has_period(amounts, batch, periods, earlier) } by {
-      prove (4 + 3 * earlier) * rows <= (1 + 3 * at) * rows
-      prove has_period(before, batch, periods, earlier)
-    }
   }
 }
 

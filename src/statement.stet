@@ -127,8 +127,6 @@ proof fn figures_are_in_range(rows: [Figures], policies: [Policy], periods: Peri
   claim every at, row in rows {
     0 <= row.earned <= row.earned_to_date <= row.written and 0 <= row.unearned <= row.written
   } by {
-    model.earned_is_within_written(policies, periods.dates[at])
-    model.earned_is_within_written(policies, periods.dates[at + 1])
     model.earned_never_falls(policies, periods.dates[at], periods.dates[at + 1])
   }
 }

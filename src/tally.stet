@@ -110,10 +110,6 @@ pub simd fn Postings.prepare(edit self, batch: Batch) -> Bool {
   if largest > max_posted_premium { return false }
 
   for row in 0..batch.size {
-    invariant every i in 0..row { @has(i, batch.policy(i)) }
-
-    prove batch.premiums[..batch.size][row] <= max_posted_premium
-
     // The mask changes nothing, but spares the vectors a guard.
     premium = i32(batch.premiums[row] & max_posted_premium)
     term = batch.terms[row]
@@ -127,11 +123,6 @@ pub simd fn Postings.prepare(edit self, batch: Batch) -> Bool {
     @starts[row] = u32(max(min(start, last), 0))
     @drops[row] = u32(max(min(start + spare, last), 0))
     @ends[row] = u32(max(min(start + term, last), 0))
-    spec policy = batch.policy(row)
-    prove premium == policy.premium and term == policy.term()
-    prove base == policy.split().base and spare == policy.split().spare
-    prove days == model.days_earned(policy, @range.opening)
-    prove @has(row, policy)
   }
 
   @policies = proof_only(batch.policies())
@@ -151,7 +142,6 @@ pub inline fn Tally.post(edit self, postings: Postings, row: Size) -> Bool {
   @written += postings.premiums[row]
   @earned += postings.earned[row]
 
-  proof split_is_within_premium(policy)
   edit changes = @changes[..]
   base = Int(postings.bases[row])
   changes[postings.starts[row]] += base + 1

@@ -96,21 +96,11 @@ proof fn usual_row_is_cut(text: [u8], row: Int, cr_size: Size, dates: [u8]) {
     prove dates[16 * row + k] < 10
   }
 
-  prove every k in 1..22 { k == 11 or not layout.is_break(text[tail + k], :cell) } by {
-    prove k is 5 | 8 | 11 | 16 | 19 or tail_digits.has(u8(k))
-  }
+  prove every k in 1..22 { k == 11 or not layout.is_break(text[tail + k], :cell) }
 
-  prove layout.cell_end(text, row, 2) == tail
-  prove layout.cell_start(text, row, 3) == tail + 1 and layout.cell_end(text, row, 3) == tail + 11
-  prove layout.cell_start(text, row, 4) == tail + 12
-  prove layout.cell_end(text, row, 4) == layout.line_end(text, row)
+  // So these are its dates.
   prove layout.cell_at(text, row, 3) == text[tail + 1..tail + 11]
   prove layout.cell_at(text, row, 4) == text[tail + 12..tail + 22]
-  prove numerals.is_copy_of(text[tail + 1..tail + 11], dates, 16 * row)
-  prove numerals.is_copy_of(text[tail + 12..tail + 22], dates, 16 * row + 8)
-  layout.starts_rise(text, :cell, layout.line_start(text, row), 0, 4)
-  layout.cell_is_in_line(text, row, 0, 5)
-  layout.cell_is_in_line(text, row, 1, 5)
 }
 
 proof fn usual_premium_is_read(text: [u8], row: Int, cr_size: Int, digits: [u8]) {
@@ -134,8 +124,5 @@ proof fn usual_premium_is_read(text: [u8], row: Int, cr_size: Int, digits: [u8])
     prove digits[8 * row + (k + 8 - written.size)] < 10
   }
 
-  prove value_of_digits(written, 10) == numerals.eight_digits(digits, 8 * row) by {
-    cases written.size
-    unfold value_of_digits(written, 10) 9
-  }
+  prove value_of_digits(written, 10) == numerals.eight_digits(digits, 8 * row)
 }
