@@ -13,6 +13,9 @@
    premium is unearned, and isn't set apart as advance premium.
 4. **Are there return premiums?** No day may earn a negative amount, so a negative premium is
    refused.
+5. **May rows be appended to a book while it's being read?** Here that fails the report, because it
+   can't be told from a longer book being saved over the file. To report on a file that keeps
+   growing, copy it first.
 
 ## Rules that must always hold
 1. A policy's daily amounts add up to exactly its written premium.

@@ -69,18 +69,39 @@ that comes through a pipe is held in memory, and `portfolios --method day-by-day
 
 For every premium, term and as-of date:
 - A policy's daily amounts add up to exactly its written premium.
-- Each day's amount is less than a cent from its exact share. None is negative, and nothing is earned
-  outside the term.
-- Running totals give exactly what the day-by-day walk does, for one policy or a list of them, and
-  neither overflows.
-- By either method, a period's figures for such a list are the sums of its policies' daily amounts.
-  Earned to date plus unearned is the written premium, and no figure is negative.
-- The reports' shortcuts give those same sums. One is a portfolio's tally, which takes policies singly
-  or in batches, and the other works out a period's figures for a batch of policies.
-- The periods are in order, and cover the range with no gap or overlap.
+- Each day's amount is less than a cent from its exact share. None is negative, nothing is earned
+  outside the term, and the spare cents go to the earliest days.
+- Running totals give exactly what the day-by-day walk does, for one policy or a list of them.
+- The periods are in order, and cover the range with no gap or overlap. Within it, a new one starts
+  on each day, on the first of each month, or never, as the step says.
 
-These are only tested: that the spare cents go to the earliest days, where months end, reading the
-CSV and refusing a bad row, that each policy reaches its own portfolio's tally or list just once, that
-a portfolio's figures take in all of its tallies, that the shortcuts never stop on an overflow,
-printing each figure in its place, and `generate` and `bench`. Each run of `bench` also checks that
-the two methods agree on every policy that it times, and that their reports have the same checksum.
+A report reads its rows in batches, and each of these stages is proved:
+- **Reading.** The columns are found by their names. The scanner, which reads plain rows, takes only
+  valid ones, skips none, and gives the premium and dates that their cells say. Given another row's
+  cells, the program takes it just when it's valid, by the same rule.
+- **Grouping.** Each row of a batch goes into its own portfolio's list or tally just once, and that
+  stays so when the cores' parts are joined. The portfolios are in order, and no name comes twice.
+- **Figures.** By either method, a portfolio's figures take in its list and all of its tallies, and
+  are the sums of its policies' daily amounts. Earned to date plus unearned is the written premium,
+  and no figure is negative.
+- **Printing.** The lines that are made for a portfolio, or for a batch of policies, have exactly
+  those figures, byte for byte, each in its column and beside its period's dates.
+
+None of the arithmetic overflows: not in either method, a tally, a batch's figures or their digits.
+Nothing of a report is printed until the pass that checks the whole book has ended. No read of a
+file of over 64 KB is used unless its size and modification time are still what they were.
+
+**Where the proofs stop.** What joins the stages is only tested, mostly against a plain reader and a
+model of the reports on generated books:
+- cutting a book into pieces and batches, so that each row is checked and reaches one core just once
+- splitting the header and rows with quotes into cells, choosing and copying a row's id or portfolio
+  name, and which bad row is reported
+- naming the portfolio `all`, and writing the headings and then each page once and in order
+- the command line and exit codes, `generate` and `bench`
+- that the scanner takes ordinary rows, where a slip would only cost speed
+
+**Checked as it runs.** The scanner's and the page's positions in their buffers are checked, so a slip
+there would stop the program. Each run of `bench` checks that the two methods agree on every policy
+that it times, and that their reports have the same checksum. A file's change is seen only by its
+size and modification time, so one that keeps both can be missed, as can a write that had already
+begun when the file was opened.
