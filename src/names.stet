@@ -7,14 +7,22 @@ const slot_bits = 14
 // A name is remembered only if one of this many slots is free, so no book can make a search slow.
 const max_probes = 4
 
-// A name's size and its bytes, followed by as many zeros as will fit.
-data Key { size: Size, low: u64, high: u64 }
+// A name's bytes, followed by as many zeros as will fit. If that leaves the last byte free, it has
+// `size_tag` plus the name's size.
+data Key { low: u64, high: u64 }
 
-const no_name = Key { size: longest_name + 1, low: 0, high: 0 }
+// UTF-8 never ends with a byte this large.
+const size_tag = 0xf0
 
-// By size, the bits of a key that a name fills.
-const masks: List<(u64, u64)> = List.filled_by(longest_name + 1, size => {
-  (low_bytes(min(size, 8)), low_bytes(max(size - 8, 0)))
+const no_name = Key { low: 1, high: u64(size_tag) << 56 }
+
+// The bits of a key that a name of some size fills, and the tag for that size.
+data Shape { low: u64, high: u64, tag: u64 }
+
+const shapes: List<Shape> = List.filled_by(longest_name + 1, size => Shape {
+  low: low_bytes(min(size, 8)),
+  high: low_bytes(max(size - 8, 0)),
+  tag: if size < longest_name { u64(size_tag + size) << 56 } else { 0 },
 })
 
 fn low_bytes(count: Int) -> u64 {
@@ -45,7 +53,8 @@ pub spec fn Names.is_number(self, number: Int, name: [u8]) -> Bool {
 }
 
 spec fn Key.spells(self, name: [u8]) -> Bool {
-  @size == name.size <= longest_name
+  last = byte_of(@high, 7)
+  name.size == (if last >= size_tag { last - size_tag } else { longest_name })
     and (every at, byte in name {
       byte == if at < 8 { byte_of(@low, at) } else { byte_of(@high, at - 8) }
     })
@@ -55,16 +64,23 @@ spec fn byte_of(word: u64, at: Int) -> Int {
   if 0 <= at < 8 { (word >> (8 * at)) & 0xff } else { 0 }
 }
 
+inline fn has_key(text: [u8], name: Span) -> Bool {
+  name.size < longest_name
+    or (name.size == longest_name and text[name.start + longest_name - 1] < size_tag)
+}
+
 inline fn key_of(text: [u8], name: Span) -> Key {
-  claim result.spells(name.bytes(text))
+  proved require has_key(text, name)
+  claim result.spells(name.bytes(text)) by { cases name.size }
+  claim result != no_name
 
   bytes = text[name.start..name.start + longest_name]
-  mask = masks[name.size]
-  Key { size: name.size, low: bytes.load_le64(0) & mask.0, high: bytes.load_le64(8) & mask.1 }
+  shape = shapes[name.size]
+  Key { low: bytes.load_le64(0) & shape.low, high: (bytes.load_le64(8) & shape.high) | shape.tag }
 }
 
 inline fn Key.slot(self, probe: Size) -> Size {
-  hash = (@low +% @high.rotate_left(29) +% u64(@size).rotate_left(59)) *% 0x9e37_79b9_7f4a_7c15
+  hash = (@low +% @high.rotate_left(29)) *% 0x9e37_79b9_7f4a_7c15
   (Int(hash >> (64 - slot_bits)) + probe) % (1 << slot_bits)
 }
 
@@ -73,7 +89,7 @@ pub fn Names.add(edit self, text: [u8], name: Span) {
   claim @added == old @added + [name.bytes(text)]
 
   @added = proof_only(@added + [name.bytes(text)])
-  key = if name.size <= longest_name { key_of(text, name) } else { no_name }
+  key = if has_key(text, name) { key_of(text, name) } else { no_name }
   @keys.push(key)
   number = u16.of(@keys.size - 1) else return
   if key == no_name { return }
@@ -93,9 +109,10 @@ pub simd fn Names.find_all(self, text: [u8], batch: Batch, edit numbers: [u16; c
 }
 
 inline fn find(slots: [u16], keys: [Key], text: [u8], name: Span) -> u16 {
-  claim result == unknown or (result < keys.size and keys[result].spells(name.bytes(text)))
+  claim result == unknown
+    or (result < keys.size and keys[result] != no_name and keys[result].spells(name.bytes(text)))
 
-  if name.size > longest_name { return unknown }
+  if not has_key(text, name) { return unknown }
   key = key_of(text, name)
   first = slots[key.slot(0)]
   if keys[first] == key { return first }

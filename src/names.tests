@@ -38,3 +38,10 @@ test "a name whose number is too large for a slot is never given a smaller one" 
   for name in ["a", "b", "c"] { names.add_text(name) }
   expect ["a", "b", "c"].map(name => names.find_text(name)) == [u16.max_value(), unknown, unknown]
 }
+
+test "a long name isn't taken for a short one whose tag is its last byte" {
+  var names = Names()
+  names.add_text("a")
+  look_alike = concat(["a", List.filled(14, u8(0)), [u8(size_tag + 1)], [u8(0); padding]])
+  expect find(names.slots, names.keys, look_alike, Span { start: 0, size: longest_name }) == unknown
+}
