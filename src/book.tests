@@ -1,4 +1,5 @@
 import sim
+import tasks
 import ./plain { Row }
 import ./policy { Policy }
 
@@ -193,4 +194,17 @@ test "every change to one byte of a row is read or refused as the plain reader d
       expect_plain_reading(bytes, default_piece_bytes)
     }
   }
+}
+
+// Checks a book, and is stopped if that takes much more memory than the book's own size.
+fn check_in_little_memory(take bytes: List<u8>) -> InvalidBook? {
+  limits = tasks.Limits { memory: 4 * bytes.size }
+  tasks.isolated(limits, f: () => check_refusal(bytes, default_piece_bytes))
+}
+
+const long_book = header + "p,12345,2026-01-01,2027-01-01\n".repeat(40_000)
+
+test "a book whose lines end in a bare CR is refused without using up memory" {
+  expect check_in_little_memory(long_book.replace("\n", "\r").into_bytes())
+    == InvalidBook { line: 1, problem: :not_csv(:bare_cr) }
 }
