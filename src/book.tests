@@ -208,3 +208,24 @@ test "a book whose lines end in a bare CR is refused without using up memory" {
   expect check_in_little_memory(long_book.replace("\n", "\r").into_bytes())
     == InvalidBook { line: 1, problem: :not_csv(:bare_cr) }
 }
+
+// One wrong character can hide where every later row ends, in the header or in a row.
+test "a long book needs little more memory than its size, whatever is wrong near its start" (
+  position: u8,
+  is_inserted: Bool,
+) {
+  ending = sim.one_of(["\n", "\n", "\r\n", "\r"])
+  separator = sim.one_of([",", ",", ";", "\t"])
+  var bytes = long_book.replace("\n", ending).replace(",", separator).into_bytes()
+  at = Int(position) % (2 * header.size)
+  byte = u8(sim.one_of([34, 34, 44, 10, 13, 255, Sim.below(256)]))
+  if is_inserted { bytes.insert(at, byte) } else { bytes[at] = byte }
+
+  found = check_in_little_memory(bytes)
+  _ = plain.read(bytes) catch invalid {
+    expect found == invalid
+    return
+  }
+
+  expect found is none
+}
