@@ -64,6 +64,7 @@ A file is read a piece at a time on all cores. `portfolios` adds each policy to 
 running totals and drops it. `policies` reads the file twice, first to check it and then to print it.
 Rows with quotes or blank lines among them are read several times as slowly as plain ones. A book
 that comes through a pipe is held in memory, and `portfolios --method day-by-day` keeps every policy.
+A bad book with a stray quote, or with no line feeds, can take its own size in memory to refuse.
 
 ## What's proved
 

@@ -1,7 +1,6 @@
 // Reads a book of policies from CSV, a piece at a time on all cores.
 import cores
 import csv
-import csv/split
 import ./batch { Batch, Wanted, padding }
 import ./rows { Columns, InvalidBook }
 import ./scan { Scanner }
@@ -13,7 +12,12 @@ const default_piece_bytes = 1 << 18
 const line_breaks = ascii_set("\r\n")
 
 // Piece number n has the lines that start in `cuts[n]..cuts[n + 1]`. The header is in none of them.
-pub type Book { source: read Source, pub readonly columns: Columns, cuts: List<Size> }
+pub type Book {
+  source: read Source,
+  pub readonly columns: Columns,
+  header_lines: Int,
+  cuts: List<Size>,
+}
 
 // Reads the header, and guesses that every line is a row, so that the rest can be cut anywhere.
 pub fn Book.new(source: Source, piece_bytes: Size = default_piece_bytes) -> Book {
@@ -22,16 +26,15 @@ pub fn Book.new(source: Source, piece_bytes: Size = default_piece_bytes) -> Book
   header = read_header(source)
   pieces = (source.size() - header.size).ceil_div(piece_bytes)
   cuts = List.filled_by(pieces + 1, n => Size(min(header.size + n * piece_bytes, source.size())))
-  text = header.utf8()
-    else fail InvalidBook { line: 1 + rows.valid_lines(header), problem: :not_utf8 }
-
+  header_lines = rows.valid_lines(header)
+  text = header.utf8() else fail InvalidBook { line: header_lines + 1, problem: :not_utf8 }
   columns = read_columns(text) catch invalid {
     // Text that isn't UTF-8 is reported before any other problem, wherever it is.
-    _ = survey(source, cuts)
+    _ = survey(source, header_lines, cuts)
     fail invalid
   }
 
-  Book { source, columns, cuts }
+  Book { source, columns, header_lines, cuts }
 }
 
 // Returns the book's first row, and any blank lines before it.
@@ -41,12 +44,23 @@ fn read_header(source: Source) -> List<u8> {
     bytes.grow_to(min(max(2 * bytes.size, 256), source.size()), 0)
     source.read(0, edit bytes)
     start = bytes.skip(if bytes.starts_with("\u{feff}") { 3 } else { 0 }, line_breaks)
-    if split.split_offsets(bytes[start..], 1).first() is some(size) {
-      return copy bytes[..start + size]
-    }
-
+    if first_row_size(bytes[start..]) is some(size) { return copy bytes[..start + size] }
     if bytes.size == source.size() { return bytes }
   }
+}
+
+// A row ends with the first line feed that isn't inside quotes. In a bad book that may never come,
+// so the search has to be cheap even for the whole file.
+fn first_row_size(bytes: [u8]) -> Size? {
+  claim never allocates
+
+  var is_quoted = false
+  for at, byte in bytes {
+    if byte == '"' { is_quoted = not is_quoted }
+    if byte == '\n' and not is_quoted { return at + 1 }
+  }
+
+  none
 }
 
 fn read_columns(header: Str) -> Columns {
@@ -99,7 +113,7 @@ data RowBreak { cut: Size, lines_before: Int }
 data PieceSurvey { piece: Size, lines: Int, quotes: Int, is_utf8: Bool }
 
 // Returns the cuts that aren't inside a quoted cell, and the last. Fails if the text isn't UTF-8.
-fn survey(source: Source, cuts: [Size]) -> List<RowBreak> {
+fn survey(source: Source, header_lines: Int, cuts: [Size]) -> List<RowBreak> {
   pieces = fold_pieces(source, cuts, List<PieceSurvey>(), (edit found, piece, padded) => {
     lines = padded[..padded.size - padding]
     found.push(PieceSurvey {
@@ -112,7 +126,7 @@ fn survey(source: Source, cuts: [Size]) -> List<RowBreak> {
     Next.go_on
   })
 
-  var breaks = List<RowBreak>(), lines_before = rows.valid_lines(read_header(source)), quotes = 0
+  var breaks = List<RowBreak>(), lines_before = header_lines, quotes = 0
   for found in pieces.flatten().sorted_by(found => found.piece) {
     if quotes % 2 == 0 {
       breaks.push(RowBreak { cut: cuts[found.piece], lines_before })
@@ -155,7 +169,7 @@ pub fn Book.fold<T: Owned + Copy>(
 ) -> List<T> {
   // A cut inside a quoted cell leaves a quote open, so if every piece is valid, so were the cuts.
   return @fold_as_cut(wanted, empty, add) catch InvalidPiece(_) {
-    breaks = survey(@source, @cuts)
+    breaks = survey(@source, @header_lines, @cuts)
     @cuts = breaks.map(each => each.cut)
     @fold_as_cut(wanted, empty, add) catch InvalidPiece(e) {
       line = breaks[e.piece].lines_before + e.invalid.line - 1
