@@ -59,6 +59,11 @@ test "columns are found by name, and others are ignored" {
   ]
 }
 
+test "columns that are ignored may share a name" {
+  expect parse("note,note," + header + "x,y,a,1,1970-01-01,1970-01-02\n")
+    == parse(header + "a,1,1970-01-01,1970-01-02\n")
+}
+
 test "a book needs no portfolio column, and no policies" {
   expect parse(header + "a,1,1970-01-01,1970-01-02\n").map(entry => entry.portfolio) == ["all"]
   expect parse(header).is_empty()
