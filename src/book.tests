@@ -64,6 +64,22 @@ test "columns that are ignored may share a name" {
     == parse(header + "a,1,1970-01-01,1970-01-02\n")
 }
 
+test "other columns change nothing, whatever they're called and wherever they are" (
+  places: List<u8>,
+) {
+  var names = header.trim().split(',').map(name => "{name}") + ["portfolio"]
+  var cells: List<Text> = ["a", "100", "1970-01-01", "1970-01-04", "home"]
+  for place in places {
+    at = Int(place) % (names.size + 1)
+    names.insert(at, sim.one_of(["note", "id", "", "policy_id", "1", "é", "\"a,\n\"\"b\""]))
+    cells.insert(at, sim.one_of(["", "7", "2026-01-01", "policy", "\"x,\ny\""]))
+  }
+
+  expect parse(names.join(",") + "\n" + cells.join(",") + "\n") == [
+    Row { id: "a", portfolio: "home", policy: Policy { premium: 100, effective: 0, expiry: 3 } },
+  ]
+}
+
 test "a book needs no portfolio column, and no policies" {
   expect parse(header + "a,1,1970-01-01,1970-01-02\n").map(entry => entry.portfolio) == ["all"]
   expect parse(header).is_empty()
