@@ -77,9 +77,10 @@ For every premium, term and as-of date:
   on each day, on the first of each month, or never, as the step says.
 
 A report reads its rows in batches, and each of these stages is proved:
-- **Reading.** The columns are found by their names. The scanner, which reads plain rows, takes only
-  valid ones, skips none, and gives the premium and dates that their cells say. Given another row's
-  cells, the program takes it just when it's valid, by the same rule.
+- **Reading.** The columns are found by their names, which fails just when a needed one is missing
+  or one of the five comes twice. The scanner, which reads plain rows, takes only valid ones, skips
+  none, and gives the premium and dates that their cells say. Given another row's cells, the program
+  takes it just when it's valid, by the same rule.
 - **Grouping.** Each row of a batch goes into its own portfolio's list or tally just once, and that
   stays so when the cores' parts are joined. The portfolios are in order, and no name comes twice.
 - **Figures.** By either method, a portfolio's figures take in its list and all of its tallies, and

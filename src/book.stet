@@ -64,11 +64,9 @@ fn first_row_size(bytes: [u8]) -> Size? {
 }
 
 fn read_columns(header: Str) -> Columns {
-  reader = csv.named_reader(header, ',') catch e {
-    fail InvalidBook { line: e.line, problem: :not_csv(e.kind) }
-  }
-
-  Columns(reader.names) catch problem { fail InvalidBook { line: reader.line, problem } }
+  var reader = csv.reader(header, ',')
+  _ = reader.next() catch e { fail InvalidBook { line: e.line, problem: :not_csv(e.kind) } }
+  Columns(reader.row) catch problem { fail InvalidBook { line: reader.line, problem } }
 }
 
 // Hands out the pieces in order, each to the first core that's free.

@@ -100,15 +100,16 @@ test "a term is two real dates, in order" {
     == "2: expiry must be later than effective"
 }
 
+test "a column that's read can't come twice" {
+  name = each("policy", "portfolio", "premium_cents", "effective", "expiry")
+  expect refusal("\n{name},{header.trim()},portfolio")
+    == "2: the header has more than one column named {name}"
+}
+
 test "a file that isn't a book is refused" {
-  expect refusal("") == "1: the header has no column named policy"
+  expect refusal(each("", "\n\n")) == "1: the header has no column named policy"
   expect refusal("policy,premium,effective,expiry")
     == "1: the header has no column named premium_cents"
-  expect parse("expiry," + header) fails InvalidBook {
-    line: 1,
-    problem: :not_csv(:duplicate_column),
-  }
-
   expect parse(header + "a,1,200,2026-01-01,2027-01-01") fails InvalidBook {
     line: 2,
     problem: :not_csv(:wrong_cell_count),

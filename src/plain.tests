@@ -13,12 +13,9 @@ pub fn read(bytes: [u8]) -> List<Row> {
     fail InvalidBook { line: line + 1, problem: :not_utf8 }
   }
 
-  var reader = csv.named_reader(text, ',') catch e { fail not_csv(e) }
-  columns = Columns(reader.names) catch problem { fail InvalidBook { line: reader.line, problem } }
-
-  // A named reader would count the cells before it had looked at all of them.
-  reader = csv.reader(text, ',')
+  var reader = csv.reader(text, ',')
   _ = reader.next() catch e { fail not_csv(e) }
+  columns = Columns(reader.row) catch problem { fail InvalidBook { line: reader.line, problem } }
 
   var found = List<Row>()
   while reader.next() catch e { fail not_csv(e) } {

@@ -15,6 +15,7 @@ pub type Problem =
   | not_utf8
   | not_csv(csv.ErrorKind)
   | missing_column(Text)
+  | repeated_column(Text)
   | bad_premium
   | bad_date(Text)
   | empty_term
@@ -24,6 +25,7 @@ pub fn Problem.message(self) -> Text {
     :not_utf8 => "the text isn't UTF-8"
     :not_csv(kind) => "{kind.message()}"
     :missing_column(name) => "the header has no column named {name}"
+    :repeated_column(name) => "the header has more than one column named {name}"
     :bad_premium => "premium_cents must be a whole number from 0 to {Int.max_value()}"
     :bad_date(column) => "{column} must be a real date, written as YYYY-MM-DD"
     :empty_term => "expiry must be later than effective"
@@ -41,7 +43,13 @@ pub data Columns {
 } where max(max(id, portfolio else 0), max(premium, max(effective, expiry))) < count
 
 pub fn Columns.new(names: [Text]) -> Columns {
-  claim succeeds == ["policy", "premium_cents", "effective", "expiry"].all(name => names.has(name))
+  // No field could be taken from either of two columns, and any other names don't matter.
+  claim succeeds
+    == (["policy", "premium_cents", "effective", "expiry"].all(name => names.has(name))
+      and ["policy", "portfolio", "premium_cents", "effective", "expiry"].all(
+        name => not is_repeated(names, name)
+      ))
+
   claim if succeeds {
     result.count == names.size
       and names[result.id] == "policy"
@@ -57,16 +65,28 @@ pub fn Columns.new(names: [Text]) -> Columns {
 
   Columns {
     count: names.size,
-    id: find_column(names, "policy"),
-    portfolio: names.find("portfolio"),
-    premium: find_column(names, "premium_cents"),
-    effective: find_column(names, "effective"),
-    expiry: find_column(names, "expiry"),
+    id: required_column(names, "policy"),
+    portfolio: find_column(names, "portfolio"),
+    premium: required_column(names, "premium_cents"),
+    effective: required_column(names, "effective"),
+    expiry: required_column(names, "expiry"),
   }
 }
 
-fn find_column(names: [Text], name: Str) -> Size {
-  names.find_where(each => each == name) else fail Problem.missing_column(name)
+spec fn is_repeated(names: [Text], name: Str) -> Bool {
+  any j in 0..names.size {
+    any i in 0..j { names[i] == name and names[j] == name }
+  }
+}
+
+fn required_column(names: [Text], name: Str) -> Size {
+  find_column(names, name) else fail Problem.missing_column(name)
+}
+
+fn find_column(names: [Text], name: Str) -> Size? {
+  at = try names.find_where(each => each == name)
+  if names.find_last_where(each => each == name) != at { fail Problem.repeated_column(name) }
+  at
 }
 
 // The column that has the label. If there's none, the label is blank.
