@@ -165,6 +165,8 @@ pub fn Book.fold<T: Owned + Copy>(
   empty: T,
   add: concurrent fn(edit T, Size, [u8], Batch),
 ) -> List<T> {
+  claim if succeeds { Book.fold_as_cut returned _ }
+
   // A cut inside a quoted cell leaves a quote open, so if every piece is valid, so were the cuts.
   return @fold_as_cut(wanted, empty, add) catch InvalidPiece(_) {
     breaks = survey(@source, @header_lines, @cuts)
@@ -209,6 +211,8 @@ fn Book.fold_as_cut<T: Owned + Copy>(
 
 // Fails at the book's first bad row, if it has one.
 pub fn Book.check(edit self) {
+  claim if succeeds { Book.fold returned _ }
+
   _ = @fold(:nothing, (), (edit _, _, _, _) => {})
 }
 

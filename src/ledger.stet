@@ -154,6 +154,8 @@ pub fn read_portfolios(
   method: Method,
   are_combined: Bool,
 ) -> List<Portfolio> {
+  claim if succeeds { Book.fold returned _ }
+
   has_names = book.columns.portfolio is not none and not are_combined
   wanted = if has_names { Wanted.portfolios } else { Wanted.policies }
   ledgers = book.fold(

@@ -10,7 +10,7 @@ import ./ledger
 import ./periods { Periods, Step }
 import ./report { Report }
 import ./rows { InvalidBook }
-import ./source
+import ./source { Source }
 import ./statement { Method }
 
 // Earns insurance premium day by day, in whole cents.
@@ -74,6 +74,9 @@ fn run(command: Command) {
       else => true
     }
   }
+
+  // A book's file is only read in ways that notice if it changes.
+  claim never uses files except [source.open, Source.read]
 
   // Nothing is printed in any other way, so lost output is always a failure.
   claim never uses Stdout except [print]

@@ -32,6 +32,8 @@ pub type Report { periods: Periods, method: Method, period_cells: List<PeriodCel
   }
 
 pub fn Report.new(take periods: Periods, method: Method) -> Report {
+  claim result.periods == periods and result.method == method
+
   period_cells = periods.spans().map(((first, last)) => page.period_cells(first, last))
   Report { periods, method, period_cells }
 }

@@ -10,6 +10,11 @@ pub type Source = file(io.File, opened: io.Stat) | memory(List<u8>)
 // Opens a file, or standard input if there's no path. What can only be read in order, such as a
 // pipe, is held in memory. So is a small file, which is read again if it changes meanwhile.
 pub fn open(path: Path?) -> Source {
+  // A larger file is left for `read`, which compares it with how it was when it was opened.
+  claim before io.File.read_all(_) {
+    last io.File.stat returned found and (found.kind is not :file or found.size <= 1 << 16)
+  }
+
   found = if path is some(name) { io.open(name) } else { io.open_stdin() }
   file = take found else return :memory(io.read_stdin())
   opened = file.stat()
