@@ -16,6 +16,21 @@
 5. **May rows be appended to a book while it's being read?** Here that fails the report, because it
    can't be told from a longer book being saved over the file. To report on a file that keeps
    growing, copy it first.
+6. **How should a book show that it's complete?** Here it doesn't have to. If its export has stalled
+   or died between two rows, the rows so far get a report, with exit code 0. If `premium_cents` is
+   the last column, a cut inside it reads 120000 as 120. Requiring a final line feed would catch
+   that, but refuse some valid CSV. A row count or a control total to check against would catch both.
+7. **Are size and modification time enough to notice a change?** Here they are. So a book that's
+   overwritten during a report, by `cp -p` from a file with the same size and time or through a
+   memory map, gives a mix of both versions with exit code 0. Reading every book twice and comparing
+   checksums would catch that, and about double the time of `portfolios`.
+8. **Is a repeated policy id a mistake?** Here it isn't, so a policy that's exported twice is earned
+   twice. Refusing it would mean holding every id in memory.
+9. **Should a book with no `portfolio` column need `--combined`?** Here it doesn't, so a column
+   that's headed `Portfolio` is ignored, and every policy is reported under `all`.
+10. **Will reports be opened in a spreadsheet?** Ids and names are printed as they were read, so a
+    spreadsheet may take one such as `=1+1` for a formula. Escaping them would change them for the
+    programs that read reports.
 
 ## Rules that must always hold
 1. A policy's daily amounts add up to exactly its written premium.
@@ -25,10 +40,11 @@
 5. A portfolio's figures are the sums of its policies' figures, and earned plus unearned is always
    the written premium.
 6. A book with a bad row gives no report at all, so no policy is ever silently left out.
-7. A report never mixes two versions of a book's file.
+7. A report never mixes two versions of a book's file that differ in size or modification time.
 
 ## Other rules
-- Each row of a book is earned by itself, even if its policy id is repeated or empty.
+- A policy id may be empty.
+- Columns that are ignored may share a name.
 - Portfolio names are compared and sorted byte by byte, so `Home` and `home` are two portfolios.
 - Cells aren't trimmed, and blank lines are skipped. Only one bad row is reported.
 - Text that isn't UTF-8 is reported before any other problem. Otherwise it's the first bad row.
@@ -36,6 +52,5 @@
   rows, the exit code is 2, and whatever has been printed is no report. A smaller one is read again.
   Renaming a new file over it is harmless, and gives the report of the old one.
 - A report keeps the rows in which nothing is earned.
-- Ids and names are printed as they were read, so a spreadsheet may take one for a formula.
 - Generated policies start in 2025 or 2026, cost $50 to $5,000, and mostly run for a year or half of
   one. `bench` times the close of December 2026.

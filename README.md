@@ -61,7 +61,8 @@ From a cached file of 40 million policies (1.8 GB) in 5 to 300 portfolios, to a 
 | `policies`, for a month | 0.6 to 0.8 s, most of it in writing 2.1 GB | 7 MB |
 
 A file is read a piece at a time on all cores. `portfolios` adds each policy to its portfolio's
-running totals and drops it. `policies` reads the file twice, first to check it and then to print it.
+running totals and drops it, though with thousands of portfolios or centuries of dates it keeps the
+policies of the smaller ones. `policies` reads the file twice, first to check it and then to print it.
 Rows with quotes or blank lines among them are read several times as slowly as plain ones. A book
 that comes through a pipe is held in memory, and `portfolios --method day-by-day` keeps every policy.
 A bad book with a stray quote, or with no line feeds, can take its own size in memory to refuse.
@@ -90,12 +91,13 @@ A report reads its rows in batches, and each of these stages is proved:
   those figures, byte for byte, each in its column and beside its period's dates.
 
 None of the arithmetic overflows: not in either method, a tally, a batch's figures or their digits.
-Nothing of a report is printed until the pass that checks the whole book has ended. No read of a
-file of over 64 KB is used unless its size and modification time are still what they were.
+Nothing of a report is printed until the pass that checks the whole book has ended. Every read of a
+file of over 64 KB fails unless the file's size and modification time are still what they were.
 
 **Where the proofs stop.** What joins the stages is only tested, mostly against a plain reader and a
 model of the reports on generated books:
 - cutting a book into pieces and batches, so that each row is checked and reaches one core just once
+- that a bad row or a failed read, on any core, fails the whole report
 - splitting the header and rows with quotes into cells, choosing and copying a row's id or portfolio
   name, and which bad row is reported
 - naming the portfolio `all`, and writing the headings and then each page once and in order
@@ -104,6 +106,8 @@ model of the reports on generated books:
 
 **Checked as it runs.** The scanner's and the page's positions in their buffers are checked, so a slip
 there would stop the program. Each run of `bench` checks that the two methods agree on every policy
-that it times, and that their reports have the same checksum. A file's change is seen only by its
-size and modification time, so one that keeps both can be missed, as can a write that had already
-begun when the file was opened.
+that it times, and that their reports have the same checksum.
+
+**What can't be seen.** A book has no end mark, so one that's half written or cut short can pass for
+a whole one. A file's change is seen only by its size and modification time, so one that keeps both
+can give a report of part old rows and part new. Let a book's writer finish before you report on it.
