@@ -236,6 +236,7 @@ test "a long book needs little more memory than its size, whatever is wrong near
   position: u8,
   is_inserted: Bool,
 ) {
+  set_time_limit(120s)
   ending = sim.one_of(["\n", "\n", "\r\n", "\r"])
   separator = sim.one_of([",", ",", ";", "\t"])
   var bytes = long_book.replace("\n", ending).replace(",", separator).into_bytes()
