@@ -39,7 +39,7 @@ the book's order.
 | `--combined` | For `portfolios`: treat the whole book as one portfolio |
 
 The exit code is 1 for a bad book, 2 for a wrong command line or a file that can't be read or changes
-meanwhile, and 3 if output was lost. NOTES.md has the choices that an accountant should confirm, such
+meanwhile, and 3 if output was lost. NOTES.md has the other rules that an accountant should know, such
 as which days get the spare cents.
 
 ## Speed
