@@ -37,10 +37,19 @@ the book's order.
 | `--by day`, `month` or `range` | The period of a row. `portfolios` defaults to `month`, and `policies` to the whole `range` |
 | `--method running-total` or `day-by-day` | The fast method, which is the default, or the naive walk |
 | `--combined` | For `portfolios`: treat the whole book as one portfolio |
+| `--expect-rows N` | The number of policy rows. The header and blank lines don't count, and a row with a quoted line break counts once |
+| `--expect-cents N` | The sum of `premium_cents` over all rows, whatever the report's dates |
 
-The exit code is 1 for a bad book, 2 for a wrong command line or a file that can't be read or changes
-meanwhile, and 3 if output was lost. NOTES.md has the other rules that an accountant should know, such
-as which days get the spare cents.
+The last two are control totals, from the system that exported the book. **Without them, a book
+that's cut short can pass for a whole one.** If one differs, there's no report:
+
+    $ tmp/earn policies tmp/small.csv --from 2026-01-01 --to 2026-01-31 --expect-rows 3 --expect-cents 240100
+    earn: rows: expected 3, found 2
+    earn: premium_cents: expected 240100, found 120100
+
+The exit code is 1 for a bad book or a control total that differs, 2 for a wrong command line or a
+file that can't be read or changes meanwhile, and 3 if output was lost. NOTES.md has the other rules
+that an accountant should know, such as which days get the spare cents.
 
 ## Speed
 
@@ -82,6 +91,8 @@ A report reads its rows in batches, and each of these stages is proved:
   or one of the five comes twice. The scanner, which reads plain rows, takes only valid ones, skips
   none, and gives the premium and dates that their cells say. Given another row's cells, the program
   takes it just when it's valid, by the same rule.
+- **Control totals.** A batch adds just its rows and premiums to the totals, and those pass just when
+  they equal each total that was given.
 - **Grouping.** Each row of a batch goes into its own portfolio's list or tally just once, and that
   stays so when the cores' parts are joined. The portfolios are in order, and no name comes twice.
 - **Figures.** By either method, a portfolio's figures take in its list and all of its tallies, and
@@ -91,12 +102,13 @@ A report reads its rows in batches, and each of these stages is proved:
   those figures, byte for byte, each in its column and beside its period's dates.
 
 None of the arithmetic overflows: not in either method, a tally, a batch's figures or their digits.
-Nothing of a report is printed until the pass that checks the whole book has ended. Every read of a
-file of over 64 KB fails unless the file's size and modification time are still what they were.
+Nothing of a report is printed until the pass that checks the whole book has ended, and the totals
+have passed against those on the command line. Every read of a file of over 64 KB fails unless the file's size and modification time are still what they were.
 
 **Where the proofs stop.** What joins the stages is only tested, mostly against a plain reader and a
 model of the reports on generated books:
 - cutting a book into pieces and batches, so that each row is checked and reaches one core just once
+- that the totals which are compared take in each batch just once
 - that a bad row or a failed read, on any core, fails the whole report
 - splitting the header and rows with quotes into cells, choosing and copying a row's id or portfolio
   name, and which bad row is reported
@@ -109,5 +121,5 @@ there would stop the program. Each run of `bench` checks that the two methods ag
 that it times, and that their reports have the same checksum.
 
 **What can't be seen.** A book has no end mark, so one that's half written or cut short can pass for
-a whole one. A file's change is seen only by its size and modification time, so one that keeps both
+a whole one, unless its control totals are given. A file's change is seen only by its size and modification time, so one that keeps both
 can give a report of part old rows and part new. Let a book's writer finish before you report on it.

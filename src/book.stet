@@ -2,6 +2,7 @@
 import cores
 import csv
 import ./batch { Batch, Wanted, padding }
+import ./control { Expected, Totals }
 import ./rows { Columns, InvalidBook }
 import ./scan { Scanner }
 import ./source { Source }
@@ -15,12 +16,17 @@ const line_breaks = ascii_set("\r\n")
 pub type Book {
   source: read Source,
   pub readonly columns: Columns,
+  expected: Expected,
   header_lines: Int,
   cuts: List<Size>,
 }
 
 // Reads the header, and guesses that every line is a row, so that the rest can be cut anywhere.
-pub fn Book.new(source: Source, piece_bytes: Size = default_piece_bytes) -> Book {
+pub fn Book.new(
+  source: Source,
+  piece_bytes: Size = default_piece_bytes,
+  take expected: Expected = Expected {},
+) -> Book {
   require piece_bytes > 0
 
   header = read_header(source)
@@ -34,7 +40,7 @@ pub fn Book.new(source: Source, piece_bytes: Size = default_piece_bytes) -> Book
     fail invalid
   }
 
-  Book { source, columns, header_lines, cuts }
+  Book { source, columns, expected, header_lines, cuts }
 }
 
 // Returns the book's first row, and any blank lines before it.
@@ -158,8 +164,34 @@ fn Book.each_batch<E>(self, padded: [u8], wanted: Wanted, add: fn([u8], Batch) f
 }
 
 // Adds each batch to its core's copy of `empty`, with the number of its piece, and returns those
-// copies. It fails at the first bad row.
+// copies. It fails at the first bad row, or else if the book doesn't have the expected totals.
 pub fn Book.fold<T: Owned + Copy>(
+  edit self,
+  wanted: Wanted,
+  empty: T,
+  add: concurrent fn(edit T, Size, [u8], Batch),
+) -> List<T> {
+  claim if succeeds { Book.fold_rows returned _ }
+
+  // The totals need the premiums, and take time, so they're only added up when they're asked for.
+  has_totals = @expected.is_given()
+  needed = if has_totals and wanted is :nothing { Wanted.policies } else { wanted }
+  parts = @fold_rows(needed, (copy empty, Totals()), (edit part, piece, text, batch) => {
+    add(edit part.0, piece, text, batch)
+    if has_totals { part.1.add_batch(batch) }
+  })
+
+  var results = List<T>(), found = Totals()
+  for (own, totals) in take parts {
+    results.push(own)
+    found.add(totals)
+  }
+
+  @expected.check(found)
+  results
+}
+
+fn Book.fold_rows<T: Owned + Copy>(
   edit self,
   wanted: Wanted,
   empty: T,
@@ -209,7 +241,7 @@ fn Book.fold_as_cut<T: Owned + Copy>(
   totals
 }
 
-// Fails at the book's first bad row, if it has one.
+// Fails at the book's first bad row, or else if it doesn't have the expected totals.
 pub fn Book.check(edit self) {
   claim if succeeds { Book.fold returned _ }
 

@@ -1,5 +1,7 @@
+import big { Nat }
 import sim
 import tasks
+import ./control { WrongTotals }
 import ./plain { Row }
 import ./policy { Policy }
 
@@ -192,6 +194,52 @@ test "generated books are read or refused as the plain reader does" (size: u8, f
   for _ in 0..flaws % 3 { plain.damage(edit bytes) }
   trace(bytes.utf8_lossy())
   expect_plain_reading(bytes, sim.one_of([1 << 20, 200]))
+}
+
+// What's said of a book that's expected to have these totals.
+fn wrong_totals(
+  bytes: [u8],
+  wanted: Wanted,
+  piece_bytes: Size,
+  rows: Int,
+  cents: i128,
+) -> List<Text> {
+  in_memory = Source.memory(bytes)
+  expected = Expected { rows: Nat.parse_decimal("{rows}"), cents: Nat.parse_decimal("{cents}") }
+  var book = Book(in_memory, piece_bytes, expected)
+  _ = book.fold(wanted, (), (edit _, _, _, _) => {}) catch WrongTotals(e) { return e.messages }
+  []
+}
+
+test "a book passes with just the plain reader's totals, however it's cut" (size: u8) {
+  bytes = plain.any_book(size % 64)
+  premiums = plain.read(bytes).map(row => i128(row.policy.premium))
+  (count, cents) = (premiums.size, premiums.sum())
+  wanted = sim.one_of(Wanted.all)
+  piece_bytes = sim.one_of([1 << 20, 200, 7])
+  expect wrong_totals(bytes, wanted, piece_bytes, count, cents).is_empty()
+  expect wrong_totals(bytes, wanted, piece_bytes, count + 1, cents + 1) == [
+    "rows: expected {count + 1}, found {count}",
+    "premium_cents: expected {cents + 1}, found {cents}",
+  ]
+}
+
+test "cores that work at the same time count each row once, though the book is cut again" {
+  simulate(() => {
+    expect wrong_totals(awkward_book, :nothing, 20, 3, 112).is_empty()
+  })
+}
+
+test "no book that has lost a row or a digit passes for the whole one" {
+  text = "policy,effective,expiry,premium_cents\n"
+    + "a,2026-01-01,2027-01-01,120000\n\"b\nc\",2026-01-01,2027-01-01,0\nd,2026-01-01,2027-01-01,15"
+  for size in 0..text.size {
+    messages = wrong_totals(text[..size], :nothing, 40, 3, 120_015) catch InvalidBook(_) {
+      continue
+    }
+
+    expect not messages.is_empty()
+  }
 }
 
 test "a bad row is found in any batch of a piece" {

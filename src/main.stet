@@ -1,10 +1,12 @@
 // The command line of `earn`, and all of its input and output.
+import big { Nat }
 import cli
 import io
 import system
 import time { Date }
 import ./bench
 import ./book { Book }
+import ./control { Expected, WrongTotals }
 import ./generate
 import ./ledger
 import ./periods { Periods, Step }
@@ -25,6 +27,8 @@ data PolicyOptions {
   to: Date,                         // the last as-of date
   step: Step = :range,              // the period of a row
   method: Method = :running_total,  // both give the same figures
+  expect_rows: Nat?,                // refuse the book unless it has N policy rows
+  expect_cents: Nat?,               // refuse the book unless its premiums add up to N
 } where from <= to, "--from is after --to"
 
 data PortfolioOptions {
@@ -33,6 +37,8 @@ data PortfolioOptions {
   step: Step = :month,              // the period of a row
   method: Method = :running_total,  // both give the same figures
   combined: Bool,                   // treat the whole book as one portfolio
+  expect_rows: Nat?,                // refuse the book unless it has N policy rows
+  expect_cents: Nat?,               // refuse the book unless its premiums add up to N
 } where from <= to, "--from is after --to"
 
 data GenerateOptions {
@@ -51,11 +57,21 @@ BenchOptions is cli.Cli
 GenerateOptions is cli.Cli
 
 PortfolioOptions is cli.Cli {
-  from as "--from DATE", to as "--to DATE", step as "--by", method as "--method"
+  from as "--from DATE",
+  to as "--to DATE",
+  step as "--by",
+  method as "--method",
+  expect_rows as "--expect-rows N",
+  expect_cents as "--expect-cents N"
 }
 
 PolicyOptions is cli.Cli {
-  from as "--from DATE", to as "--to DATE", step as "--by", method as "--method"
+  from as "--from DATE",
+  to as "--to DATE",
+  step as "--by",
+  method as "--method",
+  expect_rows as "--expect-rows N",
+  expect_cents as "--expect-cents N"
 }
 
 // Fails if the output is lost, so that a report that was cut short never passes for a whole one.
@@ -65,12 +81,25 @@ fn print(bytes: [u8]) {
 
 type OutputLost { reason: io.Error }
 
+spec fn has_passed(rows: Nat?, cents: Nat?) -> Bool {
+  Expected.check(Expected { rows, cents }) returned _
+}
+
 fn run(command: Command) {
   // Nothing of a report is printed until every row of the book has been read and found valid.
   claim before print(_) {
     match command {
       :policies(_, _) => Book.check returned _
       :portfolios(_, _) => ledger.read_portfolios returned _
+      else => true
+    }
+  }
+
+  // Nor until the book's totals have passed the check against those on the command line.
+  claim before print(_) {
+    match command {
+      :policies(_, options) => has_passed(options.expect_rows, options.expect_cents)
+      :portfolios(_, options) => has_passed(options.expect_rows, options.expect_cents)
       else => true
     }
   }
@@ -83,14 +112,21 @@ fn run(command: Command) {
 
   match command {
     :policies(file, options) => {
+      expected = Expected { rows: options.expect_rows, cents: options.expect_cents }
       input = source.open(file.path())
       Report(Periods(options.from, options.to, options.step), options.method)
-        .write_policies(input, print)
+        .write_policies(input, print, expected: expected)
     }
     :portfolios(file, options) => {
       periods = Periods(options.from, options.to, options.step)
+      expected = Expected { rows: options.expect_rows, cents: options.expect_cents }
       input = source.open(file.path())
-      portfolios = ledger.read_portfolios(Book(input), periods, options.method, options.combined)
+      portfolios = ledger.read_portfolios(
+        Book(input, expected: expected),
+        periods,
+        options.method,
+        options.combined,
+      )
       Report(periods, options.method).write_portfolios(portfolios, print)
     }
     :generate(size, options) => generate.write_book(size, options.seed, print)
@@ -107,6 +143,10 @@ fn main() -> u8 {
   run(command) catch failure {
     return match failure {
       InvalidBook(e) => complain(1, "line {e.line}: {e.problem.message()}")
+      WrongTotals(e) => {
+        for message in e.messages { _ = complain(1, message) }
+        1
+      }
       io.Error(e) => complain(2, "{e}")
       OutputLost(e) => complain(3, "the output is incomplete: {e.reason}")
     }

@@ -139,6 +139,11 @@ fn expect_model_reports(book: [Drawn], request: Request) {
     expect run_command("portfolios {options}", input) == CommandResult { stdout: by_portfolio }
     expect run_command("portfolios {options} --combined", input)
       == CommandResult { stdout: combined }
+
+    totals = "--expect-rows {book.size} --expect-cents {book.sum(policy => i128(policy.premium))}"
+    expect run_command("policies {options} {totals}", input) == CommandResult { stdout: by_policy }
+    expect run_command("portfolios {options} {totals}", input)
+      == CommandResult { stdout: by_portfolio }
   })
 }
 
@@ -185,6 +190,82 @@ test "a bad row means no report at all" with scenarios {
       "policies - --from 2026-01-01 --to 2026-01-31",
       sample + "\nX,home,1,2026-01-01,2026-01-01",
     ) == refused(1, "line 5: expiry must be later than effective")
+  })
+}
+
+const january = "--from 2026-01-01 --to 2026-01-31"
+
+test "a book that's cut short is refused, with a line for each total that differs" with scenarios {
+  command = "{each("policies", "portfolios")} - {january}"
+  input = "policy,effective,expiry,premium_cents\n"
+    + "H-1,2026-01-01,2027-01-01,120000\nH-2,2026-01-01,2027-01-01,120"
+  rows = refused(1, "rows: expected 3, found 2")
+  cents = refused(1, "premium_cents: expected 240000, found 120120")
+  with_tool(() => {
+    expect run_command("{command} --expect-rows 3", input) == rows
+    expect run_command("{command} --expect-rows 2 --expect-cents 240000", input) == cents
+    expect run_command("{command} --expect-cents 240000 --expect-rows 3", input)
+      == CommandResult { exit_code: 1, stderr: rows.stderr + cents.stderr }
+
+    expect run_command(command, input).exit_code == 0
+  })
+}
+
+test "totals leave out blank lines, take in every date, and may pass any premium" with scenarios {
+  input = "policy,portfolio,premium_cents,effective,expiry\n"
+    + "\"M\n1\",marine,9223372036854775807,2026-01-31,2026-02-02\n\n"
+    + "M-2,marine,9223372036854775807,2030-01-01,2030-01-02\nA-3,auto,100,2026-01-30,2026-02-02"
+  command = "portfolios - {january}"
+  with_tool(() => {
+    expect run_command("{command} --expect-rows 3 --expect-cents 18446744073709551714", input)
+      == printed([
+        "portfolio,{columns}",
+        "auto,2026-01-01,2026-01-31,100,67,67,33",
+        "marine,2026-01-01,2026-01-31,18446744073709551614,4611686018427387904,"
+          + "4611686018427387904,13835058055282163710",
+      ])
+
+    // The first is right in its low 64 bits, and the second in its low 128.
+    for cents in ["98", "340282366920938463481821351505477763170"] {
+      expect run_command("{command} --expect-cents {cents}", input)
+        == refused(1, "premium_cents: expected {cents}, found 18446744073709551714")
+    }
+
+    expect run_command("{command} --expect-rows 4", input)
+      == refused(1, "rows: expected 4, found 3")
+  })
+}
+
+test "a book with no policies has totals of 0" with scenarios {
+  name = each("policies", "portfolios")
+  input = "policy,premium_cents,effective,expiry\n"
+  with_tool(() => {
+    expect run_command("{name} - {january} --expect-rows 0 --expect-cents 0", input).exit_code == 0
+    expect run_command("{name} - {january} --expect-rows 1", input)
+      == refused(1, "rows: expected 1, found 0")
+    expect run_command("{name} book.csv {january} --expect-cents 0")
+      == refused(1, "premium_cents: expected 0, found 125100")
+  })
+}
+
+test "a bad book is reported in place of its totals" with scenarios {
+  command = "{each("policies", "portfolios")} - {january} --expect-rows 5 --expect-cents 1"
+  input = "policy,premium_cents,effective,expiry\n"
+    + "H-1,120000,2026-01-01,2027-01-01\nH-2,120000,2026-01-01,2027-0"
+  with_tool(() => {
+    expect run_command(command, input)
+      == refused(1, "line 3: expiry must be a real date, written as YYYY-MM-DD")
+  })
+}
+
+test "a control total is a whole number, 0 or more" with scenarios {
+  command = "{each("policies", "portfolios")} book.csv {january}"
+  option = each("--expect-rows", "--expect-cents")
+  with_tool(() => {
+    for value in ["12.50", "-1", "", "1e3", "1,000", "0x3", "three"] {
+      result = run_command("{command} {option}={value}")
+      expect result.exit_code == 2 and result.stdout == "" and result.stderr.contains(option)
+    }
   })
 }
 

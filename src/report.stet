@@ -3,6 +3,7 @@ import parallel
 import time { Date }
 import ./batch { Batch }
 import ./book { Book }
+import ./control { Expected }
 import ./model
 import ./page { Page, PeriodCells }
 import ./periods { Periods }
@@ -47,15 +48,16 @@ const policies_piece_bytes = 1 << 19
 const min_piece_bytes = 1 << 10
 
 // Writes a row for each policy and period, in the book's order. The book is read twice, so that
-// nothing is written if it has a bad row.
+// nothing is written if it has a bad row or the wrong totals.
 pub fn Report.write_policies<E: Copy>(
   self,
   source: Source,
   write: concurrent fn([u8]) fails E,
   piece_bytes: Size = policies_piece_bytes,
+  expected: Expected = Expected {},
 ) {
   var policies =
-    Book(source, max(piece_bytes / @period_cells.size, min(piece_bytes, min_piece_bytes)))
+    Book(source, max(piece_bytes / @period_cells.size, min(piece_bytes, min_piece_bytes)), expected)
   policies.check()
   write("policy,{figure_columns}\n")
   with Turn = turns.Counter() {

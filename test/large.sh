@@ -31,6 +31,20 @@ written=$(total 3 book.csv)
 [ "$(total 5 months.csv)" = "$written" ]
 [ "$(tail -n 1 months.csv)" = "all,9999-12-01,9999-12-31,$written,0,$written,0" ]
 
+# The right control totals change nothing, and a book that has lost its last row gets no report.
+totals="--expect-rows 2000000 --expect-cents $written"
+head -n 2000000 book.csv > cut.csv
+printf 'earn: rows: expected 2000000, found 1999999\nearn: premium_cents: expected %s, found %s\n' \
+  "$written" "$(total 3 cut.csv)" > expected
+for command in policies portfolios; do
+  report $command book.csv $totals | cmp - $command.csv
+  code=0
+  report $command cut.csv $totals > out 2> err || code=$?
+  [ "$code" = 1 ]
+  [ ! -s out ]
+  cmp err expected
+done
+
 # With this many rows for each policy, a batch holds only a few of them.
 "$PROGRAM" generate 20 | "$PROGRAM" policies - --from 2000-01-01 --to 2199-12-31 --by day |
   cut -d, -f1 | uniq -c | awk 'NR > 1 && $1 == 73049 && $2 == "P" NR - 1' > complete

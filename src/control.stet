@@ -1,0 +1,50 @@
+// Control totals, which show whether a book is all that the system that exported it meant it to be.
+import big { Nat }
+import ./batch { Batch }
+import ./model
+
+// What the user says a book adds up to. A total that's none isn't checked.
+pub data Expected { rows: Nat? = none, cents: Nat? = none }
+
+pub fn Expected.is_given(self) -> Bool { @rows is not none or @cents is not none }
+
+// What some rows do add up to.
+pub type Totals { pub readonly rows: Size = 0, pub readonly cents: i128 = 0 }
+  claim 0 <= @cents <= @rows * Int.max_value()
+
+pub fn Totals.new() -> Totals { Totals {} }
+
+pub fn Totals.add_batch(edit self, batch: Batch) {
+  claim @rows == old @rows + batch.size
+  claim @cents == old @cents + model.total_written(batch.policies())
+
+  @cents += batch.premiums[..batch.size].sum(premium => i128(premium))
+  @rows += batch.size
+}
+
+pub fn Totals.add(edit self, other: Totals) {
+  claim @rows == old @rows + other.rows and @cents == old @cents + other.cents
+
+  @rows += other.rows
+  @cents += other.cents
+}
+
+// It has a message for each total that differs.
+pub data WrongTotals { messages: List<Text> }
+
+pub fn Expected.check(self, found: Totals) {
+  claim succeeds
+    == ((if @rows is some(rows) { rows.value() == found.rows })
+      and (if @cents is some(cents) { cents.value() == found.cents }))
+
+  var messages = List<Text>()
+  if difference("rows", @rows, found.rows) is some(message) { messages.push(message) }
+  if difference("premium_cents", @cents, found.cents) is some(message) { messages.push(message) }
+  if not messages.is_empty() { fail WrongTotals { messages } }
+}
+
+fn difference(name: Str, expected: Nat?, found: i128) -> Text? {
+  total = try expected
+  if total.to_integer().to_i128() == found { return none }
+  "{name}: expected {total}, found {found}"
+}
