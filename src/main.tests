@@ -13,6 +13,8 @@ const sample = """
 
 const columns = "from,to,written_cents,earned_cents,earned_to_date_cents,unearned_cents"
 
+const january = "--from 2026-01-01 --to 2026-01-31"
+
 fn with_tool(scene: fn()) {
   scenarios.run(main, autostart: false, files: [("book.csv", sample)], scene)
 }
@@ -70,6 +72,40 @@ test "a whole book earns all of its premium in the end" with scenarios {
     expect run_command(
       "portfolios book.csv --from 2026-01-01 --to 2026-12-31 --by range --combined"
     ) == printed(["portfolio,{columns}", "all,2026-01-01,2026-12-31,125100,125100,125100,0"])
+  })
+}
+
+test "a column headed Portfolio gives the portfolios" with scenarios {
+  input = "policy,Portfolio,premium_cents,effective,expiry\n"
+    + "H-1,home,120000,2026-01-01,2027-01-01\nA-2,auto,100,2026-01-30,2026-02-02\n"
+    + "H-3,Home,31,2026-01-01,2026-02-01\n"
+  with_tool(() => {
+    expect run_command("portfolios - {january}", input) == printed([
+      "portfolio,{columns}",
+      "Home,2026-01-01,2026-01-31,31,31,31,0",
+      "auto,2026-01-01,2026-01-31,100,67,67,33",
+      "home,2026-01-01,2026-01-31,120000,10199,10199,109801",
+    ])
+  })
+}
+
+test "headings may have capitals and spaces, but ids keep theirs" with scenarios {
+  input = "POLICY, Premium_Cents ,\"Effective\",expiry ,policy id\n"
+    + " A-2,100,2026-01-30,2026-02-02,x\n".repeat(2)
+  options = "--expect-rows 2 --expect-cents 200 --method day-by-day"
+  row = " A-2,2026-01-01,2026-01-31,100,67,67,33"
+  with_tool(() => {
+    expect run_command("policies - {january} {options}", input)
+      == printed(["policy,{columns}", "{row}", "{row}"])
+  })
+}
+
+test "portfolio and Portfolio in one header are a repeat" with scenarios {
+  input = "policy,portfolio,Portfolio,premium_cents,effective,expiry\n"
+    + "H-1,home,auto,120000,2026-01-01,2027-01-01\n"
+  with_tool(() => {
+    expect run_command("portfolios - {january}", input)
+      == refused(1, "line 1: the header has more than one column named portfolio")
   })
 }
 
@@ -192,8 +228,6 @@ test "a bad row means no report at all" with scenarios {
     ) == refused(1, "line 5: expiry must be later than effective")
   })
 }
-
-const january = "--from 2026-01-01 --to 2026-01-31"
 
 test "a book that's cut short is refused, with a line for each total that differs" with scenarios {
   command = "{each("policies", "portfolios")} - {january}"
