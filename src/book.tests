@@ -82,6 +82,48 @@ test "other columns change nothing, whatever they're called and wherever they ar
   ]
 }
 
+const column_names: List<Text> = ["policy", "premium_cents", "effective", "expiry", "portfolio"]
+
+// A heading for this column, with any capitals, spaces around it and quotes.
+fn any_heading(name: Str) -> Text {
+  var heading = " ".repeat(Sim.below(3))
+  for byte in name.bytes {
+    heading.push_char(Char(sim.one_of([byte, byte.upper_ascii()])))
+  }
+
+  heading.add(" ".repeat(Sim.below(3)))
+  if Sim.below(4) == 1 { "\"{heading}\"" } else { heading }
+}
+
+test "a column is read however its heading is written, and can't come twice" (swaps: [u8; 5]) {
+  var headings = column_names.map(name => any_heading(name))
+  var cells: List<Text> = [" A ", "100", "1970-01-01", "1970-01-04", " Home "]
+  for at, other in swaps {
+    headings.swap(at, other % 5)
+    cells.swap(at, other % 5)
+  }
+
+  start = sim.one_of(["", "\u{feff}"]) + headings.join(",")
+  expect parse("{start}\r\n{cells.join(",")}") == [
+    Row {
+      id: " A ",
+      portfolio: " Home ",
+      policy: Policy { premium: 100, effective: 0, expiry: 3 },
+    },
+  ]
+
+  name = sim.one_of(column_names)
+  expect refusal("{start},{any_heading(name)}")
+    == "1: the header has more than one column named {name}"
+}
+
+test "a heading that differs in any other way is another column's" {
+  other = each("port folio", "portfolios", "\tportfolio", "portfolio\u{a0}", "PORTFOLİO", " ")
+  expect parse("{other},{header}home,a,1,1970-01-01,1970-01-02")[0].portfolio == "all"
+  expect refusal("policy,premium\u{7f}cents,effective,expiry")
+    == "1: the header has no column named premium_cents"
+}
+
 test "a book needs no portfolio column, and no policies" {
   expect parse(header + "a,1,1970-01-01,1970-01-02\n").map(entry => entry.portfolio) == ["all"]
   expect parse(header).is_empty()
