@@ -24,9 +24,12 @@ None.
 - A book's last line needs no line ending.
 - A control total is written in digits alone, with no sign or separator. One that's larger than any
   book's is still a total that differs, and not a wrong command line, up to 5,000 digits.
-- Columns that are ignored may share a name.
+- Only ASCII capitals and plain spaces are overlooked in a column's name, and not tabs or no-break
+  spaces. Messages and reports give the name in lower case.
+- `portfolio` and `Portfolio` in one header are refused as a repeat, and so on for the other four.
+  Columns that are ignored may share a name.
 - Portfolio names are compared and sorted byte by byte, so `Home` and `home` are two portfolios.
-- Cells aren't trimmed, and blank lines are skipped. Only one bad row is reported.
+- A row's cells aren't trimmed, and blank lines are skipped. Only one bad row is reported.
 - Text that isn't UTF-8 is reported before any other problem. Otherwise it's the first bad row.
 - If a file of over 64 KB is written to or touched while a report is reading it, even to append
   rows, the exit code is 2, and whatever has been printed is no report. A smaller one is read again.

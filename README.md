@@ -14,8 +14,9 @@ Largest-remainder rounding splits each premium across its days: 100 cents over t
 ## Books and reports
 
 A book is a CSV file, or `-` for standard input. Its columns may be in any order, and others are
-ignored. Without a `portfolio` column, every policy is in the portfolio `all`. A policy earns from
-its effective date through the day before its expiry date.
+ignored. A column's name may have capitals, and spaces before or after it. Without a `portfolio`
+column, every policy is in the portfolio `all`. A policy earns from its effective date through the
+day before its expiry date.
 
     $ cat tmp/small.csv
     policy,portfolio,premium_cents,effective,expiry
@@ -110,6 +111,7 @@ model of the reports on generated books:
 - cutting a book into pieces and batches, so that each row is checked and reaches one core just once
 - that the totals which are compared take in each batch just once
 - that a bad row or a failed read, on any core, fails the whole report
+- that a column's name is matched whatever its capitals and the spaces around it
 - splitting the header and rows with quotes into cells, choosing and copying a row's id or portfolio
   name, and which bad row is reported
 - naming the portfolio `all`, and writing the headings and then each page once and in order

@@ -42,50 +42,61 @@ pub data Columns {
   expiry: Size,
 } where max(max(id, portfolio else 0), max(premium, max(effective, expiry))) < count
 
-pub fn Columns.new(names: [Text]) -> Columns {
+pub fn Columns.new(headings: [Text]) -> Columns {
   // No field could be taken from either of two columns, and any other names don't matter.
   claim succeeds
-    == (["policy", "premium_cents", "effective", "expiry"].all(name => names.has(name))
+    == (["policy", "premium_cents", "effective", "expiry"].all(name => has_column(headings, name))
       and ["policy", "portfolio", "premium_cents", "effective", "expiry"].all(
-        name => not is_repeated(names, name)
+        name => not is_repeated(headings, name)
       ))
 
   claim if succeeds {
-    result.count == names.size
-      and names[result.id] == "policy"
-      and names[result.premium] == "premium_cents"
-      and names[result.effective] == "effective"
-      and names[result.expiry] == "expiry"
+    result.count == headings.size
+      and is_named(headings[result.id], "policy")
+      and is_named(headings[result.premium], "premium_cents")
+      and is_named(headings[result.effective], "effective")
+      and is_named(headings[result.expiry], "expiry")
       and (if result.portfolio is some(at) {
-        names[at] == "portfolio"
+        is_named(headings[at], "portfolio")
       } else {
-        not names.has("portfolio")
+        not has_column(headings, "portfolio")
       })
   }
 
   Columns {
-    count: names.size,
-    id: required_column(names, "policy"),
-    portfolio: find_column(names, "portfolio"),
-    premium: required_column(names, "premium_cents"),
-    effective: required_column(names, "effective"),
-    expiry: required_column(names, "expiry"),
+    count: headings.size,
+    id: required_column(headings, "policy"),
+    portfolio: find_column(headings, "portfolio"),
+    premium: required_column(headings, "premium_cents"),
+    effective: required_column(headings, "effective"),
+    expiry: required_column(headings, "expiry"),
   }
 }
 
-spec fn is_repeated(names: [Text], name: Str) -> Bool {
-  any j in 0..names.size {
-    any i in 0..j { names[i] == name and names[j] == name }
+fn is_named(heading: Str, name: Str) -> Bool {
+  heading.trim_chars(" ").bytes.equals_no_case_ascii(name)
+}
+
+spec fn has_column(headings: [Text], name: Str) -> Bool {
+  headings.any(heading => is_named(heading, name))
+}
+
+spec fn is_repeated(headings: [Text], name: Str) -> Bool {
+  any j in 0..headings.size {
+    any i in 0..j { is_named(headings[i], name) and is_named(headings[j], name) }
   }
 }
 
-fn required_column(names: [Text], name: Str) -> Size {
-  find_column(names, name) else fail Problem.missing_column(name)
+fn required_column(headings: [Text], name: Str) -> Size {
+  find_column(headings, name) else fail Problem.missing_column(name)
 }
 
-fn find_column(names: [Text], name: Str) -> Size? {
-  at = try names.find_where(each => each == name)
-  if names.find_last_where(each => each == name) != at { fail Problem.repeated_column(name) }
+fn find_column(headings: [Text], name: Str) -> Size? {
+  at = try headings.find_where(each => is_named(each, name))
+  if headings.find_last_where(each => is_named(each, name)) != at {
+    fail Problem.repeated_column(name)
+  }
+
   at
 }
 
