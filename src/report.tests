@@ -133,6 +133,45 @@ test "a row that goes bad after the check fails the report, even if the file loo
   expect io.stat("book.csv") == opened
 }
 
+// Overwrites the book in place with one of the same size, and puts its modification time back.
+fn overwrite_unseen(bytes: [u8]) {
+  before = io.stat("book.csv") else panic("it has been saved")
+  make_change((0, bytes))
+  file_details.set_times("book.csv", before.modified, before.modified)
+  expect io.stat("book.csv") == before
+}
+
+fn even_book(header: Str, premium: Int) -> Text {
+  "{header},premium_cents,effective,expiry\n" + "p,h,{premium},2026-01-01,2027-01-01\n".repeat(2200)
+}
+
+test "policies fails if the rows change once it has begun to print, though the file looks the same"
+    with Fs, Disk, FileInfo, FileControl = FakeDisk.new() {
+  first = even_book("policy,portfolio", 10_000)
+  io.save("book.csv", first)
+  input = source.open("book.csv")
+  with Printer = Paper {} {
+    expect Report(spring, :running_total).write_policies(input, more => {
+      if more.starts_with("p,") { overwrite_unseen(even_book("policy,portfolio", 20_000)) }
+      Printer.print(more)
+    }, piece_bytes: 3000) fails io.Error { reason: :changed, .. }
+
+    expect plain_policies_report(spring, first).starts_with(Printer.contents())
+  }
+}
+
+test "portfolios fails if new rows come under the old header, though the file looks the same"
+    with Fs, Disk, FileInfo, FileControl = FakeDisk.new() {
+  io.save("book.csv", even_book("policy,portfolio", 10_000))
+  input = source.open("book.csv")
+  begun = Book(input)
+  overwrite_unseen(even_book("portfolio,policy", 20_000))
+  expect ledger.read_portfolios(begun, spring, :running_total, false) fails io.Error {
+    reason: :changed,
+    ..,
+  }
+}
+
 test "a file that's replaced by a new one of the same name gives the report of the old"
     with Fs, Disk, FileInfo, FileControl = FakeDisk.new() {
   input = open_changing_book()

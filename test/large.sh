@@ -85,6 +85,28 @@ head -n 1000001 book.csv > live.csv
 grep -q 'changed' err
 head -c "$(wc -c < out)" policies.csv | cmp - out
 
+# The same goes for a book of the same size, whose modification time is then put back.
+even_book() {
+  echo policy,premium_cents,effective,expiry
+  yes "P,$1,2026-01-01,2027-01-01" | head -n 500000
+}
+
+even_book 10000 > live.csv
+even_book 20000 > other.csv
+touch -r other.csv live.csv
+report policies live.csv > expected
+{ export STET_CORES=4; code=0; report policies live.csv 2> err || code=$?; echo $code > code; } | {
+  read -r header
+  sleep 1  # By now every core is waiting for the pipe, so none sees the time before it's put back.
+  cat other.csv 1<> live.csv
+  touch -r other.csv live.csv
+  echo "$header"
+  cat
+} > out
+[ "$(cat code)" = 2 ]
+grep -q 'changed' err
+head -c "$(wc -c < out)" expected | cmp - out
+
 # A bad row at the very end is found before anything is printed.
 echo 'X,auto,-1,2026-01-01,2027-01-01' >> book.csv
 code=0
