@@ -1,0 +1,198 @@
+// These tests overwrite a book's file at some moment while it's read, keeping its size and time.
+import big { Nat }
+import sim
+import system { Disk, FakeDisk, OpenFile }
+import time { Date }
+import ./book { Book }
+import ./control { Expected, WrongTotals }
+import ./ledger
+import ./periods { Periods }
+import ./plain
+import ./report { Report }
+import ./rows { InvalidBook }
+
+with Fs, Disk, FileInfo, FileControl = FakeDisk.new()
+
+type Countdown { bytes_left: Int }
+
+// Returns how many of this read's bytes come before the overwrite.
+fn Countdown.count(edit self, size: Int) -> Int {
+  unchanged = min(size, @bytes_left)
+  @bytes_left -= unchanged
+  unchanged
+}
+
+locked port Reads = Countdown { count }
+
+// Once the countdown has ended, even in the middle of a read, the file has these bytes.
+type Overwriter { later: List<u8> }
+
+fn Overwriter.overwrite(self, at: Int, edit bytes: [u8]) {
+  unchanged = Reads.count(bytes.size)
+  bytes[unchanged..].copy_from(@later[at + unchanged..at + bytes.size])
+}
+
+Overwriter is Disk {
+  fn read_at(self, file: OpenFile, at: Int, edit into: [u8]) -> Disk.read_at {
+    answer = Disk.read_at(file, at, edit into)
+    if answer is :ok(size) { @overwrite(at, edit into[..size]) }
+    answer
+  }
+
+  fn read_at_yielding(self, file: OpenFile, at: Int, edit into: [u8]) -> Disk.read_at_yielding {
+    answer = Disk.read_at_yielding(file, at, edit into)
+    if answer is :ok(size) { @overwrite(at, edit into[..size]) }
+    answer
+  }
+
+  forward open, open_like, open_to_change, open_above, save_target, draft, draft_in_turn, draft_like
+  forward create_to_replace, publish, copy_range, write_at, sync, sync_yielding
+  forward resize, reserve, truncate_and_reopen, size, stat_file, lock, is_locked, sync_parent
+  forward unlink, keep_open, free_space, close, real_path
+}
+
+type Paper { bytes: List<u8> = [] }
+
+fn Paper.print(edit self, more: [u8]) { @bytes.extend(more) }
+
+fn Paper.contents(self) -> Text { @bytes.utf8_lossy() }
+
+locked port Printer = Paper { print, contents }
+
+type Command = policies | portfolios
+data Request { command: Command, piece_bytes: Size, expected: Expected = Expected {} }
+
+type Ending = reported | refused(Text) | changed
+data Outcome { ending: Ending, printed: Text }
+
+const march =
+  Periods(Date { year: 2026, month: 3, day: 1 }, Date { year: 2026, month: 3, day: 31 }, :range)
+
+fn write_report(request: Request, input: Source) {
+  report = Report(march, :running_total)
+  match request.command {
+    :policies => report.write_policies(
+      input,
+      more => Printer.print(more),
+      request.piece_bytes,
+      request.expected,
+    )
+    :portfolios => {
+      begun = Book(input, request.piece_bytes, request.expected)
+      portfolios = ledger.read_portfolios(begun, march, :running_total, false)
+      report.write_portfolios(portfolios, more => Printer.print(more))
+    }
+  }
+}
+
+fn outcome_of(request: Request, open_book: fn() -> Source fails io.Error) -> Outcome {
+  with Printer = Paper {} {
+    ending = {
+      write_report(request, open_book())
+      Ending.reported
+    } catch failure {
+      match failure {
+        InvalidBook(e) => :refused("{e.line}: {e.problem.message()}")
+        WrongTotals(e) => :refused(e.messages.join("\n"))
+        io.Error(e) => if e.reason is :changed { :changed } else { fail e }
+      }
+    }
+
+    Outcome { ending, printed: Printer.contents() }
+  }
+}
+
+// A small file is held in memory, unless it's opened as a large one would be.
+fn open_book(is_held: Bool) -> Source {
+  if is_held { return open("book.csv") }
+  file = io.open("book.csv")
+  opened = file.stat()
+  :file(file, opened)
+}
+
+// Whatever is printed or refused is just what one version gives. Returns what was found.
+fn expect_one_version(
+  request: Request,
+  first: [u8],
+  later: [u8],
+  moment: Int,
+  is_held: Bool,
+) -> Outcome {
+  require first.size == later.size
+
+  versions = [outcome_of(request, () => :memory(first)), outcome_of(request, () => :memory(later))]
+  Fs.files["book.csv"] = first
+  found = with Reads = Countdown { bytes_left: moment }, Disk = Overwriter { later } {
+    outcome_of(request, () => open_book(is_held))
+  }
+
+  if moment == 0 { expect found == versions[1] }
+  if found.ending is :changed {
+    expect first != later
+    expect versions.any(version => version.printed.starts_with(found.printed))
+  } else {
+    expect versions.has(found)
+  }
+
+  found
+}
+
+const first_book = "policy,portfolio,premium_cents,effective,expiry\n"
+  + "a,home,10000,2026-01-01,2027-01-01\n".repeat(3)
+
+// The premiums differ, or the columns, or where the rows end and whether they're in quotes.
+const later_books: List<Text> = [
+  first_book.replace("10000", "20000"),
+  first_book.replace("policy,portfolio", "portfolio,policy").replace("10000", "20000"),
+  first_book
+    .replace("policy,portfolio,premium_cents", "premium_cents,policy,portfolio")
+    .replace("a,home,10000", "20000,a,home"),
+  "policy,portfolio,premium_cents,effective,expiry\n"
+    + "\"b\n{"x".repeat(37)}\",auto,7,2026-01-01,2027-01-01\nc,auto,7000,2026-01-01,2027-01-01\n",
+]
+
+test "a report is of one version, after whichever byte the file is overwritten" {
+  later = each(later_books)
+  request = Request { command: each(Command.all), piece_bytes: 40 }
+  is_held = each(false, true)
+  for moment in 0..5 * first_book.size {
+    _ = expect_one_version(request, first_book, later, moment, is_held)
+  }
+
+  expect expect_one_version(request, first_book, later, 1 << 20, is_held)
+    == outcome_of(request, () => :memory(first_book.bytes))
+}
+
+test "totals that are said to differ are those of one version" {
+  expected = Expected { cents: Nat.from_u64(each(30_000, 40_000)) }
+  request = Request { command: each(Command.all), piece_bytes: 40, expected }
+  for moment in 0..5 * first_book.size {
+    _ = expect_one_version(request, first_book, later_books[0], moment, is_held: false)
+  }
+}
+
+test "cores that read at the same time give a report of one version" {
+  request = Request { command: each(Command.all), piece_bytes: 40 }
+  moment = each(250, 400, 600)
+  simulate(only: [], () => {
+    _ = expect_one_version(request, first_book, later_books[0], moment, is_held: false)
+  })
+}
+
+fn any_version(size: Int) -> List<u8> {
+  var bytes = plain.any_book(size)
+  if Sim.below(4) == 1 { plain.damage(edit bytes) }
+  bytes
+}
+
+test "any book that's overwritten by any other gives the outcome of one, or fails as changed" (
+  size: u8,
+  command: Command,
+) {
+  var first = any_version(size % 16), later = any_version(size % 16)
+  first.grow_to(later.size, '\n')
+  later.grow_to(first.size, '\n')
+  request = Request { command, piece_bytes: sim.one_of([1 << 20, 200, 30]) }
+  moment = Sim.below(first.size * sim.one_of([2, 4, 20]))
+  _ = expect_one_version(request, first, later, moment, is_held: Sim.below(4) == 1)
+}
