@@ -1,7 +1,10 @@
 # Notes
 
 ## Open questions about the spec
-None.
+1. **Should a file on standard input be refused if it can only be read once?** `< book.csv` is read
+   twice like any file. But if some of it has been read already, or it's open for writing too
+   (`<> book.csv`), the program gets only a stream, as from a pipe. Here that's accepted, as before,
+   so rule 7 can't be kept for it.
 
 ## Rules that must always hold
 1. A policy's daily amounts add up to exactly its written premium.
@@ -11,7 +14,9 @@ None.
 5. A portfolio's figures are the sums of its policies' figures, and earned plus unearned is always
    the written premium.
 6. A book with a bad row gives no report at all, so no policy is ever silently left out.
-7. A report never mixes two versions of a book's file that differ in size or modification time.
+7. A report that exits with 0 never mixes two versions of a book's file, whatever its size and time
+   say. A change that's undone during the run, or an overwrite that stays paused throughout it,
+   needn't be seen.
 8. When control totals are given, a report is printed only if its book has exactly those totals.
 
 ## Other rules
@@ -32,8 +37,11 @@ None.
 - A row's cells aren't trimmed, and blank lines are skipped. Only one bad row is reported.
 - Text that isn't UTF-8 is reported before any other problem. Otherwise it's the first bad row.
 - If a file of over 64 KB is written to or touched while a report is reading it, even to append
-  rows, the exit code is 2, and whatever has been printed is no report. A smaller one is read again.
-  Renaming a new file over it is harmless, and gives the report of the old one.
+  rows, the exit code is 2, and whatever has been printed is no report. But a write that keeps the
+  size and time, and comes before a part is first read or after it's last read, may pass: the report
+  is then of one version. A smaller file is read again, up to four times, until two reads agree.
+- A bad row or a total that differs is also of one version of the file, or else the exit code is 2.
+- Renaming a new file over the book is harmless, and gives the report of the old one.
 - A report keeps the rows in which nothing is earned.
 - Generated policies start in 2025 or 2026, cost $50 to $5,000, and mostly run for a year or half of
   one. `bench` times the close of December 2026.

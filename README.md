@@ -63,16 +63,18 @@ whole close, from CSV to both reports, on all cores. On a four-core machine:
 | Roll-up | 15 ns a policy, 0.15 s | 550 ns a policy, 5.5 s |
 | Close | 19 ns a policy, 0.19 s | 510 ns a policy, 5.1 s |
 
-From a cached file of 40 million policies (1.8 GB) in 5 to 300 portfolios, to a file:
+From a cached file of 40 million policies (1.8 GB) in 5 to 300 portfolios, to a file, on a busy
+four-core machine:
 
 | Report | Time | Memory |
 |-|-:|-:|
-| `portfolios`, by month for a year | 0.2 to 0.3 s | 4 to 9 MB |
-| `policies`, for a month | 0.6 to 0.8 s, most of it in writing 2.1 GB | 7 MB |
+| `portfolios`, by month for a year | 0.6 to 0.7 s, a quarter of it in reading the file again | 6 to 10 MB |
+| `policies`, for a month | 1.5 to 1.9 s, with 2.1 GB to write | 8 MB |
 
 A file is read a piece at a time on all cores. `portfolios` adds each policy to its portfolio's
 running totals and drops it, though with thousands of portfolios or centuries of dates it keeps the
-policies of the smaller ones. `policies` reads the file twice, first to check it and then to print it.
+policies of the smaller ones. It then reads the file again, to see that it hasn't changed. `policies`
+reads the file first to check it and then to print it, and with control totals once more in between.
 Rows with quotes or blank lines among them are read several times as slowly as plain ones. A book
 that comes through a pipe is held in memory, and `portfolios --method day-by-day` keeps every policy.
 A bad book with a stray quote, or with no line feeds, can take its own size in memory to refuse.
@@ -104,12 +106,15 @@ A report reads its rows in batches, and each of these stages is proved:
 
 None of the arithmetic overflows: not in either method, a tally, a batch's figures or their digits.
 Nothing of a report is printed until the pass that checks the whole book has ended, and the totals
-have passed against those on the command line. Every read of a file of over 64 KB fails unless the file's size and modification time are still what they were.
+have passed against those on the command line. Every read of a file of over 64 KB fails unless the
+file's size and modification time are still what they were, and `portfolios` prints nothing of one
+until a second pass, which began after the first had ended, has succeeded.
 
 **Where the proofs stop.** What joins the stages is only tested, mostly against a plain reader and a
 model of the reports on generated books:
 - cutting a book into pieces and batches, so that each row is checked and reaches one core just once
 - that the totals which are compared take in each batch just once
+- that reading a file again, and comparing, finds any overwrite that would mix two versions
 - that a bad row or a failed read, on any core, fails the whole report
 - that a column's name is matched whatever its capitals and the spaces around it
 - splitting the header and rows with quotes into cells, choosing and copying a row's id or portfolio
@@ -123,5 +128,11 @@ there would stop the program. Each run of `bench` checks that the two methods ag
 that it times, and that their reports have the same checksum.
 
 **What can't be seen.** A book has no end mark, so one that's half written or cut short can pass for
-a whole one, unless its control totals are given. A file's change is seen only by its size and modification time, so one that keeps both
-can give a report of part old rows and part new. Let a book's writer finish before you report on it.
+a whole one, unless its control totals are given.
+
+A report is of the file as it stood at one moment, or else it exits with 2, whatever the file's size
+and time say. That's found by reading it twice and comparing 64-bit checksums, which stop accidents
+but not forgeries. So a change that's undone during the run may not be seen, and nor may an overwrite
+that stays paused throughout it: let a book's writer finish before you report on it. A pipe can only
+be read once, so a change behind it isn't seen. The same goes for a file on standard input that has
+been partly read already, or is open for writing too.

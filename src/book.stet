@@ -1,4 +1,8 @@
 // Reads a book of policies from CSV, a piece at a time on all cores.
+//
+// A file can be overwritten without a change to its size or time. So before a book is reported or
+// refused, it's read again and compared by checksums. If a pass that began after the first had
+// ended finds the same bytes, they're what the file held in between, unless a change was undone.
 import cores
 import csv
 import ./batch { Batch, Wanted, padding }
@@ -12,13 +16,17 @@ const default_piece_bytes = 1 << 18
 
 const line_breaks = ascii_set("\r\n")
 
+// The first row, and any blank lines before it.
+data Header { lines: Int, checksum: u64 }
+
 // Piece number n has the lines that start in `cuts[n]..cuts[n + 1]`. The header is in none of them.
 pub type Book {
   source: read Source,
   pub readonly columns: Columns,
   expected: Expected,
-  header_lines: Int,
+  header: Header,
   cuts: List<Size>,
+  checksums: List<u64> = [],  // each piece's, once all of them have been found valid
 }
 
 // Reads the header, and guesses that every line is a row, so that the rest can be cut anywhere.
@@ -29,18 +37,23 @@ pub fn Book.new(
 ) -> Book {
   require piece_bytes > 0
 
-  header = read_header(source)
-  pieces = (source.size() - header.size).ceil_div(piece_bytes)
-  cuts = List.filled_by(pieces + 1, n => Size(min(header.size + n * piece_bytes, source.size())))
-  header_lines = rows.valid_lines(header)
-  text = header.utf8() else fail InvalidBook { line: header_lines + 1, problem: :not_utf8 }
+  bytes = read_header(source)
+  pieces = (source.size() - bytes.size).ceil_div(piece_bytes)
+  cuts = List.filled_by(pieces + 1, n => Size(min(bytes.size + n * piece_bytes, source.size())))
+  header = Header { lines: rows.valid_lines(bytes), checksum: source.checksum(bytes) }
+  text = bytes.utf8() else {
+    confirm(source, header, cuts[..1], [])
+    fail InvalidBook { line: header.lines + 1, problem: :not_utf8 }
+  }
+
   columns = read_columns(text) catch invalid {
     // Text that isn't UTF-8 is reported before any other problem, wherever it is.
-    _ = survey(source, header_lines, cuts)
+    (_, checksums) = survey(source, header, cuts)
+    confirm(source, header, cuts, checksums)
     fail invalid
   }
 
-  Book { source, columns, expected, header_lines, cuts }
+  Book { source, columns, expected, header, cuts }
 }
 
 // Returns the book's first row, and any blank lines before it.
@@ -90,20 +103,20 @@ locked port Pieces = Dealer { deal, stop }
 
 type Next = go_on | stop
 
-// Passes each piece's number and padded lines to `add`, with its core's copy of `empty`, and
-// returns those copies. After a `stop`, the other cores finish the pieces that they have.
+// Passes each piece's number, padded lines and checksum to `add`, with its core's copy of `empty`,
+// and returns those copies. After a `stop`, the other cores finish the pieces that they have.
 fn fold_pieces<T: Owned + Copy, E: Copy>(
   source: Source,
   cuts: [Size],
   empty: T,
-  add: concurrent fn(edit T, Size, [u8]) -> Next fails E,
+  add: concurrent fn(edit T, Size, [u8], u64) -> Next fails E,
 ) -> List<T> {
   with Pieces = Dealer { end: cuts.size - 1 } {
     cores.map(List.filled(min(cores.count(), cuts.size - 1), ()), _ => {
       var total = copy empty, buffer = List<u8>()
       while Pieces.deal() is some(piece) {
-        (start, end) = source.read_lines(cuts[piece], cuts[piece + 1], edit buffer)
-        if add(edit total, piece, buffer[start..end]) is :stop { Pieces.stop() }
+        (start, end, checksum) = source.read_lines(cuts[piece], cuts[piece + 1], edit buffer)
+        if add(edit total, piece, buffer[start..end], checksum) is :stop { Pieces.stop() }
       }
 
       total
@@ -111,27 +124,65 @@ fn fold_pieces<T: Owned + Copy, E: Copy>(
   }
 }
 
+// Reads the header and the pieces again, and passes each piece to `add`. It fails at any that
+// doesn't have the checksum that it had.
+fn read_again<T: Owned + Copy, E: Copy>(
+  source: Source,
+  header: Header,
+  cuts: [Size],
+  checksums: [u64],
+  empty: T,
+  add: concurrent fn(edit T, Size, [u8]) fails E,
+) {
+  require checksums.size == cuts.size - 1
+
+  if source.read_checksum(cuts[0]) != header.checksum { fail source.changed() }
+  _ = fold_pieces(source, cuts, empty, (edit state, piece, lines, checksum) => {
+    if checksum != checksums[piece] { fail source.changed() }
+    add(edit state, piece, lines)
+    Next.go_on
+  })
+}
+
+// Fails unless the file still has the bytes that gave these checksums.
+fn confirm(source: Source, header: Header, cuts: [Size], checksums: [u64]) {
+  claim if succeeds and source is :file(_, _) { read_again returned _ }
+
+  if source is :file(_, _) {
+    read_again(source, header, cuts, checksums, (), (edit _, _, _) => {})
+  }
+}
+
 // A cut that's between two rows, and the number of lines before it.
 data RowBreak { cut: Size, lines_before: Int }
 
-data PieceSurvey { piece: Size, lines: Int, quotes: Int, is_utf8: Bool }
+data PieceSurvey { piece: Size, lines: Int, quotes: Int, is_utf8: Bool, checksum: u64 }
 
-// Returns the cuts that aren't inside a quoted cell, and the last. Fails if the text isn't UTF-8.
-fn survey(source: Source, header_lines: Int, cuts: [Size]) -> List<RowBreak> {
-  pieces = fold_pieces(source, cuts, List<PieceSurvey>(), (edit found, piece, padded) => {
-    lines = padded[..padded.size - padding]
-    found.push(PieceSurvey {
-      piece,
-      lines: if lines.is_empty() { 0 } else { rows.valid_lines(lines[1..]) },
-      quotes: lines.count(byte => byte == '"'),
-      is_utf8: lines.utf8() is not none,
-    })
+// Returns the cuts that aren't inside a quoted cell, and the last, with the checksums of the pieces
+// that it read. Fails if the text isn't UTF-8.
+fn survey(source: Source, header: Header, cuts: [Size]) -> (List<RowBreak>, List<u64>) {
+  by_core = fold_pieces(
+    source,
+    cuts,
+    List<PieceSurvey>(),
+    (edit found, piece, padded, checksum) => {
+      lines = padded[..padded.size - padding]
+      found.push(PieceSurvey {
+        piece,
+        lines: if lines.is_empty() { 0 } else { rows.valid_lines(lines[1..]) },
+        quotes: lines.count(byte => byte == '"'),
+        is_utf8: lines.utf8() is not none,
+        checksum,
+      })
 
-    Next.go_on
-  })
+      Next.go_on
+    },
+  )
 
-  var breaks = List<RowBreak>(), lines_before = header_lines, quotes = 0
-  for found in pieces.flatten().sorted_by(found => found.piece) {
+  pieces = by_core.flatten().sorted_by(found => found.piece)
+  checksums = pieces.map(found => found.checksum)
+  var breaks = List<RowBreak>(), lines_before = header.lines, quotes = 0
+  for found in pieces {
     if quotes % 2 == 0 {
       breaks.push(RowBreak { cut: cuts[found.piece], lines_before })
     }
@@ -139,11 +190,12 @@ fn survey(source: Source, header_lines: Int, cuts: [Size]) -> List<RowBreak> {
     lines_before += found.lines
     quotes += found.quotes
     if not found.is_utf8 {
+      confirm(source, header, cuts, checksums)
       fail InvalidBook { line: lines_before + 1, problem: :not_utf8 }
     }
   }
 
-  breaks + [RowBreak { cut: source.size(), lines_before }]
+  (breaks + [RowBreak { cut: source.size(), lines_before }], checksums)
 }
 
 // Passes on the rows of a piece. The scanner takes as many as it can, and the CSV reader the rest.
@@ -164,13 +216,32 @@ fn Book.each_batch<E>(self, padded: [u8], wanted: Wanted, add: fn([u8], Batch) f
 }
 
 // Adds each batch to its core's copy of `empty`, with the number of its piece, and returns those
-// copies. It fails at the first bad row, or else if the book doesn't have the expected totals.
+// copies. It fails if the file changes, or at the first bad row, or if a total isn't as expected.
 pub fn Book.fold<T: Owned + Copy>(
   edit self,
   wanted: Wanted,
   empty: T,
   add: concurrent fn(edit T, Size, [u8], Batch),
 ) -> List<T> {
+  claim if succeeds { Book.fold_with_totals returned _ }
+
+  // The second pass doesn't begin until the first has ended.
+  claim if succeeds {
+    after Book.fold_with_totals returned _ { confirm returned _ }
+  }
+
+  (results, found) = @fold_with_totals(wanted, empty, add)
+  confirm(@source, @header, @cuts, @checksums)
+  @expected.check(found)
+  results
+}
+
+fn Book.fold_with_totals<T: Owned + Copy>(
+  edit self,
+  wanted: Wanted,
+  empty: T,
+  add: concurrent fn(edit T, Size, [u8], Batch),
+) -> (List<T>, Totals) {
   claim if succeeds { Book.fold_rows returned _ }
 
   // The totals need the premiums, and take time, so they're only added up when they're asked for.
@@ -187,8 +258,7 @@ pub fn Book.fold<T: Owned + Copy>(
     found.add(totals)
   }
 
-  @expected.check(found)
-  results
+  (results, found)
 }
 
 fn Book.fold_rows<T: Owned + Copy>(
@@ -201,9 +271,10 @@ fn Book.fold_rows<T: Owned + Copy>(
 
   // A cut inside a quoted cell leaves a quote open, so if every piece is valid, so were the cuts.
   return @fold_as_cut(wanted, empty, add) catch InvalidPiece(_) {
-    breaks = survey(@source, @header_lines, @cuts)
-    @cuts = breaks.map(each => each.cut)
+    (breaks, checksums) = survey(@source, @header, @cuts)
+    first_cuts = replace(edit @cuts, breaks.map(each => each.cut))
     @fold_as_cut(wanted, empty, add) catch InvalidPiece(e) {
+      confirm(@source, @header, first_cuts, checksums)
       line = breaks[e.piece].lines_before + e.invalid.line - 1
       fail InvalidBook { line, problem: e.invalid.problem }
     }
@@ -213,43 +284,62 @@ fn Book.fold_rows<T: Owned + Copy>(
 // A problem in a piece, on a line that's counted from the one before the piece.
 type InvalidPiece { piece: Size, invalid: InvalidBook }
 
+// Gathers the pieces' checksums from all cores.
+type Recorder { checksums: List<u64> }
+
+fn Recorder.put(edit self, piece: Size, checksum: u64) { @checksums[piece] = checksum }
+
+fn Recorder.take_all(edit self) -> List<u64> { replace(edit @checksums, []) }
+
+locked port Checksums = Recorder { put, take_all }
+
 fn Book.fold_as_cut<T: Owned + Copy>(
-  self,
+  edit self,
   wanted: Wanted,
   empty: T,
   add: concurrent fn(edit T, Size, [u8], Batch),
 ) -> List<T> {
   no_fault: InvalidPiece? = none
-  outcomes = fold_pieces(@source, @cuts, (copy empty, no_fault), (edit outcome, piece, lines) => {
-    @each_batch(
-      lines,
-      wanted,
-      (text, batch) => add(edit outcome.0, piece, text, batch),
-    ) catch invalid {
-      outcome.1 = InvalidPiece { piece, invalid }
-      return Next.stop
-    }
+  with Checksums = Recorder { checksums: List.filled(@cuts.size - 1, 0) } {
+    start = (copy empty, no_fault)
+    outcomes = fold_pieces(@source, @cuts, start, (edit outcome, piece, lines, checksum) => {
+      Checksums.put(piece, checksum)
+      @each_batch(
+        lines,
+        wanted,
+        (text, batch) => add(edit outcome.0, piece, text, batch),
+      ) catch invalid {
+        outcome.1 = InvalidPiece { piece, invalid }
+        return Next.stop
+      }
 
-    Next.go_on
-  })
+      Next.go_on
+    })
 
-  faults = outcomes.filter_map(outcome => outcome.1)
-  if faults.min_by(fault => fault.piece) is some(first) { fail first }
+    faults = outcomes.filter_map(outcome => outcome.1)
+    if faults.min_by(fault => fault.piece) is some(first) { fail first }
+    @checksums = Checksums.take_all()
 
-  var totals = List<T>()
-  for (total, _) in take outcomes { totals.push(total) }
-  totals
+    var totals = List<T>()
+    for (total, _) in take outcomes { totals.push(total) }
+    totals
+  }
 }
 
-// Fails at the book's first bad row, or else if it doesn't have the expected totals.
+// Fails at the book's first bad row, or else if it doesn't have the expected totals. Without
+// those, it's left to `reread` to find out whether the file has changed.
 pub fn Book.check(edit self) {
-  claim if succeeds { Book.fold returned _ }
+  claim if succeeds { Book.fold_with_totals returned _ }
 
-  _ = @fold(:nothing, (), (edit _, _, _, _) => {})
+  (_, found) = @fold_with_totals(:nothing, (), (edit _, _, _, _) => {})
+
+  // A mix of two versions could have totals that neither has, even the expected ones.
+  if @expected.is_given() { confirm(@source, @header, @cuts, @checksums) }
+  @expected.check(found)
 }
 
 // Reads a book that has been checked, and calls `finish` after the last row of each piece. Each
-// core has its own copy of `empty`.
+// core has its own copy of `empty`. It fails in place of passing on a piece that has changed.
 pub fn Book.reread<T: Owned + Copy, E: Copy>(
   self,
   wanted: Wanted,
@@ -257,7 +347,7 @@ pub fn Book.reread<T: Owned + Copy, E: Copy>(
   add: concurrent fn(edit T, Size, [u8], Batch) fails E,
   finish: concurrent fn(edit T, Size) fails E,
 ) {
-  _ = fold_pieces(@source, @cuts, empty, (edit state, piece, lines) => {
+  read_again(@source, @header, @cuts, @checksums, empty, (edit state, piece, lines) => {
     @each_batch(
       lines,
       wanted,
@@ -267,6 +357,5 @@ pub fn Book.reread<T: Owned + Copy, E: Copy>(
     }
 
     finish(edit state, piece)
-    Next.go_on
   })
 }

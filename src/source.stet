@@ -1,9 +1,16 @@
 // The bytes of a book, which several cores can read at once, each at a place of its own.
+import crc
 import io
 import ./batch { padding }
 
 // How far past a piece to read at first, in the hope of reaching the end of its last line.
 const lookahead = 256
+
+// A small file that differs on each of this many more reads is given up on.
+const max_rereads = 4
+
+// `read_checksum` holds this many bytes at a time.
+const checksum_chunk = 1 << 16
 
 pub type Source = file(io.File, opened: io.Stat) | memory(List<u8>)
 
@@ -18,10 +25,22 @@ pub fn open(path: Path?) -> Source {
   found = if path is some(name) { io.open(name) } else { io.open_stdin() }
   file = take found else return :memory(io.read_stdin())
   opened = file.stat()
+  if opened.kind is not :file { return :memory(file.read_all()) }
 
   // A file in /proc or /sys misreports its size, as 0 or as one page.
-  if opened.kind is :file and opened.size > 1 << 16 { return :file(file, opened) }
-  :memory(file.read_all())
+  if opened.size > 1 << 16 { :file(file, opened) } else { :memory(read_settled(file)) }
+}
+
+// Even one read can mix two versions of a file, so this goes on until two in a row agree.
+fn read_settled(file: io.File) -> List<u8> {
+  var earlier = file.read_all()
+  for _ in 0..max_rereads {
+    later = file.read_all()
+    if later == earlier { return later }
+    earlier = later
+  }
+
+  fail file.error(:changed)
 }
 
 pub fn Source.size(self) -> Size {
@@ -52,10 +71,28 @@ pub fn Source.read(self, at: Size, edit into: [u8]) {
   }
 }
 
+// Returns a checksum to compare a later read with. A book in memory can't change, so it needs none.
+pub fn Source.checksum(self, bytes: [u8], so_far: u64 = 0) -> u64 {
+  if self is :memory(_) { 0 } else { crc.crc64(so_far, bytes) }
+}
+
+// Reads the first `size` bytes, and returns their checksum.
+pub fn Source.read_checksum(self, size: Size) -> u64 {
+  var buffer = List.filled(min(size, checksum_chunk), u8(0)), so_far = u64(0)
+  for at in 0..size by checksum_chunk {
+    edit chunk = buffer[..min(size - at, checksum_chunk)]
+    @read(at, edit chunk)
+    so_far = @checksum(chunk, so_far)
+  }
+
+  so_far
+}
+
 // Reads the lines that start in `from..to` into `buffer`, and returns where they are in it, with
 // the line feed before them and a batch's padding after. If no line starts there, it's only
-// padding.
-pub fn Source.read_lines(self, from: Size, to: Size, edit buffer: List<u8>) -> (Size, Size) {
+// padding. It also returns the checksum of those lines and of all that was searched for their
+// start.
+pub fn Source.read_lines(self, from: Size, to: Size, edit buffer: List<u8>) -> (Size, Size, u64) {
   require 0 < from < to
 
   origin = from - 1
@@ -75,6 +112,7 @@ pub fn Source.read_lines(self, from: Size, to: Size, edit buffer: List<u8>) -> (
   }
 
   end = if start == last { start } else { min(end + 1, filled) }
+  checksum = @checksum(buffer[..end])
   buffer[end..end + padding].fill(0)
-  (start, end + padding)
+  (start, end + padding, checksum)
 }

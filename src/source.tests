@@ -62,7 +62,7 @@ locked port Printer = Paper { print, contents }
 type Command = policies | portfolios
 data Request { command: Command, piece_bytes: Size, expected: Expected = Expected {} }
 
-type Ending = reported | refused(Text) | changed
+type Ending = reported | bad_book(Text) | wrong_totals(List<Text>) | changed
 data Outcome { ending: Ending, printed: Text }
 
 const march =
@@ -92,8 +92,8 @@ fn outcome_of(request: Request, open_book: fn() -> Source fails io.Error) -> Out
       Ending.reported
     } catch failure {
       match failure {
-        InvalidBook(e) => :refused("{e.line}: {e.problem.message()}")
-        WrongTotals(e) => :refused(e.messages.join("\n"))
+        InvalidBook(e) => :bad_book("{e.line}: {e.problem.message()}")
+        WrongTotals(e) => :wrong_totals(e.messages)
         io.Error(e) => if e.reason is :changed { :changed } else { fail e }
       }
     }
@@ -129,7 +129,10 @@ fn expect_one_version(
   if moment == 0 { expect found == versions[1] }
   if found.ending is :changed {
     expect first != later
+
+    // A mix can lack the bad rows of its versions, which have no report to compare its start with.
     expect versions.any(version => version.printed.starts_with(found.printed))
+      or versions.any(version => version.ending is :bad_book(_))
   } else {
     expect versions.has(found)
   }
@@ -163,12 +166,36 @@ test "a report is of one version, after whichever byte the file is overwritten" 
     == outcome_of(request, () => :memory(first_book.bytes))
 }
 
-test "totals that are said to differ are those of one version" {
+test "a small file that's overwritten is read again, and gives a report" {
+  request = Request { command: each(Command.all), piece_bytes: 40 }
+  for moment in 0..3 * first_book.size {
+    expect expect_one_version(request, first_book, later_books[0], moment, is_held: true).ending
+      is :reported
+  }
+}
+
+test "the totals that pass or are said to differ are those of one version" {
   expected = Expected { cents: Nat.from_u64(each(30_000, 40_000)) }
   request = Request { command: each(Command.all), piece_bytes: 40, expected }
   for moment in 0..5 * first_book.size {
     _ = expect_one_version(request, first_book, later_books[0], moment, is_held: false)
   }
+}
+
+test "two bad books give no report, though a mix of them has no bad row" {
+  first = first_book[..first_book.size - 2] + "x\n"
+  later = first_book.replace("expiry\na,home,1", "expiry\na,home,x")
+  request = Request { command: each(Command.all), piece_bytes: 1 << 20 }
+  for moment in 0..5 * first_book.size {
+    expect expect_one_version(request, first, later, moment, is_held: false).ending is not :reported
+  }
+}
+
+test "a header of any length has the same checksum when it's read again" {
+  size = each(0, 1, checksum_chunk, checksum_chunk + 1, 2 * checksum_chunk + 7)
+  bytes = List.filled_by(3 * checksum_chunk, at => u8(at % 251))
+  Fs.files["book.csv"] = bytes
+  expect open("book.csv").read_checksum(size) == crc.crc64(0, bytes[..size])
 }
 
 test "cores that read at the same time give a report of one version" {
