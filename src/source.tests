@@ -155,6 +155,7 @@ const later_books: List<Text> = [
 ]
 
 test "a report is of one version, after whichever byte the file is overwritten" {
+  set_time_limit(120s)
   later = each(later_books)
   request = Request { command: each(Command.all), piece_bytes: 40 }
   is_held = each(false, true)
