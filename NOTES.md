@@ -1,15 +1,15 @@
 # Notes
 
 ## Open questions about the spec
-1. **Should a file on standard input be refused if it can only be read once?** `< book.csv` is read
-   twice like any file. But if some of it has been read already, or it's open for writing too
-   (`<> book.csv`), the program gets only a stream, as from a pipe. Here that's accepted, as before,
-   so rule 7 can't be kept for it.
+None.
 
 ## Rules that must always hold
-1. A policy's daily amounts add up to exactly its written premium.
-2. Each day's amount is less than one cent away from that day's exact share.
-3. No day earns a negative amount, and nothing is earned outside the policy's term.
+1. A policy's daily amounts and its return premium add up to exactly its premium. So the daily
+   amounts alone add up to its final written premium.
+2. Until a policy is cancelled, each day's amount is less than one cent away from that day's exact
+   share of the full premium.
+3. No day earns a negative amount, and nothing is earned outside the policy's term, or from its
+   cancellation date on.
 4. For every policy and every as-of date, running totals give exactly what the day-by-day walk does.
 5. A portfolio's figures are the sums of its policies' figures, and earned plus unearned is always
    the written premium.
@@ -18,11 +18,18 @@
    say. A change that's undone during the run, or an overwrite that stays paused throughout it,
    needn't be seen.
 8. When control totals are given, a report is printed only if its book has exactly those totals.
+9. In every roll-forward row, opening plus new, less returned and earned, is exactly closing, and
+   that's the next period's opening. No figure is negative.
+10. Cancelling a policy changes no figure of a period that ends before the cancellation date.
 
 ## Other rules
 - Spare cents go to the earliest days, so a policy in force is a little ahead of exact pro rata.
 - The expiry date doesn't earn: 2026-01-01 to 2027-01-01 is 365 days.
 - A policy that hasn't started is written and unearned.
+- A policy that's cancelled on its effective date is still written, and in advance, until that date.
+- A cancelled policy keeps the spare cents of the days that it earned, so its return premium can be
+  a little less than exact pro rata.
+- A `cancelled` cell that has only spaces isn't empty, so it's a bad row.
 - A negative premium is refused.
 - Each row is earned by itself, even if its id is repeated. A policy id may be empty.
 - Ids and names are printed unescaped, so a spreadsheet may take one such as `=1+1` for a formula.
@@ -30,8 +37,8 @@
 - A control total is written in digits alone, with no sign or separator. One that's larger than any
   book's is still a total that differs, and not a wrong command line, up to 5,000 digits.
 - Only ASCII capitals and plain spaces are overlooked in a column's name, and not tabs or no-break
-  spaces. Messages and reports give the name in lower case.
-- `portfolio` and `Portfolio` in one header are refused as a repeat, and so on for the other four.
+  spaces. Messages and reports give the name in lower case, and `canceled` as `cancelled`.
+- `portfolio` and `Portfolio` in one header are refused as a repeat, and so on for the other five.
   Columns that are ignored may share a name.
 - Portfolio names are compared and sorted byte by byte, so `Home` and `home` are two portfolios.
 - A row's cells aren't trimmed, and blank lines are skipped. Only one bad row is reported.
@@ -41,6 +48,8 @@
   size and time, and comes before a part is first read or after it's last read, may pass: the report
   is then of one version. A smaller file is read again, up to four times, until two reads agree.
 - A bad row or a total that differs is also of one version of the file, or else the exit code is 2.
+- A file on standard input that can only be read once is accepted, like a pipe, so rule 7 doesn't
+  cover it. That's one that has been partly read already, or is open for writing too (`<> book.csv`).
 - Renaming a new file over the book is harmless, and gives the report of the old one.
 - A report keeps the rows in which nothing is earned.
 - Generated policies start in 2025 or 2026, cost $50 to $5,000, and mostly run for a year or half of
