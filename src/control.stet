@@ -16,7 +16,7 @@ pub fn Totals.new() -> Totals { Totals {} }
 
 pub fn Totals.add_batch(edit self, batch: Batch) {
   claim @rows == old @rows + batch.size
-  claim @cents == old @cents + model.total_written(batch.policies())
+  claim @cents == old @cents + model.total_premium(batch.policies())
 
   @cents += batch.premiums[..batch.size].sum(premium => i128(premium))
   @rows += batch.size

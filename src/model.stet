@@ -27,10 +27,10 @@ pub spec data Figures { written: Int, earned: Int, earned_to_date: Int, unearned
 // The policies' figures for the days after `opening`, through `closing`.
 pub spec fn figures(policies: [Policy], opening: Int, closing: Int) -> Figures {
   Figures {
-    written: total_written(policies),
+    written: total_premium(policies),
     earned: total_earned(policies, closing) - total_earned(policies, opening),
     earned_to_date: total_earned(policies, closing),
-    unearned: total_written(policies) - total_earned(policies, closing),
+    unearned: total_premium(policies) - total_earned(policies, closing),
   }
 }
 
@@ -45,7 +45,7 @@ pub spec fn statement(policies: [Policy], periods: Periods) -> [Figures] {
     .map(at => figures(policies, periods.dates[at], periods.dates[at + 1]))
 }
 
-pub spec fn total_written(policies: [Policy]) -> Int { policies.sum(policy => policy.premium) }
+pub spec fn total_premium(policies: [Policy]) -> Int { policies.sum(policy => policy.premium) }
 
 pub spec fn total_earned(policies: [Policy], day: Int) -> Int {
   policies.sum(policy => earned(policy, day))
@@ -59,9 +59,9 @@ pub proof fn one_more_day(policies: [Policy], day: Int) {
   claim total_earned(policies, day) == total_earned(policies, day - 1) + total_amount(policies, day)
 }
 
-pub proof fn earned_is_within_written(policies: [Policy], day: Int) {
-  claim 0 <= total_earned(policies, day) <= total_written(policies)
-  claim total_written(policies) <= policies.size * Int.max_value()
+pub proof fn earned_is_within_premium(policies: [Policy], day: Int) {
+  claim 0 <= total_earned(policies, day) <= total_premium(policies)
+  claim total_premium(policies) <= policies.size * Int.max_value()
 }
 
 pub proof fn earned_never_falls(policies: [Policy], day: Int, later: Int) {

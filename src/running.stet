@@ -77,8 +77,8 @@ fn prefix_sums(policies: [Policy], opening: Day, closing: Day) -> List<i128> {
 
     proof changes_add_up(policies, opening + 1, at)
     proof model.one_more_day(policies, opening + at + 1)
-    proof model.earned_is_within_written(policies, opening + at)
-    proof model.earned_is_within_written(policies, opening + at + 1)
+    proof model.earned_is_within_premium(policies, opening + at)
+    proof model.earned_is_within_premium(policies, opening + at + 1)
 
     daily_amount += change
     total += daily_amount

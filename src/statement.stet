@@ -28,7 +28,7 @@ pub fn figures(policies: [Policy], periods: Periods, method: Method) -> List<Fig
 
   // Whichever method is used, each figure is a sum of the policies' own amounts.
   claim every at, row in result {
-    row.written == model.total_written(policies)
+    row.written == model.total_premium(policies)
       and row.earned_to_date == model.total_earned(policies, periods.dates[at + 1])
       and row.earned == row.earned_to_date - model.total_earned(policies, periods.dates[at])
   }
@@ -59,7 +59,7 @@ pub spec fn tallied(tallies: [Tally]) -> [Policy] { tallies.flat_map(tally => ta
 
 // These are the policies' figures for each period.
 pub spec fn are_figures(rows: [Figures], policies: [Policy], periods: Periods) -> Bool {
-  written = model.total_written(policies)
+  written = model.total_premium(policies)
   rows.size == periods.dates.size - 1
     and (every at, row in rows {
       to_date = model.total_earned(policies, periods.dates[at + 1])
@@ -86,12 +86,12 @@ pub fn figures_with_tallies(
   claim every row in result { 0 <= row.earned <= row.earned_to_date and row.unearned >= 0 }
 
   var rows = figures(policies, periods, method)
-  proof model.earned_is_within_written(policies, 0)
+  proof model.earned_is_within_premium(policies, 0)
   for done, tally in tallies {
     spec so_far = policies + tallied(tallies[..done])
 
     invariant are_figures(rows, so_far, periods)
-    invariant model.total_written(so_far) <= (policies.size + done) * Int.max_value()
+    invariant model.total_premium(so_far) <= (policies.size + done) * Int.max_value()
 
     add_tally(edit rows, tally, periods, proof_only(so_far))
     prove policies + tallied(tallies[..done + 1]) == so_far + tally.policies
@@ -108,17 +108,17 @@ fn add_tally(
   so_far: ProofOnly<List<Policy>>,
 ) {
   proved require tally.range == periods.range(), are_figures(rows, so_far, periods)
-  proved require model.total_written(so_far) <= 1 << 126
+  proved require model.total_premium(so_far) <= 1 << 126
   claim never panics
   claim are_figures(rows, so_far + tally.policies, periods)
 
   totals = tally.totals(periods)
   proof figures_are_in_range(rows, so_far, periods)
   for at, edit row in rows {
-    row.written += tally.written
+    row.written += tally.premium
     row.earned += i128(totals[at + 1]) - totals[at]
     row.earned_to_date += totals[at + 1]
-    row.unearned += i128(tally.written) - totals[at + 1]
+    row.unearned += i128(tally.premium) - totals[at + 1]
   }
 }
 

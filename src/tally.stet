@@ -7,27 +7,27 @@ import ./policy { Cents, Policy }
 import ./running
 
 // A tally takes no more premium than this, so that all of its sums fit in an Int.
-const max_written = 1 << 62
+const max_premium = 1 << 62
 
 // `earned` is as of the range's opening day. `changes[n]` is how much more is earned on the range's
 // day number n than on the day before, as in `running.add_changes`.
 pub type Tally {
   pub readonly range: Range,
   pub readonly policies: ProofOnly<List<Policy>> = proof_only([]),
-  pub readonly written: Cents = 0,
+  pub readonly premium: Cents = 0,
   earned: Cents = 0,
   changes: List<Int>,
 }
   // A tally has the sums of exactly the policies that it has taken.
-  claim @written == model.total_written(@policies)
+  claim @premium == model.total_premium(@policies)
   claim @earned == model.total_earned(@policies, @range.opening)
   claim @changes.size == @range.days() + 1
   claim every n in 0..@changes.size - 1 {
     @changes[n] == running.total_change(@policies, @range.opening + 1, n)
   }
   // None of those is large enough to overflow.
-  claim @earned <= @written <= max_written
-  claim every change in @changes { -@written <= change <= @written }
+  claim @earned <= @premium <= max_premium
+  claim every change in @changes { -@premium <= change <= @premium }
 
 pub fn Tally.new(range: Range) -> Tally {
   claim never panics
@@ -39,12 +39,12 @@ pub fn Tally.new(range: Range) -> Tally {
 // Returns false, and changes nothing, if the tally has no room for the policy's premium.
 pub inline fn Tally.add(edit self, policy: Policy) -> Bool {
   claim never panics
-  claim result == (old @written + policy.premium <= max_written)
+  claim result == (old @premium + policy.premium <= max_premium)
   claim @range == old @range
   claim @policies == if result { old @policies + [policy] } else { old @policies }
 
-  if policy.premium > max_written - @written { return false }
-  @written += policy.premium
+  if policy.premium > max_premium - @premium { return false }
+  @premium += policy.premium
   @earned += running.earned_as_of(policy, @range.opening)
 
   split = policy.split()
@@ -134,12 +134,12 @@ pub inline fn Tally.post(edit self, postings: Postings, row: Size) -> Bool {
   proved require postings.range == @range, row < postings.policies.size
   spec policy = postings.policies[row]
   claim never panics
-  claim result == (old @written + policy.premium <= max_written)
+  claim result == (old @premium + policy.premium <= max_premium)
   claim @range == old @range
   claim @policies == if result { old @policies + [policy] } else { old @policies }
 
-  if postings.premiums[row] > max_written - @written { return false }
-  @written += postings.premiums[row]
+  if postings.premiums[row] > max_premium - @premium { return false }
+  @premium += postings.premiums[row]
   @earned += postings.earned[row]
 
   edit changes = @changes[..]
@@ -169,8 +169,8 @@ pub fn Tally.totals(self, periods: Periods) -> List<Int> {
 
     proof running.changes_add_up(@policies, opening + 1, at)
     proof model.one_more_day(@policies, opening + at + 1)
-    proof model.earned_is_within_written(@policies, opening + at)
-    proof model.earned_is_within_written(@policies, opening + at + 1)
+    proof model.earned_is_within_premium(@policies, opening + at)
+    proof model.earned_is_within_premium(@policies, opening + at + 1)
 
     daily_amount += change
     total += daily_amount

@@ -14,11 +14,11 @@ fn expect_walk(policies: [Policy], periods: Periods) {
     if tally.add(policy) { added.push(policy) } else { expect policy.premium > 1 << 32 }
   }
 
-  expect tally.written == added.sum(policy => Int(policy.premium))
+  expect tally.premium == added.sum(policy => Int(policy.premium))
   expect tally.totals(periods).map(total => i128(total)) == walk.totals(added, periods)
   other = posted(policies, periods)
-  expect (other.written, other.earned, other.changes)
-    == (tally.written, tally.earned, tally.changes)
+  expect (other.premium, other.earned, other.changes)
+    == (tally.premium, tally.earned, tally.changes)
 }
 
 // Tallies the policies by way of postings, wherever those can be prepared.

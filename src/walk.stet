@@ -63,7 +63,7 @@ pub fn totals(policies: [Policy], periods: Periods) -> List<i128> {
       }
 
       next_day = end
-      proof model.earned_is_within_written(policies[..done], date)
+      proof model.earned_is_within_premium(policies[..done], date)
       sums[at] += earned
     }
   }
