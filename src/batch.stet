@@ -15,9 +15,11 @@ pub type Wanted = ids | portfolios | policies | nothing
 // Where a label is, in the text that comes with its batch.
 pub data Span { start: Size, size: Size }
 
-// A date's day number and a policy's term, in types that are narrow enough for vectors.
+// A date's day number, a policy's term and a part of it, in types that are narrow enough for
+// vectors.
 pub type ShortDay = i32 where -(1 << 23) < it < 1 << 23
 pub type Term = i32 where 1 <= it < 1 << 24
+pub type DayCount = i32 where 0 <= it < 1 << 24
 
 pub type Batch {
   pub size: Int where 0 <= it <= capacity = 0,
@@ -25,9 +27,11 @@ pub type Batch {
   pub premiums: [Cents; capacity] = [0; capacity],
   pub readonly effective: [ShortDay; capacity] = [0; capacity],
   pub readonly terms: [Term; capacity] = [1; capacity],
+  pub readonly days_cancelled: [DayCount; capacity] = [0; capacity],
 }
   // Whatever reads a book can only put policies in a batch.
   claim every row in 0..capacity { is_term(@effective[row], @effective[row] + @terms[row]) }
+  claim every row in 0..capacity { @days_cancelled[row] <= @terms[row] }
 
 pub spec fn is_term(effective: Int, expiry: Int) -> Bool {
   -719_529 <= effective < expiry <= 2_932_896
@@ -46,14 +50,23 @@ pub fn Batch.push(edit self, label: Span, policy: Policy) {
   @labels[@size] = label
   @premiums[@size] = policy.premium
   @set_term(@size, i32(policy.effective), i32(policy.expiry))
+  @cancel(@size, i32(policy.days_cancelled))
   @size += 1
 }
 
+// The whole term is in force, unless `cancel` is called afterward.
 pub inline fn Batch.set_term(edit self, row: Size, effective: i32, expiry: i32) {
   proved require row < capacity, is_term(effective, expiry)
 
   @effective[row] = effective
   @terms[row] = expiry - effective
+  @days_cancelled[row] = 0
+}
+
+pub inline fn Batch.cancel(edit self, row: Size, days: i32) {
+  proved require row < capacity, 0 <= days <= @terms[row]
+
+  @days_cancelled[row] = days
 }
 
 pub spec fn Batch.has(self, row: Int, policy: Policy) -> Bool {
@@ -61,6 +74,7 @@ pub spec fn Batch.has(self, row: Int, policy: Policy) -> Bool {
     and policy.premium == @premiums[row]
     and policy.effective == @effective[row]
     and policy.term() == @terms[row]
+    and policy.days_cancelled == @days_cancelled[row]
 }
 
 pub inline fn Batch.policy(self, row: Size) -> Policy {
@@ -69,7 +83,12 @@ pub inline fn Batch.policy(self, row: Size) -> Policy {
   claim if row < @size { @has(row, result) }
 
   effective = Int(@effective[row])
-  Policy { premium: @premiums[row], effective, expiry: effective + @terms[row] }
+  Policy {
+    premium: @premiums[row],
+    effective,
+    expiry: effective + @terms[row],
+    days_cancelled: @days_cancelled[row],
+  }
 }
 
 pub spec fn Batch.policies(self) -> [Policy] {

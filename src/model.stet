@@ -15,11 +15,11 @@ pub spec fn earned(policy: Policy, day: Int) -> Int {
 }
 
 pub spec fn days_earned(policy: Policy, day: Int) -> Int {
-  max(0, min(day + 1, policy.expiry) - policy.effective)
+  max(0, min(day + 1, policy.end()) - policy.effective)
 }
 
 pub spec fn amount(policy: Policy, day: Int) -> Int {
-  if policy.effective <= day < policy.expiry { policy.amount_on(day) } else { 0 }
+  if policy.effective <= day < policy.end() { policy.amount_on(day) } else { 0 }
 }
 
 pub spec data Figures { written: Int, earned: Int, earned_to_date: Int, unearned: Int }

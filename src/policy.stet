@@ -8,10 +8,18 @@ pub type Day = Int where -719_529 <= it <= 2_932_896
 pub type Cents = Int where it >= 0
 
 // A policy earns on its effective date, and on each later day before its expiry date.
-pub data Policy { premium: Cents, effective: Day, expiry: Day } where effective < expiry
+// A cancellation takes days off the end of that term, so one on the expiry date changes nothing.
+pub data Policy { premium: Cents, effective: Day, expiry: Day, days_cancelled: Size = 0 }
+  where effective < expiry and days_cancelled <= expiry - effective
 
-// The number of days on which the policy earns.
+// The number of days that the premium is split across.
 pub fn Policy.term(self) -> Int { @expiry - @effective }
+
+// The number of those on which the policy earns.
+pub fn Policy.days_in_force(self) -> Int { @term() - @days_cancelled }
+
+// The first day that doesn't earn, which is the cancellation date if there is one.
+pub fn Policy.end(self) -> Day { @expiry - @days_cancelled }
 
 // A premium divided among a term's days: each earns `base`, and the first `spare` one cent more.
 pub data Split { base: Cents, spare: Cents }
@@ -26,23 +34,32 @@ pub fn Policy.split(self) -> Split {
 
 pub fn Policy.amount_on(self, day: Int) -> Int {
   claim result >= 0
-  claim if day < @effective or day >= @expiry { result == 0 }
+  claim if day < @effective or day >= @end() { result == 0 }
 
   // The amount is less than a cent from premium / term. Both sides are multiplied by the term.
-  claim if @effective <= day < @expiry { -@term() < result * @term() - @premium < @term() }
+  claim if @effective <= day < @end() { -@term() < result * @term() - @premium < @term() }
 
-  // The spare cents go to the earliest days.
-  claim if @effective <= day < @expiry {
+  // The spare cents go to the earliest days, whether or not later ones are cancelled.
+  claim if @effective <= day < @end() {
     result == @premium / @term() + Int(day - @effective < @premium % @term())
   }
 
-  if day < @effective or day >= @expiry { return 0 }
+  if day < @effective or day >= @end() { return 0 }
   split = @split()
   split.base + Int(day - @effective < split.spare)
 }
 
-// No day of a term earns more than an earlier one, or over a cent less.
+// What the cancelled days would have earned. It's returned on the first of them.
+pub fn Policy.return_premium(self) -> Cents {
+  claim result <= @premium
+
+  if @days_cancelled == 0 { return 0 }
+  split = @split()
+  split.base * @days_cancelled + max(split.spare - @days_in_force(), 0)
+}
+
+// No day in force earns more than an earlier one, or over a cent less.
 pub proof fn earlier_days_earn_no_less(policy: Policy, day: Day, later: Day) {
-  require policy.effective <= day <= later < policy.expiry
+  require policy.effective <= day <= later < policy.end()
   claim 0 <= policy.amount_on(day) - policy.amount_on(later) <= 1
 }

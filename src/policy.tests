@@ -24,3 +24,17 @@ test "the split is the textbook's" (premium: Cents, extra_days: u8) {
   term = 1 + Int(extra_days)
   expect daily_amounts(premium, term) == largest_remainder(premium, List.filled(term, 1))
 }
+
+test "a cancellation returns what its own day and the later ones would have earned" (
+  premium: Cents,
+  extra_days: u8,
+  days: u8,
+) {
+  term = 1 + Int(extra_days)
+  in_force = Int(days) % (term + 1)
+  policy = Policy { premium, effective: 0, expiry: term, days_cancelled: term - in_force }
+  shares = largest_remainder(premium, List.filled(term, 1))
+  expect List.filled_by(term, day => policy.amount_on(day))
+    == shares[..in_force] + List.filled(term - in_force, 0)
+  expect policy.return_premium() == shares[in_force..].sum()
+}

@@ -11,7 +11,7 @@ pub fn earned_as_of(policy: Policy, as_of: Day) -> Cents {
   claim result == model.earned(policy, as_of)
 
   split = policy.split()
-  days = (as_of + 1 - policy.effective).clamp(0, policy.term())
+  days = (as_of + 1 - policy.effective).clamp(0, policy.days_in_force())
 
   // The formula is right after each day of the walk, and so after the last.
   prove every n in 0..days + 1 {
@@ -102,10 +102,11 @@ inline fn add_changes(edit changes: [i128], policy: Policy, first_day: Int) {
 
   split = policy.split()
   start = policy.effective - first_day
+  days = policy.days_in_force()
   last = changes.size - 1
   changes[start.clamp(0, last)] += i128(split.base) + 1
-  changes[(start + split.spare).clamp(0, last)] -= 1
-  changes[(start + policy.term()).clamp(0, last)] -= split.base
+  changes[(start + min(split.spare, days)).clamp(0, last)] -= 1
+  changes[(start + days).clamp(0, last)] -= split.base
 }
 
 // No policy moves a slot by more, so no book that fits in memory can overflow one.

@@ -19,7 +19,7 @@ fn periods_of(from: Day, to: Day, step: Step) -> Periods {
 }
 
 // A policy near the range, so that it often starts or ends before it, in it or after it.
-data Nearby { premium: Cents, effective: i8, extra_days: u8 }
+data Nearby { premium: Cents, effective: i8, extra_days: u8, days_cancelled: u8? }
 
 test "a portfolio's totals are the sums of its policies' walks" (
   nearby: List<Nearby>,
@@ -31,6 +31,7 @@ test "a portfolio's totals are the sums of its policies' walks" (
     premium: near.premium,
     effective: near.effective,
     expiry: Int(near.effective) + 1 + near.extra_days,
+    days_cancelled: Int(near.days_cancelled else 0) % (Int(near.extra_days) + 2),
   })
 
   periods = periods_of(from, Int(from) + extra_days, step)
@@ -42,11 +43,13 @@ test "a portfolio's totals are the sums of its policies' walks" (
 }
 
 test "every way that a short policy can lie across a short range" {
+  days_cancelled = each(0..7)
   periods = periods_of(0, 3, :day)
   for effective in -6..6 {
-    for term in 1..7 {
+    for term in max(days_cancelled, 1)..7 {
       for premium in 0..14 {
-        policies = List.filled(2, Policy { premium, effective, expiry: effective + term })
+        policies =
+          List.filled(2, Policy { premium, effective, expiry: effective + term, days_cancelled })
         expect totals(policies, periods) == walk.totals(policies, periods)
       }
     }

@@ -49,11 +49,12 @@ pub inline fn Tally.add(edit self, policy: Policy) -> Bool {
 
   split = policy.split()
   start = policy.effective - (@range.opening + 1)
+  days = policy.days_in_force()
   last = @changes.size - 1
   proof split_is_within_premium(policy)
   @changes[start.clamp(0, last)] += split.base + 1
-  @changes[(start + split.spare).clamp(0, last)] -= 1
-  @changes[(start + policy.term()).clamp(0, last)] -= split.base
+  @changes[(start + min(split.spare, days)).clamp(0, last)] -= 1
+  @changes[(start + days).clamp(0, last)] -= split.base
   @policies = proof_only(@policies + [policy])
   true
 }
@@ -88,8 +89,8 @@ spec fn Postings.has(self, row: Int, policy: Policy) -> Bool {
     and @earned[row] == model.earned(policy, opening)
     and @bases[row] == policy.split().base
     and @starts[row] == max(min(start, days), 0)
-    and @drops[row] == max(min(start + policy.split().spare, days), 0)
-    and @ends[row] == max(min(start + policy.term(), days), 0)
+    and @drops[row] == max(min(start + min(policy.split().spare, policy.days_in_force()), days), 0)
+    and @ends[row] == max(min(start + policy.days_in_force(), days), 0)
 }
 
 const max_posted_premium = (1 << 31) - 1
@@ -116,13 +117,14 @@ pub simd fn Postings.prepare(edit self, batch: Batch) -> Bool {
     base = premium / term
     spare = premium - base * term
     start = batch.effective[row] - first_day
-    days = (-start).clamp(0, term)
+    in_force = term - batch.days_cancelled[row]
+    days = max(min(-start, in_force), 0)
     @premiums[row] = u32(premium)
     @earned[row] = u32(base * days + min(days, spare))
     @bases[row] = u32(base)
     @starts[row] = u32(max(min(start, last), 0))
-    @drops[row] = u32(max(min(start + spare, last), 0))
-    @ends[row] = u32(max(min(start + term, last), 0))
+    @drops[row] = u32(max(min(start + min(spare, in_force), last), 0))
+    @ends[row] = u32(max(min(start + in_force, last), 0))
   }
 
   @policies = proof_only(batch.policies())

@@ -38,7 +38,7 @@ fn posted(policies: [Policy], periods: Periods) -> Tally {
 }
 
 // A policy near the range, so that it often starts or ends before it, in it or after it.
-data Nearby { premium: u32, effective: i8, extra_days: u8 }
+data Nearby { premium: u32, effective: i8, extra_days: u8, days_cancelled: u8? }
 
 test "a tally's totals are the sums of its policies' walks" (
   nearby: List<Nearby>,
@@ -51,17 +51,22 @@ test "a tally's totals are the sums of its policies' walks" (
     premium: near.premium >> (Int(shift) % 32),
     effective: near.effective,
     expiry: Int(near.effective) + 1 + near.extra_days,
+    days_cancelled: Int(near.days_cancelled else 0) % (Int(near.extra_days) + 2),
   })
 
   expect_walk(policies, periods_of(from, Int(from) + extra_days, step))
 }
 
 test "every way that a short policy can lie across a short range" {
+  days_cancelled = each(0..7)
   periods = periods_of(0, 3, :day)
   for effective in -6..6 {
-    for term in 1..7 {
+    for term in max(days_cancelled, 1)..7 {
       for premium in 0..14 {
-        expect_walk([Policy { premium, effective, expiry: effective + term }], periods)
+        expect_walk(
+          [Policy { premium, effective, expiry: effective + term, days_cancelled }],
+          periods,
+        )
       }
     }
   }

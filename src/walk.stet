@@ -8,13 +8,14 @@ pub fn earned_as_of(policy: Policy, as_of: Day) -> Cents {
   claim never panics
   claim result == model.earned(policy, as_of)
 
-  // The daily amounts add up to the premium, and at no time to more.
-  claim if as_of >= policy.expiry - 1 { result == policy.premium }
-  claim result <= policy.premium
+  // The daily amounts and the return premium add up to the premium, and at no time to more.
+  claim if as_of >= policy.end() - 1 { result + policy.return_premium() == policy.premium }
+  claim result + policy.return_premium() <= policy.premium
+  claim if as_of >= policy.expiry - 1 and policy.days_cancelled == 0 { result == policy.premium }
 
   spec split = policy.split()
   var earned = 0
-  for day in policy.effective..min(as_of + 1, policy.expiry) {
+  for day in policy.effective..min(as_of + 1, policy.end()) {
     invariant earned
       == split.base * (day - policy.effective) + min(day - policy.effective, split.spare)
 
@@ -46,7 +47,7 @@ pub fn totals(policies: [Policy], periods: Periods) -> List<i128> {
         == if at == 0 {
           policy.effective
         } else {
-          max(policy.effective, min(periods.dates[at - 1] + 1, policy.expiry))
+          max(policy.effective, min(periods.dates[at - 1] + 1, policy.end()))
         }
 
       invariant every i, each in periods.dates {
@@ -55,7 +56,7 @@ pub fn totals(policies: [Policy], periods: Periods) -> List<i128> {
             + if i < at { model.earned(policy, each) } else { 0 }
       }
 
-      end = max(next_day, min(date + 1, policy.expiry))
+      end = max(next_day, min(date + 1, policy.end()))
       for day in next_day..end {
         invariant earned == model.earned(policy, day - 1)
 
