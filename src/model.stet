@@ -22,6 +22,16 @@ pub spec fn amount(policy: Policy, day: Int) -> Int {
   if policy.effective <= day < policy.end() { policy.amount_on(day) } else { 0 }
 }
 
+// By the end of `day`, a policy that has ended has returned all that it didn't earn.
+pub spec fn returned(policy: Policy, day: Int) -> Int {
+  if day >= policy.end() { policy.premium - earned(policy, day) } else { 0 }
+}
+
+// The policy's full premium, if it has started by the end of `day`.
+pub spec fn started(policy: Policy, day: Int) -> Int {
+  if policy.effective <= day { policy.premium } else { 0 }
+}
+
 pub spec data Figures { written: Int, earned: Int, earned_to_date: Int, unearned: Int }
 
 // The policies' figures for the days after `opening`, through `closing`.
@@ -49,6 +59,14 @@ pub spec fn total_premium(policies: [Policy]) -> Int { policies.sum(policy => po
 
 pub spec fn total_earned(policies: [Policy], day: Int) -> Int {
   policies.sum(policy => earned(policy, day))
+}
+
+pub spec fn total_returned(policies: [Policy], day: Int) -> Int {
+  policies.sum(policy => returned(policy, day))
+}
+
+pub spec fn total_started(policies: [Policy], day: Int) -> Int {
+  policies.sum(policy => started(policy, day))
 }
 
 pub spec fn total_amount(policies: [Policy], day: Int) -> Int {
