@@ -27,11 +27,11 @@ pub type Batch {
   pub premiums: [Cents; capacity] = [0; capacity],
   pub readonly effective: [ShortDay; capacity] = [0; capacity],
   pub readonly terms: [Term; capacity] = [1; capacity],
-  pub readonly days_cancelled: [DayCount; capacity] = [0; capacity],
+  pub readonly days_in_force: [DayCount; capacity] = [1; capacity],
 }
   // Whatever reads a book can only put policies in a batch.
   claim every row in 0..capacity { is_term(@effective[row], @effective[row] + @terms[row]) }
-  claim every row in 0..capacity { @days_cancelled[row] <= @terms[row] }
+  claim every row in 0..capacity { @days_in_force[row] <= @terms[row] }
 
 pub spec fn is_term(effective: Int, expiry: Int) -> Bool {
   -719_529 <= effective < expiry <= 2_932_896
@@ -50,7 +50,7 @@ pub fn Batch.push(edit self, label: Span, policy: Policy) {
   @labels[@size] = label
   @premiums[@size] = policy.premium
   @set_term(@size, i32(policy.effective), i32(policy.expiry))
-  @cancel(@size, i32(policy.days_cancelled))
+  @cancel(@size, i32(policy.days_in_force()))
   @size += 1
 }
 
@@ -60,13 +60,21 @@ pub inline fn Batch.set_term(edit self, row: Size, effective: i32, expiry: i32) 
 
   @effective[row] = effective
   @terms[row] = expiry - effective
-  @days_cancelled[row] = 0
+  @days_in_force[row] = expiry - effective
 }
 
-pub inline fn Batch.cancel(edit self, row: Size, days: i32) {
-  proved require row < capacity, 0 <= days <= @terms[row]
+pub inline fn Batch.cancel(edit self, row: Size, days_in_force: i32) {
+  proved require row < capacity, 0 <= days_in_force <= @terms[row]
 
-  @days_cancelled[row] = days
+  @days_in_force[row] = days_in_force
+}
+
+// The `min` changes nothing, but spares the vectors their guards.
+pub inline fn Batch.in_force(self, row: Size) -> DayCount {
+  require row < capacity
+  claim result == @days_in_force[row]
+
+  min(@days_in_force[row], @terms[row])
 }
 
 pub spec fn Batch.has(self, row: Int, policy: Policy) -> Bool {
@@ -74,7 +82,7 @@ pub spec fn Batch.has(self, row: Int, policy: Policy) -> Bool {
     and policy.premium == @premiums[row]
     and policy.effective == @effective[row]
     and policy.term() == @terms[row]
-    and policy.days_cancelled == @days_cancelled[row]
+    and policy.days_in_force() == @days_in_force[row]
 }
 
 pub inline fn Batch.policy(self, row: Size) -> Policy {
@@ -87,7 +95,7 @@ pub inline fn Batch.policy(self, row: Size) -> Policy {
     premium: @premiums[row],
     effective,
     expiry: effective + @terms[row],
-    days_cancelled: @days_cancelled[row],
+    days_cancelled: @terms[row] - @days_in_force[row],
   }
 }
 

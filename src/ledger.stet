@@ -2,7 +2,7 @@
 import ./batch { Batch, Wanted, Span, capacity }
 import ./book { Book }
 import ./names { Names }
-import ./periods { Periods, Range }
+import ./periods { Periods }
 import ./policy { Policy }
 import ./portfolio { Entry, Portfolio, are_in_order, join_parts, times_in }
 import ./rows { whole_book }
@@ -29,8 +29,10 @@ type Ledger {
   names: Names = Names(),
   tallies: List<Tally> = [],
   numbers: [u16; capacity] = [0; capacity],
+  periods: Frozen<Periods>,
   postings: Postings,
 }
+  claim @postings.range == @periods.range()
   claim every tally in @tallies { tally.range == @postings.range }
   // Each tally belongs to one account.
   claim @names.added.size == @tallies.size
@@ -125,20 +127,20 @@ fn Ledger.add(edit self, text: [u8], name: Span, policy: Policy, method: Method)
   if is_small and (@tallies.size + 1) * days > free_days { return }
 
   account.tally = @tallies.size
-  @tallies.push(move_to_tally(edit account.policies, @postings.range))
+  @tallies.push(move_to_tally(edit account.policies, @periods))
   @names.add(text, name)
 }
 
 // Leaves in the list only what the new tally has no room for.
-fn move_to_tally(edit policies: List<Policy>, range: Range) -> Tally {
-  claim result.range == range
+fn move_to_tally(edit policies: List<Policy>, periods: Frozen<Periods>) -> Tally {
+  claim result.range == periods.range()
   claim every policy: Policy {
     policies.count_of(policy) + result.policies.count_of(policy) == (old policies).count_of(policy)
   }
 
-  var tally = Tally(range), left = List<Policy>()
+  var tally = Tally(periods), left = List<Policy>()
   for policy in policies {
-    invariant tally.range == range
+    invariant tally.range == periods.range()
 
     if not tally.add(policy) { left.push(policy) }
   }
@@ -160,7 +162,7 @@ pub fn read_portfolios(
   wanted = if has_names { Wanted.portfolios } else { Wanted.policies }
   ledgers = book.fold(
     wanted,
-    Ledger { postings: Postings(periods.range()) },
+    Ledger { periods: Frozen.of(periods), postings: Postings(periods.range()) },
     (edit ledger, _, text, batch) => { ledger.add_batch(text, batch, method) },
   )
 

@@ -37,10 +37,10 @@ pub spec data Figures { written: Int, earned: Int, earned_to_date: Int, unearned
 // The policies' figures for the days after `opening`, through `closing`.
 pub spec fn figures(policies: [Policy], opening: Int, closing: Int) -> Figures {
   Figures {
-    written: total_premium(policies),
+    written: total_written(policies, closing),
     earned: total_earned(policies, closing) - total_earned(policies, opening),
     earned_to_date: total_earned(policies, closing),
-    unearned: total_premium(policies) - total_earned(policies, closing),
+    unearned: total_written(policies, closing) - total_earned(policies, closing),
   }
 }
 
@@ -56,6 +56,10 @@ pub spec fn statement(policies: [Policy], periods: Periods) -> [Figures] {
 }
 
 pub spec fn total_premium(policies: [Policy]) -> Int { policies.sum(policy => policy.premium) }
+
+pub spec fn total_written(policies: [Policy], day: Int) -> Int {
+  total_premium(policies) - total_returned(policies, day)
+}
 
 pub spec fn total_earned(policies: [Policy], day: Int) -> Int {
   policies.sum(policy => earned(policy, day))

@@ -1,7 +1,7 @@
 // Adds up the premium that moves all on one day, and not a day at a time.
 import ./model
 import ./periods { Periods }
-import ./policy { Cents, Day, Policy }
+import ./policy { Cents, Policy }
 
 // A policy's full premium is new on its effective date, and its return premium is returned on its
 // cancellation date.
@@ -32,7 +32,7 @@ pub spec fn Movements.are_of(self, policies: [Policy], kind: Kind, periods: Peri
   }
 }
 
-pub inline fn Movements.add(edit self, periods: Periods, day: Day, amount: Cents) {
+pub inline fn Movements.add(edit self, periods: Periods, day: Int, amount: Cents) {
   if amount == 0 { return }
   at = periods.dates.partition_point(date => date < day)
   if at == periods.dates.size { return }

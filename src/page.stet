@@ -203,7 +203,7 @@ inline fn copy_lines(
   claim out[..result.1] == policy_lines(text, batch, periods, dates, first, result.0)
 
   rows = batch.size
-  counts = sheet.digits.counts[..(1 + 3 * periods.size) * rows]
+  counts = sheet.digits.counts[..4 * periods.size * rows]
   digits = sheet.digits.text[..8 * counts.size + 8]
   var size: Size = 0
   for row in first..rows {
@@ -221,11 +221,11 @@ inline fn copy_lines(
       line[..block].copy_from(text[id.start..id.start + block])
       line[id.size..id.size + block].copy_from(cells)
       var end = id.size + period_cells_size
-      earned = (1 + 3 * at) * rows + row
-      end = put(edit line, end, digits, counts, row, ',')
-      end = put(edit line, end, digits, counts, earned, ',')
-      end = put(edit line, end, digits, counts, earned + rows, ',')
-      end = put(edit line, end, digits, counts, earned + 2 * rows, '\n')
+      number = 4 * at * rows + row
+      end = put(edit line, end, digits, counts, number, ',')
+      end = put(edit line, end, digits, counts, number + rows, ',')
+      end = put(edit line, end, digits, counts, number + 2 * rows, ',')
+      end = put(edit line, end, digits, counts, number + 3 * rows, '\n')
       prove line[..end] == line_of(id.bytes(text), cells, figures[at])
       size += end
     }

@@ -4,6 +4,7 @@ import sim
 import system { FakeDisk }
 import tasks
 import time { Date }
+import ./batch { Span }
 import ./generate
 import ./periods { Step }
 import ./plain
@@ -203,4 +204,18 @@ test "ids and premiums on each side of what a sheet takes" {
 
   expect policies_report(Report(spring, :running_total), text, 1 << 20)
     == plain_policies_report(spring, text)
+}
+
+test "from its cancellation date on, a policy's written premium is just what it has earned" {
+  var desk = Desk {}, batch = Batch()
+  policy = Policy { premium: 100, effective: 0, expiry: 3, days_cancelled: 1 }
+  batch.push(Span { start: 0, size: 1 }, policy)
+  report = Report(Periods(new_year, Date.from_day_number(3), :day), each(Method.all))
+  expect report.add_policies(edit desk, "p".repeat(40), batch, 0) == 1
+  expect desk.page.text().utf8_lossy().lines() == [
+    "p,1970-01-01,1970-01-01,100,34,34,66",
+    "p,1970-01-02,1970-01-02,100,33,67,33",
+    "p,1970-01-03,1970-01-03,67,0,67,0",
+    "p,1970-01-04,1970-01-04,67,0,67,0",
+  ]
 }

@@ -12,24 +12,24 @@ pub const max_premium = 99_999_999
 // A batch with more lines than this would take a sheet out of the cache.
 const max_lines = 1 << 14
 
-// `amounts` has columns of a number for each row. The first is the written premium, and then come
-// each period's earned, earned to date and unearned.
+// `amounts` has columns of a number for each row. Each period has four, for its written, earned,
+// earned to date and unearned.
 pub type Sheet { amounts: List<Short> = [], pub readonly digits: Digits = Digits() }
 
 pub fn Sheet.new() -> Sheet { Sheet {} }
 
 // The sheet has these figures in decimal for a row and period, in a batch that has `rows` of them.
 pub spec fn Sheet.shows(self, rows: Int, row: Int, at: Int, figures: model.Figures) -> Bool {
-  earned = (1 + 3 * at) * rows + row
-  @digits.spells(row, figures.written)
-    and @digits.spells(earned, figures.earned)
-    and @digits.spells(earned + rows, figures.earned_to_date)
-    and @digits.spells(earned + 2 * rows, figures.unearned)
+  first = 4 * at * rows + row
+  @digits.spells(first, figures.written)
+    and @digits.spells(first + rows, figures.earned)
+    and @digits.spells(first + 2 * rows, figures.earned_to_date)
+    and @digits.spells(first + 3 * rows, figures.unearned)
 }
 
 // The sheet has every period's figures for each of the batch's policies that belongs on one.
 pub spec fn Sheet.is_of(self, batch: Batch, periods: Periods) -> Bool {
-  size = (1 + 3 * (periods.dates.size - 1)) * batch.size
+  size = 4 * (periods.dates.size - 1) * batch.size
   @digits.counts.size >= size
     and @digits.text.size >= 8 * size + 8
     and (every row in 0..batch.size {
@@ -55,7 +55,7 @@ pub fn Sheet.fill(edit self, batch: Batch, periods: Periods) -> Bool {
   count = periods.dates.size - 1
   if batch.size * count > max_lines { return false }
 
-  size = (1 + 3 * count) * batch.size
+  size = 4 * count * batch.size
   @amounts.grow_to(size, 0)
   work_out(batch, periods, edit @amounts[..size])
   @digits.set(@amounts[..size])
@@ -63,41 +63,33 @@ pub fn Sheet.fill(edit self, batch: Batch, periods: Periods) -> Bool {
 }
 
 simd fn work_out(batch: Batch, periods: Periods, edit amounts: [Short]) {
-  proved require amounts.size == (1 + 3 * (periods.dates.size - 1)) * batch.size
+  proved require amounts.size == 4 * (periods.dates.size - 1) * batch.size
   claim never panics
-  claim has_written(amounts, batch)
   claim every at in 0..periods.dates.size - 1 { has_period(amounts, batch, periods, at) }
 
   simd512.enable()
 
   rows = batch.size
-  for row, edit written in amounts[..rows] { written = u32(premium_of(batch, row)) }
   for at in 0..periods.dates.size - 1 {
-    edit columns = amounts[(1 + 3 * at) * rows..(4 + 3 * at) * rows]
+    edit columns = amounts[4 * at * rows..4 * (at + 1) * rows]
     work_out_period(
       batch,
       periods.dates[at],
       periods.dates[at + 1],
       edit columns[..rows],
       edit columns[rows..2 * rows],
-      edit columns[2 * rows..],
+      edit columns[2 * rows..3 * rows],
+      edit columns[3 * rows..],
     )
   }
 }
 
-spec fn has_written(amounts: [Short], batch: Batch) -> Bool {
-  amounts.size >= batch.size
-    and (every row in 0..batch.size {
-      if batch.premiums[row] <= max_premium { amounts[row] == batch.premiums[row] }
-    })
-}
-
 spec fn has_period(amounts: [Short], batch: Batch, periods: Periods, at: Int) -> Bool {
   rows = batch.size
-  first = (1 + 3 * at) * rows
+  first = 4 * at * rows
   0 <= at < periods.dates.size - 1
     and 0 <= first
-    and first + 3 * rows <= amounts.size
+    and first + 4 * rows <= amounts.size
     and (every row in 0..rows {
       are_figures(
         batch,
@@ -107,6 +99,7 @@ spec fn has_period(amounts: [Short], batch: Batch, periods: Periods, at: Int) ->
         amounts[first + row],
         amounts[first + rows + row],
         amounts[first + 2 * rows + row],
+        amounts[first + 3 * rows + row],
       )
     })
 }
@@ -117,15 +110,17 @@ spec fn are_figures(
   row: Int,
   opening: Int,
   closing: Int,
+  written: Int,
   earned: Int,
   earned_to_date: Int,
   unearned: Int,
 ) -> Bool {
   if 0 <= row < batch.size and batch.premiums[row] <= max_premium {
     policy = batch.policy(row)
-    earned_to_date == model.earned(policy, closing)
+    written == policy.premium - model.returned(policy, closing)
+      and earned_to_date == model.earned(policy, closing)
       and earned == earned_to_date - model.earned(policy, opening)
-      and earned_to_date + unearned == policy.premium
+      and earned_to_date + unearned == written
   } else {
     true
   }
@@ -135,18 +130,30 @@ inline fn work_out_period(
   batch: Batch,
   opening: Day,
   closing: Day,
+  edit written: [Short],
   edit earned: [Short],
   edit earned_to_date: [Short],
   edit unearned: [Short],
 ) {
-  require earned.size == batch.size, earned_to_date.size == batch.size, unearned.size == batch.size
+  require written.size == batch.size, earned.size == batch.size
+  require earned_to_date.size == batch.size, unearned.size == batch.size
   require opening <= closing
   claim never panics
-  claim earned.size == batch.size
+  claim written.size == batch.size
+    and earned.size == batch.size
     and earned_to_date.size == batch.size
     and unearned.size == batch.size
   claim every row in 0..batch.size {
-    are_figures(batch, row, opening, closing, earned[row], earned_to_date[row], unearned[row])
+    are_figures(
+      batch,
+      row,
+      opening,
+      closing,
+      written[row],
+      earned[row],
+      earned_to_date[row],
+      unearned[row],
+    )
   }
 
   (first_day, next_day) = (i32(opening) + 1, i32(closing) + 1)
@@ -155,12 +162,15 @@ inline fn work_out_period(
     term = batch.terms[row]
     base = premium / term
     spare = premium - base * term
-    days_before = max(min(first_day - batch.effective[row], term), 0)
-    days = max(min(next_day - batch.effective[row], term), 0)
+    in_force = batch.in_force(row)
+    days_before = max(min(first_day - batch.effective[row], in_force), 0)
+    days = max(min(next_day - batch.effective[row], in_force), 0)
     to_date = base * days + min(days, spare)
+    kept = if next_day > batch.effective[row] + in_force { to_date } else { premium }
+    written[row] = u32(kept)
     earned[row] = u32(base * (days - days_before) + (min(days, spare) - min(days_before, spare)))
     earned_to_date[row] = u32(to_date)
-    unearned[row] = u32(premium - to_date)
+    unearned[row] = u32(kept - to_date)
   }
 }
 

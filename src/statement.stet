@@ -1,5 +1,6 @@
 // The earned and unearned premium of some policies, in each period of a range.
 import ./model
+import ./movements
 import ./periods { Periods }
 import ./policy { Policy }
 import ./running
@@ -8,7 +9,7 @@ import ./walk
 
 pub type Method = running_total | day_by_day
 
-// One period's amounts, in cents. The last two are as of the end of its last day.
+// One period's amounts, in cents. All but `earned` are as of the end of its last day.
 pub data Figures { written: i128, earned: i128, earned_to_date: i128, unearned: i128 }
 
 // The same figures, as the model has them.
@@ -28,7 +29,7 @@ pub fn figures(policies: [Policy], periods: Periods, method: Method) -> List<Fig
 
   // Whichever method is used, each figure is a sum of the policies' own amounts.
   claim every at, row in result {
-    row.written == model.total_premium(policies)
+    row.written == model.total_written(policies, periods.dates[at + 1])
       and row.earned_to_date == model.total_earned(policies, periods.dates[at + 1])
       and row.earned == row.earned_to_date - model.total_earned(policies, periods.dates[at])
   }
@@ -40,17 +41,18 @@ pub fn figures(policies: [Policy], periods: Periods, method: Method) -> List<Fig
   // The naive method really is the walk, or comparing the two would show nothing.
   claim if method is :day_by_day { walk.totals called and running.totals never called }
 
-  written = policies.sum(policy => i128(policy.premium))
+  premium = policies.sum(policy => i128(policy.premium))
+  returned = movements.totals(policies, :returned, periods)
   totals = match method {
     :running_total => running.totals(policies, periods)
     :day_by_day => walk.totals(policies, periods)
   }
 
   List.filled_by(totals.size - 1, at => Figures {
-    written,
+    written: premium - returned[at + 1],
     earned: totals[at + 1] - totals[at],
     earned_to_date: totals[at + 1],
-    unearned: written - totals[at + 1],
+    unearned: premium - returned[at + 1] - totals[at + 1],
   })
 }
 
@@ -59,9 +61,9 @@ pub spec fn tallied(tallies: [Tally]) -> [Policy] { tallies.flat_map(tally => ta
 
 // These are the policies' figures for each period.
 pub spec fn are_figures(rows: [Figures], policies: [Policy], periods: Periods) -> Bool {
-  written = model.total_premium(policies)
   rows.size == periods.dates.size - 1
     and (every at, row in rows {
+      written = model.total_written(policies, periods.dates[at + 1])
       to_date = model.total_earned(policies, periods.dates[at + 1])
       row.written == written
         and row.earned == to_date - model.total_earned(policies, periods.dates[at])
@@ -77,7 +79,7 @@ pub fn figures_with_tallies(
   periods: Periods,
   method: Method,
 ) -> List<Figures> {
-  require every tally in tallies { tally.range == periods.range() }
+  require every tally in tallies { tally.periods.value == periods }
   claim never panics
   claim are_figures(result, policies + tallied(tallies), periods)
 
@@ -107,18 +109,20 @@ fn add_tally(
   periods: Periods,
   so_far: ProofOnly<List<Policy>>,
 ) {
-  proved require tally.range == periods.range(), are_figures(rows, so_far, periods)
+  proved require tally.periods.value == periods, are_figures(rows, so_far, periods)
   proved require model.total_premium(so_far) <= 1 << 126
   claim never panics
   claim are_figures(rows, so_far + tally.policies, periods)
 
-  totals = tally.totals(periods)
+  totals = tally.totals()
+  returned = tally.returned()
   proof figures_are_in_range(rows, so_far, periods)
   for at, edit row in rows {
-    row.written += tally.premium
+    written = tally.premium - returned[at + 1]
+    row.written += written
     row.earned += i128(totals[at + 1]) - totals[at]
     row.earned_to_date += totals[at + 1]
-    row.unearned += i128(tally.premium) - totals[at + 1]
+    row.unearned += written - totals[at + 1]
   }
 }
 

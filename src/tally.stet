@@ -2,6 +2,7 @@
 import cpu/simd512
 import ./batch { Batch, capacity }
 import ./model
+import ./movements { Movements }
 import ./periods { Periods, Range }
 import ./policy { Cents, Policy }
 import ./running
@@ -12,12 +13,15 @@ const max_premium = 1 << 62
 // `earned` is as of the range's opening day. `changes[n]` is how much more is earned on the range's
 // day number n than on the day before, as in `running.add_changes`.
 pub type Tally {
+  pub readonly periods: Frozen<Periods>,
   pub readonly range: Range,
   pub readonly policies: ProofOnly<List<Policy>> = proof_only([]),
   pub readonly premium: Cents = 0,
   earned: Cents = 0,
   changes: List<Int>,
+  returns: Movements = Movements(),
 }
+  claim @range == @periods.range()
   // A tally has the sums of exactly the policies that it has taken.
   claim @premium == model.total_premium(@policies)
   claim @earned == model.total_earned(@policies, @range.opening)
@@ -25,15 +29,17 @@ pub type Tally {
   claim every n in 0..@changes.size - 1 {
     @changes[n] == running.total_change(@policies, @range.opening + 1, n)
   }
+  claim @returns.are_of(@policies, :returned, @periods)
   // None of those is large enough to overflow.
   claim @earned <= @premium <= max_premium
   claim every change in @changes { -@premium <= change <= @premium }
 
-pub fn Tally.new(range: Range) -> Tally {
+pub fn Tally.new(take periods: Frozen<Periods>) -> Tally {
   claim never panics
-  claim result.range == range and result.policies == []
+  claim result.range == periods.range() and result.policies == []
 
-  Tally { range, changes: List.filled(range.days() + 1, 0) }
+  range = periods.range()
+  Tally { periods, range, changes: List.filled(range.days() + 1, 0) }
 }
 
 // Returns false, and changes nothing, if the tally has no room for the policy's premium.
@@ -55,6 +61,7 @@ pub inline fn Tally.add(edit self, policy: Policy) -> Bool {
   @changes[start.clamp(0, last)] += split.base + 1
   @changes[(start + min(split.spare, days)).clamp(0, last)] -= 1
   @changes[(start + days).clamp(0, last)] -= split.base
+  @returns.add_policy(policy, :returned, @periods)
   @policies = proof_only(@policies + [policy])
   true
 }
@@ -64,7 +71,8 @@ proof fn split_is_within_premium(policy: Policy) {
 }
 
 // What each policy of a batch adds to a tally. Its daily amount rises to `base + 1` at the slot
-// `starts`, drops by a cent at `drops`, and falls to nothing at `ends`.
+// `starts`, drops by a cent at `drops`, and falls to nothing at `ends`. It returns `returns` on the
+// day `end_days`.
 pub type Postings {
   pub readonly range: Range,
   pub readonly policies: ProofOnly<List<Policy>> = proof_only([]),
@@ -74,6 +82,8 @@ pub type Postings {
   starts: [u32; capacity] = [0; capacity],
   drops: [u32; capacity] = [0; capacity],
   ends: [u32; capacity] = [0; capacity],
+  returns: [u32; capacity] = [0; capacity],
+  end_days: [i32; capacity] = [0; capacity],
 }
   claim @policies.size <= capacity
   claim every row, policy in @policies { @has(row, policy) }
@@ -91,6 +101,8 @@ spec fn Postings.has(self, row: Int, policy: Policy) -> Bool {
     and @starts[row] == max(min(start, days), 0)
     and @drops[row] == max(min(start + min(policy.split().spare, policy.days_in_force()), days), 0)
     and @ends[row] == max(min(start + policy.days_in_force(), days), 0)
+    and @returns[row] == policy.return_premium()
+    and @end_days[row] == policy.end()
 }
 
 const max_posted_premium = (1 << 31) - 1
@@ -117,7 +129,7 @@ pub simd fn Postings.prepare(edit self, batch: Batch) -> Bool {
     base = premium / term
     spare = premium - base * term
     start = batch.effective[row] - first_day
-    in_force = term - batch.days_cancelled[row]
+    in_force = batch.in_force(row)
     days = max(min(-start, in_force), 0)
     @premiums[row] = u32(premium)
     @earned[row] = u32(base * days + min(days, spare))
@@ -125,6 +137,8 @@ pub simd fn Postings.prepare(edit self, batch: Batch) -> Bool {
     @starts[row] = u32(max(min(start, last), 0))
     @drops[row] = u32(max(min(start + min(spare, in_force), last), 0))
     @ends[row] = u32(max(min(start + in_force, last), 0))
+    @returns[row] = u32(premium - (base * in_force + min(in_force, spare)))
+    @end_days[row] = batch.effective[row] + in_force
   }
 
   @policies = proof_only(batch.policies())
@@ -149,17 +163,17 @@ pub inline fn Tally.post(edit self, postings: Postings, row: Size) -> Bool {
   changes[postings.starts[row]] += base + 1
   changes[postings.drops[row]] -= 1
   changes[postings.ends[row]] -= base
+  @returns.add(@periods, postings.end_days[row], postings.returns[row])
   @policies = proof_only(@policies + [policy])
   true
 }
 
 // What the policies have earned together as of each of the dates. Summing the changes gives each
 // day's amount, and summing those amounts gives the running total.
-pub fn Tally.totals(self, periods: Periods) -> List<Int> {
-  require periods.range() == @range
+pub fn Tally.totals(self) -> List<Int> {
   claim never panics
-  claim result.size == periods.dates.size
-  claim every at, date in periods.dates { result[at] == model.total_earned(@policies, date) }
+  claim result.size == @periods.dates.size
+  claim every at, date in @periods.dates { result[at] == model.total_earned(@policies, date) }
 
   opening = @range.opening
   var running_totals: List<Int> = [@earned], total: Int = @earned, daily_amount = 0
@@ -179,5 +193,14 @@ pub fn Tally.totals(self, periods: Periods) -> List<Int> {
     running_totals.push(total)
   }
 
-  periods.dates.map(date => running_totals[date - opening])
+  @periods.dates.map(date => running_totals[date - opening])
+}
+
+// What the policies have returned together as of each of the dates.
+pub fn Tally.returned(self) -> List<i128> {
+  claim never panics
+  claim result.size == @periods.dates.size
+  claim every at, date in @periods.dates { result[at] == model.total_returned(@policies, date) }
+
+  (copy @returns).totals(@periods)
 }

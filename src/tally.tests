@@ -9,21 +9,22 @@ fn periods_of(from: Day, to: Day, step: Step) -> Periods {
 }
 
 fn expect_walk(policies: [Policy], periods: Periods) {
-  var tally = Tally(periods.range()), added = List<Policy>()
+  var tally = Tally(Frozen.of(periods)), added = List<Policy>()
   for policy in policies {
     if tally.add(policy) { added.push(policy) } else { expect policy.premium > 1 << 32 }
   }
 
   expect tally.premium == added.sum(policy => Int(policy.premium))
-  expect tally.totals(periods).map(total => i128(total)) == walk.totals(added, periods)
+  expect tally.totals().map(total => i128(total)) == walk.totals(added, periods)
+  expect tally.returned() == movements.totals(added, :returned, periods)
   other = posted(policies, periods)
-  expect (other.premium, other.earned, other.changes)
-    == (tally.premium, tally.earned, tally.changes)
+  expect (other.premium, other.earned, other.changes, other.returned())
+    == (tally.premium, tally.earned, tally.changes, tally.returned())
 }
 
 // Tallies the policies by way of postings, wherever those can be prepared.
 fn posted(policies: [Policy], periods: Periods) -> Tally {
-  var tally = Tally(periods.range()), postings = Postings(periods.range())
+  var tally = Tally(Frozen.of(periods)), postings = Postings(periods.range())
   for few in policies.chunks(40) {
     var batch = Batch()
     for policy in few { batch.push(Span { start: 0, size: 0 }, policy) }
@@ -87,6 +88,6 @@ test "the largest premiums that are posted, and the furthest dates" {
 
   from = each(-719_528, 2_932_893)
   periods = periods_of(from, from + 3, :day)
-  expect posted([policy], periods).totals(periods)
+  expect posted([policy], periods).totals()
     == periods.dates.map(date => Int(running.earned_as_of(policy, date)))
 }
