@@ -144,6 +144,43 @@ test "a term is two real dates, in order" {
     == "2: expiry must be later than effective"
 }
 
+const cancelled_header = "policy,premium_cents,effective,expiry,cancelled\n"
+
+test "a cancellation is empty, or a date from the effective date through the expiry date" {
+  quote = each("", "\"")
+  start = cancelled_header + "a,100,1970-01-02,1970-01-05,"
+  for (cell, days) in [("", 0), ("1970-01-02", 3), ("1970-01-04", 1), ("1970-01-05", 0)] {
+    expect parse("{start}{quote}{cell}{quote}\n")[0].policy
+      == Policy { premium: 100, effective: 1, expiry: 4, days_cancelled: days }
+  }
+
+  for cell in ["1970-01-01", "1970-01-06", "0000-01-01", "9999-12-31"] {
+    text = "{start}{quote}{cell}{quote}\n"
+    expect refusal(text) == "2: cancelled must be a date from effective through expiry"
+    expect_plain_reading(text, default_piece_bytes)
+  }
+
+  for cell in [" ", "no", "0", "1970-01-03 ", "1970-1-3", "1970-02-30"] {
+    text = "{start}{quote}{cell}{quote}\n"
+    expect refusal(text) == "2: cancelled must be a real date, written as YYYY-MM-DD"
+    expect_plain_reading(text, default_piece_bytes)
+  }
+}
+
+test "cancelled has two spellings, and only one may be in a header" (_seed: u8) {
+  names = ["cancelled", "canceled"]
+  start = "{any_heading(sim.one_of(names))},{header.trim()}"
+  expect parse("{start}\n1970-01-02,a,100,1970-01-01,1970-01-04")[0].policy.days_cancelled == 2
+  expect refusal("{start},{any_heading(sim.one_of(names))}")
+    == "1: the header has more than one column named cancelled"
+}
+
+test "a cancellation isn't carried over to the same row of the next batch" {
+  row = "p,100,2026-01-01,2027-01-01,"
+  text = cancelled_header + "{row}2026-02-01\n".repeat(256) + "{row}\n".repeat(300)
+  expect_plain_reading(text, default_piece_bytes)
+}
+
 test "a column that's read can't come twice" {
   name = each("policy", "portfolio", "premium_cents", "effective", "expiry")
   expect refusal("\n{name},{header.trim()},portfolio")
@@ -297,8 +334,9 @@ test "a bad row is found in any batch of a piece" {
 
 test "every change to one byte of a row is read or refused as the plain reader does" {
   ending = each("\n", "\r\n")
-  start = "policy,portfolio,premium_cents,effective,expiry{ending}"
-  row = "p,h,105,2026-01-11,2026-11-21{ending}"
+  (heading, cell) = each(("", ""), (",cancelled", ","), (",cancelled", ",2026-10-11"))
+  start = "policy,portfolio,premium_cents,effective,expiry{heading}{ending}"
+  row = "p,h,105,2026-01-11,2026-11-21{cell}{ending}"
   for at in start.size + row.size..start.size + 2 * row.size {
     for byte in concat([",\n\r\"-/03:", [0, 0x80, 0xb5]]) {
       var bytes = (start + row.repeat(3)).into_bytes()

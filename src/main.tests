@@ -109,36 +109,107 @@ test "portfolio and Portfolio in one header are a repeat" with scenarios {
   })
 }
 
+const cancelled_header = "policy,portfolio,premium_cents,effective,expiry,cancelled\n"
+
+const first_quarter = "--from 2026-01-01 --to 2026-03-31"
+
+const book_with_cancellations = cancelled_header
+  + "H-1,home,120000,2026-01-01,2027-01-01,2026-02-15\nH-2,home,36500,2025-07-01,2026-07-01,\n"
+  + "H-3,home,73000,2026-03-01,2027-03-01,\nA-1,auto,100,2026-01-30,2026-02-02,2026-02-01\n"
+
+test "a return comes off written premium, but not off the control total" with scenarios {
+  command = "portfolios - {first_quarter} --expect-rows 4 --expect-cents 229600"
+  with_tool(() => {
+    expect run_command(command, book_with_cancellations) == printed([
+      "portfolio,{columns}",
+      "auto,2026-01-01,2026-01-31,100,67,67,33",
+      "auto,2026-02-01,2026-02-28,67,0,67,0",
+      "auto,2026-03-01,2026-03-31,67,0,67,0",
+      "home,2026-01-01,2026-01-31,229500,13299,31699,197801",
+      "home,2026-02-01,2026-02-28,124305,7406,39105,85200",
+      "home,2026-03-01,2026-03-31,124305,9300,48405,75900",
+    ])
+  })
+}
+
+const three_days = "--from 2026-01-30 --to 2026-02-01 --by day"
+
+const three_cancellations = cancelled_header
+  + "A-1,auto,100,2026-01-30,2026-02-02,2026-02-01\n"
+  + "FLAT,auto,500,2026-01-31,2026-07-31,2026-01-31\n"
+  + "FULL,auto,5,2026-01-29,2026-02-01,2026-02-01\n"
+
+test "a policy can be cancelled in its term, on its first day or on its expiry" with scenarios {
+  with_tool(() => {
+    expect run_command("policies - {three_days}", three_cancellations) == printed([
+      "policy,{columns}",
+      "A-1,2026-01-30,2026-01-30,100,34,34,66",
+      "A-1,2026-01-31,2026-01-31,100,33,67,33",
+      "A-1,2026-02-01,2026-02-01,67,0,67,0",
+      "FLAT,2026-01-30,2026-01-30,500,0,0,500",
+      "FLAT,2026-01-31,2026-01-31,0,0,0,0",
+      "FLAT,2026-02-01,2026-02-01,0,0,0,0",
+      "FULL,2026-01-30,2026-01-30,5,2,4,1",
+      "FULL,2026-01-31,2026-01-31,5,1,5,0",
+      "FULL,2026-02-01,2026-02-01,5,0,5,0",
+    ])
+  })
+}
+
+test "a cancellation outside its policy's term means no report" with scenarios {
+  command = "{each("policies", "portfolios")} - {january}"
+  input = cancelled_header
+    + "A-1,auto,100,2026-01-30,2026-02-02,2026-02-02\n"
+    + "A-2,auto,100,2026-01-30,2026-02-02,{each("2026-02-03", "2026-01-29")}\n"
+  with_tool(() => {
+    expect run_command(command, input)
+      == refused(1, "line 3: cancelled must be a date from effective through expiry")
+  })
+}
+
 // A policy in one of two portfolios, with a term around the end of February 2028.
-data Drawn { is_home: Bool, premium: Cents, start: i8, extra_days: u8 }
+data Drawn { is_home: Bool, premium: Cents, start: i8, extra_days: u8, cancel_after: u8? = none }
+
+// It's anywhere from the effective date through the expiry date.
+fn Drawn.cancelled(self) -> Int? { @start + Int(try @cancel_after) % (Int(@extra_days) + 2) }
 
 // All that a command line can ask of a report. The dates are counted from the leap day.
 data Request { from: i8, extra_days: u8, step: Step, is_walk: Bool }
 
 fn near_leap_day(offset: Int) -> Date { Date.from_day_number(21_243 + offset) }
 
+// What a book earns and returns on one day.
+data Activity { earned: i128 = 0, returned: i128 = 0 }
+
 // Splits each premium with the standard library's rounding, and none of the program's code.
-fn model_days(book: [Drawn]) -> Map<Int, i128> {
-  var by_day = Map<Int, i128>()
+fn model_days(book: [Drawn]) -> Map<Int, Activity> {
+  var by_day = Map<Int, Activity>()
   for policy in book {
     weights = List.filled(1 + Int(policy.extra_days), 1)
     amounts = decimal.split_by_weights(policy.premium, weights) else panic("they're positive")
-    for at, amount in amounts { by_day.get_or_insert(policy.start + at, 0) += amount }
+    for at, amount in amounts {
+      if policy.cancelled() is some(day) and day <= policy.start + at {
+        by_day.get_or_insert(day, Activity {}).returned += amount
+      } else {
+        by_day.get_or_insert(policy.start + at, Activity {}).earned += amount
+      }
+    }
   }
 
   by_day
 }
 
 fn model_rows(name: Str, book: [Drawn], request: Request) -> Text {
-  written = book.sum(policy => i128(policy.premium))
+  var written = book.sum(policy => i128(policy.premium))
   by_day = model_days(book)
   to = Int(request.from) + request.extra_days
   var rows = "", first: Int = request.from, earned = i128(0), to_date = i128(0)
   for day in -128..=to {
-    amount = by_day.get(day) else 0
-    to_date += amount
+    today = by_day.get(day) else Activity {}
+    to_date += today.earned
+    written -= today.returned
     if day < first { continue }
-    earned += amount
+    earned += today.earned
     is_month_end = near_leap_day(day + 1).day == 1
     if day == to or request.step is :day or (request.step is :month and is_month_end) {
       rows.add("{name},{near_leap_day(first)},{near_leap_day(day)},")
@@ -151,12 +222,17 @@ fn model_rows(name: Str, book: [Drawn], request: Request) -> Text {
 }
 
 fn expect_model_reports(book: [Drawn], request: Request) {
-  var input = "policy,portfolio,premium_cents,effective,expiry\n"
+  has_column = book.any(policy => policy.cancel_after is not none)
+  var input = "policy,portfolio,premium_cents,effective,expiry"
+  input.add(if has_column { ",cancelled\n" } else { "\n" })
   var by_policy = "policy,{columns}\n", by_portfolio = "portfolio,{columns}\n"
   for at, policy in book {
     term =
       "{near_leap_day(policy.start)},{near_leap_day(Int(policy.start) + 1 + policy.extra_days)}"
-    input.add("{at},{if policy.is_home { "home" } else { "auto" }},{policy.premium},{term}\n")
+    input.add("{at},{if policy.is_home { "home" } else { "auto" }},{policy.premium},{term}")
+    if has_column { input.add(",") }
+    if policy.cancelled() is some(day) { input.add("{near_leap_day(day)}") }
+    input.add("\n")
     by_policy.add(model_rows("{at}", [policy], request))
   }
 
@@ -186,18 +262,26 @@ fn expect_model_reports(book: [Drawn], request: Request) {
 // Premiums of different sizes take different paths, so each book has a limit of its own.
 test "every report matches a simple model" (drawn: List<Drawn>, request: Request) with scenarios {
   limit = sim.one_of([100_000_000, 1 << 32, Int.max_value()])
-  book = drawn.map(policy => Drawn { ..policy, premium: policy.premium % limit })
+  has_cancellations = Sim.below(3) > 0
+  book = drawn.map(policy => Drawn {
+    ..policy,
+    premium: policy.premium % limit,
+    cancel_after: if has_cancellations { policy.cancel_after } else { none },
+  })
+
   expect_model_reports(book, request)
 }
 
 // These are the largest that a sheet, a posting, 32 bits, a tally and a book can take.
 test "every option matches the model, for premiums on each side of a limit" with scenarios {
   limit = each(99_999_999, (1 << 31) - 1, (1 << 32) - 1, 1 << 62, Int.max_value() - 1)
+  cancel_after: u8? = each(none, some(u8(5)))
   book = List.filled_by(8, at => Drawn {
     is_home: at % 4 < 3,
     premium: if at % 4 == 1 { 100 } else { limit + at / 4 },
     start: i8(at - 6),
     extra_days: u8(at * at),
+    cancel_after,
   })
 
   request = Request { from: -2, extra_days: 4, step: each(Step.all), is_walk: each(false, true) }

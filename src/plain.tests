@@ -45,14 +45,16 @@ fn any_text(longest: Int) -> Text {
   text
 }
 
-fn any_cell(column: Str, day: Int, names: [Text], is_odd: Bool) -> Text {
+fn any_cell(column: Str, day: Int, term: Int, names: [Text], is_odd: Bool) -> Text {
   match column {
     "premium_cents" => {
       digits = 1 + Sim.below(if is_odd { 18 } else { 8 })
       Sim.below(Int(10).pow(digits)).zero_pad(sim.one_of([1, digits]))
     }
     "effective" => "{Date.from_day_number(day)}"
-    "expiry" => "{Date.from_day_number(day + 1 + Sim.below(sim.one_of([2, 400])))}"
+    "expiry" => "{Date.from_day_number(day + term)}"
+    "cancelled" if Sim.below(3) == 1 => "{Date.from_day_number(day + Sim.below(term + 1))}"
+    "cancelled" => if is_odd { "\"\"" } else { "" }
     "portfolio" => names[Sim.below(names.size)]
     _ if is_odd => sim.one_of(["é", "\u{feff}", "\"a,\n\"\"\"", "\"a\"", "x".repeat(70)])
     else => any_text(sim.one_of([10, 20]))
@@ -62,6 +64,7 @@ fn any_cell(column: Str, day: Int, names: [Text], is_odd: Bool) -> Text {
 // A valid book, with terms around 2026. Most rows are ordinary, so that the scanner takes many.
 pub fn any_book(size: Int) -> List<u8> {
   var header = copy usual_header
+  if Sim.below(3) == 1 { header.push("cancelled") }
   if Sim.below(3) == 0 {
     header[1] = sim.one_of(["portfolio", "portfolio", "agent"])
     if Sim.below(2) == 0 { header.push("note") }
@@ -76,8 +79,10 @@ pub fn any_book(size: Int) -> List<u8> {
     text.add(
       if Sim.below(4 * rarity) == 1 { sim.one_of(["\n", "\r\n", "\n\n"]) } else { "{ending}" }
     )
-    day = 20_300 + Sim.below(600)
-    text.add(header.map(column => any_cell(column, day, names, Sim.below(rarity) == 1)).join(","))
+    (day, term) = (20_300 + Sim.below(600), 1 + Sim.below(sim.one_of([2, 400])))
+    text.add(
+      header.map(column => any_cell(column, day, term, names, Sim.below(rarity) == 1)).join(",")
+    )
   }
 
   if Sim.below(4) != 1 { text.add(ending) }

@@ -2,7 +2,7 @@
 import csv
 import time { Date }
 import ./batch { Batch, Wanted, Span, capacity, padding }
-import ./policy { Cents, Policy }
+import ./policy { Cents, Day, Policy }
 
 // The portfolio of every policy in a book that has no portfolio column.
 pub const whole_book = "all"
@@ -19,6 +19,7 @@ pub type Problem =
   | bad_premium
   | bad_date(Text)
   | empty_term
+  | cancelled_outside_term
 
 pub fn Problem.message(self) -> Text {
   match self {
@@ -29,6 +30,7 @@ pub fn Problem.message(self) -> Text {
     :bad_premium => "premium_cents must be a whole number from 0 to {Int.max_value()}"
     :bad_date(column) => "{column} must be a real date, written as YYYY-MM-DD"
     :empty_term => "expiry must be later than effective"
+    :cancelled_outside_term => "cancelled must be a date from effective through expiry"
   }
 }
 
@@ -40,13 +42,16 @@ pub data Columns {
   premium: Size,
   effective: Size,
   expiry: Size,
-} where max(max(id, portfolio else 0), max(premium, max(effective, expiry))) < count
+  cancelled: Size? = none,
+}
+  where max(max(id, premium), max(effective, expiry)) < count
+    and max(portfolio else 0, cancelled else 0) < count
 
 pub fn Columns.new(headings: [Text]) -> Columns {
   // No field could be taken from either of two columns, and any other names don't matter.
   claim succeeds
     == (["policy", "premium_cents", "effective", "expiry"].all(name => has_column(headings, name))
-      and ["policy", "portfolio", "premium_cents", "effective", "expiry"].all(
+      and ["policy", "portfolio", "premium_cents", "effective", "expiry", "cancelled"].all(
         name => not is_repeated(headings, name)
       ))
 
@@ -61,6 +66,11 @@ pub fn Columns.new(headings: [Text]) -> Columns {
       } else {
         not has_column(headings, "portfolio")
       })
+      and (if result.cancelled is some(at) {
+        is_named(headings[at], "cancelled")
+      } else {
+        not has_column(headings, "cancelled")
+      })
   }
 
   Columns {
@@ -70,11 +80,13 @@ pub fn Columns.new(headings: [Text]) -> Columns {
     premium: required_column(headings, "premium_cents"),
     effective: required_column(headings, "effective"),
     expiry: required_column(headings, "expiry"),
+    cancelled: find_column(headings, "cancelled"),
   }
 }
 
 fn is_named(heading: Str, name: Str) -> Bool {
-  heading.trim_chars(" ").bytes.equals_no_case_ascii(name)
+  word = heading.trim_chars(" ").bytes
+  word.equals_no_case_ascii(name) or (name == "cancelled" and word.equals_no_case_ascii("canceled"))
 }
 
 spec fn has_column(headings: [Text], name: Str) -> Bool {
@@ -109,26 +121,35 @@ pub fn Columns.of_label(self, wanted: Wanted) -> Size? {
   }
 }
 
-// The policy that a row with these three cells stands for, or none if it's a bad row.
-pub spec fn policy_of(premium: [u8], effective: [u8], expiry: [u8]) -> Policy? {
+// The policy that a row with these four cells stands for, or none if it's a bad row.
+pub spec fn policy_of(premium: [u8], effective: [u8], expiry: [u8], cancelled: [u8]) -> Policy? {
   cents = try premium.parse_digits(10)
   first = time.epoch_day(try time.parsed_date(effective))
-  end = time.epoch_day(try time.parsed_date(expiry))
-  if cents >= 0 and batch.is_term(first, end) {
-    Policy { premium: cents, effective: first, expiry: end }
+  last = time.epoch_day(try time.parsed_date(expiry))
+  end = try end_of(cancelled, first, last)
+  if cents >= 0 and batch.is_term(first, last) {
+    Policy { premium: cents, effective: first, expiry: last, days_cancelled: last - end }
   } else {
     none
   }
 }
 
-pub fn Columns.entry(self, row: [Text]) -> Entry {
-  claim if succeeds {
-    row.size == @count and policy_of(row[@premium], row[@effective], row[@expiry]) == result.policy
-  }
+// A `cancelled` cell is empty, or has a date from the effective date through the expiry date.
+pub spec fn end_of(cancelled: [u8], effective: Int, expiry: Int) -> Int? {
+  if cancelled.size == 0 { return expiry }
+  day = time.epoch_day(try time.parsed_date(cancelled))
+  if effective <= day <= expiry { day } else { none }
+}
 
-  claim if fails {
-    row.size != @count or policy_of(row[@premium], row[@effective], row[@expiry]) is none
-  }
+spec fn Columns.policy_in(self, row: [Text]) -> Policy? {
+  if row.size != @count { return none }
+  cancelled = if @cancelled is some(at) { row[at].bytes } else { [] }
+  policy_of(row[@premium], row[@effective], row[@expiry], cancelled)
+}
+
+pub fn Columns.entry(self, row: [Text]) -> Entry {
+  claim if succeeds { @policy_in(row) == result.policy }
+  claim if fails { @policy_in(row) is none }
 
   if row.size != @count { fail Problem.not_csv(:wrong_cell_count) }
   premium: Cents = row[@premium].parse_digits(10) else fail Problem.bad_premium
@@ -136,8 +157,22 @@ pub fn Columns.entry(self, row: [Text]) -> Entry {
   expiry = (Date.parse(row[@expiry]) else fail Problem.bad_date("expiry")).day_number()
   if expiry <= effective { fail Problem.empty_term }
 
+  end = if @cancelled is some(at) { read_end(row[at], effective, expiry) } else { expiry }
+  days_cancelled = expiry - end
+
   portfolio = if @portfolio is some(at) { row[at][..] } else { whole_book }
-  Entry { id: row[@id], portfolio, policy: Policy { premium, effective, expiry } }
+  Entry { id: row[@id], portfolio, policy: Policy { premium, effective, expiry, days_cancelled } }
+}
+
+// The first day that a policy doesn't earn, given its `cancelled` cell.
+pub fn read_end(cancelled: [u8], effective: Day, expiry: Day) -> Day {
+  claim succeeds == (end_of(cancelled, effective, expiry) is not none)
+  claim if succeeds { end_of(cancelled, effective, expiry) == result }
+
+  if cancelled.is_empty() { return expiry }
+  day = (Date.parse(cancelled) else fail Problem.bad_date("cancelled")).day_number()
+  if day < effective or day > expiry { fail Problem.cancelled_outside_term }
+  day
 }
 
 // Passes on the rows of `lines`, which begin with a line feed so that the reader can't drop a

@@ -28,6 +28,7 @@ const tail_marks = u32(1 << 0 | 1 << 5 | 1 << 8 | 1 << 11 | 1 << 16 | 1 << 19)
 pub type Scanner {
   line_ends: [u16; capacity + 3] = [0; capacity + 3],
   cell_ends: List<u16> = [],
+  cancelled_cells: [Span; capacity] = [Span { start: 0, size: 0 }; capacity],
   numerals: Numerals = Numerals(),
 }
 
@@ -71,7 +72,13 @@ pub fn Scanner.scan(
     is_gathered(text, row, columns, wanted, batch, @numerals.dates)
   }
 
-  if wanted is not :nothing { @numerals.read_dates(edit batch) }
+  // Even to be checked, a cancellation date needs its row's other two.
+  has_cancellations = columns.cancelled is not none
+  if wanted is not :nothing or has_cancellations { @numerals.read_dates(edit batch) }
+  if has_cancellations and not read_cancellations(text, @cancelled_cells, edit batch) {
+    return none
+  }
+
   prove every row in 0..count { is_read(text, row, columns, wanted, batch) } by {
     prove is_gathered(text, row, columns, wanted, batch, @numerals.dates)
     prove numerals.has_term(@numerals.dates, row)
@@ -97,6 +104,7 @@ spec fn is_read(text: [u8], row: Int, columns: Columns, wanted: Wanted, batch: B
     layout.cell_at(text, row, columns.premium),
     layout.cell_at(text, row, columns.effective),
     layout.cell_at(text, row, columns.expiry),
+    if columns.cancelled is some(column) { layout.cell_at(text, row, column) } else { [] },
   )
 
   is_cut(text, row, columns, wanted, batch)
@@ -383,7 +391,8 @@ simd fn find_cells(text: [u8], size: Size, edit ends: List<u16>) -> Size {
   count
 }
 
-// Reads each line's premium and label, and gathers its dates. Returns false if a cell is wrong.
+// Reads each line's premium and label, gathers its dates, and notes where its `cancelled` cell is.
+// Returns false if a cell is wrong.
 simd fn Scanner.read_any(
   edit self,
   text: [u8],
@@ -442,9 +451,29 @@ simd fn Scanner.read_any(
       Span { start, size: 0 }
     }
 
+    if columns.cancelled is some(column) {
+      @cancelled_cells[row] = cell(start, ends, cr_size, column)
+    }
+
     prove has_dates(text, row, columns, @numerals.dates)
     prove is_cut(text, row, columns, wanted, batch)
     start = Int(line_end) + 1
+  }
+
+  true
+}
+
+// Cancels each row whose cell has a date. Most have none, so they're read one at a time. Returns
+// false if a cell is wrong.
+fn read_cancellations(text: [u8], cells: [Span; capacity], edit batch: Batch) -> Bool {
+  for row in 0..batch.size {
+    if cells[row].size == 0 { continue }
+    policy = batch.policy(row)
+    end = rows.read_end(cells[row].of(text), policy.effective, policy.expiry) catch _ {
+      return false
+    }
+
+    batch.cancel(row, i32(end - policy.effective))
   }
 
   true

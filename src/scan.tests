@@ -57,6 +57,8 @@ test "ordinary books don't need the CSV reader" {
   (header, row) = each(
     ("policy,portfolio,premium_cents,effective,expiry", "p,home,5,2026-01-01,2027-01-01"),
     ("policy,portfolio,premium_cents,effective,expiry", "p,é a,123456789,2026-01-01,2027-01-01"),
+    ("policy,premium_cents,effective,expiry,cancelled", "p,5,2026-01-01,2027-01-01,"),
+    ("policy,premium_cents,effective,expiry,cancelled", "p,5,2026-01-01,2027-01-01,2026-06-01"),
     ("policy,premium_cents,effective,expiry", ",0,2026-01-01,2027-01-01"),
     ("expiry,,effective,policy,premium_cents", "2027-01-01,{"x".repeat(70)},2026-01-01,p,1"),
   )
