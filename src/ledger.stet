@@ -1,6 +1,7 @@
 // Groups a book's policies into portfolios.
 import ./batch { Batch, Wanted, Span, capacity }
 import ./book { Book }
+import ./form { Form }
 import ./names { Names }
 import ./periods { Periods }
 import ./policy { Policy }
@@ -30,6 +31,7 @@ type Ledger {
   tallies: List<Tally> = [],
   numbers: [u16; capacity] = [0; capacity],
   periods: Frozen<Periods>,
+  form: Form,
   postings: Postings,
 }
   claim @postings.range == @periods.range()
@@ -127,18 +129,18 @@ fn Ledger.add(edit self, text: [u8], name: Span, policy: Policy, method: Method)
   if is_small and (@tallies.size + 1) * days > free_days { return }
 
   account.tally = @tallies.size
-  @tallies.push(move_to_tally(edit account.policies, @periods))
+  @tallies.push(move_to_tally(edit account.policies, @periods, @form))
   @names.add(text, name)
 }
 
 // Leaves in the list only what the new tally has no room for.
-fn move_to_tally(edit policies: List<Policy>, periods: Frozen<Periods>) -> Tally {
+fn move_to_tally(edit policies: List<Policy>, periods: Frozen<Periods>, form: Form) -> Tally {
   claim result.range == periods.range()
   claim every policy: Policy {
     policies.count_of(policy) + result.policies.count_of(policy) == (old policies).count_of(policy)
   }
 
-  var tally = Tally(periods), left = List<Policy>()
+  var tally = Tally(periods, form), left = List<Policy>()
   for policy in policies {
     invariant tally.range == periods.range()
 
@@ -155,6 +157,7 @@ pub fn read_portfolios(
   periods: Periods,
   method: Method,
   are_combined: Bool,
+  form: Form = :earnings,
 ) -> List<Portfolio> {
   claim if succeeds { Book.fold returned _ }
 
@@ -162,7 +165,7 @@ pub fn read_portfolios(
   wanted = if has_names { Wanted.portfolios } else { Wanted.policies }
   ledgers = book.fold(
     wanted,
-    Ledger { periods: Frozen.of(periods), postings: Postings(periods.range()) },
+    Ledger { periods: Frozen.of(periods), form, postings: Postings(periods.range()) },
     (edit ledger, _, text, batch) => { ledger.add_batch(text, batch, method) },
   )
 

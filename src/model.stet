@@ -44,6 +44,41 @@ pub spec fn figures(policies: [Policy], opening: Int, closing: Int) -> Figures {
   }
 }
 
+pub spec data RollForward {
+  opening: Int,
+  new: Int,
+  returned: Int,
+  earned: Int,
+  closing: Int,
+  advance: Int,
+}
+
+// How the policies' reserve moved in the days after `opening`, through `closing`. Each figure is a
+// sum of its own, and none is worked out from the others.
+pub spec fn roll_forward(policies: [Policy], opening: Int, closing: Int) -> RollForward {
+  RollForward {
+    opening: total_reserve(policies, opening),
+    new: policies.sum(each => if opening < each.effective <= closing { each.premium } else { 0 }),
+    returned: policies.sum(each => if opening < each.end() <= closing {
+      returned(each, each.end())
+    } else {
+      0
+    }),
+    earned: figures(policies, opening, closing).earned,
+    closing: total_reserve(policies, closing),
+    advance: policies.sum(each => if each.effective > closing { each.premium } else { 0 }),
+  }
+}
+
+// The unearned premium of the policies that have started by the end of `day`.
+pub spec fn total_reserve(policies: [Policy], day: Int) -> Int {
+  policies.sum(policy => if policy.effective <= day {
+    policy.premium - returned(policy, day) - earned(policy, day)
+  } else {
+    0
+  })
+}
+
 // The policies' figures for each period.
 pub spec fn statement(policies: [Policy], periods: Periods) -> [Figures] {
   claim result.size == periods.dates.size - 1

@@ -115,7 +115,7 @@ fn add_tally(
   claim are_figures(rows, so_far + tally.policies, periods)
 
   totals = tally.totals()
-  returned = tally.returned()
+  returned = tally.moved(:returned)
   proof figures_are_in_range(rows, so_far, periods)
   for at, edit row in rows {
     written = tally.premium - returned[at + 1]

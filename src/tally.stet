@@ -1,8 +1,9 @@
 // The running totals of any number of policies, kept without keeping the policies.
 import cpu/simd512
 import ./batch { Batch, capacity }
+import ./form { Form }
 import ./model
-import ./movements { Movements }
+import ./movements { Kind, Movements }
 import ./periods { Periods, Range }
 import ./policy { Cents, Policy }
 import ./running
@@ -11,15 +12,18 @@ import ./running
 const max_premium = 1 << 62
 
 // `earned` is as of the range's opening day. `changes[n]` is how much more is earned on the range's
-// day number n than on the day before, as in `running.add_changes`.
+// day number n than on the day before, as in `running.add_changes`. New premium is only added up
+// for a roll-forward, since nothing else needs it.
 pub type Tally {
   pub readonly periods: Frozen<Periods>,
   pub readonly range: Range,
+  pub readonly form: Form,
   pub readonly policies: ProofOnly<List<Policy>> = proof_only([]),
   pub readonly premium: Cents = 0,
   earned: Cents = 0,
   changes: List<Int>,
   returns: Movements = Movements(),
+  new_premium: Movements = Movements(),
 }
   claim @range == @periods.range()
   // A tally has the sums of exactly the policies that it has taken.
@@ -30,16 +34,17 @@ pub type Tally {
     @changes[n] == running.total_change(@policies, @range.opening + 1, n)
   }
   claim @returns.are_of(@policies, :returned, @periods)
+  claim if @form is :roll_forward { @new_premium.are_of(@policies, :new, @periods) }
   // None of those is large enough to overflow.
   claim @earned <= @premium <= max_premium
   claim every change in @changes { -@premium <= change <= @premium }
 
-pub fn Tally.new(take periods: Frozen<Periods>) -> Tally {
+pub fn Tally.new(take periods: Frozen<Periods>, form: Form) -> Tally {
   claim never panics
   claim result.range == periods.range() and result.policies == []
 
   range = periods.range()
-  Tally { periods, range, changes: List.filled(range.days() + 1, 0) }
+  Tally { periods, range, form, changes: List.filled(range.days() + 1, 0) }
 }
 
 // Returns false, and changes nothing, if the tally has no room for the policy's premium.
@@ -62,6 +67,7 @@ pub inline fn Tally.add(edit self, policy: Policy) -> Bool {
   @changes[(start + min(split.spare, days)).clamp(0, last)] -= 1
   @changes[(start + days).clamp(0, last)] -= split.base
   @returns.add_policy(policy, :returned, @periods)
+  if @form is :roll_forward { @new_premium.add_policy(policy, :new, @periods) }
   @policies = proof_only(@policies + [policy])
   true
 }
@@ -71,8 +77,8 @@ proof fn split_is_within_premium(policy: Policy) {
 }
 
 // What each policy of a batch adds to a tally. Its daily amount rises to `base + 1` at the slot
-// `starts`, drops by a cent at `drops`, and falls to nothing at `ends`. It returns `returns` on the
-// day `end_days`.
+// `starts`, drops by a cent at `drops`, and falls to nothing at `ends`. It's new on the day
+// `start_days`, and returns `returns` on `end_days`.
 pub type Postings {
   pub readonly range: Range,
   pub readonly policies: ProofOnly<List<Policy>> = proof_only([]),
@@ -83,6 +89,7 @@ pub type Postings {
   drops: [u32; capacity] = [0; capacity],
   ends: [u32; capacity] = [0; capacity],
   returns: [u32; capacity] = [0; capacity],
+  start_days: [i32; capacity] = [0; capacity],
   end_days: [i32; capacity] = [0; capacity],
 }
   claim @policies.size <= capacity
@@ -102,6 +109,7 @@ spec fn Postings.has(self, row: Int, policy: Policy) -> Bool {
     and @drops[row] == max(min(start + min(policy.split().spare, policy.days_in_force()), days), 0)
     and @ends[row] == max(min(start + policy.days_in_force(), days), 0)
     and @returns[row] == policy.return_premium()
+    and @start_days[row] == policy.effective
     and @end_days[row] == policy.end()
 }
 
@@ -138,6 +146,7 @@ pub simd fn Postings.prepare(edit self, batch: Batch) -> Bool {
     @drops[row] = u32(max(min(start + min(spare, in_force), last), 0))
     @ends[row] = u32(max(min(start + in_force, last), 0))
     @returns[row] = u32(premium - (base * in_force + min(in_force, spare)))
+    @start_days[row] = batch.effective[row]
     @end_days[row] = batch.effective[row] + in_force
   }
 
@@ -164,6 +173,10 @@ pub inline fn Tally.post(edit self, postings: Postings, row: Size) -> Bool {
   changes[postings.drops[row]] -= 1
   changes[postings.ends[row]] -= base
   @returns.add(@periods, postings.end_days[row], postings.returns[row])
+  if @form is :roll_forward {
+    @new_premium.add(@periods, postings.start_days[row], postings.premiums[row])
+  }
+
   @policies = proof_only(@policies + [policy])
   true
 }
@@ -196,11 +209,15 @@ pub fn Tally.totals(self) -> List<Int> {
   @periods.dates.map(date => running_totals[date - opening])
 }
 
-// What the policies have returned together as of each of the dates.
-pub fn Tally.returned(self) -> List<i128> {
+// How much of the policies' premium has moved in this way as of each of the dates.
+pub fn Tally.moved(self, kind: Kind) -> List<i128> {
+  require kind is :returned or @form is :roll_forward
   claim never panics
   claim result.size == @periods.dates.size
-  claim every at, date in @periods.dates { result[at] == model.total_returned(@policies, date) }
+  claim every at, date in @periods.dates { result[at] == movements.moved(@policies, kind, date) }
 
-  (copy @returns).totals(@periods)
+  match kind {
+    :new => (copy @new_premium).totals(@periods)
+    :returned => (copy @returns).totals(@periods)
+  }
 }

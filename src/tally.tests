@@ -9,22 +9,25 @@ fn periods_of(from: Day, to: Day, step: Step) -> Periods {
 }
 
 fn expect_walk(policies: [Policy], periods: Periods) {
-  var tally = Tally(Frozen.of(periods)), added = List<Policy>()
+  var tally = Tally(Frozen.of(periods), :roll_forward), added = List<Policy>()
   for policy in policies {
     if tally.add(policy) { added.push(policy) } else { expect policy.premium > 1 << 32 }
   }
 
   expect tally.premium == added.sum(policy => Int(policy.premium))
   expect tally.totals().map(total => i128(total)) == walk.totals(added, periods)
-  expect tally.returned() == movements.totals(added, :returned, periods)
   other = posted(policies, periods)
-  expect (other.premium, other.earned, other.changes, other.returned())
-    == (tally.premium, tally.earned, tally.changes, tally.returned())
+  expect (other.premium, other.earned, other.changes)
+    == (tally.premium, tally.earned, tally.changes)
+  for kind in Kind.all {
+    expect tally.moved(kind) == movements.totals(added, kind, periods)
+    expect other.moved(kind) == tally.moved(kind)
+  }
 }
 
 // Tallies the policies by way of postings, wherever those can be prepared.
 fn posted(policies: [Policy], periods: Periods) -> Tally {
-  var tally = Tally(Frozen.of(periods)), postings = Postings(periods.range())
+  var tally = Tally(Frozen.of(periods), :roll_forward), postings = Postings(periods.range())
   for few in policies.chunks(40) {
     var batch = Batch()
     for policy in few { batch.push(Span { start: 0, size: 0 }, policy) }

@@ -1,0 +1,3 @@
+// Which figures a report has.
+
+pub type Form = earnings | roll_forward
