@@ -1,3 +1,6 @@
 // Which figures a report has.
 
-pub type Form = earnings | roll_forward
+pub table Form | headings: Str {
+  earnings     | "written_cents,earned_cents,earned_to_date_cents,unearned_cents"
+  roll_forward | "opening_cents,new_cents,returned_cents,earned_cents,closing_cents,advance_cents"
+}

@@ -7,6 +7,7 @@ import time { Date }
 import ./bench
 import ./book { Book }
 import ./control { Expected, WrongTotals }
+import ./form { Form }
 import ./generate
 import ./ledger
 import ./periods { Periods, Step }
@@ -27,6 +28,7 @@ data PolicyOptions {
   to: Date,                         // the last as-of date
   step: Step = :range,              // the period of a row
   method: Method = :running_total,  // both give the same figures
+  roll_forward: Bool,               // show how the unearned reserve moved
   expect_rows: Nat?,                // refuse the book unless it has N policy rows
   expect_cents: Nat?,               // refuse the book unless its premiums add up to N
 } where from <= to, "--from is after --to"
@@ -37,6 +39,7 @@ data PortfolioOptions {
   step: Step = :month,              // the period of a row
   method: Method = :running_total,  // both give the same figures
   combined: Bool,                   // treat the whole book as one portfolio
+  roll_forward: Bool,               // show how the unearned reserve moved
   expect_rows: Nat?,                // refuse the book unless it has N policy rows
   expect_cents: Nat?,               // refuse the book unless its premiums add up to N
 } where from <= to, "--from is after --to"
@@ -81,6 +84,10 @@ fn print(bytes: [u8]) {
 
 type OutputLost { reason: io.Error }
 
+fn form_of(is_roll_forward: Bool) -> Form {
+  if is_roll_forward { :roll_forward } else { :earnings }
+}
+
 spec fn has_passed(rows: Nat?, cents: Nat?) -> Bool {
   Expected.check(Expected { rows, cents }) returned _
 }
@@ -114,11 +121,15 @@ fn run(command: Command) {
     :policies(file, options) => {
       expected = Expected { rows: options.expect_rows, cents: options.expect_cents }
       input = source.open(file.path())
-      Report(Periods(options.from, options.to, options.step), options.method)
-        .write_policies(input, print, expected: expected)
+      Report(
+        Periods(options.from, options.to, options.step),
+        options.method,
+        form_of(options.roll_forward),
+      ).write_policies(input, print, expected: expected)
     }
     :portfolios(file, options) => {
       periods = Periods(options.from, options.to, options.step)
+      form = form_of(options.roll_forward)
       expected = Expected { rows: options.expect_rows, cents: options.expect_cents }
       input = source.open(file.path())
       portfolios = ledger.read_portfolios(
@@ -126,8 +137,9 @@ fn run(command: Command) {
         periods,
         options.method,
         options.combined,
+        form,
       )
-      Report(periods, options.method).write_portfolios(portfolios, print)
+      Report(periods, options.method, form).write_portfolios(portfolios, print)
     }
     :generate(size, options) => generate.write_book(size, options.seed, print)
     :bench(options) => bench.run(options.up_to, options.seed, print)

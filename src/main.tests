@@ -13,6 +13,9 @@ const sample = """
 
 const columns = "from,to,written_cents,earned_cents,earned_to_date_cents,unearned_cents"
 
+const reserve_columns =
+  "from,to,opening_cents,new_cents,returned_cents,earned_cents,closing_cents,advance_cents"
+
 const january = "--from 2026-01-01 --to 2026-01-31"
 
 fn with_tool(scene: fn()) {
@@ -157,13 +160,80 @@ test "a policy can be cancelled in its term, on its first day or on its expiry" 
 }
 
 test "a cancellation outside its policy's term means no report" with scenarios {
-  command = "{each("policies", "portfolios")} - {january}"
+  command = "{each("policies", "portfolios")} - {january} {each("", "--roll-forward")}"
   input = cancelled_header
     + "A-1,auto,100,2026-01-30,2026-02-02,2026-02-02\n"
     + "A-2,auto,100,2026-01-30,2026-02-02,{each("2026-02-03", "2026-01-29")}\n"
   with_tool(() => {
     expect run_command(command, input)
       == refused(1, "line 3: cancelled must be a date from effective through expiry")
+  })
+}
+
+test "a portfolio's reserve is rolled forward by month" with scenarios {
+  command = "portfolios - {first_quarter} --roll-forward"
+  with_tool(() => {
+    expect run_command(command, book_with_cancellations) == printed([
+      "portfolio,{reserve_columns}",
+      "auto,2026-01-01,2026-01-31,0,100,0,67,33,0",
+      "auto,2026-02-01,2026-02-28,33,0,33,0,0,0",
+      "auto,2026-03-01,2026-03-31,0,0,0,0,0,0",
+      "home,2026-01-01,2026-01-31,18100,120000,0,13299,124801,73000",
+      "home,2026-02-01,2026-02-28,124801,0,105195,7406,12200,73000",
+      "home,2026-03-01,2026-03-31,12200,73000,0,9300,75900,0",
+    ])
+  })
+}
+
+test "a policy cancelled on its effective date is both new and returned that day" with scenarios {
+  command = "policies - {three_days} --roll-forward --method {each("day-by-day", "running-total")}"
+  with_tool(() => {
+    expect run_command(command, three_cancellations) == printed([
+      "policy,{reserve_columns}",
+      "A-1,2026-01-30,2026-01-30,0,100,0,34,66,0",
+      "A-1,2026-01-31,2026-01-31,66,0,0,33,33,0",
+      "A-1,2026-02-01,2026-02-01,33,0,33,0,0,0",
+      "FLAT,2026-01-30,2026-01-30,0,0,0,0,0,500",
+      "FLAT,2026-01-31,2026-01-31,0,500,500,0,0,0",
+      "FLAT,2026-02-01,2026-02-01,0,0,0,0,0,0",
+      "FULL,2026-01-30,2026-01-30,3,0,0,2,1,0",
+      "FULL,2026-01-31,2026-01-31,1,0,0,1,0,0",
+      "FULL,2026-02-01,2026-02-01,0,0,0,0,0,0",
+    ])
+  })
+}
+
+test "a roll-forward's figures may pass any premium" with scenarios {
+  input = " Canceled ,policy,effective,expiry,premium_cents,portfolio\r\n"
+    + "2026-01-02,\"X,1\",2026-01-01,2026-01-03,9223372036854775807,a\r\n"
+    + "\"2026-01-01\",X2,2026-01-01,2026-01-03,9223372036854775807,b\r\n"
+    + "\"\",X3,2026-01-02,2026-01-04,9223372036854775807,b\r\n"
+  command = "portfolios - --from 2025-12-31 --to 2026-01-03 --by day --combined --roll-forward"
+  with_tool(() => {
+    expect run_command(command, input) == printed([
+      "portfolio,{reserve_columns}",
+      "all,2025-12-31,2025-12-31,0,0,0,0,0,27670116110564327421",
+      "all,2026-01-01,2026-01-01,0,18446744073709551614,9223372036854775807,"
+        + "4611686018427387904,4611686018427387903,9223372036854775807",
+      "all,2026-01-02,2026-01-02,4611686018427387903,9223372036854775807,4611686018427387903,"
+        + "4611686018427387904,4611686018427387903,0",
+      "all,2026-01-03,2026-01-03,4611686018427387903,0,0,4611686018427387903,0,0",
+    ])
+  })
+}
+
+test "a roll-forward needs no cancelled column" with scenarios {
+  input = "policy,premium_cents,effective,expiry\n"
+    + "OLD,900,2025-01-01,2025-04-01\nNOW,36500,2025-07-01,2026-07-01\n"
+    + "NEW,3100,2026-01-20,2026-02-20\nNEXT,700,2026-02-01,2026-03-01\n"
+  with_tool(() => {
+    expect run_command("policies - {january} --roll-forward", input) == printed([
+      "policy,{reserve_columns}",
+      "OLD,2026-01-01,2026-01-31,0,0,0,0,0,0",
+      "NOW,2026-01-01,2026-01-31,18100,0,0,3100,15000,0",
+      "NEW,2026-01-01,2026-01-31,0,3100,0,1200,1900,0",
+      "NEXT,2026-01-01,2026-01-31,0,0,0,0,0,700",
+    ])
   })
 }
 
@@ -174,17 +244,18 @@ data Drawn { is_home: Bool, premium: Cents, start: i8, extra_days: u8, cancel_af
 fn Drawn.cancelled(self) -> Int? { @start + Int(try @cancel_after) % (Int(@extra_days) + 2) }
 
 // All that a command line can ask of a report. The dates are counted from the leap day.
-data Request { from: i8, extra_days: u8, step: Step, is_walk: Bool }
+data Request { from: i8, extra_days: u8, step: Step, is_walk: Bool, is_roll_forward: Bool }
 
 fn near_leap_day(offset: Int) -> Date { Date.from_day_number(21_243 + offset) }
 
-// What a book earns and returns on one day.
-data Activity { earned: i128 = 0, returned: i128 = 0 }
+// The premium that starts, is earned and is returned, on a day or in a period.
+data Activity { new: i128 = 0, earned: i128 = 0, returned: i128 = 0 }
 
 // Splits each premium with the standard library's rounding, and none of the program's code.
 fn model_days(book: [Drawn]) -> Map<Int, Activity> {
   var by_day = Map<Int, Activity>()
   for policy in book {
+    by_day.get_or_insert(policy.start, Activity {}).new += policy.premium
     weights = List.filled(1 + Int(policy.extra_days), 1)
     amounts = decimal.split_by_weights(policy.premium, weights) else panic("they're positive")
     for at, amount in amounts {
@@ -200,21 +271,34 @@ fn model_days(book: [Drawn]) -> Map<Int, Activity> {
 }
 
 fn model_rows(name: Str, book: [Drawn], request: Request) -> Text {
-  var written = book.sum(policy => i128(policy.premium))
   by_day = model_days(book)
   to = Int(request.from) + request.extra_days
-  var rows = "", first: Int = request.from, earned = i128(0), to_date = i128(0)
+  var written = book.sum(policy => i128(policy.premium)), advance = written
+  var to_date = i128(0), reserve = i128(0), opening = i128(0)
+  var rows = "", first: Int = request.from, period = Activity {}
   for day in -128..=to {
+    if day == first { opening = reserve }
     today = by_day.get(day) else Activity {}
     to_date += today.earned
     written -= today.returned
+    advance -= today.new
+    reserve += today.new - today.earned - today.returned
     if day < first { continue }
-    earned += today.earned
+    period.new += today.new
+    period.earned += today.earned
+    period.returned += today.returned
     is_month_end = near_leap_day(day + 1).day == 1
     if day == to or request.step is :day or (request.step is :month and is_month_end) {
       rows.add("{name},{near_leap_day(first)},{near_leap_day(day)},")
-      rows.add("{written},{earned},{to_date},{written - to_date}\n")
-      (first, earned) = (day + 1, 0)
+      rows.add(
+        if request.is_roll_forward {
+          "{opening},{period.new},{period.returned},{period.earned},{reserve},{advance}\n"
+        } else {
+          "{written},{period.earned},{to_date},{written - to_date}\n"
+        }
+      )
+
+      (first, period) = (day + 1, Activity {})
     }
   }
 
@@ -225,7 +309,8 @@ fn expect_model_reports(book: [Drawn], request: Request) {
   has_column = book.any(policy => policy.cancel_after is not none)
   var input = "policy,portfolio,premium_cents,effective,expiry"
   input.add(if has_column { ",cancelled\n" } else { "\n" })
-  var by_policy = "policy,{columns}\n", by_portfolio = "portfolio,{columns}\n"
+  headings = if request.is_roll_forward { reserve_columns } else { columns }
+  var by_policy = "policy,{headings}\n", by_portfolio = "portfolio,{headings}\n"
   for at, policy in book {
     term =
       "{near_leap_day(policy.start)},{near_leap_day(Int(policy.start) + 1 + policy.extra_days)}"
@@ -241,11 +326,11 @@ fn expect_model_reports(book: [Drawn], request: Request) {
     if not members.is_empty() { by_portfolio.add(model_rows(name, members, request)) }
   }
 
-  combined = "portfolio,{columns}\n" + model_rows("all", book, request)
+  combined = "portfolio,{headings}\n" + model_rows("all", book, request)
   to = near_leap_day(Int(request.from) + request.extra_days)
   method = if request.is_walk { "day-by-day" } else { "running-total" }
-  options =
-    "- --from {near_leap_day(request.from)} --to {to} --by {request.step.name} --method {method}"
+  options = "- --from {near_leap_day(request.from)} --to {to} --by {request.step.name} --method {method}"
+    + if request.is_roll_forward { " --roll-forward" } else { "" }
   with_tool(() => {
     expect run_command("policies {options}", input) == CommandResult { stdout: by_policy }
     expect run_command("portfolios {options}", input) == CommandResult { stdout: by_portfolio }
@@ -284,7 +369,14 @@ test "every option matches the model, for premiums on each side of a limit" with
     cancel_after,
   })
 
-  request = Request { from: -2, extra_days: 4, step: each(Step.all), is_walk: each(false, true) }
+  request = Request {
+    from: -2,
+    extra_days: 4,
+    step: each(Step.all),
+    is_walk: each(false, true),
+    is_roll_forward: each(false, true),
+  }
+
   expect_model_reports(book[..each(4, 8)], request)
 }
 

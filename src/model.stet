@@ -1,4 +1,5 @@
 // What the figures mean, in terms of the daily amounts. Only claims use this module.
+import ./form { Form }
 import ./periods { Periods }
 import ./policy { Policy }
 
@@ -79,15 +80,25 @@ pub spec fn total_reserve(policies: [Policy], day: Int) -> Int {
   })
 }
 
+// The figures on one line of a report.
+pub spec type Row = earnings(Figures) | roll_forward(RollForward)
+
+pub spec fn row(policies: [Policy], opening: Int, closing: Int, form: Form) -> Row {
+  match form {
+    :earnings => :earnings(figures(policies, opening, closing))
+    :roll_forward => :roll_forward(roll_forward(policies, opening, closing))
+  }
+}
+
 // The policies' figures for each period.
-pub spec fn statement(policies: [Policy], periods: Periods) -> [Figures] {
+pub spec fn statement(policies: [Policy], periods: Periods, form: Form) -> [Row] {
   claim result.size == periods.dates.size - 1
-  claim every at, row in result {
-    row == figures(policies, periods.dates[at], periods.dates[at + 1])
+  claim every at, each in result {
+    each == row(policies, periods.dates[at], periods.dates[at + 1], form)
   }
 
   range_list(0, periods.dates.size - 1)
-    .map(at => figures(policies, periods.dates[at], periods.dates[at + 1]))
+    .map(at => row(policies, periods.dates[at], periods.dates[at + 1], form))
 }
 
 pub spec fn total_premium(policies: [Policy]) -> Int { policies.sum(policy => policy.premium) }

@@ -2,8 +2,10 @@
 import time { Date }
 import ./batch { Batch }
 import ./digits { DigitCount }
+import ./form { Form }
 import ./model
 import ./periods { Periods }
+import ./reserve { RollForward }
 import ./sheet { Sheet, max_premium }
 import ./statement { Figures }
 
@@ -26,25 +28,50 @@ pub spec fn are_cells_of(cells: PeriodCells, first: Date, last: Date) -> Bool {
   cells[..period_cells_size] == "," + time.date_text(first) + "," + time.date_text(last) + ","
 }
 
-// A line of a report.
-pub spec fn line_of(label: [u8], cells: PeriodCells, figures: model.Figures) -> [u8] {
-  label
-    + cells[..period_cells_size]
-    + signed_decimal(figures.written)
-    + ","
-    + signed_decimal(figures.earned)
-    + ","
-    + signed_decimal(figures.earned_to_date)
-    + ","
-    + signed_decimal(figures.unearned)
-    + "\n"
+// The figures of a policy or a portfolio, with a row for each period.
+pub type Rows = earnings(List<Figures>) | roll_forward(List<RollForward>)
+
+fn Rows.size(self) -> Size {
+  match self {
+    :earnings(rows) => rows.size
+    :roll_forward(rows) => rows.size
+  }
 }
+
+// The same figures, as the model has them.
+pub spec fn Rows.exact(self) -> [model.Row] {
+  match self {
+    :earnings(rows) => rows.map(row => model.Row.earnings(row.exact()))
+    :roll_forward(rows) => rows.map(row => model.Row.roll_forward(row.exact()))
+  }
+}
+
+// A line of a report.
+pub spec fn line_of(label: [u8], cells: PeriodCells, figures: model.Row) -> [u8] {
+  start = label + cells[..period_cells_size]
+  match figures {
+    :earnings(row) => start
+      + cell(row.written, ',')
+      + cell(row.earned, ',')
+      + cell(row.earned_to_date, ',')
+      + cell(row.unearned, '\n')
+    :roll_forward(row) => start
+      + cell(row.opening, ',')
+      + cell(row.new, ',')
+      + cell(row.returned, ',')
+      + cell(row.earned, ',')
+      + cell(row.closing, ',')
+      + cell(row.advance, '\n')
+  }
+}
+
+spec fn cell(amount: Int, after: u8) -> [u8] { signed_decimal(amount) + [after] }
 
 // A label's lines for the first `count` periods.
 pub spec fn lines_of(
   label: [u8],
   periods: [PeriodCells],
-  figures: [model.Figures],
+  figures: [model.Row],
   count: Int,
 ) -> [u8] {
   decreases count
@@ -60,14 +87,15 @@ pub spec fn policy_lines(
   batch: Batch,
   cells: [PeriodCells],
   periods: Periods,
+  form: Form,
   first: Int,
   end: Int,
 ) -> [u8] {
   decreases end - first
 
   if not (0 <= first < end <= batch.size) { return [] }
-  figures = model.statement([batch.policy(end - 1)], periods)
-  policy_lines(text, batch, cells, periods, first, end - 1)
+  figures = model.statement([batch.policy(end - 1)], periods, form)
+  policy_lines(text, batch, cells, periods, form, first, end - 1)
     + lines_of(batch.labels[end - 1].bytes(text), cells, figures, cells.size)
 }
 
@@ -76,14 +104,15 @@ pub proof fn policy_lines_join(
   batch: Batch,
   cells: [PeriodCells],
   periods: Periods,
+  form: Form,
   first: Int,
   middle: Int,
   end: Int,
 ) {
   require 0 <= first <= middle <= end <= batch.size
-  claim policy_lines(text, batch, cells, periods, first, end)
-    == policy_lines(text, batch, cells, periods, first, middle)
-      + policy_lines(text, batch, cells, periods, middle, end)
+  claim policy_lines(text, batch, cells, periods, form, first, end)
+    == policy_lines(text, batch, cells, periods, form, first, middle)
+      + policy_lines(text, batch, cells, periods, form, middle, end)
 }
 
 // The most that's touched in writing a line from a sheet.
@@ -104,10 +133,9 @@ pub fn Page.clear(edit self) {
 }
 
 // Adds a line for each period, with any label and any figures.
-pub fn Page.add_lines(edit self, label: [u8], periods: [PeriodCells], figures: [Figures]) {
-  require figures.size == periods.size
-  claim @text()
-    == (old self).text() + lines_of(label, periods, statement.exact(figures), figures.size)
+pub fn Page.add_lines(edit self, label: [u8], periods: [PeriodCells], figures: Rows) {
+  require figures.size() == periods.size
+  claim @text() == (old self).text() + lines_of(label, periods, figures.exact(), periods.size)
 
   @lines.clear()
   format_lines(edit @lines, label, periods, figures)
@@ -116,29 +144,44 @@ pub fn Page.add_lines(edit self, label: [u8], periods: [PeriodCells], figures: [
   @size += @lines.size
 }
 
-pub fn format_lines(edit out: List<u8>, label: [u8], periods: [PeriodCells], figures: [Figures]) {
-  require figures.size == periods.size
-  claim out == old out + lines_of(label, periods, statement.exact(figures), figures.size)
+pub fn format_lines(edit out: List<u8>, label: [u8], periods: [PeriodCells], figures: Rows) {
+  require figures.size() == periods.size
+  claim out == old out + lines_of(label, periods, figures.exact(), periods.size)
 
-  for at, row in figures {
-    invariant out == old out + lines_of(label, periods, statement.exact(figures), at)
+  for at, cells in periods {
+    invariant out == old out + lines_of(label, periods, figures.exact(), at)
 
     out.extend(label)
-    out.extend(periods[at][..period_cells_size - 1])
-    for amount in [row.written, row.earned, row.earned_to_date, row.unearned] {
-      out.push(',')
-      add_amount(edit out, amount)
+    out.extend(cells[..period_cells_size])
+    match figures {
+      :earnings(rows) => add_earnings(edit out, rows[at])
+      :roll_forward(rows) => add_roll_forward(edit out, rows[at])
     }
-
-    out.push('\n')
   }
 }
 
+inline fn add_earnings(edit out: List<u8>, row: Figures) {
+  add_amount(edit out, row.written, ',')
+  add_amount(edit out, row.earned, ',')
+  add_amount(edit out, row.earned_to_date, ',')
+  add_amount(edit out, row.unearned, '\n')
+}
+
+inline fn add_roll_forward(edit out: List<u8>, row: RollForward) {
+  add_amount(edit out, row.opening, ',')
+  add_amount(edit out, row.new, ',')
+  add_amount(edit out, row.returned, ',')
+  add_amount(edit out, row.earned, ',')
+  add_amount(edit out, row.closing, ',')
+  add_amount(edit out, row.advance, '\n')
+}
+
 // Nearly every amount fits in an Int, which is several times as quick to print.
-fn add_amount(edit out: List<u8>, amount: i128) {
-  claim out == old out + signed_decimal(amount)
+fn add_amount(edit out: List<u8>, amount: i128, after: u8) {
+  claim out == old out + cell(amount, after)
 
   if Int.of(amount) is some(cents) { out.extend_number(cents, 10) } else { out.extend("{amount}") }
+  out.push(after)
 }
 
 // Adds the lines of a batch's policies from `first` on. Returns the first policy whose id is too
@@ -156,7 +199,8 @@ pub fn Page.add_sheet(
     sheet.is_of(batch, dates),
     periods.size == dates.dates.size - 1
   claim first <= result <= batch.size
-  claim @text() == (old self).text() + policy_lines(text, batch, periods, dates, first, result)
+  claim @text()
+    == (old self).text() + policy_lines(text, batch, periods, dates, :earnings, first, result)
 
   @bytes.grow_to(@size + (batch.size - first) * periods.size * line_room, 0)
   (row, size) = copy_sheet(edit @bytes[@size..], text, batch, sheet, periods, first, dates)
@@ -177,7 +221,7 @@ simd fn copy_sheet(
     sheet.is_of(batch, dates),
     periods.size == dates.dates.size - 1
   claim first <= result.0 <= batch.size and result.1 <= out.size
-  claim out[..result.1] == policy_lines(text, batch, periods, dates, first, result.0)
+  claim out[..result.1] == policy_lines(text, batch, periods, dates, :earnings, first, result.0)
 
   // With one period, as is usual, this copy of the loop has no inner one.
   if periods.size == 1 {
@@ -200,18 +244,18 @@ inline fn copy_lines(
     sheet.is_of(batch, dates),
     periods.size == dates.dates.size - 1
   claim first <= result.0 <= batch.size and result.1 <= out.size
-  claim out[..result.1] == policy_lines(text, batch, periods, dates, first, result.0)
+  claim out[..result.1] == policy_lines(text, batch, periods, dates, :earnings, first, result.0)
 
   rows = batch.size
   counts = sheet.digits.counts[..4 * periods.size * rows]
   digits = sheet.digits.text[..8 * counts.size + 8]
   var size: Size = 0
   for row in first..rows {
-    invariant out[..size] == policy_lines(text, batch, periods, dates, first, row)
+    invariant out[..size] == policy_lines(text, batch, periods, dates, :earnings, first, row)
 
     id = batch.labels[row]
     if id.size > block or batch.premiums[row] > max_premium { return (row, size) }
-    spec figures = model.statement([batch.policy(row)], dates)
+    spec figures = model.statement([batch.policy(row)], dates, :earnings)
     spec earlier = out[..size]
     for at, cells in periods {
       invariant out[..size] == earlier + lines_of(id.bytes(text), periods, figures, at)

@@ -4,17 +4,19 @@ import time { Date }
 import ./batch { Batch }
 import ./book { Book }
 import ./control { Expected }
+import ./form { Form }
 import ./model
-import ./page { Page, PeriodCells }
+import ./page { Page, PeriodCells, Rows }
 import ./periods { Periods }
+import ./policy { Policy }
 import ./portfolio { Portfolio }
+import ./reserve
 import ./rows
 import ./sheet { Sheet }
 import ./source { Source }
 import ./statement { Method }
+import ./tally { Tally }
 import ./turns { Turn }
-
-const figure_columns = "from,to,written_cents,earned_cents,earned_to_date_cents,unearned_cents"
 
 // Portfolios' rows are formatted on all cores, in jobs of about this size, and written a batch of
 // jobs at a time.
@@ -22,7 +24,7 @@ const rows_per_job = 1024
 const jobs_per_batch = 64
 const max_rows_per_batch = 1 << 20
 
-pub type Report { periods: Periods, method: Method, period_cells: List<PeriodCells> }
+pub type Report { periods: Periods, method: Method, form: Form, period_cells: List<PeriodCells> }
   claim @period_cells.size == @periods.dates.size - 1
   claim every at, cells in @period_cells {
     page.are_cells_of(
@@ -32,11 +34,11 @@ pub type Report { periods: Periods, method: Method, period_cells: List<PeriodCel
     )
   }
 
-pub fn Report.new(take periods: Periods, method: Method) -> Report {
-  claim result.periods == periods and result.method == method
+pub fn Report.new(take periods: Periods, method: Method, form: Form = :earnings) -> Report {
+  claim result.periods == periods and result.method == method and result.form == form
 
   period_cells = periods.spans().map(((first, last)) => page.period_cells(first, last))
-  Report { periods, method, period_cells }
+  Report { periods, method, form, period_cells }
 }
 
 // A core holds its piece's rows until it's that piece's turn, unless they pass this size.
@@ -59,7 +61,7 @@ pub fn Report.write_policies<E: Copy>(
   var policies =
     Book(source, max(piece_bytes / @period_cells.size, min(piece_bytes, min_piece_bytes)), expected)
   policies.check()
-  write("policy,{figure_columns}\n")
+  write("policy,from,to,{@form.headings}\n")
   with Turn = turns.Counter() {
     policies.reread(
       :ids,
@@ -87,7 +89,7 @@ fn write_in_turn<E>(edit page: Page, piece: Size, write: fn([u8]) fails E) {
 
 // Writes a row for each portfolio and period.
 pub fn Report.write_portfolios<E>(self, portfolios: [Portfolio], write: fn([u8]) fails E) {
-  write("portfolio,{figure_columns}\n")
+  write("portfolio,from,to,{@form.headings}\n")
   count = portfolios.size
 
   // A few large portfolios get a job each, though they have few rows.
@@ -120,28 +122,27 @@ fn Report.add_policies(self, edit desk: Desk, text: [u8], batch: Batch, first: S
   // Whether or not they come from a sheet, the lines have the sums of each policy's daily amounts.
   claim desk.page.text()
     == (old desk.page).text()
-      + page.policy_lines(text, batch, @period_cells, @periods, first, result)
+      + page.policy_lines(text, batch, @period_cells, @periods, @form, first, result)
 
   claim if @method is :day_by_day { Sheet.fill never called }
 
-  has_sheet = @method is :running_total and desk.sheet.fill(batch, @periods)
+  has_sheet = @method is :running_total and @form is :earnings and desk.sheet.fill(batch, @periods)
   var row = first
   loop {
     invariant first <= row < batch.size
     invariant if has_sheet { desk.sheet.is_of(batch, @periods) }
     invariant desk.page.text()
       == (old desk.page).text()
-        + page.policy_lines(text, batch, @period_cells, @periods, first, row)
+        + page.policy_lines(text, batch, @period_cells, @periods, @form, first, row)
 
     if has_sheet {
       spec start = row
       row = desk.page.add_sheet(text, batch, desk.sheet, @period_cells, row, proof_only(@periods))
-      proof page.policy_lines_join(text, batch, @period_cells, @periods, first, start, row)
+      proof page.policy_lines_join(text, batch, @period_cells, @periods, @form, first, start, row)
       if row == batch.size { return row }
     }
 
-    figures = statement.figures([batch.policy(row)], @periods, @method)
-    prove statement.exact(figures) == model.statement([batch.policy(row)], @periods)
+    figures = @figures([batch.policy(row)], [])
     desk.page.add_lines(batch.labels[row].of(text), @period_cells, figures)
     row += 1
     if row == batch.size or desk.page.size > max_page_bytes { return row }
@@ -154,13 +155,21 @@ fn Report.add_portfolio(self, edit out: List<u8>, portfolio: Portfolio) {
     == old out + page.lines_of(
       rows.cell_of(portfolio.name),
       @period_cells,
-      model.statement(portfolio.members(), @periods),
+      model.statement(portfolio.members(), @periods, @form),
       @period_cells.size,
     )
 
   var name = List<u8>()
   rows.add_cell(edit name, portfolio.name)
-  figures = statement.figures_with_tallies(portfolio.policies, portfolio.tallies, @periods, @method)
-  prove statement.exact(figures) == model.statement(portfolio.members(), @periods)
+  figures = @figures(portfolio.policies, portfolio.tallies)
   page.format_lines(edit out, name, @period_cells, figures)
+}
+
+fn Report.figures(self, policies: [Policy], tallies: [Tally]) -> Rows {
+  claim result.exact() == model.statement(policies + statement.tallied(tallies), @periods, @form)
+
+  match @form {
+    :earnings => :earnings(statement.figures_with_tallies(policies, tallies, @periods, @method))
+    :roll_forward => :roll_forward(reserve.roll_forward(policies, tallies, @periods, @method))
+  }
 }

@@ -13,6 +13,8 @@ import ./ledger
 
 const new_year = Date { year: 1970, month: 1, day: 1 }
 
+const figure_columns = "from,to,{Form.earnings.headings}"
+
 fn report_on(portfolios: [Portfolio]) -> List<Text> {
   var bytes = List<u8>()
   Report(Periods(new_year, new_year, :day), :running_total)

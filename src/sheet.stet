@@ -19,7 +19,8 @@ pub type Sheet { amounts: List<Short> = [], pub readonly digits: Digits = Digits
 pub fn Sheet.new() -> Sheet { Sheet {} }
 
 // The sheet has these figures in decimal for a row and period, in a batch that has `rows` of them.
-pub spec fn Sheet.shows(self, rows: Int, row: Int, at: Int, figures: model.Figures) -> Bool {
+pub spec fn Sheet.shows(self, rows: Int, row: Int, at: Int, line: model.Row) -> Bool {
+  :earnings(figures) = line else return false
   first = 4 * at * rows + row
   @digits.spells(first, figures.written)
     and @digits.spells(first + rows, figures.earned)
@@ -39,7 +40,7 @@ pub spec fn Sheet.is_of(self, batch: Batch, periods: Periods) -> Bool {
             batch.size,
             row,
             at,
-            model.figures([batch.policy(row)], periods.dates[at], periods.dates[at + 1]),
+            model.row([batch.policy(row)], periods.dates[at], periods.dates[at + 1], :earnings),
           )
         }
       }

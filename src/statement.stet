@@ -13,13 +13,13 @@ pub type Method = running_total | day_by_day
 pub data Figures { written: i128, earned: i128, earned_to_date: i128, unearned: i128 }
 
 // The same figures, as the model has them.
-pub spec fn exact(rows: [Figures]) -> [model.Figures] {
-  rows.map(row => model.Figures {
-    written: row.written,
-    earned: row.earned,
-    earned_to_date: row.earned_to_date,
-    unearned: row.unearned,
-  })
+pub spec fn Figures.exact(self) -> model.Figures {
+  model.Figures {
+    written: @written,
+    earned: @earned,
+    earned_to_date: @earned_to_date,
+    unearned: @unearned,
+  }
 }
 
 // Returns the figures for each period, for all of the policies together.
