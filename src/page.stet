@@ -116,7 +116,7 @@ pub proof fn policy_lines_join(
 }
 
 // The most that's touched in writing a line from a sheet.
-const line_room = block + period_cells_size + 4 * 9
+const line_room = block + period_cells_size + 6 * 9
 
 // Only the first `size` bytes count. `lines` is scratch space.
 pub type Page { bytes: List<u8> = [], pub readonly size: Size = 0, lines: List<u8> = [] }
@@ -192,18 +192,19 @@ pub fn Page.add_sheet(
   batch: Batch,
   sheet: Sheet,
   periods: [PeriodCells],
+  form: Form,
   first: Size,
   dates: ProofOnly<Periods>,
 ) -> Size {
   proved require first <= batch.size,
-    sheet.is_of(batch, dates),
+    sheet.is_of(batch, dates, form),
     periods.size == dates.dates.size - 1
   claim first <= result <= batch.size
   claim @text()
-    == (old self).text() + policy_lines(text, batch, periods, dates, :earnings, first, result)
+    == (old self).text() + policy_lines(text, batch, periods, dates, form, first, result)
 
   @bytes.grow_to(@size + (batch.size - first) * periods.size * line_room, 0)
-  (row, size) = copy_sheet(edit @bytes[@size..], text, batch, sheet, periods, first, dates)
+  (row, size) = copy_sheet(edit @bytes[@size..], text, batch, sheet, periods, form, first, dates)
   @size += size
   row
 }
@@ -214,21 +215,23 @@ simd fn copy_sheet(
   batch: Batch,
   sheet: Sheet,
   periods: [PeriodCells],
+  form: Form,
   first: Size,
   dates: ProofOnly<Periods>,
 ) -> (Size, Size) {
   proved require first <= batch.size,
-    sheet.is_of(batch, dates),
+    sheet.is_of(batch, dates, form),
     periods.size == dates.dates.size - 1
   claim first <= result.0 <= batch.size and result.1 <= out.size
-  claim out[..result.1] == policy_lines(text, batch, periods, dates, :earnings, first, result.0)
+  claim out[..result.1] == policy_lines(text, batch, periods, dates, form, first, result.0)
 
-  // With one period, as is usual, this copy of the loop has no inner one.
-  if periods.size == 1 {
-    return copy_lines(edit out, text, batch, sheet, periods[..1], first, dates)
+  // Each form gets a copy of the loop. With one period, as is usual, that copy has no inner one.
+  match (form, periods.size) {
+    (:earnings, 1) =>
+      copy_lines(edit out, text, batch, sheet, periods[..1], :earnings, first, dates)
+    (:earnings, _) => copy_lines(edit out, text, batch, sheet, periods, :earnings, first, dates)
+    else => copy_lines(edit out, text, batch, sheet, periods, :roll_forward, first, dates)
   }
-
-  copy_lines(edit out, text, batch, sheet, periods, first, dates)
 }
 
 inline fn copy_lines(
@@ -237,25 +240,26 @@ inline fn copy_lines(
   batch: Batch,
   sheet: Sheet,
   periods: [PeriodCells],
+  form: Form,
   first: Size,
   dates: ProofOnly<Periods>,
 ) -> (Size, Size) {
   proved require first <= batch.size,
-    sheet.is_of(batch, dates),
+    sheet.is_of(batch, dates, form),
     periods.size == dates.dates.size - 1
   claim first <= result.0 <= batch.size and result.1 <= out.size
-  claim out[..result.1] == policy_lines(text, batch, periods, dates, :earnings, first, result.0)
+  claim out[..result.1] == policy_lines(text, batch, periods, dates, form, first, result.0)
 
   rows = batch.size
-  counts = sheet.digits.counts[..4 * periods.size * rows]
+  counts = sheet.digits.counts[..form.width() * periods.size * rows]
   digits = sheet.digits.text[..8 * counts.size + 8]
   var size: Size = 0
   for row in first..rows {
-    invariant out[..size] == policy_lines(text, batch, periods, dates, :earnings, first, row)
+    invariant out[..size] == policy_lines(text, batch, periods, dates, form, first, row)
 
     id = batch.labels[row]
     if id.size > block or batch.premiums[row] > max_premium { return (row, size) }
-    spec figures = model.statement([batch.policy(row)], dates, :earnings)
+    spec figures = model.statement([batch.policy(row)], dates, form)
     spec earlier = out[..size]
     for at, cells in periods {
       invariant out[..size] == earlier + lines_of(id.bytes(text), periods, figures, at)
@@ -265,11 +269,16 @@ inline fn copy_lines(
       line[..block].copy_from(text[id.start..id.start + block])
       line[id.size..id.size + block].copy_from(cells)
       var end = id.size + period_cells_size
-      number = 4 * at * rows + row
+      number = form.width() * at * rows + row
       end = put(edit line, end, digits, counts, number, ',')
       end = put(edit line, end, digits, counts, number + rows, ',')
       end = put(edit line, end, digits, counts, number + 2 * rows, ',')
-      end = put(edit line, end, digits, counts, number + 3 * rows, '\n')
+      if form is :roll_forward {
+        end = put(edit line, end, digits, counts, number + 3 * rows, ',')
+        end = put(edit line, end, digits, counts, number + 4 * rows, ',')
+      }
+
+      end = put(edit line, end, digits, counts, number + (form.width() - 1) * rows, '\n')
       prove line[..end] == line_of(id.bytes(text), cells, figures[at])
       size += end
     }

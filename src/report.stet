@@ -126,18 +126,26 @@ fn Report.add_policies(self, edit desk: Desk, text: [u8], batch: Batch, first: S
 
   claim if @method is :day_by_day { Sheet.fill never called }
 
-  has_sheet = @method is :running_total and @form is :earnings and desk.sheet.fill(batch, @periods)
+  has_sheet = @method is :running_total and desk.sheet.fill(batch, @periods, @form)
   var row = first
   loop {
     invariant first <= row < batch.size
-    invariant if has_sheet { desk.sheet.is_of(batch, @periods) }
+    invariant if has_sheet { desk.sheet.is_of(batch, @periods, @form) }
     invariant desk.page.text()
       == (old desk.page).text()
         + page.policy_lines(text, batch, @period_cells, @periods, @form, first, row)
 
     if has_sheet {
       spec start = row
-      row = desk.page.add_sheet(text, batch, desk.sheet, @period_cells, row, proof_only(@periods))
+      row = desk.page.add_sheet(
+        text,
+        batch,
+        desk.sheet,
+        @period_cells,
+        @form,
+        row,
+        proof_only(@periods),
+      )
       proof page.policy_lines_join(text, batch, @period_cells, @periods, @form, first, start, row)
       if row == batch.size { return row }
     }

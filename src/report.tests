@@ -13,8 +13,6 @@ import ./ledger
 
 const new_year = Date { year: 1970, month: 1, day: 1 }
 
-const figure_columns = "from,to,{Form.earnings.headings}"
-
 fn report_on(portfolios: [Portfolio]) -> List<Text> {
   var bytes = List<u8>()
   Report(Periods(new_year, new_year, :day), :running_total)
@@ -50,12 +48,21 @@ fn policies_report(report: Report, bytes: [u8], piece_bytes: Size) -> List<u8> {
 }
 
 // The same report, made the plain way.
-fn plain_policies_report(periods: Periods, bytes: [u8]) -> List<u8> {
-  var text = "policy,{figure_columns}\n"
+fn plain_policies_report(periods: Periods, bytes: [u8], form: Form = :earnings) -> List<u8> {
+  var text = "policy,from,to,{form.headings}\n"
   spans = periods.spans()
   for row in plain.read(bytes) {
     needs_quoting = row.id.bytes.any(byte => byte is ',' | '"' | '\r' | '\n')
     id = if needs_quoting { "\"{row.id.replace("\"", "\"\"")}\"" } else { "{row.id}" }
+    if form is :roll_forward {
+      for at, each in reserve.roll_forward([row.policy], [], periods, :day_by_day) {
+        text.add("{id},{spans[at].0},{spans[at].1},{each.opening},{each.new},{each.returned},")
+        text.add("{each.earned},{each.closing},{each.advance}\n")
+      }
+
+      continue
+    }
+
     for at, each in statement.figures([row.policy], periods, :day_by_day) {
       text.add("{id},{spans[at].0},{spans[at].1},{each.written},{each.earned},")
       text.add("{each.earned_to_date},{each.unearned}\n")
@@ -107,7 +114,7 @@ test "a file that changes while policies are printed fails the report, and no ne
       Printer.print(more)
     }) fails io.Error { reason: :changed, .. }
 
-    expect Printer.contents() == "policy,{figure_columns}\n".bytes
+    expect Printer.contents() == "policy,from,to,{Form.earnings.headings}\n".bytes
   }
 }
 
@@ -190,9 +197,10 @@ test "generated books give the plain report" (size: u8, extra_days: u8, step: St
   from = 20_400 + Sim.below(400)
   to = from + if step is :day { extra_days % 4 } else { extra_days }
   periods = Periods(Date.from_day_number(from), Date.from_day_number(to), step)
-  report = Report(periods, sim.one_of([Method.running_total, Method.day_by_day]))
+  form = sim.one_of(Form.all)
+  report = Report(periods, sim.one_of([Method.running_total, Method.day_by_day]), form)
   expect policies_report(report, bytes, sim.one_of([1 << 20, 500]))
-    == plain_policies_report(periods, bytes)
+    == plain_policies_report(periods, bytes, form)
 }
 
 test "ids and premiums on each side of what a sheet takes" {
@@ -204,8 +212,26 @@ test "ids and premiums on each side of what a sheet takes" {
     }
   }
 
-  expect policies_report(Report(spring, :running_total), text, 1 << 20)
-    == plain_policies_report(spring, text)
+  form = each(Form.all)
+  expect policies_report(Report(spring, :running_total, form), text, 1 << 20)
+    == plain_policies_report(spring, text, form)
+}
+
+test "every way that a short policy and its cancellation can lie across a short range" {
+  var text = "policy,premium_cents,effective,expiry,cancelled\n"
+  for effective in -4..5 {
+    for expiry in effective + 1..effective + 5 {
+      for cancelled in effective..=expiry {
+        dates = [effective, expiry, cancelled].map(day => "{Date.from_day_number(day)}")
+        text.add("p,103,{dates.join(",")}\n")
+      }
+    }
+  }
+
+  periods = Periods(new_year, Date.from_day_number(2), each(Step.day, Step.range))
+  form = each(Form.all)
+  expect policies_report(Report(periods, :running_total, form), text, 1 << 20)
+    == plain_policies_report(periods, text, form)
 }
 
 test "from its cancellation date on, a policy's written premium is just what it has earned" {

@@ -2,6 +2,7 @@
 import cpu/simd512
 import ./batch { Batch }
 import ./digits { Digits, Short }
+import ./form { Form }
 import ./model
 import ./periods { Periods }
 import ./policy { Day, Policy }
@@ -12,25 +13,37 @@ pub const max_premium = 99_999_999
 // A batch with more lines than this would take a sheet out of the cache.
 const max_lines = 1 << 14
 
-// `amounts` has columns of a number for each row. Each period has four, for its written, earned,
-// earned to date and unearned.
+// `amounts` has columns of a number for each row. Each period has one for each of its figures, in
+// the order that they're printed.
 pub type Sheet { amounts: List<Short> = [], pub readonly digits: Digits = Digits() }
 
 pub fn Sheet.new() -> Sheet { Sheet {} }
 
 // The sheet has these figures in decimal for a row and period, in a batch that has `rows` of them.
 pub spec fn Sheet.shows(self, rows: Int, row: Int, at: Int, line: model.Row) -> Bool {
-  :earnings(figures) = line else return false
-  first = 4 * at * rows + row
-  @digits.spells(first, figures.written)
-    and @digits.spells(first + rows, figures.earned)
-    and @digits.spells(first + 2 * rows, figures.earned_to_date)
-    and @digits.spells(first + 3 * rows, figures.unearned)
+  match line {
+    :earnings(figures) => {
+      first = 4 * at * rows + row
+      @digits.spells(first, figures.written)
+        and @digits.spells(first + rows, figures.earned)
+        and @digits.spells(first + 2 * rows, figures.earned_to_date)
+        and @digits.spells(first + 3 * rows, figures.unearned)
+    }
+    :roll_forward(figures) => {
+      first = 6 * at * rows + row
+      @digits.spells(first, figures.opening)
+        and @digits.spells(first + rows, figures.new)
+        and @digits.spells(first + 2 * rows, figures.returned)
+        and @digits.spells(first + 3 * rows, figures.earned)
+        and @digits.spells(first + 4 * rows, figures.closing)
+        and @digits.spells(first + 5 * rows, figures.advance)
+    }
+  }
 }
 
 // The sheet has every period's figures for each of the batch's policies that belongs on one.
-pub spec fn Sheet.is_of(self, batch: Batch, periods: Periods) -> Bool {
-  size = 4 * (periods.dates.size - 1) * batch.size
+pub spec fn Sheet.is_of(self, batch: Batch, periods: Periods, form: Form) -> Bool {
+  size = form.width() * (periods.dates.size - 1) * batch.size
   @digits.counts.size >= size
     and @digits.text.size >= 8 * size + 8
     and (every row in 0..batch.size {
@@ -40,7 +53,7 @@ pub spec fn Sheet.is_of(self, batch: Batch, periods: Periods) -> Bool {
             batch.size,
             row,
             at,
-            model.row([batch.policy(row)], periods.dates[at], periods.dates[at + 1], :earnings),
+            model.row([batch.policy(row)], periods.dates[at], periods.dates[at + 1], form),
           )
         }
       }
@@ -48,17 +61,21 @@ pub spec fn Sheet.is_of(self, batch: Batch, periods: Periods) -> Bool {
 }
 
 // Returns false if the batch has too many lines. A row whose premium is too large gets zeros.
-pub fn Sheet.fill(edit self, batch: Batch, periods: Periods) -> Bool {
+pub fn Sheet.fill(edit self, batch: Batch, periods: Periods, form: Form) -> Bool {
   claim never panics
   claim result == (batch.size * (periods.dates.size - 1) <= max_lines)
-  claim if result { @is_of(batch, periods) }
+  claim if result { @is_of(batch, periods, form) }
 
   count = periods.dates.size - 1
   if batch.size * count > max_lines { return false }
 
-  size = 4 * count * batch.size
+  size = form.width() * count * batch.size
   @amounts.grow_to(size, 0)
-  work_out(batch, periods, edit @amounts[..size])
+  match form {
+    :earnings => work_out(batch, periods, edit @amounts[..size])
+    :roll_forward => roll_forward(batch, periods, edit @amounts[..size])
+  }
+
   @digits.set(@amounts[..size])
   true
 }
@@ -172,6 +189,71 @@ inline fn work_out_period(
     earned[row] = u32(base * (days - days_before) + (min(days, spare) - min(days_before, spare)))
     earned_to_date[row] = u32(to_date)
     unearned[row] = u32(kept - to_date)
+  }
+}
+
+simd fn roll_forward(batch: Batch, periods: Periods, edit amounts: [Short]) {
+  proved require amounts.size == 6 * (periods.dates.size - 1) * batch.size
+  claim never panics
+  claim every at in 0..periods.dates.size - 1 {
+    are_rolled(amounts, 6 * at * batch.size, batch, periods.dates[at], periods.dates[at + 1])
+  }
+
+  simd512.enable()
+
+  rows = batch.size
+  for at in 0..periods.dates.size - 1 {
+    edit columns = amounts[6 * at * rows..6 * (at + 1) * rows]
+    roll_period(batch, periods.dates[at], periods.dates[at + 1], edit columns)
+  }
+}
+
+// The six columns from `first` on have the roll-forward of each policy that belongs on a sheet.
+spec fn are_rolled(amounts: [Short], first: Int, batch: Batch, opening: Int, closing: Int) -> Bool {
+  rows = batch.size
+  0 <= first
+    and first + 6 * rows <= amounts.size
+    and (every row in 0..rows {
+      if batch.premiums[row] <= max_premium {
+        model.roll_forward([batch.policy(row)], opening, closing) == model.RollForward {
+          opening: amounts[first + row],
+          new: amounts[first + rows + row],
+          returned: amounts[first + 2 * rows + row],
+          earned: amounts[first + 3 * rows + row],
+          closing: amounts[first + 4 * rows + row],
+          advance: amounts[first + 5 * rows + row],
+        }
+      }
+    })
+}
+
+inline fn roll_period(batch: Batch, opening: Day, closing: Day, edit columns: [Short]) {
+  require columns.size == 6 * batch.size, opening <= closing
+  claim never panics
+  claim are_rolled(columns, 0, batch, opening, closing)
+
+  rows = batch.size
+  (first_day, next_day) = (i32(opening) + 1, i32(closing) + 1)
+  for row in 0..rows {
+    premium = premium_of(batch, row)
+    term = batch.terms[row]
+    base = premium / term
+    spare = premium - base * term
+    in_force = batch.in_force(row)
+
+    // These count from the effective date to the period's first day, and to the day after its last.
+    (from, to) = (first_day - batch.effective[row], next_day - batch.effective[row])
+    days_before = max(min(from, in_force), 0)
+    days = max(min(to, in_force), 0)
+    left_before = premium - (base * days_before + min(days_before, spare))
+    left = premium - (base * days + min(days, spare))
+    earned = base * (days - days_before) + (min(days, spare) - min(days_before, spare))
+    columns[row] = u32(if (0 < from) & (from <= in_force) { left_before } else { 0 })
+    columns[rows + row] = u32(if (from <= 0) & (0 < to) { premium } else { 0 })
+    columns[2 * rows + row] = u32(if (from <= in_force) & (in_force < to) { left } else { 0 })
+    columns[3 * rows + row] = u32(earned)
+    columns[4 * rows + row] = u32(if (0 < to) & (to <= in_force) { left } else { 0 })
+    columns[5 * rows + row] = u32(if to <= 0 { premium } else { 0 })
   }
 }
 
