@@ -152,36 +152,30 @@ pub fn format_lines(edit out: List<u8>, label: [u8], periods: [PeriodCells], fig
     invariant out == old out + lines_of(label, periods, figures.exact(), at)
 
     out.extend(label)
-    out.extend(cells[..period_cells_size])
+    out.extend(cells[..period_cells_size - 1])
     match figures {
-      :earnings(rows) => add_earnings(edit out, rows[at])
-      :roll_forward(rows) => add_roll_forward(edit out, rows[at])
+      :earnings(rows) => {
+        Figures { written, earned, earned_to_date, unearned } = rows[at]
+        for amount in [written, earned, earned_to_date, unearned] { add_amount(edit out, amount) }
+      }
+      :roll_forward(rows) => {
+        RollForward { opening, new, returned, earned, closing, advance } = rows[at]
+        for amount in [opening, new, returned, earned, closing, advance] {
+          add_amount(edit out, amount)
+        }
+      }
     }
+
+    out.push('\n')
   }
 }
 
-inline fn add_earnings(edit out: List<u8>, row: Figures) {
-  add_amount(edit out, row.written, ',')
-  add_amount(edit out, row.earned, ',')
-  add_amount(edit out, row.earned_to_date, ',')
-  add_amount(edit out, row.unearned, '\n')
-}
-
-inline fn add_roll_forward(edit out: List<u8>, row: RollForward) {
-  add_amount(edit out, row.opening, ',')
-  add_amount(edit out, row.new, ',')
-  add_amount(edit out, row.returned, ',')
-  add_amount(edit out, row.earned, ',')
-  add_amount(edit out, row.closing, ',')
-  add_amount(edit out, row.advance, '\n')
-}
-
 // Nearly every amount fits in an Int, which is several times as quick to print.
-fn add_amount(edit out: List<u8>, amount: i128, after: u8) {
-  claim out == old out + cell(amount, after)
+fn add_amount(edit out: List<u8>, amount: i128) {
+  claim out == old out + "," + signed_decimal(amount)
 
+  out.push(',')
   if Int.of(amount) is some(cents) { out.extend_number(cents, 10) } else { out.extend("{amount}") }
-  out.push(after)
 }
 
 // Adds the lines of a batch's policies from `first` on. Returns the first policy whose id is too

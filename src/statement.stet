@@ -41,19 +41,33 @@ pub fn figures(policies: [Policy], periods: Periods, method: Method) -> List<Fig
   // The naive method really is the walk, or comparing the two would show nothing.
   claim if method is :day_by_day { walk.totals called and running.totals never called }
 
-  premium = policies.sum(policy => i128(policy.premium))
-  returned = movements.totals(policies, :returned, periods)
+  var premium = i128(0), has_returns = false
+  for policy in policies {
+    premium += policy.premium
+    has_returns |= policy.days_cancelled > 0
+  }
+
   totals = match method {
     :running_total => running.totals(policies, periods)
     :day_by_day => walk.totals(policies, periods)
   }
 
-  List.filled_by(totals.size - 1, at => Figures {
-    written: premium - returned[at + 1],
+  var rows = List.filled_by(totals.size - 1, at => Figures {
+    written: premium,
     earned: totals[at + 1] - totals[at],
     earned_to_date: totals[at + 1],
-    unearned: premium - returned[at + 1] - totals[at + 1],
+    unearned: premium - totals[at + 1],
   })
+
+  // This may be called for each policy of a book, and most have nothing to return.
+  if not has_returns { return rows }
+  returned = movements.totals(policies, :returned, periods)
+  for at, edit row in rows {
+    row.written -= returned[at + 1]
+    row.unearned -= returned[at + 1]
+  }
+
+  rows
 }
 
 // The policies that these tallies have taken.

@@ -172,13 +172,17 @@ pub inline fn Tally.post(edit self, postings: Postings, row: Size) -> Bool {
   changes[postings.starts[row]] += base + 1
   changes[postings.drops[row]] -= 1
   changes[postings.ends[row]] -= base
+  if postings.returns[row] > 0 or @form is :roll_forward { @post_movements(postings, row) }
+
+  @policies = proof_only(@policies + [policy])
+  true
+}
+
+fn Tally.post_movements(edit self, postings: Postings, row: Size) {
   @returns.add(@periods, postings.end_days[row], postings.returns[row])
   if @form is :roll_forward {
     @new_premium.add(@periods, postings.start_days[row], postings.premiums[row])
   }
-
-  @policies = proof_only(@policies + [policy])
-  true
 }
 
 // What the policies have earned together as of each of the dates. Summing the changes gives each
