@@ -130,9 +130,40 @@ pub proof fn one_more_day(policies: [Policy], day: Int) {
 pub proof fn earned_is_within_premium(policies: [Policy], day: Int) {
   claim 0 <= total_earned(policies, day) <= total_premium(policies)
   claim total_premium(policies) <= policies.size * Int.max_value()
+
+  // Only premium that has started can be earned or returned, and no cent is both.
+  claim total_returned(policies, day) >= 0
+  claim total_earned(policies, day) + total_returned(policies, day) <= total_started(policies, day)
+  claim total_started(policies, day) <= total_premium(policies)
 }
 
 pub proof fn earned_never_falls(policies: [Policy], day: Int, later: Int) {
   require day <= later
   claim total_earned(policies, day) <= total_earned(policies, later)
+}
+
+pub proof fn movements_never_fall(policies: [Policy], day: Int, later: Int) {
+  require day <= later
+  claim total_started(policies, day) <= total_started(policies, later)
+  claim total_returned(policies, day) <= total_returned(policies, later)
+}
+
+pub proof fn nothing_is_returned(policies: [Policy], day: Int) {
+  require every policy in policies { policy.days_cancelled == 0 }
+  claim total_returned(policies, day) == 0
+}
+
+// A roll-forward can be worked out from totals as of its two dates.
+pub proof fn roll_forward_from_totals(policies: [Policy], opening: Int, closing: Int) {
+  require opening <= closing
+
+  spec rolled = roll_forward(policies, opening, closing)
+  claim rolled.new == total_started(policies, closing) - total_started(policies, opening)
+  claim rolled.returned == total_returned(policies, closing) - total_returned(policies, opening)
+  claim rolled.advance == total_premium(policies) - total_started(policies, closing)
+}
+
+pub proof fn reserve_from_totals(policies: [Policy], day: Int) {
+  claim total_reserve(policies, day)
+    == total_started(policies, day) - total_returned(policies, day) - total_earned(policies, day)
 }

@@ -227,6 +227,7 @@ pub simd fn Numerals.read_dates(edit self, edit batch: Batch) {
   proved require @has_checked(batch.size)
   claim never panics
   claim every row in 0..batch.size { is_term_read(@dates, row, batch) }
+  claim every row in 0..batch.size { batch.days_in_force[row] == batch.terms[row] }
 
   simd512.enable()
 

@@ -91,8 +91,10 @@ pub proof fn figures_are_the_books(
   permutation_sum(members, named, policy => policy.premium)
   prove every date in periods.dates {
     model.total_earned(members, date) == model.total_earned(named, date)
+      and model.total_returned(members, date) == model.total_returned(named, date)
   } by {
     permutation_sum(members, named, policy => model.earned(policy, date))
+    permutation_sum(members, named, policy => model.returned(policy, date))
   }
 }
 

@@ -62,6 +62,13 @@ pub fn roll_forward(
   started = moved(policies, tallies, :new, periods)
   returned = moved(policies, tallies, :returned, periods)
   List.filled_by(figures.size, at => {
+    proof model.earned_is_within_premium(all, periods.dates[at])
+    proof model.earned_is_within_premium(all, periods.dates[at + 1])
+    proof model.reserve_from_totals(all, periods.dates[at])
+    proof model.reserve_from_totals(all, periods.dates[at + 1])
+    proof model.roll_forward_from_totals(all, periods.dates[at], periods.dates[at + 1])
+    proof model.movements_never_fall(all, periods.dates[at], periods.dates[at + 1])
+
     row = figures[at]
     closing = started[at + 1] - returned[at + 1] - row.earned_to_date
     RollForward {
@@ -88,9 +95,25 @@ fn moved(policies: [Policy], tallies: [Tally], kind: Kind, periods: Periods) -> 
   }
 
   var totals = movements.totals(policies, kind, periods)
-  for tally in tallies {
+  proof model.earned_is_within_premium(policies, 0)
+  for done, tally in tallies {
+    spec so_far = policies + tallied(tallies[..done])
+
+    invariant totals.size == periods.dates.size
+    invariant every at, date in periods.dates { totals[at] == movements.moved(so_far, kind, date) }
+    invariant model.total_premium(so_far) <= (policies.size + done) * Int.max_value()
+
+    prove every date in periods.dates {
+      0 <= movements.moved(so_far, kind, date) <= model.total_premium(so_far)
+        and 0 <= movements.moved(tally.policies, kind, date) <= tally.premium
+    } by {
+      movements.moved_is_within_premium(so_far, kind, date)
+      movements.moved_is_within_premium(tally.policies, kind, date)
+    }
+
     more = tally.moved(kind)
     for at, edit total in totals { total += more[at] }
+    prove policies + tallied(tallies[..done + 1]) == so_far + tally.policies
   }
 
   totals

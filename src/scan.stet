@@ -72,6 +72,8 @@ pub fn Scanner.scan(
     is_gathered(text, row, columns, wanted, batch, @numerals.dates)
   }
 
+  prove every row in 0..count { has_cancelled_cell(text, row, columns, @cancelled_cells) }
+
   // Even to be checked, a cancellation date needs its row's other two.
   has_cancellations = columns.cancelled is not none
   if wanted is not :nothing or has_cancellations { @numerals.read_dates(edit batch) }
@@ -82,7 +84,9 @@ pub fn Scanner.scan(
   prove every row in 0..count { is_read(text, row, columns, wanted, batch) } by {
     prove is_gathered(text, row, columns, wanted, batch, @numerals.dates)
     prove numerals.has_term(@numerals.dates, row)
-    prove wanted is :nothing or numerals.is_term_read(@numerals.dates, row, batch)
+    prove (wanted is :nothing and not has_cancellations)
+      or (numerals.is_term_read(@numerals.dates, row, batch)
+        and is_end_read(cancelled_at(text, row, columns), row, batch))
     numerals.copy_is_same_date(
       layout.cell_at(text, row, columns.effective),
       @numerals.dates,
@@ -104,7 +108,7 @@ spec fn is_read(text: [u8], row: Int, columns: Columns, wanted: Wanted, batch: B
     layout.cell_at(text, row, columns.premium),
     layout.cell_at(text, row, columns.effective),
     layout.cell_at(text, row, columns.expiry),
-    if columns.cancelled is some(column) { layout.cell_at(text, row, column) } else { [] },
+    cancelled_at(text, row, columns),
   )
 
   is_cut(text, row, columns, wanted, batch)
@@ -223,6 +227,7 @@ simd fn Scanner.read_usual(
 ) -> Bool {
   proved require layout.lists_breaks(text, :line, @line_ends, batch.size)
   proved require layout.has_returns(text, batch.size, cr_size)
+  claim if result { columns == usual_columns }
   claim every row in 0..batch.size {
     if result and numerals.has_digits(@numerals.dates, 16 * row, 16 * row + 16) {
       is_gathered(text, row, columns, wanted, batch, @numerals.dates)
@@ -409,6 +414,7 @@ simd fn Scanner.read_any(
       is_cut(text, row, columns, wanted, batch)
         and is_premium_read(text, row, columns, batch)
         and has_dates(text, row, columns, @numerals.dates)
+        and has_cancelled_cell(text, row, columns, @cancelled_cells)
     }
   }
 
@@ -422,6 +428,7 @@ simd fn Scanner.read_any(
     invariant every i in 0..row { is_cut(text, i, columns, wanted, batch) }
     invariant every i in 0..row { is_premium_read(text, i, columns, batch) }
     invariant every i in 0..row { has_dates(text, i, columns, @numerals.dates) }
+    invariant every i in 0..row { has_cancelled_cell(text, i, columns, @cancelled_cells) }
 
     line_end = @line_ends[row]
     ends = @cell_ends.chunk(row, columns.count)
@@ -457,6 +464,7 @@ simd fn Scanner.read_any(
 
     prove has_dates(text, row, columns, @numerals.dates)
     prove is_cut(text, row, columns, wanted, batch)
+    prove has_cancelled_cell(text, row, columns, @cancelled_cells)
     start = Int(line_end) + 1
   }
 
@@ -466,7 +474,17 @@ simd fn Scanner.read_any(
 // Cancels each row whose cell has a date. Most have none, so they're read one at a time. Returns
 // false if a cell is wrong.
 fn read_cancellations(text: [u8], cells: [Span; capacity], edit batch: Batch) -> Bool {
+  proved require every row in 0..batch.size { batch.days_in_force[row] == batch.terms[row] }
+  claim batch.effective == old batch.effective and batch.terms == old batch.terms
+  claim if result {
+    every row in 0..batch.size { is_end_read(cells[row].bytes(text), row, batch) }
+  }
+
   for row in 0..batch.size {
+    invariant batch.effective == old batch.effective and batch.terms == old batch.terms
+    invariant every i in 0..row { is_end_read(cells[i].bytes(text), i, batch) }
+    invariant every i in row..batch.size { batch.days_in_force[i] == batch.terms[i] }
+
     if cells[row].size == 0 { continue }
     policy = batch.policy(row)
     end = rows.read_end(cells[row].of(text), policy.effective, policy.expiry) catch _ {
@@ -477,6 +495,23 @@ fn read_cancellations(text: [u8], cells: [Span; capacity], edit batch: Batch) ->
   }
 
   true
+}
+
+// The row's `cancelled` cell is valid, and the batch has the row in force until what it says.
+spec fn is_end_read(cancelled: [u8], row: Int, batch: Batch) -> Bool {
+  0 <= row < capacity
+    and rows.end_of(cancelled, batch.effective[row], batch.effective[row] + batch.terms[row])
+      == batch.effective[row] + batch.days_in_force[row]
+}
+
+// The row's `cancelled` cell, which is empty if the book has no such column.
+spec fn cancelled_at(text: [u8], row: Int, columns: Columns) -> [u8] {
+  if columns.cancelled is some(column) { layout.cell_at(text, row, column) } else { [] }
+}
+
+spec fn has_cancelled_cell(text: [u8], row: Int, columns: Columns, cells: [Span]) -> Bool {
+  0 <= row < cells.size
+    and (columns.cancelled is none or cells[row].bytes(text) == cancelled_at(text, row, columns))
 }
 
 // The line has a cell for each column, and its label is the one that's wanted.

@@ -42,7 +42,11 @@ pub fn figures(policies: [Policy], periods: Periods, method: Method) -> List<Fig
   claim if method is :day_by_day { walk.totals called and running.totals never called }
 
   var premium = i128(0), has_returns = false
-  for policy in policies {
+  for done, policy in policies {
+    invariant premium == model.total_premium(policies[..done])
+      and 0 <= premium <= done * Int.max_value()
+    invariant has_returns or (every each in policies[..done] { each.days_cancelled == 0 })
+
     premium += policy.premium
     has_returns |= policy.days_cancelled > 0
   }
@@ -50,6 +54,18 @@ pub fn figures(policies: [Policy], periods: Periods, method: Method) -> List<Fig
   totals = match method {
     :running_total => running.totals(policies, periods)
     :day_by_day => walk.totals(policies, periods)
+  }
+
+  prove every date in periods.dates {
+    0 <= model.total_earned(policies, date) <= model.total_written(policies, date) <= premium
+  } by {
+    model.earned_is_within_premium(policies, date)
+  }
+
+  prove every date in periods.dates {
+    has_returns or model.total_returned(policies, date) == 0
+  } by {
+    if not has_returns { model.nothing_is_returned(policies, date) }
   }
 
   var rows = List.filled_by(totals.size - 1, at => Figures {
@@ -131,6 +147,15 @@ fn add_tally(
   totals = tally.totals()
   returned = tally.moved(:returned)
   proof figures_are_in_range(rows, so_far, periods)
+  prove every date in periods.dates {
+    0
+      <= model.total_earned(tally.policies, date)
+      <= model.total_written(tally.policies, date)
+      <= tally.premium
+  } by {
+    model.earned_is_within_premium(tally.policies, date)
+  }
+
   for at, edit row in rows {
     written = tally.premium - returned[at + 1]
     row.written += written
@@ -143,8 +168,12 @@ fn add_tally(
 proof fn figures_are_in_range(rows: [Figures], policies: [Policy], periods: Periods) {
   require are_figures(rows, policies, periods)
   claim every at, row in rows {
-    0 <= row.earned <= row.earned_to_date <= row.written and 0 <= row.unearned <= row.written
+    0 <= row.earned <= row.earned_to_date <= row.written
+      and 0 <= row.unearned <= row.written
+      and row.written <= model.total_premium(policies)
   } by {
+    model.earned_is_within_premium(policies, periods.dates[at])
+    model.earned_is_within_premium(policies, periods.dates[at + 1])
     model.earned_never_falls(policies, periods.dates[at], periods.dates[at + 1])
   }
 }

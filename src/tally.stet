@@ -22,8 +22,8 @@ pub type Tally {
   pub readonly premium: Cents = 0,
   earned: Cents = 0,
   changes: List<Int>,
-  returns: Movements = Movements(),
-  new_premium: Movements = Movements(),
+  returns: Movements,
+  new_premium: Movements,
 }
   claim @range == @periods.range()
   // A tally has the sums of exactly the policies that it has taken.
@@ -44,7 +44,8 @@ pub fn Tally.new(take periods: Frozen<Periods>, form: Form) -> Tally {
   claim result.range == periods.range() and result.policies == []
 
   range = periods.range()
-  Tally { periods, range, form, changes: List.filled(range.days() + 1, 0) }
+  (returns, new_premium) = (Movements(:returned, periods), Movements(:new, periods))
+  Tally { periods, range, form, changes: List.filled(range.days() + 1, 0), returns, new_premium }
 }
 
 // Returns false, and changes nothing, if the tally has no room for the policy's premium.
@@ -66,8 +67,8 @@ pub inline fn Tally.add(edit self, policy: Policy) -> Bool {
   @changes[start.clamp(0, last)] += split.base + 1
   @changes[(start + min(split.spare, days)).clamp(0, last)] -= 1
   @changes[(start + days).clamp(0, last)] -= split.base
-  @returns.add_policy(policy, :returned, @periods)
-  if @form is :roll_forward { @new_premium.add_policy(policy, :new, @periods) }
+  @returns.add(policy, :returned, @periods)
+  if @form is :roll_forward { @new_premium.add(policy, :new, @periods) }
   @policies = proof_only(@policies + [policy])
   true
 }
@@ -172,17 +173,18 @@ pub inline fn Tally.post(edit self, postings: Postings, row: Size) -> Bool {
   changes[postings.starts[row]] += base + 1
   changes[postings.drops[row]] -= 1
   changes[postings.ends[row]] -= base
-  if postings.returns[row] > 0 or @form is :roll_forward { @post_movements(postings, row) }
+  @returns.post(postings.end_days[row], postings.returns[row], @periods, proof_only(policy))
+  if @form is :roll_forward {
+    @new_premium.post(
+      postings.start_days[row],
+      postings.premiums[row],
+      @periods,
+      proof_only(policy),
+    )
+  }
 
   @policies = proof_only(@policies + [policy])
   true
-}
-
-fn Tally.post_movements(edit self, postings: Postings, row: Size) {
-  @returns.add(@periods, postings.end_days[row], postings.returns[row])
-  if @form is :roll_forward {
-    @new_premium.add(@periods, postings.start_days[row], postings.premiums[row])
-  }
 }
 
 // What the policies have earned together as of each of the dates. Summing the changes gives each
@@ -221,7 +223,7 @@ pub fn Tally.moved(self, kind: Kind) -> List<i128> {
   claim every at, date in @periods.dates { result[at] == movements.moved(@policies, kind, date) }
 
   match kind {
-    :new => (copy @new_premium).totals(@periods)
-    :returned => (copy @returns).totals(@periods)
+    :new => @new_premium.totals(@periods)
+    :returned => @returns.totals(@periods)
   }
 }
