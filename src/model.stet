@@ -167,3 +167,55 @@ pub proof fn reserve_from_totals(policies: [Policy], day: Int) {
   claim total_reserve(policies, day)
     == total_started(policies, day) - total_returned(policies, day) - total_earned(policies, day)
 }
+
+// Cancelling one of a book's policies changes no figure of a period that ends before that date.
+pub proof fn cancelling_restates_nothing_earlier(
+  before: [Policy],
+  cancelled: Policy,
+  after: [Policy],
+  opening: Int,
+  closing: Int,
+  form: Form,
+) {
+  require opening <= closing < cancelled.end()
+
+  spec whole = Policy { ..cancelled, days_cancelled: 0 }
+  claim row(before + [cancelled] + after, opening, closing, form)
+    == row(before + [whole] + after, opening, closing, form)
+
+  (book, whole_book) = (before + [cancelled] + after, before + [whole] + after)
+  same_totals_until_cancelled(before, cancelled, after, opening)
+  same_totals_until_cancelled(before, cancelled, after, closing)
+  roll_forward_from_totals(book, opening, closing)
+  roll_forward_from_totals(whole_book, opening, closing)
+}
+
+proof fn same_totals_until_cancelled(
+  before: [Policy],
+  cancelled: Policy,
+  after: [Policy],
+  day: Int,
+) {
+  require day < cancelled.end()
+
+  spec whole = Policy { ..cancelled, days_cancelled: 0 }
+  spec book = before + [cancelled] + after
+  spec whole_book = before + [whole] + after
+  claim total_premium(book) == total_premium(whole_book)
+  claim total_earned(book, day) == total_earned(whole_book, day)
+  claim total_returned(book, day) == total_returned(whole_book, day)
+  claim total_started(book, day) == total_started(whole_book, day)
+  claim total_reserve(book, day) == total_reserve(whole_book, day)
+
+  prove earned(cancelled, day) == earned(whole, day)
+  reserve_from_totals(book, day)
+  reserve_from_totals(whole_book, day)
+}
+
+// A cancellation takes out of the reserve all that the policy had there, and no more.
+pub proof fn nothing_is_left_once_ended(policy: Policy, day: Int) {
+  require day >= policy.end()
+  claim earned(policy, day) + policy.return_premium() == policy.premium
+  claim figures([policy], day - 1, day).written == earned(policy, day)
+  claim figures([policy], day - 1, day).unearned == 0 and total_reserve([policy], day) == 0
+}

@@ -83,19 +83,67 @@ pub proof fn figures_are_the_books(
   name = portfolios[at].name.bytes
   members = portfolios[at].members()
   named = policies_named(book, name)
-  prove every policy in members + named { members.count_of(policy) == named.count_of(policy) } by {
-    only_one_has_the_name(portfolios, at, Entry { name, policy })
-    count_of_named(book, Entry { name, policy })
-  }
-
+  members_are_the_books(portfolios, at, book)
   permutation_sum(members, named, policy => policy.premium)
   prove every date in periods.dates {
     model.total_earned(members, date) == model.total_earned(named, date)
       and model.total_returned(members, date) == model.total_returned(named, date)
   } by {
-    permutation_sum(members, named, policy => model.earned(policy, date))
-    permutation_sum(members, named, policy => model.returned(policy, date))
+    same_totals(members, named, date)
   }
+}
+
+// The same goes for its roll-forward.
+pub proof fn roll_forward_is_the_books(
+  portfolios: [Portfolio],
+  at: Size,
+  book: [Entry],
+  opening: Int,
+  closing: Int,
+) {
+  require at < portfolios.size, are_in_order(portfolios), opening <= closing
+  require every entry: Entry { times_in(portfolios, entry) == book.count_of(entry) }
+
+  spec members = portfolios[at].members()
+  spec named = policies_named(book, portfolios[at].name.bytes)
+  claim model.roll_forward(members, opening, closing) == model.roll_forward(named, opening, closing)
+
+  members_are_the_books(portfolios, at, book)
+  model.roll_forward_from_totals(members, opening, closing)
+  model.roll_forward_from_totals(named, opening, closing)
+  same_totals(members, named, opening)
+  same_totals(members, named, closing)
+}
+
+proof fn members_are_the_books(portfolios: [Portfolio], at: Size, book: [Entry]) {
+  require at < portfolios.size, are_in_order(portfolios)
+  require every entry: Entry { times_in(portfolios, entry) == book.count_of(entry) }
+
+  spec name = portfolios[at].name.bytes
+  spec members = portfolios[at].members()
+  spec named = policies_named(book, name)
+  claim is_permutation(members, named)
+
+  prove every policy in members + named { members.count_of(policy) == named.count_of(policy) } by {
+    only_one_has_the_name(portfolios, at, Entry { name, policy })
+    count_of_named(book, Entry { name, policy })
+  }
+}
+
+proof fn same_totals(policies: [Policy], shuffled: [Policy], day: Int) {
+  require is_permutation(policies, shuffled)
+  claim model.total_premium(policies) == model.total_premium(shuffled)
+  claim model.total_earned(policies, day) == model.total_earned(shuffled, day)
+  claim model.total_returned(policies, day) == model.total_returned(shuffled, day)
+  claim model.total_started(policies, day) == model.total_started(shuffled, day)
+  claim model.total_reserve(policies, day) == model.total_reserve(shuffled, day)
+
+  permutation_sum(policies, shuffled, policy => policy.premium)
+  permutation_sum(policies, shuffled, policy => model.earned(policy, day))
+  permutation_sum(policies, shuffled, policy => model.returned(policy, day))
+  permutation_sum(policies, shuffled, policy => model.started(policy, day))
+  model.reserve_from_totals(policies, day)
+  model.reserve_from_totals(shuffled, day)
 }
 
 spec fn policies_named(book: [Entry], name: [u8]) -> [Policy] {

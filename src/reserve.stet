@@ -54,6 +54,12 @@ pub fn roll_forward(
 
   claim every at in 1..result.size { result[at].opening == result[at - 1].closing }
 
+  // What's unearned is either in the reserve or in advance.
+  claim every at, row in result {
+    row.closing + row.advance
+      == model.figures(all, periods.dates[at], periods.dates[at + 1]).unearned
+  }
+
   // No figure is negative.
   claim every row in result { row.opening >= 0 and row.new >= 0 and row.returned >= 0 }
   claim every row in result { row.earned >= 0 and row.closing >= 0 and row.advance >= 0 }

@@ -123,6 +123,10 @@ pub fn Columns.of_label(self, wanted: Wanted) -> Size? {
 
 // The policy that a row with these four cells stands for, or none if it's a bad row.
 pub spec fn policy_of(premium: [u8], effective: [u8], expiry: [u8], cancelled: [u8]) -> Policy? {
+  claim if result is some(policy) {
+    end_of(cancelled, policy.effective, policy.expiry) == policy.end()
+  }
+
   cents = try premium.parse_digits(10)
   first = time.epoch_day(try time.parsed_date(effective))
   last = time.epoch_day(try time.parsed_date(expiry))
