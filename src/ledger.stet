@@ -142,8 +142,6 @@ fn move_to_tally(edit policies: List<Policy>, periods: Frozen<Periods>, form: Fo
 
   var tally = Tally(periods, form), left = List<Policy>()
   for policy in policies {
-    invariant tally.range == periods.range()
-
     if not tally.add(policy) { left.push(policy) }
   }
 

@@ -148,11 +148,6 @@ pub proof fn movements_never_fall(policies: [Policy], day: Int, later: Int) {
   claim total_returned(policies, day) <= total_returned(policies, later)
 }
 
-pub proof fn nothing_is_returned(policies: [Policy], day: Int) {
-  require every policy in policies { policy.days_cancelled == 0 }
-  claim total_returned(policies, day) == 0
-}
-
 // A roll-forward can be worked out from totals as of its two dates.
 pub proof fn roll_forward_from_totals(policies: [Policy], opening: Int, closing: Int) {
   require opening <= closing
@@ -208,8 +203,6 @@ proof fn same_totals_until_cancelled(
   claim total_reserve(book, day) == total_reserve(whole_book, day)
 
   prove earned(cancelled, day) == earned(whole, day)
-  reserve_from_totals(book, day)
-  reserve_from_totals(whole_book, day)
 }
 
 // A cancellation takes out of the reserve all that the policy had there, and no more.

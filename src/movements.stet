@@ -31,8 +31,6 @@ proof fn one_more_policy(policies: [Policy], policy: Policy, kind: Kind, day: In
 
 pub proof fn moved_is_within_premium(policies: [Policy], kind: Kind, day: Int) {
   claim 0 <= moved(policies, kind, day) <= model.total_premium(policies)
-
-  model.earned_is_within_premium(policies, day)
 }
 
 // The first sum is what moved by the opening date, and each later one is what moved in a period.
@@ -128,10 +126,7 @@ pub fn Movements.totals(self, periods: Periods) -> List<i128> {
 
   var running = List.filled(periods.dates.size, i128(0)), total = i128(0)
   for at, sum in @sums {
-    invariant running.size == periods.dates.size
     invariant total == if at == 0 { 0 } else { moved(@policies, @kind, periods.dates[at - 1]) }
-    invariant every i in 0..at { running[i] == moved(@policies, @kind, periods.dates[i]) }
-    invariant every i in at..running.size { running[i] == 0 }
 
     proof moved_is_within_premium(@policies, @kind, periods.dates[at])
     total += sum

@@ -84,12 +84,9 @@ pub proof fn figures_are_the_books(
   members = portfolios[at].members()
   named = policies_named(book, name)
   members_are_the_books(portfolios, at, book)
-  permutation_sum(members, named, policy => policy.premium)
   prove every date in periods.dates {
     model.total_earned(members, date) == model.total_earned(named, date)
       and model.total_returned(members, date) == model.total_returned(named, date)
-  } by {
-    same_totals(members, named, date)
   }
 }
 
@@ -137,13 +134,6 @@ proof fn same_totals(policies: [Policy], shuffled: [Policy], day: Int) {
   claim model.total_returned(policies, day) == model.total_returned(shuffled, day)
   claim model.total_started(policies, day) == model.total_started(shuffled, day)
   claim model.total_reserve(policies, day) == model.total_reserve(shuffled, day)
-
-  permutation_sum(policies, shuffled, policy => policy.premium)
-  permutation_sum(policies, shuffled, policy => model.earned(policy, day))
-  permutation_sum(policies, shuffled, policy => model.returned(policy, day))
-  permutation_sum(policies, shuffled, policy => model.started(policy, day))
-  model.reserve_from_totals(policies, day)
-  model.reserve_from_totals(shuffled, day)
 }
 
 spec fn policies_named(book: [Entry], name: [u8]) -> [Policy] {

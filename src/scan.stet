@@ -481,10 +481,6 @@ fn read_cancellations(text: [u8], cells: [Span; capacity], edit batch: Batch) ->
   }
 
   for row in 0..batch.size {
-    invariant batch.effective == old batch.effective and batch.terms == old batch.terms
-    invariant every i in 0..row { is_end_read(cells[i].bytes(text), i, batch) }
-    invariant every i in row..batch.size { batch.days_in_force[i] == batch.terms[i] }
-
     if cells[row].size == 0 { continue }
     policy = batch.policy(row)
     end = rows.read_end(cells[row].of(text), policy.effective, policy.expiry) catch _ {

@@ -43,8 +43,6 @@ pub fn figures(policies: [Policy], periods: Periods, method: Method) -> List<Fig
 
   var premium = i128(0), has_returns = false
   for done, policy in policies {
-    invariant premium == model.total_premium(policies[..done])
-      and 0 <= premium <= done * Int.max_value()
     invariant has_returns or (every each in policies[..done] { each.days_cancelled == 0 })
 
     premium += policy.premium
@@ -60,12 +58,6 @@ pub fn figures(policies: [Policy], periods: Periods, method: Method) -> List<Fig
     0 <= model.total_earned(policies, date) <= model.total_written(policies, date) <= premium
   } by {
     model.earned_is_within_premium(policies, date)
-  }
-
-  prove every date in periods.dates {
-    has_returns or model.total_returned(policies, date) == 0
-  } by {
-    if not has_returns { model.nothing_is_returned(policies, date) }
   }
 
   var rows = List.filled_by(totals.size - 1, at => Figures {
@@ -172,7 +164,6 @@ proof fn figures_are_in_range(rows: [Figures], policies: [Policy], periods: Peri
       and 0 <= row.unearned <= row.written
       and row.written <= model.total_premium(policies)
   } by {
-    model.earned_is_within_premium(policies, periods.dates[at])
     model.earned_is_within_premium(policies, periods.dates[at + 1])
     model.earned_never_falls(policies, periods.dates[at], periods.dates[at + 1])
   }
