@@ -45,6 +45,34 @@ for command in policies portfolios; do
   cmp err expected
 done
 
+# A tenth of the policies are cancelled: on the effective date, late in that month, or at expiry.
+awk -F, 'NR == 1 { print $0 ",cancelled"; next }
+  { late = substr($4, 1, 8) "28"; if (late < $4 || late > $5) late = $4
+    print $0 "," (NR % 10 ? "" : NR % 50 == 0 ? $5 : NR % 50 == 10 ? $4 : late) }' \
+  book.csv > cancelled.csv
+
+# Both methods give the same roll-forward, and each row balances and opens as the last one closed.
+for command in policies portfolios; do
+  report $command cancelled.csv --roll-forward $totals > rolled_$command.csv
+  report $command cancelled.csv --roll-forward --method day-by-day | cmp - rolled_$command.csv
+  awk -F, 'NR > 1 && ($4 + $5 - $6 - $7 != $8 || ($1 == label && $4 != closing)) { exit 1 }
+    { label = $1; closing = $8 }' rolled_$command.csv
+done
+
+for column in 5 6 7; do
+  [ "$(total $column rolled_policies.csv)" = "$(total $column rolled_portfolios.csv)" ]
+done
+
+# In the end, each cent has been either earned or returned, and what was earned is what's written.
+ever() { "$PROGRAM" portfolios cancelled.csv --from 0000-01-01 --to 9999-12-31 --combined "$@"; }
+ever --roll-forward > months.csv
+returned=$(total 6 months.csv)
+kept=$((written - returned))
+[ "$returned" -gt 0 ]
+[ "$(total 5 months.csv)" = "$written" ]
+[ "$(total 7 months.csv)" = "$kept" ]
+[ "$(ever | tail -n 1)" = "all,9999-12-01,9999-12-31,$kept,0,$kept,0" ]
+
 # With this many rows for each policy, a batch holds only a few of them.
 "$PROGRAM" generate 20 | "$PROGRAM" policies - --from 2000-01-01 --to 2199-12-31 --by day |
   cut -d, -f1 | uniq -c | awk 'NR > 1 && $1 == 73049 && $2 == "P" NR - 1' > complete
