@@ -1,7 +1,8 @@
 # Daily Earning Kernel
 
 `earn` earns insurance premium day by day, in whole cents, for books of millions of policies. It
-reports earned and unearned amounts over any range of as-of dates, per policy or rolled up by month.
+reports earned and unearned amounts over any range of as-of dates, per policy or rolled up by month,
+and rolls the unearned reserve forward.
 Largest-remainder rounding splits each premium across its days: 100 cents over three is 34, 33, 33.
 
     stet build -o tmp/earn
@@ -38,8 +39,9 @@ the book's order.
 | `--by day`, `month` or `range` | The period of a row. `portfolios` defaults to `month`, and `policies` to the whole `range` |
 | `--method running-total` or `day-by-day` | The fast method, which is the default, or the naive walk |
 | `--combined` | For `portfolios`: treat the whole book as one portfolio |
+| `--roll-forward` | Show how the unearned reserve moved, in place of the four figures above |
 | `--expect-rows N` | The number of policy rows. The header and blank lines don't count, and a row with a quoted line break counts once |
-| `--expect-cents N` | The sum of `premium_cents` over all rows, whatever the report's dates |
+| `--expect-cents N` | The sum of `premium_cents` over all rows, before returns, and whatever the report's dates |
 
 The last two are control totals, from the system that exported the book. **Without them, a book
 that's cut short can pass for a whole one.** If one differs, there's no report:
@@ -51,6 +53,37 @@ that's cut short can pass for a whole one.** If one differs, there's no report:
 The exit code is 1 for a bad book or a control total that differs, 2 for a wrong command line or a
 file that can't be read or changes meanwhile, and 3 if output was lost. NOTES.md has the other rules
 that an accountant should know, such as which days get the spare cents.
+
+## Cancellations and the roll-forward
+
+A book may have a column `cancelled`, or `canceled`. Its cell is empty, or has a date from the
+effective date through the expiry date. That's the first day that doesn't earn, and the earlier days
+earn what they would have anyway. The rest is the return premium, which is returned on that date: 100
+cents over three days, cancelled on the third, earns 34 and 33, and returns 33. From then on,
+`written_cents` is the premium less the return premium, and nothing is unearned.
+
+    $ cat tmp/cancelled.csv
+    policy,portfolio,premium_cents,effective,expiry,cancelled
+    H-1,home,120000,2026-01-01,2027-01-01,2026-02-15
+    H-3,home,73000,2026-03-01,2027-03-01,
+    $ tmp/earn portfolios tmp/cancelled.csv --from 2026-01-01 --to 2026-03-31 --roll-forward
+    portfolio,from,to,opening_cents,new_cents,returned_cents,earned_cents,closing_cents,advance_cents
+    home,2026-01-01,2026-01-31,0,120000,0,10199,109801,73000
+    home,2026-02-01,2026-02-28,109801,0,105195,4606,0,73000
+    home,2026-03-01,2026-03-31,0,73000,0,6200,66800,0
+
+| Figure | Meaning |
+|-|-|
+| `opening_cents` | The reserve at the end of the day before `from` |
+| `new_cents` | The full premium of the policies whose effective date is in the period |
+| `returned_cents` | The return premium of those whose cancellation date is in the period |
+| `earned_cents` | The same as without the option |
+| `closing_cents` | The reserve at the end of `to`: the unearned premium of the policies that have started |
+| `advance_cents` | The full premium of those that start after `to`. With `closing_cents`, it makes up `unearned_cents` |
+
+**A cancellation that's dated in a closed month restates that month,** and the later ones. A book says
+when a cancellation took effect, and not when it was entered. So if H-1's is entered in March, a new
+report has it in February, and March no longer opens with the closing reserve that was posted.
 
 ## Speed
 
@@ -71,6 +104,10 @@ four-core machine:
 | `portfolios`, by month for a year | 0.6 to 0.7 s, a quarter of it in reading the file again | 6 to 10 MB |
 | `policies`, for a month | 1.5 to 1.9 s, with 2.1 GB to write | 8 MB |
 
+With `--roll-forward`, or a tenth of the policies cancelled, or both, these take up to a little over
+twice as long, in about the same memory. `portfolios --by day` can then take nearly three times as
+long, and four times the memory: 360 MB for a year of 5,000 large portfolios.
+
 A file is read a piece at a time on all cores. `portfolios` adds each policy to its portfolio's
 running totals and drops it, though with thousands of portfolios or centuries of dates it keeps the
 policies of the smaller ones. It then reads the file again, to see that it hasn't changed. `policies`
@@ -81,26 +118,31 @@ A bad book with a stray quote, or with no line feeds, can take its own size in m
 
 ## What's proved
 
-For every premium, term and as-of date:
-- A policy's daily amounts add up to exactly its written premium.
-- Each day's amount is less than a cent from its exact share. None is negative, nothing is earned
-  outside the term, and the spare cents go to the earliest days.
+For every premium, term, cancellation and as-of date:
+- A policy's daily amounts and its return premium add up to exactly its premium.
+- Until it's cancelled, each day's amount is less than a cent from its exact share, and the spare
+  cents go to the earliest days. None is negative, and nothing is earned outside the term.
+- From its cancellation date on, a policy earns nothing, has nothing unearned or in the reserve, and
+  its written premium is what it has earned.
+- Cancelling a policy changes no figure, in either report, of a period that ends before that date.
 - Running totals give exactly what the day-by-day walk does, for one policy or a list of them.
 - The periods are in order, and cover the range with no gap or overlap. Within it, a new one starts
   on each day, on the first of each month, or never, as the step says.
 
 A report reads its rows in batches, and each of these stages is proved:
 - **Reading.** The columns are found by their names, which fails just when a needed one is missing
-  or one of the five comes twice. The scanner, which reads plain rows, takes only valid ones, skips
-  none, and gives the premium and dates that their cells say. Given another row's cells, the program
-  takes it just when it's valid, by the same rule.
+  or one of the six comes twice. The scanner, which reads plain rows, takes only valid ones, skips
+  none, and gives the premium, dates and cancellation that their cells say. Given another row's
+  cells, the program takes it just when it's valid, by the same rule.
 - **Control totals.** A batch adds just its rows and premiums to the totals, and those pass just when
   they equal each total that was given.
 - **Grouping.** Each row of a batch goes into its own portfolio's list or tally just once, and that
   stays so when the cores' parts are joined. The portfolios are in order, and no name comes twice.
 - **Figures.** By either method, a portfolio's figures take in its list and all of its tallies, and
-  are the sums of its policies' daily amounts. Earned to date plus unearned is the written premium,
-  and no figure is negative.
+  are the sums of its policies' own. Earned to date plus unearned is the written premium. In a
+  roll-forward, each figure is what the table above says. Opening plus new, less returned and earned,
+  is closing, which is the next period's opening, and closing plus advance is unearned. No figure in
+  either report is negative.
 - **Printing.** The lines that are made for a portfolio, or for a batch of policies, have exactly
   those figures, byte for byte, each in its column and beside its period's dates.
 
@@ -116,7 +158,8 @@ model of the reports on generated books:
 - that the totals which are compared take in each batch just once
 - that reading a file again, and comparing, finds any overwrite that would mix two versions
 - that a bad row or a failed read, on any core, fails the whole report
-- that a column's name is matched whatever its capitals and the spaces around it
+- that a column's name is matched whatever its capitals and the spaces around it, and that
+  `canceled` is `cancelled`
 - splitting the header and rows with quotes into cells, choosing and copying a row's id or portfolio
   name, and which bad row is reported
 - naming the portfolio `all`, and writing the headings and then each page once and in order
@@ -124,8 +167,9 @@ model of the reports on generated books:
 - that the scanner takes ordinary rows, where a slip would only cost speed
 
 **Checked as it runs.** The scanner's and the page's positions in their buffers are checked, so a slip
-there would stop the program. Each run of `bench` checks that the two methods agree on every policy
-that it times, and that their reports have the same checksum.
+there would stop the program. So would a tally that was kept for other periods, or without the new
+premium that a roll-forward needs. Each run of `bench` checks that the two methods agree on every
+policy that it times, and that their reports have the same checksum.
 
 **What can't be seen.** A book has no end mark, so one that's half written or cut short can pass for
 a whole one, unless its control totals are given.
