@@ -1,7 +1,12 @@
 # Notes
 
 ## Open questions about the spec
-None.
+**Which figure should give way when a row in whole dollars wouldn't add up?** The ticket for
+`--whole-dollars` rounds each figure to the nearest dollar, and doesn't mention rules 5 and 9, which
+that can break: $1.00 written, with 50 cents earned and 50 unearned, would print as 1 = 1 + 1. So the
+rules are kept, and in just those rows a figure or two go to the dollar on their other side. The first
+two of the other rules below say which. Is that the choice that the accountants want, or should every
+figure be the nearest dollar, with rules 5 and 9 holding only in cents?
 
 ## Rules that must always hold
 1. A policy's daily amounts and its return premium add up to exactly its premium. So the daily
@@ -11,18 +16,23 @@ None.
 3. No day earns a negative amount, and nothing is earned outside the policy's term, or from its
    cancellation date on.
 4. For every policy and every as-of date, running totals give exactly what the day-by-day walk does.
-5. A portfolio's figures are the sums of its policies' figures, and earned plus unearned is always
-   the written premium.
+5. A portfolio's figures are the sums of its policies' figures, before any rounding to dollars, and
+   earned plus unearned is always the written premium, in cents or in dollars.
 6. A book with a bad row gives no report at all, so no policy is ever silently left out.
 7. A report that exits with 0 never mixes two versions of a book's file, whatever its size and time
    say. A change that's undone during the run, or an overwrite that stays paused throughout it,
    needn't be seen.
 8. When control totals are given, a report is printed only if its book has exactly those totals.
-9. In every roll-forward row, opening plus new, less returned and earned, is exactly closing, and
-   that's the next period's opening. No figure is negative.
+9. In every roll-forward row, in cents or in dollars, opening plus new, less returned and earned, is
+   exactly closing, and that's the next period's opening. No figure is negative.
 10. Cancelling a policy changes no figure of a period that ends before the cancellation date.
+11. No figure in dollars is a dollar or more away from the same figure in cents.
 
 ## Other rules
+- With `--whole-dollars`, each figure is the nearest dollar, with 50 cents going up, unless its row
+  then wouldn't add up. In that case unearned gives way: it's written less earned to date.
+- In a roll-forward that wouldn't add up, returned gives way first, then new, and last earned, each
+  as far as rule 11 lets it. Opening, closing and advance are always the nearest dollar.
 - Spare cents go to the earliest days, so a policy in force is a little ahead of exact pro rata.
 - The expiry date doesn't earn: 2026-01-01 to 2027-01-01 is 365 days.
 - A policy that hasn't started is written and unearned.
