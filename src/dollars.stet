@@ -1,9 +1,17 @@
 // Rounds a report's rows to whole dollars, in such a way that each row still adds up.
+import ./page { Rows }
 import ./reserve { RollForward }
 import ./statement { Figures }
 
+pub fn round_rows(edit figures: Rows) {
+  match edit figures {
+    :earnings(rows) => for edit row in rows { row = round_earnings(row) }
+    :roll_forward(rows) => for edit row in rows { row = round_roll_forward(row) }
+  }
+}
+
 // Unearned is what's left. That's its own nearest dollar, unless the row then wouldn't add up.
-pub fn round_earnings(cents: Figures) -> Figures {
+fn round_earnings(cents: Figures) -> Figures {
   written = nearest(cents.written)
   earned_to_date = nearest(cents.earned_to_date)
   Figures {
@@ -17,7 +25,7 @@ pub fn round_earnings(cents: Figures) -> Figures {
 // The reserve is always its nearest dollar, so each period opens as the last one closed. If the row
 // then wouldn't add up, the movements give way. Earned goes last, since the other report has it
 // too.
-pub fn round_roll_forward(cents: RollForward) -> RollForward {
+fn round_roll_forward(cents: RollForward) -> RollForward {
   (opening, closing) = (nearest(cents.opening), nearest(cents.closing))
   growth = closing - opening
   earned = nearest(cents.earned)

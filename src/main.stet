@@ -7,7 +7,7 @@ import time { Date }
 import ./bench
 import ./book { Book }
 import ./control { Expected, WrongTotals }
-import ./form { Form }
+import ./form { Form, Unit }
 import ./generate
 import ./ledger
 import ./periods { Periods, Step }
@@ -40,6 +40,7 @@ data PortfolioOptions {
   method: Method = :running_total,  // both give the same figures
   combined: Bool,                   // treat the whole book as one portfolio
   roll_forward: Bool,               // show how the unearned reserve moved
+  whole_dollars: Bool,              // round the figures to dollars, so that each row still adds up
   expect_rows: Nat?,                // refuse the book unless it has N policy rows
   expect_cents: Nat?,               // refuse the book unless its premiums add up to N
 } where from <= to, "--from is after --to"
@@ -139,7 +140,8 @@ fn run(command: Command) {
         options.combined,
         form,
       )
-      Report(periods, options.method, form).write_portfolios(portfolios, print)
+      unit: Unit = if options.whole_dollars { :dollars } else { :cents }
+      Report(periods, options.method, form).write_portfolios(portfolios, print, unit)
     }
     :generate(size, options) => generate.write_book(size, options.seed, print)
     :bench(options) => bench.run(options.up_to, options.seed, print)

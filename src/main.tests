@@ -237,6 +237,134 @@ test "a roll-forward needs no cancelled column" with scenarios {
   })
 }
 
+const dollar_columns =
+  "from,to,written_dollars,earned_dollars,earned_to_date_dollars,unearned_dollars"
+
+const dollar_reserve_columns = "from,to,opening_dollars,new_dollars,returned_dollars,"
+  + "earned_dollars,closing_dollars,advance_dollars"
+
+const usual_header = "policy,portfolio,premium_cents,effective,expiry\n"
+
+const two_policies =
+  usual_header + "H-1,home,120000,2026-01-01,2027-01-01\nA-2,auto,100,2026-01-30,2026-02-02\n"
+
+const two_months = "--from 2026-01-01 --to 2026-02-28"
+
+test "portfolios can be printed in whole dollars" with scenarios {
+  with_tool(() => {
+    expect run_command("portfolios - {two_months} --whole-dollars", two_policies) == printed([
+      "portfolio,{dollar_columns}",
+      "auto,2026-01-01,2026-01-31,1,1,1,0",
+      "auto,2026-02-01,2026-02-28,1,0,1,0",
+      "home,2026-01-01,2026-01-31,1200,102,102,1098",
+      "home,2026-02-01,2026-02-28,1200,92,194,1006",
+    ])
+  })
+}
+
+test "49 cents go down, and 50 go up" with scenarios {
+  var input: Text = usual_header
+  for (name, cents) in [("a", 0), ("b", 49), ("c", 149), ("d", 150), ("e", 250)] {
+    input.add("P{cents},{name},{cents},2026-01-01,2026-01-11\n")
+  }
+
+  with_tool(() => {
+    expect run_command("portfolios - {january} --whole-dollars", input) == printed([
+      "portfolio,{dollar_columns}",
+      "a,2026-01-01,2026-01-31,0,0,0,0",
+      "b,2026-01-01,2026-01-31,0,0,0,0",
+      "c,2026-01-01,2026-01-31,1,1,1,0",
+      "d,2026-01-01,2026-01-31,2,2,2,0",
+      "e,2026-01-01,2026-01-31,3,3,3,0",
+    ])
+  })
+}
+
+test "cents are added up before they're rounded" with scenarios {
+  var input: Text = usual_header
+  for at, name in ["travel", "travel", "travel", "pet"] {
+    input.add("T-{at + 1},{name},40,2026-01-05,2026-01-06\n")
+  }
+
+  command = "portfolios - {january} --whole-dollars"
+  with_tool(() => {
+    expect run_command("{command} --expect-rows 4 --expect-cents 160", input) == printed([
+      "portfolio,{dollar_columns}",
+      "pet,2026-01-01,2026-01-31,0,0,0,0",
+      "travel,2026-01-01,2026-01-31,1,1,1,0",
+    ])
+
+    expect run_command("{command} --combined", input)
+      == printed(["portfolio,{dollar_columns}", "all,2026-01-01,2026-01-31,2,2,2,0"])
+  })
+}
+
+test "a roll-forward can be printed in whole dollars" with scenarios {
+  input = cancelled_header
+    + "H-1,home,120000,2026-01-01,2027-01-01,2026-02-15\nH-3,home,73000,2026-03-01,2027-03-01,\n"
+  with_tool(() => {
+    expect run_command("portfolios - {first_quarter} --roll-forward --whole-dollars", input)
+      == printed([
+        "portfolio,{dollar_reserve_columns}",
+        "home,2026-01-01,2026-01-31,0,1200,0,102,1098,730",
+        "home,2026-02-01,2026-02-28,1098,0,1052,46,0,730",
+        "home,2026-03-01,2026-03-31,0,730,0,62,668,0",
+      ])
+  })
+}
+
+test "a figure in dollars is digits alone, however large it is" with scenarios {
+  var input: Text = usual_header
+  for id in 1..=3 {
+    input.add("B-{id},big,9223372036854775807,2026-01-01,2026-01-02\n")
+  }
+
+  options = "--from 2025-12-31 --to 2026-01-01 --by day --method day-by-day --whole-dollars"
+  total = "276701161105643274"
+  with_tool(() => {
+    expect run_command("portfolios - {options}", input) == printed([
+      "portfolio,{dollar_columns}",
+      "big,2025-12-31,2025-12-31,{total},0,0,{total}",
+      "big,2026-01-01,2026-01-01,{total},{total},{total},0",
+    ])
+  })
+}
+
+test "a row in dollars adds up, though its nearest dollars wouldn't" with scenarios {
+  input = usual_header + "A-1,auto,100,2026-01-31,2026-02-02\n"
+  command = "portfolios - {two_months} --whole-dollars"
+  with_tool(() => {
+    expect run_command(command, input) == printed([
+      "portfolio,{dollar_columns}",
+      "auto,2026-01-01,2026-01-31,1,1,1,0",
+      "auto,2026-02-01,2026-02-28,1,1,1,0",
+    ])
+
+    expect run_command("{command} --roll-forward", input) == printed([
+      "portfolio,{dollar_reserve_columns}",
+      "auto,2026-01-01,2026-01-31,0,1,0,0,1,0",
+      "auto,2026-02-01,2026-02-28,1,0,0,1,0,0",
+    ])
+  })
+}
+
+test "control totals stay in cents" with scenarios {
+  command = "portfolios - {two_months} --whole-dollars --expect-cents 1201"
+  with_tool(() => {
+    expect run_command(command, two_policies)
+      == refused(1, "premium_cents: expected 1201, found 120100")
+  })
+}
+
+test "only portfolios has --whole-dollars" with scenarios {
+  with_tool(() => {
+    result = run_command("policies - {two_months} --whole-dollars", two_policies)
+    expect result.exit_code == 2 and result.stdout == ""
+    expect result.stderr.contains("--whole-dollars")
+    expect run_command("portfolios --help").stdout.contains("--whole-dollars")
+  })
+}
+
 // A policy in one of two portfolios, with a term around the end of February 2028.
 data Drawn { is_home: Bool, premium: Cents, start: i8, extra_days: u8, cancel_after: u8? = none }
 
@@ -305,6 +433,48 @@ fn model_rows(name: Str, book: [Drawn], request: Request) -> Text {
   rows
 }
 
+fn adds_up(row: [i128]) -> Bool {
+  match row {
+    [written, _, earned_to_date, unearned] => earned_to_date + unearned == written
+    [opening, new, returned, earned, closing, _] => opening + new - returned - earned == closing
+    else => panic("a row has four figures or six")
+  }
+}
+
+// Tries the other dollar for more and more of the figures that may give way, until the row adds up.
+fn model_dollars(cents: [i128]) -> List<i128> {
+  choices: List<List<Int>> = if cents.size == 4 {
+    [[], [3]]
+  } else {
+    [[], [2], [1], [3], [2, 1], [2, 3], [1, 3]]
+  }
+
+  for moved in choices {
+    var row = cents.map(amount => (amount + 50) / 100)
+    for at in moved { row[at] += (cents[at] - 100 * row[at]).sign() }
+    if adds_up(row) { return row }
+  }
+
+  panic("one of the choices adds up")
+}
+
+fn in_dollars(report: Str) -> CommandResult {
+  lines = report.lines()
+  var text = if lines[0].ends_with(columns) {
+    "portfolio,{dollar_columns}\n"
+  } else {
+    "portfolio,{dollar_reserve_columns}\n"
+  }
+
+  for line in lines[1..] {
+    cells = line.split(',').list()
+    figures = model_dollars(cells[3..].map(cell => i128.parse(cell)))
+    text.add("{cells[..3].join(",")},{figures.map(figure => "{figure}").join(",")}\n")
+  }
+
+  CommandResult { stdout: text }
+}
+
 fn expect_model_reports(book: [Drawn], request: Request) {
   has_column = book.any(policy => policy.cancel_after is not none)
   var input = "policy,portfolio,premium_cents,effective,expiry"
@@ -336,6 +506,10 @@ fn expect_model_reports(book: [Drawn], request: Request) {
     expect run_command("portfolios {options}", input) == CommandResult { stdout: by_portfolio }
     expect run_command("portfolios {options} --combined", input)
       == CommandResult { stdout: combined }
+
+    expect run_command("portfolios {options} --whole-dollars", input) == in_dollars(by_portfolio)
+    expect run_command("portfolios {options} --combined --whole-dollars", input)
+      == in_dollars(combined)
 
     totals = "--expect-rows {book.size} --expect-cents {book.sum(policy => i128(policy.premium))}"
     expect run_command("policies {options} {totals}", input) == CommandResult { stdout: by_policy }

@@ -4,7 +4,8 @@ import time { Date }
 import ./batch { Batch }
 import ./book { Book }
 import ./control { Expected }
-import ./form { Form }
+import ./dollars
+import ./form { Form, Unit }
 import ./model
 import ./page { Page, PeriodCells, Rows }
 import ./periods { Periods }
@@ -88,8 +89,13 @@ fn write_in_turn<E>(edit page: Page, piece: Size, write: fn([u8]) fails E) {
 }
 
 // Writes a row for each portfolio and period.
-pub fn Report.write_portfolios<E>(self, portfolios: [Portfolio], write: fn([u8]) fails E) {
-  write("portfolio,from,to,{@form.headings}\n")
+pub fn Report.write_portfolios<E>(
+  self,
+  portfolios: [Portfolio],
+  write: fn([u8]) fails E,
+  unit: Unit = :cents,
+) {
+  write("portfolio,from,to,{@form.headings_in(unit)}\n")
   count = portfolios.size
 
   // A few large portfolios get a job each, though they have few rows.
@@ -102,7 +108,10 @@ pub fn Report.write_portfolios<E>(self, portfolios: [Portfolio], write: fn([u8])
     texts = parallel.filled_by(jobs, job => {
       start = first + job * job_size
       var out = List<u8>()
-      for at in start..min(start + job_size, count) { @add_portfolio(edit out, portfolios[at]) }
+      for at in start..min(start + job_size, count) {
+        @add_portfolio(edit out, portfolios[at], unit)
+      }
+
       out
     })
 
@@ -157,19 +166,22 @@ fn Report.add_policies(self, edit desk: Desk, text: [u8], batch: Batch, first: S
   }
 }
 
-fn Report.add_portfolio(self, edit out: List<u8>, portfolio: Portfolio) {
-  // Each figure that's printed is the sum of the daily amounts of the portfolio's policies.
-  claim out
-    == old out + page.lines_of(
-      rows.cell_of(portfolio.name),
-      @period_cells,
-      model.statement(portfolio.members(), @periods, @form),
-      @period_cells.size,
-    )
+fn Report.add_portfolio(self, edit out: List<u8>, portfolio: Portfolio, unit: Unit) {
+  // Each figure in cents is the sum of the daily amounts of the portfolio's policies.
+  claim if unit is :cents {
+    out
+      == old out + page.lines_of(
+        rows.cell_of(portfolio.name),
+        @period_cells,
+        model.statement(portfolio.members(), @periods, @form),
+        @period_cells.size,
+      )
+  }
 
   var name = List<u8>()
   rows.add_cell(edit name, portfolio.name)
-  figures = @figures(portfolio.policies, portfolio.tallies)
+  var figures = @figures(portfolio.policies, portfolio.tallies)
+  if unit is :dollars { dollars.round_rows(edit figures) }
   page.format_lines(edit out, name, @period_cells, figures)
 }
 
