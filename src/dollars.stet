@@ -1,9 +1,14 @@
 // Rounds a report's rows to whole dollars, in such a way that each row still adds up.
 import ./page { Rows }
 import ./reserve { RollForward }
+import ./rounding
 import ./statement { Figures }
 
 pub fn round_rows(edit figures: Rows) {
+  proved require every row in figures.exact() { rounding.is_sound(row) }
+  claim never panics
+  claim rounding.are_rounded(figures.exact(), (old figures).exact())
+
   match edit figures {
     :earnings(rows) => for edit row in rows { row = round_earnings(row) }
     :roll_forward(rows) => for edit row in rows { row = round_roll_forward(row) }
@@ -12,6 +17,9 @@ pub fn round_rows(edit figures: Rows) {
 
 // Unearned is what's left. That's its own nearest dollar, unless the row then wouldn't add up.
 fn round_earnings(cents: Figures) -> Figures {
+  proved require rounding.is_sound(:earnings(cents.exact()))
+  claim rounding.is_rounded(:earnings(result.exact()), :earnings(cents.exact()))
+
   written = nearest(cents.written)
   earned_to_date = nearest(cents.earned_to_date)
   Figures {
@@ -26,6 +34,9 @@ fn round_earnings(cents: Figures) -> Figures {
 // then wouldn't add up, the movements give way. Earned goes last, since the other report has it
 // too.
 fn round_roll_forward(cents: RollForward) -> RollForward {
+  proved require rounding.is_sound(:roll_forward(cents.exact()))
+  claim rounding.is_rounded(:roll_forward(result.exact()), :roll_forward(cents.exact()))
+
   (opening, closing) = (nearest(cents.opening), nearest(cents.closing))
   growth = closing - opening
   earned = nearest(cents.earned)

@@ -12,6 +12,7 @@ import ./periods { Periods }
 import ./policy { Policy }
 import ./portfolio { Portfolio }
 import ./reserve
+import ./rounding
 import ./rows
 import ./sheet { Sheet }
 import ./source { Source }
@@ -178,6 +179,16 @@ fn Report.add_portfolio(self, edit out: List<u8>, portfolio: Portfolio, unit: Un
       )
   }
 
+  // The figures in dollars are those same sums, rounded.
+  claim if unit is :dollars {
+    any shown: [model.Row] {
+      rounding.are_rounded(shown, model.statement(portfolio.members(), @periods, @form))
+        and out
+          == old out
+            + page.lines_of(rows.cell_of(portfolio.name), @period_cells, shown, @period_cells.size)
+    }
+  }
+
   var name = List<u8>()
   rows.add_cell(edit name, portfolio.name)
   var figures = @figures(portfolio.policies, portfolio.tallies)
@@ -187,6 +198,7 @@ fn Report.add_portfolio(self, edit out: List<u8>, portfolio: Portfolio, unit: Un
 
 fn Report.figures(self, policies: [Policy], tallies: [Tally]) -> Rows {
   claim result.exact() == model.statement(policies + statement.tallied(tallies), @periods, @form)
+  claim every row in result.exact() { rounding.is_sound(row) }
 
   match @form {
     :earnings => :earnings(statement.figures_with_tallies(policies, tallies, @periods, @method))
