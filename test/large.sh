@@ -63,6 +63,19 @@ for column in 5 6 7; do
   [ "$(total $column rolled_policies.csv)" = "$(total $column rolled_portfolios.csv)" ]
 done
 
+# In whole dollars, each row still adds up, and each figure is less than a dollar from its cents.
+daily() { report portfolios cancelled.csv --by day "$@"; }
+for form in "" --roll-forward; do
+  daily $form > cents.csv
+  daily $form --whole-dollars > dollars.csv
+  paste -d, dollars.csv cents.csv | awk -F, 'NR == 1 { width = NF / 2; next }
+    { for (at = 1; at <= 3; at++) if ($at != $(at + width)) exit 1
+      for (at = 4; at <= width; at++) if ((100 * $at - $(at + width)) ^ 2 >= 100 ^ 2) exit 1 }
+    width == 7 && $6 + $7 != $4 { exit 1 }
+    width == 9 && ($4 + $5 - $6 - $7 != $8 || ($1 == label && $4 != closing)) { exit 1 }
+    { label = $1; closing = $8 }'
+done
+
 # In the end, each cent has been either earned or returned, and what was earned is what's written.
 ever() { "$PROGRAM" portfolios cancelled.csv --from 0000-01-01 --to 9999-12-31 --combined "$@"; }
 ever --roll-forward > months.csv
