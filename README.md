@@ -40,6 +40,7 @@ the book's order.
 | `--method running-total` or `day-by-day` | The fast method, which is the default, or the naive walk |
 | `--combined` | For `portfolios`: treat the whole book as one portfolio |
 | `--roll-forward` | Show how the unearned reserve moved, in place of the four figures above |
+| `--whole-dollars` | For `portfolios`: print the figures in whole dollars |
 | `--expect-rows N` | The number of policy rows. The header and blank lines don't count, and a row with a quoted line break counts once |
 | `--expect-cents N` | The sum of `premium_cents` over all rows, before returns, and whatever the report's dates |
 
@@ -85,6 +86,29 @@ cents over three days, cancelled on the third, earns 34 and 33, and returns 33. 
 when a cancellation took effect, and not when it was entered. So if H-1's is entered in March, a new
 report has it in February, and March no longer opens with the closing reserve that was posted.
 
+## Whole dollars
+
+With `--whole-dollars`, `portfolios` rounds each figure to the nearest dollar, with 50 cents going up,
+and its headings end in `_dollars`. Premium is still earned and added up in cents, so three 40-cent
+policies have written `1`. The book and `--expect-cents` stay in cents, and so does `policies`.
+
+    $ tmp/earn portfolios tmp/small.csv --from 2026-01-01 --to 2026-02-28 --whole-dollars
+    portfolio,from,to,written_dollars,earned_dollars,earned_to_date_dollars,unearned_dollars
+    auto,2026-01-01,2026-01-31,1,1,1,0
+    auto,2026-02-01,2026-02-28,1,0,1,0
+    home,2026-01-01,2026-01-31,1200,102,102,1098
+    home,2026-02-01,2026-02-28,1200,92,194,1006
+
+**Each row still adds up, so a figure isn't always its nearest dollar.** Where the nearest dollars
+wouldn't add up, which is about one row in three, a figure or two go to the dollar on their other
+side. So $1.00 written, with 50 cents earned and 50 unearned, is `1` written, `1` earned and `0`
+unearned. The figure that gives way is unearned. In a roll-forward it's returned, then new, and last
+earned. No figure is ever a dollar or more from its cents.
+
+Sums across rows or reports can be out by the rounding. The months' earned needn't add up to earned
+to date, nor the portfolios to `--combined`. A roll-forward's earned can be a dollar from the other
+report's, and so can its closing plus advance from unearned.
+
 ## Speed
 
 `bench` times both methods on books of 1,000 policies, 10,000 and so on, to a million or `--up-to N`.
@@ -107,6 +131,7 @@ four-core machine:
 With `--roll-forward`, or a tenth of the policies cancelled, or both, these take up to a little over
 twice as long, in about the same memory. `portfolios --by day` can then take nearly three times as
 long, and four times the memory: 360 MB for a year of 5,000 large portfolios.
+`--whole-dollars` adds next to nothing, or up to a fifth for a roll-forward of millions of rows.
 
 A file is read a piece at a time on all cores. `portfolios` adds each policy to its portfolio's
 running totals and drops it, though with thousands of portfolios or centuries of dates it keeps the
@@ -124,7 +149,8 @@ For every premium, term, cancellation and as-of date:
   cents go to the earliest days. None is negative, and nothing is earned outside the term.
 - From its cancellation date on, a policy earns nothing, has nothing unearned or in the reserve, and
   its written premium is what it has earned.
-- Cancelling a policy changes no figure, in either report, of a period that ends before that date.
+- Cancelling a policy changes no figure in cents, in either report, of a period that ends before
+  that date.
 - Running totals give exactly what the day-by-day walk does, for one policy or a list of them.
 - The periods are in order, and cover the range with no gap or overlap. Within it, a new one starts
   on each day, on the first of each month, or never, as the step says.
@@ -138,11 +164,15 @@ A report reads its rows in batches, and each of these stages is proved:
   they equal each total that was given.
 - **Grouping.** Each row of a batch goes into its own portfolio's list or tally just once, and that
   stays so when the cores' parts are joined. The portfolios are in order, and no name comes twice.
-- **Figures.** By either method, a portfolio's figures take in its list and all of its tallies, and
+- **Cents.** By either method, a portfolio's figures take in its list and all of its tallies, and
   are the sums of its policies' own. Earned to date plus unearned is the written premium. In a
   roll-forward, each figure is what the table above says. Opening plus new, less returned and earned,
   is closing, which is the next period's opening, and closing plus advance is unearned. No figure in
   either report is negative.
+- **Whole dollars.** Each figure is less than a dollar from the same figure in cents, and none is
+  negative. Earned to date plus unearned is still written, and a roll-forward still adds up and opens
+  as it last closed. If a row's nearest dollars add up, those are its figures. Otherwise only unearned,
+  or a roll-forward's new, returned and earned, can differ from them.
 - **Printing.** The lines that are made for a portfolio, or for a batch of policies, have exactly
   those figures, byte for byte, each in its column and beside its period's dates.
 
@@ -162,6 +192,7 @@ model of the reports on generated books:
   `canceled` is `cancelled`
 - splitting the header and rows with quotes into cells, choosing and copying a row's id or portfolio
   name, and which bad row is reported
+- which of a roll-forward's figures gives way in dollars, and that no more do than it takes
 - naming the portfolio `all`, and writing the headings and then each page once and in order
 - the command line and exit codes, `generate` and `bench`
 - that the scanner takes ordinary rows, where a slip would only cost speed

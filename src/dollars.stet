@@ -31,8 +31,7 @@ fn round_earnings(cents: Figures) -> Figures {
 }
 
 // The reserve is always its nearest dollar, so each period opens as the last one closed. If the row
-// then wouldn't add up, the movements give way. Earned goes last, since the other report has it
-// too.
+// then wouldn't add up, the movements give way. Earned goes last, since it's in both reports.
 fn round_roll_forward(cents: RollForward) -> RollForward {
   proved require rounding.is_sound(:roll_forward(cents.exact()))
   claim rounding.is_rounded(:roll_forward(result.exact()), :roll_forward(cents.exact()))
