@@ -155,59 +155,60 @@ For every premium, term, cancellation and as-of date:
 - The periods are in order, and cover the range with no gap or overlap. Within it, a new one starts
   on each day, on the first of each month, or never, as the step says.
 
-A report reads its rows in batches, and each of these stages is proved:
-- **Reading.** The columns are found by their names, which fails just when a needed one is missing
-  or one of the six comes twice. The scanner, which reads plain rows, takes only valid ones, skips
-  none, and gives the premium, dates and cancellation that their cells say. Given another row's
-  cells, the program takes it just when it's valid, by the same rule.
+A report is made in stages, a batch of rows at a time. Each stage is proved by itself:
+- **Reading.** A header is refused just when a needed column is missing, or one of the six comes
+  twice. A row is taken only if it's valid, and with the premium and dates that its cells say. No
+  row of a batch is skipped by the fast reader, which takes rows without quotes. Any other row, once
+  it's split into cells, is refused only if it's bad.
 - **Control totals.** A batch adds just its rows and premiums to the totals, and those pass just when
   they equal each total that was given.
-- **Grouping.** Each row of a batch goes into its own portfolio's list or tally just once, and that
-  stays so when the cores' parts are joined. The portfolios are in order, and no name comes twice.
-- **Cents.** By either method, a portfolio's figures take in its list and all of its tallies, and
-  are the sums of its policies' own. Earned to date plus unearned is the written premium. In a
-  roll-forward, each figure is what the table above says. Opening plus new, less returned and earned,
-  is closing, which is the next period's opening, and closing plus advance is unearned. No figure in
-  either report is negative.
+- **Grouping.** Each row of a batch goes into its own portfolio just once, and joining the cores'
+  results loses and repeats none. The portfolios are in order, and no name comes twice.
+- **Cents.** By either method, a portfolio's figures are the sums of its policies' own. Earned to
+  date plus unearned is the written premium. In a roll-forward, each figure is what the table above
+  says. Opening plus new, less returned and earned, is closing, which is the next period's opening,
+  and closing plus advance is unearned. No figure in either report is negative.
 - **Whole dollars.** Each figure is less than a dollar from the same figure in cents, and none is
   negative. Earned to date plus unearned is still written, and a roll-forward still adds up and opens
   as it last closed. If a row's nearest dollars add up, those are its figures. Otherwise only unearned,
   or a roll-forward's new, returned and earned, can differ from them.
 - **Printing.** The lines that are made for a portfolio, or for a batch of policies, have exactly
-  those figures, byte for byte, each in its column and beside its period's dates.
+  those figures, each in its column and beside its period's dates.
 
-None of the arithmetic overflows: not in either method, a tally, a batch's figures or their digits.
-Nothing of a report is printed until the pass that checks the whole book has ended, and the totals
-have passed against those on the command line. Every read of a file of over 64 KB fails unless the
-file's size and modification time are still what they were, and `portfolios` prints nothing of one
-until a second pass, which began after the first had ended, has succeeded.
+These are proved too:
+- No figure overflows, however large the premiums are.
+- Nothing is printed until the check of the book's rows has ended, and the control totals have passed.
+- Every read of a file of over 64 KB fails if the file's size or modification time has changed.
+  `portfolios` prints nothing until its second pass over such a file has succeeded.
 
 **Where the proofs stop.** What joins the stages is only tested, mostly against a plain reader and a
-model of the reports on generated books:
-- cutting a book into pieces and batches, so that each row is checked and reaches one core just once
-- that the totals which are compared take in each batch just once
+model of the reports on generated books. So it's tested, and not proved, that a finished report has
+every policy of the book just once. In full, these are only tested:
+- sharing a book among the cores and collecting their results, so that each row is checked, and is
+  counted just once in the figures and in the control totals
+- that a bad row or a failed read, on any core, fails the whole report, and which bad row is reported
 - that reading a file again, and comparing, finds any overwrite that would mix two versions
-- that a bad row or a failed read, on any core, fails the whole report
-- that a column's name is matched whatever its capitals and the spaces around it, and that
-  `canceled` is `cancelled`
-- splitting the header and rows with quotes into cells, choosing and copying a row's id or portfolio
-  name, and which bad row is reported
+- which headings count as a column's name: any capitals, spaces around it, and `canceled`
+- splitting the header and rows with quotes into cells, and choosing and copying a row's id or
+  portfolio name, or `all`
 - which of a roll-forward's figures gives way in dollars, and that no more do than it takes
-- naming the portfolio `all`, and writing the headings and then each page once and in order
-- the command line and exit codes, `generate` and `bench`
-- that the scanner takes ordinary rows, where a slip would only cost speed
+- writing the headings, and then every line once and in order
+- that each option takes effect, the exit codes, `generate` and `bench`
+- that the fast reader takes ordinary rows, where a slip would only cost speed
 
-**Checked as it runs.** The scanner's and the page's positions in their buffers are checked, so a slip
-there would stop the program. So would a tally that was kept for other periods, or without the new
-premium that a roll-forward needs. Each run of `bench` checks that the two methods agree on every
-policy that it times, and that their reports have the same checksum.
+**Checked as it runs.** A slip that read or wrote outside a buffer would stop the program. So would
+running totals that were kept for other periods, or without the new premium that a roll-forward
+needs. Each run of `bench` checks that the two methods agree on every policy that it times, and that
+their reports have the same checksum.
 
 **What can't be seen.** A book has no end mark, so one that's half written or cut short can pass for
-a whole one, unless its control totals are given.
+a whole one. Control totals catch lost rows and lost cents, but **even both together can miss a cut in
+the last row's last cell,** which can drop a cancellation date or shorten a name.
 
 A report is of the file as it stood at one moment, or else it exits with 2, whatever the file's size
-and time say. That's found by reading it twice and comparing 64-bit checksums, which stop accidents
-but not forgeries. So a change that's undone during the run may not be seen, and nor may an overwrite
-that stays paused throughout it: let a book's writer finish before you report on it. A pipe can only
-be read once, so a change behind it isn't seen. The same goes for a file on standard input that has
-been partly read already, or is open for writing too.
+and time say. `policies` may have printed some rows by then, so check the exit code. A change is found
+by reading the file twice and comparing 64-bit checksums, which stop accidents but not forgeries. So a
+change that's undone during the run may not be seen, and nor may an overwrite that stays paused
+throughout it: let a book's writer finish before you report on it. A pipe can only be read once, so a
+change behind it isn't seen. The same goes for a file on standard input that has been partly read
+already, or is open for writing too.
