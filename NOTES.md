@@ -1,12 +1,7 @@
 # Notes
 
 ## Open questions about the spec
-**Which figure should give way when a row in whole dollars wouldn't add up?** The ticket for
-`--whole-dollars` rounds each figure to the nearest dollar, and doesn't mention rules 5 and 9, which
-that can break: $1.00 written, with 50 cents earned and 50 unearned, would print as 1 = 1 + 1. So the
-rules are kept, and in just those rows a figure or two go to the dollar on their other side. The first
-two of the other rules below say which. Is that the choice that the accountants want, or should every
-figure be the nearest dollar, with rules 5 and 9 holding only in cents?
+None.
 
 ## Rules that must always hold
 1. A policy's daily amounts and its return premium add up to exactly its premium. So the daily
@@ -43,7 +38,7 @@ figure be the nearest dollar, with rules 5 and 9 holding only in cents?
 - A negative premium is refused.
 - Each row is earned by itself, even if its id is repeated. A policy id may be empty.
 - Ids and names are printed unescaped, so a spreadsheet may take one such as `=1+1` for a formula.
-- A book's last line needs no line ending.
+- A book's last line needs no line ending, even with control totals. A quoted cell may span lines.
 - A control total is written in digits alone, with no sign or separator. One that's larger than any
   book's is still a total that differs, and not a wrong command line, up to 5,000 digits.
 - Only ASCII capitals and plain spaces are overlooked in a column's name, and not tabs or no-break
