@@ -170,6 +170,42 @@ test "a cancellation outside its policy's term means no report" with scenarios {
   })
 }
 
+// Both reports refuse the book by both methods, from a file and from a pipe.
+fn expect_bad_book(book: Str, options: Str, message: Str) {
+  with_tool(() => {
+    scenarios.write_file("bad.csv", book)
+    for name in ["policies", "portfolios", "portfolios --combined"] {
+      for method in ["running-total", "day-by-day"] {
+        command = "{name} {first_quarter} --method {method} {options}"
+        expect run_command("{command} bad.csv") == refused(1, message)
+        expect run_command("{command} -", book) == refused(1, message)
+      }
+    }
+  })
+}
+
+test "cancellations under a slightly different heading mean no report" with scenarios {
+  heading = each("Cancel_Date", "cancelled\t", "cancelled\u{a0}")
+  expect_bad_book(
+    "{usual_header.trim()},{heading}\nH-1,home,120000,2026-01-01,2027-01-01,2026-02-15\n",
+    each("", "--expect-rows 1 --expect-cents 120000"),
+    "line 1: the header has \"{heading}\", but no column named cancelled",
+  )
+}
+
+test "beside a cancellation column, a heading such as cancel_reason is ignored" with scenarios {
+  input = "{usual_header.trim()},cancel_reason,Canceled\n"
+    + "H-1,home,120000,2026-01-01,2027-01-01,sold,2026-02-15\n"
+    + "A-2,auto,100,2026-01-30,2026-02-02,,\n"
+  with_tool(() => {
+    expect run_command("policies - {first_quarter}", input) == printed([
+      "policy,{columns}",
+      "H-1,2026-01-01,2026-03-31,14805,14805,14805,0",
+      "A-2,2026-01-01,2026-03-31,100,100,100,0",
+    ])
+  })
+}
+
 test "a portfolio's reserve is rolled forward by month" with scenarios {
   command = "portfolios - {first_quarter} --roll-forward"
   with_tool(() => {
