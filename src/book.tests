@@ -175,6 +175,26 @@ test "cancelled has two spellings, and only one may be in a header" (_seed: u8) 
     == "1: the header has more than one column named cancelled"
 }
 
+test "any heading with cancel in it needs a cancellation column, or else the first is named" (
+  _seed: u8,
+) {
+  [first, second] = List.filled_by(2, _ => {
+    word = any_heading("cancel").replace("\"", "")
+    sim.one_of(["", "\t", "date_", "é", "can"]) + word + sim.one_of(["", "led\u{a0}", "ed,\non"])
+  }) else panic("there are two")
+
+  start = "\"{first}\",{header.trim()},\"{second}\""
+  row = "\n,a,100,1970-01-01,1970-01-04,,1970-01-02"
+  expect parse("{start},{any_heading("canceled")}{row}")[0].policy.days_cancelled == 2
+  expect refusal("{start},terminated{row}")
+    == "1: the header has \"{first}\", but no column named cancelled"
+}
+
+test "cancellations under any other name go unnoticed" {
+  other = each("terminated", "cance", "can cel", "CANCÉL")
+  expect parse("{other},{header}1970-01-02,a,1,1970-01-01,1970-01-04")[0].policy.days_cancelled == 0
+}
+
 test "a cancellation isn't carried over to the same row of the next batch" {
   row = "p,100,2026-01-01,2027-01-01,"
   text = cancelled_header + "{row}2026-02-01\n".repeat(256) + "{row}\n".repeat(300)

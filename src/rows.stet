@@ -55,6 +55,9 @@ pub fn Columns.new(headings: [Text]) -> Columns {
         name => not is_repeated(headings, name)
       ))
 
+  // Cancellations aren't passed over because their heading is a little off.
+  claim if succeeds and has_cancel(headings) { result.cancelled is not none }
+
   claim if succeeds {
     result.count == headings.size
       and is_named(headings[result.id], "policy")
@@ -91,6 +94,10 @@ fn is_named(heading: Str, name: Str) -> Bool {
 
 spec fn has_column(headings: [Text], name: Str) -> Bool {
   headings.any(heading => is_named(heading, name))
+}
+
+spec fn has_cancel(headings: [Text]) -> Bool {
+  headings.any(heading => heading.bytes.lower_ascii().contains("cancel"))
 }
 
 spec fn is_repeated(headings: [Text], name: Str) -> Bool {
