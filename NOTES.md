@@ -22,6 +22,7 @@ None.
    exactly closing, and that's the next period's opening. No figure is negative.
 10. Cancelling a policy changes no figure of a period that ends before the cancellation date.
 11. No figure in dollars is a dollar or more away from the same figure in cents.
+12. A book with `cancel` in a heading, but no cancellation column, never gives a report.
 
 ## Other rules
 - With `--whole-dollars`, each figure is the nearest dollar, with 50 cents going up, unless its row
@@ -45,6 +46,9 @@ None.
   spaces. Messages and reports give the name in lower case, and `canceled` as `cancelled`.
 - `portfolio` and `Portfolio` in one header are refused as a repeat, and so on for the other five.
   Columns that are ignored may share a name.
+- A header's fault is on line 1, unless blank lines come before it. A missing or repeated column is
+  reported before a heading with `cancel` in it. In that heading, control characters other than tabs
+  are shown as escapes, such as `\x0a`.
 - Portfolio names are compared and sorted byte by byte, so `Home` and `home` are two portfolios.
 - A row's cells aren't trimmed, and blank lines are skipped. Only one bad row is reported.
 - Text that isn't UTF-8 is reported before any other problem. Otherwise it's the first bad row.

@@ -82,6 +82,10 @@ cents over three days, cancelled on the third, earns 34 and 33, and returns 33. 
 | `closing_cents` | The reserve at the end of `to`: the unearned premium of the policies that have started |
 | `advance_cents` | The full premium of those that start after `to`. With `closing_cents`, it makes up `unearned_cents` |
 
+Without that column, a heading that contains `cancel`, with any capitals, makes a bad book. So
+`cancel_date` is refused, while `cancel_reason` beside `cancelled` is ignored. **Cancellations under
+any other name, such as `terminated`, go unnoticed,** and those policies go on earning.
+
 **A cancellation that's dated in a closed month restates that month,** and the later ones. A book says
 when a cancellation took effect, and not when it was entered. So if H-1's is entered in March, a new
 report has it in February, and March no longer opens with the closing reserve that was posted.

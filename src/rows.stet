@@ -16,6 +16,7 @@ pub type Problem =
   | not_csv(csv.ErrorKind)
   | missing_column(Text)
   | repeated_column(Text)
+  | unknown_cancel_heading(Text)
   | bad_premium
   | bad_date(Text)
   | empty_term
@@ -27,6 +28,8 @@ pub fn Problem.message(self) -> Text {
     :not_csv(kind) => "{kind.message()}"
     :missing_column(name) => "the header has no column named {name}"
     :repeated_column(name) => "the header has more than one column named {name}"
+    :unknown_cancel_heading(heading) =>
+      "the header has \"{heading}\", but no column named cancelled"
     :bad_premium => "premium_cents must be a whole number from 0 to {Int.max_value()}"
     :bad_date(column) => "{column} must be a real date, written as YYYY-MM-DD"
     :empty_term => "expiry must be later than effective"
@@ -48,12 +51,13 @@ pub data Columns {
     and max(portfolio else 0, cancelled else 0) < count
 
 pub fn Columns.new(headings: [Text]) -> Columns {
-  // No field could be taken from either of two columns, and any other names don't matter.
+  // No field could be taken from either of two columns. Other names matter only for `cancel`.
   claim succeeds
     == (["policy", "premium_cents", "effective", "expiry"].all(name => has_column(headings, name))
       and ["policy", "portfolio", "premium_cents", "effective", "expiry", "cancelled"].all(
         name => not is_repeated(headings, name)
-      ))
+      )
+      and (has_column(headings, "cancelled") or not has_cancel(headings)))
 
   // Cancellations aren't passed over because their heading is a little off.
   claim if succeeds and has_cancel(headings) { result.cancelled is not none }
@@ -83,7 +87,7 @@ pub fn Columns.new(headings: [Text]) -> Columns {
     premium: required_column(headings, "premium_cents"),
     effective: required_column(headings, "effective"),
     expiry: required_column(headings, "expiry"),
-    cancelled: find_column(headings, "cancelled"),
+    cancelled: cancellation_column(headings),
   }
 }
 
@@ -109,6 +113,14 @@ spec fn is_repeated(headings: [Text], name: Str) -> Bool {
 fn required_column(headings: [Text], name: Str) -> Size {
   find_column(headings, name) else fail Problem.missing_column(name)
 }
+
+fn cancellation_column(headings: [Text]) -> Size? {
+  if find_column(headings, "cancelled") is some(at) { return at }
+  at = try headings.find_where(each => mentions_cancel(each))
+  fail Problem.unknown_cancel_heading(headings[at])
+}
+
+fn mentions_cancel(heading: Str) -> Bool { heading.bytes.lower_ascii().contains("cancel") }
 
 fn find_column(headings: [Text], name: Str) -> Size? {
   at = try headings.find_where(each => is_named(each, name))
