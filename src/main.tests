@@ -668,6 +668,25 @@ test "a book with no policies has totals of 0" with scenarios {
   })
 }
 
+const no_rows = "line 1: the book has no policy rows"
+
+test "a book that has lost its line feeds doesn't pass for an empty one" with scenarios {
+  text = each(
+    "policy,premium_cents,effective,expiry,portfolio H-1,120000,2026-01-01,2027-01-01,home\n",
+    "{usual_header.trim()},agent\u{85}H-1,home,120000,2026-01-01,2027-01-01,Lee\u{85}",
+  )
+
+  expect_bad_book(text, "", no_rows)
+}
+
+test "--expect-rows 0 gives an empty book's report" with scenarios {
+  command = "portfolios - {first_quarter} --combined --by range --expect-rows 0"
+  with_tool(() => {
+    expect run_command(command, usual_header + "\n")
+      == printed(["portfolio,{columns}", "all,2026-01-01,2026-03-31,0,0,0,0"])
+  })
+}
+
 test "a bad book is reported in place of its totals" with scenarios {
   command = "{each("policies", "portfolios")} - {january} --expect-rows 5 --expect-cents 1"
   input = "policy,premium_cents,effective,expiry\n"
