@@ -37,6 +37,9 @@ pub fn Expected.check(self, found: Totals) {
     == ((if @rows is some(rows) { rows.value() == found.rows })
       and (if @cents is some(cents) { cents.value() == found.cents }))
 
+  // However a book came to have no rows, it passes only if the user said that it has none.
+  claim if succeeds and found.rows == 0 { @rows is some(rows) and rows.value() == 0 }
+
   var messages = List<Text>()
   if difference("rows", @rows, found.rows) is some(message) { messages.push(message) }
   if difference("premium_cents", @cents, found.cents) is some(message) { messages.push(message) }

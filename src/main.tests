@@ -2,6 +2,7 @@
 import decimal
 import sim
 import server/scenarios { CommandResult, run_command, start_command }
+import ./plain
 import ./policy { Cents }
 
 const sample = """
@@ -677,6 +678,33 @@ test "a book that has lost its line feeds doesn't pass for an empty one" with sc
   )
 
   expect_bad_book(text, "", no_rows)
+}
+
+test "no book is reported once its line feeds are lost, whatever takes their place" (size: u8)
+    with scenarios {
+  text = plain.any_book(size % 4).utf8_lossy()
+  ending = sim.one_of(["", " ", "\t", ",", "\u{85}", "\u{2028}"])
+  input = text.replace("\r", "").replace("\n", ending) + sim.one_of(["", "\n", "\r\n\n"])
+  command = "{sim.one_of(["policies", "portfolios"])} - {january}"
+  totals = sim.one_of(["", "--expect-cents 0", "--expect-rows 1"])
+  with_tool(() => {
+    result = run_command("{command} {totals}", input)
+    expect result.exit_code == 1 and result.stdout == ""
+  })
+}
+
+test "a header alone is a bad book, even with --expect-cents" with scenarios {
+  blank = each("", "\n\r\n")
+  totals = each("", "--expect-cents 0", "--expect-cents 5")
+  expect_bad_book("{blank}{usual_header}{blank}", totals, no_rows)
+}
+
+test "a header's own fault is reported before its lack of rows" with scenarios {
+  expect_bad_book(
+    cancelled_header.trim() + " H-1,home,120000,2026-01-01,2027-01-01,",
+    each("", "--expect-rows 0"),
+    "line 1: the header has \"cancelled H-1\", but no column named cancelled",
+  )
 }
 
 test "--expect-rows 0 gives an empty book's report" with scenarios {
