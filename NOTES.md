@@ -23,6 +23,7 @@ None.
 10. Cancelling a policy changes no figure of a period that ends before the cancellation date.
 11. No figure in dollars is a dollar or more away from the same figure in cents.
 12. A book with `cancel` in a heading, but no cancellation column, never gives a report.
+13. A book with no policy rows gives a report only with `--expect-rows 0`.
 
 ## Other rules
 - With `--whole-dollars`, each figure is the nearest dollar, with 50 cents going up, unless its row

@@ -51,6 +51,9 @@ that's cut short can pass for a whole one.** If one differs, there's no report:
     earn: rows: expected 3, found 2
     earn: premium_cents: expected 240100, found 120100
 
+A book with no policy rows is a bad book, since one that has lost its line feeds looks just like it.
+With `--expect-rows`, the totals decide, so `--expect-rows 0` gives an empty book's report.
+
 The exit code is 1 for a bad book or a control total that differs, 2 for a wrong command line or a
 file that can't be read or changes meanwhile, and 3 if output was lost. NOTES.md has the other rules
 that an accountant should know, such as which days get the spare cents.

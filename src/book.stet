@@ -216,7 +216,7 @@ fn Book.each_batch<E>(self, padded: [u8], wanted: Wanted, add: fn([u8], Batch) f
 }
 
 // Adds each batch to its core's copy of `empty`, with the number of its piece, and returns those
-// copies. It fails if the file changes, or at the first bad row, or if a total isn't as expected.
+// copies. It fails if the file changes, or at the first bad row, or if its totals don't pass.
 pub fn Book.fold<T: Owned + Copy>(
   edit self,
   wanted: Wanted,
@@ -244,12 +244,12 @@ fn Book.fold_with_totals<T: Owned + Copy>(
 ) -> (List<T>, Totals) {
   claim if succeeds { Book.fold_rows returned _ }
 
-  // The totals need the premiums, and take time, so they're only added up when they're asked for.
+  // Adding up the premiums takes time, so without control totals the rows are only counted.
   has_totals = @expected.is_given()
   needed = if has_totals and wanted is :nothing { Wanted.policies } else { wanted }
   parts = @fold_rows(needed, (copy empty, Totals()), (edit part, piece, text, batch) => {
     add(edit part.0, piece, text, batch)
-    if has_totals { part.1.add_batch(batch) }
+    if has_totals { part.1.add_batch(batch) } else { part.1.count_batch(batch) }
   })
 
   var results = List<T>(), found = Totals()
@@ -326,15 +326,15 @@ fn Book.fold_as_cut<T: Owned + Copy>(
   }
 }
 
-// Fails at the book's first bad row, or else if it doesn't have the expected totals. Without
-// those, it's left to `reread` to find out whether the file has changed.
+// Fails at the book's first bad row, or else if its totals don't pass. If it has rows and no
+// control totals, it's left to `reread` to find out whether the file has changed.
 pub fn Book.check(edit self) {
   claim if succeeds { Book.fold_with_totals returned _ }
 
   (_, found) = @fold_with_totals(:nothing, (), (edit _, _, _, _) => {})
 
   // A mix of two versions could have totals that neither has, even the expected ones.
-  if @expected.is_given() { confirm(@source, @header, @cuts, @checksums) }
+  if @expected.is_given() or found.rows == 0 { confirm(@source, @header, @cuts, @checksums) }
   @expected.check(found)
 }
 

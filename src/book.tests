@@ -10,7 +10,7 @@ const header = "policy,premium_cents,effective,expiry\n"
 // Returns each row's label and policy, in order.
 fn read_labeled(bytes: [u8], wanted: Wanted, piece_bytes: Size) -> List<(Text, Policy)> {
   in_memory = Source.memory(bytes)
-  var book = Book(in_memory, piece_bytes)
+  var book = Book(in_memory, piece_bytes, plain.allowing_empty(bytes))
   by_core = book.fold(wanted, List<(Size, Text, Policy)>(), (edit found, piece, text, batch) => {
     for row in 0..batch.size {
       found.push((piece, batch.labels[row].of(text).utf8_lossy(), batch.policy(row)))
@@ -124,7 +124,7 @@ test "a heading that differs in any other way is another column's" {
     == "1: the header has no column named premium_cents"
 }
 
-test "a book needs no portfolio column, and no policies" {
+test "a book needs no portfolio column, and no policies if none are expected" {
   expect parse(header + "a,1,1970-01-01,1970-01-02\n").map(entry => entry.portfolio) == ["all"]
   expect parse(header).is_empty()
 }
@@ -273,13 +273,16 @@ fn expect_plain_reading(bytes: [u8], piece_bytes: Size) {
   }
 
   expect parse(bytes, piece_bytes) == expected
-  expect check_refusal(bytes, piece_bytes) is none
+  expect check_refusal(bytes, piece_bytes, plain.allowing_empty(bytes)) is none
+  if expected.is_empty() {
+    expect check_refusal(bytes, piece_bytes) == InvalidBook { line: 1, problem: :no_rows }
+  }
 }
 
-fn check_refusal(bytes: [u8], piece_bytes: Size) -> InvalidBook? {
+fn check_refusal(bytes: [u8], piece_bytes: Size, expected: Expected = Expected {}) -> InvalidBook? {
   in_memory = Source.memory(bytes)
   {
-    var book = Book(in_memory, piece_bytes)
+    var book = Book(in_memory, piece_bytes, expected)
     book.check()
   } catch InvalidBook(e) {
     return e

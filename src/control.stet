@@ -2,6 +2,7 @@
 import big { Nat }
 import ./batch { Batch }
 import ./model
+import ./rows { InvalidBook }
 
 // What the user says a book adds up to. A total that's none isn't checked.
 pub data Expected { rows: Nat? = none, cents: Nat? = none }
@@ -22,6 +23,13 @@ pub fn Totals.add_batch(edit self, batch: Batch) {
   @rows += batch.size
 }
 
+// Counts the rows and leaves their premiums out, for a book that has no control totals.
+pub fn Totals.count_batch(edit self, batch: Batch) {
+  claim @rows == old @rows + batch.size and @cents == old @cents
+
+  @rows += batch.size
+}
+
 pub fn Totals.add(edit self, other: Totals) {
   claim @rows == old @rows + other.rows and @cents == old @cents + other.cents
 
@@ -34,11 +42,13 @@ pub data WrongTotals { messages: List<Text> }
 
 pub fn Expected.check(self, found: Totals) {
   claim succeeds
-    == ((if @rows is some(rows) { rows.value() == found.rows })
+    == ((if @rows is some(count) { count.value() == found.rows } else { found.rows > 0 })
       and (if @cents is some(cents) { cents.value() == found.cents }))
 
   // However a book came to have no rows, it passes only if the user said that it has none.
-  claim if succeeds and found.rows == 0 { @rows is some(rows) and rows.value() == 0 }
+  claim if succeeds and found.rows == 0 { @rows is some(count) and count.value() == 0 }
+
+  if found.rows == 0 and @rows is none { fail InvalidBook { line: 1, problem: :no_rows } }
 
   var messages = List<Text>()
   if difference("rows", @rows, found.rows) is some(message) { messages.push(message) }

@@ -10,7 +10,8 @@ const year =
 // Checks each portfolio's figures against those of its policies in a plain list.
 fn expect_plain_figures(bytes: [u8], piece_bytes: Size, form: Form) -> List<Portfolio> {
   in_memory = Source.memory(bytes)
-  portfolios = read_portfolios(Book(in_memory, piece_bytes), year, :running_total, false, form)
+  begun = Book(in_memory, piece_bytes, plain.allowing_empty(bytes))
+  portfolios = read_portfolios(begun, year, :running_total, false, form)
   expected = plain.read(bytes).group_by(row => copy row.portfolio)
   expect portfolios.map(each => copy each.name) == expected.keys().sorted()
   for each in portfolios {
@@ -65,8 +66,8 @@ test "the walk gets every policy" {
 
 test "a combined book has one portfolio, even with no policies" {
   in_memory = Source.memory(header.bytes)
-  expect read_portfolios(Book(in_memory), year, :running_total, true).map(each => copy each.name)
-    == ["all"]
+  empty = Book(in_memory, expected: plain.allowing_empty(header))
+  expect read_portfolios(empty, year, :running_total, true).map(each => copy each.name) == ["all"]
 }
 
 test "generated books give the figures of their plain lists" (size: u8) {

@@ -536,9 +536,16 @@ fn expect_model_reports(book: [Drawn], request: Request) {
   combined = "portfolio,{headings}\n" + model_rows("all", book, request)
   to = near_leap_day(Int(request.from) + request.extra_days)
   method = if request.is_walk { "day-by-day" } else { "running-total" }
-  options = "- --from {near_leap_day(request.from)} --to {to} --by {request.step.name} --method {method}"
+  asked = "- --from {near_leap_day(request.from)} --to {to} --by {request.step.name} --method {method}"
     + if request.is_roll_forward { " --roll-forward" } else { "" }
   with_tool(() => {
+    var options = copy asked
+    if book.is_empty() {
+      expect run_command("policies {options}", input) == refused(1, no_rows)
+      expect run_command("portfolios {options}", input) == refused(1, no_rows)
+      options.add(" --expect-rows 0")
+    }
+
     expect run_command("policies {options}", input) == CommandResult { stdout: by_policy }
     expect run_command("portfolios {options}", input) == CommandResult { stdout: by_portfolio }
     expect run_command("portfolios {options} --combined", input)
@@ -549,8 +556,8 @@ fn expect_model_reports(book: [Drawn], request: Request) {
       == in_dollars(combined)
 
     totals = "--expect-rows {book.size} --expect-cents {book.sum(policy => i128(policy.premium))}"
-    expect run_command("policies {options} {totals}", input) == CommandResult { stdout: by_policy }
-    expect run_command("portfolios {options} {totals}", input)
+    expect run_command("policies {asked} {totals}", input) == CommandResult { stdout: by_policy }
+    expect run_command("portfolios {asked} {totals}", input)
       == CommandResult { stdout: by_portfolio }
   })
 }

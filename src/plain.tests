@@ -1,11 +1,19 @@
 // The plain way to read a book, whole and on one core, which the tests compare the program with.
+import big { Nat }
 import csv
 import sim
 import time { Date }
+import ./control { Expected }
 import ./policy { Policy }
 import ./rows { Columns, InvalidBook }
 
 pub data Row { id: Text, portfolio: Text, policy: Policy }
+
+// What it takes for a book to be read even if it's empty: `--expect-rows 0` just when it is.
+pub fn allowing_empty(bytes: [u8]) -> Expected {
+  is_empty = read(bytes).is_empty() catch _ { false }
+  if is_empty { Expected { rows: Nat.from_u64(0) } } else { Expected {} }
+}
 
 pub fn read(bytes: [u8]) -> List<Row> {
   text = bytes.utf8() else {

@@ -42,7 +42,8 @@ locked port Printer = Paper { print, contents }
 
 fn policies_report(report: Report, bytes: [u8], piece_bytes: Size) -> List<u8> {
   with Printer = Paper {} {
-    report.write_policies(:memory(bytes), more => Printer.print(more), piece_bytes)
+    expected = plain.allowing_empty(bytes)
+    report.write_policies(:memory(bytes), more => Printer.print(more), piece_bytes, expected)
     Printer.contents()
   }
 }

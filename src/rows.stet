@@ -17,6 +17,7 @@ pub type Problem =
   | missing_column(Text)
   | repeated_column(Text)
   | unknown_cancel_heading(Text)
+  | no_rows
   | bad_premium
   | bad_date(Text)
   | empty_term
@@ -30,6 +31,7 @@ pub fn Problem.message(self) -> Text {
     :repeated_column(name) => "the header has more than one column named {name}"
     :unknown_cancel_heading(heading) =>
       "the header has \"{heading}\", but no column named cancelled"
+    :no_rows => "the book has no policy rows"
     :bad_premium => "premium_cents must be a whole number from 0 to {Int.max_value()}"
     :bad_date(column) => "{column} must be a real date, written as YYYY-MM-DD"
     :empty_term => "expiry must be later than effective"

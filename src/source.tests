@@ -192,6 +192,16 @@ test "two bad books give no report, though a mix of them has no bad row" {
   }
 }
 
+test "a book isn't said to have no rows when only a mix of two versions has none" {
+  (header, some(body)) = first_book.cut('\n') else panic("it has rows")
+  blank = "\n".repeat(body.size)
+  (first, later) = ("{header}\n{blank}{body}", "{header}\n{body}{blank}")
+  request = Request { command: each(Command.all), piece_bytes: 1 << 20 }
+  for moment in 0..3 * first.size {
+    _ = expect_one_version(request, first, later, moment, is_held: false)
+  }
+}
+
 test "a header of any length has the same checksum when it's read again" {
   size = each(0, 1, checksum_chunk, checksum_chunk + 1, 2 * checksum_chunk + 7)
   bytes = List.filled_by(3 * checksum_chunk, at => u8(at % 251))
