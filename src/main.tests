@@ -743,6 +743,35 @@ test "a control total is a whole number, 0 or more" with scenarios {
   })
 }
 
+test "an option that takes a value can't be given twice, even with the same one" with scenarios {
+  (command, option, value) = each(
+    ("policies book.csv --to 2026-01-31", "--from", "2026-01-01"),
+    ("portfolios book.csv --from 2026-01-01", "--to", "2026-01-31"),
+    ("policies book.csv {january}", "--by", "day"),
+    ("portfolios book.csv {january}", "--method", "day-by-day"),
+    ("policies book.csv {january}", "--expect-rows", "3"),
+    ("portfolios book.csv {january}", "--expect-cents", "125100"),
+    ("generate 1", "--seed", "1"),
+    ("bench --up-to 1", "--seed", "1"),
+    ("bench", "--up-to", "1"),
+  )
+
+  with_tool(() => {
+    result = run_command("{command} {option} {value} {option}={value}")
+    expect result.exit_code == 2 and result.stdout == ""
+    expect result.stderr.contains("{option} was given twice")
+  })
+}
+
+test "a right control total doesn't hide a wrong one, but a flag may be repeated" with scenarios {
+  command = "portfolios book.csv {january} --combined"
+  with_tool(() => {
+    result = run_command("{command} --expect-rows 9 --expect-rows 3")
+    expect result.exit_code == 2 and result.stdout == "" and result.stderr.contains("--expect-rows")
+    expect run_command("{command} --combined") == run_command(command)
+  })
+}
+
 test "a wrong command line or a missing book exits with 2" with scenarios {
   with_tool(() => {
     expect run_command("policies x --from 2026-01-01 --to 2026-01-31")
