@@ -43,6 +43,7 @@ None.
 - A book's last line needs no line ending, even with control totals. A quoted cell may span lines.
 - A control total is written in digits alone, with no sign or separator. One that's larger than any
   book's is still a total that differs, and not a wrong command line, up to 5,000 digits.
+- An option that takes no value, such as `--combined`, may be given more than once.
 - Only ASCII capitals and plain spaces are overlooked in a column's name, and not tabs or no-break
   spaces. Messages and reports give the name in lower case, and `canceled` as `cancelled`.
 - `portfolio` and `Portfolio` in one header are refused as a repeat, and so on for the other five.

@@ -54,6 +54,7 @@ that's cut short can pass for a whole one.** If one differs, there's no report:
 A book with no policy rows is a bad book, since one that has lost its line feeds looks just like it.
 With `--expect-rows`, the totals decide, so `--expect-rows 0` gives an empty book's report.
 
+For every command, giving an option that takes a value more than once is a wrong command line.
 The exit code is 1 for a bad book or a control total that differs, 2 for a wrong command line or a
 file that can't be read or changes meanwhile, and 3 if output was lost. NOTES.md has the other rules
 that an accountant should know, such as which days get the spare cents.

@@ -153,7 +153,7 @@ fn complain(exit_code: u8, message: Str) -> u8 {
 }
 
 fn main() -> u8 {
-  command = cli.read<Command>("earn") catch e { return cli.report(e) }
+  command = cli.read<Command>("earn", reject_repeats: true) catch e { return cli.report(e) }
   run(command) catch failure {
     return match failure {
       InvalidBook(e) => complain(1, "line {e.line}: {e.problem.message()}")
