@@ -1,5 +1,7 @@
 import big { Nat }
+import io
 import sim
+import system { FakeDisk }
 import tasks
 import ./control { WrongTotals }
 import ./plain { Row }
@@ -402,4 +404,39 @@ test "a long book needs little more memory than its size, whatever is wrong near
   }
 
   expect found is none
+}
+
+// Checks a book from a file, or held as a pipe's is. It's stopped if all of that takes a quarter
+// more memory than the book's size.
+fn refusal_in_own_size(bytes: [u8], is_piped: Bool) -> Text {
+  io.save("book.csv", bytes)
+  file = source.open("book.csv")
+  tasks.isolated(tasks.Limits { memory: bytes.size + bytes.size / 4 }, f: () => {
+    if is_piped { refusal_of(:memory(bytes)) } else { refusal_of(file) }
+  })
+}
+
+fn refusal_of(input: Source) -> Text {
+  {
+    var book = Book(input)
+    book.check()
+  } catch InvalidBook(e) {
+    return "{e.line}: {e.problem.message()}"
+  }
+
+  "accepted"
+}
+
+// Eight megabytes of rows that have lost their line feeds.
+fn run_together(row: Str) -> Text { row.repeat(8_000_000 / row.size) }
+
+test "a book with no line feeds is refused in about its own size"
+    with Fs, Disk, FileInfo, FileControl = FakeDisk.new() {
+  (start, message) = each(
+    (header.trim(), "1: the header has more than 16,384 columns"),
+    (header[..], "2: a row has a different number of cells than the header"),
+  )
+
+  text = start + run_together("p,12345,2026-01-01,2027-01-01")
+  expect refusal_in_own_size(text, is_piped: each(false, true)) == message
 }
