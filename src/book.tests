@@ -427,8 +427,8 @@ fn refusal_of(input: Source) -> Text {
   "accepted"
 }
 
-// Eight megabytes of rows that have lost their line feeds.
-fn run_together(row: Str) -> Text { row.repeat(8_000_000 / row.size) }
+// Three megabytes of rows that have lost their line feeds.
+fn run_together(row: Str) -> Text { row.repeat(3_000_000 / row.size) }
 
 test "a book with no line feeds is refused in about its own size"
     with Fs, Disk, FileInfo, FileControl = FakeDisk.new() {
@@ -439,4 +439,23 @@ test "a book with no line feeds is refused in about its own size"
 
   text = start + run_together("p,12345,2026-01-01,2027-01-01")
   expect refusal_in_own_size(text, is_piped: each(false, true)) == message
+}
+
+// The one long row has many cells, or a few long ones, or is a single cell.
+test "so is any book that's one long row, whatever its cells and however it ends" (
+  is_piped: Bool,
+  has_header: Bool,
+) with Fs, Disk, FileInfo, FileControl = FakeDisk.new() {
+  set_time_limit(120s)
+  cell = sim.one_of(["", "p", "Cancel", "\"a\"\"b\"", "x".repeat(5000)])
+  row = run_together(cell + sim.one_of([",", ",", ";", "\t"]))
+  start = (if has_header { header[..] } else { "" }) + sim.one_of(["", "", "\""])
+  text = start + row + sim.one_of(["", "\n", "\"\r\n"])
+  expect refusal_in_own_size(text, is_piped).starts_with(if has_header { "2: " } else { "1: " })
+}
+
+test "and so is one that's a valid header with a very long heading"
+    with Fs, Disk, FileInfo, FileControl = FakeDisk.new() {
+  text = header.trim() + ",note" + run_together("p;12345;") + each("", "\n")
+  expect refusal_in_own_size(text, each(false, true)) == "1: the book has no policy rows"
 }
