@@ -5,11 +5,11 @@
 // ended finds the same bytes, they're what the file held in between, unless a change was undone.
 import cores
 import csv
-import ./batch { Batch, Wanted, padding }
+import ./batch { Batch, Wanted }
 import ./control { Expected, Totals }
 import ./rows { Columns, InvalidBook }
 import ./scan { Scanner }
-import ./source { Source }
+import ./source { Lines, Source }
 
 // A piece this size stays in its core's cache from when it's read until it's done with.
 const default_piece_bytes = 1 << 18
@@ -37,7 +37,14 @@ pub fn Book.new(
 ) -> Book {
   require piece_bytes > 0
 
-  bytes = read_header(source)
+  var buffer = List<u8>()
+  bytes = if source is :memory(held) {
+    held[..header_size(held) else held.size]
+  } else {
+    read_header(source, edit buffer)
+    buffer[..]
+  }
+
   pieces = (source.size() - bytes.size).ceil_div(piece_bytes)
   cuts = List.filled_by(pieces + 1, n => Size(min(bytes.size + n * piece_bytes, source.size())))
   header = Header { lines: rows.valid_lines(bytes), checksum: source.checksum(bytes) }
@@ -56,16 +63,19 @@ pub fn Book.new(
   Book { source, columns, expected, header, cuts }
 }
 
-// Returns the book's first row, and any blank lines before it.
-fn read_header(source: Source) -> List<u8> {
-  var bytes = List<u8>()
-  loop {
+// In a bad book the header may be the whole file, so it's never copied.
+fn read_header(source: Source, edit bytes: List<u8>) {
+  while bytes.size < source.size() {
     bytes.grow_to(min(max(2 * bytes.size, 256), source.size()), 0)
     source.read(0, edit bytes)
-    start = bytes.skip(if bytes.starts_with("\u{feff}") { 3 } else { 0 }, line_breaks)
-    if first_row_size(bytes[start..]) is some(size) { return copy bytes[..start + size] }
-    if bytes.size == source.size() { return bytes }
+    if header_size(bytes) is some(size) { return bytes.truncate(size) }
   }
+}
+
+// The size of the first row and any blank lines before it, or none if that row doesn't end.
+fn header_size(bytes: [u8]) -> Size? {
+  start = bytes.skip(if bytes.starts_with("\u{feff}") { 3 } else { 0 }, line_breaks)
+  start + try first_row_size(bytes[start..])
 }
 
 // A row ends with the first line feed that isn't inside quotes. In a bad book that may never come,
@@ -103,20 +113,23 @@ locked port Pieces = Dealer { deal, stop }
 
 type Next = go_on | stop
 
-// Passes each piece's number, padded lines and checksum to `add`, with its core's copy of `empty`,
+// Passes each piece's number and lines to `add`, with its core's copy of `empty`,
 // and returns those copies. After a `stop`, the other cores finish the pieces that they have.
 fn fold_pieces<T: Owned + Copy, E: Copy>(
   source: Source,
   cuts: [Size],
   empty: T,
-  add: concurrent fn(edit T, Size, [u8], u64) -> Next fails E,
+  add: concurrent fn(edit T, Size, Lines) -> Next fails E,
 ) -> List<T> {
   with Pieces = Dealer { end: cuts.size - 1 } {
     cores.map(List.filled(min(cores.count(), cuts.size - 1), ()), _ => {
       var total = copy empty, buffer = List<u8>()
       while Pieces.deal() is some(piece) {
-        (start, end, checksum) = source.read_lines(cuts[piece], cuts[piece + 1], edit buffer)
-        if add(edit total, piece, buffer[start..end], checksum) is :stop { Pieces.stop() }
+        next = source.with_lines(cuts[piece], cuts[piece + 1], edit buffer, lines => {
+          add(edit total, piece, lines)
+        })
+
+        if next is :stop { Pieces.stop() }
       }
 
       total
@@ -132,13 +145,13 @@ fn read_again<T: Owned + Copy, E: Copy>(
   cuts: [Size],
   checksums: [u64],
   empty: T,
-  add: concurrent fn(edit T, Size, [u8]) fails E,
+  add: concurrent fn(edit T, Size, Lines) fails E,
 ) {
   require checksums.size == cuts.size - 1
 
   if source.read_checksum(cuts[0]) != header.checksum { fail source.changed() }
-  _ = fold_pieces(source, cuts, empty, (edit state, piece, lines, checksum) => {
-    if checksum != checksums[piece] { fail source.changed() }
+  _ = fold_pieces(source, cuts, empty, (edit state, piece, lines) => {
+    if lines.checksum != checksums[piece] { fail source.changed() }
     add(edit state, piece, lines)
     Next.go_on
   })
@@ -161,23 +174,18 @@ data PieceSurvey { piece: Size, lines: Int, quotes: Int, is_utf8: Bool, checksum
 // Returns the cuts that aren't inside a quoted cell, and the last, with the checksums of the pieces
 // that it read. Fails if the text isn't UTF-8.
 fn survey(source: Source, header: Header, cuts: [Size]) -> (List<RowBreak>, List<u64>) {
-  by_core = fold_pieces(
-    source,
-    cuts,
-    List<PieceSurvey>(),
-    (edit found, piece, padded, checksum) => {
-      lines = padded[..padded.size - padding]
-      found.push(PieceSurvey {
-        piece,
-        lines: if lines.is_empty() { 0 } else { rows.valid_lines(lines[1..]) },
-        quotes: lines.count(byte => byte == '"'),
-        is_utf8: lines.utf8() is not none,
-        checksum,
-      })
+  by_core = fold_pieces(source, cuts, List<PieceSurvey>(), (edit found, piece, lines) => {
+    text = lines.text()
+    found.push(PieceSurvey {
+      piece,
+      lines: if text.is_empty() { 0 } else { rows.valid_lines(text[1..]) },
+      quotes: text.count(byte => byte == '"'),
+      is_utf8: text.utf8() is not none,
+      checksum: lines.checksum,
+    })
 
-      Next.go_on
-    },
-  )
+    Next.go_on
+  })
 
   pieces = by_core.flatten().sorted_by(found => found.piece)
   checksums = pieces.map(found => found.checksum)
@@ -199,8 +207,10 @@ fn survey(source: Source, header: Header, cuts: [Size]) -> (List<RowBreak>, List
 }
 
 // Passes on the rows of a piece. The scanner takes as many as it can, and the CSV reader the rest.
-fn Book.each_batch<E>(self, padded: [u8], wanted: Wanted, add: fn([u8], Batch) fails E) {
-  end = padded.size - padding
+fn Book.each_batch<E>(self, piece: Lines, wanted: Wanted, add: fn([u8], Batch) fails E) {
+  if not piece.is_padded() { return @columns.each_batch(piece.text(), wanted, add) }
+
+  (padded, end) = (piece.bytes, piece.size)
   var scanner = Scanner(), batch = Batch(), at: Size = 1, lines = 0
   while at < end {
     size = scanner.scan(padded[at..], @columns, wanted, edit batch) else {
@@ -302,8 +312,8 @@ fn Book.fold_as_cut<T: Owned + Copy>(
   no_fault: InvalidPiece? = none
   with Checksums = Recorder { checksums: List.filled(@cuts.size - 1, 0) } {
     start = (copy empty, no_fault)
-    outcomes = fold_pieces(@source, @cuts, start, (edit outcome, piece, lines, checksum) => {
-      Checksums.put(piece, checksum)
+    outcomes = fold_pieces(@source, @cuts, start, (edit outcome, piece, lines) => {
+      Checksums.put(piece, lines.checksum)
       @each_batch(
         lines,
         wanted,

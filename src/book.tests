@@ -267,6 +267,12 @@ test "a header and a row can be far longer than a piece" {
   expect parse(text, each(50, 1000)) == plain.read(text) and parse(text).size == 2
 }
 
+test "a row that's too long to be copied is read like any other, and so are those around it" {
+  short = "a,1,1970-01-01,1970-01-02\n"
+  text = header + short + "y".repeat(1 << 20) + short.trim() + each("", "\n", "\n{short}", "\nb")
+  expect_plain_reading(text, default_piece_bytes)
+}
+
 fn expect_plain_reading(bytes: [u8], piece_bytes: Size) {
   expected = plain.read(bytes) catch invalid {
     expect refusal(bytes, piece_bytes) == "{invalid.line}: {invalid.problem.message()}"

@@ -12,6 +12,9 @@ const max_rereads = 4
 // `read_checksum` holds this many bytes at a time.
 const checksum_chunk = 1 << 16
 
+// Lines of a book in memory aren't copied if they're larger than this, which is more than a piece.
+const max_copied_bytes = 1 << 20
+
 pub type Source = file(io.File, opened: io.Stat) | memory(List<u8>)
 
 // Opens a file, or standard input if there's no path. What can only be read in order, such as a
@@ -88,12 +91,32 @@ pub fn Source.read_checksum(self, size: Size) -> u64 {
   so_far
 }
 
-// Reads the lines that start in `from..to` into `buffer`, and returns where they are in it, with
-// the line feed before them and a batch's padding after. If no line starts there, it's only
-// padding. It also returns the checksum of those lines and of all that was searched for their
-// start.
-pub fn Source.read_lines(self, from: Size, to: Size, edit buffer: List<u8>) -> (Size, Size, u64) {
+// Some whole lines with the line feed before them, or else nothing. They're the first `size` bytes.
+// The checksum covers them, and all that was searched for their start.
+pub data Lines { bytes: [u8], size: Size, checksum: u64 }
+
+pub fn Lines.text(self) -> [u8] { @bytes[..@size] }
+
+pub fn Lines.is_padded(self) -> Bool { @bytes.size == @size + padding }
+
+// Passes on the lines that start in `from..to`. They're read into `buffer`, with a batch's padding,
+// unless that would be a second copy of much of a book that's in memory.
+pub fn Source.with_lines<R: Owned, E>(
+  self,
+  from: Size,
+  to: Size,
+  edit buffer: List<u8>,
+  use: fn(Lines) -> R fails E,
+) -> R {
   require 0 < from < to
+
+  if self is :memory(bytes) and bytes[from - 1..to - 1].find('\n') is some(skipped) {
+    end = min(to + bytes[to - 1..].find_or_end('\n'), bytes.size)
+    text = bytes[from - 1 + skipped..end]
+    if text.size > max_copied_bytes {
+      return use(Lines { bytes: text, size: text.size, checksum: @checksum(text) })
+    }
+  }
 
   origin = from - 1
   last = to - from
@@ -114,5 +137,5 @@ pub fn Source.read_lines(self, from: Size, to: Size, edit buffer: List<u8>) -> (
   end = if start == last { start } else { min(end + 1, filled) }
   checksum = @checksum(buffer[..end])
   buffer[end..end + padding].fill(0)
-  (start, end + padding, checksum)
+  use(Lines { bytes: buffer[start..end + padding], size: end - start, checksum })
 }
