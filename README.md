@@ -15,9 +15,9 @@ Largest-remainder rounding splits each premium across its days: 100 cents over t
 ## Books and reports
 
 A book is a CSV file, or `-` for standard input. Its columns may be in any order, and others are
-ignored. A column's name may have capitals, and spaces before or after it. Without a `portfolio`
-column, every policy is in the portfolio `all`. A policy earns from its effective date through the
-day before its expiry date.
+ignored, up to 16,384 columns in all. A column's name may have capitals, and spaces before or after
+it. Without a `portfolio` column, every policy is in the portfolio `all`. A policy earns from its
+effective date through the day before its expiry date.
 
     $ cat tmp/small.csv
     policy,portfolio,premium_cents,effective,expiry
@@ -147,7 +147,8 @@ policies of the smaller ones. It then reads the file again, to see that it hasn'
 reads the file first to check it and then to print it, and with control totals once more in between.
 Rows with quotes or blank lines among them are read several times as slowly as plain ones. A book
 that comes through a pipe is held in memory, and `portfolios --method day-by-day` keeps every policy.
-A bad book with a stray quote, or with no line feeds, can take its own size in memory to refuse.
+A bad book with a stray quote, or with no line feeds, can take about its own size in memory to refuse,
+from a file or a pipe.
 
 ## What's proved
 

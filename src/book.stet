@@ -4,12 +4,12 @@
 // refused, it's read again and compared by checksums. If a pass that began after the first had
 // ended finds the same bytes, they're what the file held in between, unless a change was undone.
 import cores
-import csv
 import ./batch { Batch, Wanted }
 import ./control { Expected, Totals }
 import ./rows { Columns, InvalidBook }
 import ./scan { Scanner }
 import ./source { Lines, Source }
+import ./splitter { Splitter }
 
 // A piece this size stays in its core's cache from when it's read until it's done with.
 const default_piece_bytes = 1 << 18
@@ -93,9 +93,9 @@ fn first_row_size(bytes: [u8]) -> Size? {
 }
 
 fn read_columns(header: Str) -> Columns {
-  var reader = csv.reader(header, ',')
-  _ = reader.next() catch e { fail InvalidBook { line: e.line, problem: :not_csv(e.kind) } }
-  Columns(reader.row) catch problem { fail InvalidBook { line: reader.line, problem } }
+  var splitter = Splitter(header.trim_prefix("\u{feff}"))
+  _ = rows.next_row(edit splitter)
+  Columns(splitter.row) catch problem { fail InvalidBook { line: splitter.line, problem } }
 }
 
 // Hands out the pieces in order, each to the first core that's free.
@@ -206,7 +206,7 @@ fn survey(source: Source, header: Header, cuts: [Size]) -> (List<RowBreak>, List
   (breaks + [RowBreak { cut: source.size(), lines_before }], checksums)
 }
 
-// Passes on the rows of a piece. The scanner takes as many as it can, and the CSV reader the rest.
+// Passes on the rows of a piece. The scanner takes as many as it can, and the splitter the rest.
 fn Book.each_batch<E>(self, piece: Lines, wanted: Wanted, add: fn([u8], Batch) fails E) {
   if not piece.is_padded() { return @columns.each_batch(piece.text(), wanted, add) }
 

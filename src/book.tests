@@ -209,6 +209,15 @@ test "a column that's read can't come twice" {
     == "2: the header has more than one column named {name}"
 }
 
+test "a header may have 16,384 columns, and a row no more than its header" {
+  extra = ",".repeat(16_380)
+  row = "a,1,1970-01-01,1970-01-02{extra}"
+  expect parse("{header.trim()}{extra}\n{row}\n{row}").size == 2
+  expect refusal("{header.trim()}{extra},\n{row},") == "1: the header has more than 16,384 columns"
+  expect refusal("{header.trim()}{extra}\n{row},")
+    == "2: a row has a different number of cells than the header"
+}
+
 test "a file that isn't a book is refused" {
   expect refusal(each("", "\n\n")) == "1: the header has no column named policy"
   expect refusal("policy,premium,effective,expiry")

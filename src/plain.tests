@@ -23,13 +23,14 @@ pub fn read(bytes: [u8]) -> List<Row> {
 
   var reader = csv.reader(text, ',')
   _ = reader.next() catch e { fail not_csv(e) }
-  columns = Columns(reader.row) catch problem { fail InvalidBook { line: reader.line, problem } }
+  columns = Columns(reader.row.map(cell => cell[..])) catch problem {
+    fail InvalidBook { line: reader.line, problem }
+  }
 
   var found = List<Row>()
   while reader.next() catch e { fail not_csv(e) } {
-    entry = columns.entry(reader.row) catch problem {
-      fail InvalidBook { line: reader.line, problem }
-    }
+    cells = reader.row.map(cell => cell[..])
+    entry = columns.entry(cells) catch problem { fail InvalidBook { line: reader.line, problem } }
 
     found.push(Row { id: entry.id, portfolio: entry.portfolio, policy: entry.policy })
   }

@@ -3,6 +3,7 @@ import csv
 import time { Date }
 import ./batch { Batch, Wanted, Span, capacity, padding }
 import ./policy { Cents, Day, Policy }
+import ./splitter { Splitter, max_columns, unescape }
 
 // The portfolio of every policy in a book that has no portfolio column.
 pub const whole_book = "all"
@@ -14,6 +15,7 @@ pub data InvalidBook { line: Int, problem: Problem }
 pub type Problem =
   | not_utf8
   | not_csv(csv.ErrorKind)
+  | too_many_columns
   | missing_column(Text)
   | repeated_column(Text)
   | unknown_cancel_heading(Text)
@@ -27,6 +29,7 @@ pub fn Problem.message(self) -> Text {
   match self {
     :not_utf8 => "the text isn't UTF-8"
     :not_csv(kind) => "{kind.message()}"
+    :too_many_columns => "the header has more than {max_columns.with_commas()} columns"
     :missing_column(name) => "the header has no column named {name}"
     :repeated_column(name) => "the header has more than one column named {name}"
     :unknown_cancel_heading(heading) =>
@@ -52,10 +55,11 @@ pub data Columns {
   where max(max(id, premium), max(effective, expiry)) < count
     and max(portfolio else 0, cancelled else 0) < count
 
-pub fn Columns.new(headings: [Text]) -> Columns {
+pub fn Columns.new(headings: [Str]) -> Columns {
   // No field could be taken from either of two columns. Other names matter only for `cancel`.
   claim succeeds
-    == (["policy", "premium_cents", "effective", "expiry"].all(name => has_column(headings, name))
+    == (headings.size <= 16_384
+      and ["policy", "premium_cents", "effective", "expiry"].all(name => has_column(headings, name))
       and ["policy", "portfolio", "premium_cents", "effective", "expiry", "cancelled"].all(
         name => not is_repeated(headings, name)
       )
@@ -82,6 +86,7 @@ pub fn Columns.new(headings: [Text]) -> Columns {
       })
   }
 
+  if headings.size > max_columns { fail Problem.too_many_columns }
   Columns {
     count: headings.size,
     id: required_column(headings, "policy"),
@@ -98,33 +103,42 @@ fn is_named(heading: Str, name: Str) -> Bool {
   word.equals_no_case_ascii(name) or (name == "cancelled" and word.equals_no_case_ascii("canceled"))
 }
 
-spec fn has_column(headings: [Text], name: Str) -> Bool {
+spec fn has_column(headings: [Str], name: Str) -> Bool {
   headings.any(heading => is_named(heading, name))
 }
 
-spec fn has_cancel(headings: [Text]) -> Bool {
+spec fn has_cancel(headings: [Str]) -> Bool {
   headings.any(heading => heading.bytes.lower_ascii().contains("cancel"))
 }
 
-spec fn is_repeated(headings: [Text], name: Str) -> Bool {
+spec fn is_repeated(headings: [Str], name: Str) -> Bool {
   any j in 0..headings.size {
     any i in 0..j { is_named(headings[i], name) and is_named(headings[j], name) }
   }
 }
 
-fn required_column(headings: [Text], name: Str) -> Size {
+fn required_column(headings: [Str], name: Str) -> Size {
   find_column(headings, name) else fail Problem.missing_column(name)
 }
 
-fn cancellation_column(headings: [Text]) -> Size? {
+fn cancellation_column(headings: [Str]) -> Size? {
   if find_column(headings, "cancelled") is some(at) { return at }
   at = try headings.find_where(each => mentions_cancel(each))
   fail Problem.unknown_cancel_heading(headings[at])
 }
 
-fn mentions_cancel(heading: Str) -> Bool { heading.bytes.lower_ascii().contains("cancel") }
+// A heading can be as long as the book, so it isn't copied to put it in lower case.
+fn mentions_cancel(heading: [u8]) -> Bool {
+  claim result == heading.lower_ascii().contains("cancel")
 
-fn find_column(headings: [Text], name: Str) -> Size? {
+  for at in 0..heading.size {
+    if heading[at..].starts_with_no_case_ascii("cancel") { return true }
+  }
+
+  false
+}
+
+fn find_column(headings: [Str], name: Str) -> Size? {
   at = try headings.find_where(each => is_named(each, name))
   if headings.find_last_where(each => is_named(each, name)) != at {
     fail Problem.repeated_column(name)
@@ -166,13 +180,13 @@ pub spec fn end_of(cancelled: [u8], effective: Int, expiry: Int) -> Int? {
   if effective <= day <= expiry { day } else { none }
 }
 
-spec fn Columns.policy_in(self, row: [Text]) -> Policy? {
+spec fn Columns.policy_in(self, row: [Str]) -> Policy? {
   if row.size != @count { return none }
   cancelled = if @cancelled is some(at) { row[at].bytes } else { [] }
   policy_of(row[@premium], row[@effective], row[@expiry], cancelled)
 }
 
-pub fn Columns.entry(self, row: [Text]) -> Entry {
+pub fn Columns.entry(self, row: [Str]) -> Entry {
   claim if succeeds { @policy_in(row) == result.policy }
   claim if fails { @policy_in(row) is none }
 
@@ -200,18 +214,25 @@ pub fn read_end(cancelled: [u8], effective: Day, expiry: Day) -> Day {
   day
 }
 
-// Passes on the rows of `lines`, which begin with a line feed so that the reader can't drop a
-// byte-order mark from a cell. It fails at the first bad row, counting lines from that line feed's.
+// Moves on to the header or the next row. Returns false if there's none.
+pub fn next_row(edit rows: Splitter) -> Bool {
+  rows.next() catch e { fail InvalidBook { line: e.line, problem: :not_csv(e.kind) } }
+}
+
+// Passes on the rows of `lines`. It fails at the first bad row, counting lines from their start.
 pub fn Columns.each_batch<E>(self, lines: [u8], wanted: Wanted, add: fn([u8], Batch) fails E) {
   text = lines.utf8() else fail InvalidBook { line: 1 + valid_lines(lines), problem: :not_utf8 }
-  var rows = csv.reader(text, ','), batch = Batch(), labels = List<u8>()
+  var rows = Splitter(text), batch = Batch(), labels = List<u8>()
   loop {
-    has_row = rows.next() catch e { fail InvalidBook { line: e.line, problem: :not_csv(e.kind) } }
+    has_row = next_row(edit rows)
     if has_row {
       entry = @entry(rows.row) catch problem { fail InvalidBook { line: rows.line, problem } }
       start = labels.size
-      if wanted is :ids { add_cell(edit labels, entry.id) }
-      if wanted is :portfolios and @portfolio is not none { labels.extend(entry.portfolio) }
+      if wanted is :ids { add_cell(edit labels, unescape(entry.id)) }
+      if wanted is :portfolios and @portfolio is not none {
+        labels.extend(unescape(entry.portfolio))
+      }
+
       batch.push(Span { start, size: labels.size - start }, entry.policy)
       if batch.size < capacity { continue }
     }

@@ -35,7 +35,7 @@ pub type Scanner {
 pub fn Scanner.new() -> Scanner { Scanner {} }
 
 // Fills the batch from the first lines of the padded `text`, and returns how many bytes they have.
-// Returns none if there's no whole line, or one of those lines needs the CSV reader.
+// Returns none if there's no whole line, or one of those lines needs the splitter.
 pub fn Scanner.scan(
   edit self,
   text: [u8],

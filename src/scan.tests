@@ -47,7 +47,7 @@ test "any byte at any place in a date" {
 
 // How many of the rows one batch takes.
 fn rows_scanned(header: Str, rows: Str) -> Int {
-  columns = Columns(header.split(',').map(name => "{name}"))
+  columns = Columns(header.split(',').list())
   var scanner = Scanner(), batch = Batch()
   text = concat([rows, List.filled(padding, u8(0))])
   if scanner.scan(text, columns, :ids, edit batch) is none { 0 } else { batch.size }

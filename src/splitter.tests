@@ -1,0 +1,46 @@
+import sim
+
+fn expect_same_as_library(text: Str) {
+  var splitter = Splitter(text), reader = csv.reader(text, ',')
+  loop {
+    has_row = reader.next() catch e {
+      _ = splitter.next() catch found {
+        expect found == e
+        return
+      }
+
+      panic("lib/csv refuses this text")
+    }
+
+    expect splitter.next() == has_row and splitter.line == reader.line
+    if not has_row { return }
+    expect splitter.row.map(cell => unescape(cell)) == reader.row
+  }
+}
+
+const marks: List<Text> = ["a", ",", "\"", "\r", "\n"]
+
+test "every short text is split or refused as lib/csv does" {
+  size = each(0..=7)
+  for number in 0..marks.size.pow(size) {
+    parts = List.filled_by(size, at => copy marks[number / marks.size.pow(at) % marks.size])
+    expect_same_as_library(parts.join(""))
+  }
+}
+
+test "so are longer ones" (size: u8) {
+  var text = ""
+  for _ in 0..size % 32 {
+    text.add(sim.one_of(["", "é ", "x".repeat(70), "\"\"", "\"é,\r\n\"\"\n\""]))
+    text.add(sim.one_of([",", ",", ",", "\n", "\r\n", "\n\n", sim.one_of(marks)]))
+  }
+
+  expect_same_as_library(text)
+}
+
+test "a row with too many cells keeps one extra, and is still read to its end" {
+  text = ",".repeat(2 * max_columns) + "\"\n\"\nnext"
+  var splitter = Splitter(text)
+  expect splitter.next() and splitter.row.size == max_columns + 1
+  expect splitter.next() and splitter.row[0] == "next" and splitter.line == 3
+}
