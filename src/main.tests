@@ -623,6 +623,19 @@ test "a bad row means no report at all" with scenarios {
   })
 }
 
+const zero_byte = "the row has a zero byte, so the book may be damaged"
+
+test "zero bytes in an id mean no report" with scenarios {
+  expect_bad_book(two_policies.replace("A-2", "A-" + "\u{0}".repeat(8)), "", "line 3: {zero_byte}")
+}
+
+test "a zeroed block can't join two rows and drop those between them" with scenarios {
+  var bytes = generate.book_bytes(10_000, seed: 1)
+  bytes[57_344..61_440].fill(0)
+  line = 1 + bytes[..57_344].count(byte => byte == '\n')
+  expect_bad_book(bytes.utf8_lossy(), "", "line {line}: {zero_byte}")
+}
+
 test "a book that's cut short is refused, with a line for each total that differs" with scenarios {
   command = "{each("policies", "portfolios")} - {january}"
   input = "policy,effective,expiry,premium_cents\n"
