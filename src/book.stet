@@ -208,6 +208,9 @@ fn survey(source: Source, header: Header, cuts: [Size]) -> (List<RowBreak>, List
 
 // Passes on the rows of a piece. The scanner takes as many as it can, and the splitter the rest.
 fn Book.each_batch<E>(self, piece: Lines, wanted: Wanted, add: fn([u8], Batch) fails E) {
+  // Whichever of them reads a row, a zero byte fails the piece.
+  claim if succeeds { rows.has_no_zero(piece.bytes, piece.size) }
+
   if not piece.is_padded() { return @columns.each_batch(piece.text(), wanted, add) }
 
   (padded, end) = (piece.bytes, piece.size)

@@ -264,6 +264,41 @@ test "a damaged book is read or refused in the same way, however it's cut" (
   expect parse(bytes) == expected and parse(bytes, piece_bytes) == expected
 }
 
+const zero_byte = "the row has a zero byte, so the book may be damaged"
+
+test "a zero byte at any place makes its row bad, or the header, however the book is cut" {
+  text = awkward_book.replace("portfolio", "\"note\"")
+  piece_bytes = each(1, 40, default_piece_bytes)
+  for at in 0..=text.size {
+    before = text.slice(0, at) else continue  // It's inside a character.
+    line = 1 + before.count("\n")
+    row_line = if line == 5 { 4 } else { line }  // That row has two lines.
+    expect refusal(before + "\u{0}" + text[at..], piece_bytes) == "{row_line}: {zero_byte}"
+  }
+}
+
+test "no book passes once any part of it has been zeroed" (size: u8) {
+  var bytes = plain.any_book(1 + size % 64)
+  start = Sim.below(bytes.size)
+  end = min(start + 1 + Sim.below(sim.one_of([1, 10, 200])), bytes.size)
+  bytes[start..end].fill(0)
+  piece_bytes = sim.one_of([1 << 20, 200])
+  expect check_refusal(bytes, piece_bytes) is not none
+  expect_plain_reading(bytes, piece_bytes)
+}
+
+test "the first bad row is reported, whether or not it's the one with the zero byte" {
+  (bad, message) = each(
+    ("a,1,2026-01-01,2026-01-01\n", "expiry must be later than effective"),
+    ("\"a,1,2026-01-01,2027-01-01\n", "a quote isn't closed"),
+  )
+
+  zeroed = "\u{0},1,2026-01-01,2027-01-01\n"
+  piece_bytes = each(1, default_piece_bytes)
+  expect refusal(header + bad + zeroed, piece_bytes) == "2: {message}"
+  expect refusal(header + zeroed + bad, piece_bytes) == "2: {zero_byte}"
+}
+
 test "text that isn't UTF-8 is reported before an earlier problem" {
   start = each("policy\n\n", header + "a\n", header + "\"\n")
   expect refusal(concat([start, "b\n", [0xff], "\n"]), each(1, 3, 100)) == "4: the text isn't UTF-8"

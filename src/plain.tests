@@ -48,7 +48,7 @@ const usual_header: List<Text> = ["policy", "portfolio", "premium_cents", "effec
 fn any_text(longest: Int) -> Text {
   var text = ""
   for _ in 0..Sim.below(longest + 1) {
-    text.add(sim.one_of(["a", "a", "a", "b", "0", " ", "\u{0}"]))
+    text.add(sim.one_of(["a", "a", "a", "b", "0", " ", "\u{1}"]))
   }
 
   text

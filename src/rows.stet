@@ -214,6 +214,11 @@ pub fn read_end(cancelled: [u8], effective: Day, expiry: Day) -> Day {
   day
 }
 
+// None of the first `size` bytes is zero.
+pub spec fn has_no_zero(text: [u8], size: Int) -> Bool {
+  size <= text.size and (every at in 0..size { text[at] != 0 })
+}
+
 // Moves on to the header or the next row. Returns false if there's none.
 pub fn next_row(edit rows: Splitter) -> Bool {
   rows.next() catch e { fail InvalidBook { line: e.line, problem: :not_csv(e.kind) } }
