@@ -24,6 +24,7 @@ None.
 11. No figure in dollars is a dollar or more away from the same figure in cents.
 12. A book with `cancel` in a heading, but no cancellation column, never gives a report.
 13. A book with no policy rows gives a report only with `--expect-rows 0`.
+14. A book with a zero byte never gives a report.
 
 ## Other rules
 - With `--whole-dollars`, each figure is the nearest dollar, with 50 cents going up, unless its row
@@ -53,7 +54,8 @@ None.
   are shown as escapes, such as `\x0a`.
 - Portfolio names are compared and sorted byte by byte, so `Home` and `home` are two portfolios.
 - A row's cells aren't trimmed, and blank lines are skipped. Only one bad row is reported.
-- Text that isn't UTF-8 is reported before any other problem. Otherwise it's the first bad row.
+- Text that isn't UTF-8 is reported before any other problem. Otherwise it's the first bad row. In that
+  row a zero byte comes before other faults, unless the CSV went wrong on an earlier line of it.
 - If a file of over 64 KB is written to or touched while a report is reading it, even to append
   rows, the exit code is 2, and whatever has been printed is no report. But a write that keeps the
   size and time, and comes before a part is first read or after it's last read, may pass: the report

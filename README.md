@@ -51,6 +51,9 @@ that's cut short can pass for a whole one.** If one differs, there's no report:
     earn: rows: expected 3, found 2
     earn: premium_cents: expected 240100, found 120100
 
+A zero byte, as a broken copy leaves, makes its row or the header bad, even in quotes or in a column
+that's ignored.
+
 A book with no policy rows is a bad book, since one that has lost its line feeds looks just like it.
 With `--expect-rows`, the totals decide, so `--expect-rows 0` gives an empty book's report.
 

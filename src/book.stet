@@ -216,6 +216,8 @@ fn Book.each_batch<E>(self, piece: Lines, wanted: Wanted, add: fn([u8], Batch) f
   (padded, end) = (piece.bytes, piece.size)
   var scanner = Scanner(), batch = Batch(), at: Size = 1, lines = 0
   while at < end {
+    invariant rows.has_no_zero(padded, at)
+
     size = scanner.scan(padded[at..], @columns, wanted, edit batch) else {
       return @columns.each_batch(padded[at - 1..end], wanted, add) catch InvalidBook(e) {
         fail InvalidBook { ..e, line: lines + e.line }

@@ -71,10 +71,11 @@ pub spec fn cell_at(text: [u8], row: Int, column: Int) -> [u8] {
   if start <= end { text[start..end] } else { [] }
 }
 
-// The byte isn't a quote or a stray CR.
+// The byte isn't a quote, a zero or a stray CR.
 pub spec fn is_plain_at(text: [u8], at: Int) -> Bool {
   0 <= at < text.size
     and text[at] != '"'
+    and text[at] != 0
     and (text[at] != '\r' or (at + 1 < text.size and text[at + 1] == '\n'))
 }
 

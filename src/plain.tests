@@ -22,13 +22,13 @@ pub fn read(bytes: [u8]) -> List<Row> {
   }
 
   var reader = csv.reader(text, ',')
-  _ = reader.next() catch e { fail not_csv(e) }
+  _ = next_row(edit reader, text)
   columns = Columns(reader.row.map(cell => cell[..])) catch problem {
     fail InvalidBook { line: reader.line, problem }
   }
 
   var found = List<Row>()
-  while reader.next() catch e { fail not_csv(e) } {
+  while next_row(edit reader, text) {
     cells = reader.row.map(cell => cell[..])
     entry = columns.entry(cells) catch problem { fail InvalidBook { line: reader.line, problem } }
 
@@ -38,8 +38,20 @@ pub fn read(bytes: [u8]) -> List<Row> {
   found
 }
 
-fn not_csv(e: csv.ParseError) -> InvalidBook {
-  InvalidBook { line: e.line, problem: :not_csv(e.kind) }
+fn next_row(edit reader: csv.Reader, text: Str) -> Bool {
+  has_row = reader.next() catch e {
+    if text.split('\n').list()[..e.line].any(line => line.bytes.has(0)) {
+      fail InvalidBook { line: reader.line, problem: :zero_byte }
+    }
+
+    fail InvalidBook { line: e.line, problem: :not_csv(e.kind) }
+  }
+
+  if reader.row.any(cell => cell.bytes.has(0)) {
+    fail InvalidBook { line: reader.line, problem: :zero_byte }
+  }
+
+  has_row
 }
 
 // ## Generated books

@@ -14,6 +14,7 @@ pub data InvalidBook { line: Int, problem: Problem }
 
 pub type Problem =
   | not_utf8
+  | zero_byte
   | not_csv(csv.ErrorKind)
   | too_many_columns
   | missing_column(Text)
@@ -28,6 +29,7 @@ pub type Problem =
 pub fn Problem.message(self) -> Text {
   match self {
     :not_utf8 => "the text isn't UTF-8"
+    :zero_byte => "the row has a zero byte, so the book may be damaged"
     :not_csv(kind) => "{kind.message()}"
     :too_many_columns => "the header has more than {max_columns.with_commas()} columns"
     :missing_column(name) => "the header has no column named {name}"
@@ -221,14 +223,33 @@ pub spec fn has_no_zero(text: [u8], size: Int) -> Bool {
 
 // Moves on to the header or the next row. Returns false if there's none.
 pub fn next_row(edit rows: Splitter) -> Bool {
-  rows.next() catch e { fail InvalidBook { line: e.line, problem: :not_csv(e.kind) } }
+  claim rows.text == old rows.text
+  claim if succeeds and has_no_zero(rows.text, old rows.at) { has_no_zero(rows.text, rows.at) }
+
+  start = rows.at
+  has_row = rows.next() catch e {
+    // A zero that's beside a quote or a CR is what made the line bad CSV.
+    refuse_zero(rows.text.bytes[start..rows.at + rows.rest().find_or_end('\n')], rows.line)
+    fail InvalidBook { line: e.line, problem: :not_csv(e.kind) }
+  }
+
+  refuse_zero(rows.text.bytes[start..rows.at], rows.line)
+  has_row
+}
+
+fn refuse_zero(row: [u8], line: Int) {
+  if row.find(0) is not none { fail InvalidBook { line, problem: :zero_byte } }
 }
 
 // Passes on the rows of `lines`. It fails at the first bad row, counting lines from their start.
 pub fn Columns.each_batch<E>(self, lines: [u8], wanted: Wanted, add: fn([u8], Batch) fails E) {
+  claim if succeeds { has_no_zero(lines, lines.size) }
+
   text = lines.utf8() else fail InvalidBook { line: 1 + valid_lines(lines), problem: :not_utf8 }
   var rows = Splitter(text), batch = Batch(), labels = List<u8>()
   loop {
+    invariant rows.text == text and has_no_zero(lines, rows.at)
+
     has_row = next_row(edit rows)
     if has_row {
       entry = @entry(rows.row) catch problem { fail InvalidBook { line: rows.line, problem } }

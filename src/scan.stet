@@ -133,7 +133,7 @@ spec fn is_gathered(
 }
 
 // Finds the line feeds of up to a batch of lines, and returns their number. It also returns true if
-// they surely have only ASCII, with no quotes or carriage returns.
+// they surely have only ASCII, with no quotes, carriage returns or zeros.
 simd fn find_lines(text: [u8], edit ends: [u16; capacity + 3]) -> (Size, Bool) {
   require text.size >= padding
   claim result.0 <= capacity and layout.lists_breaks(text, :line, ends, result.0)
@@ -154,7 +154,9 @@ simd fn find_lines(text: [u8], edit ends: [u16; capacity + 3]) -> (Size, Bool) {
 
     block = text[at..at + 64]
     var feeds = masks.bitmask_x64(k => block[k] == '\n')
-    unusual |= masks.bitmask_x64(k => (block[k] == '"') | (block[k] == '\r') | (block[k] >= 128))
+    unusual |= masks.bitmask_x64(
+      k => (block[k] == '"') | (block[k] == '\r') | (block[k] == 0) | (block[k] >= 128)
+    )
 
     prove if unusual == 0 {
       every i in at..at + 64 { is_ordinary(text[i]) }
@@ -186,10 +188,10 @@ simd fn find_lines(text: [u8], edit ends: [u16; capacity + 3]) -> (Size, Bool) {
   (min(count, capacity), unusual == 0)
 }
 
-spec fn is_ordinary(byte: u8) -> Bool { byte < 128 and byte != '"' and byte != '\r' }
+spec fn is_ordinary(byte: u8) -> Bool { 0 < byte < 128 and byte != '"' and byte != '\r' }
 
 // Returns 1 if all of the lines end in CR LF, and 0 if none does. Otherwise, or if they have a
-// quote, a stray CR or bytes that aren't UTF-8, it returns none.
+// quote, a zero, a stray CR or bytes that aren't UTF-8, it returns none.
 simd fn returns_per_line(lines: [u8], count: Size) -> Size? {
   require 1 <= lines.size <= window
   claim if result is some(cr_size) {
@@ -208,7 +210,9 @@ simd fn returns_per_line(lines: [u8], count: Size) -> Size? {
     }
 
     cr_count += u16(lines[at] == '\r')
-    flaws |= u8((lines[at] == '"') | ((lines[at] == '\r') & (lines[at + 1] != '\n')))
+    flaws |= u8(
+      (lines[at] == '"') | (lines[at] == 0) | ((lines[at] == '\r') & (lines[at + 1] != '\n'))
+    )
   }
 
   if flaws != 0 or lines.utf8() is none { return none }
