@@ -94,7 +94,7 @@ fn first_row_size(bytes: [u8]) -> Size? {
 
 fn read_columns(header: Str) -> Columns {
   var splitter = Splitter(header.trim_prefix("\u{feff}"))
-  _ = rows.next_row(edit splitter)
+  _ = rows.next_row(edit splitter, first_zero: splitter.text.bytes.find_or_end(0))
   Columns(splitter.row) catch problem { fail InvalidBook { line: splitter.line, problem } }
 }
 

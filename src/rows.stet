@@ -221,24 +221,20 @@ pub spec fn has_no_zero(text: [u8], size: Int) -> Bool {
   size <= text.size and (every at in 0..size { text[at] != 0 })
 }
 
-// Moves on to the header or the next row. Returns false if there's none.
-pub fn next_row(edit rows: Splitter) -> Bool {
-  claim rows.text == old rows.text
-  claim if succeeds and has_no_zero(rows.text, old rows.at) { has_no_zero(rows.text, rows.at) }
-
-  start = rows.at
+// Moves on to the header or the next row. Returns false if there's none. `first_zero` is where the
+// text's first zero byte is, or else its size.
+pub fn next_row(edit rows: Splitter, first_zero: Size) -> Bool {
   has_row = rows.next() catch e {
     // A zero that's beside a quote or a CR is what made the line bad CSV.
-    refuse_zero(rows.text.bytes[start..rows.at + rows.rest().find_or_end('\n')], rows.line)
+    if first_zero < rows.at + rows.rest().find_or_end('\n') {
+      fail InvalidBook { line: rows.line, problem: :zero_byte }
+    }
+
     fail InvalidBook { line: e.line, problem: :not_csv(e.kind) }
   }
 
-  refuse_zero(rows.text.bytes[start..rows.at], rows.line)
+  if first_zero < rows.at { fail InvalidBook { line: rows.line, problem: :zero_byte } }
   has_row
-}
-
-fn refuse_zero(row: [u8], line: Int) {
-  if row.find(0) is not none { fail InvalidBook { line, problem: :zero_byte } }
 }
 
 // Passes on the rows of `lines`. It fails at the first bad row, counting lines from their start.
@@ -246,17 +242,18 @@ pub fn Columns.each_batch<E>(self, lines: [u8], wanted: Wanted, add: fn([u8], Ba
   claim if succeeds { has_no_zero(lines, lines.size) }
 
   text = lines.utf8() else fail InvalidBook { line: 1 + valid_lines(lines), problem: :not_utf8 }
+  first_zero = lines.find_or_end(0)
   var rows = Splitter(text), batch = Batch(), labels = List<u8>()
   loop {
-    invariant rows.text == text and has_no_zero(lines, rows.at)
+    invariant rows.text == text
 
-    has_row = next_row(edit rows)
+    has_row = next_row(edit rows, first_zero)
     if has_row {
       entry = @entry(rows.row) catch problem { fail InvalidBook { line: rows.line, problem } }
       start = labels.size
-      if wanted is :ids { add_cell(edit labels, unescape(entry.id)) }
+      if wanted is :ids { unescape(entry.id, id => add_cell(edit labels, id)) }
       if wanted is :portfolios and @portfolio is not none {
-        labels.extend(unescape(entry.portfolio))
+        unescape(entry.portfolio, name => labels.extend(name))
       }
 
       batch.push(Span { start, size: labels.size - start }, entry.policy)

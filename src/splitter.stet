@@ -1,11 +1,10 @@
 // Splits CSV into rows and cells, by the same rules as lib/csv. That copies every cell of a row,
 // and in a bad book one row or one cell can be the whole file, so this only borrows them.
 import csv
+import masks
 
 // Without a limit, a book that has lost its line feeds would be a row of millions of cells.
 pub const max_columns = 16_384
-
-const plain_cell_ends = ascii_set(",\"\r\n")
 
 pub type Splitter {
   // The row's cells, without their outer quotes. Of more than `max_columns`, one extra is kept.
@@ -20,56 +19,82 @@ pub fn Splitter.new(text: Str) -> Splitter { Splitter { text } }
 
 pub fn Splitter.rest(self) -> [u8] { @text.bytes[@at..] }
 
-// A cell's text. As it's borrowed, any quotes inside it are still doubled.
-pub fn unescape(cell: Str) -> Text { cell.replace("\"\"", "\"") }
+// Passes on a cell's text. In the row itself, any quotes inside it are still doubled.
+pub inline fn unescape<R: Owned>(cell: Str, use: fn(Str) -> R) -> R {
+  if cell.has('"') { use(cell.replace("\"\"", "\"")) } else { use(cell) }
+}
 
 // Moves on to the next row, past any blank lines. Returns false if there's none.
 pub fn Splitter.next(edit self) -> Bool {
-  claim @text == old @text and @at >= old @at
+  claim @text == old @text
   claim if succeeds and not result { @at == @text.size }
 
   @row.clear()
   while @skip_line_ending() {}
-  if @rest().is_empty() { return false }
+  if @at == @text.size { return false }
 
   @line = @rest_line
   loop {
-    cell = if @rest().starts_with("\"") { @take_quoted_cell() } else { @take_plain_cell() }
+    cell = if @text.get(@at) == '"' { @take_quoted_cell() } else { @take_plain_cell() }
     if @row.size <= max_columns { @row.push(cell) }
-    if @rest().is_empty() or @skip_line_ending() { return true }
-    match @rest()[0] {
+    mark = @text.get(@at) else return true
+    match mark {
       ',' => @at += 1
-      '\r' => fail @fault(:bare_cr)
+      '\r' | '\n' => if @skip_line_ending() { return true } else { fail @fault(:bare_cr) }
       '"' => fail @fault(:bare_quote)
       else => fail @fault(:text_after_quote)
     }
   }
 }
 
-fn Splitter.skip_line_ending(edit self) -> Bool {
-  if not (@rest().starts_with("\n") or @rest().starts_with("\r\n")) { return false }
-  @at += if @text[@at] == '\r' { 2 } else { 1 }
+inline fn Splitter.skip_line_ending(edit self) -> Bool {
+  feed = @at + Int(@text.get(@at) == '\r')
+  if @text.get(feed) != '\n' { return false }
+  @at = feed + 1
   @rest_line += 1
   true
 }
 
-fn Splitter.take_plain_cell(edit self) -> Str {
+inline fn Splitter.take_plain_cell(edit self) -> Str {
   start = @at
-  @at += @rest().find_in_or_end(plain_cell_ends)
+  @at = find_mark(@text, start, c => (c == ',') | (c == '"') | (c == '\r') | (c == '\n'))
   @text[start..@at]
 }
 
-fn Splitter.take_quoted_cell(edit self) -> Str {
-  // A doubled quote looks like one quoted part that's right after another.
-  var end: Size = 0
-  while @rest().get(end) == '"' {
-    end += 2 + (@rest()[end + 1..].find('"') else fail @fault(:unclosed_quote))
+inline fn Splitter.take_quoted_cell(edit self) -> Str {
+  start = @at + 1
+  var end = start, line_feeds = 0
+  loop {
+    end = find_mark(@text, end, c => (c == '"') | (c == '\n'))
+    if end == @text.size { fail @fault(:unclosed_quote) }
+    if @text[end] == '\n' {
+      line_feeds += 1
+      end += 1
+    } else if @text.get(end + 1) == '"' {
+      end += 2
+    } else {
+      break
+    }
   }
 
-  cell = @text[@at + 1..@at + end - 1]
-  @at += end
-  @rest_line += cell.bytes.count(byte => byte == '\n')
-  cell
+  @at = end + 1
+  @rest_line += line_feeds
+  @text[start..end]
+}
+
+// The first mark from `start` on, or the text's size. Most cells end in their first block, where
+// this is much quicker than `find_in`.
+inline fn find_mark(text: [u8], start: Size, is_mark: pure fn(u8) -> Bool) -> Size {
+  var at = start
+  while at + 16 <= text.size {
+    block = text[at..at + 16]
+    marks = masks.bitmask_x16(k => is_mark(block[k]))
+    if marks != 0 { return at + masks.first_set_bit(marks) }
+    at += 16
+  }
+
+  while at < text.size and not is_mark(text[at]) { at += 1 }
+  at
 }
 
 fn Splitter.fault(self, kind: csv.ErrorKind) -> csv.ParseError {

@@ -14,16 +14,16 @@ fn expect_same_as_library(text: Str) {
 
     expect splitter.next() == has_row and splitter.line == reader.line
     if not has_row { return }
-    expect splitter.row.map(cell => unescape(cell)) == reader.row
+    expect splitter.row.map(cell => unescape(cell, each => copy each)) == reader.row
   }
 }
 
-const marks: List<Text> = ["a", ",", "\"", "\r", "\n"]
+const letters: List<Text> = ["a", ",", "\"", "\r", "\n"]
 
 test "every short text is split or refused as lib/csv does" {
   size = each(0..=7)
-  for number in 0..marks.size.pow(size) {
-    parts = List.filled_by(size, at => copy marks[number / marks.size.pow(at) % marks.size])
+  for number in 0..letters.size.pow(size) {
+    parts = List.filled_by(size, at => copy letters[number / letters.size.pow(at) % letters.size])
     expect_same_as_library(parts.join(""))
   }
 }
@@ -32,7 +32,7 @@ test "so are longer ones" (size: u8) {
   var text = ""
   for _ in 0..size % 32 {
     text.add(sim.one_of(["", "é ", "x".repeat(70), "\"\"", "\"é,\r\n\"\"\n\""]))
-    text.add(sim.one_of([",", ",", ",", "\n", "\r\n", "\n\n", sim.one_of(marks)]))
+    text.add(sim.one_of([",", ",", ",", "\n", "\r\n", "\n\n", sim.one_of(letters)]))
   }
 
   expect_same_as_library(text)
