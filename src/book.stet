@@ -216,7 +216,7 @@ fn Book.each_batch<E>(self, piece: Lines, wanted: Wanted, add: fn([u8], Batch) f
   (padded, end) = (piece.bytes, piece.size)
   var scanner = Scanner(), batch = Batch(), at: Size = 1, lines = 0
   while at < end {
-    invariant rows.has_no_zero(padded, at)
+    invariant rows.has_no_zero(padded, min(at, end))
 
     size = scanner.scan(padded[at..], @columns, wanted, edit batch) else {
       return @columns.each_batch(padded[at - 1..end], wanted, add) catch InvalidBook(e) {

@@ -94,6 +94,7 @@ pub fn Source.read_checksum(self, size: Size) -> u64 {
 // Some whole lines with the line feed before them, or else nothing. They're the first `size` bytes.
 // The checksum covers them, and all that was searched for their start.
 pub data Lines { bytes: [u8], size: Size, checksum: u64 }
+  where size <= bytes.size and (size == 0 or bytes[0] == '\n')
 
 pub fn Lines.text(self) -> [u8] { @bytes[..@size] }
 
