@@ -63,6 +63,11 @@ test "columns are found by name, and others are ignored" {
   ]
 }
 
+test "a doubled quote in a portfolio's name is one quote" {
+  expect parse("portfolio,{header}\"a\"\"\"\"b\",p,1,1970-01-01,1970-01-02")[0].portfolio
+    == "a\"\"b"
+}
+
 test "columns that are ignored may share a name" {
   expect parse("note,note," + header + "x,y,a,1,1970-01-01,1970-01-02\n")
     == parse(header + "a,1,1970-01-01,1970-01-02\n")

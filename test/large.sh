@@ -148,6 +148,28 @@ report policies live.csv > expected
 grep -q 'changed' err
 head -c "$(wc -c < out)" expected | cmp - out
 
+# Both reports refuse bad.csv with these words, from a file and from a pipe.
+refuses() {
+  for command in policies portfolios; do
+    for book in bad.csv -; do
+      code=0
+      cat bad.csv | report $command $book > out 2> err || code=$?
+      [ "$code" = 1 ]
+      [ ! -s out ]
+      grep -q "$1" err
+    done
+  done
+}
+
+# The book loses all of its line feeds, or all but the header's, or has a block zeroed.
+tr -d '\n' < book.csv > bad.csv
+refuses 'line 1: the header has more than 16,384 columns'
+{ head -n 1 book.csv; tail -n +2 book.csv | tr -d '\n'; } > bad.csv
+refuses 'line 2: a row has a different number of cells'
+cp book.csv bad.csv
+dd if=/dev/zero of=bad.csv bs=4096 seek=10000 count=1 conv=notrunc 2> /dev/null
+refuses "line $(($(head -c 40960000 book.csv | wc -l) + 1)): the row has a zero byte"
+
 # A bad row at the very end is found before anything is printed.
 echo 'X,auto,-1,2026-01-01,2027-01-01' >> book.csv
 code=0
