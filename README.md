@@ -89,7 +89,7 @@ cents over three days, cancelled on the third, earns 34 and 33, and returns 33. 
 | `closing_cents` | The reserve at the end of `to`: the unearned premium of the policies that have started |
 | `advance_cents` | The full premium of those that start after `to`. With `closing_cents`, it makes up `unearned_cents` |
 
-Without that column, a heading that contains `cancel`, with any capitals, makes a bad book. So
+With no `cancelled` column, a heading that contains `cancel`, with any capitals, makes a bad book. So
 `cancel_date` is refused, while `cancel_reason` beside `cancelled` is ignored. **Cancellations under
 any other name, such as `terminated`, go unnoticed,** and those policies go on earning.
 
@@ -151,7 +151,7 @@ reads the file first to check it and then to print it, and with control totals o
 Rows with quotes or blank lines among them are read several times as slowly as plain ones. A book
 that comes through a pipe is held in memory, and `portfolios --method day-by-day` keeps every policy.
 A bad book with a stray quote, or with no line feeds, can take about its own size in memory to refuse,
-from a file or a pipe.
+from a file or a pipe. A message that quotes a heading takes about three times that heading more.
 
 ## What's proved
 
@@ -168,12 +168,14 @@ For every premium, term, cancellation and as-of date:
   on each day, on the first of each month, or never, as the step says.
 
 A report is made in stages, a batch of rows at a time. Each stage is proved by itself:
-- **Reading.** A header is refused just when a needed column is missing, or one of the six comes
-  twice. A row is taken only if it's valid, and with the premium and dates that its cells say. No
-  row of a batch is skipped by the fast reader, which takes rows without quotes. Any other row, once
-  it's split into cells, is refused only if it's bad.
+- **Reading.** Once it's split into cells, a header is refused just when it has too many columns, a
+  needed one is missing, one of the six comes twice, or a heading contains `cancel` and there's no
+  cancellation column. A row is taken only if it's valid, and with the premium and dates that its
+  cells say. No piece of the book's rows passes with a zero byte in it. No row of a batch is skipped
+  by the fast reader, which takes rows without quotes. Any other row, once it's split into cells, is
+  refused for those cells only if they're bad.
 - **Control totals.** A batch adds just its rows and premiums to the totals, and those pass just when
-  they equal each total that was given.
+  they equal each total that was given. Without `--expect-rows`, they also need at least one row.
 - **Grouping.** Each row of a batch goes into its own portfolio just once, and joining the cores'
   results loses and repeats none. The portfolios are in order, and no name comes twice.
 - **Cents.** By either method, a portfolio's figures are the sums of its policies' own. Earned to
@@ -200,12 +202,14 @@ every policy of the book just once. In full, these are only tested:
   counted just once in the figures and in the control totals
 - that a bad row or a failed read, on any core, fails the whole report, and which bad row is reported
 - that reading a file again, and comparing, finds any overwrite that would mix two versions
+- that a zero byte in the header is refused, and that only a row that has one is said to
+- the memory that it takes to refuse a book
 - which headings count as a column's name: any capitals, spaces around it, and `canceled`
 - splitting the header and rows with quotes into cells, and choosing and copying a row's id or
   portfolio name, or `all`
 - which of a roll-forward's figures gives way in dollars, and that no more do than it takes
 - writing the headings, and then every line once and in order
-- that each option takes effect, the exit codes, `generate` and `bench`
+- that each option takes effect, that a repeated one is refused, the exit codes, `generate` and `bench`
 - that the fast reader takes ordinary rows, where a slip would only cost speed
 
 **Checked as it runs.** A slip that read or wrote outside a buffer would stop the program. So would

@@ -113,8 +113,8 @@ locked port Pieces = Dealer { deal, stop }
 
 type Next = go_on | stop
 
-// Passes each piece's number and lines to `add`, with its core's copy of `empty`,
-// and returns those copies. After a `stop`, the other cores finish the pieces that they have.
+// Passes each piece's number and lines to `add`, with its core's copy of `empty`, and returns those
+// copies. After a `stop`, the other cores finish the pieces that they have.
 fn fold_pieces<T: Owned + Copy, E: Copy>(
   source: Source,
   cuts: [Size],

@@ -53,7 +53,7 @@ fn rows_scanned(header: Str, rows: Str) -> Int {
   if scanner.scan(text, columns, :ids, edit batch) is none { 0 } else { batch.size }
 }
 
-test "ordinary books don't need the CSV reader" {
+test "ordinary books don't need the splitter" {
   (header, row) = each(
     ("policy,portfolio,premium_cents,effective,expiry", "p,home,5,2026-01-01,2027-01-01"),
     ("policy,portfolio,premium_cents,effective,expiry", "p,é a,123456789,2026-01-01,2027-01-01"),

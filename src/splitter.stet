@@ -12,7 +12,7 @@ pub type Splitter {
   pub readonly line: Size = 1,  // where that row starts
   pub readonly text: Str,
   pub readonly at: Size = 0,  // how far the text has been read
-  rest_line: Size = 1,
+  rest_line: Size = 1,        // the line that `at` is on
 }
 
 pub fn Splitter.new(text: Str) -> Splitter { Splitter { text } }
