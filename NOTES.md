@@ -6,31 +6,29 @@ None.
 ## Rules that must always hold
 1. A policy's daily amounts and its return premium add up to exactly its premium. So the daily
    amounts alone add up to its final written premium.
-2. Until a policy is cancelled, each day's amount is less than one cent away from that day's exact
-   share of the full premium.
-3. No day earns a negative amount, and nothing is earned outside the policy's term, or from its
-   cancellation date on.
-4. For every policy and every as-of date, running totals give exactly what the day-by-day walk does.
-5. A portfolio's figures are the sums of its policies' figures, before any rounding to dollars, and
-   earned plus unearned is always the written premium, in cents or in dollars.
-6. A book with a bad row gives no report at all, so no policy is ever silently left out.
-7. A report that exits with 0 never mixes two versions of a book's file, whatever its size and time
+2. While a policy is in force, each day's amount is less than one cent away from that day's exact
+   share of the full premium. No day earns a negative amount, and nothing is earned outside the
+   policy's term, or from its cancellation date on.
+3. For every policy and every as-of date, running totals give exactly what the day-by-day walk does.
+4. Cancelling a policy changes no figure of a period that ends before the cancellation date.
+5. A portfolio's figures in cents are the sums of its policies' figures, and no figure in dollars is
+   a dollar or more away from the same figure in cents.
+6. Every row of a report adds up, in cents or in dollars, and no figure is negative. Earned to date
+   plus unearned is the written premium. In a roll-forward, opening plus new, less returned and
+   earned, is closing, and that's the next period's opening.
+7. No policy or cancellation is silently left out. So there's no report at all of a book that has a
+   bad row, a zero byte, `cancel` in a heading but no cancellation column, or, without
+   `--expect-rows 0`, no policy rows.
+8. When control totals are given, a report is printed only if its book has exactly those totals.
+9. A report that exits with 0 never mixes two versions of a book's file, whatever its size and time
    say. A change that's undone during the run, or an overwrite that stays paused throughout it,
    needn't be seen.
-8. When control totals are given, a report is printed only if its book has exactly those totals.
-9. In every roll-forward row, in cents or in dollars, opening plus new, less returned and earned, is
-   exactly closing, and that's the next period's opening. No figure is negative.
-10. Cancelling a policy changes no figure of a period that ends before the cancellation date.
-11. No figure in dollars is a dollar or more away from the same figure in cents.
-12. A book with `cancel` in a heading, but no cancellation column, never gives a report.
-13. A book with no policy rows gives a report only with `--expect-rows 0`.
-14. A book with a zero byte never gives a report.
 
 ## Other rules
 - With `--whole-dollars`, each figure is the nearest dollar, with 50 cents going up, unless its row
   then wouldn't add up. In that case unearned gives way: it's written less earned to date.
 - In a roll-forward that wouldn't add up, returned gives way first, then new, and last earned, each
-  as far as rule 11 lets it. Opening, closing and advance are always the nearest dollar.
+  as far as rule 5 lets it. Opening, closing and advance are always the nearest dollar.
 - Spare cents go to the earliest days, so a policy in force is a little ahead of exact pro rata.
 - The expiry date doesn't earn: 2026-01-01 to 2027-01-01 is 365 days.
 - A policy that hasn't started is written and unearned.
@@ -61,7 +59,7 @@ None.
   size and time, and comes before a part is first read or after it's last read, may pass: the report
   is then of one version. A smaller file is read again, up to four times, until two reads agree.
 - A bad row or a total that differs is also of one version of the file, or else the exit code is 2.
-- A file on standard input that can only be read once is accepted, like a pipe, so rule 7 doesn't
+- A file on standard input that can only be read once is accepted, like a pipe, so rule 9 doesn't
   cover it. That's one that has been partly read already, or is open for writing too (`<> book.csv`).
 - Renaming a new file over the book is harmless, and gives the report of the old one.
 - A report keeps the rows in which nothing is earned.
