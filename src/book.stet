@@ -6,18 +6,13 @@
 import cores
 import ./batch { Batch, Wanted }
 import ./control { Expected, Totals }
+import ./headers { Header }
 import ./rows { Columns, InvalidBook }
 import ./scan { Scanner }
 import ./source { Lines, Source }
-import ./splitter { Splitter }
 
 // A piece this size stays in its core's cache from when it's read until it's done with.
 const default_piece_bytes = 1 << 18
-
-const line_breaks = ascii_set("\r\n")
-
-// The first row, and any blank lines before it.
-data Header { lines: Int, checksum: u64 }
 
 // Piece number n has the lines that start in `cuts[n]..cuts[n + 1]`. The header is in none of them.
 pub type Book {
@@ -37,65 +32,18 @@ pub fn Book.new(
 ) -> Book {
   require piece_bytes > 0
 
-  var buffer = List<u8>()
-  bytes = if source is :memory(held) {
-    held[..header_size(held) else held.size]
-  } else {
-    read_header(source, edit buffer)
-    buffer[..]
+  (header, verdict) = Header.read(source)
+  pieces = (source.size() - header.size).ceil_div(piece_bytes)
+  cuts = List.filled_by(pieces + 1, n => Size(min(header.size + n * piece_bytes, source.size())))
+  match verdict {
+    :valid(columns) => Book { source, columns, expected, header, cuts }
+    :invalid(invalid) => {
+      // Text that isn't UTF-8 is reported before any other problem, wherever it is.
+      (_, checksums) = survey(source, header, cuts)
+      confirm(source, header, cuts, checksums)
+      fail invalid
+    }
   }
-
-  pieces = (source.size() - bytes.size).ceil_div(piece_bytes)
-  cuts = List.filled_by(pieces + 1, n => Size(min(bytes.size + n * piece_bytes, source.size())))
-  header = Header { lines: rows.valid_lines(bytes), checksum: source.checksum(bytes) }
-  text = bytes.utf8() else {
-    confirm(source, header, cuts[..1], [])
-    fail InvalidBook { line: header.lines + 1, problem: :not_utf8 }
-  }
-
-  columns = read_columns(text) catch invalid {
-    // Text that isn't UTF-8 is reported before any other problem, wherever it is.
-    (_, checksums) = survey(source, header, cuts)
-    confirm(source, header, cuts, checksums)
-    fail invalid
-  }
-
-  Book { source, columns, expected, header, cuts }
-}
-
-// In a bad book the header may be the whole file, so it's never copied.
-fn read_header(source: Source, edit bytes: List<u8>) {
-  while bytes.size < source.size() {
-    bytes.grow_to(min(max(2 * bytes.size, 256), source.size()), 0)
-    source.read(0, edit bytes)
-    if header_size(bytes) is some(size) { return bytes.truncate(size) }
-  }
-}
-
-// The size of the first row and any blank lines before it, or none if that row doesn't end.
-fn header_size(bytes: [u8]) -> Size? {
-  start = bytes.skip(if bytes.starts_with("\u{feff}") { 3 } else { 0 }, line_breaks)
-  start + try first_row_size(bytes[start..])
-}
-
-// A row ends with the first line feed that isn't inside quotes. In a bad book that may never come,
-// so the search has to be cheap even for the whole file.
-fn first_row_size(bytes: [u8]) -> Size? {
-  claim never allocates
-
-  var is_quoted = false
-  for at, byte in bytes {
-    if byte == '"' { is_quoted = not is_quoted }
-    if byte == '\n' and not is_quoted { return at + 1 }
-  }
-
-  none
-}
-
-fn read_columns(header: Str) -> Columns {
-  var splitter = Splitter(header.trim_prefix("\u{feff}"))
-  _ = rows.next_row(edit splitter, first_zero: splitter.text.bytes.find_or_end(0))
-  Columns(splitter.row) catch problem { fail InvalidBook { line: splitter.line, problem } }
 }
 
 // Hands out the pieces in order, each to the first core that's free.
@@ -149,7 +97,7 @@ fn read_again<T: Owned + Copy, E: Copy>(
 ) {
   require checksums.size == cuts.size - 1
 
-  if source.read_checksum(cuts[0]) != header.checksum { fail source.changed() }
+  header.confirm(source)
   _ = fold_pieces(source, cuts, empty, (edit state, piece, lines) => {
     if lines.checksum != checksums[piece] { fail source.changed() }
     add(edit state, piece, lines)
