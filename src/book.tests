@@ -12,7 +12,7 @@ const header = "policy,premium_cents,effective,expiry\n"
 // Returns each row's label and policy, in order.
 fn read_labeled(bytes: [u8], wanted: Wanted, piece_bytes: Size) -> List<(Text, Policy)> {
   in_memory = Source.memory(bytes)
-  var book = Book(in_memory, piece_bytes, plain.allowing_empty(bytes))
+  book = Book(in_memory, piece_bytes, plain.allowing_empty(bytes))
   by_core = book.fold(wanted, List<(Size, Text, Policy)>(), (edit found, piece, text, batch) => {
     for row in 0..batch.size {
       found.push((piece, batch.labels[row].of(text).utf8_lossy(), batch.policy(row)))
@@ -339,8 +339,8 @@ fn expect_plain_reading(bytes: [u8], piece_bytes: Size) {
 fn check_refusal(bytes: [u8], piece_bytes: Size, expected: Expected = Expected {}) -> InvalidBook? {
   in_memory = Source.memory(bytes)
   {
-    var book = Book(in_memory, piece_bytes, expected)
-    book.check()
+    book = Book(in_memory, piece_bytes, expected)
+    _ = book.check()
   } catch InvalidBook(e) {
     return e
   }
@@ -365,7 +365,7 @@ fn wrong_totals(
 ) -> List<Text> {
   in_memory = Source.memory(bytes)
   expected = Expected { rows: Nat.parse_decimal("{rows}"), cents: Nat.parse_decimal("{cents}") }
-  var book = Book(in_memory, piece_bytes, expected)
+  book = Book(in_memory, piece_bytes, expected)
   _ = book.fold(wanted, (), (edit _, _, _, _) => {}) catch WrongTotals(e) { return e.messages }
   []
 }
@@ -473,8 +473,8 @@ fn refusal_in_own_size(bytes: [u8], is_piped: Bool) -> Text {
 
 fn refusal_of(input: Source) -> Text {
   {
-    var book = Book(input)
-    book.check()
+    book = Book(input)
+    _ = book.check()
   } catch InvalidBook(e) {
     return "{e.line}: {e.problem.message()}"
   }

@@ -151,7 +151,7 @@ fn move_to_tally(edit policies: List<Policy>, periods: Frozen<Periods>, form: Fo
 
 // Returns the book's portfolios in order of name. If they're combined, there's just one.
 pub fn read_portfolios(
-  take book: Book,
+  book: Book,
   periods: Periods,
   method: Method,
   are_combined: Bool,

@@ -60,12 +60,12 @@ pub fn Report.write_policies<E: Copy>(
   piece_bytes: Size = policies_piece_bytes,
   expected: Expected = Expected {},
 ) {
-  var policies =
+  policies =
     Book(source, max(piece_bytes / @period_cells.size, min(piece_bytes, min_piece_bytes)), expected)
-  policies.check()
+  checked = policies.check()
   write("policy,from,to,{@form.headings}\n")
   with Turn = turns.Counter() {
-    policies.reread(
+    checked.reread(
       :ids,
       Desk {},
       (edit desk, piece, text, batch) => {
