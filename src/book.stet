@@ -3,9 +3,11 @@ import ./batch { Batch, Wanted }
 import ./control { Expected, Totals }
 import ./headers { Header }
 import ./pieces { Pieces, Snapshot }
-import ./rows { Columns, InvalidBook }
+import ./problem { InvalidBook }
+import ./rows { Columns }
 import ./scan { Scanner }
 import ./source { Lines, Source }
+import ./splitter { has_no_zero }
 import ./survey { Survey }
 
 // A piece this size stays in its core's cache from when it's read until it's done with.
@@ -159,14 +161,14 @@ fn Book.read_pieces<T: Owned + Copy>(
 // Passes on the rows of a piece. The scanner takes as many as it can, and the splitter the rest.
 fn Book.each_batch<E>(self, piece: Lines, wanted: Wanted, add: fn([u8], Batch) fails E) {
   // Whichever of them reads a row, a zero byte fails the piece.
-  claim if succeeds { rows.has_no_zero(piece.bytes, piece.size) }
+  claim if succeeds { has_no_zero(piece.bytes, piece.size) }
 
   if not piece.is_padded() { return @columns.each_batch(piece.text(), wanted, add) }
 
   (padded, end) = (piece.bytes, piece.size)
   var scanner = Scanner(), batch = Batch(), at: Size = 1, lines = 0
   while at < end {
-    invariant rows.has_no_zero(padded, min(at, end))
+    invariant has_no_zero(padded, min(at, end))
 
     size = scanner.scan(padded[at..], @columns, wanted, edit batch) else {
       return @columns.each_batch(padded[at - 1..end], wanted, add) catch InvalidBook(e) {

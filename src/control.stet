@@ -2,7 +2,7 @@
 import big { Nat }
 import ./batch { Batch }
 import ./model
-import ./rows { InvalidBook }
+import ./problem { InvalidBook }
 
 // What the user says a book adds up to. A total that's none isn't checked.
 pub data Expected { rows: Nat? = none, cents: Nat? = none }

@@ -1,5 +1,6 @@
 // Finds a book's header, which is its first row and any blank lines before that.
-import ./rows { Columns, InvalidBook }
+import ./problem { InvalidBook }
+import ./rows { Columns }
 import ./source { Source }
 import ./splitter { Splitter }
 
@@ -74,6 +75,6 @@ fn first_row_size(bytes: [u8]) -> Size? {
 
 fn read_columns(text: Str) -> Columns {
   var splitter = Splitter(text.trim_prefix(byte_order_mark))
-  _ = rows.next_row(edit splitter, first_zero: splitter.text.bytes.find_or_end(0))
+  _ = splitter.next()
   Columns(splitter.row) catch problem { fail InvalidBook { line: splitter.line, problem } }
 }

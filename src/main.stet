@@ -11,8 +11,8 @@ import ./form { Form, Unit }
 import ./generate
 import ./ledger
 import ./periods { Periods, Step }
+import ./problem { InvalidBook }
 import ./report { Report }
-import ./rows { InvalidBook }
 import ./source { Source }
 import ./statement { Method }
 

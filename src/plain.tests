@@ -5,7 +5,8 @@ import sim
 import time { Date }
 import ./control { Expected }
 import ./policy { Policy }
-import ./rows { Columns, InvalidBook }
+import ./problem { InvalidBook }
+import ./rows { Columns }
 
 pub data Row { id: Text, portfolio: Text, policy: Policy }
 

@@ -1,48 +1,14 @@
-// What the cells of a book's rows mean, and what can be wrong with them.
-import csv
+// What the cells of a book's header and rows mean.
 import time { Date }
 import ./batch { Batch, Wanted, Span, capacity, padding }
 import ./policy { Cents, Day, Policy }
+import ./problem { InvalidBook, Problem }
 import ./splitter { Splitter, max_columns, unescape }
 
 // The portfolio of every policy in a book that has no portfolio column.
 pub const whole_book = "all"
 
 pub data Entry { id: Str, portfolio: Str, policy: Policy }
-
-pub data InvalidBook { line: Int, problem: Problem }
-
-pub type Problem =
-  | not_utf8
-  | zero_byte
-  | not_csv(csv.ErrorKind)
-  | too_many_columns
-  | missing_column(Text)
-  | repeated_column(Text)
-  | unknown_cancel_heading(Text)
-  | no_rows
-  | bad_premium
-  | bad_date(Text)
-  | empty_term
-  | cancelled_outside_term
-
-pub fn Problem.message(self) -> Text {
-  match self {
-    :not_utf8 => "the text isn't UTF-8"
-    :zero_byte => "the row has a zero byte, so the book may be damaged"
-    :not_csv(kind) => "{kind.message()}"
-    :too_many_columns => "the header has more than {max_columns.with_commas()} columns"
-    :missing_column(name) => "the header has no column named {name}"
-    :repeated_column(name) => "the header has more than one column named {name}"
-    :unknown_cancel_heading(heading) =>
-      "the header has \"{heading}\", but no column named cancelled"
-    :no_rows => "the book has no policy rows"
-    :bad_premium => "premium_cents must be a whole number from 0 to {Int.max_value()}"
-    :bad_date(column) => "{column} must be a real date, written as YYYY-MM-DD"
-    :empty_term => "expiry must be later than effective"
-    :cancelled_outside_term => "cancelled must be a date from effective through expiry"
-  }
-}
 
 // Where each field is in a row.
 pub data Columns {
@@ -216,38 +182,16 @@ pub fn read_end(cancelled: [u8], effective: Day, expiry: Day) -> Day {
   day
 }
 
-// None of the first `size` bytes is zero.
-pub spec fn has_no_zero(text: [u8], size: Int) -> Bool {
-  size <= text.size and (every at in 0..size { text[at] != 0 })
-}
-
-// Moves on to the header or the next row. Returns false if there's none. `first_zero` is where the
-// text's first zero byte is, or else its size.
-pub fn next_row(edit rows: Splitter, first_zero: Size) -> Bool {
-  has_row = rows.next() catch e {
-    // A zero that's beside a quote or a CR is what made the line bad CSV.
-    if first_zero < rows.at + rows.rest().find_or_end('\n') {
-      fail InvalidBook { line: rows.line, problem: :zero_byte }
-    }
-
-    fail InvalidBook { line: e.line, problem: :not_csv(e.kind) }
-  }
-
-  if first_zero < rows.at { fail InvalidBook { line: rows.line, problem: :zero_byte } }
-  has_row
-}
-
 // Passes on the rows of `lines`. It fails at the first bad row, counting lines from their start.
 pub fn Columns.each_batch<E>(self, lines: [u8], wanted: Wanted, add: fn([u8], Batch) fails E) {
-  claim if succeeds { has_no_zero(lines, lines.size) }
+  claim if succeeds { splitter.has_no_zero(lines, lines.size) }
 
   text = lines.utf8() else fail InvalidBook { line: 1 + valid_lines(lines), problem: :not_utf8 }
-  first_zero = lines.find_or_end(0)
   var rows = Splitter(text), batch = Batch(), labels = List<u8>()
   loop {
     invariant rows.text == text
 
-    has_row = next_row(edit rows, first_zero)
+    has_row = rows.next()
     if has_row {
       entry = @entry(rows.row) catch problem { fail InvalidBook { line: rows.line, problem } }
       start = labels.size

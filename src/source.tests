@@ -8,8 +8,8 @@ import ./control { Expected, WrongTotals }
 import ./ledger
 import ./periods { Periods }
 import ./plain
+import ./problem { InvalidBook }
 import ./report { Report }
-import ./rows { InvalidBook }
 
 with Fs, Disk, FileInfo, FileControl = FakeDisk.new()
 

@@ -1,7 +1,9 @@
-// Splits CSV into rows and cells, by the same rules as lib/csv. That copies every cell of a row,
-// and in a bad book one row or one cell can be the whole file, so this only borrows them.
+// Splits CSV into rows and cells by the same rules as lib/csv, except that it refuses a zero byte.
+// lib/csv copies every cell, and in a bad book one cell can be the whole file, so this borrows
+// them.
 import csv
 import masks
+import ./problem { InvalidBook }
 
 // Without a limit, a book that has lost its line feeds would be a row of millions of cells.
 pub const max_columns = 16_384
@@ -13,11 +15,18 @@ pub type Splitter {
   pub readonly text: Str,
   pub readonly at: Size = 0,  // how far the text has been read
   rest_line: Size = 1,        // the line that `at` is on
+  first_zero: Size,           // where the first zero byte is, or else the text's size
+}
+  claim has_no_zero(@text, @first_zero)
+
+// None of the first `size` bytes is zero.
+pub spec fn has_no_zero(text: [u8], size: Int) -> Bool {
+  size <= text.size and (every at in 0..size { text[at] != 0 })
 }
 
-pub fn Splitter.new(text: Str) -> Splitter { Splitter { text } }
-
-pub fn Splitter.rest(self) -> [u8] { @text.bytes[@at..] }
+pub fn Splitter.new(text: Str) -> Splitter {
+  Splitter { text, first_zero: text.bytes.find_or_end(0) }
+}
 
 // Passes on a cell's text. In the row itself, any quotes inside it are still doubled.
 pub inline fn unescape<R: Owned>(cell: Str, use: fn(Str) -> R) -> R {
@@ -27,8 +36,14 @@ pub inline fn unescape<R: Owned>(cell: Str, use: fn(Str) -> R) -> R {
 // Moves on to the next row, past any blank lines. Returns false if there's none.
 pub fn Splitter.next(edit self) -> Bool {
   claim @text == old @text
-  claim if succeeds and not result { @at == @text.size }
+  claim if succeeds and not result { @at == @text.size and has_no_zero(@text, @at) }
 
+  has_row = @split_row()
+  if @first_zero < @at { fail InvalidBook { line: @line, problem: :zero_byte } }
+  has_row
+}
+
+inline fn Splitter.split_row(edit self) -> Bool {
   @row.clear()
   while @skip_line_ending() {}
   if @at == @text.size { return false }
@@ -97,6 +112,11 @@ inline fn find_mark(text: [u8], start: Size, is_mark: pure fn(u8) -> Bool) -> Si
   at
 }
 
-fn Splitter.fault(self, kind: csv.ErrorKind) -> csv.ParseError {
-  csv.ParseError { line: @rest_line, kind }
+fn Splitter.fault(self, kind: csv.ErrorKind) -> InvalidBook {
+  // A zero that's beside a quote or a CR is what made the line bad CSV.
+  if @first_zero < @at + @text.bytes[@at..].find_or_end('\n') {
+    InvalidBook { line: @line, problem: :zero_byte }
+  } else {
+    InvalidBook { line: @rest_line, problem: :not_csv(kind) }
+  }
 }

@@ -5,7 +5,7 @@ fn expect_same_as_library(text: Str) {
   loop {
     has_row = reader.next() catch e {
       _ = splitter.next() catch found {
-        expect found == e
+        expect found == InvalidBook { line: e.line, problem: :not_csv(e.kind) }
         return
       }
 

@@ -1,6 +1,7 @@
 // Counts the quotes and lines of a whole book, to find where it can be cut between rows.
 import ./pieces { Pieces, Snapshot }
-import ./rows { InvalidBook }
+import ./problem { InvalidBook }
+import ./rows
 
 pub data Survey {
   whole_rows: Pieces,       // the pieces, joined wherever a cut was inside a quoted cell
