@@ -19,12 +19,7 @@ fn read_labeled(bytes: [u8], wanted: Wanted, piece_bytes: Size) -> List<(Text, P
     }
   })
 
-  blank = if wanted is :portfolios and book.columns.portfolio is none {
-    rows.whole_book
-  } else {
-    ""
-  }
-
+  blank = if wanted is :portfolios and book.columns.portfolio is none { "all" } else { "" }
   by_core.flatten().sorted_by(each => each.0).map(each => (each.1 + blank, each.2))
 }
 
@@ -195,6 +190,11 @@ test "any heading with cancel in it needs a cancellation column, or else the fir
   expect parse("{start},{any_heading("canceled")}{row}")[0].policy.days_cancelled == 2
   expect refusal("{start},terminated{row}")
     == "1: the header has \"{first}\", but no column named cancelled"
+}
+
+test "a heading is named as it's written, with any quotes inside it doubled" {
+  expect refusal(header.trim() + `,"cancel ""on"""`)
+    == `1: the header has "cancel ""on""", but no column named cancelled`
 }
 
 test "cancellations under any other name go unnoticed" {

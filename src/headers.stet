@@ -76,5 +76,7 @@ fn first_row_size(bytes: [u8]) -> Size? {
 fn read_columns(text: Str) -> Columns {
   var splitter = Splitter(text.trim_prefix(byte_order_mark))
   _ = splitter.next()
-  Columns(splitter.row) catch problem { fail InvalidBook { line: splitter.line, problem } }
+
+  // No column's name has a quote, so a heading is taken, and quoted in a message, as it's written.
+  Columns(splitter.raw_cells) catch problem { fail InvalidBook { line: splitter.line, problem } }
 }

@@ -6,9 +6,11 @@ import ./names { Names }
 import ./periods { Periods }
 import ./policy { Policy }
 import ./portfolio { Entry, Portfolio, are_in_order, join_parts, times_in }
-import ./rows { whole_book }
 import ./statement { Method }
 import ./tally { Postings, Tally }
+
+// The name of the one portfolio, if they're combined or the book has no column for them.
+const whole_book = "all"
 
 spec fn entries_of(text: [u8], batch: Batch) -> [Entry] {
   claim result.size == batch.size

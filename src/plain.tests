@@ -31,9 +31,12 @@ pub fn read(bytes: [u8]) -> List<Row> {
   var found = List<Row>()
   while next_row(edit reader, text) {
     cells = reader.row.map(cell => cell[..])
-    entry = columns.entry(cells) catch problem { fail InvalidBook { line: reader.line, problem } }
+    policy = columns.read_policy(cells) catch problem {
+      fail InvalidBook { line: reader.line, problem }
+    }
 
-    found.push(Row { id: entry.id, portfolio: entry.portfolio, policy: entry.policy })
+    portfolio = if columns.portfolio is some(at) { cells[at] } else { "all" }
+    found.push(Row { id: cells[columns.id], portfolio, policy })
   }
 
   found

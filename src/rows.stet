@@ -3,12 +3,7 @@ import time { Date }
 import ./batch { Batch, Wanted, Span, capacity, padding }
 import ./policy { Cents, Day, Policy }
 import ./problem { InvalidBook, Problem }
-import ./splitter { Splitter, max_columns, unescape }
-
-// The portfolio of every policy in a book that has no portfolio column.
-pub const whole_book = "all"
-
-pub data Entry { id: Str, portfolio: Str, policy: Policy }
+import ./splitter { Splitter, max_columns }
 
 // Where each field is in a row.
 pub data Columns {
@@ -154,8 +149,9 @@ spec fn Columns.policy_in(self, row: [Str]) -> Policy? {
   policy_of(row[@premium], row[@effective], row[@expiry], cancelled)
 }
 
-pub fn Columns.entry(self, row: [Str]) -> Entry {
-  claim if succeeds { @policy_in(row) == result.policy }
+// A number or a date has no quote, so it doesn't matter whether those in the cells are doubled.
+pub fn Columns.read_policy(self, row: [Str]) -> Policy {
+  claim if succeeds { @policy_in(row) == result }
   claim if fails { @policy_in(row) is none }
 
   if row.size != @count { fail Problem.not_csv(:wrong_cell_count) }
@@ -165,10 +161,7 @@ pub fn Columns.entry(self, row: [Str]) -> Entry {
   if expiry <= effective { fail Problem.empty_term }
 
   end = if @cancelled is some(at) { read_end(row[at], effective, expiry) } else { expiry }
-  days_cancelled = expiry - end
-
-  portfolio = if @portfolio is some(at) { row[at][..] } else { whole_book }
-  Entry { id: row[@id], portfolio, policy: Policy { premium, effective, expiry, days_cancelled } }
+  Policy { premium, effective, expiry, days_cancelled: expiry - end }
 }
 
 // The first day that a policy doesn't earn, given its `cancelled` cell.
@@ -193,14 +186,18 @@ pub fn Columns.each_batch<E>(self, lines: [u8], wanted: Wanted, add: fn([u8], Ba
 
     has_row = rows.next()
     if has_row {
-      entry = @entry(rows.row) catch problem { fail InvalidBook { line: rows.line, problem } }
-      start = labels.size
-      if wanted is :ids { unescape(entry.id, id => add_cell(edit labels, id)) }
-      if wanted is :portfolios and @portfolio is not none {
-        unescape(entry.portfolio, name => labels.extend(name))
+      policy = @read_policy(rows.raw_cells) catch problem {
+        fail InvalidBook { line: rows.line, problem }
       }
 
-      batch.push(Span { start, size: labels.size - start }, entry.policy)
+      start = labels.size
+      if @of_label(wanted) is some(column) {
+        rows.with_text(column, label => {
+          if wanted is :ids { add_cell(edit labels, label) } else { labels.extend(label) }
+        })
+      }
+
+      batch.push(Span { start, size: labels.size - start }, policy)
       if batch.size < capacity { continue }
     }
 

@@ -9,8 +9,9 @@ import ./problem { InvalidBook }
 pub const max_columns = 16_384
 
 pub type Splitter {
-  // The row's cells, without their outer quotes. Of more than `max_columns`, one extra is kept.
-  pub readonly row: List<Str> = [],
+  // The row's cells as they're written between any outer quotes, so a quote in one is doubled.
+  // Of more than `max_columns`, one extra is kept.
+  pub readonly raw_cells: List<Str> = [],
   pub readonly line: Size = 1,  // where that row starts
   pub readonly text: Str,
   pub readonly at: Size = 0,  // how far the text has been read
@@ -28,8 +29,9 @@ pub fn Splitter.new(text: Str) -> Splitter {
   Splitter { text, first_zero: text.bytes.find_or_end(0) }
 }
 
-// Passes on a cell's text. In the row itself, any quotes inside it are still doubled.
-pub inline fn unescape<R: Owned>(cell: Str, use: fn(Str) -> R) -> R {
+// Passes on the text that one of the row's cells stands for. It's only copied if it has a quote.
+pub inline fn Splitter.with_text<R: Owned>(self, column: Size, use: fn(Str) -> R) -> R {
+  cell = @raw_cells[column]
   if cell.has('"') { use(cell.replace("\"\"", "\"")) } else { use(cell) }
 }
 
@@ -44,14 +46,14 @@ pub fn Splitter.next(edit self) -> Bool {
 }
 
 inline fn Splitter.split_row(edit self) -> Bool {
-  @row.clear()
+  @raw_cells.clear()
   while @skip_line_ending() {}
   if @at == @text.size { return false }
 
   @line = @rest_line
   loop {
     cell = if @text.get(@at) == '"' { @take_quoted_cell() } else { @take_plain_cell() }
-    if @row.size <= max_columns { @row.push(cell) }
+    if @raw_cells.size <= max_columns { @raw_cells.push(cell) }
     mark = @text.get(@at) else return true
     match mark {
       ',' => @at += 1

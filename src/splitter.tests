@@ -14,7 +14,8 @@ fn expect_same_as_library(text: Str) {
 
     expect splitter.next() == has_row and splitter.line == reader.line
     if not has_row { return }
-    expect splitter.row.map(cell => unescape(cell, each => copy each)) == reader.row
+    cells = List.filled_by(splitter.raw_cells.size, at => splitter.with_text(at, cell => copy cell))
+    expect cells == reader.row
   }
 }
 
@@ -41,6 +42,6 @@ test "so are longer ones" (size: u8) {
 test "a row with too many cells keeps one extra, and is still read to its end" {
   text = ",".repeat(2 * max_columns) + "\"\n\"\nnext"
   var splitter = Splitter(text)
-  expect splitter.next() and splitter.row.size == max_columns + 1
-  expect splitter.next() and splitter.row[0] == "next" and splitter.line == 3
+  expect splitter.next() and splitter.raw_cells.size == max_columns + 1
+  expect splitter.next() and splitter.raw_cells[0] == "next" and splitter.line == 3
 }
