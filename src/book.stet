@@ -163,7 +163,7 @@ fn Book.each_batch<E>(self, piece: Lines, wanted: Wanted, add: fn([u8], Batch) f
   // Whichever of them reads a row, a zero byte fails the piece.
   claim if succeeds { has_no_zero(piece.bytes, piece.size) }
 
-  if not piece.is_padded() { return @columns.each_batch(piece.text(), wanted, add) }
+  if not piece.is_padded { return @columns.each_batch(piece.text(), wanted, add) }
 
   (padded, end) = (piece.bytes, piece.size)
   var scanner = Scanner(), batch = Batch(), at: Size = 1, lines = 0

@@ -91,17 +91,16 @@ pub fn Source.read_checksum(self, size: Size) -> u64 {
   so_far
 }
 
-// Some whole lines with the line feed before them, or else nothing. They're the first `size` bytes.
-// The checksum covers them, and all that was searched for their start.
-pub data Lines { bytes: [u8], size: Size, checksum: u64 }
-  where size <= bytes.size and (size == 0 or bytes[0] == '\n')
+// Some whole lines with the line feed before them, or else nothing. They're the first `size` bytes,
+// and any others are a batch's padding. The checksum covers them, and all that was searched for
+// their start.
+pub data Lines { bytes: [u8], size: Size, is_padded: Bool, checksum: u64 }
+  where bytes.size == size + (if is_padded { padding } else { 0 })
+    and (size == 0 or bytes[0] == '\n')
 
 pub fn Lines.text(self) -> [u8] { @bytes[..@size] }
 
-pub fn Lines.is_padded(self) -> Bool { @bytes.size == @size + padding }
-
-// Passes on the lines that start in `from..to`. They're read into `buffer`, with a batch's padding,
-// unless that would be a second copy of much of a book that's in memory.
+// Passes on the lines that start in `from..to`.
 pub fn Source.with_lines<R: Owned, E>(
   self,
   from: Size,
@@ -111,13 +110,31 @@ pub fn Source.with_lines<R: Owned, E>(
 ) -> R {
   require 0 < from < to
 
-  if self is :memory(bytes) and bytes[from - 1..to - 1].find('\n') is some(skipped) {
-    end = min(to + bytes[to - 1..].find_or_end('\n'), bytes.size)
-    text = bytes[from - 1 + skipped..end]
-    if text.size > max_copied_bytes {
-      return use(Lines { bytes: text, size: text.size, checksum: @checksum(text) })
-    }
+  lines = @borrow_long_lines(from, to) else {
+    (start, end) = @read_lines(from, to, edit buffer)
+    checksum = @checksum(buffer[..end])
+    Lines { bytes: buffer[start..end + padding], size: end - start, is_padded: true, checksum }
   }
+
+  use(lines)
+}
+
+// Returns the lines where they are, if padding them would take a second copy of much of a book
+// that's in memory.
+fn Source.borrow_long_lines(self, from: Size, to: Size) -> Lines? {
+  require 0 < from < to
+
+  :memory(bytes) = self else return none
+  start = from - 1 + try bytes[from - 1..to - 1].find('\n')
+  end = min(to + bytes[to - 1..].find_or_end('\n'), bytes.size)
+  if end - start <= max_copied_bytes { return none }
+  text = bytes[start..end]
+  Lines { bytes: text, size: text.size, is_padded: false, checksum: @checksum(text) }
+}
+
+// Reads the lines into `buffer`, with padding after them, and returns where they start and end.
+fn Source.read_lines(self, from: Size, to: Size, edit buffer: List<u8>) -> (Size, Size) {
+  require 0 < from < to
 
   origin = from - 1
   last = to - from
@@ -136,7 +153,6 @@ pub fn Source.with_lines<R: Owned, E>(
   }
 
   end = if start == last { start } else { min(end + 1, filled) }
-  checksum = @checksum(buffer[..end])
   buffer[end..end + padding].fill(0)
-  use(Lines { bytes: buffer[start..end + padding], size: end - start, checksum })
+  (start, end)
 }
