@@ -136,20 +136,20 @@ fn Book.read_pieces<T: Owned + Copy>(
 ) -> Pass<T> {
   from pieces
 
-  // Adding up the premiums takes time, so without control totals the rows are only counted.
-  has_totals = @expected.is_given()
-  needed = if has_totals and wanted is :nothing { Wanted.policies } else { wanted }
-  start = Share { result: empty, totals: Totals() }
+  start = Share { result: empty, totals: Totals(@expected) }
+
+  // The premiums can only be added up if they're read.
+  needed = if wanted is :nothing and start.totals.cents is not none { :policies } else { wanted }
   (shares, snapshot) = pieces.read(start, (edit share, piece, lines) => {
     @each_batch(lines, needed, (text, batch) => {
       add(edit share.result, piece, text, batch)
-      if has_totals { share.totals.add_batch(batch) } else { share.totals.count_batch(batch) }
+      share.totals.add_batch(batch)
     }) catch invalid {
       fail InvalidPiece { piece, invalid }
     }
   })
 
-  var pass = Pass<T> { results: [], totals: Totals(), snapshot }
+  var pass = Pass<T> { results: [], totals: Totals(@expected), snapshot }
   for share in take shares {
     pass.totals.add(share.totals)
     pass.results.push(share.result)
