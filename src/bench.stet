@@ -77,7 +77,8 @@ fn close(
 ) {
   portfolios = ledger.read_portfolios(Book(source), year, method, are_combined: false)
   Report(year, method).write_portfolios(portfolios, write)
-  Report(month, method).write_policies(source, write)
+  book = Book(source, report.policies_piece_bytes(month))
+  Report(month, method).write_policies(book.check(), write)
 }
 
 type Checksum { so_far: u64 = 0 }

@@ -23,27 +23,35 @@ type Command =
   | generate(policies: Size, GenerateOptions)           // print a made-up book
   | bench(BenchOptions)                                 // time both methods on made-up books
 
+// The two reports share only their first and last options, since `--help` lists them in this order
+// and `--by` has a default for each. Their `where` isn't on Dates, so that it's checked last.
 data PolicyOptions {
-  from: Date,                       // the first as-of date, as YYYY-MM-DD
-  to: Date,                         // the last as-of date
+  dates: Dates,
   step: Step = :range,              // the period of a row
   method: Method = :running_total,  // both give the same figures
   roll_forward: Bool,               // show how the unearned reserve moved
-  expect_rows: Nat?,                // refuse the book unless it has N policy rows
-  expect_cents: Nat?,               // refuse the book unless its premiums add up to N
-} where from <= to, "--from is after --to"
+  totals: ControlTotals,
+} where dates.from <= dates.to, "--from is after --to"
 
 data PortfolioOptions {
-  from: Date,                       // the first as-of date, as YYYY-MM-DD
-  to: Date,                         // the last as-of date
+  dates: Dates,
   step: Step = :month,              // the period of a row
   method: Method = :running_total,  // both give the same figures
   combined: Bool,                   // treat the whole book as one portfolio
   roll_forward: Bool,               // show how the unearned reserve moved
   whole_dollars: Bool,              // round the figures to dollars, so that each row still adds up
-  expect_rows: Nat?,                // refuse the book unless it has N policy rows
-  expect_cents: Nat?,               // refuse the book unless its premiums add up to N
-} where from <= to, "--from is after --to"
+  totals: ControlTotals,
+} where dates.from <= dates.to, "--from is after --to"
+
+data Dates {
+  from: Date,  // the first as-of date, as YYYY-MM-DD
+  to: Date,    // the last as-of date
+}
+
+data ControlTotals {
+  expect_rows: Nat?,   // refuse the book unless it has N policy rows
+  expect_cents: Nat?,  // refuse the book unless its premiums add up to N
+}
 
 data GenerateOptions {
   seed: Int = 1,  // the same seed gives the same book
@@ -57,26 +65,16 @@ data BenchOptions {
 type BookSize = Size where it >= 1
 
 Command is cli.Cli
-BenchOptions is cli.Cli
+Dates is cli.Cli
+PolicyOptions is cli.Cli { step as "--by", method as "--method" }
+PortfolioOptions is cli.Cli { step as "--by", method as "--method" }
+
+ControlTotals is cli.Cli {
+  expect_rows as "--expect-rows N", expect_cents as "--expect-cents N"
+}
+
 GenerateOptions is cli.Cli
-
-PortfolioOptions is cli.Cli {
-  from as "--from DATE",
-  to as "--to DATE",
-  step as "--by",
-  method as "--method",
-  expect_rows as "--expect-rows N",
-  expect_cents as "--expect-cents N"
-}
-
-PolicyOptions is cli.Cli {
-  from as "--from DATE",
-  to as "--to DATE",
-  step as "--by",
-  method as "--method",
-  expect_rows as "--expect-rows N",
-  expect_cents as "--expect-cents N"
-}
+BenchOptions is cli.Cli
 
 // Fails if the output is lost, so that a report that was cut short never passes for a whole one.
 fn print(bytes: [u8]) {
@@ -89,8 +87,12 @@ fn form_of(is_roll_forward: Bool) -> Form {
   if is_roll_forward { :roll_forward } else { :earnings }
 }
 
-spec fn has_passed(rows: Nat?, cents: Nat?) -> Bool {
-  Expected.check(Expected { rows, cents }) returned _
+fn ControlTotals.expected(self) -> Expected {
+  Expected { rows: @expect_rows, cents: @expect_cents }
+}
+
+spec fn has_passed(totals: ControlTotals) -> Bool {
+  Expected.check(Expected { rows: totals.expect_rows, cents: totals.expect_cents }) returned _
 }
 
 fn run(command: Command) {
@@ -106,8 +108,8 @@ fn run(command: Command) {
   // Nor until the book's totals have passed the check against those on the command line.
   claim before print(_) {
     match command {
-      :policies(_, options) => has_passed(options.expect_rows, options.expect_cents)
-      :portfolios(_, options) => has_passed(options.expect_rows, options.expect_cents)
+      :policies(_, options) => has_passed(options.totals)
+      :portfolios(_, options) => has_passed(options.totals)
       else => true
     }
   }
@@ -120,26 +122,18 @@ fn run(command: Command) {
 
   match command {
     :policies(file, options) => {
-      expected = Expected { rows: options.expect_rows, cents: options.expect_cents }
+      periods = Periods(options.dates.from, options.dates.to, options.step)
       input = source.open(file.path())
-      Report(
-        Periods(options.from, options.to, options.step),
-        options.method,
-        form_of(options.roll_forward),
-      ).write_policies(input, print, expected: expected)
+      book = Book(input, report.policies_piece_bytes(periods), options.totals.expected())
+      Report(periods, options.method, form_of(options.roll_forward))
+        .write_policies(book.check(), print)
     }
     :portfolios(file, options) => {
-      periods = Periods(options.from, options.to, options.step)
-      form = form_of(options.roll_forward)
-      expected = Expected { rows: options.expect_rows, cents: options.expect_cents }
+      periods = Periods(options.dates.from, options.dates.to, options.step)
       input = source.open(file.path())
-      portfolios = ledger.read_portfolios(
-        Book(input, expected: expected),
-        periods,
-        options.method,
-        options.combined,
-        form,
-      )
+      book = Book(input, expected: options.totals.expected())
+      form = form_of(options.roll_forward)
+      portfolios = ledger.read_portfolios(book, periods, options.method, options.combined, form)
       unit: Unit = if options.whole_dollars { :dollars } else { :cents }
       Report(periods, options.method, form).write_portfolios(portfolios, print, unit)
     }

@@ -795,6 +795,55 @@ test "a wrong command line or a missing book exits with 2" with scenarios {
   })
 }
 
+test "a wrong value is reported before dates that are out of order" with scenarios {
+  command = "{each("policies", "portfolios")} book.csv --from 2026-01-02 --to 2026-01-01"
+  with_tool(() => {
+    expect run_command("{command} --by week")
+      == refused(2, "--by has to be one of day, month, range (see --help)")
+    expect run_command(command) == refused(2, "--from is after --to (see --help)")
+  })
+}
+
+test "each report's help lists its own options, in order" with scenarios {
+  dates = [
+    "  --from DATE       the first as-of date, as YYYY-MM-DD (required)",
+    "  --to DATE         the last as-of date (required)",
+  ].join("\n")
+  by = "  --by NAME         the period of a row (one of day, month, range)"
+  method = "  --method NAME     both give the same figures (one of running-total, day-by-day)"
+    + " (running-total by default)"
+  roll_forward = "  --roll-forward    show how the unearned reserve moved"
+  rest = [
+    "  --expect-rows N   refuse the book unless it has N policy rows",
+    "  --expect-cents N  refuse the book unless its premiums add up to N",
+    "  -h, --help",
+  ].join("\n")
+
+  with_tool(() => {
+    expect run_command("policies --help") == printed([
+      "usage: earn policies [options] BOOK",
+      "report on each policy",
+      dates,
+      "{by} (range by default)",
+      method,
+      roll_forward,
+      rest,
+    ])
+
+    expect run_command("portfolios --help") == printed([
+      "usage: earn portfolios [options] BOOK",
+      "roll each portfolio up by month",
+      dates,
+      "{by} (month by default)",
+      method,
+      "  --combined        treat the whole book as one portfolio",
+      roll_forward,
+      "  --whole-dollars   round the figures to dollars, so that each row still adds up",
+      rest,
+    ])
+  })
+}
+
 test "lost output exits with 3" with scenarios {
   with_tool(() => {
     process = start_command("policies book.csv --from 2026-01-01 --to 2026-01-31")

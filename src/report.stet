@@ -2,8 +2,7 @@
 import parallel
 import time { Date }
 import ./batch { Batch }
-import ./book { Book }
-import ./control { Expected }
+import ./book { CheckedBook }
 import ./dollars
 import ./form { Form, Unit }
 import ./model
@@ -15,7 +14,6 @@ import ./reserve
 import ./rounding
 import ./rows
 import ./sheet { Sheet }
-import ./source { Source }
 import ./statement { Method }
 import ./tally { Tally }
 import ./turns { Turn }
@@ -46,26 +44,17 @@ pub fn Report.new(take periods: Periods, method: Method, form: Form = :earnings)
 // A core holds its piece's rows until it's that piece's turn, unless they pass this size.
 const max_page_bytes = 1 << 22
 
-// A piece's rows are one write, and the system takes large writes faster. Pieces are smaller when
-// each policy has more rows, down to the minimum.
-const policies_piece_bytes = 1 << 19
-const min_piece_bytes = 1 << 10
+// The size of piece to cut a book into for `write_policies`. A piece's rows are one write, and the
+// system takes large writes faster. Pieces are smaller when each policy has more rows.
+pub fn policies_piece_bytes(periods: Periods) -> Size {
+  max((1 << 19) / (periods.dates.size - 1), 1 << 10)
+}
 
-// Writes a row for each policy and period, in the book's order. The book is read twice, so that
-// nothing is written if it has a bad row or the wrong totals.
-pub fn Report.write_policies<E: Copy>(
-  self,
-  source: Source,
-  write: concurrent fn([u8]) fails E,
-  piece_bytes: Size = policies_piece_bytes,
-  expected: Expected = Expected {},
-) {
-  policies =
-    Book(source, max(piece_bytes / @period_cells.size, min(piece_bytes, min_piece_bytes)), expected)
-  checked = policies.check()
+// Writes a row for each policy and period, in the book's order.
+pub fn Report.write_policies<E: Copy>(self, book: CheckedBook, write: concurrent fn([u8]) fails E) {
   write("policy,from,to,{@form.headings}\n")
   with Turn = turns.Counter() {
-    checked.reread(
+    book.reread(
       :ids,
       Desk {},
       (edit desk, piece, text, batch) => {

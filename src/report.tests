@@ -5,11 +5,13 @@ import system { FakeDisk }
 import tasks
 import time { Date }
 import ./batch { Span }
+import ./book { Book }
 import ./generate
 import ./periods { Step }
 import ./plain
 import ./policy { Policy }
 import ./ledger
+import ./source { Source }
 
 const new_year = Date { year: 1970, month: 1, day: 1 }
 
@@ -42,8 +44,9 @@ locked port Printer = Paper { print, contents }
 
 fn policies_report(report: Report, bytes: [u8], piece_bytes: Size) -> List<u8> {
   with Printer = Paper {} {
-    expected = plain.allowing_empty(bytes)
-    report.write_policies(:memory(bytes), more => Printer.print(more), piece_bytes, expected)
+    input = Source.memory(bytes)
+    begun = Book(input, piece_bytes, plain.allowing_empty(bytes))
+    report.write_policies(begun.check(), more => Printer.print(more))
     Printer.contents()
   }
 }
@@ -110,7 +113,7 @@ test "a file that changes while policies are printed fails the report, and no ne
   change = each(changes)
   input = open_changing_book()
   with Printer = Paper {} {
-    expect Report(spring, :running_total).write_policies(input, more => {
+    expect Report(spring, :running_total).write_policies(Book(input).check(), more => {
       if more.starts_with("policy,") { make_change(change) }
       Printer.print(more)
     }) fails io.Error { reason: :changed, .. }
@@ -135,7 +138,7 @@ test "a row that goes bad after the check fails the report, even if the file loo
   io.save("book.csv", changing_book)
   input = source.open("book.csv")
   opened = io.stat("book.csv") else panic("it was just saved")
-  expect Report(spring, :running_total).write_policies(input, more => {
+  expect Report(spring, :running_total).write_policies(Book(input).check(), more => {
     if not more.starts_with("policy,") { return }
     make_change(changes[1])
     file_details.set_times("book.csv", opened.modified, opened.modified)
@@ -162,10 +165,10 @@ test "policies fails if the rows change once it has begun to print, though the f
   io.save("book.csv", first)
   input = source.open("book.csv")
   with Printer = Paper {} {
-    expect Report(spring, :running_total).write_policies(input, more => {
+    expect Report(spring, :running_total).write_policies(Book(input, 1024).check(), more => {
       if more.starts_with("p,") { overwrite_unseen(even_book("policy,portfolio", 20_000)) }
       Printer.print(more)
-    }, piece_bytes: 3000) fails io.Error { reason: :changed, .. }
+    }) fails io.Error { reason: :changed, .. }
 
     expect plain_policies_report(spring, first).starts_with(Printer.contents())
   }
@@ -188,7 +191,7 @@ test "a file that's replaced by a new one of the same name gives the report of t
   input = open_changing_book()
   io.save("book.csv", generate.book_bytes(1800, seed: 2))
   with Printer = Paper {} {
-    Report(spring, :running_total).write_policies(input, more => Printer.print(more))
+    Report(spring, :running_total).write_policies(Book(input).check(), more => Printer.print(more))
     expect Printer.contents() == plain_policies_report(spring, changing_book)
   }
 }

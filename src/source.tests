@@ -70,15 +70,10 @@ const march =
 
 fn write_report(request: Request, input: Source) {
   report = Report(march, :running_total)
+  begun = Book(input, request.piece_bytes, request.expected)
   match request.command {
-    :policies => report.write_policies(
-      input,
-      more => Printer.print(more),
-      request.piece_bytes,
-      request.expected,
-    )
+    :policies => report.write_policies(begun.check(), more => Printer.print(more))
     :portfolios => {
-      begun = Book(input, request.piece_bytes, request.expected)
       portfolios = ledger.read_portfolios(begun, march, :running_total, false)
       report.write_portfolios(portfolios, more => Printer.print(more))
     }
