@@ -1,4 +1,7 @@
 // The figures of a batch's policies, worked out side by side and ready to print.
+//
+// Each form has a loop of its own, which repeats `running.earned_as_of` in 32 bits and without
+// branches, so that it runs on vectors.
 import cpu/simd512
 import ./batch { Batch }
 import ./digits { Digits, Short }
@@ -72,110 +75,62 @@ pub fn Sheet.fill(edit self, batch: Batch, periods: Periods, form: Form) -> Bool
   size = form.width() * count * batch.size
   @amounts.grow_to(size, 0)
   match form {
-    :earnings => work_out(batch, periods, edit @amounts[..size])
-    :roll_forward => roll_forward(batch, periods, edit @amounts[..size])
+    :earnings => fill_earnings(batch, periods, edit @amounts[..size])
+    :roll_forward => fill_roll_forward(batch, periods, edit @amounts[..size])
   }
 
   @digits.set(@amounts[..size])
   true
 }
 
-simd fn work_out(batch: Batch, periods: Periods, edit amounts: [Short]) {
+// ## Earnings
+simd fn fill_earnings(batch: Batch, periods: Periods, edit amounts: [Short]) {
   proved require amounts.size == 4 * (periods.dates.size - 1) * batch.size
   claim never panics
-  claim every at in 0..periods.dates.size - 1 { has_period(amounts, batch, periods, at) }
+  claim every at in 0..periods.dates.size - 1 {
+    has_earnings(amounts, 4 * at * batch.size, batch, periods.dates[at], periods.dates[at + 1])
+  }
 
   simd512.enable()
 
   rows = batch.size
   for at in 0..periods.dates.size - 1 {
     edit columns = amounts[4 * at * rows..4 * (at + 1) * rows]
-    work_out_period(
-      batch,
-      periods.dates[at],
-      periods.dates[at + 1],
-      edit columns[..rows],
-      edit columns[rows..2 * rows],
-      edit columns[2 * rows..3 * rows],
-      edit columns[3 * rows..],
-    )
+    fill_earnings_period(batch, periods.dates[at], periods.dates[at + 1], edit columns)
   }
 }
 
-spec fn has_period(amounts: [Short], batch: Batch, periods: Periods, at: Int) -> Bool {
+// The four columns from `first` on have the earnings of each policy that belongs on a sheet.
+spec fn has_earnings(
+  amounts: [Short],
+  first: Int,
+  batch: Batch,
+  opening: Int,
+  closing: Int,
+) -> Bool {
   rows = batch.size
-  first = 4 * at * rows
-  0 <= at < periods.dates.size - 1
-    and 0 <= first
+  0 <= first
     and first + 4 * rows <= amounts.size
     and (every row in 0..rows {
-      are_figures(
-        batch,
-        row,
-        periods.dates[at],
-        periods.dates[at + 1],
-        amounts[first + row],
-        amounts[first + rows + row],
-        amounts[first + 2 * rows + row],
-        amounts[first + 3 * rows + row],
-      )
+      if batch.premiums[row] <= max_premium {
+        model.figures([batch.policy(row)], opening, closing) == model.Figures {
+          written: amounts[first + row],
+          earned: amounts[first + rows + row],
+          earned_to_date: amounts[first + 2 * rows + row],
+          unearned: amounts[first + 3 * rows + row],
+        }
+      }
     })
 }
 
-// If the row's policy belongs on a sheet, these figures are sums of its daily amounts.
-spec fn are_figures(
-  batch: Batch,
-  row: Int,
-  opening: Int,
-  closing: Int,
-  written: Int,
-  earned: Int,
-  earned_to_date: Int,
-  unearned: Int,
-) -> Bool {
-  if 0 <= row < batch.size and batch.premiums[row] <= max_premium {
-    policy = batch.policy(row)
-    written == policy.premium - model.returned(policy, closing)
-      and earned_to_date == model.earned(policy, closing)
-      and earned == earned_to_date - model.earned(policy, opening)
-      and earned_to_date + unearned == written
-  } else {
-    true
-  }
-}
-
-inline fn work_out_period(
-  batch: Batch,
-  opening: Day,
-  closing: Day,
-  edit written: [Short],
-  edit earned: [Short],
-  edit earned_to_date: [Short],
-  edit unearned: [Short],
-) {
-  require written.size == batch.size, earned.size == batch.size
-  require earned_to_date.size == batch.size, unearned.size == batch.size
-  require opening <= closing
+inline fn fill_earnings_period(batch: Batch, opening: Day, closing: Day, edit columns: [Short]) {
+  require columns.size == 4 * batch.size, opening <= closing
   claim never panics
-  claim written.size == batch.size
-    and earned.size == batch.size
-    and earned_to_date.size == batch.size
-    and unearned.size == batch.size
-  claim every row in 0..batch.size {
-    are_figures(
-      batch,
-      row,
-      opening,
-      closing,
-      written[row],
-      earned[row],
-      earned_to_date[row],
-      unearned[row],
-    )
-  }
+  claim has_earnings(columns, 0, batch, opening, closing)
 
+  rows = batch.size
   (first_day, next_day) = (i32(opening) + 1, i32(closing) + 1)
-  for row in 0..batch.size {
+  for row in 0..rows {
     premium = premium_of(batch, row)
     term = batch.terms[row]
     base = premium / term
@@ -184,19 +139,21 @@ inline fn work_out_period(
     days_before = max(min(first_day - batch.effective[row], in_force), 0)
     days = max(min(next_day - batch.effective[row], in_force), 0)
     to_date = base * days + min(days, spare)
+    earned = base * (days - days_before) + (min(days, spare) - min(days_before, spare))
     kept = if next_day > batch.effective[row] + in_force { to_date } else { premium }
-    written[row] = u32(kept)
-    earned[row] = u32(base * (days - days_before) + (min(days, spare) - min(days_before, spare)))
-    earned_to_date[row] = u32(to_date)
-    unearned[row] = u32(kept - to_date)
+    columns[row] = u32(kept)
+    columns[rows + row] = u32(earned)
+    columns[2 * rows + row] = u32(to_date)
+    columns[3 * rows + row] = u32(kept - to_date)
   }
 }
 
-simd fn roll_forward(batch: Batch, periods: Periods, edit amounts: [Short]) {
+// ## The roll-forward
+simd fn fill_roll_forward(batch: Batch, periods: Periods, edit amounts: [Short]) {
   proved require amounts.size == 6 * (periods.dates.size - 1) * batch.size
   claim never panics
   claim every at in 0..periods.dates.size - 1 {
-    are_rolled(amounts, 6 * at * batch.size, batch, periods.dates[at], periods.dates[at + 1])
+    has_roll_forward(amounts, 6 * at * batch.size, batch, periods.dates[at], periods.dates[at + 1])
   }
 
   simd512.enable()
@@ -204,12 +161,18 @@ simd fn roll_forward(batch: Batch, periods: Periods, edit amounts: [Short]) {
   rows = batch.size
   for at in 0..periods.dates.size - 1 {
     edit columns = amounts[6 * at * rows..6 * (at + 1) * rows]
-    roll_period(batch, periods.dates[at], periods.dates[at + 1], edit columns)
+    fill_roll_forward_period(batch, periods.dates[at], periods.dates[at + 1], edit columns)
   }
 }
 
 // The six columns from `first` on have the roll-forward of each policy that belongs on a sheet.
-spec fn are_rolled(amounts: [Short], first: Int, batch: Batch, opening: Int, closing: Int) -> Bool {
+spec fn has_roll_forward(
+  amounts: [Short],
+  first: Int,
+  batch: Batch,
+  opening: Int,
+  closing: Int,
+) -> Bool {
   rows = batch.size
   0 <= first
     and first + 6 * rows <= amounts.size
@@ -227,10 +190,15 @@ spec fn are_rolled(amounts: [Short], first: Int, batch: Batch, opening: Int, clo
     })
 }
 
-inline fn roll_period(batch: Batch, opening: Day, closing: Day, edit columns: [Short]) {
+inline fn fill_roll_forward_period(
+  batch: Batch,
+  opening: Day,
+  closing: Day,
+  edit columns: [Short],
+) {
   require columns.size == 6 * batch.size, opening <= closing
   claim never panics
-  claim are_rolled(columns, 0, batch, opening, closing)
+  claim has_roll_forward(columns, 0, batch, opening, closing)
 
   rows = batch.size
   (first_day, next_day) = (i32(opening) + 1, i32(closing) + 1)
