@@ -27,17 +27,12 @@ pub fn totals(policies: [Policy], periods: Periods) -> List<i128> {
   claim result.size == periods.dates.size
   claim every at, date in periods.dates { result[at] == model.total_earned(policies, date) }
 
-  dates = periods.dates[..]
-  opening = dates[0]
-  closing = dates[dates.size - 1]
-
   // Prefix sums take a step for each day of the range, which doesn't pay for a few policies.
-  if i128(policies.size) * dates.size <= closing - opening + 1 {
-    return dates.map(date => total_as_of(policies, date))
+  if i128(policies.size) * periods.dates.size <= periods.range().days() + 1 {
+    return periods.dates.map(date => total_as_of(policies, date))
   }
 
-  running = prefix_sums(policies, opening, closing)
-  dates.map(date => running[date - opening])
+  prefix_sums(policies, periods)
 }
 
 fn total_as_of(policies: [Policy], as_of: Day) -> i128 {
@@ -48,14 +43,11 @@ fn total_as_of(policies: [Policy], as_of: Day) -> i128 {
   total
 }
 
-// What the policies have earned together as of each day from `opening` to `closing`. Summing the
-// changes gives each day's amount, and summing those amounts gives the running total.
-fn prefix_sums(policies: [Policy], opening: Day, closing: Day) -> List<i128> {
-  require opening <= closing
-  claim result.size == closing - opening + 1
-  claim every n, total in result { total == model.total_earned(policies, opening + n) }
+fn prefix_sums(policies: [Policy], periods: Periods) -> List<i128> {
+  claim result.size == periods.dates.size
+  claim every at, date in periods.dates { result[at] == model.total_earned(policies, date) }
 
-  days = closing - opening
+  (opening, days) = (periods.range().opening, periods.range().days())
   var changes = List.filled(days + 1, i128(0)), total = i128(0)
   for done, policy in policies {
     invariant changes.size == days + 1
@@ -68,24 +60,73 @@ fn prefix_sums(policies: [Policy], opening: Day, closing: Day) -> List<i128> {
     add_changes(edit changes, policy, opening + 1)
   }
 
-  var running: List<i128> = [total], daily_amount = i128(0)
-  for at, change in changes[..days] {
-    invariant running.size == at + 1
-    invariant total == model.total_earned(policies, opening + at)
-    invariant daily_amount == if at == 0 { 0 } else { model.total_amount(policies, opening + at) }
-    invariant every n, each in running { each == model.total_earned(policies, opening + n) }
+  sum_changes(total, :wide(changes), periods, proof_only(policies))
+}
 
-    proof changes_add_up(policies, opening + 1, at)
-    proof model.one_more_day(policies, opening + at + 1)
-    proof model.earned_is_within_premium(policies, opening + at)
-    proof model.earned_is_within_premium(policies, opening + at + 1)
+// A tally's changes are narrow, and copying them to widen them would slow down a long range.
+pub type Changes = narrow([Int]) | wide([i128])
 
-    daily_amount += change
-    total += daily_amount
-    running.push(total)
+spec fn Changes.size(self) -> Int {
+  match self {
+    :narrow(changes) => changes.size
+    :wide(changes) => changes.size
+  }
+}
+
+inline fn Changes.at(self, n: Size) -> i128 {
+  proved require n < @size()
+
+  match self {
+    :narrow(changes) => changes[n]
+    :wide(changes) => changes[n]
+  }
+}
+
+// What the policies have earned together as of each of the dates, given what they had by the first.
+// Summing the changes gives each day's amount, and summing those amounts gives the running total.
+pub inline fn sum_changes(
+  earned: i128,
+  changes: Changes,
+  periods: Periods,
+  policies: ProofOnly<List<Policy>>,
+) -> List<i128> {
+  proved require earned == model.total_earned(policies, periods.dates[0])
+  proved require changes.size() == periods.range().days() + 1
+  proved require every n in 0..changes.size() - 1 {
+    changes.at(n) == total_change(policies, periods.dates[0] + 1, n)
   }
 
-  running
+  claim result.size == periods.dates.size
+  claim every at, date in periods.dates { result[at] == model.total_earned(policies, date) }
+
+  opening = periods.dates[0]
+  var sums = List.filled(periods.dates.size, earned), total = earned, daily_amount = i128(0)
+  for at in 1..periods.dates.size {
+    invariant is_summed(policies, opening, periods.dates[at - 1], total, daily_amount)
+    invariant every i in 0..at { sums[i] == model.total_earned(policies, periods.dates[i]) }
+
+    for day in periods.dates[at - 1]..periods.dates[at] {
+      invariant is_summed(policies, opening, day, total, daily_amount)
+
+      proof changes_add_up(policies, opening + 1, day - opening)
+      proof model.one_more_day(policies, day + 1)
+      proof model.earned_is_within_premium(policies, day)
+      proof model.earned_is_within_premium(policies, day + 1)
+
+      daily_amount += changes.at(day - opening)
+      total += daily_amount
+    }
+
+    sums[at] = total
+  }
+
+  sums
+}
+
+// These are the two sums of the changes from after `opening` through `day`.
+spec fn is_summed(policies: [Policy], opening: Int, day: Int, total: Int, amount: Int) -> Bool {
+  total == model.total_earned(policies, day)
+    and amount == if day == opening { 0 } else { model.total_amount(policies, day) }
 }
 
 // `changes[n]` is how much more is earned on the day `first_day + n` than on the day before.
@@ -112,7 +153,7 @@ inline fn add_changes(edit changes: [i128], policy: Policy, first_day: Int) {
 // No policy moves a slot by more, so no book that fits in memory can overflow one.
 const max_change = i128(1) << 64
 
-pub spec fn change_on(policy: Policy, first_day: Int, n: Int) -> Int {
+spec fn change_on(policy: Policy, first_day: Int, n: Int) -> Int {
   model.amount(policy, first_day + n)
     - if n == 0 { 0 } else { model.amount(policy, first_day + n - 1) }
 }
@@ -121,7 +162,7 @@ pub spec fn total_change(policies: [Policy], first_day: Int, n: Int) -> Int {
   policies.sum(policy => change_on(policy, first_day, n))
 }
 
-pub proof fn changes_add_up(policies: [Policy], first_day: Int, n: Int) {
+proof fn changes_add_up(policies: [Policy], first_day: Int, n: Int) {
   claim total_change(policies, first_day, n)
     == model.total_amount(policies, first_day + n)
       - if n == 0 { 0 } else { model.total_amount(policies, first_day + n - 1) }

@@ -151,7 +151,7 @@ fn add_tally(
   for at, edit row in rows {
     written = tally.premium - returned[at + 1]
     row.written += written
-    row.earned += i128(totals[at + 1]) - totals[at]
+    row.earned += totals[at + 1] - totals[at]
     row.earned_to_date += totals[at + 1]
     row.unearned += written - totals[at + 1]
   }

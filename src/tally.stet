@@ -59,6 +59,7 @@ pub inline fn Tally.add(edit self, policy: Policy) -> Bool {
   @premium += policy.premium
   @earned += running.earned_as_of(policy, @range.opening)
 
+  // This repeats `running.add_changes` in 64 bits, which halves a tally's size and its work.
   split = policy.split()
   start = policy.effective - (@range.opening + 1)
   days = policy.days_in_force()
@@ -116,7 +117,8 @@ spec fn Postings.has(self, row: Int, policy: Policy) -> Bool {
 
 const max_posted_premium = (1 << 31) - 1
 
-// Works out a whole batch side by side. Returns false if a premium is too large for that.
+// Works out a whole batch side by side, by repeating `Tally.add`'s arithmetic in 32 bits so that it
+// runs on vectors. Returns false if a premium is too large for that.
 pub simd fn Postings.prepare(edit self, batch: Batch) -> Bool {
   claim never panics
   claim result == batch.premiums[..batch.size].all(premium => premium <= max_posted_premium)
@@ -187,32 +189,13 @@ pub inline fn Tally.post(edit self, postings: Postings, row: Size) -> Bool {
   true
 }
 
-// What the policies have earned together as of each of the dates. Summing the changes gives each
-// day's amount, and summing those amounts gives the running total.
-pub fn Tally.totals(self) -> List<Int> {
+// What the policies have earned together as of each of the dates.
+pub fn Tally.totals(self) -> List<i128> {
   claim never panics
   claim result.size == @periods.dates.size
   claim every at, date in @periods.dates { result[at] == model.total_earned(@policies, date) }
 
-  opening = @range.opening
-  var running_totals: List<Int> = [@earned], total: Int = @earned, daily_amount = 0
-  for at, change in @changes[..@changes.size - 1] {
-    invariant running_totals.size == at + 1
-    invariant total == model.total_earned(@policies, opening + at)
-    invariant daily_amount == if at == 0 { 0 } else { model.total_amount(@policies, opening + at) }
-    invariant every n, each in running_totals { each == model.total_earned(@policies, opening + n) }
-
-    proof running.changes_add_up(@policies, opening + 1, at)
-    proof model.one_more_day(@policies, opening + at + 1)
-    proof model.earned_is_within_premium(@policies, opening + at)
-    proof model.earned_is_within_premium(@policies, opening + at + 1)
-
-    daily_amount += change
-    total += daily_amount
-    running_totals.push(total)
-  }
-
-  @periods.dates.map(date => running_totals[date - opening])
+  running.sum_changes(@earned, :narrow(@changes), @periods, @policies)
 }
 
 // How much of the policies' premium has moved in this way as of each of the dates.

@@ -15,7 +15,7 @@ fn expect_walk(policies: [Policy], periods: Periods) {
   }
 
   expect tally.premium == added.sum(policy => Int(policy.premium))
-  expect tally.totals().map(total => i128(total)) == walk.totals(added, periods)
+  expect tally.totals() == walk.totals(added, periods)
   other = posted(policies, periods)
   expect (other.premium, other.earned, other.changes)
     == (tally.premium, tally.earned, tally.changes)
@@ -92,5 +92,5 @@ test "the largest premiums that are posted, and the furthest dates" {
   from = each(-719_528, 2_932_893)
   periods = periods_of(from, from + 3, :day)
   expect posted([policy], periods).totals()
-    == periods.dates.map(date => Int(running.earned_as_of(policy, date)))
+    == periods.dates.map(date => i128(running.earned_as_of(policy, date)))
 }
