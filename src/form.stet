@@ -2,12 +2,15 @@
 
 pub type Unit = cents | dollars
 
-pub table Form | headings: Str {
-  earnings     | "written_cents,earned_cents,earned_to_date_cents,unearned_cents"
-  roll_forward | "opening_cents,new_cents,returned_cents,earned_cents,closing_cents,advance_cents"
+pub table Form | figure_names: Str {
+  earnings     | "written earned earned_to_date unearned"
+  roll_forward | "opening new returned earned closing advance"
 }
 
-pub fn Form.headings_in(self, unit: Unit) -> Text { @headings.replace("_cents", "_{unit.name}") }
+// The headings of the figures' columns, as CSV.
+pub fn Form.headings(self, unit: Unit) -> Text {
+  @figure_names.words().map(name => "{name}_{unit.name}").join(",")
+}
 
 // The number of figures on a line.
 pub fn Form.width(self) -> Size {

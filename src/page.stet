@@ -6,7 +6,7 @@ import ./form { Form }
 import ./model
 import ./periods { Periods }
 import ./reserve { RollForward }
-import ./sheet { Sheet, max_premium }
+import ./sheet { Sheet, max_sheet_premium }
 import ./statement { Figures }
 
 // A short cell is copied in a block of this size, and what follows is written over the excess.
@@ -28,7 +28,7 @@ pub spec fn are_cells_of(cells: PeriodCells, first: Date, last: Date) -> Bool {
   cells[..period_cells_size] == "," + time.date_text(first) + "," + time.date_text(last) + ","
 }
 
-// The figures of a policy or a portfolio, with a row for each period.
+// The figures of a policy or a portfolio, in cents or in dollars, with a row for each period.
 pub type Rows = earnings(List<Figures>) | roll_forward(List<RollForward>)
 
 fn Rows.size(self) -> Size {
@@ -252,7 +252,7 @@ inline fn copy_lines(
     invariant out[..size] == policy_lines(text, batch, periods, dates, form, first, row)
 
     id = batch.labels[row]
-    if id.size > block or batch.premiums[row] > max_premium { return (row, size) }
+    if id.size > block or batch.premiums[row] > max_sheet_premium { return (row, size) }
     spec figures = model.statement([batch.policy(row)], dates, form)
     spec earlier = out[..size]
     for at, cells in periods {

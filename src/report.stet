@@ -52,7 +52,7 @@ pub fn policies_piece_bytes(periods: Periods) -> Size {
 
 // Writes a row for each policy and period, in the book's order.
 pub fn Report.write_policies<E: Copy>(self, book: CheckedBook, write: concurrent fn([u8]) fails E) {
-  write("policy,from,to,{@form.headings}\n")
+  write("policy,from,to,{@form.headings(:cents)}\n")
   with Turn = turns.Counter() {
     book.reread(
       :ids,
@@ -85,7 +85,7 @@ pub fn Report.write_portfolios<E>(
   write: fn([u8]) fails E,
   unit: Unit = :cents,
 ) {
-  write("portfolio,from,to,{@form.headings_in(unit)}\n")
+  write("portfolio,from,to,{@form.headings(unit)}\n")
   count = portfolios.size
 
   // A few large portfolios get a job each, though they have few rows.

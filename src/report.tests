@@ -53,7 +53,7 @@ fn policies_report(report: Report, bytes: [u8], piece_bytes: Size) -> List<u8> {
 
 // The same report, made the plain way.
 fn plain_policies_report(periods: Periods, bytes: [u8], form: Form = :earnings) -> List<u8> {
-  var text = "policy,from,to,{form.headings}\n"
+  var text = "policy,from,to,{form.headings(:cents)}\n"
   spans = periods.spans()
   for row in plain.read(bytes) {
     needs_quoting = row.id.bytes.any(byte => byte is ',' | '"' | '\r' | '\n')
@@ -118,7 +118,7 @@ test "a file that changes while policies are printed fails the report, and no ne
       Printer.print(more)
     }) fails io.Error { reason: :changed, .. }
 
-    expect Printer.contents() == "policy,from,to,{Form.earnings.headings}\n".bytes
+    expect Printer.contents() == "policy,from,to,{Form.earnings.headings(:cents)}\n".bytes
   }
 }
 

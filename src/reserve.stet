@@ -6,8 +6,8 @@ import ./policy { Policy }
 import ./statement { Method, tallied }
 import ./tally { Tally }
 
-// One period's amounts, in cents. A policy that hasn't started is in `advance`, and not in the
-// reserve.
+// One period's amounts, which are cents unless `dollars.round_rows` has made them dollars. A policy
+// that hasn't started is in `advance`, and not in the reserve.
 pub data RollForward {
   opening: i128,
   new: i128,
@@ -29,7 +29,8 @@ pub spec fn RollForward.exact(self) -> model.RollForward {
   }
 }
 
-// Returns a row for each period, for some policies that are listed and others that are tallied.
+// Returns a row in cents for each period, for some policies that are listed and others that are
+// tallied.
 pub fn roll_forward(
   policies: [Policy],
   tallies: [Tally],

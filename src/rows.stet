@@ -122,13 +122,13 @@ pub fn Columns.of_label(self, wanted: Wanted) -> Size? {
 // The policy that a row with these four cells stands for, or none if it's a bad row.
 pub spec fn policy_of(premium: [u8], effective: [u8], expiry: [u8], cancelled: [u8]) -> Policy? {
   claim if result is some(policy) {
-    end_of(cancelled, policy.effective, policy.expiry) == policy.end()
+    end_of_cover(cancelled, policy.effective, policy.expiry) == policy.end()
   }
 
   cents = try premium.parse_digits(10)
   first = time.epoch_day(try time.parsed_date(effective))
   last = time.epoch_day(try time.parsed_date(expiry))
-  end = try end_of(cancelled, first, last)
+  end = try end_of_cover(cancelled, first, last)
   if cents >= 0 and batch.is_term(first, last) {
     Policy { premium: cents, effective: first, expiry: last, days_cancelled: last - end }
   } else {
@@ -137,7 +137,7 @@ pub spec fn policy_of(premium: [u8], effective: [u8], expiry: [u8], cancelled: [
 }
 
 // A `cancelled` cell is empty, or has a date from the effective date through the expiry date.
-pub spec fn end_of(cancelled: [u8], effective: Int, expiry: Int) -> Int? {
+pub spec fn end_of_cover(cancelled: [u8], effective: Int, expiry: Int) -> Int? {
   if cancelled.size == 0 { return expiry }
   day = time.epoch_day(try time.parsed_date(cancelled))
   if effective <= day <= expiry { day } else { none }
@@ -166,8 +166,8 @@ pub fn Columns.read_policy(self, row: [Str]) -> Policy {
 
 // The first day that a policy doesn't earn, given its `cancelled` cell.
 pub fn read_end(cancelled: [u8], effective: Day, expiry: Day) -> Day {
-  claim succeeds == (end_of(cancelled, effective, expiry) is not none)
-  claim if succeeds { end_of(cancelled, effective, expiry) == result }
+  claim succeeds == (end_of_cover(cancelled, effective, expiry) is not none)
+  claim if succeeds { end_of_cover(cancelled, effective, expiry) == result }
 
   if cancelled.is_empty() { return expiry }
   day = (Date.parse(cancelled) else fail Problem.bad_date("cancelled")).day_number()

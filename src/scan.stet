@@ -376,7 +376,6 @@ simd fn find_cells(text: [u8], size: Size, edit ends: List<u16>) -> Size {
       invariant layout.is_mask(text, :cell, at, min(next, count), found)
       invariant found.count_ones() == max(count - next, 0)
 
-      spec before = ends
       edit slots = ends[next..next + 10]
       for k in 0..10 {
         invariant every i in 0..min(k, count - next) {
@@ -500,7 +499,7 @@ fn read_cancellations(text: [u8], cells: [Span; capacity], edit batch: Batch) ->
 // The row's `cancelled` cell is valid, and the batch has the row in force until what it says.
 spec fn is_end_read(cancelled: [u8], row: Int, batch: Batch) -> Bool {
   0 <= row < capacity
-    and rows.end_of(cancelled, batch.effective[row], batch.effective[row] + batch.terms[row])
+    and rows.end_of_cover(cancelled, batch.effective[row], batch.effective[row] + batch.terms[row])
       == batch.effective[row] + batch.days_in_force[row]
 }
 

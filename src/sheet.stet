@@ -8,10 +8,10 @@ import ./digits { Digits, Short }
 import ./form { Form }
 import ./model
 import ./periods { Periods }
-import ./policy { Day, Policy }
+import ./policy { Day }
 
 // A sheet has the figures of the policies whose premiums have at most eight digits.
-pub const max_premium = 99_999_999
+pub const max_sheet_premium = 99_999_999
 
 // A batch with more lines than this would take a sheet out of the cache.
 const max_lines = 1 << 14
@@ -51,7 +51,7 @@ pub spec fn Sheet.is_of(self, batch: Batch, periods: Periods, form: Form) -> Boo
     and @digits.text.size >= 8 * size + 8
     and (every row in 0..batch.size {
       every at in 0..periods.dates.size - 1 {
-        if batch.premiums[row] <= max_premium {
+        if batch.premiums[row] <= max_sheet_premium {
           @shows(
             batch.size,
             row,
@@ -112,7 +112,7 @@ spec fn has_earnings(
   0 <= first
     and first + 4 * rows <= amounts.size
     and (every row in 0..rows {
-      if batch.premiums[row] <= max_premium {
+      if batch.premiums[row] <= max_sheet_premium {
         model.figures([batch.policy(row)], opening, closing) == model.Figures {
           written: amounts[first + row],
           earned: amounts[first + rows + row],
@@ -177,7 +177,7 @@ spec fn has_roll_forward(
   0 <= first
     and first + 6 * rows <= amounts.size
     and (every row in 0..rows {
-      if batch.premiums[row] <= max_premium {
+      if batch.premiums[row] <= max_sheet_premium {
         model.roll_forward([batch.policy(row)], opening, closing) == model.RollForward {
           opening: amounts[first + row],
           new: amounts[first + rows + row],
@@ -226,5 +226,5 @@ inline fn fill_roll_forward_period(
 }
 
 inline fn premium_of(batch: Batch, row: Size) -> i32 {
-  i32(if batch.premiums[row] <= max_premium { batch.premiums[row] } else { 0 })
+  i32(if batch.premiums[row] <= max_sheet_premium { batch.premiums[row] } else { 0 })
 }

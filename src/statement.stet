@@ -9,7 +9,8 @@ import ./walk
 
 pub type Method = running_total | day_by_day
 
-// One period's amounts, in cents. All but `earned` are as of the end of its last day.
+// One period's amounts, which are cents unless `dollars.round_rows` has made them dollars. All but
+// `earned` are as of the end of its last day.
 pub data Figures { written: i128, earned: i128, earned_to_date: i128, unearned: i128 }
 
 // The same figures, as the model has them.
@@ -22,7 +23,7 @@ pub spec fn Figures.exact(self) -> model.Figures {
   }
 }
 
-// Returns the figures for each period, for all of the policies together.
+// Returns the figures in cents for each period, for all of the policies together.
 pub fn figures(policies: [Policy], periods: Periods, method: Method) -> List<Figures> {
   claim never panics
   claim result.size == periods.dates.size - 1

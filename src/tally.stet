@@ -9,7 +9,7 @@ import ./policy { Cents, Policy }
 import ./running
 
 // A tally takes no more premium than this, so that all of its sums fit in an Int.
-const max_premium = 1 << 62
+const max_tallied_premium = 1 << 62
 
 // `earned` is as of the range's opening day. `changes[n]` is how much more is earned on the range's
 // day number n than on the day before, as in `running.add_changes`. New premium is only added up
@@ -36,7 +36,7 @@ pub type Tally {
   claim @returns.are_of(@policies, :returned, @periods)
   claim if @form is :roll_forward { @new_premium.are_of(@policies, :new, @periods) }
   // None of those is large enough to overflow.
-  claim @earned <= @premium <= max_premium
+  claim @earned <= @premium <= max_tallied_premium
   claim every change in @changes { -@premium <= change <= @premium }
 
 pub fn Tally.new(take periods: Frozen<Periods>, form: Form) -> Tally {
@@ -51,11 +51,11 @@ pub fn Tally.new(take periods: Frozen<Periods>, form: Form) -> Tally {
 // Returns false, and changes nothing, if the tally has no room for the policy's premium.
 pub inline fn Tally.add(edit self, policy: Policy) -> Bool {
   claim never panics
-  claim result == (old @premium + policy.premium <= max_premium)
+  claim result == (old @premium + policy.premium <= max_tallied_premium)
   claim @range == old @range
   claim @policies == if result { old @policies + [policy] } else { old @policies }
 
-  if policy.premium > max_premium - @premium { return false }
+  if policy.premium > max_tallied_premium - @premium { return false }
   @premium += policy.premium
   @earned += running.earned_as_of(policy, @range.opening)
 
@@ -162,11 +162,11 @@ pub inline fn Tally.post(edit self, postings: Postings, row: Size) -> Bool {
   proved require postings.range == @range, row < postings.policies.size
   spec policy = postings.policies[row]
   claim never panics
-  claim result == (old @premium + policy.premium <= max_premium)
+  claim result == (old @premium + policy.premium <= max_tallied_premium)
   claim @range == old @range
   claim @policies == if result { old @policies + [policy] } else { old @policies }
 
-  if postings.premiums[row] > max_premium - @premium { return false }
+  if postings.premiums[row] > max_tallied_premium - @premium { return false }
   @premium += postings.premiums[row]
   @earned += postings.earned[row]
 
