@@ -4,6 +4,7 @@ import sim
 import system { FakeDisk }
 import tasks
 import ./control { WrongTotals }
+import ./fixtures { zero_byte }
 import ./plain { Row }
 import ./policy { Policy }
 
@@ -268,8 +269,6 @@ test "a damaged book is read or refused in the same way, however it's cut" (
 
   expect parse(bytes) == expected and parse(bytes, piece_bytes) == expected
 }
-
-const zero_byte = "the row has a zero byte, so the book may be damaged"
 
 test "a zero byte at any place makes its row bad, or the header, however the book is cut" {
   text = awkward_book.replace("portfolio", "\"note\"")

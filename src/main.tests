@@ -2,6 +2,7 @@
 import decimal
 import sim
 import server/scenarios { CommandResult, run_command, start_command }
+import ./fixtures { zero_byte }
 import ./plain
 import ./policy { Cents }
 
@@ -622,8 +623,6 @@ test "a bad row means no report at all" with scenarios {
     ) == refused(1, "line 5: expiry must be later than effective")
   })
 }
-
-const zero_byte = "the row has a zero byte, so the book may be damaged"
 
 test "zero bytes in an id mean no report" with scenarios {
   expect_bad_book(two_policies.replace("A-2", "A-" + "\u{0}".repeat(8)), "", "line 3: {zero_byte}")

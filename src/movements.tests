@@ -1,7 +1,7 @@
-import time { Date }
+import ./fixtures { periods_of }
 
 // The dates are -1, 30 and 40.
-const two_months = Periods(Date.from_day_number(0), Date.from_day_number(40), :month)
+const two_months = periods_of(0, 40, :month)
 
 test "premium moves in the period that has its date" {
   (day, expected) = each(

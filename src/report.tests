@@ -6,6 +6,7 @@ import tasks
 import time { Date }
 import ./batch { Span }
 import ./book { Book }
+import ./fixtures { Paper, Printer, periods_of }
 import ./generate
 import ./periods { Step }
 import ./plain
@@ -13,11 +14,9 @@ import ./policy { Policy }
 import ./ledger
 import ./source { Source }
 
-const new_year = Date { year: 1970, month: 1, day: 1 }
-
 fn report_on(portfolios: [Portfolio]) -> List<Text> {
   var bytes = List<u8>()
-  Report(Periods(new_year, new_year, :day), :running_total)
+  Report(periods_of(0, 0, :day), :running_total)
     .write_portfolios(portfolios, piece => bytes.extend(piece))
   (bytes.utf8() else panic("a report is text")).lines()[1..].map(line => "{line}")
 }
@@ -34,16 +33,8 @@ test "names are quoted where CSV needs it, and no amount is too large" {
     == [`"""a"", b",1970-01-01,1970-01-01,18446744073709551614,0,0,18446744073709551614`]
 }
 
-type Paper { bytes: List<u8> = [] }
-
-fn Paper.print(edit self, more: [u8]) { @bytes.extend(more) }
-
-fn Paper.contents(self) -> List<u8> { @bytes }
-
-locked port Printer = Paper { print, contents }
-
 fn policies_report(report: Report, bytes: [u8], piece_bytes: Size) -> List<u8> {
-  with Printer = Paper {} {
+  with Printer = Paper() {
     input = Source.memory(bytes)
     begun = Book(input, piece_bytes, plain.allowing_empty(bytes))
     report.write_policies(begun.check(), more => Printer.print(more))
@@ -112,7 +103,7 @@ test "a file that changes while policies are printed fails the report, and no ne
     with Fs, Disk, FileInfo, FileControl = FakeDisk.new() {
   change = each(changes)
   input = open_changing_book()
-  with Printer = Paper {} {
+  with Printer = Paper() {
     expect Report(spring, :running_total).write_policies(Book(input).check(), more => {
       if more.starts_with("policy,") { make_change(change) }
       Printer.print(more)
@@ -164,7 +155,7 @@ test "policies fails if the rows change once it has begun to print, though the f
   first = even_book("policy,portfolio", 10_000)
   io.save("book.csv", first)
   input = source.open("book.csv")
-  with Printer = Paper {} {
+  with Printer = Paper() {
     expect Report(spring, :running_total).write_policies(Book(input, 1024).check(), more => {
       if more.starts_with("p,") { overwrite_unseen(even_book("policy,portfolio", 20_000)) }
       Printer.print(more)
@@ -190,7 +181,7 @@ test "a file that's replaced by a new one of the same name gives the report of t
     with Fs, Disk, FileInfo, FileControl = FakeDisk.new() {
   input = open_changing_book()
   io.save("book.csv", generate.book_bytes(1800, seed: 2))
-  with Printer = Paper {} {
+  with Printer = Paper() {
     Report(spring, :running_total).write_policies(Book(input).check(), more => Printer.print(more))
     expect Printer.contents() == plain_policies_report(spring, changing_book)
   }
@@ -200,7 +191,7 @@ test "generated books give the plain report" (size: u8, extra_days: u8, step: St
   bytes = plain.any_book(size % 64)
   from = 20_400 + Sim.below(400)
   to = from + if step is :day { extra_days % 4 } else { extra_days }
-  periods = Periods(Date.from_day_number(from), Date.from_day_number(to), step)
+  periods = periods_of(from, to, step)
   form = sim.one_of(Form.all)
   report = Report(periods, sim.one_of([Method.running_total, Method.day_by_day]), form)
   expect policies_report(report, bytes, sim.one_of([1 << 20, 500]))
@@ -232,7 +223,7 @@ test "every way that a short policy and its cancellation can lie across a short 
     }
   }
 
-  periods = Periods(new_year, Date.from_day_number(2), each(Step.day, Step.range))
+  periods = periods_of(0, 2, each(Step.day, Step.range))
   form = each(Form.all)
   expect policies_report(Report(periods, :running_total, form), text, 1 << 20)
     == plain_policies_report(periods, text, form)
@@ -242,7 +233,7 @@ test "from its cancellation date on, a policy's written premium is just what it 
   var desk = Desk {}, batch = Batch()
   policy = Policy { premium: 100, effective: 0, expiry: 3, days_cancelled: 1 }
   batch.push(Span { start: 0, size: 1 }, policy)
-  report = Report(Periods(new_year, Date.from_day_number(3), :day), each(Method.all))
+  report = Report(periods_of(0, 3, :day), each(Method.all))
   expect report.add_policies(edit desk, "p".repeat(40), batch, 0) == 1
   expect desk.page.text().utf8_lossy().lines() == [
     "p,1970-01-01,1970-01-01,100,34,34,66",

@@ -1,10 +1,6 @@
-import time { Date }
+import ./fixtures { periods_of }
 import ./periods { Step }
 import ./policy { Cents }
-
-fn periods_of(from: Int, to: Int, step: Step) -> Periods {
-  Periods(Date.from_day_number(from), Date.from_day_number(to), step)
-}
 
 test "a policy is in advance, then new, and leaves the reserve as it's earned or returned" {
   policy = Policy { premium: 100, effective: 1, expiry: 4, days_cancelled: 1 }

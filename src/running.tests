@@ -1,4 +1,4 @@
-import time { Date }
+import ./fixtures { Nearby, periods_of }
 import ./periods { Step }
 
 test "the running total is the walk's" (premium: Cents, effective: i8, extra_days: u8, as_of: i16) {
@@ -14,26 +14,13 @@ test "the largest premium over the longest term" {
   expect earned_as_of(policy, 0) == walk.earned_as_of(policy, 0)
 }
 
-fn periods_of(from: Day, to: Day, step: Step) -> Periods {
-  Periods(Date.from_day_number(from), Date.from_day_number(to), step)
-}
-
-// A policy near the range, so that it often starts or ends before it, in it or after it.
-data Nearby { premium: Cents, effective: i8, extra_days: u8, days_cancelled: u8? }
-
 test "a portfolio's totals are the sums of its policies' walks" (
-  nearby: List<Nearby>,
+  nearby: List<(Nearby, Cents)>,
   from: i8,
   extra_days: u8,
   step: Step,
 ) {
-  policies = nearby.map(near => Policy {
-    premium: near.premium,
-    effective: near.effective,
-    expiry: Int(near.effective) + 1 + near.extra_days,
-    days_cancelled: Int(near.days_cancelled else 0) % (Int(near.extra_days) + 2),
-  })
-
+  policies = nearby.map(((near, premium)) => near.policy(premium))
   periods = periods_of(from, Int(from) + extra_days, step)
   expected =
     periods.dates.map(date => policies.sum(policy => i128(walk.earned_as_of(policy, date))))

@@ -5,6 +5,7 @@ import system { Disk, FakeDisk, OpenFile }
 import time { Date }
 import ./book { Book }
 import ./control { Expected, WrongTotals }
+import ./fixtures { Paper, Printer }
 import ./ledger
 import ./periods { Periods }
 import ./plain
@@ -51,19 +52,11 @@ Overwriter is Disk {
   forward unlink, keep_open, free_space, close, real_path
 }
 
-type Paper { bytes: List<u8> = [] }
-
-fn Paper.print(edit self, more: [u8]) { @bytes.extend(more) }
-
-fn Paper.contents(self) -> Text { @bytes.utf8_lossy() }
-
-locked port Printer = Paper { print, contents }
-
 type Command = policies | portfolios
 data Request { command: Command, piece_bytes: Size, expected: Expected = Expected {} }
 
 type Ending = reported | bad_book(Text) | wrong_totals(List<Text>) | changed
-data Outcome { ending: Ending, printed: Text }
+data Outcome { ending: Ending, printed: List<u8> }
 
 const march =
   Periods(Date { year: 2026, month: 3, day: 1 }, Date { year: 2026, month: 3, day: 31 }, :range)
@@ -81,7 +74,7 @@ fn write_report(request: Request, input: Source) {
 }
 
 fn outcome_of(request: Request, open_book: fn() -> Source fails io.Error) -> Outcome {
-  with Printer = Paper {} {
+  with Printer = Paper() {
     ending = {
       write_report(request, open_book())
       Ending.reported

@@ -1,12 +1,7 @@
-import time { Date }
 import ./batch { Span }
+import ./fixtures { Nearby, periods_of }
 import ./periods { Step }
-import ./policy { Day }
 import ./walk
-
-fn periods_of(from: Day, to: Day, step: Step) -> Periods {
-  Periods(Date.from_day_number(from), Date.from_day_number(to), step)
-}
 
 fn expect_walk(policies: [Policy], periods: Periods) {
   var tally = Tally(Frozen.of(periods), :roll_forward), added = List<Policy>()
@@ -41,23 +36,14 @@ fn posted(policies: [Policy], periods: Periods) -> Tally {
   tally
 }
 
-// A policy near the range, so that it often starts or ends before it, in it or after it.
-data Nearby { premium: u32, effective: i8, extra_days: u8, days_cancelled: u8? }
-
 test "a tally's totals are the sums of its policies' walks" (
-  nearby: List<Nearby>,
+  nearby: List<(Nearby, u32)>,
   from: i8,
   extra_days: u8,
   step: Step,
   shift: u8,
 ) {
-  policies = nearby.map(near => Policy {
-    premium: near.premium >> (Int(shift) % 32),
-    effective: near.effective,
-    expiry: Int(near.effective) + 1 + near.extra_days,
-    days_cancelled: Int(near.days_cancelled else 0) % (Int(near.extra_days) + 2),
-  })
-
+  policies = nearby.map(((near, premium)) => near.policy(premium >> (Int(shift) % 32)))
   expect_walk(policies, periods_of(from, Int(from) + extra_days, step))
 }
 
