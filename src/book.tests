@@ -8,6 +8,8 @@ import ./fixtures { zero_byte }
 import ./plain { Row }
 import ./policy { Policy }
 
+with Fs, Disk, FileInfo, FileControl = FakeDisk.new()
+
 const header = "policy,premium_cents,effective,expiry\n"
 
 // Returns each row's label and policy, in order.
@@ -40,9 +42,19 @@ fn parse(bytes: [u8], piece_bytes: Size = default_piece_bytes) -> List<Row> {
   })
 }
 
-fn refusal(bytes: [u8], piece_bytes: Size = default_piece_bytes) -> Text {
-  _ = parse(bytes, piece_bytes) catch InvalidBook(e) { return "{e.line}: {e.problem.message()}" }
+fn words_for(invalid: InvalidBook) -> Text { "{invalid.line}: {invalid.problem.message()}" }
+
+fn outcome_of(read: fn() fails InvalidBook | WrongTotals | io.Error) -> Text {
+  read() catch InvalidBook(e) { return words_for(e) }
   "accepted"
+}
+
+// What's said of a book, which is the same whether it's folded or only checked.
+fn refusal(bytes: [u8], piece_bytes: Size = default_piece_bytes) -> Text {
+  (in_memory, expected) = (Source.memory(bytes), plain.allowing_empty(bytes))
+  words = outcome_of(() => { _ = parse(bytes, piece_bytes) })
+  expect outcome_of(() => { _ = Book(in_memory, piece_bytes, expected).check() }) == words
+  words
 }
 
 test "columns are found by name, and others are ignored" {
@@ -160,13 +172,13 @@ test "a cancellation is empty, or a date from the effective date through the exp
   for cell in ["1970-01-01", "1970-01-06", "0000-01-01", "9999-12-31"] {
     text = "{start}{quote}{cell}{quote}\n"
     expect refusal(text) == "2: cancelled must be a date from effective through expiry"
-    expect_plain_reading(text, default_piece_bytes)
+    expect_plain_reading(text)
   }
 
   for cell in [" ", "no", "0", "1970-01-03 ", "1970-1-3", "1970-02-30"] {
     text = "{start}{quote}{cell}{quote}\n"
     expect refusal(text) == "2: cancelled must be a real date, written as YYYY-MM-DD"
-    expect_plain_reading(text, default_piece_bytes)
+    expect_plain_reading(text)
   }
 }
 
@@ -206,7 +218,7 @@ test "cancellations under any other name go unnoticed" {
 test "a cancellation isn't carried over to the same row of the next batch" {
   row = "p,100,2026-01-01,2027-01-01,"
   text = cancelled_header + "{row}2026-02-01\n".repeat(256) + "{row}\n".repeat(300)
-  expect_plain_reading(text, default_piece_bytes)
+  expect_plain_reading(text)
 }
 
 test "a column that's read can't come twice" {
@@ -263,7 +275,7 @@ test "a damaged book is read or refused in the same way, however it's cut" (
   piece_bytes = 1 + Int(extra_bytes) % 64
   expect refusal(bytes, piece_bytes) == refusal(bytes)
   expected = plain.read(bytes) catch invalid {
-    expect refusal(bytes) == "{invalid.line}: {invalid.problem.message()}"
+    expect refusal(bytes) == words_for(invalid)
     return
   }
 
@@ -287,7 +299,7 @@ test "no book passes once any part of it has been zeroed" (size: u8) {
   end = min(start + 1 + Sim.below(sim.one_of([1, 10, 200])), bytes.size)
   bytes[start..end].fill(0)
   piece_bytes = sim.one_of([1 << 20, 200])
-  expect check_refusal(bytes, piece_bytes) is not none
+  expect refusal(bytes, piece_bytes) != "accepted"
   expect_plain_reading(bytes, piece_bytes)
 }
 
@@ -318,33 +330,21 @@ test "a header and a row can be far longer than a piece" {
 test "a row that's too long to be copied is read like any other, and so are those around it" {
   short = "a,1,1970-01-01,1970-01-02\n"
   text = header + short + "y".repeat(1 << 20) + short.trim() + each("", "\n", "\n{short}", "\nb")
-  expect_plain_reading(text, default_piece_bytes)
+  expect_plain_reading(text)
 }
 
-fn expect_plain_reading(bytes: [u8], piece_bytes: Size) {
+fn expect_plain_reading(bytes: [u8], piece_bytes: Size = default_piece_bytes) {
   expected = plain.read(bytes) catch invalid {
-    expect refusal(bytes, piece_bytes) == "{invalid.line}: {invalid.problem.message()}"
-    expect check_refusal(bytes, piece_bytes) == invalid
+    expect refusal(bytes, piece_bytes) == words_for(invalid)
     return
   }
 
   expect parse(bytes, piece_bytes) == expected
-  expect check_refusal(bytes, piece_bytes, plain.allowing_empty(bytes)) is none
-  if expected.is_empty() {
-    expect check_refusal(bytes, piece_bytes) == InvalidBook { line: 1, problem: :no_rows }
-  }
-}
-
-fn check_refusal(bytes: [u8], piece_bytes: Size, expected: Expected = Expected {}) -> InvalidBook? {
   in_memory = Source.memory(bytes)
-  {
-    book = Book(in_memory, piece_bytes, expected)
-    _ = book.check()
-  } catch InvalidBook(e) {
-    return e
+  _ = Book(in_memory, piece_bytes, plain.allowing_empty(bytes)).check()
+  if expected.is_empty() {
+    expect Book(in_memory, piece_bytes).check() fails InvalidBook { line: 1, problem: :no_rows }
   }
-
-  none
 }
 
 test "generated books are read or refused as the plain reader does" (size: u8, flaws: u8) {
@@ -408,7 +408,7 @@ test "a bad row is found in any batch of a piece" {
     + good.repeat(row)
     + other
     + good.repeat(599 - row)
-  expect_plain_reading(text, default_piece_bytes)
+  expect_plain_reading(text)
 }
 
 test "every change to one byte of a row is read or refused as the plain reader does" {
@@ -420,22 +420,33 @@ test "every change to one byte of a row is read or refused as the plain reader d
     for byte in concat([",\n\r\"-/03:", [0, 0x80, 0xb5]]) {
       var bytes = (start + row.repeat(3)).into_bytes()
       bytes[at] = byte
-      expect_plain_reading(bytes, default_piece_bytes)
+      expect_plain_reading(bytes)
     }
   }
 }
 
-// Checks a book, and is stopped if that takes much more memory than the book's own size.
-fn check_in_little_memory(take bytes: List<u8>) -> InvalidBook? {
-  limits = tasks.Limits { memory: 4 * bytes.size }
-  tasks.isolated(limits, f: () => check_refusal(bytes, default_piece_bytes))
+// What a check may take beyond the book's own size. The books below are of one to three megabytes.
+const spare_bytes = 700_000
+
+// Checks a book from a file, or held as a pipe's is, and is stopped if that takes too much memory.
+fn refusal_in_own_size(bytes: [u8], is_piped: Bool) -> Text {
+  io.save("book.csv", bytes)
+  file = source.open("book.csv")
+  tasks.isolated(tasks.Limits { memory: bytes.size + spare_bytes }, f: () => outcome_of(() => {
+    if is_piped {
+      held = Source.memory(bytes)
+      _ = Book(held).check()
+    } else {
+      _ = Book(file).check()
+    }
+  }))
 }
 
 const long_book = header + "p,12345,2026-01-01,2027-01-01\n".repeat(40_000)
 
 test "a book whose lines end in a bare CR is refused without using up memory" {
-  expect check_in_little_memory(long_book.replace("\n", "\r").into_bytes())
-    == InvalidBook { line: 1, problem: :not_csv(:bare_cr) }
+  expect refusal_in_own_size(long_book.replace("\n", "\r"), is_piped: each(false, true))
+    == words_for(InvalidBook { line: 1, problem: :not_csv(:bare_cr) })
 }
 
 // One wrong character can hide where every later row ends, in the header or in a row.
@@ -451,41 +462,19 @@ test "a long book needs little more memory than its size, whatever is wrong near
   byte = u8(sim.one_of([34, 34, 44, 10, 13, 255, Sim.below(256)]))
   if is_inserted { bytes.insert(at, byte) } else { bytes[at] = byte }
 
-  found = check_in_little_memory(bytes)
+  found = refusal_in_own_size(bytes, is_piped: true)
   _ = plain.read(bytes) catch invalid {
-    expect found == invalid
+    expect found == words_for(invalid)
     return
   }
 
-  expect found is none
-}
-
-// Checks a book from a file, or held as a pipe's is. It's stopped if all of that takes a quarter
-// more memory than the book's size.
-fn refusal_in_own_size(bytes: [u8], is_piped: Bool) -> Text {
-  io.save("book.csv", bytes)
-  file = source.open("book.csv")
-  tasks.isolated(tasks.Limits { memory: bytes.size + bytes.size / 4 }, f: () => {
-    if is_piped { refusal_of(:memory(bytes)) } else { refusal_of(file) }
-  })
-}
-
-fn refusal_of(input: Source) -> Text {
-  {
-    book = Book(input)
-    _ = book.check()
-  } catch InvalidBook(e) {
-    return "{e.line}: {e.problem.message()}"
-  }
-
-  "accepted"
+  expect found == "accepted"
 }
 
 // Three megabytes of rows that have lost their line feeds.
 fn run_together(row: Str) -> Text { row.repeat(3_000_000 / row.size) }
 
-test "a book with no line feeds is refused in about its own size"
-    with Fs, Disk, FileInfo, FileControl = FakeDisk.new() {
+test "a book with no line feeds is refused in about its own size" {
   (start, message) = each(
     (header.trim(), "1: the header has more than 16,384 columns"),
     (header[..], "2: a row has a different number of cells than the header"),
@@ -499,7 +488,7 @@ test "a book with no line feeds is refused in about its own size"
 test "so is any book that's one long row, whatever its cells and however it ends" (
   is_piped: Bool,
   has_header: Bool,
-) with Fs, Disk, FileInfo, FileControl = FakeDisk.new() {
+) {
   set_time_limit(120s)
   cell = sim.one_of(["", "p", "Cancel", "\"a\"\"b\"", "x".repeat(5000)])
   row = run_together(cell + sim.one_of([",", ",", ";", "\t"]))
@@ -508,8 +497,7 @@ test "so is any book that's one long row, whatever its cells and however it ends
   expect refusal_in_own_size(text, is_piped).starts_with(if has_header { "2: " } else { "1: " })
 }
 
-test "and so is one that's a valid header with a very long heading"
-    with Fs, Disk, FileInfo, FileControl = FakeDisk.new() {
+test "and so is one that's a valid header with a very long heading" {
   text = header.trim() + ",note" + run_together("p;12345;") + each("", "\n")
   expect refusal_in_own_size(text, each(false, true)) == "1: the book has no policy rows"
 }
