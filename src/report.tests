@@ -1,8 +1,4 @@
-import file_details
-import io
 import sim
-import system { FakeDisk }
-import tasks
 import time { Date }
 import ./batch { Span }
 import ./book { Book }
@@ -11,9 +7,9 @@ import ./generate
 import ./periods { Step }
 import ./plain
 import ./policy { Policy }
-import ./ledger
 import ./source { Source }
 
+// ## Portfolios
 fn report_on(portfolios: [Portfolio]) -> List<Text> {
   var bytes = List<u8>()
   Report(periods_of(0, 0, :day), :running_total)
@@ -33,6 +29,10 @@ test "names are quoted where CSV needs it, and no amount is too large" {
     == [`"""a"", b",1970-01-01,1970-01-01,18446744073709551614,0,0,18446744073709551614`]
 }
 
+// ## Policies
+pub const spring =
+  Periods(Date { year: 2026, month: 3, day: 9 }, Date { year: 2026, month: 5, day: 2 }, :month)
+
 fn policies_report(report: Report, bytes: [u8], piece_bytes: Size) -> List<u8> {
   with Printer = Paper() {
     input = Source.memory(bytes)
@@ -43,7 +43,7 @@ fn policies_report(report: Report, bytes: [u8], piece_bytes: Size) -> List<u8> {
 }
 
 // The same report, made the plain way.
-fn plain_policies_report(periods: Periods, bytes: [u8], form: Form = :earnings) -> List<u8> {
+pub fn plain_policies_report(periods: Periods, bytes: [u8], form: Form = :earnings) -> List<u8> {
   var text = "policy,from,to,{form.headings(:cents)}\n"
   spans = periods.spans()
   for row in plain.read(bytes) {
@@ -67,126 +67,6 @@ fn plain_policies_report(periods: Periods, bytes: [u8], form: Form = :earnings) 
   text.into_bytes()
 }
 
-const spring =
-  Periods(Date { year: 2026, month: 3, day: 9 }, Date { year: 2026, month: 5, day: 2 }, :month)
-
-test "cores that work at the same time write the policies in order" {
-  bytes = generate.book_bytes(8, seed: 1)
-  expected = plain_policies_report(spring, bytes)
-  simulate(() => {
-    expect policies_report(Report(spring, :running_total), bytes, piece_bytes: 60) == expected
-  })
-}
-
-const changing_book = generate.book_bytes(1700, seed: 1)
-
-// Each of these is where to write in `changing_book`, and what.
-const changes: List<(Size, List<u8>)> = [
-  (changing_book.size - 3, copy "01".bytes),
-  (changing_book.size - 3, copy "xx".bytes),
-  (changing_book.size, copy "P,home,1,2026-01-01,2026-01-02\n".bytes),
-  (0, generate.book_bytes(1800, seed: 2)),
-]
-
-fn open_changing_book() -> Source {
-  io.save("book.csv", changing_book)
-  input = source.open("book.csv")
-  _ = tasks.sleep(1s)
-  input
-}
-
-fn make_change(change: (Size, List<u8>)) {
-  io.open_to_write("book.csv").write_at(change.0, change.1)
-}
-
-test "a file that changes while policies are printed fails the report, and no new row is printed"
-    with Fs, Disk, FileInfo, FileControl = FakeDisk.new() {
-  change = each(changes)
-  input = open_changing_book()
-  with Printer = Paper() {
-    expect Report(spring, :running_total).write_policies(Book(input).check(), more => {
-      if more.starts_with("policy,") { make_change(change) }
-      Printer.print(more)
-    }) fails io.Error { reason: :changed, .. }
-
-    expect Printer.contents() == "policy,from,to,{Form.earnings.headings(:cents)}\n".bytes
-  }
-}
-
-test "a file that changes after its header is read gives no portfolios, and isn't called a bad book"
-    with Fs, Disk, FileInfo, FileControl = FakeDisk.new() {
-  input = open_changing_book()
-  begun = Book(input)
-  make_change(each(changes))
-  expect ledger.read_portfolios(begun, spring, :running_total, false) fails io.Error {
-    reason: :changed,
-    ..,
-  }
-}
-
-test "a row that goes bad after the check fails the report, even if the file looks the same"
-    with Fs, Disk, FileInfo, FileControl = FakeDisk.new() {
-  io.save("book.csv", changing_book)
-  input = source.open("book.csv")
-  opened = io.stat("book.csv") else panic("it was just saved")
-  expect Report(spring, :running_total).write_policies(Book(input).check(), more => {
-    if not more.starts_with("policy,") { return }
-    make_change(changes[1])
-    file_details.set_times("book.csv", opened.modified, opened.modified)
-  }) fails io.Error { reason: :changed, .. }
-
-  expect io.stat("book.csv") == opened
-}
-
-// Overwrites the book in place with one of the same size, and puts its modification time back.
-fn overwrite_unseen(bytes: [u8]) {
-  before = io.stat("book.csv") else panic("it has been saved")
-  make_change((0, bytes))
-  file_details.set_times("book.csv", before.modified, before.modified)
-  expect io.stat("book.csv") == before
-}
-
-fn even_book(header: Str, premium: Int) -> Text {
-  "{header},premium_cents,effective,expiry\n" + "p,h,{premium},2026-01-01,2027-01-01\n".repeat(2200)
-}
-
-test "policies fails if the rows change once it has begun to print, though the file looks the same"
-    with Fs, Disk, FileInfo, FileControl = FakeDisk.new() {
-  first = even_book("policy,portfolio", 10_000)
-  io.save("book.csv", first)
-  input = source.open("book.csv")
-  with Printer = Paper() {
-    expect Report(spring, :running_total).write_policies(Book(input, 1024).check(), more => {
-      if more.starts_with("p,") { overwrite_unseen(even_book("policy,portfolio", 20_000)) }
-      Printer.print(more)
-    }) fails io.Error { reason: :changed, .. }
-
-    expect plain_policies_report(spring, first).starts_with(Printer.contents())
-  }
-}
-
-test "portfolios fails if new rows come under the old header, though the file looks the same"
-    with Fs, Disk, FileInfo, FileControl = FakeDisk.new() {
-  io.save("book.csv", even_book("policy,portfolio", 10_000))
-  input = source.open("book.csv")
-  begun = Book(input)
-  overwrite_unseen(even_book("portfolio,policy", 20_000))
-  expect ledger.read_portfolios(begun, spring, :running_total, false) fails io.Error {
-    reason: :changed,
-    ..,
-  }
-}
-
-test "a file that's replaced by a new one of the same name gives the report of the old"
-    with Fs, Disk, FileInfo, FileControl = FakeDisk.new() {
-  input = open_changing_book()
-  io.save("book.csv", generate.book_bytes(1800, seed: 2))
-  with Printer = Paper() {
-    Report(spring, :running_total).write_policies(Book(input).check(), more => Printer.print(more))
-    expect Printer.contents() == plain_policies_report(spring, changing_book)
-  }
-}
-
 test "generated books give the plain report" (size: u8, extra_days: u8, step: Step) {
   bytes = plain.any_book(size % 64)
   from = 20_400 + Sim.below(400)
@@ -196,6 +76,14 @@ test "generated books give the plain report" (size: u8, extra_days: u8, step: St
   report = Report(periods, sim.one_of([Method.running_total, Method.day_by_day]), form)
   expect policies_report(report, bytes, sim.one_of([1 << 20, 500]))
     == plain_policies_report(periods, bytes, form)
+}
+
+test "cores that work at the same time write the policies in order" {
+  bytes = generate.book_bytes(8, seed: 1)
+  expected = plain_policies_report(spring, bytes)
+  simulate(() => {
+    expect policies_report(Report(spring, :running_total), bytes, piece_bytes: 60) == expected
+  })
 }
 
 test "ids and premiums on each side of what a sheet takes" {

@@ -1,19 +1,24 @@
-// These tests overwrite a book's file at some moment while it's read, keeping its size and time.
+// These tests change a book's file while a report is reading it.
 import big { Nat }
+import file_details
 import sim
 import system { Disk, FakeDisk, OpenFile }
+import tasks
 import time { Date }
 import ./book { Book }
 import ./control { Expected, WrongTotals }
 import ./fixtures { Paper, Printer }
+import ./form { Form }
+import ./generate
 import ./ledger
 import ./periods { Periods }
 import ./plain
 import ./problem { InvalidBook }
-import ./report { Report }
+import ./report { Report, plain_policies_report, spring }
 
 with Fs, Disk, FileInfo, FileControl = FakeDisk.new()
 
+// ## An overwrite at any moment, which keeps the file's size and time
 type Countdown { bytes_left: Int }
 
 // Returns how many of this read's bytes come before the overwrite.
@@ -221,4 +226,108 @@ test "any book that's overwritten by any other gives the outcome of one, or fail
   request = Request { command, piece_bytes: sim.one_of([1 << 20, 200, 30]) }
   moment = Sim.below(first.size * sim.one_of([2, 4, 20]))
   _ = expect_one_version(request, first, later, moment, is_held: Sim.below(4) == 1)
+}
+
+// ## A large file that changes between the steps of a report
+const changing_book = generate.book_bytes(1700, seed: 1)
+
+// Each of these is where to write in `changing_book`, and what.
+const changes: List<(Size, List<u8>)> = [
+  (changing_book.size - 3, copy "01".bytes),
+  (changing_book.size - 3, copy "xx".bytes),
+  (changing_book.size, copy "P,home,1,2026-01-01,2026-01-02\n".bytes),
+  (0, generate.book_bytes(1800, seed: 2)),
+]
+
+fn open_changing_book() -> Source {
+  io.save("book.csv", changing_book)
+  input = open("book.csv")
+  _ = tasks.sleep(1s)
+  input
+}
+
+fn make_change(change: (Size, List<u8>)) {
+  io.open_to_write("book.csv").write_at(change.0, change.1)
+}
+
+test "a file that changes while policies are printed fails the report, and no new row is printed" {
+  change = each(changes)
+  input = open_changing_book()
+  with Printer = Paper() {
+    expect Report(spring, :running_total).write_policies(Book(input).check(), more => {
+      if more.starts_with("policy,") { make_change(change) }
+      Printer.print(more)
+    }) fails io.Error { reason: :changed, .. }
+
+    expect Printer.contents() == "policy,from,to,{Form.earnings.headings(:cents)}\n".bytes
+  }
+}
+
+test "a file that changes after its header is read gives no portfolios, and isn't called a bad book" {
+  input = open_changing_book()
+  begun = Book(input)
+  make_change(each(changes))
+  expect ledger.read_portfolios(begun, spring, :running_total, false) fails io.Error {
+    reason: :changed,
+    ..,
+  }
+}
+
+test "a row that goes bad after the check fails the report, even if the file looks the same" {
+  io.save("book.csv", changing_book)
+  input = open("book.csv")
+  opened = io.stat("book.csv") else panic("it was just saved")
+  expect Report(spring, :running_total).write_policies(Book(input).check(), more => {
+    if not more.starts_with("policy,") { return }
+    make_change(changes[1])
+    file_details.set_times("book.csv", opened.modified, opened.modified)
+  }) fails io.Error { reason: :changed, .. }
+
+  expect io.stat("book.csv") == opened
+}
+
+// Overwrites the book in place with one of the same size, and puts its modification time back.
+fn overwrite_unseen(bytes: [u8]) {
+  before = io.stat("book.csv") else panic("it has been saved")
+  make_change((0, bytes))
+  file_details.set_times("book.csv", before.modified, before.modified)
+  expect io.stat("book.csv") == before
+}
+
+fn even_book(header: Str, premium: Int) -> Text {
+  "{header},premium_cents,effective,expiry\n" + "p,h,{premium},2026-01-01,2027-01-01\n".repeat(2200)
+}
+
+test "policies fails if the rows change once it has begun to print, though the file looks the same" {
+  first = even_book("policy,portfolio", 10_000)
+  io.save("book.csv", first)
+  input = open("book.csv")
+  with Printer = Paper() {
+    expect Report(spring, :running_total).write_policies(Book(input, 1024).check(), more => {
+      if more.starts_with("p,") { overwrite_unseen(even_book("policy,portfolio", 20_000)) }
+      Printer.print(more)
+    }) fails io.Error { reason: :changed, .. }
+
+    expect plain_policies_report(spring, first).starts_with(Printer.contents())
+  }
+}
+
+test "portfolios fails if new rows come under the old header, though the file looks the same" {
+  io.save("book.csv", even_book("policy,portfolio", 10_000))
+  input = open("book.csv")
+  begun = Book(input)
+  overwrite_unseen(even_book("portfolio,policy", 20_000))
+  expect ledger.read_portfolios(begun, spring, :running_total, false) fails io.Error {
+    reason: :changed,
+    ..,
+  }
+}
+
+test "a file that's replaced by a new one of the same name gives the report of the old" {
+  input = open_changing_book()
+  io.save("book.csv", generate.book_bytes(1800, seed: 2))
+  with Printer = Paper() {
+    Report(spring, :running_total).write_policies(Book(input).check(), more => Printer.print(more))
+    expect Printer.contents() == plain_policies_report(spring, changing_book)
+  }
 }
