@@ -133,6 +133,7 @@ pub fn Movements.totals(self, periods: Periods) -> List<i128> {
     running[at] = total
   }
 
+  // With no sums, nothing has moved, so the zeros are right.
   prove every at in 0..periods.dates.size {
     if @sums.size == 0 { moved(@policies, @kind, periods.dates[at]) == 0 }
   }

@@ -236,7 +236,6 @@ pub simd fn Numerals.read_dates(edit self, edit batch: Batch) {
     invariant every i in 0..at { @has_day_number(i) }
 
     (century, short_year, month, day) = @date(at)
-    prove date_at(@dates, 8 * at) is not none
     (year, extra_days) = from_march(century, short_year, month, day)
     @years[at] = year
     @extra_days[at] = extra_days

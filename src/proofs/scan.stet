@@ -96,8 +96,6 @@ proof fn usual_row_is_cut(text: [u8], row: Int, cr_size: Size, dates: [u8]) {
     prove dates[16 * row + k] < 10
   }
 
-  prove every k in 1..22 { k == 11 or not layout.is_break(text[tail + k], :cell) }
-
   // So these are its dates.
   prove layout.cell_at(text, row, 3) == text[tail + 1..tail + 11]
   prove layout.cell_at(text, row, 4) == text[tail + 12..tail + 22]
@@ -118,10 +116,6 @@ proof fn usual_premium_is_read(text: [u8], row: Int, cr_size: Int, digits: [u8])
   prove every k in 0..8 {
     digits[8 * row + k]
       == if k < 8 - written.size { 0 } else { written[k + written.size - 8] - '0' }
-  }
-
-  prove every k, byte in written { '0' <= byte <= '9' } by {
-    prove digits[8 * row + (k + 8 - written.size)] < 10
   }
 
   prove value_of_digits(written, 10) == numerals.eight_digits(digits, 8 * row)
