@@ -22,46 +22,44 @@ None.
 8. When control totals are given, a report is printed only if its book has exactly those totals.
 9. A report that exits with 0 never mixes two versions of a book's file, whatever its size and time
    say. A change that's undone during the run, or an overwrite that stays paused throughout it,
-   needn't be seen.
+   needn't be seen, and nor need a change to a book that can only be read once.
 
 ## Other rules
-- With `--whole-dollars`, each figure is the nearest dollar, with 50 cents going up, unless its row
-  then wouldn't add up. In that case unearned gives way: it's written less earned to date.
-- In a roll-forward that wouldn't add up, returned gives way first, then new, and last earned, each
-  as far as rule 5 lets it. Opening, closing and advance are always the nearest dollar.
-- Spare cents go to the earliest days, so a policy in force is a little ahead of exact pro rata.
-- The expiry date doesn't earn: 2026-01-01 to 2027-01-01 is 365 days.
-- A policy that hasn't started is written and unearned.
-- A policy that's cancelled on its effective date is still written, and in advance, until that date.
-- A cancelled policy keeps the spare cents of the days that it earned, so its return premium can be
-  a little less than exact pro rata.
-- A `cancelled` cell that has only spaces isn't empty, so it's a bad row.
-- A negative premium is refused.
-- Each row is earned by itself, even if its id is repeated. A policy id may be empty.
-- Ids and names are printed unescaped, so a spreadsheet may take one such as `=1+1` for a formula.
-- A book's last line needs no line ending, even with control totals. A quoted cell may span lines.
-- A control total is written in digits alone, with no sign or separator. One that's larger than any
-  book's is still a total that differs, and not a wrong command line, up to 5,000 digits.
-- An option that takes no value, such as `--combined`, may be given more than once.
-- Only ASCII capitals and plain spaces are overlooked in a column's name, and not tabs or no-break
-  spaces. Messages and reports give the name in lower case, and `canceled` as `cancelled`.
-- `portfolio` and `Portfolio` in one header are refused as a repeat, and so on for the other five.
-  Columns that are ignored may share a name.
-- A header's fault is on line 1, unless blank lines come before it. A missing or repeated column is
-  reported before a heading with `cancel` in it. In that heading, control characters other than tabs
-  are shown as escapes, such as `\x0a`.
+### Figures
+- A policy that hasn't started is written and unearned. That goes for one that's cancelled on its
+  effective date too, which is in advance until that date.
+- A policy in force is a little ahead of exact pro rata, by its spare cents. A cancelled one keeps
+  those of the days that it earned, so its return premium can be a little less than pro rata.
+- Each row is earned by itself, even if its id is repeated. An id may be empty.
 - Portfolio names are compared and sorted byte by byte, so `Home` and `home` are two portfolios.
-- A row's cells aren't trimmed, and blank lines are skipped. Only one bad row is reported.
-- Text that isn't UTF-8 is reported before any other problem. Otherwise it's the first bad row. In that
-  row a zero byte comes before other faults, unless the CSV went wrong on an earlier line of it.
+- Ids and names are printed with only CSV's quoting, so a spreadsheet may take `=1+1` for a formula.
+
+### Books
+- Blank lines are skipped, the last line needs no line ending, and a quoted cell may span lines.
+- A row's cells aren't trimmed, so a `cancelled` cell that has only spaces makes a bad row.
+- Only ASCII capitals and plain spaces are overlooked in a column's name, and not tabs or no-break
+  spaces. So `portfolio` and `Portfolio` are a repeat. Columns that are ignored may share a name.
+- A control total is written in digits alone, with no sign or separator. One that's larger than any
+  book's is a total that differs, and not a wrong command line, up to 5,000 digits.
+
+### Messages
+- Only one of a book's problems is reported. Text that isn't UTF-8 comes before any other, and
+  otherwise it's the first bad row. In that row a zero byte comes before other faults, unless the CSV
+  went wrong on an earlier line of it.
+- A header's fault is on line 1, unless blank lines come before it. A missing or repeated column is
+  reported before a heading with `cancel` in it.
+- A column's name is given in lower case, and `canceled` as `cancelled`. A heading with `cancel` in it
+  is given as it's written, with any quotes inside it still doubled, and with control characters other
+  than tabs as escapes, such as `\x0a`.
+
+### A file that changes
 - If a file of over 64 KB is written to or touched while a report is reading it, even to append
-  rows, the exit code is 2, and whatever has been printed is no report. But a write that keeps the
-  size and time, and comes before a part is first read or after it's last read, may pass: the report
-  is then of one version. A smaller file is read again, up to four times, until two reads agree.
+  rows, the exit code is 2. But a write that keeps the size and time, and comes before a part is first
+  read or after it's last read, may pass, and the report is then of one version.
+- A smaller file is read again, up to four times, until two reads agree.
 - A bad row or a total that differs is also of one version of the file, or else the exit code is 2.
-- A file on standard input that can only be read once is accepted, like a pipe, so rule 9 doesn't
-  cover it. That's one that has been partly read already, or is open for writing too (`<> book.csv`).
 - Renaming a new file over the book is harmless, and gives the report of the old one.
-- A report keeps the rows in which nothing is earned.
+
+### Generated books
 - Generated policies start in 2025 or 2026, cost $50 to $5,000, and mostly run for a year or half of
   one. `bench` times the close of December 2026.
